@@ -1,0 +1,14 @@
+# Notes
+
+## Open questions about the spec
+- **What may an actor do once it runs?** The spec doesn't say, so the collector assumes the most: it may send any address that it has, including its own, to any actor whose address it has. So a busy actor that only knows a survivor survives too, since it could introduce itself.
+- **Does the outside world send as well as listen?** It's taken to do both. An actor that faces the outside may be woken at any time, and so it keeps every actor that it knows.
+
+## Rules that must always hold
+1. An actor that could be woken and pass a message toward the outside is never collected, and nor is one that the outside could get a message to.
+2. An address inside a queued message counts as known to the message's recipient.
+3. Every other actor is collected, even a busy one. An idle actor with an empty mailbox that nobody knows always is, unless it faces the outside.
+4. A collection leaves the survivors as they were, and none of them holds the address of a freed actor.
+5. A freed actor's address never reaches another actor.
+6. Every survivor has an explanation that's true, and is enough by itself to keep that actor.
+7. A collection takes time in proportion to the actors, addresses and messages that there are now.

@@ -1,0 +1,3 @@
+# actorgc
+
+A garbage collector for message-passing actors. SPEC.md describes it, and NOTES.md lists its rules.
