@@ -6,6 +6,7 @@ pub module
 part search
 
 import bitset { BitSet }
+import ./reasons { Contact, Fact, Place, Reason, Waking }
 
 // What an actor is doing, apart from any mail that's waiting for it.
 pub type Activity = idle | busy
@@ -93,20 +94,27 @@ pub fn Snapshot.analyze(self) -> Verdict fails SnapshotError {
 }
 
 // Calls `visit` with each address that an actor knows, from its own list and then from its mail.
-inline fn Snapshot.each_known(self, holder: u32, visit: fn(u32)) {
+inline fn Snapshot.each_known(self, holder: u32, visit: fn(u32, Place)) {
   row = @rows[holder]
-  for target in @listed[row.first_listed..@rows[Int(holder) + 1].first_listed] { visit(target) }
+  for target in @listed[row.first_listed..@rows[Int(holder) + 1].first_listed] {
+    visit(target, :address_list)
+  }
 
   var link = row.last_mailed
   while link != no_mail {
     mailed = @mailed[link - 1]
-    visit(mailed.target)
+    visit(mailed.target, :mailbox)
     link = mailed.previous
   }
 }
 
-// Which of a snapshot's actors survive.
-pub type Verdict { pub readonly actor_count: Size, survivors: BitSet }
+// Which of a snapshot's actors survive, and why.
+pub type Verdict {
+  pub readonly actor_count: Size,
+  survivors: BitSet,
+  statuses: List<Status>,
+  trails: List<Trail>,
+}
 
 pub fn Verdict.survives(self, actor: u32) -> Bool {
   require actor < @actor_count
@@ -119,4 +127,35 @@ pub fn Verdict.garbage(self) -> List<u32> {
   var garbage = List<u32>()
   @survivors.complement(@actor_count).each_in(0, @actor_count, actor => garbage.push(u32(actor)))
   garbage
+}
+
+// Returns the immediate reason that an actor survives, in constant time, or none if it's garbage.
+pub fn Verdict.why(self, actor: u32) -> Reason<u32>? {
+  require actor < @actor_count
+
+  if not @survives(actor) { return none }
+
+  trail = @trails[actor]
+  waking: Waking<u32> = match @statuses[actor] {
+    :faces_outside => return Reason { waking: :faces_outside, contact: :faces_outside }
+    :busy => :busy
+    :has_mail => :has_mail
+    :dormant => :known_by(trail.waker, trail.waker_place)
+  }
+
+  contact: Contact<u32> = match trail.direction {
+    :forward => :known_by(trail.contact, trail.contact_place)
+    :backward => :knows(trail.contact, trail.contact_place)
+  }
+
+  Reason { waking, contact }
+}
+
+// Returns facts that are enough to keep an actor alive, starting from the outside, or none if it's
+// garbage. It takes time in proportion to their number.
+pub fn Verdict.explain(self, actor: u32) -> List<Fact<u32>>? {
+  require actor < @actor_count
+
+  if not @survives(actor) { return none }
+  reasons.explain(actor, each => @why(each) else panic("a reason only names survivors"))
 }
