@@ -4,7 +4,13 @@
 
 pub module
 
-// Names an actor. Nothing ties it to one System, so use it only with the one that it came from.
+part collector
+
+import ./reasons
+import ./snapshot { Activity, Snapshot, Verdict }
+
+// Names an actor. Once that actor is freed, the address never names another. Nothing ties it to one
+// System, so use it only with the one that it came from.
 pub type Address { slot: u32, generation: u32 }
 
 Address is Equal
@@ -36,14 +42,17 @@ type Actor<State: Owned, Body: Owned> {
   known: Set<u32> = Set(),
   in_hand: List<u32> = [],  // The addresses that it has received since it was last idle.
   mailbox: Deque<Message<Body>> = Deque(),
+  reason: reasons.Reason<u32>? = none,  // Why it survived the last collection, in terms of slots.
 }
 
+// The actors are kept without gaps, so a collection doesn't pay for those that are long gone.
 pub type System<State: Owned, Body: Owned> {
   actors: List<Actor<State, Body>>,
-  positions: List<u32>,  // For each slot, the index of its actor.
+  positions: List<u32>,      // For each slot that's in use, the index of its actor.
+  vacancies: List<Address>,  // For each slot that can be reused, the address of its next actor.
 }
 
-pub fn System.new() -> System<State, Body> { System { actors: [], positions: [] } }
+pub fn System.new() -> System<State, Body> { System { actors: [], positions: [], vacancies: [] } }
 
 pub fn System.actor_count(self) -> Size { @actors.size }
 
@@ -52,14 +61,20 @@ pub fn System.addresses(self) -> List<Address> { @actors.map(actor => actor.addr
 
 pub fn System.has(self, address: Address) -> Bool { @find(address) is not none }
 
-// Adds an idle actor that knows nobody.
+// Adds an idle actor that knows nobody. Unless it faces the outside, give it a reason to live
+// before the next collection, as by having its parent `learn` it.
 pub fn System.spawn(edit self, take state: State, faces_outside: Bool = false) -> Address
     fails SystemError {
-  slot = u32.of(@positions.size) else fail :too_many_actors
-  address = Address { slot, generation: 0 }
-  @positions.push(u32(@actors.size))
+  address = @vacancies.pop() else { @add_slot() }
+  @positions[address.slot] = u32(@actors.size)
   @actors.push(Actor { address, state, faces_outside })
   address
+}
+
+fn System.add_slot(edit self) -> Address {
+  slot = u32.of(@positions.size) else fail SystemError.too_many_actors
+  @positions.push(0)
+  Address { slot, generation: 0 }
 }
 
 // Returns an actor's state itself and not a copy, so it can be changed in place. The collector

@@ -59,3 +59,70 @@ test "every call refuses an address that names no actor" {
   expect system.is_busy(nobody) fails refusal
   expect system.mail_count(ann) == 0 and system.address_list(ann) == []
 }
+
+fn freed_names(edit system: Named) -> List<Text> {
+  system.collect().map(freed => freed.state).sorted()
+}
+
+test "a collection frees a busy clique, and keeps a reporter that nobody knows" {
+  var system = Named.new()
+  printer = system.spawn("printer", faces_outside: true)
+  ping = system.spawn("ping")
+  pong = system.spawn("pong")
+  reporter = system.spawn("reporter")
+  system.learn(ping, pong)
+  system.send(pong, 0, [ping])
+  system.start(ping)
+  system.send(reporter, 0, [printer])
+
+  expect freed_names(edit system) == ["ping", "pong"]
+  expect not system.has(ping) and system.why(ping) is none and system.explain(ping) is none
+  expect system.explain(reporter)
+    == [:faces_outside(printer), :knows(reporter, printer, :mailbox), :has_mail(reporter)]
+}
+
+test "a received address is known until its recipient finishes" {
+  var system = Named.new()
+  printer = system.spawn("printer", faces_outside: true)
+  worker = system.spawn("worker")
+  system.send(worker, 0, [printer])
+  _ = system.receive(worker)
+  expect freed_names(edit system) == []
+
+  system.finish(worker)
+  system.start(worker)
+  expect freed_names(edit system) == ["worker"]
+}
+
+test "a freed actor's address isn't mistaken for the one that takes its slot" {
+  var system = Named.new()
+  door = system.spawn("door", faces_outside: true)
+  gull = system.spawn("gull")
+  system.collect()
+  tern = system.spawn("tern")
+  expect tern.slot == gull.slot and system.state(gull) is none
+  expect system.send(gull, 0) fails :no_such_actor(_)
+
+  system.learn(door, tern)
+  system.forget(door, gull)
+  expect freed_names(edit system) == []
+}
+
+test "a steady turnover of actors needs no more slots" {
+  var system = Named.new()
+  for _ in 0..1000 {
+    _ = system.spawn("mayfly")
+    system.collect()
+  }
+
+  expect system.positions.size == 1
+}
+
+// No generated test would get this far, so it starts just short of the limit.
+test "a slot is retired before its generation can wrap around" {
+  vacancies = [Address { slot: 0, generation: 0xffff_ffff }]
+  var system = Named { actors: [], positions: [0], vacancies }
+  expect system.spawn("last").slot == 0
+  system.collect()
+  expect system.spawn("next").slot == 1
+}

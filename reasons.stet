@@ -15,6 +15,23 @@ pub type Contact<Id> = faces_outside | known_by(Id, Place) | knows(Id, Place)
 // Any actor that a Reason names survived too, and following either field never leads in a circle.
 pub data Reason<Id> { waking: Waking<Id>, contact: Contact<Id> }
 
+// Returns the same reason, for actors that go by other names.
+pub fn Reason.renamed<Id, NewId>(self, rename: fn(Id) -> NewId) -> Reason<NewId> {
+  Reason {
+    waking: match @waking {
+      :faces_outside => :faces_outside
+      :busy => :busy
+      :has_mail => :has_mail
+      :known_by(holder, place) => :known_by(rename(holder), place)
+    },
+    contact: match @contact {
+      :faces_outside => :faces_outside
+      :known_by(holder, place) => :known_by(rename(holder), place)
+      :knows(target, place) => :knows(rename(target), place)
+    },
+  }
+}
+
 // In `knows`, the first actor has the second's address.
 pub type Fact<Id> = faces_outside(Id) | busy(Id) | has_mail(Id) | knows(Id, Id, Place)
 
