@@ -66,6 +66,12 @@ fn world_of(facts: [Fact<u32>], size: Size) -> List<Actor> {
   world
 }
 
+pub fn expect_explains(facts: [Fact<u32>], actor: u32, world: [Actor]) {
+  expect facts.all(fact => is_true(fact, world))
+  expect not plain.garbage(world_of(facts, world.size)).has(actor)
+  expect facts[0] is :faces_outside(_) and Set.of(facts).size == facts.size
+}
+
 fn expect_good_explanations(world: [Actor]) {
   verdict = analyze(world)
   for number in 0..world.size {
@@ -74,9 +80,7 @@ fn expect_good_explanations(world: [Actor]) {
     expect (verdict.explain(actor) is not none) == verdict.survives(actor)
 
     facts = verdict.explain(actor) else continue
-    expect facts.all(fact => is_true(fact, world))
-    expect not plain.garbage(world_of(facts, world.size)).has(actor)
-    expect facts[0] is :faces_outside(_) and Set.of(facts).size == facts.size
+    expect_explains(facts, actor, world)
     expect_wakeable(world, verdict, actor)
   }
 }
