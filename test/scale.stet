@@ -1,0 +1,135 @@
+// Times the collector on large systems of several shapes, and checks how many actors it frees. Its
+// argument is the number of actors. A collector that isn't close to linear would take hours on some
+// of these, so it also fails if a collection takes far longer than it should.
+import actorgc { Address, System }
+import random
+import actorgc/snapshot { Snapshot }
+
+const default_size = 1_000_000
+const slowest_per_actor = 50us
+
+// Actor 0 faces the outside, and the others are as follows.
+type Shape =
+  | known_web  // Each knows the next and three at random, so the outside reaches all of them.
+  | stray_web  // The same, but they're busy, and only the last one knows actor 0, which knows none.
+  | relay      // Each knows the next. The first is busy, and the last knows actor 0.
+  | zigzag     // Every other one is busy, and knows both of its neighbors.
+  | hub        // Actor 0 knows them all.
+  | cliques    // They form busy groups of four, which are all garbage.
+
+data Plan { knows: List<u32>, is_busy: Bool }
+data Mismatch { what: Text }
+
+Mismatch is Shown {
+  fn text(self) -> Text { @what }
+}
+
+fn Shape.plan(self, number: Int, size: Int, edit rng: random.Rng) -> Plan {
+  next = u32((number + 1) % size)
+  if number == 0 {
+    knows: List<u32> = match self {
+      :known_web => [next]
+      :hub => List.filled_by(size, other => u32(other))
+      :stray_web | :relay | :zigzag | :cliques => []
+    }
+
+    return Plan { knows, is_busy: false }
+  }
+
+  match self {
+    :known_web | :stray_web => Plan {
+      knows: List.filled_by(4, i => if i == 0 { next } else { u32(1 + rng.below(size - 1)) }),
+      is_busy: self is :stray_web,
+    }
+    :relay => Plan { knows: [next], is_busy: number == 1 }
+    :zigzag if number % 2 == 1 => Plan {
+      knows: [u32(number - 1), u32(min(number + 1, size - 1))],
+      is_busy: true,
+    }
+    :zigzag | :hub => Plan { knows: [], is_busy: false }
+    :cliques => {
+      first = number - (number - 1) % 4
+      Plan { knows: List.filled_by(4, i => u32(min(first + i, size - 1))), is_busy: true }
+    }
+  }
+}
+
+fn Shape.garbage_count(self, size: Int) -> Int {
+  if self is :cliques { size - 1 } else { 0 }
+}
+
+fn check(is_right: Bool, what: Str) {
+  if not is_right { fail Mismatch { what } }
+}
+
+// Returns how long the work took, as a column of the table.
+fn timed(size: Int, work: fn() fails Mismatch) -> Text {
+  start = Clock.monotonic()
+  work()
+  elapsed = Clock.monotonic() - start
+  check(elapsed < 1s + slowest_per_actor * size, "that took {elapsed}")
+  "{elapsed.ms()} ms".pad_start(12)
+}
+
+fn time_snapshot(shape: Shape, size: Int) -> Text {
+  var snapshot = Snapshot.new(), rng = random.new(1)
+  for number in 0..size {
+    plan = shape.plan(number, size, edit rng)
+    snapshot.add_actor(plan.knows, if plan.is_busy { :busy } else { :idle }, number == 0)
+  }
+
+  timed(size, () => {
+    verdict = snapshot.analyze() catch e { fail Mismatch { what: "{e}" } }
+    check(verdict.garbage().size == shape.garbage_count(size), "the wrong actors are garbage")
+  })
+}
+
+// Returns the time to collect, and then to explain the last actor.
+fn time_system(shape: Shape, size: Int) -> Text {
+  var system = System<Int, Int>.new(), rng = random.new(1)
+  addresses = List.filled_by(size, number => system.spawn(number, number == 0))
+  for number, address in addresses {
+    plan = shape.plan(number, size, edit rng)
+    for target in plan.knows { system.learn(address, addresses[target]) }
+    if plan.is_busy { system.start(address) }
+  }
+
+  collecting = timed(size, () => {
+    check(system.collect().size == shape.garbage_count(size), "the wrong actors were freed")
+  })
+
+  explaining = timed(size, () => {
+    is_explained = system.explain(addresses[size - 1]) is not none
+    check(is_explained == (shape.garbage_count(size) == 0), "an explanation is missing or extra")
+  })
+
+  collecting + explaining
+}
+
+// Once a crowd has been freed, later collections mustn't pay for it.
+fn time_after_crowd(size: Int) -> Text {
+  var system = System<Int, Int>.new()
+  for number in 0..size { _ = system.spawn(number, number == 0) }
+  system.collect()
+  timed(size, () => {
+    for _ in 0..size {
+      check(system.collect().is_empty(), "the last actor was freed")
+    }
+  })
+}
+
+fn main() {
+  size = match Env.args() {
+    [] => default_size
+    [arg] if arg.to_int() is some(count) and 2 <= count <= 1 << 32 => count
+    else => fail Mismatch { what: "usage: scale [ACTORS], with 2 to 2^32 actors" }
+  }
+
+  Console.print("{size.with_commas()} actors")
+  Console.print("shape          analyze     collect     explain")
+  for shape in Shape.all {
+    Console.print("{shape.name.pad_end(10)}{time_snapshot(shape, size)}{time_system(shape, size)}")
+  }
+
+  Console.print("as many collections of one survivor: {time_after_crowd(size).trim()}")
+}
