@@ -10,6 +10,12 @@
 
 part of snapshot
 
+// Visiting an actor reads its row and then its addresses, and each read is likely to miss the
+// cache. So the row is fetched `far_ahead` in the queue, and the addresses `near_ahead`, once it
+// has come.
+const far_ahead = 16
+const near_ahead = 8
+
 // Whether the search followed an address from its holder to the actor that it names, or back.
 type Direction = forward | backward
 
@@ -60,6 +66,7 @@ fn Search.wake(edit self, snapshot: Snapshot, is_start: fn(Status) -> Bool) {
 
   var done = 0
   while done < @queue.size {
+    snapshot.prefetch(@queue[done..])
     holder = @queue[done]
     snapshot.each_known(holder, (target, place) => if @marked.add(target) {
       @queue.push(target)
@@ -97,6 +104,8 @@ fn Search.rescue(edit self, snapshot: Snapshot, take strays: BitSet) {
   index = HolderIndex.of(snapshot, strays)
   var done = 0
   while done < @queue.size {
+    snapshot.prefetch(@queue[done..])
+    index.prefetch(@queue[done..])
     survivor = @queue[done]
     snapshot.each_known(survivor, (target, place) => {
       if @marked.add(target) { @join(target, Link { actor: survivor, place }, :forward) }
@@ -110,6 +119,14 @@ fn Search.rescue(edit self, snapshot: Snapshot, take strays: BitSet) {
 
     done += 1
   }
+}
+
+inline fn Snapshot.prefetch(self, upcoming: [u32]) {
+  if upcoming.size <= far_ahead { return }
+  @rows.prefetch(upcoming[far_ahead])
+  row = @rows[upcoming[near_ahead]]
+  @listed.prefetch(row.first_listed)
+  @mailed.prefetch(row.last_mailed - 1)
 }
 
 // Queues a stray that has turned out to survive, and records which survivor it's joined to.
@@ -149,4 +166,10 @@ fn HolderIndex.of(snapshot: Snapshot, among: BitSet) -> HolderIndex {
 
 fn HolderIndex.holders_of(self, actor: u32) -> [Link] {
   @holders[@starts[actor]..@starts[Int(actor) + 1]]
+}
+
+inline fn HolderIndex.prefetch(self, upcoming: [u32]) {
+  if upcoming.size <= far_ahead { return }
+  @starts.prefetch(upcoming[far_ahead])
+  @holders.prefetch(@starts[upcoming[near_ahead]])
 }
