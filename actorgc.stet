@@ -94,6 +94,9 @@ pub fn System.set_faces_outside(edit self, address: Address, faces_outside: Bool
 
 // Adds `target` to an actor's address list, unless it's there already.
 pub fn System.learn(edit self, holder: Address, target: Address) fails SystemError {
+  claim fails == not ((old self).has(holder) and (old self).has(target))
+  claim if fails { identical(self, old self) } else { @lists(holder, target) }
+
   if not @has(target) { fail :no_such_actor(target) }
   edit actor = @find(holder) else fail :no_such_actor(holder)
   actor.known.add(target.slot)
@@ -120,6 +123,20 @@ pub fn System.send(
   take body: Body,
   take addresses: List<Address> = [],
 ) fails SystemError {
+  claim succeeds
+    == ((old self).has(recipient) and (old addresses).all(each => (old self).has(each)))
+  claim if fails { identical(self, old self) }
+  claim if succeeds {
+    identical(
+      @mail(recipient),
+      (old self).mail(recipient) + [Message { body: old body, addresses: old addresses }],
+    )
+  }
+
+  claim every other: Address {
+    other == recipient or identical(@find(other), (old self).find(other))
+  }
+
   for address in addresses {
     if not @has(address) { fail :no_such_actor(address) }
   }
@@ -136,6 +153,24 @@ pub fn System.mail_count(self, address: Address) -> Size fails SystemError {
 // Takes an actor's oldest message, if it has one. The actor is then busy, and goes on knowing the
 // message's addresses, until you call `finish`. To have it know one for longer, call `learn`.
 pub fn System.receive(edit self, address: Address) -> Message<Body>? fails SystemError {
+  claim succeeds == (old self).has(address)
+  claim if succeeds {
+    match result {
+      some(message) => identical((old self).mail(address), [message] + @mail(address))
+      none => (old self).mail(address).is_empty()
+    }
+  }
+
+  claim if succeeds and result is some(message) {
+    @find(address) is some(actor)
+      and actor.is_busy
+      and every each in message.addresses { actor.in_hand.has(each.slot) }
+  }
+
+  claim every other: Address {
+    other == address or identical(@find(other), (old self).find(other))
+  }
+
   edit actor = @find(address) else fail :no_such_actor(address)
   message = try actor.mailbox.pop_front()
   actor.is_busy = true
@@ -167,3 +202,15 @@ fn System.find(self, address: Address) -> edit Actor<State, Body>? {
 }
 
 fn System.address_in(self, slot: u32) -> Address { @actors[@positions[slot]].address }
+
+// The claims above are written in terms of these definitions, which are never compiled.
+
+spec fn System.lists(self, holder: Address, target: Address) -> Bool {
+  @find(holder) is some(actor) and actor.known.has(target.slot)
+}
+
+// An actor's queued messages, oldest first.
+spec fn System.mail(self, address: Address) -> [Message<Body>] {
+  actor = @find(address) else return []
+  actor.mailbox.items()
+}
