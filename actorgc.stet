@@ -51,20 +51,36 @@ pub type System<State: Owned, Body: Owned> {
   positions: List<u32>,      // For each slot that's in use, the index of its actor.
   vacancies: List<Address>,  // For each slot that can be reused, the address of its next actor.
 }
+  // A freed actor's address never comes back into use.
+  claim every pub method except [state] {
+    if (old self).is_valid() { @is_valid() and @remembers(old self) }
+  }
 
-pub fn System.new() -> System<State, Body> { System { actors: [], positions: [], vacancies: [] } }
+pub fn System.new() -> System<State, Body> {
+  claim result.is_valid() and result.actor_count() == 0
+
+  System { actors: [], positions: [], vacancies: [] }
+}
 
 pub fn System.actor_count(self) -> Size { @actors.size }
 
 // Returns the address of every actor, in no particular order.
 pub fn System.addresses(self) -> List<Address> { @actors.map(actor => actor.address) }
 
-pub fn System.has(self, address: Address) -> Bool { @find(address) is not none }
+pub fn System.has(self, address: Address) -> Bool {
+  claim if @has_expired(address) { not result }
+
+  @find(address) is not none
+}
 
 // Adds an idle actor that knows nobody. Unless it faces the outside, give it a reason to live
 // before the next collection, as by having its parent `learn` it.
 pub fn System.spawn(edit self, take state: State, faces_outside: Bool = false) -> Address
     fails SystemError {
+  claim if succeeds and (old self).is_valid() {
+    @has(result) and not (old self).has(result) and not (old self).has_expired(result)
+  }
+
   address = @vacancies.pop() else { @add_slot() }
   @positions[address.slot] = u32(@actors.size)
   @actors.push(Actor { address, state, faces_outside })
@@ -213,4 +229,34 @@ spec fn System.lists(self, holder: Address, target: Address) -> Bool {
 spec fn System.mail(self, address: Address) -> [Message<Body>] {
   actor = @find(address) else return []
   actor.mailbox.items()
+}
+
+// Each slot belongs to at most one actor or vacancy, and an actor's slot leads to that actor.
+pub spec fn System.is_valid(self) -> Bool {
+  (every position, actor in @actors {
+    actor.address.slot < @positions.size and @positions[actor.address.slot] == position
+  })
+    and every i, vacancy in @vacancies {
+      vacancy.slot < @positions.size
+        and (every actor in @actors { actor.address.slot != vacancy.slot })
+        and every j in 0..i { @vacancies[j].slot != vacancy.slot }
+    }
+}
+
+// Whether an address's slot has moved on to a later generation, or has been retired.
+pub spec fn System.has_expired(self, address: Address) -> Bool {
+  address.slot < @positions.size
+    and (every actor in @actors { precedes(address, actor.address) })
+    and every vacancy in @vacancies { precedes(address, vacancy) }
+}
+
+spec fn precedes(address: Address, other: Address) -> Bool {
+  address.slot != other.slot or address.generation < other.generation
+}
+
+// Whether every address that had expired still has.
+pub spec fn System.remembers(self, before: System<State, Body>) -> Bool {
+  every address: Address {
+    if before.has_expired(address) { @has_expired(address) }
+  }
 }

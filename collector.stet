@@ -11,6 +11,10 @@ pub data Freed<State: Owned> { address: Address, state: State }
 // Frees every actor that can never communicate with the outside, along with its mail, and returns
 // them in no particular order. Busy actors may be among them, so stop running those.
 pub fn System.collect(edit self) -> ignorable List<Freed<State>> {
+  claim if (old self).is_valid() {
+    every each in result { @has_expired(each.address) }
+  }
+
   verdict = @analyze() catch _ {
     panic("a system only stores the addresses of its own actors")
   }
@@ -21,7 +25,14 @@ pub fn System.collect(edit self) -> ignorable List<Freed<State>> {
   garbage = verdict.garbage()
   var freed = List<Freed<State>>()
   freed.reserve(garbage.size)
-  for position in reverse garbage { freed.push(@free(position)) }
+  for position in reverse garbage {
+    invariant if (old self).is_valid() {
+      @is_valid() and @remembers(old self) and every each in freed { @has_expired(each.address) }
+    }
+
+    freed.push(@free(position))
+  }
+
   freed
 }
 
@@ -62,6 +73,10 @@ fn System.analyze(self) -> Verdict {
 
 // Freeing changes the survivors' positions but not their slots, so reasons are kept by slot.
 fn System.record_reasons(edit self, verdict: Verdict) {
+  claim @positions == old @positions and @vacancies == old @vacancies
+  claim @actors.size == old @actors.size
+  claim every i, actor in @actors { actor.address == (old @actors)[i].address }
+
   slots = @actors.map(actor => actor.address.slot)
   for position, edit actor in @actors {
     actor.reason = verdict.why(u32(position)).map(reason => reason.renamed(other => slots[other]))
@@ -69,6 +84,10 @@ fn System.record_reasons(edit self, verdict: Verdict) {
 }
 
 fn System.free(edit self, position: u32) -> Freed<State> {
+  claim if (old self).is_valid() {
+    @is_valid() and @remembers(old self) and @has_expired(result.address)
+  }
+
   actor = @actors.swap_remove(position)
   if @actors.get(position) is some(moved) { @positions[moved.address.slot] = position }
 
