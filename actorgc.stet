@@ -77,6 +77,7 @@ pub fn System.has(self, address: Address) -> Bool {
 // before the next collection, as by having its parent `learn` it.
 pub fn System.spawn(edit self, take state: State, faces_outside: Bool = false) -> Address
     fails SystemError {
+  claim fails == (old @vacancies.size == 0 and old @positions.size >= 1 << 32)
   claim if succeeds and (old self).is_valid() {
     @has(result) and not (old self).has(result) and not (old self).has_expired(result)
   }

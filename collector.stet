@@ -15,6 +15,9 @@ pub fn System.collect(edit self) -> ignorable List<Freed<State>> {
     every each in result { @has_expired(each.address) }
   }
 
+  claim if (old self).is_valid() { @has_only_actors_of(old self) }
+  claim @actor_count() + result.size == (old self).actor_count()
+
   verdict = @analyze() catch _ {
     panic("a system only stores the addresses of its own actors")
   }
@@ -26,6 +29,8 @@ pub fn System.collect(edit self) -> ignorable List<Freed<State>> {
   var freed = List<Freed<State>>()
   freed.reserve(garbage.size)
   for position in reverse garbage {
+    invariant @actors.size + freed.size == old @actors.size
+    invariant if (old self).is_valid() { @has_only_actors_of(old self) }
     invariant if (old self).is_valid() {
       @is_valid() and @remembers(old self) and every each in freed { @has_expired(each.address) }
     }
@@ -75,7 +80,7 @@ fn System.analyze(self) -> Verdict {
 fn System.record_reasons(edit self, verdict: Verdict) {
   claim @positions == old @positions and @vacancies == old @vacancies
   claim @actors.size == old @actors.size
-  claim every i, actor in @actors { actor.address == (old @actors)[i].address }
+  claim every i, actor in @actors { is_untouched(actor, (old @actors)[i]) }
 
   slots = @actors.map(actor => actor.address.slot)
   for position, edit actor in @actors {
@@ -88,6 +93,9 @@ fn System.free(edit self, position: u32) -> Freed<State> {
     @is_valid() and @remembers(old self) and @has_expired(result.address)
   }
 
+  claim @actors.size == old @actors.size - 1
+  claim if (old self).is_valid() { @has_only_actors_of(old self) }
+
   actor = @actors.swap_remove(position)
   if @actors.get(position) is some(moved) { @positions[moved.address.slot] = position }
 
@@ -98,4 +106,18 @@ fn System.free(edit self, position: u32) -> Freed<State> {
   }
 
   Freed { address, state: take actor.state }
+}
+
+// Whether each actor here was there before, at the same address and just as it is now.
+spec fn System.has_only_actors_of(self, before: System<State, Body>) -> Bool {
+  every actor in @actors {
+    before.find(actor.address) is some(earlier) and is_untouched(actor, earlier)
+  }
+}
+
+spec fn is_untouched<State: Owned, Body: Owned>(
+  actor: Actor<State, Body>,
+  earlier: Actor<State, Body>,
+) -> Bool {
+  identical(actor, Actor { ..earlier, reason: actor.reason })
 }
