@@ -15,9 +15,11 @@ type Shape =
   | relay      // Each knows the next. The first is busy, and the last knows actor 0.
   | zigzag     // Every other one is busy, and knows both of its neighbors.
   | hub        // Actor 0 knows them all.
+  | backlog    // Actor 0 has a message about each of them.
   | cliques    // They form busy groups of four, which are all garbage.
 
-data Plan { knows: List<u32>, is_busy: Bool }
+// Each number in `mail` is the one address in a queued message.
+data Plan { knows: List<u32>, is_busy: Bool, mail: List<u32> = [] }
 data Mismatch { what: Text }
 
 Mismatch is Shown {
@@ -27,9 +29,11 @@ Mismatch is Shown {
 fn Shape.plan(self, number: Int, size: Int, edit rng: random.Rng) -> Plan {
   next = u32((number + 1) % size)
   if number == 0 {
+    everyone = List.filled_by(size, other => u32(other))
     knows: List<u32> = match self {
       :known_web => [next]
-      :hub => List.filled_by(size, other => u32(other))
+      :hub => everyone
+      :backlog => return Plan { knows: [], is_busy: false, mail: everyone }
       :stray_web | :relay | :zigzag | :cliques => []
     }
 
@@ -46,7 +50,7 @@ fn Shape.plan(self, number: Int, size: Int, edit rng: random.Rng) -> Plan {
       knows: [u32(number - 1), u32(min(number + 1, size - 1))],
       is_busy: true,
     }
-    :zigzag | :hub => Plan { knows: [], is_busy: false }
+    :zigzag | :hub | :backlog => Plan { knows: [], is_busy: false }
     :cliques => {
       first = number - (number - 1) % 4
       Plan { knows: List.filled_by(4, i => u32(min(first + i, size - 1))), is_busy: true }
@@ -76,6 +80,7 @@ fn time_snapshot(shape: Shape, size: Int) -> Text {
   for number in 0..size {
     plan = shape.plan(number, size, edit rng)
     snapshot.add_actor(plan.knows, if plan.is_busy { :busy } else { :idle }, number == 0)
+    for target in plan.mail { snapshot.add_message(u32(number), [target]) }
   }
 
   timed(size, () => {
@@ -91,6 +96,7 @@ fn time_system(shape: Shape, size: Int) -> Text {
   for number, address in addresses {
     plan = shape.plan(number, size, edit rng)
     for target in plan.knows { system.learn(address, addresses[target]) }
+    for target in plan.mail { system.send(address, 0, [addresses[target]]) }
     if plan.is_busy { system.start(address) }
   }
 
