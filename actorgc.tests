@@ -126,3 +126,16 @@ test "a slot is retired before its generation can wrap around" {
   system.collect()
   expect system.spawn("next").slot == 1
 }
+
+test "an explanation describes the last collection" {
+  var system = Named.new()
+  door = system.spawn("door", faces_outside: true)
+  guest = system.spawn("guest")
+  system.learn(door, guest)
+  system.collect()
+
+  system.forget(door, guest)
+  latecomer = system.spawn("latecomer", faces_outside: true)
+  expect system.explain(guest) == [:faces_outside(door), :knows(door, guest, :address_list)]
+  expect system.why(latecomer) is none and system.explain(latecomer) is none
+}

@@ -40,6 +40,12 @@ test "an explanation doesn't go the long way around" {
   expect story([printer] + workers, 5) == "#0 faces the outside. #5 knows #0. #5 is busy."
 }
 
+test "the path from the outside is a shortest one" {
+  far = [Actor { knows: [1], faces_outside: true }, Actor { knows: [2] }, Actor {}]
+  world = far[..] + [Actor { knows: [1, 2], faces_outside: true }]
+  expect story(world, 2) == "#3 faces the outside. #3 knows #2."
+}
+
 fn is_true(fact: Fact<u32>, world: [Actor]) -> Bool {
   match fact {
     :faces_outside(actor) => world[actor].faces_outside
