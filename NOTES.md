@@ -12,3 +12,11 @@
 5. A freed actor's address never reaches another actor.
 6. Every survivor has an explanation that's true, and is enough by itself to keep that actor.
 7. A collection takes time in proportion to the actors, addresses and messages that there are now.
+
+## Other rules
+- A freed actor's queued messages are dropped without being delivered.
+- `why` and `explain` describe the last collection, whatever has changed since, and return none for an actor that was spawned after it.
+- An explanation of an actor that the outside can reach follows a shortest path. Any other is enough to keep its actor, but may not be the shortest.
+- An address list holds each address once, so one `forget` undoes any number of `learn`s. Forgetting an address that isn't there, or whose actor has been freed, does nothing.
+- A busy actor may receive more messages, and knows all of their addresses until it finishes.
+- `send` doesn't ask who the sender is, so nothing checks that an actor only sends to those that it knows.

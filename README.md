@@ -1,3 +1,104 @@
 # actorgc
 
-A garbage collector for message-passing actors. SPEC.md describes it, and NOTES.md lists its rules.
+A garbage collector for message-passing actors. It frees the ones that can never communicate with the outside world, even if they're busy, and keeps the ones that could, even if nobody knows them. It can say why it kept each survivor.
+
+Add it with `stet add DIR scope/actorgc`, where DIR is this folder and `scope` is a name of your choice.
+
+```stet
+import scope/actorgc { System }
+
+fn main() {
+  // Each actor's state is a name, and each message's body is a number.
+  var system = System<Text, Int>.new()
+  printer = system.spawn("Printer", faces_outside: true)
+
+  // Nobody knows the reporter, but its mail has the printer's address.
+  reporter = system.spawn("Reporter")
+  system.send(reporter, 1, [printer])
+
+  // The spinner has work to do, but no way to tell anyone.
+  spinner = system.spawn("Spinner")
+  system.send(spinner, 2, [spinner])
+
+  for freed in system.collect() { Console.print("Freed {freed.state}") }
+  for fact in system.explain(reporter) else [] {
+    Console.print(fact.sentence(actor => system.state(actor) else "?"))
+  }
+}
+```
+```text
+Freed Spinner
+Printer faces the outside.
+A message for Reporter mentions Printer.
+Reporter has mail.
+```
+
+demo/main.stet is a whole runtime in 70 lines. Run it with `stet build demo/main.stet -o tmp/demo && tmp/demo`.
+
+## Who survives
+An actor *knows* the addresses in its address list, in its queued messages, and in the message that it's handling. It *can run* if it faces the outside, is busy, has mail, or is known to one that can run. The survivors are:
+- each actor that faces the outside
+- each actor that a survivor knows
+- each actor that can run and knows a survivor
+
+The collector can't see inside states or message bodies, or into your own variables. So `learn` each address that an actor keeps, pass a message's addresses beside its body, and mark an actor as facing the outside if other code sends to it. If you miss one, its actor may be freed early, and calls with that address then fail with `:no_such_actor`.
+
+## The calls of a System
+| Call | What it does |
+|-|-|
+| `spawn(state, faces_outside)` | Adds an idle actor and returns its address. Have its parent `learn` it before the next collection. |
+| `learn(holder, target)`, `forget(holder, target)` | Change an address list. |
+| `send(recipient, body, addresses)` | Queues a message. |
+| `receive(actor)` | Takes the oldest message, and makes the actor busy. |
+| `start(actor)`, `finish(actor)` | Make an actor busy with no message, and make it idle. |
+| `set_faces_outside(actor, flag)` | Changes whether an actor faces the outside. |
+| `state(actor)` | Returns the state, which you can change in place. |
+| `has`, `is_busy`, `mail_count`, `address_list`, `addresses`, `actor_count` | Read the system. |
+| `collect()` | Frees the useless actors, and returns their addresses and states. |
+| `why(actor)` | Says what could wake a survivor of the last collection, and its first step toward the outside. |
+| `explain(actor)` | Follows those steps, and returns facts that are enough to keep that survivor. |
+
+## If you store actors yourself
+Describe them in a Snapshot, which numbers them from 0, and free the garbage yourself. The actors have to hold still while you describe them, and a message in transit counts as queued. A Verdict has `survives`, `why` and `explain` too.
+
+```stet
+import scope/actorgc/snapshot { Snapshot }
+
+fn main() {
+  var snapshot = Snapshot.new()
+  snapshot.add_actor([], :idle, faces_outside: true)
+  snapshot.add_actor([0], :idle)  // Actor 1 knows actor 0, but nothing can wake it.
+  snapshot.add_actor([], :idle)
+  snapshot.add_message(2, [0])  // Actor 2 has mail that mentions actor 0.
+  Console.print("{snapshot.analyze().garbage()}")  // This prints [1].
+}
+```
+
+## Speed and limits
+A collection takes time in proportion to the actors, addresses and messages that there are, and doesn't recurse. `why` takes constant time, and `explain` takes time in proportion to its answer. These times are for a million actors, on one core:
+
+| The actors | `Snapshot.analyze` | `System.collect` |
+|-|-:|-:|
+| Each knows four, and the outside reaches them all | 0.1 s | 0.2 s |
+| Each knows four, and the outside reaches none, but they all survive | 0.2 s | 0.5 s |
+| One chain, whose addresses point in alternate directions | 0.07 s | 0.13 s |
+| Busy cliques, all garbage | 0.03 s | 0.15 s |
+
+The slowest of those takes about 15 s for thirty million. To time your machine, run `stet build test/scale.stet -o tmp/scale && tmp/scale 1000000`.
+
+A System or a Snapshot holds up to 2^32 actors. A System drops a freed actor's address list and mail, and keeps its slot for a later actor.
+
+## What's proved
+The proofs are about a System's bookkeeping, and are checked with Int as the state and the body.
+- Once `collect` has returned an actor's address, that address never names an actor again.
+- A collection leaves each survivor's address, state, address list and mail as they were, and returns as many actors as it removes.
+- `send` puts its message at the back of the mailbox and `receive` takes the one at the front, and neither changes another actor.
+- `send` and `learn` are refused exactly when one of their addresses names no actor, and then change nothing.
+
+## What's only tested
+- **Which actors survive.** The answer is compared with a plain collector, and with a simulation in which actors really pass on every address that they can, on 4,096 systems of three actors and on random larger ones.
+- **Explanations.** On those small systems and on random ones, each fact is true, and a system with only those facts keeps the actor.
+- **The rest of a System,** including that no survivor holds a freed address. It's compared with a plain list over long series of calls.
+- **Time.** test/scale.stet collects a million actors in each of seven shapes.
+
+Indexes are checked at run time where they aren't proved, and asking a Verdict about a number that its snapshot didn't have panics.
