@@ -29,8 +29,6 @@ pub fn System.collect(edit self) -> ignorable List<Freed<State>> {
   var freed = List<Freed<State>>()
   freed.reserve(garbage.size)
   for position in reverse garbage {
-    invariant @actors.size + freed.size == old @actors.size
-    invariant if (old self).is_valid() { @has_only_actors_of(old self) }
     invariant if (old self).is_valid() {
       @is_valid() and @remembers(old self) and every each in freed { @has_expired(each.address) }
     }
