@@ -1,5 +1,6 @@
 // Times a busy service for twenty rounds, first in a System, and then in a runtime that stores the
-// same actors itself and describes them in a Snapshot. It fails if the two free different actors.
+// same actors itself and describes them in a Snapshot. It fails if the two free different actors,
+// or if any answer isn't the one that the package gave before it was tuned.
 import actorgc { Address, System }
 import random
 import actorgc/reasons { Fact }
@@ -8,9 +9,14 @@ import actorgc/snapshot { Activity, Snapshot }
 const rounds = 20
 const door_count = 40
 const router_count = 8
+const default_actors = 1_000_000
 const usage = "usage: load [both | system | snapshot] [ACTORS] [MESSAGES IN A BURST]"
 
-data Options { actors: Int = 1_000_000, burst: Int = 1000 }
+// What the untuned package answered, with the default number of actors.
+const system_digest: u64 = 0xb49e_7b42_040f_9499
+const snapshot_digest: u64 = 0xe2ab_3bde_28cd_3db1
+
+data Options { actors: Int = default_actors, burst: Int = 1000 }
 data Mismatch { what: Text }
 
 Mismatch is Shown {
@@ -379,13 +385,22 @@ fn measure<R: Runtime>(take runtime: R, options: Options, title: Str, parts: [St
   report
 }
 
+fn checked(take report: Report, options: Options, digest: u64) -> Report {
+  if options.actors == default_actors and report.digest != digest {
+    fail Mismatch { what: "an answer has changed" }
+  }
+
+  report
+}
+
 fn in_system(options: Options) -> Report {
   parts = ["set up", "spawn", "messages", "forget", "collect", "explain"]
-  measure(InSystem {}, options, "System", parts)
+  checked(measure(InSystem {}, options, "System", parts), options, system_digest)
 }
 
 fn in_snapshots(options: Options) -> Report {
-  measure(OwnStore {}, options, "Snapshot", ["describe", "analyze", "explain"])
+  parts = ["describe", "analyze", "explain"]
+  checked(measure(OwnStore {}, options, "Snapshot", parts), options, snapshot_digest)
 }
 
 fn number_at(args: [Text], at: Int, least: Int) -> Int? {

@@ -1,9 +1,10 @@
 // Makes long series of calls on a System and on a plain list of actors, and compares the two.
 import random
-import ../actorgc { Address, Fact, System, SystemError }
+import ../actorgc { Address, Fact, Reason, System, SystemError }
 import ../reasons
 import ./explanations
 import ./plain
+import ./plain_search
 import ./worlds { Actor }
 
 // The model numbers actors in the order that they were spawned, and never reuses a number. It sets
@@ -16,10 +17,16 @@ type ModelActor {
   known: List<u32> = [],
   in_hand: List<u32> = [],
   mail: List<(Int, List<u32>)> = [],
+  reason: Reason? = none,
 }
 
 // An actor's state is its number, and a message's body is a random one.
-type Pair { system: System<u32, Int>, model: List<ModelActor>, rng: random.Rng }
+type Pair {
+  system: System<u32, Int>,
+  model: List<ModelActor>,
+  order: List<u32> = [],  // The actors that are alive, as `addresses` lists them.
+  rng: random.Rng,
+}
 
 type Step = spawn | learn | forget | send | receive | start | finish | turn | collect
 
@@ -39,6 +46,7 @@ fn Pair.addresses(self, numbers: [u32]) -> List<Address> {
 fn Pair.spawn(edit self, faces_outside: Bool) {
   address = @system.spawn(u32(@model.size), faces_outside)
   expect @model.all(actor => actor.address != address)
+  @order.push(u32(@model.size))
   @model.push(ModelActor { address, faces_outside })
 }
 
@@ -56,7 +64,7 @@ fn Pair.apply(edit self, step: Step, number: u32, others: [u32]) {
     }
     :forget => {
       @system.forget(address, carried[0])
-      actor.known.retain(target => target != others[0])
+      if actor.known.find(others[0]) is some(at) { actor.known.swap_remove(at) }
     }
     :send => {
       body = @rng.below(1000)
@@ -98,7 +106,10 @@ fn Pair.collect(edit self) {
   })
 
   expected = plain.garbage(world).filter(number => not @model[number].is_freed)
-  freed = @system.collect().sorted_by(each => each.state)
+  in_order = @system.collect()
+  expect in_order.map(each => each.state) == @collect_model(world)
+
+  freed = in_order.sorted_by(each => each.state)
   expect freed.map(each => each.state) == expected
   expect freed.map(each => each.address) == @addresses(expected)
   for number in expected {
@@ -110,6 +121,29 @@ fn Pair.collect(edit self) {
     facts = @system.explain(actor.address) else continue
     explanations.expect_explains(facts.map(fact => @numbered(fact)), u32(number), world)
   }
+}
+
+// Gives each actor the plain search's reason, and returns the rest in the order that they're freed.
+fn Pair.collect_model(edit self, world: [Actor]) -> List<u32> {
+  order = copy @order
+  found = plain_search.reasons(order.map(number => Actor {
+    ..world[number],
+    knows: positions(world[number].knows, order),
+    mail: world[number].mail.map(addresses => positions(addresses, order)),
+  }))
+
+  addresses = @addresses(order)
+  var freed = List<u32>()
+  for position, reason in reverse found {
+    @model[order[position]].reason = reason.map(each => each.renamed(other => addresses[other]))
+    if reason is none { freed.push(@order.swap_remove(position)) }
+  }
+
+  freed
+}
+
+fn positions(numbers: [u32], order: [u32]) -> List<u32> {
+  numbers.map(number => u32(order.find(number) else panic("a freed actor is still known")))
 }
 
 fn Pair.numbered(self, fact: Fact) -> reasons.Fact<u32> {
@@ -129,31 +163,32 @@ fn Pair.expect_alike(self) {
   alive = @numbers().filter(number => not @model[number].is_freed)
   expect @system.actor_count() == alive.size
   expect Set.of(@system.addresses()) == Set.of(@addresses(alive))
+  expect @system.addresses() == @addresses(@order)
   for number, actor in @model {
     expect @system.has(actor.address) != actor.is_freed
+    expect @system.why(actor.address) == actor.reason
     if actor.is_freed { continue }
 
     expect @system.state(actor.address) == u32(number)
     expect @system.is_busy(actor.address) == actor.is_busy
     expect @system.mail_count(actor.address) == actor.mail.size
-    expect Set.of(@system.address_list(actor.address)) == Set.of(@addresses(actor.known))
+    expect @system.address_list(actor.address) == @addresses(actor.known)
 
     held = actor.known + actor.in_hand + actor.mail.flat_map(message => message.1)
     expect held.all(target => @system.has(@model[target].address))
   }
 }
 
-test "a system behaves like a plain list of actors, through many collections" (seed: u64) {
+// `weights` says how often to take each Step, and `most_carried` limits a message's addresses.
+fn run_history(seed: u64, weights: [F64], most_carried: Int) {
   var pair = Pair { system: System.new(), model: [], rng: random.new(seed) }
   pair.spawn(true)
   for _ in 0..150 {
-    step = Step.all[
-      pair.rng.weighted([4.0, 5.0, 3.0, 4.0, 3.0, 1.0, 2.0, 0.5, 1.0]) else panic("no weights")
-    ]
+    step = Step.all[pair.rng.weighted(weights) else panic("no weights")]
     number = pair.pick()
     other_count = match step {
       :learn | :forget => 1
-      :send => pair.rng.below(3)
+      :send => pair.rng.below(most_carried + 1)
       else => 0
     }
 
@@ -173,4 +208,16 @@ test "a system behaves like a plain list of actors, through many collections" (s
 
     pair.expect_alike()
   }
+}
+
+test "a system behaves like a plain list of actors, through many collections" (seed: u64) {
+  run_history(seed, [4.0, 5.0, 3.0, 4.0, 3.0, 1.0, 2.0, 0.5, 1.0], 2)
+}
+
+test "a system behaves like a plain list of actors that have long address lists" (seed: u64) {
+  run_history(seed, [1.5, 14.0, 5.0, 0.5, 0.5, 0.5, 0.5, 0.3, 0.5], 2)
+}
+
+test "a system behaves like a plain list of actors that have much mail" (seed: u64) {
+  run_history(seed, [1.0, 0.5, 0.5, 8.0, 7.0, 0.5, 2.0, 0.5, 1.0], 5)
 }

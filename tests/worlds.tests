@@ -55,6 +55,6 @@ pub fn random_world(seed: u64, max_size: Size) -> List<Actor> {
   })
 }
 
-fn random_addresses(edit rng: random.Rng, size: Size, most: Size) -> List<u32> {
+pub fn random_addresses(edit rng: random.Rng, size: Size, most: Size) -> List<u32> {
   List.filled_by(rng.below(most + 1), _ => u32(rng.below(size)))
 }
