@@ -8,168 +8,144 @@
 // Following an address backward needs an index, which costs more than the rest. So ordinary marking
 // goes first, and only the *strays* are indexed: the wakeable actors that it didn't reach.
 
-part of snapshot
+part waking, rescue
 
-// Visiting an actor reads its row and then its addresses, and each read is likely to miss the
-// cache. So the row is fetched `far_ahead` in the queue, and the addresses `near_ahead`, once it
-// has come.
-const far_ahead = 16
-const near_ahead = 8
+import ./bits { Bits }
+import ./reasons { Contact, Place, Reason, Waking }
 
-// Whether the search followed an address from its holder to the actor that it names, or back.
-type Direction = forward | backward
+// Up to four addresses, so that most actors cost the search one read from memory. The spare places
+// repeat an address or hold the actor's own, neither of which makes a difference to the search.
+internal type Row = [u32; 4]
 
-// How the search came to an actor: `waker` made it wakeable, and `contact` made it a survivor.
-// It's a flat Reason, so that marking an actor writes just twelve bytes, in one place.
-type Trail {
-  waker: u32 = 0,
+// The reasons that actors have to run. One with none is dormant, until it's sent a message.
+internal data Statuses { outside: Bits = Bits {}, busy: Bits = Bits {}, has_mail: Bits = Bits {} }
+
+internal fn Statuses.grow_to(edit self, count: Size) {
+  @outside.grow_to(count)
+  @busy.grow_to(count)
+  @has_mail.grow_to(count)
+}
+
+const prefetch_depth = 3
+
+// What the search needs to know of some actors, whose numbers may have gaps.
+internal trait Graph {
+  // Has a row for every number.
+  all_rows(self) -> [Row]
+  all_statuses(self) -> read Statuses
+
+  // Whether an actor's row is all that it knows. If not, only `each_known` can say what it knows.
+  fits_row(self, actor: u32) -> Bool
+
+  // Visits each address that an actor knows: its own, and then those in its mail, newest first.
+  each_known(self, holder: u32, visit: fn(u32, Place))
+
+  // Starts to load some of what `each_known` will read. It's called with each depth in turn, so it
+  // can follow the links that the last call loaded.
+  prefetch_known(self, holder: u32, depth: Int)
+
+  // Visits at least each word of a Bits that has an actor in it.
+  each_word(self, visit: fn(Size))
+
+  // Returns the actors whose bits are set, or else clear, in the order that breaks ties.
+  select(self, bits: Bits, is_set: Bool) -> List<u32>
+}
+
+// What a search found. It's complete by itself, so it stays true when the graph changes.
+internal type Findings {
+  statuses: Statuses = Statuses {},
+  reached: Bits = Bits {},  // The actors that the outside can reach.
+  survivors: Bits = Bits {},
+  woken_by_mail: Bits = Bits {},  // The actors whose waker has their address in its mail.
+
+  // For an actor that's reached, this is its waker, which is also its contact. For a stray, it's an
+  // index of `strays`.
+  links: List<u32> = [],
+  strays: List<Stray> = [],
+}
+
+// `waker` made it wakeable, and if it survives, `contact` made it a survivor.
+type Stray {
+  actor: u32,
+  waker: u32,
   contact: u32 = 0,
-  waker_place: Place = :address_list,
   contact_place: Place = :address_list,
   direction: Direction = :forward,
 }
 
-// A breadth-first search. Each pass starts with an empty queue, and keeps the earlier ones' marks.
-type Search { marked: BitSet, queue: List<u32>, trails: List<Trail> }
+// Whether the search followed an address from its holder to the actor that it names, or back.
+type Direction = forward | backward
 
-fn search(snapshot: Snapshot) -> Verdict {
-  count = snapshot.actor_count()
-  var search = Search {
-    marked: BitSet.of_words(List.filled(count.ceil_div(64), u64(0))),
-    queue: [],
-    trails: List.filled(count, Trail {}),
+internal fn Findings.new() -> Findings { Findings {} }
+
+// Replaces the findings with those for a graph. If they were for an earlier state of it, the time
+// that this takes doesn't depend on the gaps in its numbers.
+internal fn Findings.search(edit self, graph: any Graph) {
+  @start_over(graph)
+  @wake(graph, graph.select(@statuses.outside, true))
+  graph.each_word(at => @reached.words[at] = @survivors.words[at])
+
+  // For now the survivors' bits also mark the strays.
+  unreached = graph.select(@reached, false)
+  @wake(graph, unreached.filter(actor => @statuses.busy.has(actor) | @statuses.has_mail.has(actor)))
+  for actor in unreached {
+    if not @survivors.has(actor) { continue }
+    waker = replace(edit @links[actor], u32(@strays.size))
+    @strays.push(Stray { actor, waker })
   }
 
-  search.queue.reserve(count)
-  search.wake(snapshot, status => status is :faces_outside)
-  known_outside = copy search.marked
-
-  search.wake(snapshot, status => status is not :dormant)
-  var strays = replace(edit search.marked, known_outside)
-  strays.remove_all(search.marked)
-
-  search.rescue(snapshot, strays)
-  Verdict {
-    actor_count: count,
-    survivors: take search.marked,
-    statuses: snapshot.statuses,
-    trails: take search.trails,
-  }
+  graph.each_word(at => @survivors.words[at] = @reached.words[at])
+  @rescue(graph)
 }
 
-// Marks each actor whose status passes `is_start`, and all that those could wake.
-fn Search.wake(edit self, snapshot: Snapshot, is_start: fn(Status) -> Bool) {
-  @queue.clear()
-  for actor, status in snapshot.statuses {
-    if is_start(status) and @marked.add(actor) { @queue.push(u32(actor)) }
-  }
+fn Findings.start_over(edit self, graph: any Graph) {
+  count = graph.all_rows().size
+  @statuses.grow_to(count)
+  @reached.grow_to(count)
+  @survivors.grow_to(count)
+  @woken_by_mail.grow_to(count)
+  @links.grow_to(count, 0)
+  @strays.clear()
 
-  var done = 0
-  while done < @queue.size {
-    snapshot.prefetch(@queue[done..])
-    holder = @queue[done]
-    snapshot.each_known(holder, (target, place) => if @marked.add(target) {
-      @queue.push(target)
-      @trails[target] = Trail {
-        waker: holder,
-        contact: holder,
-        waker_place: place,
-        contact_place: place,
-      }
-    })
-
-    done += 1
-  }
-}
-
-// Given that the marked actors are survivors, marks the strays that are joined to them. No marked
-// actor knows a stray to begin with, so this starts from the strays that know a marked one.
-fn Search.rescue(edit self, snapshot: Snapshot, take strays: BitSet) {
-  @queue.clear()
-  strays.each_in(0, snapshot.actor_count(), stray => {
-    var found: Link? = none
-    snapshot.each_known(u32(stray), (target, place) => {
-      if found is none and @marked.has(target) { found = Link { actor: target, place } }
-    })
-
-    if found is some(link) { @join(u32(stray), link, :backward) }
+  statuses = graph.all_statuses()
+  graph.each_word(at => {
+    @statuses.outside.words[at] = statuses.outside.words[at]
+    @statuses.busy.words[at] = statuses.busy.words[at]
+    @statuses.has_mail.words[at] = statuses.has_mail.words[at]
+    @survivors.words[at] = 0
+    @woken_by_mail.words[at] = 0
   })
+}
 
-  if @queue.is_empty() { return }
+// It's false for a number that the graph didn't have.
+internal fn Findings.survives(self, actor: u32) -> Bool {
+  actor < @links.size and @survivors.has(actor)
+}
 
-  // These weren't marked as they were found, or one could be explained by a long chain of others.
-  for stray in @queue { @marked.add(stray) }
-  strays.remove_all(@marked)
+internal fn Findings.survivor_bits(self) -> read Bits { @survivors }
 
-  index = HolderIndex.of(snapshot, strays)
-  var done = 0
-  while done < @queue.size {
-    snapshot.prefetch(@queue[done..])
-    index.prefetch(@queue[done..])
-    survivor = @queue[done]
-    snapshot.each_known(survivor, (target, place) => {
-      if @marked.add(target) { @join(target, Link { actor: survivor, place }, :forward) }
-    })
-
-    for holder in index.holders_of(survivor) {
-      if @marked.add(holder.actor) {
-        @join(holder.actor, Link { actor: survivor, place: holder.place }, :backward)
-      }
-    }
-
-    done += 1
+internal fn Findings.why(self, actor: u32) -> Reason<u32>? {
+  if not @survives(actor) { return none }
+  if @statuses.outside.has(actor) {
+    return Reason { waking: :faces_outside, contact: :faces_outside }
   }
+
+  link = @links[actor]
+  place: Place = if @woken_by_mail.has(actor) { :mailbox } else { :address_list }
+  if @reached.has(actor) {
+    return Reason { waking: @waking(actor, link, place), contact: :known_by(link, place) }
+  }
+
+  stray = @strays[link]
+  contact: Contact<u32> = match stray.direction {
+    :forward => :known_by(stray.contact, stray.contact_place)
+    :backward => :knows(stray.contact, stray.contact_place)
+  }
+
+  Reason { waking: @waking(actor, stray.waker, place), contact }
 }
 
-inline fn Snapshot.prefetch(self, upcoming: [u32]) {
-  if upcoming.size <= far_ahead { return }
-  @rows.prefetch(upcoming[far_ahead])
-  row = @rows[upcoming[near_ahead]]
-  @listed.prefetch(row.first_listed)
-  @mailed.prefetch(row.last_mailed - 1)
-}
-
-// Queues a stray that has turned out to survive, and records which survivor it's joined to.
-inline fn Search.join(edit self, stray: u32, survivor: Link, direction: Direction) {
-  @queue.push(stray)
-  edit trail = @trails[stray]
-  trail.contact = survivor.actor
-  trail.contact_place = survivor.place
-  trail.direction = direction
-}
-
-// The actor at one end of an address, and where the holder keeps that address.
-type Link { actor: u32, place: Place }
-
-// For each actor, those among some set of actors that have its address.
-type HolderIndex { starts: List<Size>, holders: List<Link> }
-
-// This is a counting sort of the addresses, by the actor that each one names.
-fn HolderIndex.of(snapshot: Snapshot, among: BitSet) -> HolderIndex {
-  count = snapshot.actor_count()
-  var starts = List<Size>.filled(count + 1, 0)
-  among.each_in(0, count, holder => {
-    snapshot.each_known(u32(holder), (target, _) => starts[target] += 1)
-  })
-
-  // Each entry becomes the end of its group, and moves back to the start as the group is filled.
-  for actor in 1..=count { starts[actor] += starts[actor - 1] }
-
-  var holders = List.filled(starts[count], Link { actor: 0, place: :address_list })
-  among.each_in(0, count, holder => snapshot.each_known(u32(holder), (target, place) => {
-    starts[target] -= 1
-    holders[starts[target]] = Link { actor: u32(holder), place }
-  }))
-
-  HolderIndex { starts, holders }
-}
-
-fn HolderIndex.holders_of(self, actor: u32) -> [Link] {
-  @holders[@starts[actor]..@starts[Int(actor) + 1]]
-}
-
-inline fn HolderIndex.prefetch(self, upcoming: [u32]) {
-  if upcoming.size <= far_ahead { return }
-  @starts.prefetch(upcoming[far_ahead])
-  @holders.prefetch(@starts[upcoming[near_ahead]])
+fn Findings.waking(self, actor: u32, waker: u32, place: Place) -> Waking<u32> {
+  if @statuses.busy.has(actor) { return :busy }
+  if @statuses.has_mail.has(actor) { :has_mail } else { :known_by(waker, place) }
 }

@@ -3,10 +3,10 @@
 
 pub module
 
-part search
-
-import bitset { BitSet }
-import ./reasons { Contact, Fact, Place, Reason, Waking }
+import hint
+import ./bits { Bits }
+import ./reasons { Fact, Place, Reason }
+import ./search { Findings, Graph, Row, Statuses }
 
 // What an actor is doing, apart from any mail that's waiting for it.
 pub type Activity = idle | busy
@@ -22,11 +22,10 @@ SnapshotError is Shown {
   }
 }
 
-// The strongest reason that an actor has to run. A dormant one has none, until it's sent a message.
-type Status = dormant | has_mail | busy | faces_outside
-
-// An actor's address list starts at `first_listed`, and ends where the next row's starts.
-type Row { first_listed: Size, last_mailed: MailLink }
+// The rest of what an actor knows, if it has more than four addresses or any in its mail. The last
+// place in its row is then the annex's index. Its list goes on from `first_listed`, and ends where
+// the next annex's starts.
+type Annex { first_listed: Size, last_mailed: MailLink = no_mail }
 
 // Messages may be added in any order, so the addresses in one actor's mail form a linked list.
 type Mailed { target: u32, previous: MailLink }
@@ -36,119 +35,160 @@ type MailLink = Size
 
 const no_mail = 0
 
+// The bits get room for this many actors at a time.
+const block_size = 512
+
 pub type Snapshot {
-  statuses: List<Status>,
-  rows: List<Row>,  // There's one for each actor, and an empty one that ends the last actor's list.
-  listed: List<u32>,
-  mailed: List<Mailed>,
+  rows: List<Row> = [],
+  statuses: Statuses = Statuses {},
+  has_annex: Bits = Bits {},
+  annexes: List<Annex>,  // There's an empty one at the end, which ends the last list.
+  listed: List<u32> = [],
+  mailed: List<Mailed> = [],
+  highest: Row = [0; 4],  // The greatest of these is at least as great as any address.
 }
 
-pub fn Snapshot.new() -> Snapshot {
-  rows = [Row { first_listed: 0, last_mailed: no_mail }]
-  Snapshot { statuses: [], rows, listed: [], mailed: [] }
-}
+pub fn Snapshot.new() -> Snapshot { Snapshot { annexes: [Annex { first_listed: 0 }] } }
 
-pub fn Snapshot.actor_count(self) -> Size { @statuses.size }
+pub fn Snapshot.actor_count(self) -> Size { @rows.size }
 
 // Adds an actor and returns its number. `addresses` may name actors that are added later. For a
 // busy actor, include those that came in the message that it's handling.
-pub fn Snapshot.add_actor(
+pub inline fn Snapshot.add_actor(
   edit self,
   addresses: [u32],
   activity: Activity,
   faces_outside: Bool = false,
 ) -> ignorable u32 fails SnapshotError {
-  number = u32.of(@statuses.size) else fail :too_many_actors
-  @statuses.push(
-    if faces_outside { :faces_outside } else if activity is :busy { :busy } else { :dormant }
-  )
-  @listed.extend(addresses)
-  @rows.push(Row { first_listed: @listed.size, last_mailed: no_mail })
+  number = u32.of(@rows.size) else fail :too_many_actors
+  if number % block_size == 0 { @make_room() }
+  if faces_outside { @statuses.outside.add(number) }
+  if activity is :busy { @statuses.busy.add(number) }
+
+  row = row_of(addresses, number)
+  for k in 0..4 { @highest[k] = max(@highest[k], row[k]) }
+  @rows.push(row)
+  if addresses.size > 4 { @add_annex(number, addresses[4..]) }
   number
+}
+
+fn Snapshot.make_room(edit self) {
+  hint.no_inline()
+  @statuses.grow_to(@rows.size + block_size)
+  @has_annex.grow_to(@rows.size + block_size)
+}
+
+// Returns the first four addresses. The length of a list is hard to predict, so this only branches
+// on whether it's empty.
+inline fn row_of(addresses: [u32], number: u32) -> Row {
+  if addresses.is_empty() { return [number; 4] }
+  last = addresses.size - 1
+  [addresses[0], addresses[min(1, last)], addresses[min(2, last)], addresses[min(3, last)]]
+}
+
+fn Snapshot.add_annex(edit self, actor: u32, addresses: [u32]) {
+  hint.no_inline()
+  @has_annex.add(actor)
+  @listed.push(replace(edit @rows[actor][3], u32(@annexes.size - 1)))
+  @listed.extend(addresses)
+  @annexes.push(Annex { first_listed: @listed.size })
+  for target in addresses { @highest[0] = max(@highest[0], target) }
 }
 
 // Adds a message that's queued for an actor, or is on its way there. The recipient has to have been
 // added already, but the actors whose addresses the message carries needn't have been.
 pub fn Snapshot.add_message(edit self, recipient: u32, addresses: [u32]) fails SnapshotError {
-  edit status = @statuses.get(recipient) else fail :no_such_actor(recipient)
-  if status is :dormant { status = :has_mail }
+  if recipient >= @actor_count() { fail :no_such_actor(recipient) }
+  @statuses.has_mail.add(recipient)
+  if addresses.is_empty() { return }
 
-  edit row = @rows[recipient]
+  if not @has_annex.has(recipient) { @add_annex(recipient, []) }
+  edit annex = @annexes[@rows[recipient][3]]
   for target in addresses {
-    @mailed.push(Mailed { target, previous: row.last_mailed })
-    row.last_mailed = @mailed.size
+    @highest[0] = max(@highest[0], target)
+    @mailed.push(Mailed { target, previous: annex.last_mailed })
+    annex.last_mailed = @mailed.size
   }
 }
 
 // Works out which actors survive. It fails if an address names an actor that was never added.
 pub fn Snapshot.analyze(self) -> Verdict fails SnapshotError {
-  for target in @listed {
-    if target >= @actor_count() { fail :no_such_actor(target) }
-  }
+  may_be_unknown = @highest.any(target => target >= @actor_count())
+  if may_be_unknown and @first_unknown() is some(target) { fail :no_such_actor(target) }
 
-  for mailed in @mailed {
-    if mailed.target >= @actor_count() { fail :no_such_actor(mailed.target) }
-  }
-
-  search(self)
+  var findings = Findings.new()
+  findings.search(self)
+  Verdict { actor_count: @actor_count(), findings }
 }
 
-// Calls `visit` with each address that an actor knows, from its own list and then from its mail.
-inline fn Snapshot.each_known(self, holder: u32, visit: fn(u32, Place)) {
-  row = @rows[holder]
-  for target in @listed[row.first_listed..@rows[Int(holder) + 1].first_listed] {
-    visit(target, :address_list)
+// Returns the first address that names no actor, from the address lists or else from the mail.
+fn Snapshot.first_unknown(self) -> u32? {
+  var found: u32? = none
+  for holder in 0..@actor_count() {
+    @each_known(u32(holder), (target, place) => {
+      if found is none and place is :address_list and target >= @actor_count() { found = target }
+    })
   }
 
-  var link = row.last_mailed
-  while link != no_mail {
-    mailed = @mailed[link - 1]
-    visit(mailed.target, :mailbox)
-    link = mailed.previous
+  found else @mailed.first_where(mailed => mailed.target >= @actor_count())?.target
+}
+
+Snapshot is Graph {
+  fn all_rows(self) -> [Row] { @rows }
+  fn all_statuses(self) -> read Statuses { @statuses }
+  fn fits_row(self, actor: u32) -> Bool { not @has_annex.has(actor) }
+
+  inline fn each_known(self, holder: u32, visit: fn(u32, Place)) {
+    row = @rows[holder]
+    for target in row[..3] { visit(target, :address_list) }
+    if not @has_annex.has(holder) { return visit(row[3], :address_list) }
+
+    annex = @annexes[row[3]]
+    for target in @listed[annex.first_listed..@annexes[Int(row[3]) + 1].first_listed] {
+      visit(target, :address_list)
+    }
+
+    var link = annex.last_mailed
+    while link != no_mail {
+      mailed = @mailed[link - 1]
+      visit(mailed.target, :mailbox)
+      link = mailed.previous
+    }
   }
+
+  fn prefetch_known(self, holder: u32, depth: Int) {
+    if depth == 0 { @annexes.prefetch(@rows[holder][3]) }
+    if depth == 1 {
+      annex = @annexes[@rows[holder][3]]
+      @listed.prefetch(annex.first_listed)
+      @mailed.prefetch(annex.last_mailed - 1)
+    }
+  }
+
+  fn each_word(self, visit: fn(Size)) {
+    for at in 0..@actor_count().ceil_div(64) { visit(at) }
+  }
+
+  fn select(self, bits: Bits, is_set: Bool) -> List<u32> { bits.select(@actor_count(), is_set) }
 }
 
 // Which of a snapshot's actors survive, and why.
-pub type Verdict {
-  pub readonly actor_count: Size,
-  survivors: BitSet,
-  statuses: List<Status>,
-  trails: List<Trail>,
-}
+pub type Verdict { pub readonly actor_count: Size, findings: Findings }
 
 pub fn Verdict.survives(self, actor: u32) -> Bool {
   require actor < @actor_count
 
-  @survivors.has(actor)
+  @findings.survives(actor)
 }
 
 // Returns the actors that can be freed, in ascending order.
-pub fn Verdict.garbage(self) -> List<u32> {
-  var garbage = List<u32>()
-  @survivors.complement(@actor_count).each_in(0, @actor_count, actor => garbage.push(u32(actor)))
-  garbage
-}
+pub fn Verdict.garbage(self) -> List<u32> { @findings.survivor_bits().select(@actor_count, false) }
 
 // Returns the immediate reason that an actor survives, in constant time, or none if it's garbage.
 pub fn Verdict.why(self, actor: u32) -> Reason<u32>? {
   require actor < @actor_count
 
-  if not @survives(actor) { return none }
-
-  trail = @trails[actor]
-  waking: Waking<u32> = match @statuses[actor] {
-    :faces_outside => return Reason { waking: :faces_outside, contact: :faces_outside }
-    :busy => :busy
-    :has_mail => :has_mail
-    :dormant => :known_by(trail.waker, trail.waker_place)
-  }
-
-  contact: Contact<u32> = match trail.direction {
-    :forward => :known_by(trail.contact, trail.contact_place)
-    :backward => :knows(trail.contact, trail.contact_place)
-  }
-
-  Reason { waking, contact }
+  @findings.why(actor)
 }
 
 // Returns facts that are enough to keep an actor alive, starting from the outside, or none if it's

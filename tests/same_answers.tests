@@ -41,3 +41,24 @@ test "with long address lists and long messages, the reasons are those of the pl
 
   expect_plain_reasons(world)
 }
+
+// The search only takes its queue in batches once that's long, which needs a large, dense world.
+test "in large worlds, the reasons are those of the plain search" (seed: u64) {
+  var rng = random.new(seed)
+  size = 600 + rng.below(600)
+  first_stray = size - 60
+  world = List.filled_by(size, number => {
+    among = if number < first_stray { first_stray } else { size }
+    most = if rng.chance(0.1) { 9 } else { 4 }
+    Actor {
+      knows: worlds.random_addresses(edit rng, among, most),
+      mail: List.filled_by(if rng.chance(0.1) { 2 } else { 0 }, _ => {
+        worlds.random_addresses(edit rng, among, 2)
+      }),
+      is_busy: rng.chance(0.1),
+      faces_outside: rng.chance(0.02),
+    }
+  })
+
+  expect_plain_reasons(world)
+}

@@ -54,6 +54,13 @@ test "an address of an actor that was never added is refused" {
   expect snapshot.add_message(0, []) fails :no_such_actor(0)
 }
 
+test "a refusal names the first unknown address in a list, or else the first in the mail" {
+  expect garbage([Actor { mail: [[7]] }, Actor { knows: [0, 0, 0, 8, 9] }]) fails :no_such_actor(8)
+  expect garbage([Actor { knows: [0, 0, 0, 0, 0, 9] }]) fails :no_such_actor(9)
+  expect garbage([Actor { knows: [0, 0, 0, 6], mail: [[7]] }]) fails :no_such_actor(6)
+  expect garbage([Actor { mail: [[0, 7], [8]] }]) fails :no_such_actor(7)
+}
+
 test "messages can be added in any order" {
   var snapshot = Snapshot.new()
   snapshot.add_actor([], :idle, faces_outside: true)

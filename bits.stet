@@ -1,0 +1,37 @@
+// A bit for each actor. A million of them fit in the processor's cache, where a byte each doesn't.
+// Unlike a BitSet it never grows by itself, so changing a bit takes no branch.
+
+internal data Bits { words: List<u64> = [] }
+
+// Makes room for the actors below `count`.
+internal fn Bits.grow_to(edit self, count: Size) { @words.grow_to(count.ceil_div(64), 0) }
+
+internal inline fn Bits.has(self, actor: u32) -> Bool { (@words[actor / 64] & bit(actor)) != 0 }
+
+// Returns whether the actor wasn't there already.
+internal inline fn Bits.add(edit self, actor: u32) -> ignorable Bool {
+  edit word = @words[actor / 64]
+  is_new = (word & bit(actor)) == 0
+  word |= bit(actor)
+  is_new
+}
+
+internal inline fn Bits.remove(edit self, actor: u32) { @words[actor / 64] &= ~bit(actor) }
+
+// Returns the actors below `count` whose bits are set, or else clear, in ascending order.
+internal fn Bits.select(self, count: Size, is_set: Bool) -> List<u32> {
+  var actors = List<u32>()
+  for at, word in @words {
+    var rest = if is_set { word } else { ~word }
+    while rest != 0 {
+      actor = at * 64 + rest.trailing_zeros()
+      if actor >= count { return actors }
+      actors.push(u32(actor))
+      rest &= rest - 1
+    }
+  }
+
+  actors
+}
+
+inline fn bit(actor: u32) -> u64 { u64(1) << Int(actor % 64) }

@@ -1,0 +1,97 @@
+// Finds the strays that are joined to the actors that the outside can reach.
+
+part of search
+
+// The actor at one end of an address, and where the holder keeps that address.
+type Link { actor: u32, place: Place }
+
+// No reached actor knows a stray, so this starts from the strays that know a reached one.
+fn Findings.rescue(edit self, graph: any Graph) {
+  var queue = List<u32>(), others = List<u32>()
+  for edit stray in @strays {
+    if first_reached(graph, stray.actor, @reached) is some(link) {
+      stray.join(link, :backward)
+      @survivors.add(stray.actor)
+      queue.push(stray.actor)
+    } else {
+      others.push(stray.actor)
+    }
+  }
+
+  if queue.is_empty() or others.is_empty() { return }
+
+  index = HolderIndex.of(graph, others, @links, @strays.size)
+  var done = 0
+  while done < queue.size {
+    index.prefetch(queue[done..], graph.all_rows(), @links)
+    survivor = queue[done]
+    graph.each_known(survivor, (target, place) => if @survivors.add(target) {
+      @strays[@links[target]].join(Link { actor: survivor, place }, :forward)
+      queue.push(target)
+    })
+
+    for holder in index.holders_of(@links[survivor]) {
+      if not @survivors.add(holder.actor) { continue }
+      @strays[@links[holder.actor]].join(Link { actor: survivor, place: holder.place }, :backward)
+      queue.push(holder.actor)
+    }
+
+    done += 1
+  }
+}
+
+inline fn first_reached(graph: any Graph, stray: u32, reached: Bits) -> Link? {
+  var found: Link? = none
+  graph.each_known(stray, (target, place) => {
+    if found is none and reached.has(target) { found = Link { actor: target, place } }
+  })
+
+  found
+}
+
+// Records which survivor a stray is joined to.
+fn Stray.join(edit self, survivor: Link, direction: Direction) {
+  @contact = survivor.actor
+  @contact_place = survivor.place
+  @direction = direction
+}
+
+// For each stray, by its index, those among some set of strays that have its address.
+type HolderIndex { starts: List<Size>, holders: List<Link> }
+
+// This is a counting sort of the addresses, by the stray that each one names. Those `among` know no
+// actor that's reached, so `links` has an index below `count` for each one that they do know.
+fn HolderIndex.of(graph: any Graph, among: [u32], links: [u32], count: Size) -> HolderIndex {
+  var starts = List<Size>.filled(count + 1, 0)
+  for holder in among {
+    graph.each_known(holder, (target, _) => if target != holder { starts[links[target]] += 1 })
+  }
+
+  // Each entry becomes the end of its group, and moves back to the start as the group is filled.
+  for i in 1..=count { starts[i] += starts[i - 1] }
+
+  var holders = List.filled(starts[count], Link { actor: 0, place: :address_list })
+  for holder in among {
+    graph.each_known(holder, (target, place) => if target != holder {
+      edit start = starts[links[target]]
+      start -= 1
+      holders[start] = Link { actor: holder, place }
+    })
+  }
+
+  HolderIndex { starts, holders }
+}
+
+fn HolderIndex.holders_of(self, stray: u32) -> [Link] {
+  @holders[@starts[stray]..@starts[Int(stray) + 1]]
+}
+
+// Finding an actor's holders takes three reads, and each is likely to miss the cache. So each is
+// started some way ahead in the queue, once the one before it has come.
+inline fn HolderIndex.prefetch(self, upcoming: [u32], rows: [Row], links: [u32]) {
+  if upcoming.size <= 24 { return }
+  rows.prefetch(upcoming[24])
+  links.prefetch(upcoming[24])
+  @starts.prefetch(links[upcoming[16]])
+  @holders.prefetch(@starts[links[upcoming[8]]])
+}
