@@ -115,13 +115,15 @@ test "a steady turnover of actors needs no more slots" {
     system.collect()
   }
 
-  expect system.positions.size == 1
+  expect system.actors.size == 1
 }
 
 // No generated test would get this far, so it starts just short of the limit.
 test "a slot is retired before its generation can wrap around" {
-  vacancies = [Address { slot: 0, generation: 0xffff_ffff }]
-  var system = Named { actors: [], positions: [0], vacancies }
+  var system = Named.new()
+  _ = system.spawn("first")
+  system.collect()
+  system.slots.generations[0] = 0xffff_ffff
   expect system.spawn("last").slot == 0
   system.collect()
   expect system.spawn("next").slot == 1

@@ -11,29 +11,21 @@ pub data Freed<State: Owned> { address: Address, state: State }
 // Frees every actor that can never communicate with the outside, along with its mail, and returns
 // them in no particular order. Busy actors may be among them, so stop running those.
 pub fn System.collect(edit self) -> ignorable List<Freed<State>> {
-  claim if (old self).is_valid() {
+  tested claim if (old self).is_valid() {
     every each in result { @has_expired(each.address) }
   }
 
-  claim if (old self).is_valid() { @has_only_actors_of(old self) }
-  claim @actor_count() + result.size == (old self).actor_count()
+  tested claim if (old self).is_valid() { @has_only_actors_of(old self) }
+  tested claim @actor_count() + result.size == (old self).actor_count()
 
-  verdict = @analyze() catch _ {
-    panic("a system only stores the addresses of its own actors")
-  }
-
-  @record_reasons(verdict)
+  var findings = replace(edit @findings, Findings.new())
+  findings.search(self)
+  @findings = findings
 
   // Going backward, the actor that fills each gap is one that survives.
-  garbage = verdict.garbage()
   var freed = List<Freed<State>>()
-  freed.reserve(garbage.size)
-  for position in reverse garbage {
-    invariant if (old self).is_valid() {
-      @is_valid() and @remembers(old self) and every each in freed { @has_expired(each.address) }
-    }
-
-    freed.push(@free(position))
+  for position in reverse 0..@actor_count() {
+    if not @findings.survivor_bits().has(@slots.order[position]) { freed.push(@free(position)) }
   }
 
   freed
@@ -42,9 +34,9 @@ pub fn System.collect(edit self) -> ignorable List<Freed<State>> {
 // Returns the immediate reason that an actor survived the last collection, in constant time. It's
 // none if the actor didn't, or has been spawned since.
 pub fn System.why(self, address: Address) -> Reason? {
-  actor = try @find(address)
-  reason = try actor.reason
-  reason.renamed(slot => @address_in(slot))
+  if not @has(address) { return none }
+  reason = try @findings.why(address.slot)
+  reason.renamed(slot => @slots.address_in(slot))
 }
 
 // Returns facts that held at the last collection and were enough to keep an actor, starting from
@@ -54,68 +46,52 @@ pub fn System.explain(self, address: Address) -> List<Fact>? {
   reasons.explain(address, each => @why(each) else panic("a reason only names survivors"))
 }
 
-// The verdict numbers the actors by their positions.
-fn System.analyze(self) -> Verdict {
-  var snapshot = Snapshot.new(), targets = List<u32>()
-  for actor in @actors {
-    targets.clear()
-    for slot in actor.known { targets.push(@positions[slot]) }
-    for slot in actor.in_hand { targets.push(@positions[slot]) }
-    activity: Activity = if actor.is_busy { :busy } else { :idle }
-    number = snapshot.add_actor(targets, activity, actor.faces_outside)
+inline fn System.free(edit self, position: Size) -> Freed<State> {
+  address = @slots.vacate(position)
+  actor = replace(edit @actors[address.slot], Actor {})
+  @lists.clear(address.slot)
+  @statuses.busy.remove(address.slot)
+  @statuses.has_mail.remove(address.slot)
+  Freed { address, state: take actor.state else panic("a slot that's in use has a state") }
+}
 
-    for message in actor.mailbox {
-      targets.clear()
-      for address in message.addresses { targets.push(@positions[address.slot]) }
-      snapshot.add_message(number, targets)
+// The search numbers the actors by their slots.
+System<State: Owned, Body: Owned> is Graph {
+  fn all_rows(self) -> [Row] { @lists.rows }
+  fn all_statuses(self) -> read Statuses { @statuses }
+
+  fn fits_row(self, actor: u32) -> Bool {
+    not (@lists.is_long.has(actor) | @statuses.busy.has(actor) | @statuses.has_mail.has(actor))
+  }
+
+  inline fn each_known(self, holder: u32, visit: fn(u32, Place)) {
+    @lists.each(holder, target => visit(target, :address_list))
+    if @statuses.busy.has(holder) {
+      for target in @actors[holder].in_hand { visit(target, :address_list) }
+    }
+
+    if not @statuses.has_mail.has(holder) { return }
+    mailbox = @actors[holder].mailbox
+    for i in reverse 0..mailbox.size {
+      for address in reverse mailbox[i].addresses { visit(address.slot, :mailbox) }
     }
   }
 
-  snapshot.analyze()
-}
-
-// Freeing changes the survivors' positions but not their slots, so reasons are kept by slot.
-fn System.record_reasons(edit self, verdict: Verdict) {
-  claim @positions == old @positions and @vacancies == old @vacancies
-  claim @actors.size == old @actors.size
-  claim every i, actor in @actors { is_untouched(actor, (old @actors)[i]) }
-
-  slots = @actors.map(actor => actor.address.slot)
-  for position, edit actor in @actors {
-    actor.reason = verdict.why(u32(position)).map(reason => reason.renamed(other => slots[other]))
-  }
-}
-
-fn System.free(edit self, position: u32) -> Freed<State> {
-  claim if (old self).is_valid() {
-    @is_valid() and @remembers(old self) and @has_expired(result.address)
+  fn prefetch_known(self, holder: u32, depth: Int) {
+    if depth == 0 { @lists.prefetch_tail(holder) }
   }
 
-  claim @actors.size == old @actors.size - 1
-  claim if (old self).is_valid() { @has_only_actors_of(old self) }
-
-  actor = @actors.swap_remove(position)
-  if @actors.get(position) is some(moved) { @positions[moved.address.slot] = position }
-
-  // A slot that has run out of generations is retired, since starting over would revive addresses.
-  address = actor.address
-  if address.generation.checked_add(1) is some(generation) {
-    @vacancies.push(Address { slot: address.slot, generation })
+  // Once most of the slots are vacant, it's quicker to go by the actors.
+  fn each_word(self, visit: fn(Size)) {
+    word_count = @actors.size.ceil_div(64)
+    if word_count <= @actor_count() {
+      for at in 0..word_count { visit(at) }
+    } else {
+      for slot in @slots.order { visit(slot / 64) }
+    }
   }
 
-  Freed { address, state: take actor.state }
-}
-
-// Whether each actor here was there before, at the same address and just as it is now.
-spec fn System.has_only_actors_of(self, before: System<State, Body>) -> Bool {
-  every actor in @actors {
-    before.find(actor.address) is some(earlier) and is_untouched(actor, earlier)
+  fn select(self, bits: Bits, is_set: Bool) -> List<u32> {
+    @slots.order.filter(slot => bits.has(slot) == is_set)
   }
-}
-
-spec fn is_untouched<State: Owned, Body: Owned>(
-  actor: Actor<State, Body>,
-  earlier: Actor<State, Body>,
-) -> Bool {
-  identical(actor, Actor { ..earlier, reason: actor.reason })
 }
