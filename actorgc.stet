@@ -8,6 +8,8 @@ part collector, slots, model
 
 import ./address_lists { AddressLists }
 import ./bits { Bits }
+import ./hands { Hands }
+import ./mail { Letters, Mailbox }
 import ./reasons { Place }
 import ./search { Findings, Graph, Row, Statuses }
 
@@ -35,16 +37,18 @@ SystemError is Shown {
   }
 }
 
-type Actor<State: Owned, Body: Owned> {
-  state: State? = none,     // It's none while the slot is vacant.
-  in_hand: List<u32> = [],  // The addresses that it has received since it was last idle.
-  mailbox: Deque<Message<Body>> = Deque(),
+// These two share a record because handling a message usually needs both.
+type Actor<State: Owned> {
+  state: State? = none,  // It's none while the slot is vacant.
+  mailbox: Mailbox = 0,  // This means nothing unless the actor's status says that it has mail.
 }
 
 // Each table is indexed by slot. No stored address ever names a freed actor, so its slot is enough.
 pub type System<State: Owned, Body: Owned> {
   slots: Slots = Slots {},
-  actors: List<Actor<State, Body>> = [],
+  actors: List<Actor<State>> = [],
+  letters: Letters<Message<Body>> = Letters.new(),
+  hands: Hands = Hands.new(),
   lists: AddressLists = AddressLists.new(),
   statuses: Statuses = Statuses {},
   findings: Findings = Findings.new(),  // These are from the last collection.
@@ -90,6 +94,7 @@ pub fn System.spawn(edit self, take state: State, faces_outside: Bool = false) -
 fn System.add_slot(edit self) {
   @actors.push(Actor {})
   @lists.add_slot()
+  @hands.grow_to(@actors.size)
   @statuses.grow_to(@actors.size)
 }
 
@@ -151,12 +156,14 @@ pub fn System.send(
 
   for address in addresses { _ = @slot_of(address) }
   slot = @slot_of(recipient)
-  @actors[slot].mailbox.push_back(Message { body, addresses })
-  @statuses.has_mail.add(slot)
+  newest = @letters.open(Message { body, addresses })
+  if not @statuses.has_mail.add(slot) { @letters.join(@actors[slot].mailbox, newest) }
+  @actors[slot].mailbox = newest
 }
 
 pub fn System.mail_count(self, address: Address) -> Size fails SystemError {
-  @actors[@slot_of(address)].mailbox.size
+  slot = @slot_of(address)
+  if @statuses.has_mail.has(slot) { @letters.count(@actors[slot].mailbox) } else { 0 }
 }
 
 // Takes an actor's oldest message, if it has one. The actor is then busy, and goes on knowing the
@@ -178,11 +185,13 @@ pub fn System.receive(edit self, address: Address) -> Message<Body>? fails Syste
   tested claim if (old self).is_valid() { @changes_only(address, old self) }
 
   slot = @slot_of(address)
-  edit actor = @actors[slot]
-  message = try actor.mailbox.pop_front()
-  if actor.mailbox.is_empty() { @statuses.has_mail.remove(slot) }
+  if not @statuses.has_mail.has(slot) { return none }
+
+  (message, was_last) = @letters.pop(@actors[slot].mailbox)
+  if was_last { @statuses.has_mail.remove(slot) }
   @statuses.busy.add(slot)
-  for carried in message.addresses { actor.in_hand.push(carried.slot) }
+  @hands.turn_to(slot)
+  for carried in message.addresses { @hands.add(carried.slot) }
   message
 }
 
@@ -195,7 +204,7 @@ pub fn System.start(edit self, address: Address) fails SystemError {
 pub fn System.finish(edit self, address: Address) fails SystemError {
   slot = @slot_of(address)
   @statuses.busy.remove(slot)
-  @actors[slot].in_hand.clear()
+  @hands.clear(slot)
 }
 
 pub fn System.is_busy(self, address: Address) -> Bool fails SystemError {

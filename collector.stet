@@ -51,7 +51,12 @@ inline fn System.free(edit self, position: Size) -> Freed<State> {
   actor = replace(edit @actors[address.slot], Actor {})
   @lists.clear(address.slot)
   @statuses.busy.remove(address.slot)
-  @statuses.has_mail.remove(address.slot)
+  @hands.clear(address.slot)
+  if @statuses.has_mail.has(address.slot) {
+    for _ in 0..@letters.count(actor.mailbox) { _ = @letters.pop(actor.mailbox) }
+    @statuses.has_mail.remove(address.slot)
+  }
+
   Freed { address, state: take actor.state else panic("a slot that's in use has a state") }
 }
 
@@ -66,19 +71,25 @@ System<State: Owned, Body: Owned> is Graph {
 
   inline fn each_known(self, holder: u32, visit: fn(u32, Place)) {
     @lists.each(holder, target => visit(target, :address_list))
-    if @statuses.busy.has(holder) {
-      for target in @actors[holder].in_hand { visit(target, :address_list) }
-    }
-
+    @hands.each(holder, target => visit(target, :address_list))
     if not @statuses.has_mail.has(holder) { return }
-    mailbox = @actors[holder].mailbox
-    for i in reverse 0..mailbox.size {
-      for address in reverse mailbox[i].addresses { visit(address.slot, :mailbox) }
-    }
+
+    var mailed = List<u32>()
+    @letters.each(@actors[holder].mailbox, message => {
+      for address in message.addresses { mailed.push(address.slot) }
+    })
+
+    for target in reverse mailed { visit(target, :mailbox) }
   }
 
   fn prefetch_known(self, holder: u32, depth: Int) {
     if depth == 0 { @lists.prefetch_tail(holder) }
+    if not @statuses.has_mail.has(holder) { return }
+    if depth == 0 {
+      @actors.prefetch(holder)
+    } else if depth == 1 {
+      @letters.prefetch(@actors[holder].mailbox)
+    }
   }
 
   // Once most of the slots are vacant, it's quicker to go by the actors.

@@ -3,10 +3,12 @@
 part of actorgc
 
 // An actor's queued messages, oldest first.
-spec fn System.mail(self, slot: u32) -> [Message<Body>] { @actors[slot].mailbox.items() }
+spec fn System.mail(self, slot: u32) -> [Message<Body>] {
+  if @statuses.has_mail.has(slot) { @letters.items(@actors[slot].mailbox) } else { [] }
+}
 
 // The addresses that an actor has received since it was last idle.
-spec fn System.in_hand(self, slot: u32) -> [u32] { @actors[slot].in_hand }
+spec fn System.in_hand(self, slot: u32) -> [u32] { @hands.items(slot) }
 
 // Whether the actor in a slot was there before, at the same address and just as it is now.
 spec fn System.is_untouched(self, slot: u32, before: System<State, Body>) -> Bool {
