@@ -156,6 +156,7 @@ pub fn System.send(
 
   for address in addresses { _ = @slot_of(address) }
   slot = @slot_of(recipient)
+  @actors.prefetch(slot)
   newest = @letters.open(Message { body, addresses })
   if not @statuses.has_mail.add(slot) { @letters.join(@actors[slot].mailbox, newest) }
   @actors[slot].mailbox = newest

@@ -108,6 +108,17 @@ test "a freed actor's address isn't mistaken for the one that takes its slot" {
   expect freed_names(edit system) == []
 }
 
+// Only another System could have made these addresses.
+test "a vacant slot has no actor of any generation" {
+  var system = Named.new()
+  for _ in 0..each(1, 2) {
+    _ = system.spawn("mayfly")
+    system.collect()
+  }
+
+  expect not system.has(Address { slot: 0, generation: u32(each(0..4)) })
+}
+
 test "a steady turnover of actors needs no more slots" {
   var system = Named.new()
   for _ in 0..1000 {
@@ -123,7 +134,7 @@ test "a slot is retired before its generation can wrap around" {
   var system = Named.new()
   _ = system.spawn("first")
   system.collect()
-  system.slots.generations[0] = 0xffff_ffff
+  system.slots.vacancies[0].generation = 0xffff_ffff
   expect system.spawn("last").slot == 0
   system.collect()
   expect system.spawn("next").slot == 1

@@ -30,29 +30,42 @@ spec fn System.changes_only(self, address: Address, before: System<State, Body>)
     and every slot in @slots.order { slot == address.slot or @is_untouched(slot, before) }
 }
 
-// Each table has room for every slot, and each slot belongs to at most one actor or vacancy.
+// Each table has room for every slot, and the slots are in order.
 pub spec fn System.is_valid(self) -> Bool {
   count = @slots.generations.size
-  @actors.size == count
+  @slots.is_valid()
+    and @actors.size == count
     and @lists.rows.size == count
-    and [@slots.in_use, @statuses.outside, @statuses.busy, @statuses.has_mail].all(
-      bits => bits.words.size == count.ceil_div(64)
-    )
-    and (every i, slot in @slots.order {
-      slot < count and @slots.in_use.has(slot) and every j in 0..i { @slots.order[j] != slot }
+    and [@statuses.outside, @statuses.busy, @statuses.has_mail].all(bits => {
+      bits.words.size == count.ceil_div(64)
     })
-    and every i, slot in @slots.vacancies {
-      slot < count
-        and not @slots.in_use.has(slot)
-        and every j in 0..i { @slots.vacancies[j] != slot }
+}
+
+// Each slot belongs to at most one actor or vacancy.
+spec fn Slots.is_valid(self) -> Bool {
+  @has_first.words.size == @generations.size.ceil_div(64)
+    and (every i, slot in @order {
+      slot < @generations.size and @is_in_use(slot) and every j in 0..i { @order[j] != slot }
+    })
+    and every i, vacancy in @vacancies {
+      vacancy.slot < @generations.size
+        and vacancy.generation > 0
+        and not @is_in_use(vacancy.slot)
+        and every j in 0..i { @vacancies[j].slot != vacancy.slot }
     }
 }
+
+spec fn Slots.is_in_use(self, slot: u32) -> Bool { @has_first.has(slot) or @generations[slot] > 0 }
 
 // Whether an address's slot has moved on to a later generation, or has been retired.
 pub spec fn System.has_expired(self, address: Address) -> Bool {
   address.slot < @slots.generations.size
-    and (address.generation < @slots.generations[address.slot]
-      or not (@slots.in_use.has(address.slot) or @slots.vacancies.has(address.slot)))
+    and not @slots.has_first.has(address.slot)
+    and (@slots.generations[address.slot] == 0
+      or address.generation < @slots.generations[address.slot])
+    and every vacancy in @slots.vacancies {
+      vacancy.slot != address.slot or address.generation < vacancy.generation
+    }
 }
 
 // Whether every address that had expired still has.

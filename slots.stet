@@ -2,17 +2,22 @@
 
 part of actorgc
 
+// Every call tests an address, and the long-lived actors are mostly the first in their slots. So
+// those are tested by a bit, which is likely to be in the cache.
 type Slots {
-  in_use: Bits = Bits {},
-  generations: List<u32> = [],  // For a vacant slot, this is the generation of its next actor.
-  vacancies: List<u32> = [],
+  has_first: Bits = Bits {},
+  generations: List<u32> = [],  // It's 0 for a first actor, and for a slot that's vacant.
+  // For each slot that can be reused, the address of its next actor.
+  vacancies: List<Address> = [],
 
   // The slots that are in use, without gaps, so a collection doesn't pay for those that aren't.
   order: List<u32> = [],
 }
 
 inline fn Slots.has(self, address: Address) -> Bool {
-  @generations.get(address.slot) == address.generation and @in_use.has(address.slot)
+  if address.slot >= @generations.size { return false }
+  if address.generation == 0 { return @has_first.has(address.slot) }
+  @generations[address.slot] == address.generation
 }
 
 inline fn Slots.address_in(self, slot: u32) -> Address {
@@ -20,28 +25,29 @@ inline fn Slots.address_in(self, slot: u32) -> Address {
 }
 
 inline fn Slots.occupy(edit self) -> Address fails SystemError {
-  slot = @vacancies.pop() else { @add() }
-  @in_use.add(slot)
-  @order.push(slot)
-  @address_in(slot)
+  address = @vacancies.pop() else { @add() }
+  @generations[address.slot] = address.generation
+  @order.push(address.slot)
+  address
 }
 
-fn Slots.add(edit self) -> u32 fails SystemError {
+fn Slots.add(edit self) -> Address fails SystemError {
   slot = u32.of(@generations.size) else fail :too_many_actors
   @generations.push(0)
-  @in_use.grow_to(@generations.size)
-  slot
+  @has_first.grow_to(@generations.size)
+  @has_first.add(slot)
+  Address { slot, generation: 0 }
 }
 
 // Frees the slot at a position of `order`, and returns the address that it had.
 inline fn Slots.vacate(edit self, position: Size) -> Address {
   address = @address_in(@order.swap_remove(position))
-  @in_use.remove(address.slot)
+  @has_first.remove(address.slot)
+  @generations[address.slot] = 0
 
   // A slot that has run out of generations is retired, since starting over would revive addresses.
   if address.generation.checked_add(1) is some(generation) {
-    @generations[address.slot] = generation
-    @vacancies.push(address.slot)
+    @vacancies.push(Address { slot: address.slot, generation })
   }
 
   address
