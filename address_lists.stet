@@ -1,8 +1,16 @@
 // The address list of every actor in a System, by slot. A list has each address once, in the order
 // that they were added, except that a removal moves the last one into the gap.
 
+part tails
+
 import ./bits { Bits }
 import ./search { Row }
+
+// A change has to read its list, which is likely to miss the cache. So it only starts that read,
+// and waits until there's a batch of this many, by which time the lists have arrived.
+const batch_size = 32
+
+type Change { holder: u32, target: u32, is_addition: Bool }
 
 // A list of up to four is all in its row, whose spare places hold the actor's own slot. A longer
 // one has its first three there, and then the index of a tail that has the rest.
@@ -10,8 +18,9 @@ internal type AddressLists {
   internal readonly rows: List<Row> = [],
   internal readonly is_long: Bits = Bits {},
   knows_itself: Bits = Bits {},  // This tells an actor's own address from a spare place.
-  tails: List<Set<u32>> = [],
+  tails: List<Tail> = [],
   spare_tails: List<u32> = [],
+  pending: List<Change> = [],
 }
 
 internal fn AddressLists.new() -> AddressLists { AddressLists {} }
@@ -24,35 +33,75 @@ internal fn AddressLists.add_slot(edit self) {
 }
 
 internal fn AddressLists.items(self, holder: u32) -> List<u32> {
-  row = @rows[holder]
-  if not @is_long.has(holder) { return row[..@short_size(holder)].list() }
-  row[..3] + @tails[row[3]].keys()
+  var items = @rows[holder].list()
+  if @is_long.has(holder) {
+    items.truncate(3)
+    @tails[@rows[holder][3]].each(target => items.push(target))
+  } else {
+    items.truncate(@short_size(holder))
+  }
+
+  for change in @pending {
+    if change.holder != holder { continue }
+    if change.is_addition {
+      items.push_unique(change.target)
+    } else if items.find(change.target) is some(at) {
+      items.swap_remove(at)
+    }
+  }
+
+  items
+}
+
+internal inline fn AddressLists.add(edit self, holder: u32, target: u32) {
+  @put_off(Change { holder, target, is_addition: true })
+}
+
+internal inline fn AddressLists.remove(edit self, holder: u32, target: u32) {
+  @put_off(Change { holder, target, is_addition: false })
+}
+
+inline fn AddressLists.put_off(edit self, change: Change) {
+  @rows.prefetch(change.holder)
+  @pending.push(change)
+  if @pending.size == batch_size { @settle() }
+}
+
+// Makes the pending changes. Call this before `each`, `clear` or reading the rows.
+internal fn AddressLists.settle(edit self) {
+  for change in @pending { @prefetch_tail(change.holder) }
+  for i in 0..@pending.size {
+    Change { holder, target, is_addition } = @pending[i]
+    if is_addition { @add_now(holder, target) } else { @remove_now(holder, target) }
+  }
+
+  @pending.clear()
 }
 
 // Visits a list's addresses in order. It may also visit the holder's own.
 internal inline fn AddressLists.each(self, holder: u32, visit: fn(u32)) {
   row = @rows[holder]
   for target in row[..3] { visit(target) }
-  if not @is_long.has(holder) { return visit(row[3]) }
-  for target in @tails[row[3]] { visit(target) }
+  if @is_long.has(holder) { @tails[row[3]].each(visit) } else { visit(row[3]) }
 }
 
 internal inline fn AddressLists.prefetch_tail(self, holder: u32) {
   if @is_long.has(holder) { @tails.prefetch(@rows[holder][3]) }
 }
 
-internal inline fn AddressLists.add(edit self, holder: u32, target: u32) {
-  if @is_long.has(holder) { return @add_to_long(holder, target) }
-  if (if target == holder { @knows_itself.has(holder) } else { @rows[holder].has(target) }) {
-    return
-  }
+inline fn AddressLists.add_now(edit self, holder: u32, target: u32) {
+  if target == holder and not @knows_itself.add(holder) { return }
 
-  size = @short_size(holder)
-  if size == 4 { @lengthen(holder, target) } else { @rows[holder][size] = target }
-  if target == holder { @knows_itself.add(holder) }
+  row = @rows[holder]
+  if @is_long.has(holder) {
+    if not row[..3].has(target) { @tails[row[3]].add(target) }
+  } else if target == holder or not row.has(target) {
+    size = @short_size(holder) - Int(target == holder)
+    if size == 4 { @lengthen(holder, target) } else { @rows[holder][size] = target }
+  }
 }
 
-internal inline fn AddressLists.remove(edit self, holder: u32, target: u32) {
+inline fn AddressLists.remove_now(edit self, holder: u32, target: u32) {
   if target == holder and not @knows_itself.has(holder) { return }
   if @is_long.has(holder) {
     @remove_from_long(holder, target)
@@ -81,41 +130,33 @@ inline fn AddressLists.short_size(self, holder: u32) -> Int {
 
 fn AddressLists.lengthen(edit self, holder: u32, fifth: u32) {
   index = @spare_tails.pop() else {
-    @tails.push(Set())
+    @tails.push(Tail.empty())
     u32(@tails.size - 1)
   }
 
-  edit tail = @tails[index]
-  tail.add(replace(edit @rows[holder][3], index))
-  tail.add(fifth)
+  @tails[index] = Tail.of_two(replace(edit @rows[holder][3], index), fifth)
   @is_long.add(holder)
-}
-
-fn AddressLists.add_to_long(edit self, holder: u32, target: u32) {
-  row = @rows[holder]
-  if not row[..3].has(target) { @tails[row[3]].add(target) }
-  if target == holder { @knows_itself.add(holder) }
 }
 
 fn AddressLists.remove_from_long(edit self, holder: u32, target: u32) {
   edit row = @rows[holder]
   edit tail = @tails[row[3]]
   if row[..3].find(target) is some(at) {
-    row[at] = tail.key_at(tail.size - 1)
+    row[at] = tail.last()
     tail.swap_remove(row[at])
   } else {
     tail.swap_remove(target)
   }
 
-  if tail.size > 1 { return }
-  fourth = copy tail.key_at(0)
+  if tail.size() > 1 { return }
+  fourth = tail.last()
   @drop_tail(holder)
   @rows[holder][3] = fourth
 }
 
 fn AddressLists.drop_tail(edit self, holder: u32) {
   index = @rows[holder][3]
-  @tails[index] = Set()
+  @tails[index] = Tail.empty()
   @spare_tails.push(index)
   @is_long.remove(holder)
 }

@@ -18,6 +18,7 @@ pub fn System.collect(edit self) -> ignorable List<Freed<State>> {
   tested claim if (old self).is_valid() { @has_only_actors_of(old self) }
   tested claim @actor_count() + result.size == (old self).actor_count()
 
+  @lists.settle()
   var findings = replace(edit @findings, Findings.new())
   findings.search(self)
   @findings = findings
