@@ -51,6 +51,7 @@ pub type System<State: Owned, Body: Owned> {
   hands: Hands = Hands.new(),
   lists: AddressLists = AddressLists.new(),
   statuses: Statuses = Statuses {},
+  outside_count: Size = 0,
   findings: Findings = Findings.new(),  // These are from the last collection.
 }
   // A freed actor's address never comes back into use.
@@ -87,7 +88,7 @@ pub fn System.spawn(edit self, take state: State, faces_outside: Bool = false) -
   address = @slots.occupy()
   if address.slot == @actors.size { @add_slot() }
   @actors[address.slot].state = state
-  if faces_outside { @statuses.outside.add(address.slot) }
+  if faces_outside { @turn(address.slot, true) }
   address
 }
 
@@ -108,7 +109,11 @@ pub fn System.state(self, address: Address) -> edit State? {
 // it.
 pub fn System.set_faces_outside(edit self, address: Address, faces_outside: Bool)
     fails SystemError {
-  slot = @slot_of(address)
+  @turn(@slot_of(address), faces_outside)
+}
+
+fn System.turn(edit self, slot: u32, faces_outside: Bool) {
+  @outside_count += Int(faces_outside) - Int(@statuses.outside.has(slot))
   if faces_outside { @statuses.outside.add(slot) } else { @statuses.outside.remove(slot) }
 }
 

@@ -20,12 +20,14 @@ pub fn System.collect(edit self) -> ignorable List<Freed<State>> {
 
   @lists.settle()
   var findings = replace(edit @findings, Findings.new())
-  findings.search(self)
+  garbage_count = @actor_count() - findings.search(self)
   @findings = findings
 
   // Going backward, the actor that fills each gap is one that survives.
-  var freed = List<Freed<State>>()
-  for position in reverse 0..@actor_count() {
+  var freed = List<Freed<State>>(), position = @actor_count()
+  freed.reserve_exact(garbage_count)
+  while freed.size < garbage_count {
+    position -= 1
     if not @findings.survivor_bits().has(@slots.order[position]) { freed.push(@free(position)) }
   }
 
@@ -103,7 +105,26 @@ System<State: Owned, Body: Owned> is Graph {
     }
   }
 
-  fn select(self, bits: Bits, is_set: Bool) -> List<u32> {
-    @slots.order.filter(slot => bits.has(slot) == is_set)
+  // These stop as soon as they've found them all. Actors that face the outside tend to be old, and
+  // those that it can't reach tend to be young, so they start from opposite ends.
+  fn facing_outside(self) -> List<u32> {
+    var found = List<u32>()
+    for slot in @slots.order {
+      if found.size == @outside_count { break }
+      if @statuses.outside.has(slot) { found.push(slot) }
+    }
+
+    found
+  }
+
+  fn all_except(self, excluded: Bits, count: Size) -> List<u32> {
+    var found = List.filled(@actor_count() - count, u32(0)), left = found.size
+    for slot in reverse @slots.order {
+      if left == 0 { break }
+      found[left - 1] = slot
+      left -= Int(not excluded.has(slot))
+    }
+
+    found
   }
 }

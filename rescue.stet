@@ -5,8 +5,9 @@ part of search
 // The actor at one end of an address, and where the holder keeps that address.
 type Link { actor: u32, place: Place }
 
-// No reached actor knows a stray, so this starts from the strays that know a reached one.
-fn Findings.rescue(edit self, graph: any Graph) {
+// No reached actor knows a stray, so this starts from the strays that know a reached one. It
+// returns how many survive.
+fn Findings.rescue(edit self, graph: any Graph) -> Size {
   var queue = List<u32>(), others = List<u32>()
   for edit stray in @strays {
     if first_reached(graph, stray.actor, @reached) is some(link) {
@@ -18,7 +19,7 @@ fn Findings.rescue(edit self, graph: any Graph) {
     }
   }
 
-  if queue.is_empty() or others.is_empty() { return }
+  if queue.is_empty() or others.is_empty() { return queue.size }
 
   index = HolderIndex.of(graph, others, @links, @strays.size)
   var done = 0
@@ -38,6 +39,8 @@ fn Findings.rescue(edit self, graph: any Graph) {
 
     done += 1
   }
+
+  queue.size
 }
 
 inline fn first_reached(graph: any Graph, stray: u32, reached: Bits) -> Link? {

@@ -47,8 +47,9 @@ internal trait Graph {
   // Visits at least each word of a Bits that has an actor in it.
   each_word(self, visit: fn(Size))
 
-  // Returns the actors whose bits are set, or else clear, in the order that breaks ties.
-  select(self, bits: Bits, is_set: Bool) -> List<u32>
+  // These return actors in the order that breaks ties. `excluded` has `count` actors.
+  facing_outside(self) -> List<u32>
+  all_except(self, excluded: Bits, count: Size) -> List<u32>
 }
 
 // What a search found. It's complete by itself, so it stays true when the graph changes.
@@ -78,16 +79,17 @@ type Direction = forward | backward
 
 internal fn Findings.new() -> Findings { Findings {} }
 
-// Replaces the findings with those for a graph. If they were for an earlier state of it, the time
-// that this takes doesn't depend on the gaps in its numbers.
-internal fn Findings.search(edit self, graph: any Graph) {
+// Replaces the findings with those for a graph, and returns the number of survivors. If they were
+// for an earlier state of it, the time that this takes doesn't depend on the gaps in its numbers.
+internal fn Findings.search(edit self, graph: any Graph) -> ignorable Size {
   @start_over(graph)
-  @wake(graph, graph.select(@statuses.outside, true))
+  reached_count = @wake(graph, graph.facing_outside())
   graph.each_word(at => @reached.words[at] = @survivors.words[at])
 
   // For now the survivors' bits also mark the strays.
-  unreached = graph.select(@reached, false)
-  @wake(graph, unreached.filter(actor => @statuses.busy.has(actor) | @statuses.has_mail.has(actor)))
+  unreached = graph.all_except(@reached, reached_count)
+  active = unreached.filter(actor => @statuses.busy.has(actor) | @statuses.has_mail.has(actor))
+  @strays.reserve_exact(@wake(graph, active))
   for actor in unreached {
     if not @survivors.has(actor) { continue }
     waker = replace(edit @links[actor], u32(@strays.size))
@@ -95,7 +97,7 @@ internal fn Findings.search(edit self, graph: any Graph) {
   }
 
   graph.each_word(at => @survivors.words[at] = @reached.words[at])
-  @rescue(graph)
+  reached_count + @rescue(graph)
 }
 
 fn Findings.start_over(edit self, graph: any Graph) {

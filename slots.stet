@@ -41,7 +41,9 @@ fn Slots.add(edit self) -> Address fails SystemError {
 
 // Frees the slot at a position of `order`, and returns the address that it had.
 inline fn Slots.vacate(edit self, position: Size) -> Address {
-  address = @address_in(@order.swap_remove(position))
+  address = @address_in(@order[position])
+  @order[position] = @order[@order.size - 1]
+  @order.pop()
   @has_first.remove(address.slot)
   @generations[address.slot] = 0
 

@@ -169,7 +169,11 @@ Snapshot is Graph {
     for at in 0..@actor_count().ceil_div(64) { visit(at) }
   }
 
-  fn select(self, bits: Bits, is_set: Bool) -> List<u32> { bits.select(@actor_count(), is_set) }
+  fn facing_outside(self) -> List<u32> { @statuses.outside.select(@actor_count(), true) }
+
+  fn all_except(self, excluded: Bits, _count: Size) -> List<u32> {
+    excluded.select(@actor_count(), false)
+  }
 }
 
 // Which of a snapshot's actors survive, and why.

@@ -20,11 +20,18 @@ const no_lead = Lead { target: 0, holder: 0, place: :address_list }
 type Batch { leads: List<Lead> = [], count: Size = 0 }
 
 // Marks the actors in `queue` as survivors, and all that those could wake, and notes their wakers.
-fn Findings.wake(edit self, graph: any Graph, take queue: List<u32>) {
+// Returns how many it marked.
+fn Findings.wake(edit self, graph: any Graph, take queue: List<u32>) -> Size {
   for actor in queue { @survivors.add(actor) }
 
-  var batch = Batch {}, done: Size = 0
+  var batch = Batch {}, done: Size = 0, dropped: Size = 0
   while done < queue.size {
+    // The queue sheds its front once that's most of it, so it never has to hold every actor.
+    if done >= 16 * batch_size and done >= queue.size / 2 {
+      queue.remove_range(0, done)
+      (done, dropped) = (0, dropped + done)
+    }
+
     if queue.size - done < smallest_batch {
       holder = queue[done]
       graph.each_known(holder, (target, place) => if @survivors.add(target) {
@@ -49,6 +56,8 @@ fn Findings.wake(edit self, graph: any Graph, take queue: List<u32>) {
 
     done += size
   }
+
+  dropped + done
 }
 
 inline fn Findings.note(edit self, lead: Lead) {
