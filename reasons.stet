@@ -53,6 +53,20 @@ internal fn explain<Id: Key + Plain>(
   survivor: Id,
   reason_of: fn(Id) -> Reason<Id>,
 ) -> List<Fact<Id>> {
+  // Most survivors can be reached from the outside, and then the path's steps are all the facts.
+  var steps = List<Fact<Id>>(), last = survivor
+  while reason_of(last).contact is :known_by(holder, place) {
+    steps.push(:knows(holder, last, place))
+    last = holder
+  }
+
+  if reason_of(last).contact is not :faces_outside { return explain_stray(survivor, reason_of) }
+  steps.push(:faces_outside(last))
+  steps.reverse()
+  steps
+}
+
+fn explain_stray<Id: Key + Plain>(survivor: Id, reason_of: fn(Id) -> Reason<Id>) -> List<Fact<Id>> {
   var path: List<Id> = [survivor]
   while reason_of(path[path.size - 1]).contact is :known_by(next, _) | :knows(next, _) {
     path.push(next)

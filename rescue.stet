@@ -64,22 +64,32 @@ type HolderIndex { starts: List<Size>, holders: List<Link> }
 
 // This is a counting sort of the addresses, by the stray that each one names. Those `among` know no
 // actor that's reached, so `links` has an index below `count` for each one that they do know.
+//
+// Each step has a loop of its own, so that its cache misses don't wait for one another.
 fn HolderIndex.of(graph: any Graph, among: [u32], links: [u32], count: Size) -> HolderIndex {
-  var starts = List<Size>.filled(count + 1, 0)
+  var leads = List<Lead>()
   for holder in among {
-    graph.each_known(holder, (target, _) => if target != holder { starts[links[target]] += 1 })
+    graph.each_known(holder, (target, place) => if target != holder {
+      leads.push(Lead { target, holder, place })
+    })
   }
+
+  var starts = List<Size>.filled(count + 1, 0)
+  for edit lead in leads { lead.target = links[lead.target] }
+  for lead in leads { starts[lead.target] += 1 }
 
   // Each entry becomes the end of its group, and moves back to the start as the group is filled.
   for i in 1..=count { starts[i] += starts[i - 1] }
 
-  var holders = List.filled(starts[count], Link { actor: 0, place: :address_list })
-  for holder in among {
-    graph.each_known(holder, (target, place) => if target != holder {
-      edit start = starts[links[target]]
-      start -= 1
-      holders[start] = Link { actor: holder, place }
-    })
+  var holders = List.filled(leads.size, Link { actor: 0, place: :address_list })
+  for i, lead in leads {
+    if i + 32 < leads.size {
+      starts.prefetch(leads[i + 32].target)
+      holders.prefetch(starts[leads[i + 16].target] - 1)
+    }
+
+    starts[lead.target] -= 1
+    holders[starts[lead.target]] = Link { actor: lead.holder, place: lead.place }
   }
 
   HolderIndex { starts, holders }

@@ -10,13 +10,14 @@ part of search
 const batch_size = 256
 const smallest_batch = 16
 
-// An address whose target wasn't marked when its batch was read.
+// An address for the search to follow.
 type Lead { target: u32, holder: u32, place: Place }
 
 const no_lead = Lead { target: 0, holder: 0, place: :address_list }
 
-// Only the first `count` leads mean anything. A loop writes every address after those, and keeps
-// one by counting it.
+// The addresses of some actors, less those whose targets were already marked. Only the first
+// `count` mean anything, so a loop can write every address after those, and keep one by counting
+// it.
 type Batch { leads: List<Lead> = [], count: Size = 0 }
 
 // Marks the actors in `queue` as survivors, and all that those could wake, and notes their wakers.
