@@ -74,6 +74,10 @@ pub inline fn Snapshot.add_actor(
 
 fn Snapshot.make_room(edit self) {
   hint.no_inline()
+
+  // Moving the rows was a large part of describing, so they grow eightfold until there are
+  // millions.
+  if @rows.size is 4096 | 32_768 | 262_144 { @rows.reserve_exact(7 * @rows.size) }
   @statuses.grow_to(@rows.size + block_size)
   @has_annex.grow_to(@rows.size + block_size)
 }
