@@ -80,7 +80,7 @@ pub inline fn System.has(self, address: Address) -> Bool {
 // before the next collection, as by having its parent `learn` it.
 pub fn System.spawn(edit self, take state: State, faces_outside: Bool = false) -> Address
     fails SystemError {
-  tested claim fails == (old @slots.vacancies.size == 0 and old @slots.generations.size >= 1 << 32)
+  tested claim fails == (old @slots.vacancies.size == 0 and (old self).slots.count() >= 1 << 32)
   tested claim if succeeds and (old self).is_valid() {
     @has(result) and not (old self).has(result) and not (old self).has_expired(result)
   }

@@ -119,6 +119,17 @@ test "a vacant slot has no actor of any generation" {
   expect not system.has(Address { slot: 0, generation: u32(each(0..4)) })
 }
 
+test "an address names only its own actor, however often its slot is reused" {
+  var system = Named.new(), previous = system.spawn("first")
+  for _ in 0..300 {
+    expect system.collect().map(freed => freed.address) == [previous]
+    expect not system.has(previous)
+    next = system.spawn("next")
+    expect system.has(next) and not system.has(previous) and system.addresses() == [next]
+    previous = next
+  }
+}
+
 test "a steady turnover of actors needs no more slots" {
   var system = Named.new()
   for _ in 0..1000 {

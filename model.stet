@@ -32,7 +32,7 @@ spec fn System.changes_only(self, address: Address, before: System<State, Body>)
 
 // Each table has room for every slot, and the slots are in order.
 pub spec fn System.is_valid(self) -> Bool {
-  count = @slots.generations.size
+  count = @slots.count()
   @slots.is_valid()
     and @actors.size == count
     and @lists.rows.size == count
@@ -43,26 +43,28 @@ pub spec fn System.is_valid(self) -> Bool {
 
 // Each slot belongs to at most one actor or vacancy.
 spec fn Slots.is_valid(self) -> Bool {
-  @has_first.words.size == @generations.size.ceil_div(64)
+  @has_first.words.size == @count().ceil_div(64)
     and (every i, slot in @order {
-      slot < @generations.size and @is_in_use(slot) and every j in 0..i { @order[j] != slot }
+      slot < @count() and @is_in_use(slot) and every j in 0..i { @order[j] != slot }
     })
     and every i, vacancy in @vacancies {
-      vacancy.slot < @generations.size
+      vacancy.slot < @count()
         and vacancy.generation > 0
         and not @is_in_use(vacancy.slot)
         and every j in 0..i { @vacancies[j].slot != vacancy.slot }
     }
 }
 
-spec fn Slots.is_in_use(self, slot: u32) -> Bool { @has_first.has(slot) or @generations[slot] > 0 }
+spec fn Slots.is_in_use(self, slot: u32) -> Bool {
+  @has_first.has(slot) or @generations.get(slot) > 0
+}
 
 // Whether an address's slot has moved on to a later generation, or has been retired.
 pub spec fn System.has_expired(self, address: Address) -> Bool {
-  address.slot < @slots.generations.size
+  address.slot < @slots.count()
     and not @slots.has_first.has(address.slot)
-    and (@slots.generations[address.slot] == 0
-      or address.generation < @slots.generations[address.slot])
+    and (@slots.generations.get(address.slot) == 0
+      or address.generation < @slots.generations.get(address.slot))
     and every vacancy in @slots.vacancies {
       vacancy.slot != address.slot or address.generation < vacancy.generation
     }

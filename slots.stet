@@ -2,11 +2,35 @@
 
 part of actorgc
 
+// A generation for each slot. Most take only a byte, so that more of them stay in the cache.
+type Generations {
+  small: List<u8> = [],
+  large: List<u32> = [],  // It only has room as far as the last slot that has needed it.
+}
+
+// In `small`, this says to look in `large`.
+const is_large: u8 = 255
+
+inline fn Generations.get(self, slot: u32) -> u32 {
+  if @small[slot] == is_large { @large[slot] } else { @small[slot] }
+}
+
+inline fn Generations.set(edit self, slot: u32, generation: u32) {
+  if generation < is_large {
+    @small[slot] = u8(generation)
+  } else {
+    @small[slot] = is_large
+    @large.grow_to(Int(slot) + 1, 0)
+    @large[slot] = generation
+  }
+}
+
 // Every call tests an address, and the long-lived actors are mostly the first in their slots. So
 // those are tested by a bit, which is likely to be in the cache.
 type Slots {
   has_first: Bits = Bits {},
-  generations: List<u32> = [],  // It's 0 for a first actor, and for a slot that's vacant.
+  generations: Generations = Generations {},  // It's 0 for a first actor, and for a vacant slot.
+
   // For each slot that can be reused, the address of its next actor.
   vacancies: List<Address> = [],
 
@@ -14,27 +38,29 @@ type Slots {
   order: List<u32> = [],
 }
 
+inline fn Slots.count(self) -> Size { @generations.small.size }
+
 inline fn Slots.has(self, address: Address) -> Bool {
-  if address.slot >= @generations.size { return false }
+  if address.slot >= @count() { return false }
   if address.generation == 0 { return @has_first.has(address.slot) }
-  @generations[address.slot] == address.generation
+  @generations.get(address.slot) == address.generation
 }
 
 inline fn Slots.address_in(self, slot: u32) -> Address {
-  Address { slot, generation: @generations[slot] }
+  Address { slot, generation: @generations.get(slot) }
 }
 
 inline fn Slots.occupy(edit self) -> Address fails SystemError {
   address = @vacancies.pop() else { @add() }
-  @generations[address.slot] = address.generation
+  @generations.set(address.slot, address.generation)
   @order.push(address.slot)
   address
 }
 
 fn Slots.add(edit self) -> Address fails SystemError {
-  slot = u32.of(@generations.size) else fail :too_many_actors
-  @generations.push(0)
-  @has_first.grow_to(@generations.size)
+  slot = u32.of(@count()) else fail :too_many_actors
+  @generations.small.push(0)
+  @has_first.grow_to(@count())
   @has_first.add(slot)
   Address { slot, generation: 0 }
 }
@@ -45,7 +71,7 @@ inline fn Slots.vacate(edit self, position: Size) -> Address {
   @order[position] = @order[@order.size - 1]
   @order.pop()
   @has_first.remove(address.slot)
-  @generations[address.slot] = 0
+  @generations.set(address.slot, 0)
 
   // A slot that has run out of generations is retired, since starting over would revive addresses.
   if address.generation.checked_add(1) is some(generation) {
