@@ -60,7 +60,7 @@ pub type System<State: Owned, Body: Owned> {
   }
 
 pub fn System.new() -> System<State, Body> {
-  tested claim result.is_valid() and result.actor_count() == 0
+  claim result.is_valid() and result.actor_count() == 0
 
   System {}
 }
@@ -71,7 +71,7 @@ pub fn System.actor_count(self) -> Size { @slots.order.size }
 pub fn System.addresses(self) -> List<Address> { @slots.order.map(slot => @slots.address_in(slot)) }
 
 pub inline fn System.has(self, address: Address) -> Bool {
-  tested claim if @has_expired(address) { not result }
+  claim if @has_expired(address) { not result }
 
   @slots.has(address)
 }
@@ -80,8 +80,8 @@ pub inline fn System.has(self, address: Address) -> Bool {
 // before the next collection, as by having its parent `learn` it.
 pub fn System.spawn(edit self, take state: State, faces_outside: Bool = false) -> Address
     fails SystemError {
-  tested claim fails == (old @slots.vacancies.size == 0 and (old self).slots.count() >= 1 << 32)
-  tested claim if succeeds and (old self).is_valid() {
+  claim fails == (old @slots.vacancies.size == 0 and (old self).slots.count() >= 1 << 32)
+  claim if succeeds and (old self).is_valid() {
     @has(result) and not (old self).has(result) and not (old self).has_expired(result)
   }
 
@@ -119,9 +119,11 @@ fn System.turn(edit self, slot: u32, faces_outside: Bool) {
 
 // Adds `target` to an actor's address list, unless it's there already.
 pub fn System.learn(edit self, holder: Address, target: Address) fails SystemError {
-  tested claim fails == not ((old self).has(holder) and (old self).has(target))
-  tested claim if fails { identical(self, old self) }
-  tested claim if succeeds and (old self).is_valid() { @lists.items(holder.slot).has(target.slot) }
+  claim fails == not ((old self).has(holder) and (old self).has(target))
+  claim if fails { identical(self, old self) }
+  tested claim if succeeds and (old self).is_consistent() {
+    @lists.items(holder.slot).has(target.slot)
+  }
 
   target_slot = @slot_of(target)
   @lists.add(@slot_of(holder), target_slot)
@@ -147,17 +149,17 @@ pub fn System.send(
   take body: Body,
   take addresses: List<Address> = [],
 ) fails SystemError {
-  tested claim succeeds
+  claim succeeds
     == ((old self).has(recipient) and (old addresses).all(each => (old self).has(each)))
-  tested claim if fails { identical(self, old self) }
-  tested claim if succeeds and (old self).is_valid() {
+  claim if fails { identical(self, old self) }
+  tested claim if succeeds and (old self).is_consistent() {
     identical(
       @mail(recipient.slot),
       (old self).mail(recipient.slot) + [Message { body: old body, addresses: old addresses }],
     )
   }
 
-  tested claim if (old self).is_valid() { @changes_only(recipient, old self) }
+  tested claim if (old self).is_consistent() { @changes_only(recipient, old self) }
 
   for address in addresses { _ = @slot_of(address) }
   slot = @slot_of(recipient)
@@ -175,20 +177,20 @@ pub fn System.mail_count(self, address: Address) -> Size fails SystemError {
 // Takes an actor's oldest message, if it has one. The actor is then busy, and goes on knowing the
 // message's addresses, until you call `finish`. To have it know one for longer, call `learn`.
 pub fn System.receive(edit self, address: Address) -> Message<Body>? fails SystemError {
-  tested claim succeeds == (old self).has(address)
-  tested claim if succeeds and (old self).is_valid() {
+  claim succeeds == (old self).has(address)
+  tested claim if succeeds and (old self).is_consistent() {
     match result {
       some(message) => identical((old self).mail(address.slot), [message] + @mail(address.slot))
       none => (old self).mail(address.slot).is_empty()
     }
   }
 
-  tested claim if succeeds and (old self).is_valid() and result is some(message) {
-    @statuses.busy.has(address.slot)
+  claim if succeeds and result is some(message) {
+    @statuses.busy.holds(address.slot)
       and every each in message.addresses { @in_hand(address.slot).has(each.slot) }
   }
 
-  tested claim if (old self).is_valid() { @changes_only(address, old self) }
+  tested claim if (old self).is_consistent() { @changes_only(address, old self) }
 
   slot = @slot_of(address)
   if not @statuses.has_mail.has(slot) { return none }

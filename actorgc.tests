@@ -163,3 +163,56 @@ test "an explanation describes the last collection" {
   expect system.explain(guest) == [:faces_outside(door), :knows(door, guest, :address_list)]
   expect system.why(latecomer) is none and system.explain(latecomer) is none
 }
+
+// With so few actors for its slots, a collection goes by the actors to clear its bits.
+test "a few survivors of a crowd are collected and explained as before" {
+  var system = Named.new()
+  crowd = List.filled_by(1000, _ => system.spawn("extra"))
+  (door, guest, caller) = (crowd[10], crowd[500], crowd[990])
+  system.set_faces_outside(door, true)
+  for member in crowd { system.learn(door, member) }
+  system.collect()
+
+  for member in crowd {
+    if member != guest { system.forget(door, member) }
+  }
+
+  system.send(caller, 0, [guest])
+  expect system.collect().size == 997
+
+  latecomer = system.spawn("latecomer")
+  expect system.why(latecomer) is none
+  system.forget(door, guest)
+  system.learn(guest, door)
+  expect freed_names(edit system) == ["latecomer"]
+  expect system.explain(guest) == [
+    :faces_outside(door),
+    :knows(guest, door, :address_list),
+    :knows(caller, guest, :mailbox),
+    :has_mail(caller),
+  ]
+}
+
+type Call = spawn | learn | forget | send | receive | finish | collect
+
+// The tested claims assume this, so without it they could hold by never applying.
+test "a system's tables stay consistent" (calls: List<(Call, u8, u8)>) {
+  var system = Named.new()
+  door = system.spawn("door", faces_outside: true)
+  for _ in 0..12 { system.learn(door, system.spawn("guest")) }
+  for (call, first, second) in calls {
+    everyone = system.addresses()
+    (actor, other) = (everyone[first % everyone.size], everyone[second % everyone.size])
+    match call {
+      :spawn => _ = system.spawn("guest")
+      :learn => system.learn(actor, other)
+      :forget => system.forget(actor, other)
+      :send => system.send(actor, 0, [other])
+      :receive => _ = system.receive(actor)
+      :finish => system.finish(actor)
+      :collect => system.collect()
+    }
+
+    claim system.is_consistent()
+  }
+}

@@ -160,3 +160,32 @@ fn AddressLists.drop_tail(edit self, holder: u32) {
   @spare_tails.push(index)
   @is_long.remove(holder)
 }
+
+// There's a list for each of `count` slots, and each tail is either spare or part of just one.
+internal spec fn AddressLists.is_valid(self, count: Size) -> Bool {
+  holders = range_list(0, @rows.size).map(slot => u32(slot))
+  indexes = holders.filter(holder => @is_long.holds(holder)).map(holder => @rows[holder][3])
+  @rows.size == count
+    and @is_long.words.size == count.ceil_div(64)
+    and @knows_itself.words.size == count.ceil_div(64)
+    and indexes.size + @spare_tails.size == @tails.size
+    and (every at in 0..@tails.size { (indexes + @spare_tails).has(u32(at)) })
+    and (every change in @pending { change.holder < count })
+    and every holder in holders { @is_well_formed(holder) }
+}
+
+// A list has no address twice, and is only long if it has to be.
+spec fn AddressLists.is_well_formed(self, holder: u32) -> Bool {
+  row = @rows[holder]
+  size = row.count(target => target != holder) + Int(@knows_itself.holds(holder))
+  items = if @is_long.holds(holder) {
+    row[..3] + @tails[row[3]].items()
+  } else {
+    row[..min(size, 4)]
+  }
+
+  @is_long.holds(holder) == (items.size > 4)
+    and @knows_itself.holds(holder) == items.has(holder)
+    and (every i, target in items { not items[..i].has(target) })
+    and every i in items.size..4 { row[i] == holder }
+}

@@ -4,19 +4,38 @@
 internal data Bits { words: List<u64> = [] }
 
 // Makes room for the actors below `count`.
-internal fn Bits.grow_to(edit self, count: Size) { @words.grow_to(count.ceil_div(64), 0) }
+internal fn Bits.grow_to(edit self, count: Size) {
+  claim @words.size == max(old @words.size, count.ceil_div(64))
+  claim every actor: u32 { @holds(actor) == (old self).holds(actor) }
 
-internal inline fn Bits.has(self, actor: u32) -> Bool { (@words[actor / 64] & bit(actor)) != 0 }
+  @words.grow_to(count.ceil_div(64), 0)
+}
+
+internal inline fn Bits.has(self, actor: u32) -> Bool {
+  claim result == @holds(actor)
+
+  (@words[actor / 64] & bit(actor)) != 0
+}
 
 // Returns whether the actor wasn't there already.
 internal inline fn Bits.add(edit self, actor: u32) -> ignorable Bool {
+  claim @words.size == old @words.size
+  claim every other: u32 { @holds(other) == (other == actor or (old self).holds(other)) }
+
   edit word = @words[actor / 64]
   is_new = (word & bit(actor)) == 0
   word |= bit(actor)
   is_new
 }
 
-internal inline fn Bits.remove(edit self, actor: u32) { @words[actor / 64] &= ~bit(actor) }
+internal inline fn Bits.remove(edit self, actor: u32) {
+  claim @words.size == old @words.size
+  claim every other: u32 {
+    @holds(other) == (other != actor and (old self).holds(other))
+  }
+
+  @words[actor / 64] &= ~bit(actor)
+}
 
 // Returns the actors below `count` whose bits are set, or else clear, in ascending order.
 internal fn Bits.select(self, count: Size, is_set: Bool) -> List<u32> {
@@ -35,3 +54,8 @@ internal fn Bits.select(self, count: Size, is_set: Bool) -> List<u32> {
 }
 
 inline fn bit(actor: u32) -> u64 { u64(1) << Int(actor % 64) }
+
+// For claims, this is `has` with an answer for every actor.
+internal spec fn Bits.holds(self, actor: u32) -> Bool {
+  actor / 64 < @words.size and has_bit(@words[actor / 64], Int(actor % 64))
+}

@@ -11,12 +11,12 @@ pub data Freed<State: Owned> { address: Address, state: State }
 // Frees every actor that can never communicate with the outside, along with its mail, and returns
 // them in no particular order. Busy actors may be among them, so stop running those.
 pub fn System.collect(edit self) -> ignorable List<Freed<State>> {
-  tested claim if (old self).is_valid() {
+  claim if (old self).is_valid() {
     every each in result { @has_expired(each.address) }
   }
 
-  tested claim if (old self).is_valid() { @has_only_actors_of(old self) }
-  tested claim @actor_count() + result.size == (old self).actor_count()
+  tested claim if (old self).is_consistent() { @has_only_actors_of(old self) }
+  claim @actor_count() + result.size == (old self).actor_count()
 
   @lists.settle()
   var findings = replace(edit @findings, Findings.new())
@@ -27,6 +27,10 @@ pub fn System.collect(edit self) -> ignorable List<Freed<State>> {
   var freed = List<Freed<State>>(), position = @actor_count()
   freed.reserve_exact(garbage_count)
   while freed.size < garbage_count {
+    invariant if (old self).is_valid() {
+      @is_valid() and @remembers(old self) and every each in freed { @has_expired(each.address) }
+    }
+
     position -= 1
     if not @findings.survivor_bits().has(@slots.order[position]) { freed.push(@free(position)) }
   }
@@ -50,6 +54,12 @@ pub fn System.explain(self, address: Address) -> List<Fact>? {
 }
 
 inline fn System.free(edit self, position: Size) -> Freed<State> {
+  claim if (old self).is_valid() {
+    @is_valid() and @remembers(old self) and @has_expired(result.address)
+  }
+
+  claim @actor_count() == (old self).actor_count() - 1
+
   address = @slots.vacate(position)
   actor = replace(edit @actors[address.slot], Actor {})
   @lists.clear(address.slot)

@@ -51,3 +51,9 @@ internal inline fn Hands.each(self, holder: u32, visit: fn(u32)) {
 internal spec fn Hands.items(self, holder: u32) -> [u32] {
   (@earlier.get(holder) else []) + if holder == @latest { @latest_addresses } else { [] }
 }
+
+internal spec fn Hands.is_valid(self, count: Size) -> Bool {
+  @has_earlier.words.size == count.ceil_div(64)
+    and (@latest < count or @latest_addresses.is_empty())
+    and every slot in 0..count { @has_earlier.holds(u32(slot)) == @earlier.has(u32(slot)) }
+}

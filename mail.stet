@@ -58,12 +58,26 @@ internal inline fn Letters.prefetch(self, mailbox: Mailbox) { @letters.prefetch(
 
 // A mailbox's items, oldest first.
 internal spec fn Letters.items(self, mailbox: Mailbox) -> [Item] {
-  @items_after(mailbox, @count(mailbox))
+  @ring(mailbox).filter_map(at => @letters[at].item)
 }
 
-spec fn Letters.items_after(self, at: Size, count: Int) -> [Item] {
-  if count <= 0 { return [] }
-  next = @letters[at].next
-  item = @letters[next].item else return []
-  [item] + @items_after(next, count - 1)
+// The indexes of a mailbox's letters, oldest first.
+spec fn Letters.ring(self, mailbox: Mailbox) -> [Size] {
+  newest = @letters.get(mailbox) else return []
+  @chain(newest.next, min(newest.count, @letters.size))
+}
+
+spec fn Letters.chain(self, first: Size, count: Int) -> [Size] {
+  if count <= 0 or first >= @letters.size { return [] }
+  [first] + @chain(@letters[first].next, count - 1)
+}
+
+// Each letter is either spare or in just one of the mailboxes, and each of those is a full ring.
+internal spec fn Letters.is_valid(self, mailboxes: [Mailbox]) -> Bool {
+  places = mailboxes.flat_map(mailbox => @ring(mailbox)) + @spare
+  places.size == @letters.size
+    and (every at in 0..@letters.size { places.any(place => place == at) })
+    and every mailbox in mailboxes {
+      @ring(mailbox).last() == mailbox and @items(mailbox).size == @letters[mailbox].count
+    }
 }

@@ -30,23 +30,41 @@ spec fn System.changes_only(self, address: Address, before: System<State, Body>)
     and every slot in @slots.order { slot == address.slot or @is_untouched(slot, before) }
 }
 
-// Each table has room for every slot, and the slots are in order.
-pub spec fn System.is_valid(self) -> Bool {
-  count = @slots.count()
-  @slots.is_valid()
-    and @actors.size == count
-    and @lists.rows.size == count
-    and [@statuses.outside, @statuses.busy, @statuses.has_mail].all(bits => {
-      bits.words.size == count.ceil_div(64)
-    })
+pub spec fn System.is_valid(self) -> Bool { @slots.is_valid() }
+
+// Whether an address's slot has moved on to a later generation, or has been retired.
+pub spec fn System.has_expired(self, address: Address) -> Bool { @slots.has_expired(address) }
+
+// Whether every address that had expired still has.
+pub spec fn System.remembers(self, before: System<State, Body>) -> Bool {
+  @slots.remembers(before.slots)
+}
+
+spec fn Generations.of(self, slot: u32) -> u32 {
+  small = @small.get(slot) else return 0
+  if small == is_large { @large.get(slot) else 0 } else { small }
+}
+
+spec fn Slots.holds(self, address: Address) -> Bool {
+  address.slot < @count()
+    and if address.generation == 0 {
+      @has_first.holds(address.slot)
+    } else {
+      @generations.of(address.slot) == address.generation
+    }
+}
+
+spec fn Slots.is_in_use(self, slot: u32) -> Bool {
+  @has_first.holds(slot) or @generations.of(slot) > 0
 }
 
 // Each slot belongs to at most one actor or vacancy.
 spec fn Slots.is_valid(self) -> Bool {
-  @has_first.words.size == @count().ceil_div(64)
-    and (every i, slot in @order {
-      slot < @count() and @is_in_use(slot) and every j in 0..i { @order[j] != slot }
-    })
+  (every i, slot in @order {
+    slot < @count()
+      and @has_first.holds(slot) == (@generations.of(slot) == 0)
+      and every j in 0..i { @order[j] != slot }
+  })
     and every i, vacancy in @vacancies {
       vacancy.slot < @count()
         and vacancy.generation > 0
@@ -55,24 +73,37 @@ spec fn Slots.is_valid(self) -> Bool {
     }
 }
 
-spec fn Slots.is_in_use(self, slot: u32) -> Bool {
-  @has_first.has(slot) or @generations.get(slot) > 0
-}
-
-// Whether an address's slot has moved on to a later generation, or has been retired.
-pub spec fn System.has_expired(self, address: Address) -> Bool {
-  address.slot < @slots.count()
-    and not @slots.has_first.has(address.slot)
-    and (@slots.generations.get(address.slot) == 0
-      or address.generation < @slots.generations.get(address.slot))
-    and every vacancy in @slots.vacancies {
+spec fn Slots.has_expired(self, address: Address) -> Bool {
+  generation = @generations.of(address.slot)
+  address.slot < @count()
+    and not @has_first.holds(address.slot)
+    and (generation == 0 or address.generation < generation)
+    and every vacancy in @vacancies {
       vacancy.slot != address.slot or address.generation < vacancy.generation
     }
 }
 
-// Whether every address that had expired still has.
-pub spec fn System.remembers(self, before: System<State, Body>) -> Bool {
+spec fn Slots.remembers(self, before: Slots) -> Bool {
   every address: Address {
     if before.has_expired(address) { @has_expired(address) }
   }
+}
+
+// Whether the other tables agree with the slots and with each other. That they go on doing so is
+// only tested.
+spec fn System.is_consistent(self) -> Bool {
+  count = @slots.count()
+  with_mail = @slots.order.filter(slot => @statuses.has_mail.holds(slot))
+  @is_valid()
+    and @actors.size == count
+    and @lists.is_valid(count)
+    and @hands.is_valid(count)
+    and [@statuses.outside, @statuses.busy, @statuses.has_mail].all(bits => {
+      bits.words.size == count.ceil_div(64)
+    })
+    and @letters.is_valid(with_mail.map(slot => @actors[slot].mailbox))
+    and every slot in 0..count {
+      @slots.is_in_use(u32(slot)) == @slots.order.has(u32(slot))
+        and @slots.is_in_use(u32(slot)) == (@actors[slot].state is not none)
+    }
 }

@@ -7,21 +7,31 @@ type Generations {
   small: List<u8> = [],
   large: List<u32> = [],  // It only has room as far as the last slot that has needed it.
 }
+  claim every slot, small in @small {
+    if small == is_large { slot < @large.size }
+  }
 
 // In `small`, this says to look in `large`.
 const is_large: u8 = 255
 
 inline fn Generations.get(self, slot: u32) -> u32 {
+  claim result == @of(slot)
+
   if @small[slot] == is_large { @large[slot] } else { @small[slot] }
 }
 
 inline fn Generations.set(edit self, slot: u32, generation: u32) {
+  claim @small.size == old @small.size
+  claim every other: u32 {
+    @of(other) == if other == slot { generation } else { (old self).of(other) }
+  }
+
   if generation < is_large {
     @small[slot] = u8(generation)
   } else {
-    @small[slot] = is_large
     @large.grow_to(Int(slot) + 1, 0)
     @large[slot] = generation
+    @small[slot] = is_large
   }
 }
 
@@ -37,10 +47,13 @@ type Slots {
   // The slots that are in use, without gaps, so a collection doesn't pay for those that aren't.
   order: List<u32> = [],
 }
+  claim @generations.small.size <= 64 * @has_first.words.size
 
 inline fn Slots.count(self) -> Size { @generations.small.size }
 
 inline fn Slots.has(self, address: Address) -> Bool {
+  claim result == @holds(address)
+
   if address.slot >= @count() { return false }
   if address.generation == 0 { return @has_first.has(address.slot) }
   @generations.get(address.slot) == address.generation
@@ -51,6 +64,12 @@ inline fn Slots.address_in(self, slot: u32) -> Address {
 }
 
 inline fn Slots.occupy(edit self) -> Address fails SystemError {
+  claim fails == (old @vacancies.size == 0 and (old self).count() >= 1 << 32)
+  claim if (old self).is_valid() { @is_valid() and @remembers(old self) }
+  claim if succeeds and (old self).is_valid() {
+    @holds(result) and not (old self).holds(result) and not (old self).has_expired(result)
+  }
+
   address = @vacancies.pop() else { @add() }
   @generations.set(address.slot, address.generation)
   @order.push(address.slot)
@@ -59,14 +78,20 @@ inline fn Slots.occupy(edit self) -> Address fails SystemError {
 
 fn Slots.add(edit self) -> Address fails SystemError {
   slot = u32.of(@count()) else fail :too_many_actors
-  @generations.small.push(0)
-  @has_first.grow_to(@count())
+  @has_first.grow_to(@count() + 1)
   @has_first.add(slot)
+  @generations.small.push(0)
   Address { slot, generation: 0 }
 }
 
 // Frees the slot at a position of `order`, and returns the address that it had.
 inline fn Slots.vacate(edit self, position: Size) -> Address {
+  claim if (old self).is_valid() {
+    @is_valid() and @remembers(old self) and @has_expired(result)
+  }
+
+  claim @order.size == old @order.size - 1
+
   address = @address_in(@order[position])
   @order[position] = @order[@order.size - 1]
   @order.pop()

@@ -3,7 +3,6 @@
 
 pub module
 
-import hint
 import ./bits { Bits }
 import ./reasons { Fact, Place, Reason }
 import ./search { Findings, Graph, Row, Statuses }
@@ -73,8 +72,6 @@ pub inline fn Snapshot.add_actor(
 }
 
 fn Snapshot.make_room(edit self) {
-  hint.no_inline()
-
   // Moving the rows was a large part of describing, so they grow eightfold until there are
   // millions.
   if @rows.size is 4096 | 32_768 | 262_144 { @rows.reserve_exact(7 * @rows.size) }
@@ -91,7 +88,6 @@ inline fn row_of(addresses: [u32], number: u32) -> Row {
 }
 
 fn Snapshot.add_annex(edit self, actor: u32, addresses: [u32]) {
-  hint.no_inline()
   @has_annex.add(actor)
   @listed.push(replace(edit @rows[actor][3], u32(@annexes.size - 1)))
   @listed.extend(addresses)

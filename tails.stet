@@ -56,3 +56,10 @@ inline fn Tail.swap_remove(edit self, target: u32) {
     }
   }
 }
+
+spec fn Tail.items(self) -> [u32] {
+  match self {
+    :few(few) => few.slots[..few.size]
+    :many(set) => set.keys()
+  }
+}
