@@ -98,11 +98,7 @@ System<State: Owned, Body: Owned> is Graph {
   fn prefetch_known(self, holder: u32, depth: Int) {
     if depth == 0 { @lists.prefetch_tail(holder) }
     if not @statuses.has_mail.has(holder) { return }
-    if depth == 0 {
-      @actors.prefetch(holder)
-    } else if depth == 1 {
-      @letters.prefetch(@actors[holder].mailbox)
-    }
+    if depth == 0 { @actors.prefetch(holder) } else { @letters.prefetch(@actors[holder].mailbox) }
   }
 
   // Once most of the slots are vacant, it's quicker to go by the actors.

@@ -26,7 +26,7 @@ internal fn Statuses.grow_to(edit self, count: Size) {
   @has_mail.grow_to(count)
 }
 
-const prefetch_depth = 3
+const prefetch_depth = 2
 
 // What the search needs to know of some actors, whose numbers may have gaps.
 internal trait Graph {
