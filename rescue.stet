@@ -9,6 +9,8 @@ type Link { actor: u32, place: Place }
 // returns how many survive.
 fn Findings.rescue(edit self, graph: any Graph) -> Size {
   var queue = List<u32>(), others = List<u32>()
+  queue.reserve(@strays.size)
+  others.reserve(@strays.size)
   for edit stray in @strays {
     if first_reached(graph, stray.actor, @reached) is some(link) {
       stray.join(link, :backward)
@@ -68,8 +70,12 @@ type HolderIndex { starts: List<Size>, holders: List<Link> }
 // Each step has a loop of its own, so that its cache misses don't wait for one another.
 fn HolderIndex.of(graph: any Graph, among: [u32], links: [u32], count: Size) -> HolderIndex {
   var leads = List<Lead>()
+  leads.reserve(among.size)
   for holder in among {
+    // Of two in a row for one target only the later counts, which skips a row's repeats.
+    start = leads.size
     graph.each_known(holder, (target, place) => if target != holder {
+      if leads.size > start and leads[leads.size - 1].target == target { leads.pop() }
       leads.push(Lead { target, holder, place })
     })
   }
