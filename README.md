@@ -79,26 +79,29 @@ A collection takes time in proportion to the actors, addresses and messages that
 
 | The actors | `Snapshot.analyze` | `System.collect` |
 |-|-:|-:|
-| Each knows four, and the outside reaches them all | 0.1 s | 0.2 s |
-| Each knows four, and the outside reaches none, but they all survive | 0.2 s | 0.5 s |
-| One chain, whose addresses point in alternate directions | 0.07 s | 0.13 s |
-| Busy cliques, all garbage | 0.03 s | 0.15 s |
+| Each knows four, and the outside reaches them all | 0.06 s | 0.06 s |
+| Each knows four, and the outside reaches none, but they all survive | 0.5 s | 0.6 s |
+| One chain, whose addresses point in alternate directions | 0.1 s | 0.12 s |
+| Busy cliques, all garbage | 0.05 s | 0.09 s |
 
-The slowest of those takes about 15 s for thirty million. To time your machine, run `stet build test/scale.stet -o tmp/scale && tmp/scale 1000000`.
+The slowest of those takes about 25 s for thirty million. To time your machine, run `stet build test/scale.stet -o tmp/scale && tmp/scale 1000000`.
 
-A System or a Snapshot holds up to 2^32 actors. A System drops a freed actor's address list and mail, and keeps its slot for a later actor.
+test/load.stet is a busy service of a million actors. In each of twenty rounds it spawns 200,000 more, handles a million messages, collects, and explains a thousand survivors. In a System that takes about 8 s, of which nearly 3 s is the service's own work and 1.2 s is collecting, and peaks at 85 MB. Describing and analyzing its twenty snapshots takes 1.6 s. The package is quickest when most actors know up to four others.
+
+A System or a Snapshot holds up to 2^32 actors. A System drops a freed actor's address list and mail, and keeps its slot for a later actor. Its tables don't shrink, and that includes the room for queued messages.
 
 ## What's proved
 The proofs are about a System's bookkeeping, and are checked with Int as the state and the body.
 - Once `collect` has returned an actor's address, that address never names an actor again.
-- A collection leaves each survivor's address, state, address list and mail as they were, and returns as many actors as it removes.
-- `send` puts its message at the back of the mailbox and `receive` takes the one at the front, and neither changes another actor.
+- A collection returns as many actors as it removes.
 - `send` and `learn` are refused exactly when one of their addresses names no actor, and then change nothing.
+- `receive` is refused exactly when its address names no actor. Once it returns a message, that actor is busy and holds the message's addresses.
 
 ## What's only tested
 - **Which actors survive.** The answer is compared with a plain collector, and with a simulation in which actors really pass on every address that they can, on 4,096 systems of three actors and on random larger ones.
-- **Explanations.** On those small systems and on random ones, each fact is true, and a system with only those facts keeps the actor.
+- **Explanations.** On those small systems and on random ones, each fact is true, and a system with only those facts keeps the actor. Each is also compared, fact for fact, with a plain search's.
+- **What a System stores.** A collection leaves each survivor's address, state, address list and mail as they were. `send` puts its message at the back of the mailbox, `receive` takes the one at the front, and neither changes another actor. `learn` adds its address to the list. These are written as `tested claim`s, which assume that a System's tables agree with each other. That's only tested too.
 - **The rest of a System,** including that no survivor holds a freed address. It's compared with a plain list over long series of calls.
-- **Time.** test/scale.stet collects a million actors in each of seven shapes.
+- **Time.** test/scale.stet collects a million actors in each of seven shapes. test/load.stet checks that a System and a Snapshot free the same actors under its load.
 
 Indexes are checked at run time where they aren't proved, and asking a Verdict about a number that its snapshot didn't have panics.
