@@ -180,32 +180,35 @@ fn Pair.expect_alike(self) {
 }
 
 // `weights` says how often to take each Step, and `most_carried` limits a message's addresses.
+fn Pair.take_any_step(edit self, weights: [F64], most_carried: Int) {
+  step = Step.all[@rng.weighted(weights) else panic("no weights")]
+  number = @pick()
+  other_count = match step {
+    :learn | :forget => 1
+    :send => @rng.below(most_carried + 1)
+    else => 0
+  }
+
+  others = List.filled_by(other_count, _ => @pick())
+
+  needed: List<u32> = match step {
+    :spawn | :collect => []
+    :forget => [number]
+    else => others + [number]
+  }
+
+  if needed.any(each => @model[each].is_freed) {
+    expect @apply(step, number, others) fails SystemError.no_such_actor(_)
+  } else {
+    @apply(step, number, others)
+  }
+}
+
 fn run_history(seed: u64, weights: [F64], most_carried: Int) {
   var pair = Pair { system: System.new(), model: [], rng: random.new(seed) }
   pair.spawn(true)
   for _ in 0..150 {
-    step = Step.all[pair.rng.weighted(weights) else panic("no weights")]
-    number = pair.pick()
-    other_count = match step {
-      :learn | :forget => 1
-      :send => pair.rng.below(most_carried + 1)
-      else => 0
-    }
-
-    others = List.filled_by(other_count, _ => pair.pick())
-
-    needed: List<u32> = match step {
-      :spawn | :collect => []
-      :forget => [number]
-      else => others + [number]
-    }
-
-    if needed.any(each => pair.model[each].is_freed) {
-      expect pair.apply(step, number, others) fails SystemError.no_such_actor(_)
-    } else {
-      pair.apply(step, number, others)
-    }
-
+    pair.take_any_step(weights, most_carried)
     pair.expect_alike()
   }
 }
@@ -220,4 +223,26 @@ test "a system behaves like a plain list of actors that have long address lists"
 
 test "a system behaves like a plain list of actors that have much mail" (seed: u64) {
   run_history(seed, [1.0, 0.5, 0.5, 8.0, 7.0, 0.5, 2.0, 0.5, 1.0], 5)
+}
+
+// There are enough of them for both searches to go in batches: the one from the outside, and the
+// one from the busy actors that it didn't reach.
+test "a system behaves like a plain list of actors that are a crowd" (seed: u64) {
+  var pair = Pair { system: System.new(), model: [], rng: random.new(seed) }
+  for _ in 0..3 {
+    for number in 0..120 { pair.spawn(number < 18) }
+    for _ in 0..6 {
+      hub = pair.order[pair.rng.below(pair.order.size)]
+      for _ in 0..4 + pair.rng.below(12) {
+        pair.apply(:learn, hub, [pair.order[pair.rng.below(pair.order.size)]])
+      }
+    }
+
+    for _ in 0..250 {
+      pair.take_any_step([0.0, 3.0, 0.5, 4.0, 4.0, 1.0, 0.5, 0.2, 0.0], 2)
+    }
+
+    pair.collect()
+    pair.expect_alike()
+  }
 }
