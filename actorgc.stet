@@ -54,7 +54,7 @@ pub type System<State: Owned, Body: Owned> {
   outside_count: Size = 0,
   findings: Findings = Findings.new(),  // These are from the last collection.
 }
-  // A freed actor's address never comes back into use.
+  // An address that stops naming an actor has expired, and so never comes back into use.
   claim every pub method except [state] {
     if (old self).is_valid() { @is_valid() and @remembers(old self) }
   }
@@ -82,7 +82,9 @@ pub fn System.spawn(edit self, take state: State, faces_outside: Bool = false) -
     fails SystemError {
   claim fails == (old @slots.vacancies.size == 0 and (old self).slots.count() >= 1 << 32)
   claim if succeeds and (old self).is_valid() {
-    @has(result) and not (old self).has(result) and not (old self).has_expired(result)
+    not (old self).has(result)
+      and not (old self).has_expired(result)
+      and every other: Address { @has(other) == (other == result or (old self).has(other)) }
   }
 
   address = @slots.occupy()

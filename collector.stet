@@ -15,6 +15,9 @@ pub fn System.collect(edit self) -> ignorable List<Freed<State>> {
     every each in result { @has_expired(each.address) }
   }
 
+  // It returns the addresses of just those actors that it removes.
+  claim if (old self).is_valid() { @has_lost_only(result, old self) }
+
   tested claim if (old self).is_consistent() { @has_only_actors_of(old self) }
   claim @actor_count() + result.size == (old self).actor_count()
 
@@ -30,6 +33,8 @@ pub fn System.collect(edit self) -> ignorable List<Freed<State>> {
     invariant if (old self).is_valid() {
       @is_valid() and @remembers(old self) and every each in freed { @has_expired(each.address) }
     }
+
+    invariant if (old self).is_valid() { @has_lost_only(freed, old self) }
 
     position -= 1
     if not @findings.survivor_bits().has(@slots.order[position]) { freed.push(@free(position)) }
@@ -58,6 +63,7 @@ inline fn System.free(edit self, position: Size) -> Freed<State> {
     @is_valid() and @remembers(old self) and @has_expired(result.address)
   }
 
+  claim if (old self).is_valid() { @has_lost_only([result], old self) }
   claim @actor_count() == (old self).actor_count() - 1
 
   address = @slots.vacate(position)

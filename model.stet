@@ -30,12 +30,20 @@ spec fn System.changes_only(self, address: Address, before: System<State, Body>)
     and every slot in @slots.order { slot == address.slot or @is_untouched(slot, before) }
 }
 
+spec fn System.has_lost_only(self, freed: [Freed<State>], before: System<State, Body>) -> Bool {
+  (every each in freed { before.has(each.address) and not @has(each.address) })
+    and every address: Address {
+      @has(address) == before.has(address) or any each in freed { each.address == address }
+    }
+}
+
 pub spec fn System.is_valid(self) -> Bool { @slots.is_valid() }
 
 // Whether an address's slot has moved on to a later generation, or has been retired.
 pub spec fn System.has_expired(self, address: Address) -> Bool { @slots.has_expired(address) }
 
-// Whether every address that had expired still has.
+// Whether every address that had expired still has, and every one that named an actor either still
+// does or has expired.
 pub spec fn System.remembers(self, before: System<State, Body>) -> Bool {
   @slots.remembers(before.slots)
 }
@@ -58,13 +66,16 @@ spec fn Slots.is_in_use(self, slot: u32) -> Bool {
   @has_first.holds(slot) or @generations.of(slot) > 0
 }
 
-// Each slot belongs to at most one actor or vacancy.
+// Each slot belongs to at most one actor or vacancy, and `order` has all those that are in use.
 spec fn Slots.is_valid(self) -> Bool {
-  (every i, slot in @order {
-    slot < @count()
-      and @has_first.holds(slot) == (@generations.of(slot) == 0)
-      and every j in 0..i { @order[j] != slot }
+  (every slot: u32 {
+    if @is_in_use(slot) { @order.has(slot) }
   })
+    and (every i, slot in @order {
+      slot < @count()
+        and @has_first.holds(slot) == (@generations.of(slot) == 0)
+        and every j in 0..i { @order[j] != slot }
+    })
     and every i, vacancy in @vacancies {
       vacancy.slot < @count()
         and vacancy.generation > 0
@@ -85,7 +96,8 @@ spec fn Slots.has_expired(self, address: Address) -> Bool {
 
 spec fn Slots.remembers(self, before: Slots) -> Bool {
   every address: Address {
-    if before.has_expired(address) { @has_expired(address) }
+    (if before.has_expired(address) { @has_expired(address) })
+      and if before.holds(address) { @holds(address) or @has_expired(address) }
   }
 }
 

@@ -67,7 +67,9 @@ inline fn Slots.occupy(edit self) -> Address fails SystemError {
   claim fails == (old @vacancies.size == 0 and (old self).count() >= 1 << 32)
   claim if (old self).is_valid() { @is_valid() and @remembers(old self) }
   claim if succeeds and (old self).is_valid() {
-    @holds(result) and not (old self).holds(result) and not (old self).has_expired(result)
+    not (old self).holds(result) and not (old self).has_expired(result) and every address: Address {
+      @holds(address) == (address == result or (old self).holds(address))
+    }
   }
 
   address = @vacancies.pop() else { @add() }
@@ -88,6 +90,12 @@ fn Slots.add(edit self) -> Address fails SystemError {
 inline fn Slots.vacate(edit self, position: Size) -> Address {
   claim if (old self).is_valid() {
     @is_valid() and @remembers(old self) and @has_expired(result)
+  }
+
+  claim if (old self).is_valid() {
+    (old self).holds(result) and every address: Address {
+      @holds(address) == (address != result and (old self).holds(address))
+    }
   }
 
   claim @order.size == old @order.size - 1
