@@ -4,7 +4,7 @@
 
 pub module
 
-part collector, slots, model
+part collector, slots, tables, model
 
 import ./address_lists { AddressLists }
 import ./bits { Bits }
@@ -37,86 +37,67 @@ SystemError is Shown {
   }
 }
 
-// These two share a record because handling a message usually needs both.
-type Actor<State: Owned> {
-  state: State? = none,  // It's none while the slot is vacant.
-  mailbox: Mailbox = 0,  // This means nothing unless the actor's status says that it has mail.
-}
-
-// Each table is indexed by slot. No stored address ever names a freed actor, so its slot is enough.
 pub type System<State: Owned, Body: Owned> {
-  slots: Slots = Slots {},
-  actors: List<Actor<State>> = [],
-  letters: Letters<Message<Body>> = Letters.new(),
-  hands: Hands = Hands.new(),
-  lists: AddressLists = AddressLists.new(),
-  statuses: Statuses = Statuses {},
-  outside_count: Size = 0,
+  tables: Tables<State, Body> = Tables {},
   findings: Findings = Findings.new(),  // These are from the last collection.
 }
+  claim @tables.is_valid()
   // An address that stops naming an actor has expired, and so never comes back into use.
-  claim every pub method except [state] {
-    if (old self).is_valid() { @is_valid() and @remembers(old self) }
-  }
+  claim every pub method except [state] { @remembers(old self) }
 
 pub fn System.new() -> System<State, Body> {
-  claim result.is_valid() and result.actor_count() == 0
+  claim result.actor_count() == 0
 
   System {}
 }
 
-pub fn System.actor_count(self) -> Size { @slots.order.size }
+pub fn System.actor_count(self) -> Size { @tables.slots.order.size }
 
 // Returns the address of every actor, in no particular order.
-pub fn System.addresses(self) -> List<Address> { @slots.order.map(slot => @slots.address_in(slot)) }
+pub fn System.addresses(self) -> List<Address> {
+  @tables.slots.order.map(slot => @tables.slots.address_in(slot))
+}
 
 pub inline fn System.has(self, address: Address) -> Bool {
   claim if @has_expired(address) { not result }
 
-  @slots.has(address)
+  @tables.slots.has(address)
 }
 
 // Adds an idle actor that knows nobody. Unless it faces the outside, give it a reason to live
 // before the next collection, as by having its parent `learn` it.
 pub fn System.spawn(edit self, take state: State, faces_outside: Bool = false) -> Address
     fails SystemError {
-  claim fails == (old @slots.vacancies.size == 0 and (old self).slots.count() >= 1 << 32)
-  claim if succeeds and (old self).is_valid() {
+  claim fails
+    == (old @tables.slots.vacancies.size == 0 and (old self).tables.slots.count() >= 1 << 32)
+  claim if succeeds {
     not (old self).has(result)
       and not (old self).has_expired(result)
       and every other: Address { @has(other) == (other == result or (old self).has(other)) }
   }
 
-  address = @slots.occupy()
-  if address.slot == @actors.size { @add_slot() }
-  @actors[address.slot].state = state
-  if faces_outside { @turn(address.slot, true) }
+  address = @tables.slots.occupy()
+  if address.slot == @tables.actors.size { @tables.add_slot() }
+  @tables.actors[address.slot].state = state
+  if faces_outside { @tables.turn(address.slot, true) }
   address
-}
-
-fn System.add_slot(edit self) {
-  @actors.push(Actor {})
-  @lists.add_slot()
-  @hands.grow_to(@actors.size)
-  @statuses.grow_to(@actors.size)
 }
 
 // Returns an actor's state itself and not a copy, so it can be changed in place. The collector
 // can't see inside it, so `learn` any address that you keep there.
 pub fn System.state(self, address: Address) -> edit State? {
-  if @has(address) and edit @actors[address.slot].state is some(state) { state } else { none }
+  if @has(address) and edit @tables.actors[address.slot].state is some(state) {
+    state
+  } else {
+    none
+  }
 }
 
 // An actor faces the outside if it does input or output, or if code that isn't an actor may send to
 // it.
 pub fn System.set_faces_outside(edit self, address: Address, faces_outside: Bool)
     fails SystemError {
-  @turn(@slot_of(address), faces_outside)
-}
-
-fn System.turn(edit self, slot: u32, faces_outside: Bool) {
-  @outside_count += Int(faces_outside) - Int(@statuses.outside.has(slot))
-  if faces_outside { @statuses.outside.add(slot) } else { @statuses.outside.remove(slot) }
+  @tables.turn(@slot_of(address), faces_outside)
 }
 
 // Adds `target` to an actor's address list, unless it's there already.
@@ -124,11 +105,11 @@ pub fn System.learn(edit self, holder: Address, target: Address) fails SystemErr
   claim fails == not ((old self).has(holder) and (old self).has(target))
   claim if fails { identical(self, old self) }
   tested claim if succeeds and (old self).is_consistent() {
-    @lists.items(holder.slot).has(target.slot)
+    @tables.lists.items(holder.slot).has(target.slot)
   }
 
   target_slot = @slot_of(target)
-  @lists.add(@slot_of(holder), target_slot)
+  @tables.lists.add(@slot_of(holder), target_slot)
 }
 
 // Removes `target` from an actor's address list, if it's there.
@@ -136,12 +117,12 @@ pub fn System.forget(edit self, holder: Address, target: Address) fails SystemEr
   slot = @slot_of(holder)
 
   // If the target has been freed, its slot may now stand for an actor that mustn't be forgotten.
-  if @has(target) { @lists.remove(slot, target.slot) }
+  if @has(target) { @tables.lists.remove(slot, target.slot) }
 }
 
 // Returns an actor's address list, in no particular order.
 pub fn System.address_list(self, holder: Address) -> List<Address> fails SystemError {
-  @lists.items(@slot_of(holder)).map(slot => @slots.address_in(slot))
+  @tables.lists.items(@slot_of(holder)).map(slot => @tables.slots.address_in(slot))
 }
 
 // Queues a message. From now on, its recipient counts as knowing the `addresses`.
@@ -165,15 +146,22 @@ pub fn System.send(
 
   for address in addresses { _ = @slot_of(address) }
   slot = @slot_of(recipient)
-  @actors.prefetch(slot)
-  newest = @letters.open(Message { body, addresses })
-  if not @statuses.has_mail.add(slot) { @letters.join(@actors[slot].mailbox, newest) }
-  @actors[slot].mailbox = newest
+  @tables.actors.prefetch(slot)
+  newest = @tables.letters.open(Message { body, addresses })
+  if not @tables.statuses.has_mail.add(slot) {
+    @tables.letters.join(@tables.actors[slot].mailbox, newest)
+  }
+
+  @tables.actors[slot].mailbox = newest
 }
 
 pub fn System.mail_count(self, address: Address) -> Size fails SystemError {
   slot = @slot_of(address)
-  if @statuses.has_mail.has(slot) { @letters.count(@actors[slot].mailbox) } else { 0 }
+  if @tables.statuses.has_mail.has(slot) {
+    @tables.letters.count(@tables.actors[slot].mailbox)
+  } else {
+    0
+  }
 }
 
 // Takes an actor's oldest message, if it has one. The actor is then busy, and goes on knowing the
@@ -188,37 +176,37 @@ pub fn System.receive(edit self, address: Address) -> Message<Body>? fails Syste
   }
 
   claim if succeeds and result is some(message) {
-    @statuses.busy.holds(address.slot)
+    @tables.statuses.busy.holds(address.slot)
       and every each in message.addresses { @in_hand(address.slot).has(each.slot) }
   }
 
   tested claim if (old self).is_consistent() { @changes_only(address, old self) }
 
   slot = @slot_of(address)
-  if not @statuses.has_mail.has(slot) { return none }
+  if not @tables.statuses.has_mail.has(slot) { return none }
 
-  (message, was_last) = @letters.pop(@actors[slot].mailbox)
-  if was_last { @statuses.has_mail.remove(slot) }
-  @statuses.busy.add(slot)
-  @hands.turn_to(slot)
-  for carried in message.addresses { @hands.add(carried.slot) }
+  (message, was_last) = @tables.letters.pop(@tables.actors[slot].mailbox)
+  if was_last { @tables.statuses.has_mail.remove(slot) }
+  @tables.statuses.busy.add(slot)
+  @tables.hands.turn_to(slot)
+  for carried in message.addresses { @tables.hands.add(carried.slot) }
   message
 }
 
 // Makes an actor busy with no message, as when it has work of its own or is waiting for a timer.
 pub fn System.start(edit self, address: Address) fails SystemError {
-  @statuses.busy.add(@slot_of(address))
+  @tables.statuses.busy.add(@slot_of(address))
 }
 
 // Makes an actor idle. It no longer knows the addresses that it received but didn't learn.
 pub fn System.finish(edit self, address: Address) fails SystemError {
   slot = @slot_of(address)
-  @statuses.busy.remove(slot)
-  @hands.clear(slot)
+  @tables.statuses.busy.remove(slot)
+  @tables.hands.clear(slot)
 }
 
 pub fn System.is_busy(self, address: Address) -> Bool fails SystemError {
-  @statuses.busy.has(@slot_of(address))
+  @tables.statuses.busy.has(@slot_of(address))
 }
 
 inline fn System.slot_of(self, address: Address) -> u32 fails SystemError {

@@ -137,7 +137,7 @@ test "a steady turnover of actors needs no more slots" {
     system.collect()
   }
 
-  expect system.actors.size == 1
+  expect system.tables.actors.size == 1
 }
 
 // No generated test would get this far, so it starts just short of the limit.
@@ -145,7 +145,7 @@ test "a slot is retired before its generation can wrap around" {
   var system = Named.new()
   _ = system.spawn("first")
   system.collect()
-  system.slots.vacancies[0].generation = 0xffff_ffff
+  system.tables.slots.vacancies[0].generation = 0xffff_ffff
   expect system.spawn("last").slot == 0
   system.collect()
   expect system.spawn("next").slot == 1

@@ -11,36 +11,17 @@ pub data Freed<State: Owned> { address: Address, state: State }
 // Frees every actor that can never communicate with the outside, along with its mail, and returns
 // them in no particular order. Busy actors may be among them, so stop running those.
 pub fn System.collect(edit self) -> ignorable List<Freed<State>> {
-  claim if (old self).is_valid() {
-    every each in result { @has_expired(each.address) }
-  }
+  claim every each in result { @has_expired(each.address) }
 
   // It returns the addresses of just those actors that it removes.
-  claim if (old self).is_valid() { @has_lost_only(result, old self) }
-
-  tested claim if (old self).is_consistent() { @has_only_actors_of(old self) }
+  claim @tables.has_lost_only(result, old @tables)
   claim @actor_count() + result.size == (old self).actor_count()
 
-  @lists.settle()
-  var findings = replace(edit @findings, Findings.new())
-  garbage_count = @actor_count() - findings.search(self)
-  @findings = findings
+  tested claim if (old self).is_consistent() { @has_only_actors_of(old self) }
 
-  // Going backward, the actor that fills each gap is one that survives.
-  var freed = List<Freed<State>>(), position = @actor_count()
-  freed.reserve_exact(garbage_count)
-  while freed.size < garbage_count {
-    invariant if (old self).is_valid() {
-      @is_valid() and @remembers(old self) and every each in freed { @has_expired(each.address) }
-    }
-
-    invariant if (old self).is_valid() { @has_lost_only(freed, old self) }
-
-    position -= 1
-    if not @findings.survivor_bits().has(@slots.order[position]) { freed.push(@free(position)) }
-  }
-
-  freed
+  @tables.lists.settle()
+  survivor_count = @findings.search(@tables)
+  @tables.sweep(@findings.survivor_bits(), survivor_count)
 }
 
 // Returns the immediate reason that an actor survived the last collection, in constant time. It's
@@ -48,7 +29,7 @@ pub fn System.collect(edit self) -> ignorable List<Freed<State>> {
 pub fn System.why(self, address: Address) -> Reason? {
   if not @has(address) { return none }
   reason = try @findings.why(address.slot)
-  reason.renamed(slot => @slots.address_in(slot))
+  reason.renamed(slot => @tables.slots.address_in(slot))
 }
 
 // Returns facts that held at the last collection and were enough to keep an actor, starting from
@@ -58,13 +39,30 @@ pub fn System.explain(self, address: Address) -> List<Fact>? {
   reasons.explain(address, each => @why(each) else panic("a reason only names survivors"))
 }
 
-inline fn System.free(edit self, position: Size) -> Freed<State> {
-  claim if (old self).is_valid() {
-    @is_valid() and @remembers(old self) and @has_expired(result.address)
+// Frees all the actors but the `count` that are among the `survivors`.
+fn Tables.sweep(edit self, survivors: Bits, count: Size) -> List<Freed<State>> {
+  proved require @is_valid()
+  claim @is_valid() and @slots.remembers(old @slots) and @has_lost_only(result, old self)
+  claim @slots.order.size + result.size == old @slots.order.size
+
+  // Going backward, the actor that fills each gap is one that survives.
+  var freed = List<Freed<State>>(), position = @slots.order.size
+  garbage_count = position - count
+  freed.reserve_exact(garbage_count)
+  while freed.size < garbage_count {
+    invariant @is_valid() and @slots.remembers(old @slots) and @has_lost_only(freed, old self)
+
+    position -= 1
+    if not survivors.has(@slots.order[position]) { freed.push(@free(position)) }
   }
 
-  claim if (old self).is_valid() { @has_lost_only([result], old self) }
-  claim @actor_count() == (old self).actor_count() - 1
+  freed
+}
+
+inline fn Tables.free(edit self, position: Size) -> Freed<State> {
+  proved require @is_valid()
+  claim @is_valid() and @slots.remembers(old @slots) and @has_lost_only([result], old self)
+  claim @slots.order.size == old @slots.order.size - 1
 
   address = @slots.vacate(position)
   actor = replace(edit @actors[address.slot], Actor {})
@@ -80,7 +78,7 @@ inline fn System.free(edit self, position: Size) -> Freed<State> {
 }
 
 // The search numbers the actors by their slots.
-System<State: Owned, Body: Owned> is Graph {
+Tables<State: Owned, Body: Owned> is Graph {
   fn all_rows(self) -> [Row] { @lists.rows }
   fn all_statuses(self) -> read Statuses { @statuses }
 
@@ -110,7 +108,7 @@ System<State: Owned, Body: Owned> is Graph {
   // Once most of the slots are vacant, it's quicker to go by the actors.
   fn each_word(self, visit: fn(Size)) {
     word_count = @actors.size.ceil_div(64)
-    if word_count <= @actor_count() {
+    if word_count <= @slots.order.size {
       for at in 0..word_count { visit(at) }
     } else {
       for slot in @slots.order { visit(slot / 64) }
@@ -130,7 +128,7 @@ System<State: Owned, Body: Owned> is Graph {
   }
 
   fn all_except(self, excluded: Bits, count: Size) -> List<u32> {
-    var found = List.filled(@actor_count() - count, u32(0)), left = found.size
+    var found = List.filled(@slots.order.size - count, u32(0)), left = found.size
     for slot in reverse @slots.order {
       if left == 0 { break }
       found[left - 1] = slot

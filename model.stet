@@ -4,48 +4,60 @@ part of actorgc
 
 // An actor's queued messages, oldest first.
 spec fn System.mail(self, slot: u32) -> [Message<Body>] {
-  if @statuses.has_mail.has(slot) { @letters.items(@actors[slot].mailbox) } else { [] }
+  if @tables.statuses.has_mail.has(slot) {
+    @tables.letters.items(@tables.actors[slot].mailbox)
+  } else {
+    []
+  }
 }
 
 // The addresses that an actor has received since it was last idle.
-spec fn System.in_hand(self, slot: u32) -> [u32] { @hands.items(slot) }
+spec fn System.in_hand(self, slot: u32) -> [u32] { @tables.hands.items(slot) }
 
 // Whether the actor in a slot was there before, at the same address and just as it is now.
 spec fn System.is_untouched(self, slot: u32, before: System<State, Body>) -> Bool {
-  before.has(@slots.address_in(slot))
-    and identical(@actors[slot].state, before.actors[slot].state)
-    and @statuses.outside.has(slot) == before.statuses.outside.has(slot)
-    and @statuses.busy.has(slot) == before.statuses.busy.has(slot)
-    and @lists.items(slot) == before.lists.items(slot)
+  before.has(@tables.slots.address_in(slot))
+    and identical(@tables.actors[slot].state, before.tables.actors[slot].state)
+    and @tables.statuses.outside.has(slot) == before.tables.statuses.outside.has(slot)
+    and @tables.statuses.busy.has(slot) == before.tables.statuses.busy.has(slot)
+    and @tables.lists.items(slot) == before.tables.lists.items(slot)
     and @in_hand(slot) == before.in_hand(slot)
     and identical(@mail(slot), before.mail(slot))
 }
 
 spec fn System.has_only_actors_of(self, before: System<State, Body>) -> Bool {
-  every slot in @slots.order { @is_untouched(slot, before) }
+  every slot in @tables.slots.order { @is_untouched(slot, before) }
 }
 
 spec fn System.changes_only(self, address: Address, before: System<State, Body>) -> Bool {
-  identical(@slots, before.slots)
-    and every slot in @slots.order { slot == address.slot or @is_untouched(slot, before) }
+  identical(@tables.slots, before.tables.slots)
+    and every slot in @tables.slots.order { slot == address.slot or @is_untouched(slot, before) }
 }
 
-spec fn System.has_lost_only(self, freed: [Freed<State>], before: System<State, Body>) -> Bool {
-  (every each in freed { before.has(each.address) and not @has(each.address) })
+spec fn Tables.has_lost_only(self, freed: [Freed<State>], before: Tables<State, Body>) -> Bool {
+  (every each in freed {
+    before.slots.holds(each.address) and not @slots.holds(each.address)
+  })
     and every address: Address {
-      @has(address) == before.has(address) or any each in freed { each.address == address }
+      @slots.holds(address) == before.slots.holds(address)
+        or any each in freed { each.address == address }
     }
 }
 
-pub spec fn System.is_valid(self) -> Bool { @slots.is_valid() }
+// This is true of every System, so a caller's claim needn't ask.
+pub spec fn System.is_valid(self) -> Bool { @tables.is_valid() }
+
+spec fn Tables.is_valid(self) -> Bool { @slots.is_valid() }
 
 // Whether an address's slot has moved on to a later generation, or has been retired.
-pub spec fn System.has_expired(self, address: Address) -> Bool { @slots.has_expired(address) }
+pub spec fn System.has_expired(self, address: Address) -> Bool {
+  @tables.slots.has_expired(address)
+}
 
 // Whether every address that had expired still has, and every one that named an actor either still
 // does or has expired.
 pub spec fn System.remembers(self, before: System<State, Body>) -> Bool {
-  @slots.remembers(before.slots)
+  @tables.slots.remembers(before.tables.slots)
 }
 
 spec fn Generations.of(self, slot: u32) -> u32 {
@@ -104,18 +116,18 @@ spec fn Slots.remembers(self, before: Slots) -> Bool {
 // Whether the other tables agree with the slots and with each other. That they go on doing so is
 // only tested.
 spec fn System.is_consistent(self) -> Bool {
-  count = @slots.count()
-  with_mail = @slots.order.filter(slot => @statuses.has_mail.holds(slot))
+  count = @tables.slots.count()
+  with_mail = @tables.slots.order.filter(slot => @tables.statuses.has_mail.holds(slot))
   @is_valid()
-    and @actors.size == count
-    and @lists.is_valid(count)
-    and @hands.is_valid(count)
-    and [@statuses.outside, @statuses.busy, @statuses.has_mail].all(bits => {
+    and @tables.actors.size == count
+    and @tables.lists.is_valid(count)
+    and @tables.hands.is_valid(count)
+    and [@tables.statuses.outside, @tables.statuses.busy, @tables.statuses.has_mail].all(bits => {
       bits.words.size == count.ceil_div(64)
     })
-    and @letters.is_valid(with_mail.map(slot => @actors[slot].mailbox))
+    and @tables.letters.is_valid(with_mail.map(slot => @tables.actors[slot].mailbox))
     and every slot in 0..count {
-      @slots.is_in_use(u32(slot)) == @slots.order.has(u32(slot))
-        and @slots.is_in_use(u32(slot)) == (@actors[slot].state is not none)
+      @tables.slots.is_in_use(u32(slot)) == @tables.slots.order.has(u32(slot))
+        and @tables.slots.is_in_use(u32(slot)) == (@tables.actors[slot].state is not none)
     }
 }

@@ -64,9 +64,10 @@ inline fn Slots.address_in(self, slot: u32) -> Address {
 }
 
 inline fn Slots.occupy(edit self) -> Address fails SystemError {
+  proved require @is_valid()
   claim fails == (old @vacancies.size == 0 and (old self).count() >= 1 << 32)
-  claim if (old self).is_valid() { @is_valid() and @remembers(old self) }
-  claim if succeeds and (old self).is_valid() {
+  claim @is_valid() and @remembers(old self)
+  claim if succeeds {
     not (old self).holds(result) and not (old self).has_expired(result) and every address: Address {
       @holds(address) == (address == result or (old self).holds(address))
     }
@@ -88,14 +89,11 @@ fn Slots.add(edit self) -> Address fails SystemError {
 
 // Frees the slot at a position of `order`, and returns the address that it had.
 inline fn Slots.vacate(edit self, position: Size) -> Address {
-  claim if (old self).is_valid() {
-    @is_valid() and @remembers(old self) and @has_expired(result)
-  }
-
-  claim if (old self).is_valid() {
-    (old self).holds(result) and every address: Address {
-      @holds(address) == (address != result and (old self).holds(address))
-    }
+  proved require @is_valid()
+  claim @is_valid() and @remembers(old self)
+  claim (old self).holds(result) and @has_expired(result)
+  claim every address: Address {
+    @holds(address) == (address != result and (old self).holds(address))
   }
 
   claim @order.size == old @order.size - 1

@@ -1,0 +1,33 @@
+// What a System stores about its actors. It's a record of its own because a System's claims hold
+// between its calls, and these helpers run partway through one.
+
+part of actorgc
+
+// These two share a record because handling a message usually needs both.
+type Actor<State: Owned> {
+  state: State? = none,  // It's none while the slot is vacant.
+  mailbox: Mailbox = 0,  // This means nothing unless the actor's status says that it has mail.
+}
+
+// Each table is indexed by slot. No stored address ever names a freed actor, so its slot is enough.
+type Tables<State: Owned, Body: Owned> {
+  slots: Slots = Slots {},
+  actors: List<Actor<State>> = [],
+  letters: Letters<Message<Body>> = Letters.new(),
+  hands: Hands = Hands.new(),
+  lists: AddressLists = AddressLists.new(),
+  statuses: Statuses = Statuses {},
+  outside_count: Size = 0,
+}
+
+fn Tables.add_slot(edit self) {
+  @actors.push(Actor {})
+  @lists.add_slot()
+  @hands.grow_to(@actors.size)
+  @statuses.grow_to(@actors.size)
+}
+
+fn Tables.turn(edit self, slot: u32, faces_outside: Bool) {
+  @outside_count += Int(faces_outside) - Int(@statuses.outside.has(slot))
+  if faces_outside { @statuses.outside.add(slot) } else { @statuses.outside.remove(slot) }
+}
