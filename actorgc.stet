@@ -104,9 +104,7 @@ pub fn System.set_faces_outside(edit self, address: Address, faces_outside: Bool
 pub fn System.learn(edit self, holder: Address, target: Address) fails SystemError {
   claim fails == not ((old self).has(holder) and (old self).has(target))
   claim if fails { identical(self, old self) }
-  tested claim if succeeds and (old self).is_consistent() {
-    @tables.lists.items(holder.slot).has(target.slot)
-  }
+  claim if succeeds { @tables.lists.list(holder.slot).has(target.slot) }
 
   target_slot = @slot_of(target)
   @tables.lists.add(@slot_of(holder), target_slot)

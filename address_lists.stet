@@ -1,7 +1,7 @@
 // The address list of every actor in a System, by slot. A list has each address once, in the order
 // that they were added, except that a removal moves the last one into the gap.
 
-part tails
+part tails, list_model
 
 import ./bits { Bits }
 import ./search { Row }
@@ -23,16 +23,27 @@ internal type AddressLists {
   pending: List<Change> = [],
 }
 
-internal fn AddressLists.new() -> AddressLists { AddressLists {} }
+internal fn AddressLists.new() -> AddressLists {
+  claim result.is_valid() and result.rows.size == 0
+
+  AddressLists {}
+}
 
 // Adds an empty list, for the next slot.
 internal fn AddressLists.add_slot(edit self) {
+  proved require @is_valid()
+  claim @is_valid() and @rows.size == old @rows.size + 1
+  claim every holder: u32 { @list(holder) == (old self).list(holder) }
+
   @rows.push([u32(@rows.size); 4])
   @is_long.grow_to(@rows.size)
   @knows_itself.grow_to(@rows.size)
 }
 
 internal fn AddressLists.items(self, holder: u32) -> List<u32> {
+  proved require @is_valid()
+  claim result == @list(holder)
+
   var items = @rows[holder].list()
   if @is_long.has(holder) {
     items.truncate(3)
@@ -41,7 +52,9 @@ internal fn AddressLists.items(self, holder: u32) -> List<u32> {
     items.truncate(@short_size(holder))
   }
 
-  for change in @pending {
+  for i, change in @pending {
+    invariant items == changed(@stored(holder), holder, @pending[..i])
+
     if change.holder != holder { continue }
     if change.is_addition {
       items.push_unique(change.target)
@@ -54,14 +67,28 @@ internal fn AddressLists.items(self, holder: u32) -> List<u32> {
 }
 
 internal inline fn AddressLists.add(edit self, holder: u32, target: u32) {
+  proved require @is_valid() and holder < @rows.size
+  claim @is_valid() and @differs_only_in(holder, old self)
+  claim @list(holder) == with_address((old self).list(holder), target)
+
   @put_off(Change { holder, target, is_addition: true })
 }
 
 internal inline fn AddressLists.remove(edit self, holder: u32, target: u32) {
+  proved require @is_valid() and holder < @rows.size
+  claim @is_valid() and @differs_only_in(holder, old self)
+  claim @list(holder) == without_address((old self).list(holder), target)
+
   @put_off(Change { holder, target, is_addition: false })
 }
 
 inline fn AddressLists.put_off(edit self, change: Change) {
+  proved require @is_valid() and change.holder < @rows.size
+  claim @is_valid() and @rows.size == old @rows.size
+  claim every holder: u32 {
+    @list(holder) == change.applied_to((old self).list(holder), holder)
+  }
+
   @rows.prefetch(change.holder)
   @pending.push(change)
   if @pending.size == batch_size { @settle() }
@@ -69,8 +96,17 @@ inline fn AddressLists.put_off(edit self, change: Change) {
 
 // Makes the pending changes. Call this before `each`, `clear` or reading the rows.
 internal fn AddressLists.settle(edit self) {
+  proved require @is_valid()
+  claim @is_valid() and @is_settled() and @rows.size == old @rows.size
+  claim every holder: u32 { @list(holder) == (old self).list(holder) }
+
   for change in @pending { @prefetch_tail(change.holder) }
   for i in 0..@pending.size {
+    invariant @is_valid() and @rows.size == old @rows.size and @pending == old @pending
+    invariant every slot: u32 {
+      @stored(slot) == changed((old self).stored(slot), slot, @pending[..i])
+    }
+
     Change { holder, target, is_addition } = @pending[i]
     if is_addition { @add_now(holder, target) } else { @remove_now(holder, target) }
   }
@@ -90,6 +126,10 @@ internal inline fn AddressLists.prefetch_tail(self, holder: u32) {
 }
 
 inline fn AddressLists.add_now(edit self, holder: u32, target: u32) {
+  proved require @is_valid()
+  claim @is_valid() and @has_rewritten(holder, old self)
+  claim @stored(holder) == with_address((old self).stored(holder), target)
+
   if target == holder and not @knows_itself.add(holder) { return }
 
   row = @rows[holder]
@@ -102,27 +142,34 @@ inline fn AddressLists.add_now(edit self, holder: u32, target: u32) {
 }
 
 inline fn AddressLists.remove_now(edit self, holder: u32, target: u32) {
-  if target == holder and not @knows_itself.has(holder) { return }
-  if @is_long.has(holder) {
-    @remove_from_long(holder, target)
-  } else {
-    last = @short_size(holder) - 1
-    edit row = @rows[holder]
-    at = row.find(target) else return
-    row[at] = row[last]
-    row[last] = holder
-  }
+  proved require @is_valid()
+  claim @is_valid() and @has_rewritten(holder, old self)
+  claim @stored(holder) == without_address((old self).stored(holder), target)
 
+  if target == holder and not @knows_itself.has(holder) { return }
+  if @is_long.has(holder) { return @remove_from_long(holder, target) }
+
+  last = @short_size(holder) - 1
+  edit row = @rows[holder]
+  at = row.find(target) else return
+  row[at] = row[last]
+  row[last] = holder
   if target == holder { @knows_itself.remove(holder) }
 }
 
 internal inline fn AddressLists.clear(edit self, holder: u32) {
+  proved require @is_valid() and @is_settled()
+  claim @is_valid() and @is_settled() and @differs_only_in(holder, old self)
+  claim @list(holder).is_empty()
+
   if @is_long.has(holder) { @drop_tail(holder) }
   @rows[holder] = [holder; 4]
   @knows_itself.remove(holder)
 }
 
 inline fn AddressLists.short_size(self, holder: u32) -> Int {
+  claim result == others_in(@rows[holder], holder) + Int(@knows_itself.holds(holder))
+
   var size = Int(@knows_itself.has(holder))
   for target in @rows[holder] { size += Int(target != holder) }
   size
@@ -139,6 +186,11 @@ fn AddressLists.lengthen(edit self, holder: u32, fifth: u32) {
 }
 
 fn AddressLists.remove_from_long(edit self, holder: u32, target: u32) {
+  proved require @is_valid() and @is_long.holds(holder)
+  claim @is_valid() and @has_rewritten(holder, old self)
+  claim @stored(holder) == without_address((old self).stored(holder), target)
+
+  if target == holder { @knows_itself.remove(holder) }
   edit row = @rows[holder]
   edit tail = @tails[row[3]]
   if row[..3].find(target) is some(at) {
@@ -159,33 +211,4 @@ fn AddressLists.drop_tail(edit self, holder: u32) {
   @tails[index] = Tail.empty()
   @spare_tails.push(index)
   @is_long.remove(holder)
-}
-
-// There's a list for each of `count` slots, and each tail is either spare or part of just one.
-internal spec fn AddressLists.is_valid(self, count: Size) -> Bool {
-  holders = range_list(0, @rows.size).map(slot => u32(slot))
-  indexes = holders.filter(holder => @is_long.holds(holder)).map(holder => @rows[holder][3])
-  @rows.size == count
-    and @is_long.words.size == count.ceil_div(64)
-    and @knows_itself.words.size == count.ceil_div(64)
-    and indexes.size + @spare_tails.size == @tails.size
-    and (every at in 0..@tails.size { (indexes + @spare_tails).has(u32(at)) })
-    and (every change in @pending { change.holder < count })
-    and every holder in holders { @is_well_formed(holder) }
-}
-
-// A list has no address twice, and is only long if it has to be.
-spec fn AddressLists.is_well_formed(self, holder: u32) -> Bool {
-  row = @rows[holder]
-  size = row.count(target => target != holder) + Int(@knows_itself.holds(holder))
-  items = if @is_long.holds(holder) {
-    row[..3] + @tails[row[3]].items()
-  } else {
-    row[..min(size, 4)]
-  }
-
-  @is_long.holds(holder) == (items.size > 4)
-    and @knows_itself.holds(holder) == items.has(holder)
-    and (every i, target in items { not items[..i].has(target) })
-    and every i in items.size..4 { row[i] == holder }
 }

@@ -23,6 +23,10 @@ test "lists behave like plain ones, whether or not their changes have been made"
     }
 
     expect lists.items(0) == model[0] and lists.items(1) == model[1]
+
+    // No tail has leaked.
+    long_count = [0, 1].count(each => lists.is_long.has(u32(each)))
+    expect lists.tails.size == long_count + lists.spare_tails.size
   }
 
   expect lists.tails.size <= 2

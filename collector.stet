@@ -41,7 +41,7 @@ pub fn System.explain(self, address: Address) -> List<Fact>? {
 
 // Frees all the actors but the `count` that are among the `survivors`.
 fn Tables.sweep(edit self, survivors: Bits, count: Size) -> List<Freed<State>> {
-  proved require @is_valid()
+  proved require @is_valid() and @lists.is_settled()
   claim @is_valid() and @slots.remembers(old @slots) and @has_lost_only(result, old self)
   claim @slots.order.size + result.size == old @slots.order.size
 
@@ -52,6 +52,8 @@ fn Tables.sweep(edit self, survivors: Bits, count: Size) -> List<Freed<State>> {
   while freed.size < garbage_count {
     invariant @is_valid() and @slots.remembers(old @slots) and @has_lost_only(freed, old self)
 
+    invariant @lists.is_settled()
+
     position -= 1
     if not survivors.has(@slots.order[position]) { freed.push(@free(position)) }
   }
@@ -60,9 +62,9 @@ fn Tables.sweep(edit self, survivors: Bits, count: Size) -> List<Freed<State>> {
 }
 
 inline fn Tables.free(edit self, position: Size) -> Freed<State> {
-  proved require @is_valid()
+  proved require @is_valid() and @lists.is_settled()
   claim @is_valid() and @slots.remembers(old @slots) and @has_lost_only([result], old self)
-  claim @slots.order.size == old @slots.order.size - 1
+  claim @lists.is_settled() and @slots.order.size == old @slots.order.size - 1
 
   address = @slots.vacate(position)
   actor = replace(edit @actors[address.slot], Actor {})

@@ -20,7 +20,7 @@ spec fn System.is_untouched(self, slot: u32, before: System<State, Body>) -> Boo
     and identical(@tables.actors[slot].state, before.tables.actors[slot].state)
     and @tables.statuses.outside.has(slot) == before.tables.statuses.outside.has(slot)
     and @tables.statuses.busy.has(slot) == before.tables.statuses.busy.has(slot)
-    and @tables.lists.items(slot) == before.tables.lists.items(slot)
+    and @tables.lists.list(slot) == before.tables.lists.list(slot)
     and @in_hand(slot) == before.in_hand(slot)
     and identical(@mail(slot), before.mail(slot))
 }
@@ -47,7 +47,12 @@ spec fn Tables.has_lost_only(self, freed: [Freed<State>], before: Tables<State, 
 // This is true of every System, so a caller's claim needn't ask.
 pub spec fn System.is_valid(self) -> Bool { @tables.is_valid() }
 
-spec fn Tables.is_valid(self) -> Bool { @slots.is_valid() }
+spec fn Tables.is_valid(self) -> Bool {
+  @slots.is_valid()
+    and @actors.size == @slots.count()
+    and @lists.is_valid()
+    and @lists.rows.size == @actors.size
+}
 
 // Whether an address's slot has moved on to a later generation, or has been retired.
 pub spec fn System.has_expired(self, address: Address) -> Bool {
@@ -119,8 +124,6 @@ spec fn System.is_consistent(self) -> Bool {
   count = @tables.slots.count()
   with_mail = @tables.slots.order.filter(slot => @tables.statuses.has_mail.holds(slot))
   @is_valid()
-    and @tables.actors.size == count
-    and @tables.lists.is_valid(count)
     and @tables.hands.is_valid(count)
     and [@tables.statuses.outside, @tables.statuses.busy, @tables.statuses.has_mail].all(bits => {
       bits.words.size == count.ceil_div(64)

@@ -67,6 +67,9 @@ inline fn Slots.occupy(edit self) -> Address fails SystemError {
   proved require @is_valid()
   claim fails == (old @vacancies.size == 0 and (old self).count() >= 1 << 32)
   claim @is_valid() and @remembers(old self)
+  claim if fails { identical(self, old self) }
+  claim if succeeds { @count() == max((old self).count(), Int(result.slot) + 1) }
+  claim if succeeds { result.slot <= (old self).count() }
   claim if succeeds {
     not (old self).holds(result) and not (old self).has_expired(result) and every address: Address {
       @holds(address) == (address == result or (old self).holds(address))
@@ -96,7 +99,7 @@ inline fn Slots.vacate(edit self, position: Size) -> Address {
     @holds(address) == (address != result and (old self).holds(address))
   }
 
-  claim @order.size == old @order.size - 1
+  claim @count() == (old self).count() and @order.size == old @order.size - 1
 
   address = @address_in(@order[position])
   @order[position] = @order[@order.size - 1]

@@ -21,6 +21,8 @@ type Tables<State: Owned, Body: Owned> {
 }
 
 fn Tables.add_slot(edit self) {
+  proved require @lists.is_valid()
+
   @actors.push(Actor {})
   @lists.add_slot()
   @hands.grow_to(@actors.size)

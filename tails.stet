@@ -11,10 +11,14 @@ type Tail = few(Few) | many(Box<Set<u32>>)
 fn Tail.empty() -> Tail { :few(Few { slots: [0; few_limit], size: 0 }) }
 
 fn Tail.of_two(first: u32, second: u32) -> Tail {
+  claim result.items() == [first, second]
+
   :few(Few { slots: [first, second, 0, 0, 0, 0, 0], size: 2 })
 }
 
 inline fn Tail.size(self) -> Size {
+  claim result == @items().size
+
   match self {
     :few(few) => few.size
     :many(set) => set.value.size
@@ -22,6 +26,8 @@ inline fn Tail.size(self) -> Size {
 }
 
 inline fn Tail.last(self) -> u32 {
+  claim @items().size > 0 and result == @items()[@items().size - 1]
+
   match self {
     :few(few) => few.slots[few.size - 1]
     :many(set) => set.key_at(set.value.size - 1)
@@ -36,6 +42,9 @@ inline fn Tail.each(self, visit: fn(u32)) {
 }
 
 fn Tail.add(edit self, target: u32) {
+  proved require has_no_repeats(@items())
+  claim @items() == with_address((old self).items(), target)
+
   match edit self {
     :many(set) => set.add(target)
     :few(few) if few.slots[..few.size].has(target) => {}
@@ -48,6 +57,8 @@ fn Tail.add(edit self, target: u32) {
 }
 
 inline fn Tail.swap_remove(edit self, target: u32) {
+  claim @items() == without_address((old self).items(), target)
+
   match edit self {
     :many(set) => set.swap_remove(target)
     :few(few) => if few.slots[..few.size].find(target) is some(at) {
