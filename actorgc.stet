@@ -133,14 +133,14 @@ pub fn System.send(
   claim succeeds
     == ((old self).has(recipient) and (old addresses).all(each => (old self).has(each)))
   claim if fails { identical(self, old self) }
-  tested claim if succeeds and (old self).is_consistent() {
+  claim if succeeds {
     identical(
-      @mail(recipient.slot),
-      (old self).mail(recipient.slot) + [Message { body: old body, addresses: old addresses }],
+      @tables.mail(recipient.slot),
+      (old @tables).mail(recipient.slot) + [Message { body: old body, addresses: old addresses }],
     )
   }
 
-  tested claim if (old self).is_consistent() { @changes_only(recipient, old self) }
+  claim @tables.changes_only(recipient, old @tables)
 
   for address in addresses { _ = @slot_of(address) }
   slot = @slot_of(recipient)
@@ -166,19 +166,20 @@ pub fn System.mail_count(self, address: Address) -> Size fails SystemError {
 // message's addresses, until you call `finish`. To have it know one for longer, call `learn`.
 pub fn System.receive(edit self, address: Address) -> Message<Body>? fails SystemError {
   claim succeeds == (old self).has(address)
-  tested claim if succeeds and (old self).is_consistent() {
+  claim if succeeds {
     match result {
-      some(message) => identical((old self).mail(address.slot), [message] + @mail(address.slot))
-      none => (old self).mail(address.slot).is_empty()
+      some(message) =>
+        identical((old @tables).mail(address.slot), [message] + @tables.mail(address.slot))
+      none => (old @tables).mail(address.slot).is_empty()
     }
   }
 
   claim if succeeds and result is some(message) {
     @tables.statuses.busy.holds(address.slot)
-      and every each in message.addresses { @in_hand(address.slot).has(each.slot) }
+      and every each in message.addresses { @tables.in_hand(address.slot).has(each.slot) }
   }
 
-  tested claim if (old self).is_consistent() { @changes_only(address, old self) }
+  claim @tables.changes_only(address, old @tables)
 
   slot = @slot_of(address)
   if not @tables.statuses.has_mail.has(slot) { return none }

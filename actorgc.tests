@@ -195,8 +195,8 @@ test "a few survivors of a crowd are collected and explained as before" {
 
 type Call = spawn | learn | forget | send | receive | finish | collect
 
-// The tested claims assume this, so without it they could hold by never applying.
-test "a system's tables stay consistent" (calls: List<(Call, u8, u8)>) {
+// The proofs would allow a letter that's in no mailbox and is never reused.
+test "every letter is either queued or spare" (calls: List<(Call, u8, u8)>) {
   var system = Named.new()
   door = system.spawn("door", faces_outside: true)
   for _ in 0..12 { system.learn(door, system.spawn("guest")) }
@@ -213,6 +213,6 @@ test "a system's tables stay consistent" (calls: List<(Call, u8, u8)>) {
       :collect => system.collect()
     }
 
-    claim system.is_consistent()
+    expect system.tables.letters.in_use() == system.addresses().sum(each => system.mail_count(each))
   }
 }

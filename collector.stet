@@ -16,8 +16,7 @@ pub fn System.collect(edit self) -> ignorable List<Freed<State>> {
   // It returns the addresses of just those actors that it removes.
   claim @tables.has_lost_only(result, old @tables)
   claim @actor_count() + result.size == (old self).actor_count()
-
-  tested claim if (old self).is_consistent() { @has_only_actors_of(old self) }
+  claim @tables.has_only_actors_of(old @tables)
 
   @tables.lists.settle()
   survivor_count = @findings.search(@tables)
@@ -43,6 +42,7 @@ pub fn System.explain(self, address: Address) -> List<Fact>? {
 fn Tables.sweep(edit self, survivors: Bits, count: Size) -> List<Freed<State>> {
   proved require @is_valid() and @lists.is_settled()
   claim @is_valid() and @slots.remembers(old @slots) and @has_lost_only(result, old self)
+  claim @has_only_actors_of(old self)
   claim @slots.order.size + result.size == old @slots.order.size
 
   // Going backward, the actor that fills each gap is one that survives.
@@ -52,7 +52,7 @@ fn Tables.sweep(edit self, survivors: Bits, count: Size) -> List<Freed<State>> {
   while freed.size < garbage_count {
     invariant @is_valid() and @slots.remembers(old @slots) and @has_lost_only(freed, old self)
 
-    invariant @lists.is_settled()
+    invariant @lists.is_settled() and @has_only_actors_of(old self)
 
     position -= 1
     if not survivors.has(@slots.order[position]) { freed.push(@free(position)) }
@@ -64,6 +64,7 @@ fn Tables.sweep(edit self, survivors: Bits, count: Size) -> List<Freed<State>> {
 inline fn Tables.free(edit self, position: Size) -> Freed<State> {
   proved require @is_valid() and @lists.is_settled()
   claim @is_valid() and @slots.remembers(old @slots) and @has_lost_only([result], old self)
+  claim every slot: u32 { slot == result.address.slot or @is_untouched(slot, old self) }
   claim @lists.is_settled() and @slots.order.size == old @slots.order.size - 1
 
   address = @slots.vacate(position)
@@ -72,7 +73,7 @@ inline fn Tables.free(edit self, position: Size) -> Freed<State> {
   @statuses.busy.remove(address.slot)
   @hands.clear(address.slot)
   if @statuses.has_mail.has(address.slot) {
-    for _ in 0..@letters.count(actor.mailbox) { _ = @letters.pop(actor.mailbox) }
+    @letters.close(actor.mailbox)
     @statuses.has_mail.remove(address.slot)
   }
 

@@ -10,6 +10,7 @@ internal type Hands {
   earlier: Map<u32, List<u32>> = Map(),
   has_earlier: Bits = Bits {},
 }
+  claim every holder: u32 { @has_earlier.holds(holder) == @earlier.has(holder) }
 
 internal fn Hands.new() -> Hands { Hands {} }
 
@@ -17,6 +18,9 @@ internal fn Hands.grow_to(edit self, count: Size) { @has_earlier.grow_to(count) 
 
 // Makes `holder` the actor that `add` gives addresses to.
 internal inline fn Hands.turn_to(edit self, holder: u32) {
+  claim @latest == holder
+  claim every other: u32 { @items(other) == (old self).items(other) }
+
   if not @latest_addresses.is_empty() and holder != @latest { @set_aside() }
   @latest = holder
 }
@@ -30,6 +34,9 @@ fn Hands.set_aside(edit self) {
 }
 
 internal inline fn Hands.clear(edit self, holder: u32) {
+  claim @items(holder).is_empty()
+  claim every other: u32 { other == holder or @items(other) == (old self).items(other) }
+
   if holder == @latest { @latest_addresses.clear() }
   if @has_earlier.has(holder) {
     @earlier.swap_remove(holder)
@@ -50,10 +57,4 @@ internal inline fn Hands.each(self, holder: u32, visit: fn(u32)) {
 
 internal spec fn Hands.items(self, holder: u32) -> [u32] {
   (@earlier.get(holder) else []) + if holder == @latest { @latest_addresses } else { [] }
-}
-
-internal spec fn Hands.is_valid(self, count: Size) -> Bool {
-  @has_earlier.words.size == count.ceil_div(64)
-    and (@latest < count or @latest_addresses.is_empty())
-    and every slot in 0..count { @has_earlier.holds(u32(slot)) == @earlier.has(u32(slot)) }
 }

@@ -10,39 +10,101 @@ type Letter<Item: Owned> {
   count: Size,  // How many are in the mailbox. Only the newest keeps this up to date.
 }
 
-internal type Letters<Item: Owned> { letters: List<Letter<Item>>, spare: List<Size> }
+// For proofs, a mailbox's items and the indexes of their letters, oldest first.
+spec data Ring<Item: Owned> { items: List<Item> = [], indexes: List<Int> = [] }
 
-internal fn Letters.new() -> Letters<Item> { Letters { letters: [], spare: [] } }
+internal type Letters<Item: Owned> {
+  letters: List<Letter<Item>>,
+  spare: List<Size>,
 
-internal fn Letters.count(self, mailbox: Mailbox) -> Size { @letters[mailbox].count }
+  // There's one for each letter, which is empty unless that letter names a mailbox.
+  rings: ProofOnly<List<Ring<Item>>>,
+}
+  claim @rings.size == @letters.size
+  claim every mailbox, ring in @rings { ring.is_in(@letters, mailbox) }
+  claim are_apart(@rings)
+  claim every j, at in @spare {
+    at < @letters.size and @letters[at].item is none and every i in 0..j { @spare[i] != at }
+  }
+
+internal fn Letters.new() -> Letters<Item> {
+  Letters { letters: [], spare: [], rings: proof_only([]) }
+}
+
+internal fn Letters.count(self, mailbox: Mailbox) -> Size {
+  claim if @is_open(mailbox) { result == @items(mailbox).size }
+
+  @letters[mailbox].count
+}
+
+// How many letters aren't spare.
+internal fn Letters.in_use(self) -> Int { @letters.size - @spare.size }
 
 // Returns a new mailbox that has just this item.
 internal inline fn Letters.open(edit self, take item: Item) -> Mailbox {
+  claim not (old self).is_open(result) and identical(@items(result), [old item])
+  claim every other: Mailbox {
+    other == result or identical(@items(other), (old self).items(other))
+  }
+
+  spec sent = item
   if @spare.pop() is some(at) {
     @letters[at] = Letter { item, next: at, count: 1 }
+    @rings = proof_only(@rings.with_item_at(at, Ring { items: [sent], indexes: [at] }))
     return at
   }
 
   @letters.push(Letter { item, next: @letters.size, count: 1 })
+  @rings = proof_only(@rings + [Ring { items: [sent], indexes: [@letters.size - 1] }])
   @letters.size - 1
 }
 
 // Moves the one item in `single` to the back of a mailbox, which is then named by `single`.
 internal inline fn Letters.join(edit self, mailbox: Mailbox, single: Mailbox) {
+  proved require mailbox != single and @is_open(mailbox) and @items(single).size == 1
+  claim identical(@items(single), (old self).items(mailbox) + (old self).items(single))
+  claim every other: Mailbox {
+    other == single or other == mailbox or identical(@items(other), (old self).items(other))
+  }
+
+  spec ring = @rings[mailbox]
+  spec joined = Ring { items: ring.items + @items(single), indexes: ring.indexes + [single] }
   @letters[single].next = replace(edit @letters[mailbox].next, single)
   @letters[single].count = @letters[mailbox].count + 1
+  @rings = proof_only(@rings.with_item_at(mailbox, Ring {}).with_item_at(single, joined))
 }
 
 // Removes the oldest item, and also returns whether that was the last.
 internal inline fn Letters.pop(edit self, mailbox: Mailbox) -> (Item, Bool) {
+  proved require @is_open(mailbox)
+  claim identical((old self).items(mailbox), [result.0] + @items(mailbox))
+  claim result.1 == not @is_open(mailbox)
+  claim every other: Mailbox {
+    other == mailbox or identical(@items(other), (old self).items(other))
+  }
+
+  spec ring = @rings[mailbox]
   oldest = @letters[mailbox].next
   if oldest != mailbox {
     @letters[mailbox].next = @letters[oldest].next
     @letters[mailbox].count -= 1
   }
 
+  @rings = proof_only(
+    @rings.with_item_at(mailbox, Ring { items: ring.items[1..], indexes: ring.indexes[1..] }),
+  )
   @spare.push(oldest)
   (@letters[oldest].item.take() else panic("a mailbox has no spare letters"), oldest == mailbox)
+}
+
+// Drops all of a mailbox's items.
+internal inline fn Letters.close(edit self, mailbox: Mailbox) {
+  proved require @is_open(mailbox)
+  claim every other: Mailbox {
+    other == mailbox or identical(@items(other), (old self).items(other))
+  }
+
+  for _ in 0..@count(mailbox) { _ = @pop(mailbox) }
 }
 
 // Visits a mailbox's items, oldest first.
@@ -58,26 +120,33 @@ internal inline fn Letters.prefetch(self, mailbox: Mailbox) { @letters.prefetch(
 
 // A mailbox's items, oldest first.
 internal spec fn Letters.items(self, mailbox: Mailbox) -> [Item] {
-  @ring(mailbox).filter_map(at => @letters[at].item)
+  if mailbox < @rings.size { @rings[mailbox].items } else { [] }
 }
 
-// The indexes of a mailbox's letters, oldest first.
-spec fn Letters.ring(self, mailbox: Mailbox) -> [Size] {
-  newest = @letters.get(mailbox) else return []
-  @chain(newest.next, min(newest.count, @letters.size))
-}
+// A mailbox only exists while it has an item.
+internal spec fn Letters.is_open(self, mailbox: Mailbox) -> Bool { @items(mailbox).size > 0 }
 
-spec fn Letters.chain(self, first: Size, count: Int) -> [Size] {
-  if count <= 0 or first >= @letters.size { return [] }
-  [first] + @chain(@letters[first].next, count - 1)
-}
-
-// Each letter is either spare or in just one of the mailboxes, and each of those is a full ring.
-internal spec fn Letters.is_valid(self, mailboxes: [Mailbox]) -> Bool {
-  places = mailboxes.flat_map(mailbox => @ring(mailbox)) + @spare
-  places.size == @letters.size
-    and (every at in 0..@letters.size { places.any(place => place == at) })
-    and every mailbox in mailboxes {
-      @ring(mailbox).last() == mailbox and @items(mailbox).size == @letters[mailbox].count
+// Whether the real letters have these items, and are linked in this order.
+spec fn Ring.is_in(self, letters: [Letter<Item>], mailbox: Int) -> Bool {
+  size = @indexes.size
+  @items.size == size
+    and (every i, at in @indexes {
+      0 <= at < letters.size
+        and (letters[at].item is some(item) and identical(item, @items[i]))
+        and letters[at].next == @indexes[if i + 1 < size { i + 1 } else { 0 }]
+    })
+    and if size > 0 {
+      @indexes[size - 1] == mailbox and letters[mailbox].count == size
     }
+}
+
+// No letter is in two rings, or twice in one.
+spec fn are_apart<Item: Owned>(rings: [Ring<Item>]) -> Bool {
+  every m in 0..rings.size {
+    every n in 0..rings.size {
+      every i, at in rings[m].indexes {
+        every j, other in rings[n].indexes { at != other or (m == n and i == j) }
+      }
+    }
+  }
 }

@@ -3,35 +3,40 @@
 part of actorgc
 
 // An actor's queued messages, oldest first.
-spec fn System.mail(self, slot: u32) -> [Message<Body>] {
-  if @tables.statuses.has_mail.has(slot) {
-    @tables.letters.items(@tables.actors[slot].mailbox)
-  } else {
-    []
-  }
+spec fn Tables.mail(self, slot: u32) -> [Message<Body>] {
+  actor = @actors.get(slot) else return []
+  if @statuses.has_mail.holds(slot) { @letters.items(actor.mailbox) } else { [] }
 }
 
 // The addresses that an actor has received since it was last idle.
-spec fn System.in_hand(self, slot: u32) -> [u32] { @tables.hands.items(slot) }
+spec fn Tables.in_hand(self, slot: u32) -> [u32] { @hands.items(slot) }
 
-// Whether the actor in a slot was there before, at the same address and just as it is now.
-spec fn System.is_untouched(self, slot: u32, before: System<State, Body>) -> Bool {
-  before.has(@tables.slots.address_in(slot))
-    and identical(@tables.actors[slot].state, before.tables.actors[slot].state)
-    and @tables.statuses.outside.has(slot) == before.tables.statuses.outside.has(slot)
-    and @tables.statuses.busy.has(slot) == before.tables.statuses.busy.has(slot)
-    and @tables.lists.list(slot) == before.tables.lists.list(slot)
+// Whether all that's stored for a slot is just as it was before.
+spec fn Tables.is_untouched(self, slot: u32, before: Tables<State, Body>) -> Bool {
+  identical(@state_in(slot), before.state_in(slot))
+    and @statuses.outside.holds(slot) == before.statuses.outside.holds(slot)
+    and @statuses.busy.holds(slot) == before.statuses.busy.holds(slot)
+    and @lists.list(slot) == before.lists.list(slot)
     and @in_hand(slot) == before.in_hand(slot)
     and identical(@mail(slot), before.mail(slot))
 }
 
-spec fn System.has_only_actors_of(self, before: System<State, Body>) -> Bool {
-  every slot in @tables.slots.order { @is_untouched(slot, before) }
+spec fn Tables.state_in(self, slot: u32) -> State? {
+  if slot < @actors.size { @actors[slot].state } else { none }
 }
 
-spec fn System.changes_only(self, address: Address, before: System<State, Body>) -> Bool {
-  identical(@tables.slots, before.tables.slots)
-    and every slot in @tables.slots.order { slot == address.slot or @is_untouched(slot, before) }
+// Whether each actor was there before, at the same address and just as it is now.
+spec fn Tables.has_only_actors_of(self, before: Tables<State, Body>) -> Bool {
+  every address: Address {
+    if @slots.holds(address) {
+      before.slots.holds(address) and @is_untouched(address.slot, before)
+    }
+  }
+}
+
+spec fn Tables.changes_only(self, address: Address, before: Tables<State, Body>) -> Bool {
+  identical(@slots, before.slots)
+    and every slot: u32 { slot == address.slot or @is_untouched(slot, before) }
 }
 
 spec fn Tables.has_lost_only(self, freed: [Freed<State>], before: Tables<State, Body>) -> Bool {
@@ -47,11 +52,25 @@ spec fn Tables.has_lost_only(self, freed: [Freed<State>], before: Tables<State, 
 // This is true of every System, so a caller's claim needn't ask.
 pub spec fn System.is_valid(self) -> Bool { @tables.is_valid() }
 
+// The tables agree with the slots, and with each other.
 spec fn Tables.is_valid(self) -> Bool {
   @slots.is_valid()
     and @actors.size == @slots.count()
     and @lists.is_valid()
     and @lists.rows.size == @actors.size
+    and @has_own_mailboxes()
+}
+
+spec fn Tables.has_own_mailboxes(self) -> Bool {
+  every slot: u32 {
+    if @statuses.has_mail.holds(slot) {
+      slot < @actors.size and @letters.is_open(@actors[slot].mailbox) and every other: u32 {
+        if other < slot and @statuses.has_mail.holds(other) {
+          @actors[other].mailbox != @actors[slot].mailbox
+        }
+      }
+    }
+  }
 }
 
 // Whether an address's slot has moved on to a later generation, or has been retired.
@@ -116,21 +135,4 @@ spec fn Slots.remembers(self, before: Slots) -> Bool {
     (if before.has_expired(address) { @has_expired(address) })
       and if before.holds(address) { @holds(address) or @has_expired(address) }
   }
-}
-
-// Whether the other tables agree with the slots and with each other. That they go on doing so is
-// only tested.
-spec fn System.is_consistent(self) -> Bool {
-  count = @tables.slots.count()
-  with_mail = @tables.slots.order.filter(slot => @tables.statuses.has_mail.holds(slot))
-  @is_valid()
-    and @tables.hands.is_valid(count)
-    and [@tables.statuses.outside, @tables.statuses.busy, @tables.statuses.has_mail].all(bits => {
-      bits.words.size == count.ceil_div(64)
-    })
-    and @tables.letters.is_valid(with_mail.map(slot => @tables.actors[slot].mailbox))
-    and every slot in 0..count {
-      @tables.slots.is_in_use(u32(slot)) == @tables.slots.order.has(u32(slot))
-        and @tables.slots.is_in_use(u32(slot)) == (@tables.actors[slot].state is not none)
-    }
 }
