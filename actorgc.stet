@@ -10,8 +10,8 @@ import ./address_lists { AddressLists }
 import ./bits { Bits }
 import ./hands { Hands }
 import ./mail { Letters, Mailbox }
-import ./reasons { Place }
-import ./search { Findings, Graph, Row, Statuses }
+import ./reasons
+import ./search { Findings, Graph, Known, Row, Statuses }
 
 // Names an actor. Once that actor is freed, the address never names another. Nothing ties it to one
 // System, so use it only with the one that it came from.

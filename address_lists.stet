@@ -4,7 +4,7 @@
 part tails, list_model
 
 import ./bits { Bits }
-import ./search { Row }
+import ./search { Known, Row }
 
 // A change has to read its list, which is likely to miss the cache. So it only starts that read,
 // and waits until there's a batch of this many, by which time the lists have arrived.
@@ -94,7 +94,7 @@ inline fn AddressLists.put_off(edit self, change: Change) {
   if @pending.size == batch_size { @settle() }
 }
 
-// Makes the pending changes. Call this before `each`, `clear` or reading the rows.
+// Makes the pending changes. Call this before `read`, `clear` or reading the rows.
 internal fn AddressLists.settle(edit self) {
   proved require @is_valid()
   claim @is_valid() and @is_settled() and @rows.size == old @rows.size
@@ -114,11 +114,13 @@ internal fn AddressLists.settle(edit self) {
   @pending.clear()
 }
 
-// Visits a list's addresses in order. It may also visit the holder's own.
-internal inline fn AddressLists.each(self, holder: u32, visit: fn(u32)) {
+// Replaces `known` with a list's addresses, in order. It may also get the holder's own.
+internal inline fn AddressLists.read(self, holder: u32, edit known: Known) {
   row = @rows[holder]
-  for target in row[..3] { visit(target) }
-  if @is_long.has(holder) { @tails[row[3]].each(visit) } else { visit(row[3]) }
+  known.reset(row, has_fourth: not @is_long.has(holder))
+  if @is_long.has(holder) {
+    @tails[row[3]].each(target => known.add(target, :address_list))
+  }
 }
 
 internal inline fn AddressLists.prefetch_tail(self, holder: u32) {

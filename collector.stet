@@ -89,17 +89,17 @@ Tables<State: Owned, Body: Owned> is Graph {
     not (@lists.is_long.has(actor) | @statuses.busy.has(actor) | @statuses.has_mail.has(actor))
   }
 
-  inline fn each_known(self, holder: u32, visit: fn(u32, Place)) {
-    @lists.each(holder, target => visit(target, :address_list))
-    @hands.each(holder, target => visit(target, :address_list))
+  inline fn read_known(self, holder: u32, edit known: Known) {
+    @lists.read(holder, edit known)
+    @hands.each(holder, target => known.add(target, :address_list))
     if not @statuses.has_mail.has(holder) { return }
 
-    var mailed = List<u32>()
+    start = known.rest.size
     @letters.each(@actors[holder].mailbox, message => {
-      for address in message.addresses { mailed.push(address.slot) }
+      for address in message.addresses { known.add(address.slot, :mailbox) }
     })
 
-    for target in reverse mailed { visit(target, :mailbox) }
+    known.rest[start..].reverse()
   }
 
   fn prefetch_known(self, holder: u32, depth: Int) {

@@ -2,17 +2,15 @@
 
 part of search
 
-// The actor at one end of an address, and where the holder keeps that address.
-type Link { actor: u32, place: Place }
-
 // No reached actor knows a stray, so this starts from the strays that know a reached one. It
 // returns how many survive.
 fn Findings.rescue(edit self, graph: any Graph) -> Size {
-  var queue = List<u32>(), others = List<u32>()
+  var queue = List<u32>(), others = List<u32>(), known = Known {}
   queue.reserve(@strays.size)
   others.reserve(@strays.size)
   for edit stray in @strays {
-    if first_reached(graph, stray.actor, @reached) is some(link) {
+    graph.read_known(stray.actor, edit known)
+    if known.first_among(@reached) is some(link) {
       stray.join(link, :backward)
       @survivors.add(stray.actor)
       queue.push(stray.actor)
@@ -28,9 +26,10 @@ fn Findings.rescue(edit self, graph: any Graph) -> Size {
   while done < queue.size {
     index.prefetch(queue[done..], graph.all_rows(), @links)
     survivor = queue[done]
-    graph.each_known(survivor, (target, place) => if @survivors.add(target) {
-      @strays[@links[target]].join(Link { actor: survivor, place }, :forward)
-      queue.push(target)
+    graph.read_known(survivor, edit known)
+    known.each((_, link) => if @survivors.add(link.actor) {
+      @strays[@links[link.actor]].join(Link { actor: survivor, place: link.place }, :forward)
+      queue.push(link.actor)
     })
 
     for holder in index.holders_of(@links[survivor]) {
@@ -45,12 +44,9 @@ fn Findings.rescue(edit self, graph: any Graph) -> Size {
   queue.size
 }
 
-inline fn first_reached(graph: any Graph, stray: u32, reached: Bits) -> Link? {
+inline fn Known.first_among(self, actors: Bits) -> Link? {
   var found: Link? = none
-  graph.each_known(stray, (target, place) => {
-    if found is none and reached.has(target) { found = Link { actor: target, place } }
-  })
-
+  @each((_, link) => if found is none and actors.has(link.actor) { found = link })
   found
 }
 
@@ -69,14 +65,15 @@ type HolderIndex { starts: List<Size>, holders: List<Link> }
 //
 // Each step has a loop of its own, so that its cache misses don't wait for one another.
 fn HolderIndex.of(graph: any Graph, among: [u32], links: [u32], count: Size) -> HolderIndex {
-  var leads = List<Lead>()
+  var leads = List<Lead>(), known = Known {}
   leads.reserve(among.size)
   for holder in among {
     // Of two in a row for one target only the later counts, which skips a row's repeats.
     start = leads.size
-    graph.each_known(holder, (target, place) => if target != holder {
-      if leads.size > start and leads[leads.size - 1].target == target { leads.pop() }
-      leads.push(Lead { target, holder, place })
+    graph.read_known(holder, edit known)
+    known.each((_, link) => if link.actor != holder {
+      if leads.size > start and leads[leads.size - 1].target == link.actor { leads.pop() }
+      leads.push(Lead { target: link.actor, holder, place: link.place })
     })
   }
 

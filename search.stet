@@ -26,6 +26,28 @@ internal fn Statuses.grow_to(edit self, count: Size) {
   @has_mail.grow_to(count)
 }
 
+// The actor at one end of an address, and where the holder keeps that address.
+internal data Link { actor: u32, place: Place }
+
+// The addresses that one actor knows. Most need only the row, which can stay in registers.
+internal data Known { row: Row = [0; 4], rest: List<Link> = [] }
+
+// Starts again from a row. If its last place isn't an address, the one before it is repeated.
+internal inline fn Known.reset(edit self, row: Row, has_fourth: Bool) {
+  @row = [row[0], row[1], row[2], if has_fourth { row[3] } else { row[2] }]
+  @rest.clear()
+}
+
+internal inline fn Known.add(edit self, actor: u32, place: Place) {
+  @rest.push(Link { actor, place })
+}
+
+// Visits each address, with its position.
+inline fn Known.each(self, visit: fn(Int, Link)) {
+  for at in 0..4 { visit(at, Link { actor: @row[at], place: :address_list }) }
+  for at, link in @rest { visit(4 + at, link) }
+}
+
 const prefetch_depth = 2
 
 // What the search needs to know of some actors, whose numbers may have gaps.
@@ -34,13 +56,13 @@ internal trait Graph {
   all_rows(self) -> [Row]
   all_statuses(self) -> read Statuses
 
-  // Whether an actor's row is all that it knows. If not, only `each_known` can say what it knows.
+  // Whether an actor's row is all that it knows. If not, only `read_known` can say what it knows.
   fits_row(self, actor: u32) -> Bool
 
-  // Visits each address that an actor knows: its own, and then those in its mail, newest first.
-  each_known(self, holder: u32, visit: fn(u32, Place))
+  // Replaces `known` with an actor's addresses: its own, and then those in its mail, newest first.
+  read_known(self, holder: u32, edit known: Known)
 
-  // Starts to load some of what `each_known` will read. It's called with each depth in turn, so it
+  // Starts to load some of what `read_known` will read. It's called with each depth in turn, so it
   // can follow the links that the last call loaded.
   prefetch_known(self, holder: u32, depth: Int)
 

@@ -5,7 +5,7 @@ pub module
 
 import ./bits { Bits }
 import ./reasons { Fact, Place, Reason }
-import ./search { Findings, Graph, Row, Statuses }
+import ./search { Findings, Graph, Known, Row, Statuses }
 
 // What an actor is doing, apart from any mail that's waiting for it.
 pub type Activity = idle | busy
@@ -123,14 +123,15 @@ pub fn Snapshot.analyze(self) -> Verdict fails SnapshotError {
 
 // Returns the first address that names no actor, from the address lists or else from the mail.
 fn Snapshot.first_unknown(self) -> u32? {
-  var found: u32? = none
+  var known = Known {}
   for holder in 0..@actor_count() {
-    @each_known(u32(holder), (target, place) => {
-      if found is none and place is :address_list and target >= @actor_count() { found = target }
-    })
+    @read_known(u32(holder), edit known)
+    listed =
+      known.row[..] + known.rest.filter(link => link.place is :address_list).map(link => link.actor)
+    if listed.first_where(target => target >= @actor_count()) is some(target) { return target }
   }
 
-  found else @mailed.first_where(mailed => mailed.target >= @actor_count())?.target
+  @mailed.first_where(mailed => mailed.target >= @actor_count())?.target
 }
 
 Snapshot is Graph {
@@ -138,20 +139,20 @@ Snapshot is Graph {
   fn all_statuses(self) -> read Statuses { @statuses }
   fn fits_row(self, actor: u32) -> Bool { not @has_annex.has(actor) }
 
-  inline fn each_known(self, holder: u32, visit: fn(u32, Place)) {
+  inline fn read_known(self, holder: u32, edit known: Known) {
     row = @rows[holder]
-    for target in row[..3] { visit(target, :address_list) }
-    if not @has_annex.has(holder) { return visit(row[3], :address_list) }
+    known.reset(row, has_fourth: not @has_annex.has(holder))
+    if not @has_annex.has(holder) { return }
 
     annex = @annexes[row[3]]
     for target in @listed[annex.first_listed..@annexes[Int(row[3]) + 1].first_listed] {
-      visit(target, :address_list)
+      known.add(target, :address_list)
     }
 
     var link = annex.last_mailed
     while link != no_mail {
       mailed = @mailed[link - 1]
-      visit(mailed.target, :mailbox)
+      known.add(mailed.target, :mailbox)
       link = mailed.previous
     }
   }

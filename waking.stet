@@ -18,14 +18,14 @@ const no_lead = Lead { target: 0, holder: 0, place: :address_list }
 // The addresses of some actors, less those whose targets were already marked. Only the first
 // `count` mean anything, so a loop can write every address after those, and keep one by counting
 // it.
-type Batch { leads: List<Lead> = [], count: Size = 0 }
+type Batch { leads: List<Lead> = [], count: Size = 0, known: Known = Known {} }
 
 // Marks the actors in `queue` as survivors, and all that those could wake, and notes their wakers.
 // Returns how many it marked.
 fn Findings.wake(edit self, graph: any Graph, take queue: List<u32>) -> Size {
   for actor in queue { @survivors.add(actor) }
 
-  var batch = Batch {}, done: Size = 0, dropped: Size = 0
+  var batch = Batch {}, known = Known {}, done: Size = 0, dropped: Size = 0
   while done < queue.size {
     // The queue sheds its front once that's most of it, so it never has to hold every actor.
     if done >= 16 * batch_size and done >= queue.size / 2 {
@@ -35,9 +35,10 @@ fn Findings.wake(edit self, graph: any Graph, take queue: List<u32>) -> Size {
 
     if queue.size - done < smallest_batch {
       holder = queue[done]
-      graph.each_known(holder, (target, place) => if @survivors.add(target) {
-        queue.push(target)
-        @note(Lead { target, holder, place })
+      graph.read_known(holder, edit known)
+      known.each((_, link) => if @survivors.add(link.actor) {
+        queue.push(link.actor)
+        @note(Lead { target: link.actor, holder, place: link.place })
       })
 
       done += 1
@@ -118,10 +119,11 @@ simd fn write_leads(rows: [Row], holders: [u32], marked: [u64], edit leads: [Lea
 }
 
 fn Batch.read_all(edit self, graph: any Graph, holder: u32, marked: Bits) {
-  graph.each_known(holder, (target, place) => {
-    if @count == @leads.size { @leads.grow_by(batch_size, no_lead) }
-    @leads[@count] = Lead { target, holder, place }
-    @count += Int(not marked.has(target))
+  graph.read_known(holder, edit @known)
+  @leads.grow_to(@count + 4 + @known.rest.size, no_lead)
+  @known.each((_, link) => {
+    @leads[@count] = Lead { target: link.actor, holder, place: link.place }
+    @count += Int(not marked.has(link.actor))
   })
 }
 
