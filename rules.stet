@@ -1,0 +1,126 @@
+// Who survives, as the README has it, for claims to use. A program never includes any of this.
+
+part proofs/rules
+
+import ./bits { Bits }
+import ./reasons { Place }
+
+// All that the rules need to know of one actor. A number that names no actor has the defaults.
+internal spec data Profile {
+  exists: Bool = false,
+  faces_outside: Bool = false,
+  is_busy: Bool = false,
+  has_mail: Bool = false,
+  listed: List<u32> = [],  // Its address list, and the addresses in any message that it's handling.
+  mailed: List<u32> = [],  // The addresses in its queued messages.
+}
+
+// Some actors, by number.
+internal spec data World { actors: List<Profile> = [] }
+
+internal spec fn World.actor(self, number: u32) -> Profile {
+  if number < @actors.size { @actors[number] } else { Profile {} }
+}
+
+internal spec fn World.has(self, actor: u32) -> Bool { @actor(actor).exists }
+
+internal spec fn World.is_active(self, actor: u32) -> Bool {
+  @actor(actor).faces_outside or @actor(actor).is_busy or @actor(actor).has_mail
+}
+
+internal spec fn World.keeps(self, holder: u32, target: u32, place: Place) -> Bool {
+  match place {
+    :address_list => @actor(holder).listed.has(target)
+    :mailbox => @actor(holder).mailed.has(target)
+  }
+}
+
+internal spec fn World.knows(self, holder: u32, target: u32) -> Bool {
+  @keeps(holder, target, :address_list) or @keeps(holder, target, :mailbox)
+}
+
+// Only actors that exist do anything, and every address names one.
+internal spec fn World.is_whole(self) -> Bool {
+  every actor: u32 {
+    (if @is_active(actor) { @has(actor) }) and every target: u32 {
+      if @knows(actor, target) { @has(actor) and @has(target) }
+    }
+  }
+}
+
+spec data Steps { count: Int }
+
+// An actor can run if it's active, or is known to one that can run.
+internal spec fn World.can_run(self, actor: u32) -> Bool {
+  opaque
+  any steps: Steps { @can_run_within(steps.count, actor) }
+}
+
+spec fn World.can_run_within(self, steps: Int, actor: u32) -> Bool {
+  decreases steps
+
+  if steps <= 0 { return @is_active(actor) }
+  any holder: u32 { @can_run_within(steps - 1, holder) and @knows(holder, actor) }
+}
+
+// An actor survives if it faces the outside, or is kept by a survivor.
+internal spec fn World.survives(self, actor: u32) -> Bool {
+  opaque
+  any steps: Steps { @survives_within(steps.count, actor) }
+}
+
+spec fn World.survives_within(self, steps: Int, actor: u32) -> Bool {
+  decreases steps
+
+  if steps <= 0 { return @actor(actor).faces_outside }
+  any other: u32 {
+    @survives_within(steps - 1, other) and @is_kept_by(actor, other)
+  }
+}
+
+// A survivor keeps each actor that it knows, and each that can run and knows it.
+internal spec fn World.is_kept_by(self, actor: u32, survivor: u32) -> Bool {
+  @knows(survivor, actor) or (@can_run(actor) and @knows(actor, survivor))
+}
+
+// What could happen next, with no mention of who survives. Any actor that's active may send to
+// anyone it knows, with its own address and any that it has. Actors may also forget or go idle.
+spec fn World.could_become(self, later: World) -> Bool {
+  every actor: u32 {
+    (if later.actor(actor).faces_outside { @actor(actor).faces_outside })
+      and (if later.is_active(actor) {
+        @is_active(actor) or any sender: u32 { @could_send(sender, actor) }
+      })
+      and every target: u32 {
+        if later.knows(actor, target) {
+          @knows(actor, target) or any sender: u32 {
+            @could_send(sender, actor) and (target == sender or @knows(sender, target))
+          }
+        }
+      }
+  }
+}
+
+spec fn World.could_send(self, sender: u32, recipient: u32) -> Bool {
+  @is_active(sender) and @knows(sender, recipient)
+}
+
+// The harm that the rules have to prevent. However the actors go on from the first world, one that
+// could send to an actor that faces the outside, or hear from one, was a survivor at the start.
+internal proof fn garbage_never_matters(history: [World], actor: u32, door: u32) {
+  require history.size > 0, every i in 1..history.size { history[i - 1].could_become(history[i]) }
+
+  spec last = history[history.size - 1]
+  claim if last.actor(door).faces_outside {
+    if last.could_send(actor, door) or last.could_send(door, actor) { history[0].survives(actor) }
+  }
+
+  waking_spreads(last)
+  surviving_spreads(last)
+  prove if last.actor(door).faces_outside { last.survives(door) }
+  prove every i in 0..history.size {
+    if history[i].survives(actor) { history[0].survives(actor) }
+  } by {
+    if i > 0 { garbage_stays_garbage(history[i - 1], history[i]) }
+  }
+}
