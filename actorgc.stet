@@ -11,7 +11,8 @@ import ./bits { Bits }
 import ./hands { Hands }
 import ./mail { Letters, Mailbox }
 import ./reasons
-import ./search { Findings, Graph, Known, Row, Statuses }
+import ./rules { Profile, World }
+import ./search { Findings, Graph, Known, Row, Statuses, is_all_known }
 
 // Names an actor. Once that actor is freed, the address never names another. Nothing ties it to one
 // System, so use it only with the one that it came from.

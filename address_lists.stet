@@ -3,7 +3,7 @@
 
 part tails, list_model
 
-import ./bits { Bits }
+import ./bits { Bits, has_no_repeats }
 import ./search { Known, Row }
 
 // A change has to read its list, which is likely to miss the cache. So it only starts that read,

@@ -1,6 +1,8 @@
 // A bit for each actor. A million of them fit in the processor's cache, where a byte each doesn't.
 // Unlike a BitSet it never grows by itself, so changing a bit takes no branch.
 
+part proofs/bits
+
 internal data Bits { words: List<u64> = [] }
 
 // Makes room for the actors below `count`.
@@ -19,7 +21,8 @@ internal inline fn Bits.has(self, actor: u32) -> Bool {
 
 // Returns whether the actor wasn't there already.
 internal inline fn Bits.add(edit self, actor: u32) -> ignorable Bool {
-  claim @words.size == old @words.size
+  claim @words.size == old @words.size and result == not (old self).holds(actor)
+  claim @size() == (old self).size() + Int(result) by { size_after_adding(old self, self, actor) }
   claim every other: u32 { @holds(other) == (other == actor or (old self).holds(other)) }
 
   edit word = @words[actor / 64]
@@ -39,10 +42,27 @@ internal inline fn Bits.remove(edit self, actor: u32) {
 
 // Returns the actors below `count` whose bits are set, or else clear, in ascending order.
 internal fn Bits.select(self, count: Size, is_set: Bool) -> List<u32> {
+  claim is_ascending(result)
+  claim every actor: u32 {
+    result.has(actor) == (actor < min(count, 64 * @words.size) and @holds(actor) == is_set)
+  }
+
   var actors = List<u32>()
   for at, word in @words {
+    invariant is_ascending(actors) and @are_selected(actors, count, is_set, 64 * at)
+
     var rest = if is_set { word } else { ~word }
+    spec var done = 0
     while rest != 0 {
+      invariant 0 <= done <= 64
+      invariant every k in 0..64 {
+        has_bit(rest, k) == (k >= done and has_bit(word, k) == is_set)
+      }
+
+      invariant is_ascending(actors) and @are_selected(actors, count, is_set, 64 * at + done)
+
+      proof lowest_bit(rest)
+      spec done = rest.trailing_zeros() + 1
       actor = at * 64 + rest.trailing_zeros()
       if actor >= count { return actors }
       actors.push(u32(actor))
@@ -58,4 +78,22 @@ inline fn bit(actor: u32) -> u64 { u64(1) << Int(actor % 64) }
 // For claims, this is `has` with an answer for every actor.
 internal spec fn Bits.holds(self, actor: u32) -> Bool {
   actor / 64 < @words.size and has_bit(@words[actor / 64], Int(actor % 64))
+}
+
+// How many actors there are.
+internal spec fn Bits.size(self) -> Int {
+  opaque
+  range_list(0, 1 << 32).count(actor => @holds(u32(actor)))
+}
+
+internal spec fn is_ascending(actors: [u32]) -> Bool {
+  every j in 0..actors.size {
+    every i in 0..j { actors[i] < actors[j] }
+  }
+}
+
+internal spec fn has_no_repeats(actors: [u32]) -> Bool {
+  every j in 0..actors.size {
+    every i in 0..j { actors[i] != actors[j] }
+  }
 }

@@ -82,6 +82,13 @@ inline fn Tables.free(edit self, position: Size) -> Freed<State> {
 
 // The search numbers the actors by their slots.
 Tables<State: Owned, Body: Owned> is Graph {
+  spec fn world(self) -> World { @as_world() }
+
+  spec fn is_readable(self) -> Bool {
+    opaque
+    @is_valid() and @lists.is_settled()
+  }
+
   fn all_rows(self) -> [Row] { @lists.rows }
   fn all_statuses(self) -> read Statuses { @statuses }
 

@@ -93,9 +93,3 @@ spec fn AddressLists.is_well_formed(self, holder: u32) -> Bool {
       every i in list.size..4 { @rows[holder][i] == holder }
     }
 }
-
-spec fn has_no_repeats(list: [u32]) -> Bool {
-  every j in 0..list.size {
-    every i in 0..j { list[i] != list[j] }
-  }
-}

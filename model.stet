@@ -11,6 +11,33 @@ spec fn Tables.mail(self, slot: u32) -> [Message<Body>] {
 // The addresses that an actor has received since it was last idle.
 spec fn Tables.in_hand(self, slot: u32) -> [u32] { @hands.items(slot) }
 
+// The actors as the rules see them, numbered by their slots.
+spec fn Tables.as_world(self) -> World {
+  opaque
+
+  claim result.actors.size == min(@actors.size, 1 << 32)
+  claim every slot: u32 {
+    result.actor(slot) == if slot < @actors.size { @profile(slot) } else { Profile {} }
+  }
+
+  World { actors: range_list(0, min(@actors.size, 1 << 32)).map(slot => @profile(u32(slot))) }
+}
+
+spec fn Tables.profile(self, slot: u32) -> Profile {
+  Profile {
+    exists: @slots.is_in_use(slot),
+    faces_outside: @statuses.outside.holds(slot),
+    is_busy: @statuses.busy.holds(slot),
+    has_mail: @mail(slot).size > 0,
+    listed: @lists.list(slot) + @in_hand(slot),
+    mailed: carried_slots(@mail(slot)),
+  }
+}
+
+spec fn carried_slots<Body: Owned>(mail: [Message<Body>]) -> [u32] {
+  mail.flat_map(message => message.addresses.map(address => address.slot))
+}
+
 // Whether all that's stored for a slot is just as it was before.
 spec fn Tables.is_untouched(self, slot: u32, before: Tables<State, Body>) -> Bool {
   identical(@state_in(slot), before.state_in(slot))

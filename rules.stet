@@ -22,6 +22,12 @@ internal spec fn World.actor(self, number: u32) -> Profile {
   if number < @actors.size { @actors[number] } else { Profile {} }
 }
 
+internal spec fn World.with_actor(self, number: u32, profile: Profile) -> World {
+  require number < @actors.size
+
+  World { actors: @actors.with_item_at(number, profile) }
+}
+
 internal spec fn World.has(self, actor: u32) -> Bool { @actor(actor).exists }
 
 internal spec fn World.is_active(self, actor: u32) -> Bool {
@@ -45,6 +51,13 @@ internal spec fn World.is_whole(self) -> Bool {
     (if @is_active(actor) { @has(actor) }) and every target: u32 {
       if @knows(actor, target) { @has(actor) and @has(target) }
     }
+  }
+}
+
+// Whether the bits have room for every number, and are only set for actors that exist.
+internal spec fn World.includes(self, bits: Bits) -> Bool {
+  @actors.size <= 64 * bits.words.size and every actor: u32 {
+    if bits.holds(actor) { @has(actor) }
   }
 }
 

@@ -8,10 +8,11 @@
 // Following an address backward needs an index, which costs more than the rest. So ordinary marking
 // goes first, and only the *strays* are indexed: the wakeable actors that it didn't reach.
 
-part waking, rescue
+part waking, rescue, search_model
 
-import ./bits { Bits }
+import ./bits { Bits, has_no_repeats }
 import ./reasons { Contact, Place, Reason, Waking }
+import ./rules { World }
 
 // Up to four addresses, so that most actors cost the search one read from memory. The spare places
 // repeat an address or hold the actor's own, neither of which makes a difference to the search.
@@ -42,6 +43,28 @@ internal inline fn Known.add(edit self, actor: u32, place: Place) {
   @rest.push(Link { actor, place })
 }
 
+// Adds more of the address list.
+internal inline fn Known.add_all(edit self, actors: [u32]) {
+  claim @has_gained(actors, :address_list, old self)
+
+  for i, actor in actors {
+    invariant @has_gained(actors[..i], :address_list, old self)
+
+    @add(actor, :address_list)
+  }
+}
+
+// Returns the first in the address list whose number is at least `least`.
+internal fn Known.first_listed_from(self, least: Size) -> u32? {
+  claim match result {
+    some(actor) => actor >= least and @links().has(Link { actor, place: :address_list })
+    none => every link in @links() { link.place is :mailbox or link.actor < least }
+  }
+
+  if @row.first_where(actor => actor >= least) is some(actor) { return actor }
+  @rest.first_where(link => link.place is :address_list and link.actor >= least)?.actor
+}
+
 // Visits each address, with its position.
 inline fn Known.each(self, visit: fn(Int, Link)) {
   for at in 0..4 { visit(at, Link { actor: @row[at], place: :address_list }) }
@@ -52,15 +75,30 @@ const prefetch_depth = 2
 
 // What the search needs to know of some actors, whose numbers may have gaps.
 internal trait Graph {
+  // The actors as the rules see them.
+  spec world(self) -> World
+
+  // Whether the graph's tables are up to date, so that its members describe that world.
+  spec is_readable(self) -> Bool
+
   // Has a row for every number.
   all_rows(self) -> [Row]
+    claim if @is_readable() { result.size == @world().actors.size }
+
   all_statuses(self) -> read Statuses
+    claim if @is_readable() { result.are_those_of(@world()) }
 
   // Whether an actor's row is all that it knows. If not, only `read_known` can say what it knows.
   fits_row(self, actor: u32) -> Bool
+    claim if result and @is_readable() and @world().has(actor) {
+      is_all_known(row_links(@all_rows()[actor]), actor, @world())
+    }
 
   // Replaces `known` with an actor's addresses: its own, and then those in its mail, newest first.
   read_known(self, holder: u32, edit known: Known)
+    claim if @is_readable() and @world().has(holder) {
+      is_all_known(known.links(), holder, @world())
+    }
 
   // Starts to load some of what `read_known` will read. It's called with each depth in turn, so it
   // can follow the links that the last call loaded.
@@ -71,7 +109,17 @@ internal trait Graph {
 
   // These return actors in the order that breaks ties. `excluded` has `count` actors.
   facing_outside(self) -> List<u32>
+    claim if @is_readable() {
+      has_no_repeats(result)
+        and every actor: u32 { result.has(actor) == @world().actor(actor).faces_outside }
+    }
+
   all_except(self, excluded: Bits, count: Size) -> List<u32>
+    claim if @is_readable() and @world().includes(excluded) and count == excluded.size() {
+      has_no_repeats(result) and every actor: u32 {
+        result.has(actor) == (@world().has(actor) and not excluded.holds(actor))
+      }
+    }
 }
 
 // What a search found. It's complete by itself, so it stays true when the graph changes.

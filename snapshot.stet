@@ -3,9 +3,12 @@
 
 pub module
 
+part snapshot_model
+
 import ./bits { Bits }
 import ./reasons { Fact, Place, Reason }
-import ./search { Findings, Graph, Known, Row, Statuses }
+import ./rules { Profile, World }
+import ./search { Findings, Graph, Known, Link, Row, Statuses, is_all_known }
 
 // What an actor is doing, apart from any mail that's waiting for it.
 pub type Activity = idle | busy
@@ -45,9 +48,39 @@ pub type Snapshot {
   listed: List<u32> = [],
   mailed: List<Mailed> = [],
   highest: Row = [0; 4],  // The greatest of these is at least as great as any address.
+  described: ProofOnly<World> = proof_only(World {}),
 }
+  // The tables hold just what has been described.
+  claim @described.actors.size == @rows.size and @rows.size <= 1 << 32
+  claim every actor: u32 { @described.has(actor) == (actor < @rows.size) }
+  claim @statuses.are_those_of(@described)
+  claim are_in_bounds(@annexes, @listed, @mailed)
+  claim have_own_annexes(@rows, @has_annex, @annexes.size - 1)
+  claim every actor in 0..@rows.size {
+    is_stored(
+      @described.actor(u32(actor)),
+      u32(actor),
+      @rows[actor],
+      @has_annex,
+      @annexes,
+      @listed,
+      @mailed,
+    )
+  }
+  claim every each in @mailed {
+    any holder: u32 { @described.knows(holder, each.target) }
+  }
+  claim every holder: u32 {
+    every target: u32 {
+      if @described.knows(holder, target) { target <= greatest(@highest) }
+    }
+  }
 
-pub fn Snapshot.new() -> Snapshot { Snapshot { annexes: [Annex { first_listed: 0 }] } }
+pub fn Snapshot.new() -> Snapshot {
+  claim result.described.actors.is_empty()
+
+  Snapshot { annexes: [Annex { first_listed: 0 }] }
+}
 
 pub fn Snapshot.actor_count(self) -> Size { @rows.size }
 
@@ -59,6 +92,14 @@ pub inline fn Snapshot.add_actor(
   activity: Activity,
   faces_outside: Bool = false,
 ) -> ignorable u32 fails SnapshotError {
+  claim fails == (old @rows.size == 1 << 32)
+  claim if fails { identical(self, old self) }
+  claim if succeeds {
+    result == old @rows.size
+      and @described.actors
+        == old @described.actors + [new_profile(addresses, activity, faces_outside)]
+  }
+
   number = u32.of(@rows.size) else fail :too_many_actors
   if number % block_size == 0 { @make_room() }
   if faces_outside { @statuses.outside.add(number) }
@@ -67,11 +108,15 @@ pub inline fn Snapshot.add_actor(
   row = row_of(addresses, number)
   for k in 0..4 { @highest[k] = max(@highest[k], row[k]) }
   @rows.push(row)
+  spec in_row = new_profile(addresses[..min(4, addresses.size)], activity, faces_outside)
+  @described = proof_only(World { actors: @described.actors + [in_row] })
   if addresses.size > 4 { @add_annex(number, addresses[4..]) }
   number
 }
 
 fn Snapshot.make_room(edit self) {
+  claim @described == old @described
+
   // Moving the rows was a large part of describing, so they grow eightfold until there are
   // millions.
   if @rows.size is 4096 | 32_768 | 262_144 { @rows.reserve_exact(7 * @rows.size) }
@@ -82,37 +127,82 @@ fn Snapshot.make_room(edit self) {
 // Returns the first four addresses. The length of a list is hard to predict, so this only branches
 // on whether it's empty.
 inline fn row_of(addresses: [u32], number: u32) -> Row {
+  claim every target: u32 {
+    result.has(target)
+      == if addresses.is_empty() {
+        target == number
+      } else {
+        addresses[..min(4, addresses.size)].has(target)
+      }
+  }
+
   if addresses.is_empty() { return [number; 4] }
   last = addresses.size - 1
   [addresses[0], addresses[min(1, last)], addresses[min(2, last)], addresses[min(3, last)]]
 }
 
 fn Snapshot.add_annex(edit self, actor: u32, addresses: [u32]) {
+  proved require actor < @rows.size and not @has_annex.holds(actor)
+  spec profile = old @described.actor(actor)
+  claim @has_annex.holds(actor)
+  claim @described
+    == (old @described).with_actor(actor, Profile { ..profile, listed: profile.listed + addresses })
+
   @has_annex.add(actor)
   @listed.push(replace(edit @rows[actor][3], u32(@annexes.size - 1)))
   @listed.extend(addresses)
   @annexes.push(Annex { first_listed: @listed.size })
-  for target in addresses { @highest[0] = max(@highest[0], target) }
+  raise_to(edit @highest[0], addresses)
+  @described = proof_only(
+    @described.with_actor(actor, Profile { ..profile, listed: profile.listed + addresses }),
+  )
+}
+
+inline fn raise_to(edit highest: u32, addresses: [u32]) {
+  claim highest >= old highest and every target in addresses { target <= highest }
+
+  for target in addresses { highest = max(highest, target) }
 }
 
 // Adds a message that's queued for an actor, or is on its way there. The recipient has to have been
 // added already, but the actors whose addresses the message carries needn't have been.
 pub fn Snapshot.add_message(edit self, recipient: u32, addresses: [u32]) fails SnapshotError {
+  claim fails == (recipient >= old @rows.size)
+  claim if fails { identical(self, old self) }
+  claim if succeeds {
+    @described == with_mail(old @described, recipient, addresses)
+  }
+
   if recipient >= @actor_count() { fail :no_such_actor(recipient) }
   @statuses.has_mail.add(recipient)
+  @described = proof_only(with_mail(@described, recipient, []))
   if addresses.is_empty() { return }
 
   if not @has_annex.has(recipient) { @add_annex(recipient, []) }
-  edit annex = @annexes[@rows[recipient][3]]
-  for target in addresses {
-    @highest[0] = max(@highest[0], target)
-    @mailed.push(Mailed { target, previous: annex.last_mailed })
-    annex.last_mailed = @mailed.size
+  for i, target in addresses {
+    invariant @has_annex.holds(recipient)
+    invariant @described == with_mail(old @described, recipient, addresses[..i])
+
+    @add_mailed(recipient, target)
   }
+}
+
+inline fn Snapshot.add_mailed(edit self, recipient: u32, target: u32) {
+  proved require @has_annex.holds(recipient) and @described.actor(recipient).has_mail
+  claim @has_annex.holds(recipient) and @described == with_mail(old @described, recipient, [target])
+
+  edit annex = @annexes[@rows[recipient][3]]
+  @highest[0] = max(@highest[0], target)
+  @mailed.push(Mailed { target, previous: annex.last_mailed })
+  annex.last_mailed = @mailed.size
+  @described = proof_only(with_mail(@described, recipient, [target]))
+  proof chains_stay(old @mailed, @mailed)
 }
 
 // Works out which actors survive. It fails if an address names an actor that was never added.
 pub fn Snapshot.analyze(self) -> Verdict fails SnapshotError {
+  claim succeeds == @described.is_whole()
+
   may_be_unknown = @highest.any(target => target >= @actor_count())
   if may_be_unknown and @first_unknown() is some(target) { fail :no_such_actor(target) }
 
@@ -123,38 +213,38 @@ pub fn Snapshot.analyze(self) -> Verdict fails SnapshotError {
 
 // Returns the first address that names no actor, from the address lists or else from the mail.
 fn Snapshot.first_unknown(self) -> u32? {
+  claim (result is none) == @described.is_whole()
+
   var known = Known {}
   for holder in 0..@actor_count() {
+    invariant every earlier in 0..holder {
+      every target in @described.actor(u32(earlier)).listed { target < @rows.size }
+    }
+
     @read_known(u32(holder), edit known)
-    listed =
-      known.row[..] + known.rest.filter(link => link.place is :address_list).map(link => link.actor)
-    if listed.first_where(target => target >= @actor_count()) is some(target) { return target }
+    if known.first_listed_from(@actor_count()) is some(target) { return target }
   }
 
   @mailed.first_where(mailed => mailed.target >= @actor_count())?.target
 }
 
 Snapshot is Graph {
+  spec fn world(self) -> World { @described }
+  spec fn is_readable(self) -> Bool { true }
   fn all_rows(self) -> [Row] { @rows }
   fn all_statuses(self) -> read Statuses { @statuses }
   fn fits_row(self, actor: u32) -> Bool { not @has_annex.has(actor) }
 
   inline fn read_known(self, holder: u32, edit known: Known) {
+    claim is_all_known(known.links(), holder, @described)
+
     row = @rows[holder]
     known.reset(row, has_fourth: not @has_annex.has(holder))
     if not @has_annex.has(holder) { return }
 
     annex = @annexes[row[3]]
-    for target in @listed[annex.first_listed..@annexes[Int(row[3]) + 1].first_listed] {
-      known.add(target, :address_list)
-    }
-
-    var link = annex.last_mailed
-    while link != no_mail {
-      mailed = @mailed[link - 1]
-      known.add(mailed.target, :mailbox)
-      link = mailed.previous
-    }
+    known.add_all(@listed[annex.first_listed..@annexes[Int(row[3]) + 1].first_listed])
+    add_chain(edit known, @mailed, annex.last_mailed)
   }
 
   fn prefetch_known(self, holder: u32, depth: Int) {
@@ -174,6 +264,23 @@ Snapshot is Graph {
 
   fn all_except(self, excluded: Bits, _count: Size) -> List<u32> {
     excluded.select(@actor_count(), false)
+  }
+}
+
+inline fn add_chain(edit known: Known, mailed: [Mailed], last: MailLink) {
+  proved require lead_backward(mailed)
+  claim known.has_gained(chain(mailed, last), :mailbox, old known)
+
+  var link = last
+  spec var added: [u32] = []
+  while link != no_mail {
+    invariant added + chain(mailed, link) == chain(mailed, last)
+    invariant known.has_gained(added, :mailbox, old known)
+
+    Mailed { target, previous } = mailed[link - 1]
+    known.add(target, :mailbox)
+    spec added = added + [target]
+    link = previous
   }
 }
 
