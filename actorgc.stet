@@ -7,7 +7,7 @@ pub module
 part collector, slots, tables, model
 
 import ./address_lists { AddressLists }
-import ./bits { Bits }
+import ./bits { Bits, size_by_list }
 import ./hands { Hands }
 import ./mail { Letters, Mailbox }
 import ./reasons

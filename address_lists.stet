@@ -4,7 +4,7 @@
 part tails, list_model
 
 import ./bits { Bits, has_no_repeats }
-import ./search { Known, Row }
+import ./search { Known, Link, Row }
 
 // A change has to read its list, which is likely to miss the cache. So it only starts that read,
 // and waits until there's a batch of this many, by which time the lists have arrived.
@@ -116,6 +116,14 @@ internal fn AddressLists.settle(edit self) {
 
 // Replaces `known` with a list's addresses, in order. It may also get the holder's own.
 internal inline fn AddressLists.read(self, holder: u32, edit known: Known) {
+  claim if @is_valid() and @is_settled() {
+    every link: Link {
+      link.actor == holder
+        or known.links().has(link)
+          == (link.place is :address_list and @list(holder).has(link.actor))
+    }
+  }
+
   row = @rows[holder]
   known.reset(row, has_fourth: not @is_long.has(holder))
   if @is_long.has(holder) {

@@ -9,6 +9,7 @@ internal data Bits { words: List<u64> = [] }
 internal fn Bits.grow_to(edit self, count: Size) {
   claim @words.size == max(old @words.size, count.ceil_div(64))
   claim every actor: u32 { @holds(actor) == (old self).holds(actor) }
+  claim @size() == (old self).size() by { same_size(self, old self) }
 
   @words.grow_to(count.ceil_div(64), 0)
 }
@@ -35,6 +36,14 @@ internal inline fn Bits.remove(edit self, actor: u32) {
   claim @words.size == old @words.size
   claim every other: u32 {
     @holds(other) == (other != actor and (old self).holds(other))
+  }
+
+  claim @size() == (old self).size() - Int((old self).holds(actor)) by {
+    if (old self).holds(actor) {
+      size_after_adding(self, old self, actor)
+    } else {
+      same_size(self, old self)
+    }
   }
 
   @words[actor / 64] &= ~bit(actor)
@@ -83,6 +92,9 @@ internal spec fn Bits.holds(self, actor: u32) -> Bool {
 // How many actors there are.
 internal spec fn Bits.size(self) -> Int {
   opaque
+
+  claim if every actor: u32 { not @holds(actor) } { result == 0 }
+
   range_list(0, 1 << 32).count(actor => @holds(u32(actor)))
 }
 

@@ -40,10 +40,14 @@ pub fn System.explain(self, address: Address) -> List<Fact>? {
 
 // Frees all the actors but the `count` that are among the `survivors`.
 fn Tables.sweep(edit self, survivors: Bits, count: Size) -> List<Freed<State>> {
-  proved require @is_valid() and @lists.is_settled()
+  proved require @is_valid() and @lists.is_settled() and count == survivors.size()
+  proved require @can_keep(survivors)
   claim @is_valid() and @slots.remembers(old @slots) and @has_lost_only(result, old self)
   claim @has_only_actors_of(old self)
   claim @slots.order.size + result.size == old @slots.order.size
+  claim every slot: u32 { @slots.is_in_use(slot) == survivors.holds(slot) }
+
+  proof size_by_list(survivors, @slots.order)
 
   // Going backward, the actor that fills each gap is one that survives.
   var freed = List<Freed<State>>(), position = @slots.order.size
@@ -51,21 +55,30 @@ fn Tables.sweep(edit self, survivors: Bits, count: Size) -> List<Freed<State>> {
   freed.reserve_exact(garbage_count)
   while freed.size < garbage_count {
     invariant @is_valid() and @slots.remembers(old @slots) and @has_lost_only(freed, old self)
-
-    invariant @lists.is_settled() and @has_only_actors_of(old self)
+    invariant @lists.is_settled() and @has_only_actors_of(old self) and @can_keep(survivors)
+    invariant @slots.order.size + freed.size == old @slots.order.size
+      and freed.size <= garbage_count
 
     position -= 1
     if not survivors.has(@slots.order[position]) { freed.push(@free(position)) }
   }
 
+  proof size_by_list(survivors, @slots.order)
+  prove every slot in @slots.order { survivors.holds(slot) }
   freed
 }
 
 inline fn Tables.free(edit self, position: Size) -> Freed<State> {
   proved require @is_valid() and @lists.is_settled()
+  proved require position < @slots.order.size
+    and not @statuses.outside.holds(@slots.order[position])
   claim @is_valid() and @slots.remembers(old @slots) and @has_lost_only([result], old self)
-  claim every slot: u32 { slot == result.address.slot or @is_untouched(slot, old self) }
   claim @lists.is_settled() and @slots.order.size == old @slots.order.size - 1
+  claim result.address.slot == old @slots.order[position]
+  claim every slot: u32 {
+    slot == result.address.slot
+      or (@is_untouched(slot, old self) and @slots.is_in_use(slot) == (old @slots).is_in_use(slot))
+  }
 
   address = @slots.vacate(position)
   actor = replace(edit @actors[address.slot], Actor {})
@@ -97,16 +110,13 @@ Tables<State: Owned, Body: Owned> is Graph {
   }
 
   inline fn read_known(self, holder: u32, edit known: Known) {
+    claim if @is_valid() and @lists.is_settled() {
+      is_all_known(known.links(), holder, @as_world())
+    }
+
     @lists.read(holder, edit known)
-    @hands.each(holder, target => known.add(target, :address_list))
-    if not @statuses.has_mail.has(holder) { return }
-
-    start = known.rest.size
-    @letters.each(@actors[holder].mailbox, message => {
-      for address in message.addresses { known.add(address.slot, :mailbox) }
-    })
-
-    known.rest[start..].reverse()
+    @hands.read(holder, edit known)
+    if @statuses.has_mail.has(holder) { read_mail(@letters, @actors[holder].mailbox, edit known) }
   }
 
   fn prefetch_known(self, holder: u32, depth: Int) {
@@ -128,23 +138,81 @@ Tables<State: Owned, Body: Owned> is Graph {
   // These stop as soon as they've found them all. Actors that face the outside tend to be old, and
   // those that it can't reach tend to be young, so they start from opposite ends.
   fn facing_outside(self) -> List<u32> {
-    var found = List<u32>()
-    for slot in @slots.order {
-      if found.size == @outside_count { break }
-      if @statuses.outside.has(slot) { found.push(slot) }
-    }
-
-    found
+    proof if @is_valid() { size_by_list(@statuses.outside, @slots.order) }
+    first_among(@slots.order, @statuses.outside, @outside_count)
   }
 
   fn all_except(self, excluded: Bits, count: Size) -> List<u32> {
-    var found = List.filled(@slots.order.size - count, u32(0)), left = found.size
-    for slot in reverse @slots.order {
-      if left == 0 { break }
-      found[left - 1] = slot
-      left -= Int(not excluded.has(slot))
+    proof if @is_valid() and @as_world().includes(excluded) { size_by_list(excluded, @slots.order) }
+    last_not_among(@slots.order, excluded, @slots.order.size - count)
+  }
+}
+
+// Adds the addresses in a mailbox, newest first.
+inline fn read_mail<Body: Owned>(
+  letters: Letters<Message<Body>>,
+  mailbox: Mailbox,
+  edit known: Known,
+) {
+  claim if letters.is_open(mailbox) {
+    known.has_gained(carried_slots(letters.items(mailbox)), :mailbox, old known)
+  }
+
+  start = known.rest.size
+  letters.each(mailbox, (i, message) => {
+    invariant start <= known.rest.size and known.rest[..start] == old known.rest
+    invariant if letters.is_open(mailbox) {
+      known.has_gained(carried_slots(letters.items(mailbox)[..i]), :mailbox, old known)
     }
 
-    found
+    add_carried(edit known, message.addresses)
+  })
+
+  known.rest[start..].reverse()
+}
+
+inline fn add_carried(edit known: Known, addresses: [Address]) {
+  claim known.has_gained(addresses.map(address => address.slot), :mailbox, old known)
+
+  for i, address in addresses {
+    invariant known.has_gained(addresses[..i].map(each => each.slot), :mailbox, old known)
+
+    known.add(address.slot, :mailbox)
   }
+}
+
+// Returns the slots that are among `wanted`, of which there are `count`.
+fn first_among(slots: [u32], wanted: Bits, count: Size) -> List<u32> {
+  claim if count == slots.count(slot => wanted.holds(slot)) {
+    result == slots.filter(slot => wanted.holds(slot))
+  }
+
+  var found = List<u32>()
+  for i, slot in slots {
+    invariant found == slots[..i].filter(each => wanted.holds(each))
+
+    if found.size == count { break }
+    if wanted.has(slot) { found.push(slot) }
+  }
+
+  found
+}
+
+// Returns the slots that aren't among `unwanted`, of which there are `count`.
+fn last_not_among(slots: [u32], unwanted: Bits, count: Size) -> List<u32> {
+  claim if count == slots.size - slots.count(slot => unwanted.holds(slot)) {
+    result == slots.filter(slot => not unwanted.holds(slot))
+  }
+
+  var found = List.filled(count, u32(0)), left = found.size
+  for i, slot in reverse slots {
+    invariant found.size == count and 0 <= left <= count
+    invariant found[left..] == slots[i..].filter(each => not unwanted.holds(each))
+
+    if left == 0 { break }
+    found[left - 1] = slot
+    left -= Int(not unwanted.has(slot))
+  }
+
+  found
 }

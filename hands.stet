@@ -1,6 +1,7 @@
 // The addresses that each busy actor has received since it was last idle, by slot.
 
 import ./bits { Bits }
+import ./search { Known }
 
 // An actor usually finishes before the next one receives anything. So the latest one's addresses
 // have a list that's reused, and only move to the table if it's still busy when another needs that.
@@ -44,15 +45,15 @@ internal inline fn Hands.clear(edit self, holder: u32) {
   }
 }
 
-// Visits an actor's addresses in the order that it received them.
-internal inline fn Hands.each(self, holder: u32, visit: fn(u32)) {
+// Adds an actor's addresses to `known`, in the order that it received them.
+internal inline fn Hands.read(self, holder: u32, edit known: Known) {
+  claim known.has_gained(@items(holder), :address_list, old known)
+
   if @has_earlier.has(holder) and @earlier.get(holder) is some(addresses) {
-    for target in addresses { visit(target) }
+    known.add_all(addresses)
   }
 
-  if holder == @latest {
-    for target in @latest_addresses { visit(target) }
-  }
+  if holder == @latest { known.add_all(@latest_addresses) }
 }
 
 internal spec fn Hands.items(self, holder: u32) -> [u32] {

@@ -107,12 +107,16 @@ internal inline fn Letters.close(edit self, mailbox: Mailbox) {
   for _ in 0..@count(mailbox) { _ = @pop(mailbox) }
 }
 
-// Visits a mailbox's items, oldest first.
-internal inline fn Letters.each(self, mailbox: Mailbox, visit: fn(Item)) {
+// Visits a mailbox's items, oldest first, with their positions.
+internal inline fn Letters.each(self, mailbox: Mailbox, visit: fn(Int, Item)) {
   var at = mailbox
-  for _ in 0..@count(mailbox) {
+  for i in 0..@count(mailbox) {
+    invariant if @is_open(mailbox) {
+      at == if i == 0 { mailbox } else { @rings[mailbox].indexes[i - 1] }
+    }
+
     at = @letters[at].next
-    if @letters[at].item is some(item) { visit(item) }
+    if @letters[at].item is some(item) { visit(i, item) }
   }
 }
 

@@ -68,12 +68,21 @@ spec fn Tables.changes_only(self, address: Address, before: Tables<State, Body>)
 
 spec fn Tables.has_lost_only(self, freed: [Freed<State>], before: Tables<State, Body>) -> Bool {
   (every each in freed {
-    before.slots.holds(each.address) and not @slots.holds(each.address)
+    before.slots.holds(each.address)
+      and not @slots.holds(each.address)
+      and before.state_in(each.address.slot) is some(state)
+      and identical(each.state, state)
   })
     and every address: Address {
       @slots.holds(address) == before.slots.holds(address)
         or any each in freed { each.address == address }
     }
+}
+
+spec fn Tables.can_keep(self, survivors: Bits) -> Bool {
+  every slot: u32 {
+    if survivors.holds(slot) { @slots.is_in_use(slot) } else { not @statuses.outside.holds(slot) }
+  }
 }
 
 // This is true of every System, so a caller's claim needn't ask.
@@ -86,6 +95,19 @@ spec fn Tables.is_valid(self) -> Bool {
     and @lists.is_valid()
     and @lists.rows.size == @actors.size
     and @has_own_mailboxes()
+    and @outside_count == @statuses.outside.size()
+    and every slot: u32 {
+      (if @in_hand(slot).size > 0 { @statuses.busy.holds(slot) })
+        and if @slots.is_in_use(slot) { @state_in(slot) is not none } else { @is_blank(slot) }
+    }
+}
+
+// A new actor mustn't inherit anything from the last one in its slot.
+spec fn Tables.is_blank(self, slot: u32) -> Bool {
+  @lists.list(slot).is_empty()
+    and not @statuses.outside.holds(slot)
+    and not @statuses.busy.holds(slot)
+    and not @statuses.has_mail.holds(slot)
 }
 
 spec fn Tables.has_own_mailboxes(self) -> Bool {
@@ -131,9 +153,10 @@ spec fn Slots.is_in_use(self, slot: u32) -> Bool {
 
 // Each slot belongs to at most one actor or vacancy, and `order` has all those that are in use.
 spec fn Slots.is_valid(self) -> Bool {
-  (every slot: u32 {
-    if @is_in_use(slot) { @order.has(slot) }
-  })
+  @count() <= 1 << 32
+    and (every slot: u32 {
+      if @is_in_use(slot) { @order.has(slot) }
+    })
     and (every i, slot in @order {
       slot < @count()
         and @has_first.holds(slot) == (@generations.of(slot) == 0)

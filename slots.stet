@@ -67,6 +67,13 @@ inline fn Slots.occupy(edit self) -> Address fails SystemError {
   proved require @is_valid()
   claim fails == (old @vacancies.size == 0 and (old self).count() >= 1 << 32)
   claim @is_valid() and @remembers(old self)
+  claim if succeeds {
+    every slot: u32 {
+      @is_in_use(slot) == (slot == result.slot or (old self).is_in_use(slot))
+    }
+  }
+
+  claim if succeeds { not (old self).is_in_use(result.slot) }
   claim if fails { identical(self, old self) }
   claim if succeeds { @count() == max((old self).count(), Int(result.slot) + 1) }
   claim if succeeds { result.slot <= (old self).count() }
@@ -94,6 +101,11 @@ fn Slots.add(edit self) -> Address fails SystemError {
 inline fn Slots.vacate(edit self, position: Size) -> Address {
   proved require @is_valid()
   claim @is_valid() and @remembers(old self)
+  claim result.slot == old @order[position] and @order[..position] == old @order[..position]
+  claim every slot: u32 {
+    @is_in_use(slot) == (slot != result.slot and (old self).is_in_use(slot))
+  }
+
   claim (old self).holds(result) and @has_expired(result)
   claim every address: Address {
     @holds(address) == (address != result and (old self).holds(address))
