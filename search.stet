@@ -8,11 +8,11 @@
 // Following an address backward needs an index, which costs more than the rest. So ordinary marking
 // goes first, and only the *strays* are indexed: the wakeable actors that it didn't reach.
 
-part waking, rescue, search_model
+part waking, rescue, search_model, proofs/search
 
 import ./bits { Bits, has_no_repeats }
 import ./reasons { Contact, Place, Reason, Waking }
-import ./rules { World }
+import ./rules { World, surviving_spreads, waking_spreads }
 
 // Up to four addresses, so that most actors cost the search one read from memory. The spare places
 // repeat an address or hold the actor's own, neither of which makes a difference to the search.
@@ -133,6 +133,7 @@ internal type Findings {
   // index of `strays`.
   links: List<u32> = [],
   strays: List<Stray> = [],
+  internal readonly world: ProofOnly<World> = proof_only(World {}),  // The one that was searched.
 }
 
 // `waker` made it wakeable, and if it survives, `contact` made it a survivor.

@@ -35,3 +35,9 @@ spec fn Statuses.are_right_for(self, actor: u32, world: World) -> Bool {
     and @busy.holds(actor) == world.actor(actor).is_busy
     and @has_mail.holds(actor) == world.actor(actor).has_mail
 }
+
+spec fn Findings.link(self, actor: u32) -> u32 { @links.get(actor) else 0 }
+
+spec fn Findings.waking_place(self, actor: u32) -> Place {
+  if @woken_by_mail.holds(actor) { :mailbox } else { :address_list }
+}

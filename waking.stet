@@ -23,43 +23,140 @@ type Batch { leads: List<Lead> = [], count: Size = 0, known: Known = Known {} }
 // Marks the actors in `queue` as survivors, and all that those could wake, and notes their wakers.
 // Returns how many it marked.
 fn Findings.wake(edit self, graph: any Graph, take queue: List<u32>) -> Size {
-  for actor in queue { @survivors.add(actor) }
+  proved require @is_searching(graph) and @has_fresh_notes() and has_no_repeats(queue)
+  proved require every actor in queue { @world.is_active(actor) and not @survivors.holds(actor) }
+  claim @has_woken(old queue, old self) and @has_left_only([], old self)
+  claim @survivors.size() == (old @survivors).size() + result
+
+  spec starts = queue
+  add_all(edit @survivors, queue)
+  proof waking_spreads(@world)
 
   var batch = Batch {}, known = Known {}, done: Size = 0, dropped: Size = 0
   while done < queue.size {
+    invariant done <= queue.size
+    invariant @has_woken(starts, old self) and @has_left_only(queue[done..], old self)
+    invariant @survivors.size() == (old @survivors).size() + dropped + queue.size
+
     // The queue sheds its front once that's most of it, so it never has to hold every actor.
     if done >= 16 * batch_size and done >= queue.size / 2 {
       queue.remove_range(0, done)
       (done, dropped) = (0, dropped + done)
     }
 
-    if queue.size - done < smallest_batch {
-      holder = queue[done]
-      graph.read_known(holder, edit known)
-      known.each((_, link) => if @survivors.add(link.actor) {
-        queue.push(link.actor)
-        @note(Lead { target: link.actor, holder, place: link.place })
-      })
-
-      done += 1
-      continue
+    spec (before, waiting, end) = (self, queue[done..], queue.size)
+    prove @has_left_only(waiting, old self)
+    prove every actor in waiting { @world.has(actor) and @survivors.holds(actor) }
+    size = if queue.size - done < smallest_batch { 1 } else { min(batch_size, queue.size - done) }
+    if size == 1 {
+      graph.read_known(queue[done], edit known)
+      @follow_one(queue[done], known, edit queue)
+    } else {
+      batch.read(graph, queue[done..done + size], @survivors)
+      @follow_batch(edit batch, proof_only(waiting[..size]), edit queue)
     }
 
-    size = min(batch_size, queue.size - done)
-    batch.count = 0
-    batch.read(graph, queue[done..done + size], @survivors)
-    count = keep_unmarked(edit batch.leads[..batch.count], edit @survivors)
-    for lead in batch.leads[..count] {
-      @links.prefetch(lead.target)
-      queue.push(lead.target)
-    }
-
-    for lead in batch.leads[..count] { @note(lead) }
-
+    proof waking_goes_on(
+      old self,
+      before,
+      self,
+      starts,
+      waiting[..size],
+      waiting[size..],
+      queue[end..],
+    )
+    prove queue[done + size..] == waiting[size..] + queue[end..]
     done += size
   }
 
   dropped + done
+}
+
+inline fn add_all(edit marked: Bits, actors: [u32]) {
+  proved require has_no_repeats(actors) and every actor in actors { not marked.holds(actor) }
+  claim marked.size() == (old marked).size() + actors.size
+  claim every actor: u32 {
+    marked.holds(actor) == ((old marked).holds(actor) or actors.has(actor))
+  }
+
+  for i, actor in actors {
+    invariant marked.size() == (old marked).size() + i
+    invariant every other: u32 {
+      marked.holds(other) == ((old marked).holds(other) or actors[..i].has(other))
+    }
+
+    marked.add(actor)
+  }
+}
+
+// Marks and queues the actors that one holder knows.
+inline fn Findings.follow_one(edit self, holder: u32, known: Known, edit queue: List<u32>) {
+  proved require @world.is_whole() and @has_fresh_notes() and @survivors.holds(holder)
+  proved require is_all_known(known.links(), holder, @world)
+  claim (old queue).is_prefix_of(queue) and @has_marked(queue[old queue.size..], [holder], old self)
+  claim has_all_known_to(holder, @survivors, @world)
+
+  known.each((at, link) => {
+    invariant (old queue).is_prefix_of(queue)
+    invariant @has_marked(queue[old queue.size..], [holder], old self)
+    invariant every i in 0..at { @survivors.holds(known.links()[i].actor) }
+
+    prove link == known.links()[at]
+    if @survivors.add(link.actor) {
+      prove @world.keeps(holder, link.actor, link.place)
+      queue.push(link.actor)
+      @note(Lead { target: link.actor, holder, place: link.place })
+    }
+  })
+
+  prove every link in known.links() { @survivors.holds(link.actor) }
+  proof all_known_are_marked(known.links(), holder, @survivors, @world)
+}
+
+// Marks and queues the actors that a batch leads to.
+inline fn Findings.follow_batch(
+  edit self,
+  edit batch: Batch,
+  holders: ProofOnly<List<u32>>,
+  edit queue: List<u32>,
+) {
+  proved require @world.is_whole() and @has_fresh_notes()
+  proved require are_leads_of(batch.kept(), holders, @survivors, @world)
+  claim (old queue).is_prefix_of(queue) and @has_marked(queue[old queue.size..], holders, old self)
+  claim every holder in holders { has_all_known_to(holder, @survivors, @world) }
+
+  count = keep_unmarked(edit batch.leads[..batch.count], edit @survivors)
+  firsts = batch.leads[..count]
+  prove every lead in firsts {
+    holders.has(lead.holder) and @world.keeps(lead.holder, lead.target, lead.place)
+  }
+
+  for i, lead in firsts {
+    invariant queue == old queue + targets(firsts[..i])
+
+    @links.prefetch(lead.target)
+    queue.push(lead.target)
+  }
+
+  prove queue[old queue.size..] == targets(firsts)
+  @note_all(firsts)
+}
+
+inline fn Findings.note_all(edit self, leads: [Lead]) {
+  proved require has_no_repeats(targets(leads))
+  proved require every lead in leads { not @woken_by_mail.holds(lead.target) }
+  claim every lead in leads { @has_noted(lead) }
+  claim every actor: u32 { targets(leads).has(actor) or @has_same_note(actor, old self) }
+
+  for i, lead in leads {
+    invariant every j in 0..i { @has_noted(leads[j]) }
+    invariant every actor: u32 {
+      targets(leads)[..i].has(actor) or @has_same_note(actor, old self)
+    }
+
+    prove targets(leads)[i] == lead.target
+    @note(lead)
+  }
 }
 
 inline fn Findings.note(edit self, lead: Lead) {
@@ -67,14 +164,21 @@ inline fn Findings.note(edit self, lead: Lead) {
   if lead.place is :mailbox { @woken_by_mail.add(lead.target) }
 }
 
-// Adds the leads of each holder.
+// Replaces the leads with those of each holder.
 fn Batch.read(edit self, graph: any Graph, holders: [u32], marked: Bits) {
   require holders.size <= batch_size
+  spec world = graph.world()
+  proved require graph.is_readable()
+  proved require every holder in holders { world.has(holder) and marked.holds(holder) }
+  claim are_leads_of(@kept(), holders, marked, world)
 
   // These are the positions of the holders that know more than their rows.
   var unusual = [u16(0); batch_size + 1], unusual_count = 0
   rows = graph.all_rows()
   for i, holder in holders {
+    invariant 0 <= unusual_count <= i
+    invariant are_all_unusual(unusual[..unusual_count], holders[..i], rows, world)
+
     rows.prefetch(holder)
     unusual[unusual_count] = u16(i)
     unusual_count += Int(not graph.fits_row(holder))
@@ -85,55 +189,111 @@ fn Batch.read(edit self, graph: any Graph, holders: [u32], marked: Bits) {
   }
 
   var start: Size = 0
-  for i in unusual[..unusual_count] {
-    @read_rows(rows, holders[start..i], marked)
-    @read_all(graph, holders[i], marked)
+  @count = 0
+  for done, i in unusual[..unusual_count] {
+    invariant start == if done == 0 { 0 } else { unusual[done - 1] + 1 }
+    invariant start <= holders.size and @count <= @leads.size
+    invariant are_leads_of(@kept(), holders[..start], marked, world)
+
+    @read_rows(rows, holders[start..i], marked, proof_only(holders[..start]), proof_only(world))
+    graph.read_known(holders[i], edit @known)
+    @read_all(holders[i], marked, proof_only(holders[..i]), proof_only(world))
     start = Int(i) + 1
   }
 
-  @read_rows(rows, holders[start..], marked)
+  @read_rows(rows, holders[start..], marked, proof_only(holders[..start]), proof_only(world))
 }
 
-inline fn Batch.read_rows(edit self, rows: [Row], holders: [u32], marked: Bits) {
+// This and the next add leads after those of the holders that are `done`.
+inline fn Batch.read_rows(
+  edit self,
+  rows: [Row],
+  holders: [u32],
+  marked: Bits,
+  done: ProofOnly<List<u32>>,
+  world: ProofOnly<World>,
+) {
+  proved require @count <= @leads.size and are_leads_of(@kept(), done, marked, world)
+  proved require fit_rows(holders, rows, marked, world)
+  claim @count <= @leads.size and are_leads_of(@kept(), done + holders, marked, world)
+
   @leads.grow_to(@count + 4 * holders.size, no_lead)
   @count += write_leads(rows, holders, marked.words, edit @leads[@count..])
+  proof row_leads_are_leads(rows, holders, marked, world)
+  proof reading_goes_on(old self, self, done, holders, marked, world)
+}
+
+// Adds the leads of the holder whose addresses are in `known`.
+fn Batch.read_all(
+  edit self,
+  holder: u32,
+  marked: Bits,
+  done: ProofOnly<List<u32>>,
+  world: ProofOnly<World>,
+) {
+  proved require @count <= @leads.size and are_leads_of(@kept(), done, marked, world)
+  proved require marked.holds(holder) and is_all_known(@known.links(), holder, world)
+  claim @count <= @leads.size and are_leads_of(@kept(), done + [holder], marked, world)
+
+  @leads.grow_to(@count + 4 + @known.rest.size, no_lead)
+  @known.each((at, link) => {
+    invariant old @count <= @count <= @leads.size and @leads[..old @count] == (old self).kept()
+    invariant @leads[old @count..@count]
+      == unmarked_leads(@known.links()[..at], holder, marked.words)
+
+    prove link == @known.links()[at]
+    @leads[@count] = Lead { target: link.actor, holder, place: link.place }
+    @count += Int(not marked.has(link.actor))
+  })
+
+  proof known_leads_are_leads(@known.links(), holder, marked, world)
+  proof reading_goes_on(old self, self, done, [holder], marked, world)
 }
 
 // This and the next are `simd` only for the bit instructions that come with that.
 simd fn write_leads(rows: [Row], holders: [u32], marked: [u64], edit leads: [Lead]) -> Size {
-  var count: Size = 0
-  for holder in holders {
-    row = rows[holder]
-    edit room = leads[count..count + 4]
-    var kept = 0
-    for k in 0..4 {
-      target = row[k]
-      room[kept] = Lead { target, holder, place: :address_list }
-      kept += Int((marked[target / 64] & (u64(1) << Int(target % 64))) == 0)
-    }
+  claim result <= leads.size and leads[..result] == row_leads(rows, holders, marked)
 
-    count += kept
+  var count: Size = 0
+  for i, holder in holders {
+    invariant count <= leads.size and leads[..count] == row_leads(rows, holders[..i], marked)
+
+    count += write_row(rows[holder], holder, marked, edit leads[count..count + 4])
   }
 
   count
 }
 
-fn Batch.read_all(edit self, graph: any Graph, holder: u32, marked: Bits) {
-  graph.read_known(holder, edit @known)
-  @leads.grow_to(@count + 4 + @known.rest.size, no_lead)
-  @known.each((_, link) => {
-    @leads[@count] = Lead { target: link.actor, holder, place: link.place }
-    @count += Int(not marked.has(link.actor))
-  })
+inline fn write_row(row: Row, holder: u32, marked: [u64], edit room: [Lead]) -> Size {
+  claim result <= room.size and room[..result] == unmarked_leads(row_links(row), holder, marked)
+
+  var kept: Size = 0
+  for k in 0..4 {
+    invariant kept <= room.size
+      and room[..kept] == unmarked_leads(row_links(row)[..k], holder, marked)
+
+    target = row[k]
+    room[kept] = Lead { target, holder, place: :address_list }
+    kept += Int((marked[target / 64] & (u64(1) << Int(target % 64))) == 0)
+  }
+
+  kept
 }
 
 // Marks the targets, and moves the leads that got there first to the front. Returns their number.
 simd fn keep_unmarked(edit leads: [Lead], edit marked: Bits) -> Size {
+  claim result <= leads.size and are_firsts(leads[..result], old leads, marked, old marked)
+
   var count: Size = 0
   for i in 0..leads.size {
+    invariant count <= i and leads[i..] == (old leads)[i..]
+    invariant are_firsts(leads[..count], (old leads)[..i], marked, old marked)
+
     lead = leads[i]
+    spec (firsts, before) = (leads[..count], marked)
     leads[count] = lead
     count += Int(marked.add(lead.target))
+    prove leads[..count] == if before.holds(lead.target) { firsts } else { firsts + [lead] }
   }
 
   count
