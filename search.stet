@@ -8,11 +8,11 @@
 // Following an address backward needs an index, which costs more than the rest. So ordinary marking
 // goes first, and only the *strays* are indexed: the wakeable actors that it didn't reach.
 
-part waking, rescue, search_model, proofs/search
+part waking, rescue, search_model, proofs/waking, proofs/rescue
 
-import ./bits { Bits, has_no_repeats }
+import ./bits { Bits, has_no_repeats, same_size }
 import ./reasons { Contact, Place, Reason, Waking }
-import ./rules { World, surviving_spreads, waking_spreads }
+import ./rules { World, nobody_else_runs, nobody_else_survives, surviving_spreads, waking_spreads }
 
 // Up to four addresses, so that most actors cost the search one read from memory. The spare places
 // repeat an address or hold the actor's own, neither of which makes a difference to the search.

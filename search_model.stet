@@ -41,3 +41,62 @@ spec fn Findings.link(self, actor: u32) -> u32 { @links.get(actor) else 0 }
 spec fn Findings.waking_place(self, actor: u32) -> Place {
   if @woken_by_mail.holds(actor) { :mailbox } else { :address_list }
 }
+
+spec fn Findings.is_stray(self, actor: u32) -> Bool {
+  not @reached.holds(actor) and @link(actor) < @strays.size and @strays[@link(actor)].actor == actor
+}
+
+// Whether the findings have just the survivors of their world, and true reasons for them.
+internal spec fn Findings.is_valid(self) -> Bool {
+  @has_found_wakeable() and every actor: u32 {
+    @survivors.holds(actor) == @world.survives(actor)
+      and if @survivors.holds(actor) and not @reached.holds(actor) { @has_contact(actor) }
+  }
+}
+
+// Whether each actor that can run is either reached or a stray, and has a true waker.
+spec fn Findings.has_found_wakeable(self) -> Bool {
+  @world.actors.size <= min(@links.size, 64 * @survivors.words.size)
+    and (every i, stray in @strays { @link(stray.actor) == i and not @reached.holds(stray.actor) })
+    and (every stray in @strays { @has_true_waker(stray) })
+    and every actor: u32 {
+      @world.can_run(actor) == (@reached.holds(actor) or @is_stray(actor))
+        and (if @world.can_run(actor) {
+          @world.has(actor) and @statuses.are_right_for(actor, @world)
+        })
+        and (if @world.actor(actor).faces_outside { @reached.holds(actor) })
+        and if @reached.holds(actor) { @is_rightly_reached(actor) }
+    }
+}
+
+spec fn Findings.is_rightly_reached(self, actor: u32) -> Bool {
+  @world.survives(actor)
+    and has_all_known_to(actor, @reached, @world)
+    and (@world.actor(actor).faces_outside
+      or (@reached.holds(@link(actor)) and @world.keeps(@link(actor), actor, @waking_place(actor))))
+}
+
+spec fn Findings.has_true_waker(self, stray: Stray) -> Bool {
+  @world.is_active(stray.actor)
+    or (@world.can_run(stray.waker)
+      and @world.keeps(stray.waker, stray.actor, @waking_place(stray.actor)))
+}
+
+spec fn Findings.has_contact(self, actor: u32) -> Bool {
+  @is_stray(actor)
+    and @strays.get(@link(actor)) is some(stray)
+    and @world.survives(stray.contact)
+    and is_contact(
+      actor,
+      Link { actor: stray.contact, place: stray.contact_place },
+      stray.direction,
+      @world,
+    )
+}
+
+spec fn is_contact(actor: u32, contact: Link, direction: Direction, world: World) -> Bool {
+  match direction {
+    :forward => world.keeps(contact.actor, actor, contact.place)
+    :backward => world.can_run(actor) and world.keeps(actor, contact.actor, contact.place)
+  }
+}

@@ -1,4 +1,4 @@
-// What holds partway through a search.
+// What holds partway through marking.
 
 part of search
 
