@@ -4,14 +4,14 @@
 
 pub module
 
-part collector, slots, tables, model
+part collector, slots, tables, model, proofs/collector
 
 import ./address_lists { AddressLists }
-import ./bits { Bits, size_by_list }
+import ./bits { Bits, Words, size_by_list }
 import ./hands { Hands }
 import ./mail { Letters, Mailbox }
 import ./reasons
-import ./rules { Profile, World }
+import ./rules { Profile, World, surviving_spreads }
 import ./search { Findings, Graph, Known, Row, Statuses, is_all_known }
 
 // Names an actor. Once that actor is freed, the address never names another. Nothing ties it to one
@@ -43,6 +43,9 @@ pub type System<State: Owned, Body: Owned> {
   findings: Findings = Findings.new(),  // These are from the last collection.
 }
   claim @tables.is_valid()
+  // No actor holds the address of one that has been freed.
+  claim @tables.has_no_dangling_address()
+  claim @findings.is_valid() and @tables.has_survivors_of(@findings.world)
   // An address that stops naming an actor has expired, and so never comes back into use.
   claim every pub method except [state] { @remembers(old self) }
 

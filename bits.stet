@@ -82,6 +82,66 @@ internal fn Bits.select(self, count: Size, is_set: Bool) -> List<u32> {
   actors
 }
 
+// Some of the words of a Bits: the first so many, or those that have certain actors' bits.
+internal type Words = first(Size) | of([u32])
+
+internal fn Words.copy_bits(self, from: Bits, edit to: Bits) {
+  claim to.words.size == old to.words.size
+  claim every actor: u32 {
+    to.holds(actor)
+      == if @indexes().has(actor / 64) { from.holds(actor) } else { (old to).holds(actor) }
+  }
+
+  @each((done, at) => {
+    invariant to.words.size == old to.words.size
+      and every i in @indexes()[..done] { i < to.words.size }
+    invariant every i, word in to.words {
+      if @indexes()[..done].has(i) { from.words.get(i) == word } else { word == (old to).words[i] }
+    }
+
+    to.words[at] = from.words[at]
+  })
+}
+
+internal fn Words.clear_bits(self, edit bits: Bits) {
+  claim bits.words.size == old bits.words.size
+  claim every actor: u32 {
+    bits.holds(actor) == (not @indexes().has(actor / 64) and (old bits).holds(actor))
+  }
+
+  @each((done, at) => {
+    invariant bits.words.size == old bits.words.size
+    invariant every i, word in bits.words {
+      word == if @indexes()[..done].has(i) { 0 } else { (old bits).words[i] }
+    }
+
+    bits.words[at] = 0
+  })
+}
+
+// Visits each index, after the number that it has visited so far.
+inline fn Words.each(self, visit: fn(Int, Size)) {
+  match self {
+    :first(count) => for at in 0..count { visit(at, at) }
+    :of(actors) => for done, actor in actors { visit(done, actor / 64) }
+  }
+}
+
+internal spec fn Words.indexes(self) -> [Int] {
+  claim if self is :first(count) {
+    every at in 0..count { result.has(at) }
+  }
+
+  claim if self is :of(actors) {
+    every actor in actors { result.has(actor / 64) }
+  }
+
+  match self {
+    :first(count) => range_list(0, count)
+    :of(actors) => actors.map(actor => Int(actor) / 64)
+  }
+}
+
 inline fn bit(actor: u32) -> u64 { u64(1) << Int(actor % 64) }
 
 // For claims, this is `has` with an answer for every actor.

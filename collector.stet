@@ -18,9 +18,23 @@ pub fn System.collect(edit self) -> ignorable List<Freed<State>> {
   claim @actor_count() + result.size == (old self).actor_count()
   claim @tables.has_only_actors_of(old @tables)
 
+  // Just those survive that the rules say should.
+  claim every address: Address {
+    @has(address) == ((old self).has(address) and (old @tables).as_world().survives(address.slot))
+  }
+
+  claim @findings.world == (old @tables).as_world()
+
   @tables.lists.settle()
+  proof same_world(@tables, old @tables)
+  proof world_is_whole(@tables)
   survivor_count = @findings.search(@tables)
-  @tables.sweep(@findings.survivor_bits(), survivor_count)
+  proof surviving_spreads(@findings.world)
+  spec searched = @tables
+  freed = @tables.sweep(@findings.survivor_bits(), survivor_count)
+  proof survivors_keep_their_addresses(searched, @tables)
+  proof nothing_dangles(searched, @tables)
+  freed
 }
 
 // Returns the immediate reason that an actor survived the last collection, in constant time. It's
@@ -126,13 +140,9 @@ Tables<State: Owned, Body: Owned> is Graph {
   }
 
   // Once most of the slots are vacant, it's quicker to go by the actors.
-  fn each_word(self, visit: fn(Size)) {
+  fn words(self) -> Words {
     word_count = @actors.size.ceil_div(64)
-    if word_count <= @slots.order.size {
-      for at in 0..word_count { visit(at) }
-    } else {
-      for slot in @slots.order { visit(slot / 64) }
-    }
+    if word_count <= @slots.order.size { :first(word_count) } else { :of(@slots.order) }
   }
 
   // These stop as soon as they've found them all. Actors that face the outside tend to be old, and

@@ -35,6 +35,12 @@ spec fn Tables.profile(self, slot: u32) -> Profile {
 }
 
 spec fn carried_slots<Body: Owned>(mail: [Message<Body>]) -> [u32] {
+  claim every slot: u32 {
+    result.has(slot) == any message in mail {
+      any address in message.addresses { address.slot == slot }
+    }
+  }
+
   mail.flat_map(message => message.addresses.map(address => address.slot))
 }
 
@@ -82,6 +88,24 @@ spec fn Tables.has_lost_only(self, freed: [Freed<State>], before: Tables<State, 
 spec fn Tables.can_keep(self, survivors: Bits) -> Bool {
   every slot: u32 {
     if survivors.holds(slot) { @slots.is_in_use(slot) } else { not @statuses.outside.holds(slot) }
+  }
+}
+
+spec fn Tables.has_no_dangling_address(self) -> Bool {
+  every slot: u32 { @holds_only_live(slot) }
+}
+
+spec fn Tables.holds_only_live(self, slot: u32) -> Bool {
+  (every target in @lists.list(slot) { @slots.is_in_use(target) })
+    and (every target in @in_hand(slot) { @slots.is_in_use(target) })
+    and every message in @mail(slot) {
+      every address in message.addresses { @slots.holds(address) }
+    }
+}
+
+spec fn Tables.has_survivors_of(self, world: World) -> Bool {
+  every slot: u32 {
+    if world.survives(slot) { @slots.is_in_use(slot) }
   }
 }
 
@@ -145,6 +169,10 @@ spec fn Slots.holds(self, address: Address) -> Bool {
     } else {
       @generations.of(address.slot) == address.generation
     }
+}
+
+spec fn Slots.address_of(self, slot: u32) -> Address {
+  Address { slot, generation: @generations.of(slot) }
 }
 
 spec fn Slots.is_in_use(self, slot: u32) -> Bool {

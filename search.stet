@@ -10,7 +10,7 @@
 
 part waking, rescue, search_model, proofs/waking, proofs/rescue
 
-import ./bits { Bits, has_no_repeats, same_size }
+import ./bits { Bits, Words, has_no_repeats, same_size }
 import ./reasons { Contact, Place, Reason, Waking }
 import ./rules { World, nobody_else_runs, nobody_else_survives, surviving_spreads, waking_spreads }
 
@@ -104,8 +104,13 @@ internal trait Graph {
   // can follow the links that the last call loaded.
   prefetch_known(self, holder: u32, depth: Int)
 
-  // Visits at least each word of a Bits that has an actor in it.
-  each_word(self, visit: fn(Size))
+  // Has at least each word of a Bits that has an actor in it.
+  words(self) -> Words
+    claim if @is_readable() {
+      every actor: u32 {
+        if @world().has(actor) { result.indexes().has(actor / 64) }
+      }
+    }
 
   // These return actors in the order that breaks ties. `excluded` has `count` actors.
   facing_outside(self) -> List<u32>
@@ -148,30 +153,41 @@ type Stray {
 // Whether the search followed an address from its holder to the actor that it names, or back.
 type Direction = forward | backward
 
-internal fn Findings.new() -> Findings { Findings {} }
+internal fn Findings.new() -> Findings {
+  claim result.is_valid() and every actor: u32 { not result.world.survives(actor) }
+
+  proof nobody_else_runs(World {}, Bits {})
+  proof nobody_else_survives(World {}, Bits {})
+  Findings {}
+}
 
 // Replaces the findings with those for a graph, and returns the number of survivors. If they were
 // for an earlier state of it, the time that this takes doesn't depend on the gaps in its numbers.
 internal fn Findings.search(edit self, graph: any Graph) -> ignorable Size {
-  @start_over(graph)
-  reached_count = @wake(graph, graph.facing_outside())
-  graph.each_word(at => @reached.words[at] = @survivors.words[at])
+  proved require graph.is_readable() and graph.world().is_whole()
 
-  // For now the survivors' bits also mark the strays.
-  unreached = graph.all_except(@reached, reached_count)
-  active = unreached.filter(actor => @statuses.busy.has(actor) | @statuses.has_mail.has(actor))
-  @strays.reserve_exact(@wake(graph, active))
-  for actor in unreached {
-    if not @survivors.has(actor) { continue }
-    waker = replace(edit @links[actor], u32(@strays.size))
-    @strays.push(Stray { actor, waker })
+  // Old marks are only cleared where there are actors.
+  proved require @is_valid() and every actor: u32 {
+    if @world.survives(actor) { graph.world().has(actor) }
   }
 
-  graph.each_word(at => @survivors.words[at] = @reached.words[at])
+  claim @world == graph.world() and @is_valid() and result == @survivor_bits().size()
+
+  @start_over(graph)
+  reached_count = @mark_reached(graph)
+  @find_strays(graph, reached_count)
   reached_count + @rescue(graph)
 }
 
 fn Findings.start_over(edit self, graph: any Graph) {
+  proved require graph.is_readable()
+  proved require every actor: u32 {
+    if @survivors.holds(actor) or @reached.holds(actor) { graph.world().has(actor) }
+  }
+
+  claim @world == graph.world() and @has_room() and @has_statuses() and @strays.is_empty()
+  claim @has_fresh_notes() and every actor: u32 { not @survivors.holds(actor) }
+
   count = graph.all_rows().size
   @statuses.grow_to(count)
   @reached.grow_to(count)
@@ -179,19 +195,68 @@ fn Findings.start_over(edit self, graph: any Graph) {
   @woken_by_mail.grow_to(count)
   @links.grow_to(count, 0)
   @strays.clear()
+  @world = proof_only(graph.world())
 
   statuses = graph.all_statuses()
-  graph.each_word(at => {
-    @statuses.outside.words[at] = statuses.outside.words[at]
-    @statuses.busy.words[at] = statuses.busy.words[at]
-    @statuses.has_mail.words[at] = statuses.has_mail.words[at]
-    @survivors.words[at] = 0
-    @woken_by_mail.words[at] = 0
-  })
+  graph.words().copy_bits(statuses.outside, edit @statuses.outside)
+  graph.words().copy_bits(statuses.busy, edit @statuses.busy)
+  graph.words().copy_bits(statuses.has_mail, edit @statuses.has_mail)
+  graph.words().clear_bits(edit @survivors)
+  graph.words().clear_bits(edit @woken_by_mail)
+}
+
+// Marks the actors that the outside can reach, and returns their number.
+fn Findings.mark_reached(edit self, graph: any Graph) -> Size {
+  proved require @is_searching(graph) and @has_room() and @has_fresh_notes()
+  proved require every actor: u32 { not @survivors.holds(actor) }
+  claim @has_room() and @has_fresh_notes() and @has_reached() and result == @reached.size()
+  claim every actor: u32 { @survivors.holds(actor) == @reached.holds(actor) }
+
+  proof surviving_spreads(@world)
+  count = @wake(graph, graph.facing_outside())
+  graph.words().copy_bits(@survivors, edit @reached)
+  proof same_size(@survivors, @reached)
+  count
+}
+
+fn Findings.find_strays(edit self, graph: any Graph, reached_count: Size) {
+  proved require @is_searching(graph) and @has_room() and @has_statuses() and @strays.is_empty()
+  proved require @has_fresh_notes() and @has_reached() and reached_count == @reached.size()
+  proved require every actor: u32 { @survivors.holds(actor) == @reached.holds(actor) }
+  claim @is_rescuing([])
+
+  // For now the survivors' bits also mark the strays.
+  unreached = graph.all_except(@reached, reached_count)
+  active = unreached.filter(actor => @statuses.busy.has(actor) | @statuses.has_mail.has(actor))
+  stray_count = @wake(graph, active)
+  proof nobody_else_runs(@world, @survivors)
+  prove every actor: u32 { @survivors.holds(actor) == @world.can_run(actor) }
+  prove @has_reached()
+
+  @strays.reserve_exact(stray_count)
+  @list_strays(unreached)
+  graph.words().copy_bits(@reached, edit @survivors)
+  proof same_size(@survivors, @reached)
+}
+
+// Lists the marked ones among `unreached`. Each one's waker moves there, to free its link.
+inline fn Findings.list_strays(edit self, unreached: [u32]) {
+  proved require has_no_repeats(unreached) and @strays.is_empty()
+  claim @has_listed(unreached, old self)
+
+  for i, actor in unreached {
+    invariant @has_listed(unreached[..i], old self)
+
+    if not @survivors.has(actor) { continue }
+    waker = replace(edit @links[actor], u32(@strays.size))
+    @strays.push(Stray { actor, waker })
+  }
 }
 
 // It's false for a number that the graph didn't have.
 internal fn Findings.survives(self, actor: u32) -> Bool {
+  claim if @is_valid() { result == @world.survives(actor) }
+
   actor < @links.size and @survivors.has(actor)
 }
 

@@ -5,7 +5,7 @@ pub module
 
 part snapshot_model
 
-import ./bits { Bits }
+import ./bits { Bits, Words }
 import ./reasons { Fact, Place, Reason }
 import ./rules { Profile, World }
 import ./search { Findings, Graph, Known, Link, Row, Statuses, is_all_known }
@@ -256,10 +256,7 @@ Snapshot is Graph {
     }
   }
 
-  fn each_word(self, visit: fn(Size)) {
-    for at in 0..@actor_count().ceil_div(64) { visit(at) }
-  }
-
+  fn words(self) -> Words { :first(@actor_count().ceil_div(64)) }
   fn facing_outside(self) -> List<u32> { @statuses.outside.select(@actor_count(), true) }
 
   fn all_except(self, excluded: Bits, _count: Size) -> List<u32> {

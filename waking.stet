@@ -27,6 +27,7 @@ fn Findings.wake(edit self, graph: any Graph, take queue: List<u32>) -> Size {
   proved require every actor in queue { @world.is_active(actor) and not @survivors.holds(actor) }
   claim @has_woken(old queue, old self) and @has_left_only([], old self)
   claim @survivors.size() == (old @survivors).size() + result
+  claim @survivors.words.size == old @survivors.words.size and @links.size == old @links.size
 
   spec starts = queue
   add_all(edit @survivors, queue)

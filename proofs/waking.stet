@@ -266,3 +266,39 @@ proof fn leads_join(
   require are_leads_of(leads, holders, marked, world), are_leads_of(more_leads, more, marked, world)
   claim are_leads_of(leads + more_leads, holders + more, marked, world)
 }
+
+// Whether the marks have room for every actor, and `reached` has nothing else.
+spec fn Findings.has_room(self) -> Bool {
+  @world.actors.size <= min(@links.size, 64 * @survivors.words.size) and @world.includes(@reached)
+}
+
+spec fn Findings.has_statuses(self) -> Bool {
+  every actor: u32 {
+    if @world.has(actor) { @statuses.are_right_for(actor, @world) }
+  }
+}
+
+spec fn Findings.has_reached(self) -> Bool {
+  every actor: u32 {
+    (if @world.actor(actor).faces_outside { @reached.holds(actor) })
+      and if @reached.holds(actor) { @world.can_run(actor) and @is_rightly_reached(actor) }
+  }
+}
+
+// Whether the strays are the marked ones among `actors`, and only their links have changed.
+spec fn Findings.has_listed(self, actors: [u32], before: Findings) -> Bool {
+  @links.size == before.links.size
+    and (every i, stray in @strays {
+      actors.has(stray.actor)
+        and @survivors.holds(stray.actor)
+        and @link(stray.actor) == i
+        and stray.waker == before.link(stray.actor)
+    })
+    and every actor: u32 {
+      if actors.has(actor) and @survivors.holds(actor) {
+        @link(actor) < @strays.size and @strays[@link(actor)].actor == actor
+      } else {
+        @link(actor) == before.link(actor)
+      }
+    }
+}

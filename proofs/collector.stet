@@ -1,0 +1,101 @@
+// Lemmas that tie a System's tables to the rules.
+
+part of actorgc
+
+proof fn same_world<State: Owned, Body: Owned>(
+  first: Tables<State, Body>,
+  second: Tables<State, Body>,
+) {
+  require first.actors.size == second.actors.size
+  require every slot: u32 { first.profile(slot) == second.profile(slot) }
+  claim first.as_world() == second.as_world()
+
+  prove every i, profile in first.as_world().actors {
+    profile == first.as_world().actor(u32(i)) and profile == second.as_world().actor(u32(i))
+  }
+}
+
+proof fn world_is_whole<State: Owned, Body: Owned>(tables: Tables<State, Body>) {
+  require tables.is_valid() and tables.has_no_dangling_address()
+  claim tables.as_world().is_whole()
+}
+
+proof fn nothing_dangles<State: Owned, Body: Owned>(
+  before: Tables<State, Body>,
+  after: Tables<State, Body>,
+) {
+  require before.is_valid() and before.has_no_dangling_address()
+  require after.is_valid() and after.has_only_actors_of(before)
+  require every slot: u32 {
+    after.slots.is_in_use(slot) == before.as_world().survives(slot)
+  }
+
+  claim after.has_no_dangling_address()
+
+  survivors_keep_their_addresses(before, after)
+  prove every slot: u32 { after.holds_only_live(slot) } by {
+    if after.slots.is_in_use(slot) { survivor_holds_only_live(before, after, slot) }
+  }
+}
+
+proof fn survivors_keep_their_addresses<State: Owned, Body: Owned>(
+  before: Tables<State, Body>,
+  after: Tables<State, Body>,
+) {
+  require before.slots.is_valid() and after.slots.is_valid() and after.has_only_actors_of(before)
+  claim every address: Address {
+    after.slots.holds(address)
+      == (before.slots.holds(address) and after.slots.is_in_use(address.slot))
+  }
+
+  claim every slot: u32 {
+    if after.slots.is_in_use(slot) { after.is_untouched(slot, before) }
+  }
+
+  one_address_a_slot(before.slots)
+  one_address_a_slot(after.slots)
+  prove every slot: u32 {
+    if after.slots.is_in_use(slot) {
+      after.slots.holds(after.slots.address_of(slot))
+        and before.slots.address_of(slot) == after.slots.address_of(slot)
+        and after.is_untouched(slot, before)
+    }
+  }
+}
+
+proof fn one_address_a_slot(slots: Slots) {
+  require slots.is_valid()
+  claim every address: Address {
+    slots.holds(address)
+      == (slots.is_in_use(address.slot) and address == slots.address_of(address.slot))
+  }
+}
+
+proof fn survivor_holds_only_live<State: Owned, Body: Owned>(
+  before: Tables<State, Body>,
+  after: Tables<State, Body>,
+  slot: u32,
+) {
+  spec world = before.as_world()
+
+  require slot < before.actors.size and world.survives(slot)
+  require before.holds_only_live(slot) and after.is_untouched(slot, before)
+  require every other: u32 { after.slots.is_in_use(other) == world.survives(other) }
+  require every address: Address {
+    after.slots.holds(address)
+      == (before.slots.holds(address) and after.slots.is_in_use(address.slot))
+  }
+
+  claim after.holds_only_live(slot)
+
+  surviving_spreads(world)
+  prove every target: u32 {
+    if world.knows(slot, target) { world.is_kept_by(target, slot) and world.survives(target) }
+  }
+
+  prove every target in before.lists.list(slot) { world.knows(slot, target) }
+  prove every target in before.in_hand(slot) { world.knows(slot, target) }
+  prove every message in before.mail(slot) {
+    every address in message.addresses { world.knows(slot, address.slot) }
+  }
+}
