@@ -48,6 +48,8 @@ pub type System<State: Owned, Body: Owned> {
   claim @findings.is_valid() and @tables.has_survivors_of(@findings.world)
   // An address that stops naming an actor has expired, and so never comes back into use.
   claim every pub method except [state] { @remembers(old self) }
+  // `why` and `explain` describe the last collection, whatever has changed since.
+  claim every pub method except [state, collect] { identical(@findings, old @findings) }
 
 pub fn System.new() -> System<State, Body> {
   claim result.actor_count() == 0

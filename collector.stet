@@ -40,16 +40,32 @@ pub fn System.collect(edit self) -> ignorable List<Freed<State>> {
 // Returns the immediate reason that an actor survived the last collection, in constant time. It's
 // none if the actor didn't, or has been spawned since.
 pub fn System.why(self, address: Address) -> Reason? {
+  claim (result is not none) == @is_survivor(address)
+  claim if result is some(reason) {
+    @findings.world.is_reason(reason.renamed(each => each.slot), address.slot)
+      and every named in named_by_reason(reason) { @has(named) }
+  }
+
   if not @has(address) { return none }
   reason = try @findings.why(address.slot)
+  proof one_address_a_slot(@tables.slots)
   reason.renamed(slot => @tables.slots.address_in(slot))
 }
 
 // Returns facts that held at the last collection and were enough to keep an actor, starting from
 // the outside. It's none whenever `why` is, and takes time in proportion to their number.
 pub fn System.explain(self, address: Address) -> List<Fact>? {
-  if @why(address) is none { return none }
-  reasons.explain(address, each => @why(each) else panic("a reason only names survivors"))
+  claim (result is not none) == @is_survivor(address)
+  claim if result is some(facts) {
+    every fact in facts {
+      @findings.world.bears_out(by_slots(fact))
+        and every named in named_by_fact(fact) { @has(named) }
+    }
+  }
+
+  if not (@has(address) and @findings.survives(address.slot)) { return none }
+  proof one_address_a_slot(@tables.slots)
+  @findings.explain(address.slot).map(fact => fact.renamed(slot => @tables.slots.address_in(slot)))
 }
 
 // Frees all the actors but the `count` that are among the `survivors`.

@@ -109,6 +109,31 @@ spec fn Tables.has_survivors_of(self, world: World) -> Bool {
   }
 }
 
+spec fn System.is_survivor(self, address: Address) -> Bool {
+  @tables.slots.holds(address) and @findings.world.survives(address.slot)
+}
+
+spec fn by_slots(fact: Fact) -> reasons.Fact<u32> {
+  match fact {
+    :faces_outside(actor) => :faces_outside(actor.slot)
+    :busy(actor) => :busy(actor.slot)
+    :has_mail(actor) => :has_mail(actor.slot)
+    :knows(holder, target, place) => :knows(holder.slot, target.slot, place)
+  }
+}
+
+spec fn named_by_fact(fact: Fact) -> [Address] {
+  match fact {
+    :faces_outside(actor) | :busy(actor) | :has_mail(actor) => [actor]
+    :knows(holder, target, _) => [holder, target]
+  }
+}
+
+spec fn named_by_reason(reason: Reason) -> [Address] {
+  (if reason.waking is :known_by(waker, _) { [waker] } else { [] })
+    + if reason.contact is :known_by(contact, _) | :knows(contact, _) { [contact] } else { [] }
+}
+
 // This is true of every System, so a caller's claim needn't ask.
 pub spec fn System.is_valid(self) -> Bool { @tables.is_valid() }
 

@@ -3,7 +3,7 @@
 part proofs/rules
 
 import ./bits { Bits }
-import ./reasons { Place }
+import ./reasons { Fact, Place, Reason }
 
 // All that the rules need to know of one actor. A number that names no actor has the defaults.
 internal spec data Profile {
@@ -94,6 +94,39 @@ spec fn World.survives_within(self, steps: Int, actor: u32) -> Bool {
 // A survivor keeps each actor that it knows, and each that can run and knows it.
 internal spec fn World.is_kept_by(self, actor: u32, survivor: u32) -> Bool {
   @knows(survivor, actor) or (@can_run(actor) and @knows(actor, survivor))
+}
+
+internal spec fn World.bears_out(self, fact: Fact<u32>) -> Bool {
+  match fact {
+    :faces_outside(actor) => @actor(actor).faces_outside
+    :busy(actor) => @actor(actor).is_busy
+    :has_mail(actor) => @actor(actor).has_mail
+    :knows(holder, target, place) => @keeps(holder, target, place)
+  }
+}
+
+// Whether a fact is true, and names only survivors.
+internal spec fn World.is_about_survivors(self, fact: Fact<u32>) -> Bool {
+  @bears_out(fact) and match fact {
+    :faces_outside(actor) | :busy(actor) | :has_mail(actor) => @survives(actor)
+    :knows(holder, target, _) => @survives(holder) and @survives(target)
+  }
+}
+
+// Whether both parts of a reason are true of an actor, and name only survivors.
+internal spec fn World.is_reason(self, reason: Reason<u32>, actor: u32) -> Bool {
+  is_woken = match reason.waking {
+    :faces_outside => @actor(actor).faces_outside
+    :busy => @actor(actor).is_busy
+    :has_mail => @actor(actor).has_mail
+    :known_by(holder, place) => @survives(holder) and @keeps(holder, actor, place)
+  }
+
+  is_woken and match reason.contact {
+    :faces_outside => @actor(actor).faces_outside
+    :known_by(holder, place) => @survives(holder) and @keeps(holder, actor, place)
+    :knows(target, place) => @survives(target) and @keeps(actor, target, place)
+  }
 }
 
 // What could happen next, with no mention of who survives. Any actor that's active may send to

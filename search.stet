@@ -8,10 +8,10 @@
 // Following an address backward needs an index, which costs more than the rest. So ordinary marking
 // goes first, and only the *strays* are indexed: the wakeable actors that it didn't reach.
 
-part waking, rescue, search_model, proofs/waking, proofs/rescue
+part waking, rescue, explaining, search_model, proofs/waking, proofs/rescue
 
 import ./bits { Bits, Words, has_no_repeats, same_size }
-import ./reasons { Contact, Place, Reason, Waking }
+import ./reasons { Contact, Fact, Place, Reason, Waking }
 import ./rules { World, nobody_else_runs, nobody_else_survives, surviving_spreads, waking_spreads }
 
 // Up to four addresses, so that most actors cost the search one read from memory. The spare places
@@ -263,6 +263,14 @@ internal fn Findings.survives(self, actor: u32) -> Bool {
 internal fn Findings.survivor_bits(self) -> read Bits { @survivors }
 
 internal fn Findings.why(self, actor: u32) -> Reason<u32>? {
+  claim if @is_valid() { (result is not none) == @world.survives(actor) }
+  claim if @is_valid() and result is some(reason) { @world.is_reason(reason, actor) }
+
+  proof surviving_spreads(@world)
+  prove every waker: u32 {
+    if @world.can_run(waker) and @world.knows(waker, actor) { @world.is_kept_by(waker, actor) }
+  }
+
   if not @survives(actor) { return none }
   if @statuses.outside.has(actor) {
     return Reason { waking: :faces_outside, contact: :faces_outside }

@@ -5,7 +5,7 @@ pub module
 
 part snapshot_model
 
-import ./bits { Bits, Words }
+import ./bits { Bits, Words, is_ascending }
 import ./reasons { Fact, Place, Reason }
 import ./rules { Profile, World }
 import ./search { Findings, Graph, Known, Link, Row, Statuses, is_all_known }
@@ -202,6 +202,7 @@ inline fn Snapshot.add_mailed(edit self, recipient: u32, target: u32) {
 // Works out which actors survive. It fails if an address names an actor that was never added.
 pub fn Snapshot.analyze(self) -> Verdict fails SnapshotError {
   claim succeeds == @described.is_whole()
+  claim if succeeds { result.findings.world == @described }
 
   may_be_unknown = @highest.any(target => target >= @actor_count())
   if may_be_unknown and @first_unknown() is some(target) { fail :no_such_actor(target) }
@@ -283,19 +284,30 @@ inline fn add_chain(edit known: Known, mailed: [Mailed], last: MailLink) {
 
 // Which of a snapshot's actors survive, and why.
 pub type Verdict { pub readonly actor_count: Size, findings: Findings }
+  claim @findings.is_valid() and @actor_count == @findings.world.actors.size
 
 pub fn Verdict.survives(self, actor: u32) -> Bool {
   require actor < @actor_count
+  claim result == @findings.world.survives(actor)
 
   @findings.survives(actor)
 }
 
 // Returns the actors that can be freed, in ascending order.
-pub fn Verdict.garbage(self) -> List<u32> { @findings.survivor_bits().select(@actor_count, false) }
+pub fn Verdict.garbage(self) -> List<u32> {
+  claim is_ascending(result)
+  claim every actor: u32 {
+    result.has(actor) == (actor < @actor_count and not @findings.world.survives(actor))
+  }
+
+  @findings.survivor_bits().select(@actor_count, false)
+}
 
 // Returns the immediate reason that an actor survives, in constant time, or none if it's garbage.
 pub fn Verdict.why(self, actor: u32) -> Reason<u32>? {
   require actor < @actor_count
+  claim (result is not none) == @findings.world.survives(actor)
+  claim if result is some(reason) { @findings.world.is_reason(reason, actor) }
 
   @findings.why(actor)
 }
@@ -304,7 +316,11 @@ pub fn Verdict.why(self, actor: u32) -> Reason<u32>? {
 // garbage. It takes time in proportion to their number.
 pub fn Verdict.explain(self, actor: u32) -> List<Fact<u32>>? {
   require actor < @actor_count
+  claim (result is not none) == @findings.world.survives(actor)
+  claim if result is some(facts) {
+    every fact in facts { @findings.world.bears_out(fact) }
+  }
 
   if not @survives(actor) { return none }
-  reasons.explain(actor, each => @why(each) else panic("a reason only names survivors"))
+  @findings.explain(actor)
 }
