@@ -11,7 +11,7 @@ import ./bits { Bits, Words, size_by_list }
 import ./hands { Hands }
 import ./mail { Letters, Mailbox }
 import ./reasons
-import ./rules { Profile, World, surviving_spreads }
+import ./rules { Profile, World, are_enough, surviving_spreads }
 import ./search { Findings, Graph, Known, Row, Statuses, is_all_known }
 
 // Names an actor. Once that actor is freed, the address never names another. Nothing ties it to one

@@ -63,9 +63,14 @@ pub fn System.explain(self, address: Address) -> List<Fact>? {
     }
   }
 
+  claim if result is some(facts) { are_enough(facts.map(fact => by_slots(fact)), address.slot) }
+
   if not (@has(address) and @findings.survives(address.slot)) { return none }
   proof one_address_a_slot(@tables.slots)
-  @findings.explain(address.slot).map(fact => fact.renamed(slot => @tables.slots.address_in(slot)))
+  numbered = @findings.explain(address.slot)
+  facts = numbered.map(fact => fact.renamed(slot => @tables.slots.address_in(slot)))
+  prove facts.map(fact => by_slots(fact)) == numbered
+  facts
 }
 
 // Frees all the actors but the `count` that are among the `survivors`.

@@ -8,19 +8,24 @@ part of search
 internal fn Findings.explain(self, survivor: u32) -> List<Fact<u32>> {
   proved require @is_valid()
   claim every fact in result { @world.is_about_survivors(fact) }
+  claim are_enough(result, survivor)
 
   // Most survivors can be reached from the outside, and then the path's steps are all the facts.
   var steps = List<Fact<u32>>(), last = survivor
   while @reason_of(last).contact is :known_by(holder, place) {
     invariant every fact in steps { @world.is_about_survivors(fact) }
+    invariant pass_survival(steps, last, survivor)
 
+    proof path_grows(steps, holder, last, place, survivor)
     steps.push(:knows(holder, last, place))
     last = holder
   }
 
   if @reason_of(last).contact is not :faces_outside { return @explain_stray(survivor) }
+  spec path = steps
   steps.push(:faces_outside(last))
   steps.reverse()
+  proof path_ends(path, steps, last, survivor)
   steps
 }
 
@@ -29,32 +34,48 @@ fn Findings.reason_of(self, survivor: u32) -> Reason<u32> {
     @world.survives(survivor) and @world.is_reason(result, survivor)
   }
 
+  claim @next_step(survivor) == named_in(result.contact)
+  claim if @is_valid() and result.waking is :known_by(waker, _) {
+    rank(@marking_order, waker) < rank(@marking_order, survivor)
+  }
+
   @why(survivor) else panic("a reason only names survivors")
 }
 
 fn Findings.explain_stray(self, survivor: u32) -> List<Fact<u32>> {
   proved require @is_valid()
   claim every fact in result { @world.is_about_survivors(fact) }
+  claim are_enough(result, survivor)
 
   var path: List<u32> = [survivor]
   while @reason_of(path[path.size - 1]).contact is :known_by(next, _) | :knows(next, _) {
+    invariant path.size > 0 and path[0] == survivor
+    invariant every i in 1..path.size { @next_step(path[i - 1]) == path[i] }
+
     path.push(next)
   }
 
+  prove @next_step(path[path.size - 1]) is none
   var facts = Set<Fact<u32>>(), shown_to_run = Set<u32>()
-  for actor in reverse path {
+  for i, actor in reverse path {
     invariant every fact in facts { @world.is_about_survivors(fact) }
+    invariant show_running(facts.keys(), shown_to_run.keys())
+    invariant i == path.size or are_enough(facts.keys(), path[i])
 
-    match @reason_of(actor).contact {
+    spec (old_facts, old_shown) = (facts.keys(), shown_to_run.keys())
+    contact = @reason_of(actor).contact
+    match contact {
       :faces_outside => facts.add(:faces_outside(actor))
       :known_by(holder, place) => facts.add(:knows(holder, actor, place))
       :knows(target, place) => {
         // Knowing a survivor only counts for an actor that can run.
         facts.add(:knows(actor, target, place))
+        proof more_facts_show_running(old_facts, facts.keys(), old_shown)
         @show_waking(actor, edit facts, edit shown_to_run)
       }
     }
 
+    proof contact_is_enough(old_facts, facts.keys(), actor, contact, shown_to_run.keys())
     shown_to_run.add(actor)
   }
 
@@ -69,13 +90,21 @@ fn Findings.show_waking(
   edit shown_to_run: Set<u32>,
 ) {
   proved require @is_valid() and every fact in facts { @world.is_about_survivors(fact) }
+  proved require show_running(facts.keys(), shown_to_run.keys())
   claim every fact in facts { @world.is_about_survivors(fact) }
+  claim has_all(facts.keys(), (old facts).keys()) and shown_to_run.has(sleeper)
+  claim show_running(facts.keys(), shown_to_run.keys())
 
   var actor = sleeper
   while shown_to_run.add(actor) {
     invariant every fact in facts { @world.is_about_survivors(fact) }
+    invariant has_all(facts.keys(), (old facts).keys())
+      and (actor == sleeper or shown_to_run.has(sleeper))
+    invariant every shown in shown_to_run { @is_shown(facts.keys(), shown, actor) }
 
-    match @reason_of(actor).waking {
+    spec (old_facts, sleeping) = (facts.keys(), actor)
+    waking = @reason_of(actor).waking
+    match waking {
       :faces_outside => facts.add(:faces_outside(actor))
       :busy => facts.add(:busy(actor))
       :has_mail => facts.add(:has_mail(actor))
@@ -84,5 +113,9 @@ fn Findings.show_waking(
         actor = holder
       }
     }
+
+    proof waking_is_shown(self, old_facts, facts.keys(), sleeping, waking, actor)
   }
+
+  proof all_are_shown(self, facts.keys(), shown_to_run.keys(), actor)
 }

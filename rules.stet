@@ -105,6 +105,17 @@ internal spec fn World.bears_out(self, fact: Fact<u32>) -> Bool {
   }
 }
 
+// Whether an actor survives in any world where these facts are true, whatever else is or isn't.
+internal spec fn are_enough(facts: [Fact<u32>], actor: u32) -> Bool {
+  every world: World {
+    if world.bears_out_all(facts) { world.survives(actor) }
+  }
+}
+
+internal spec fn World.bears_out_all(self, facts: [Fact<u32>]) -> Bool {
+  every fact in facts { @bears_out(fact) }
+}
+
 // Whether a fact is true, and names only survivors.
 internal spec fn World.is_about_survivors(self, fact: Fact<u32>) -> Bool {
   @bears_out(fact) and match fact {

@@ -8,11 +8,14 @@
 // Following an address backward needs an index, which costs more than the rest. So ordinary marking
 // goes first, and only the *strays* are indexed: the wakeable actors that it didn't reach.
 
-part waking, rescue, explaining, search_model, proofs/waking, proofs/rescue
+part waking, rescue, explaining, search_model, proofs/waking, proofs/rescue, proofs/explaining
 
 import ./bits { Bits, Words, has_no_repeats, same_size }
 import ./reasons { Contact, Fact, Place, Reason, Waking }
-import ./rules { World, nobody_else_runs, nobody_else_survives, surviving_spreads, waking_spreads }
+import ./rules {
+  World, are_enough, nobody_else_runs, nobody_else_survives, surviving_spreads, survivors_can_run,
+  waking_spreads,
+}
 
 // Up to four addresses, so that most actors cost the search one read from memory. The spare places
 // repeat an address or hold the actor's own, neither of which makes a difference to the search.
@@ -138,6 +141,7 @@ internal type Findings {
   // index of `strays`.
   links: List<u32> = [],
   strays: List<Stray> = [],
+  marking_order: ProofOnly<List<u32>> = proof_only([]),  // A waker always comes earlier in this.
   internal readonly world: ProofOnly<World> = proof_only(World {}),  // The one that was searched.
 }
 
@@ -186,6 +190,7 @@ fn Findings.start_over(edit self, graph: any Graph) {
   }
 
   claim @world == graph.world() and @has_room() and @has_statuses() and @strays.is_empty()
+  claim @has_marking_order()
   claim @has_fresh_notes() and every actor: u32 { not @survivors.holds(actor) }
 
   count = graph.all_rows().size
@@ -196,6 +201,7 @@ fn Findings.start_over(edit self, graph: any Graph) {
   @links.grow_to(count, 0)
   @strays.clear()
   @world = proof_only(graph.world())
+  @marking_order = proof_only([])
 
   statuses = graph.all_statuses()
   graph.words().copy_bits(statuses.outside, edit @statuses.outside)
@@ -208,9 +214,10 @@ fn Findings.start_over(edit self, graph: any Graph) {
 // Marks the actors that the outside can reach, and returns their number.
 fn Findings.mark_reached(edit self, graph: any Graph) -> Size {
   proved require @is_searching(graph) and @has_room() and @has_fresh_notes()
-  proved require every actor: u32 { not @survivors.holds(actor) }
+  proved require @has_marking_order() and every actor: u32 { not @survivors.holds(actor) }
   claim @has_room() and @has_fresh_notes() and @has_reached() and result == @reached.size()
-  claim every actor: u32 { @survivors.holds(actor) == @reached.holds(actor) }
+  claim @has_marking_order()
+    and every actor: u32 { @survivors.holds(actor) == @reached.holds(actor) }
 
   proof surviving_spreads(@world)
   count = @wake(graph, graph.facing_outside())
@@ -222,6 +229,7 @@ fn Findings.mark_reached(edit self, graph: any Graph) -> Size {
 fn Findings.find_strays(edit self, graph: any Graph, reached_count: Size) {
   proved require @is_searching(graph) and @has_room() and @has_statuses() and @strays.is_empty()
   proved require @has_fresh_notes() and @has_reached() and reached_count == @reached.size()
+  proved require @has_marking_order()
   proved require every actor: u32 { @survivors.holds(actor) == @reached.holds(actor) }
   claim @is_rescuing([])
 

@@ -38,6 +38,17 @@ spec fn Statuses.are_right_for(self, actor: u32, world: World) -> Bool {
 
 spec fn Findings.link(self, actor: u32) -> u32 { @links.get(actor) else 0 }
 
+// Whether `waker` was marked before an actor, and has its address where that was noted.
+spec fn Findings.was_woken_by(self, actor: u32, waker: u32) -> Bool {
+  rank(@marking_order, waker) < rank(@marking_order, actor)
+    and @world.keeps(waker, actor, @waking_place(actor))
+}
+
+spec fn rank(order: [u32], actor: u32) -> Int {
+  opaque
+  order.find(actor) else order.size
+}
+
 spec fn Findings.waking_place(self, actor: u32) -> Place {
   if @woken_by_mail.holds(actor) { :mailbox } else { :address_list }
 }
@@ -73,13 +84,12 @@ spec fn Findings.is_rightly_reached(self, actor: u32) -> Bool {
   @world.survives(actor)
     and has_all_known_to(actor, @reached, @world)
     and (@world.actor(actor).faces_outside
-      or (@reached.holds(@link(actor)) and @world.keeps(@link(actor), actor, @waking_place(actor))))
+      or (@reached.holds(@link(actor)) and @was_woken_by(actor, @link(actor))))
 }
 
 spec fn Findings.has_true_waker(self, stray: Stray) -> Bool {
   @world.is_active(stray.actor)
-    or (@world.can_run(stray.waker)
-      and @world.keeps(stray.waker, stray.actor, @waking_place(stray.actor)))
+    or (@world.can_run(stray.waker) and @was_woken_by(stray.actor, stray.waker))
 }
 
 spec fn Findings.has_contact(self, actor: u32) -> Bool {

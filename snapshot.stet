@@ -7,7 +7,7 @@ part snapshot_model
 
 import ./bits { Bits, Words, is_ascending }
 import ./reasons { Fact, Place, Reason }
-import ./rules { Profile, World }
+import ./rules { Profile, World, are_enough }
 import ./search { Findings, Graph, Known, Link, Row, Statuses, is_all_known }
 
 // What an actor is doing, apart from any mail that's waiting for it.
@@ -320,6 +320,8 @@ pub fn Verdict.explain(self, actor: u32) -> List<Fact<u32>>? {
   claim if result is some(facts) {
     every fact in facts { @findings.world.bears_out(fact) }
   }
+
+  claim if result is some(facts) { are_enough(facts, actor) }
 
   if not @survives(actor) { return none }
   @findings.explain(actor)

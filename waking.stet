@@ -25,6 +25,8 @@ type Batch { leads: List<Lead> = [], count: Size = 0, known: Known = Known {} }
 fn Findings.wake(edit self, graph: any Graph, take queue: List<u32>) -> Size {
   proved require @is_searching(graph) and @has_fresh_notes() and has_no_repeats(queue)
   proved require every actor in queue { @world.is_active(actor) and not @survivors.holds(actor) }
+  proved require @has_marking_order()
+  claim @has_ranked(old queue, old self)
   claim @has_woken(old queue, old self) and @has_left_only([], old self)
   claim @survivors.size() == (old @survivors).size() + result
   claim @survivors.words.size == old @survivors.words.size and @links.size == old @links.size
@@ -32,10 +34,12 @@ fn Findings.wake(edit self, graph: any Graph, take queue: List<u32>) -> Size {
   spec starts = queue
   add_all(edit @survivors, queue)
   proof waking_spreads(@world)
+  proof ranks_stay(@marking_order, starts)
+  @marking_order = proof_only(@marking_order + starts)
 
   var batch = Batch {}, known = Known {}, done: Size = 0, dropped: Size = 0
   while done < queue.size {
-    invariant done <= queue.size
+    invariant done <= queue.size and @has_ranked(starts, old self)
     invariant @has_woken(starts, old self) and @has_left_only(queue[done..], old self)
     invariant @survivors.size() == (old @survivors).size() + dropped + queue.size
 
@@ -57,6 +61,7 @@ fn Findings.wake(edit self, graph: any Graph, take queue: List<u32>) -> Size {
       @follow_batch(edit batch, proof_only(waiting[..size]), edit queue)
     }
 
+    @marking_order = proof_only(@marking_order + queue[end..])
     proof waking_goes_on(
       old self,
       before,

@@ -196,3 +196,27 @@ proof fn garbage_stays_garbage_within(world: World, later: World, steps: Int) {
 
   if steps > 0 { garbage_stays_garbage_within(world, later, steps - 1) }
 }
+
+internal proof fn survivors_can_run(world: World) {
+  claim every actor: u32 {
+    if world.survives(actor) { world.can_run(actor) }
+  }
+
+  prove every steps: Steps {
+    every actor: u32 {
+      if world.survives_within(steps.count, actor) { world.can_run(actor) }
+    }
+  } by {
+    survivors_can_run_within(world, steps.count)
+  }
+}
+
+proof fn survivors_can_run_within(world: World, steps: Int) {
+  decreases steps
+  claim every actor: u32 {
+    if world.survives_within(steps, actor) { world.can_run(actor) }
+  }
+
+  waking_spreads(world)
+  if steps > 0 { survivors_can_run_within(world, steps - 1) }
+}

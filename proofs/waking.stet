@@ -14,6 +14,31 @@ spec fn Findings.has_fresh_notes(self) -> Bool {
   }
 }
 
+spec fn Findings.has_marking_order(self) -> Bool {
+  every actor: u32 { @marking_order.has(actor) == @survivors.holds(actor) }
+}
+
+// Whether the actors that were marked before keep their ranks, and each new one follows its waker.
+spec fn Findings.has_ranked(self, starts: [u32], before: Findings) -> Bool {
+  @has_marking_order() and every actor: u32 {
+    own = rank(@marking_order, actor)
+    (if before.survivors.holds(actor) { own == rank(before.marking_order, actor) })
+      and if @is_new(actor, before) and not starts.has(actor) {
+        rank(@marking_order, @link(actor)) < own
+      }
+  }
+}
+
+proof fn ranks_stay(order: [u32], added: [u32]) {
+  claim every actor: u32 {
+    if order.has(actor) {
+      rank(order + added, actor) == rank(order, actor) and rank(order, actor) < order.size
+    } else {
+      rank(order + added, actor) >= order.size
+    }
+  }
+}
+
 spec fn Findings.has_same_note(self, actor: u32, before: Findings) -> Bool {
   @link(actor) == before.link(actor)
     and @woken_by_mail.holds(actor) == before.woken_by_mail.holds(actor)
@@ -87,9 +112,12 @@ proof fn waking_goes_on(
   require before.has_woken(starts, start) and before.has_left_only(holders + waiting, start)
   require after.has_marked(added, holders, before)
   require every holder in holders { has_all_known_to(holder, after.survivors, after.world) }
+  require before.has_ranked(starts, start) and after.marking_order == before.marking_order + added
+  claim after.has_ranked(starts, start)
   claim after.has_woken(starts, start)
   claim after.has_left_only(waiting + added, start)
 
+  ranks_stay(before.marking_order, added)
   waking_spreads(after.world)
   surviving_spreads(after.world)
   prove every holder in holders { before.is_new(holder, start) }
