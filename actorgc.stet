@@ -6,12 +6,12 @@ pub module
 
 part collector, slots, tables, model, proofs/collector
 
-import ./address_lists { AddressLists }
+import ./address_lists { AddressLists, with_address, without_address }
 import ./bits { Bits, Words, size_by_list }
 import ./hands { Hands }
 import ./mail { Letters, Mailbox }
 import ./reasons
-import ./rules { Profile, World, are_enough, surviving_spreads }
+import ./rules { Profile, World, are_enough, plain_cases, surviving_spreads }
 import ./search { Findings, Graph, Known, Row, Statuses, is_all_known }
 
 // Names an actor. Once that actor is freed, the address never names another. Nothing ties it to one
@@ -48,6 +48,10 @@ pub type System<State: Owned, Body: Owned> {
   claim @findings.is_valid() and @tables.has_survivors_of(@findings.world)
   // An address that stops naming an actor has expired, and so never comes back into use.
   claim every pub method except [state] { @remembers(old self) }
+  // A call that's refused changes nothing.
+  claim every pub method except [state, collect] {
+    if fails { identical(self, old self) }
+  }
   // `why` and `explain` describe the last collection, whatever has changed since.
   claim every pub method except [state, collect] { identical(@findings, old @findings) }
 
@@ -61,6 +65,9 @@ pub fn System.actor_count(self) -> Size { @tables.slots.order.size }
 
 // Returns the address of every actor, in no particular order.
 pub fn System.addresses(self) -> List<Address> {
+  claim every address: Address { result.has(address) == @has(address) }
+
+  proof one_address_a_slot(@tables.slots)
   @tables.slots.order.map(slot => @tables.slots.address_in(slot))
 }
 
@@ -82,6 +89,12 @@ pub fn System.spawn(edit self, take state: State, faces_outside: Bool = false) -
       and every other: Address { @has(other) == (other == result or (old self).has(other)) }
   }
 
+  claim if succeeds {
+    @tables.stores(result, Contents { state: old state, faces_outside }) and every slot: u32 {
+      slot == result.slot or @tables.is_untouched(slot, old @tables)
+    }
+  }
+
   address = @tables.slots.occupy()
   if address.slot == @tables.actors.size { @tables.add_slot() }
   @tables.actors[address.slot].state = state
@@ -99,18 +112,37 @@ pub fn System.state(self, address: Address) -> edit State? {
   }
 }
 
+// A function that lends a place can't have claims of its own.
+internal proof fn state_is_the_actors_own(system: System<Int, Int>, address: Address) {
+  claim (system.state(address) is not none) == system.has(address)
+  claim if system.state(address) is some(state) { system.tables.state_in(address.slot) == state }
+}
+
 // An actor faces the outside if it does input or output, or if code that isn't an actor may send to
 // it.
 pub fn System.set_faces_outside(edit self, address: Address, faces_outside: Bool)
     fails SystemError {
+  spec before = (old @tables).contents(address.slot)
+  claim succeeds == (old self).has(address)
+  claim if succeeds {
+    @tables.stores(address, Contents { ..before, faces_outside })
+  }
+
+  claim @tables.changes_only(address, old @tables)
+
   @tables.turn(@slot_of(address), faces_outside)
 }
 
 // Adds `target` to an actor's address list, unless it's there already.
 pub fn System.learn(edit self, holder: Address, target: Address) fails SystemError {
+  spec before = (old @tables).contents(holder.slot)
   claim fails == not ((old self).has(holder) and (old self).has(target))
-  claim if fails { identical(self, old self) }
   claim if succeeds { @tables.lists.list(holder.slot).has(target.slot) }
+  claim if succeeds {
+    @tables.stores(holder, Contents { ..before, list: with_address(before.list, target.slot) })
+  }
+
+  claim @tables.changes_only(holder, old @tables)
 
   target_slot = @slot_of(target)
   @tables.lists.add(@slot_of(holder), target_slot)
@@ -118,6 +150,17 @@ pub fn System.learn(edit self, holder: Address, target: Address) fails SystemErr
 
 // Removes `target` from an actor's address list, if it's there.
 pub fn System.forget(edit self, holder: Address, target: Address) fails SystemError {
+  spec before = (old @tables).contents(holder.slot)
+  spec list = if (old self).has(target) {
+    without_address(before.list, target.slot)
+  } else {
+    before.list
+  }
+
+  claim succeeds == (old self).has(holder)
+  claim if succeeds { @tables.stores(holder, Contents { ..before, list }) }
+  claim @tables.changes_only(holder, old @tables)
+
   slot = @slot_of(holder)
 
   // If the target has been freed, its slot may now stand for an actor that mustn't be forgotten.
@@ -126,6 +169,13 @@ pub fn System.forget(edit self, holder: Address, target: Address) fails SystemEr
 
 // Returns an actor's address list, in no particular order.
 pub fn System.address_list(self, holder: Address) -> List<Address> fails SystemError {
+  claim succeeds == @has(holder)
+  claim if succeeds { slots_of(result) == @tables.lists.list(holder.slot) }
+  claim if succeeds {
+    every address in result { @has(address) }
+  }
+
+  proof one_address_a_slot(@tables.slots)
   @tables.lists.items(@slot_of(holder)).map(slot => @tables.slots.address_in(slot))
 }
 
@@ -136,14 +186,12 @@ pub fn System.send(
   take body: Body,
   take addresses: List<Address> = [],
 ) fails SystemError {
+  spec before = (old @tables).contents(recipient.slot)
+  spec message = Message { body: old body, addresses: old addresses }
   claim succeeds
     == ((old self).has(recipient) and (old addresses).all(each => (old self).has(each)))
-  claim if fails { identical(self, old self) }
   claim if succeeds {
-    identical(
-      @tables.mail(recipient.slot),
-      (old @tables).mail(recipient.slot) + [Message { body: old body, addresses: old addresses }],
-    )
+    @tables.stores(recipient, Contents { ..before, mail: before.mail + [message] })
   }
 
   claim @tables.changes_only(recipient, old @tables)
@@ -160,6 +208,8 @@ pub fn System.send(
 }
 
 pub fn System.mail_count(self, address: Address) -> Size fails SystemError {
+  claim if @has(address) { succeeds and result == @tables.mail(address.slot).size } else { fails }
+
   slot = @slot_of(address)
   if @tables.statuses.has_mail.has(slot) {
     @tables.letters.count(@tables.actors[slot].mailbox)
@@ -171,18 +221,17 @@ pub fn System.mail_count(self, address: Address) -> Size fails SystemError {
 // Takes an actor's oldest message, if it has one. The actor is then busy, and goes on knowing the
 // message's addresses, until you call `finish`. To have it know one for longer, call `learn`.
 pub fn System.receive(edit self, address: Address) -> Message<Body>? fails SystemError {
+  spec before = (old @tables).contents(address.slot)
   claim succeeds == (old self).has(address)
-  claim if succeeds {
-    match result {
-      some(message) =>
-        identical((old @tables).mail(address.slot), [message] + @tables.mail(address.slot))
-      none => (old @tables).mail(address.slot).is_empty()
-    }
+  claim if succeeds and result is none {
+    before.mail.is_empty() and @tables.stores(address, before)
   }
 
   claim if succeeds and result is some(message) {
-    @tables.statuses.busy.holds(address.slot)
-      and every each in message.addresses { @tables.in_hand(address.slot).has(each.slot) }
+    mail = @tables.mail(address.slot)
+    in_hand = before.in_hand + slots_of(message.addresses)
+    identical(before.mail, [message] + mail)
+      and @tables.stores(address, Contents { ..before, is_busy: true, in_hand, mail })
   }
 
   claim @tables.changes_only(address, old @tables)
@@ -193,24 +242,55 @@ pub fn System.receive(edit self, address: Address) -> Message<Body>? fails Syste
   (message, was_last) = @tables.letters.pop(@tables.actors[slot].mailbox)
   if was_last { @tables.statuses.has_mail.remove(slot) }
   @tables.statuses.busy.add(slot)
-  @tables.hands.turn_to(slot)
-  for carried in message.addresses { @tables.hands.add(carried.slot) }
+  take_in_hand(edit @tables.hands, slot, message.addresses)
   message
+}
+
+inline fn take_in_hand(edit hands: Hands, holder: u32, addresses: [Address]) {
+  claim hands.items(holder) == (old hands).items(holder) + slots_of(addresses)
+  claim every other: u32 {
+    other == holder or hands.items(other) == (old hands).items(other)
+  }
+
+  hands.turn_to(holder)
+  for address in addresses { hands.add(address.slot) }
 }
 
 // Makes an actor busy with no message, as when it has work of its own or is waiting for a timer.
 pub fn System.start(edit self, address: Address) fails SystemError {
+  spec before = (old @tables).contents(address.slot)
+  claim succeeds == (old self).has(address)
+  claim if succeeds {
+    @tables.stores(address, Contents { ..before, is_busy: true })
+  }
+
+  claim @tables.changes_only(address, old @tables)
+
   @tables.statuses.busy.add(@slot_of(address))
 }
 
 // Makes an actor idle. It no longer knows the addresses that it received but didn't learn.
 pub fn System.finish(edit self, address: Address) fails SystemError {
+  spec before = (old @tables).contents(address.slot)
+  claim succeeds == (old self).has(address)
+  claim if succeeds {
+    @tables.stores(address, Contents { ..before, is_busy: false, in_hand: [] })
+  }
+
+  claim @tables.changes_only(address, old @tables)
+
   slot = @slot_of(address)
   @tables.statuses.busy.remove(slot)
   @tables.hands.clear(slot)
 }
 
 pub fn System.is_busy(self, address: Address) -> Bool fails SystemError {
+  claim if @has(address) {
+    succeeds and result == @tables.contents(address.slot).is_busy
+  } else {
+    fails
+  }
+
   @tables.statuses.busy.has(@slot_of(address))
 }
 

@@ -25,11 +25,22 @@ pub fn System.collect(edit self) -> ignorable List<Freed<State>> {
 
   claim @findings.world == (old @tables).as_world()
 
+  // Without using those rules: nobody is freed who faced the outside, or who could have sent to a
+  // survivor just then. Nobody is kept who had nothing to do and was unknown.
+  claim every each in result {
+    @tables.can_spare(each.address.slot, (old @tables).as_world())
+  }
+
+  claim every address: Address {
+    if (old @tables).as_world().is_forgotten(address.slot) { not @has(address) }
+  }
+
   @tables.lists.settle()
   proof same_world(@tables, old @tables)
   proof world_is_whole(@tables)
   survivor_count = @findings.search(@tables)
   proof surviving_spreads(@findings.world)
+  proof plain_cases(@findings.world)
   spec searched = @tables
   freed = @tables.sweep(@findings.survivor_bits(), survivor_count)
   proof survivors_keep_their_addresses(searched, @tables)

@@ -41,17 +41,38 @@ spec fn carried_slots<Body: Owned>(mail: [Message<Body>]) -> [u32] {
     }
   }
 
-  mail.flat_map(message => message.addresses.map(address => address.slot))
+  mail.flat_map(message => slots_of(message.addresses))
 }
 
-// Whether all that's stored for a slot is just as it was before.
+// All that's stored for one slot.
+spec data Contents<State: Owned, Body: Owned> {
+  state: State?,
+  faces_outside: Bool,
+  is_busy: Bool = false,
+  list: List<u32> = [],
+  in_hand: List<u32> = [],
+  mail: List<Message<Body>> = [],
+}
+
+spec fn Tables.contents(self, slot: u32) -> Contents<State, Body> {
+  Contents {
+    state: @state_in(slot),
+    faces_outside: @statuses.outside.holds(slot),
+    is_busy: @statuses.busy.holds(slot),
+    list: @lists.list(slot),
+    in_hand: @in_hand(slot),
+    mail: @mail(slot),
+  }
+}
+
+spec fn slots_of(addresses: [Address]) -> [u32] { addresses.map(address => address.slot) }
+
+spec fn Tables.stores(self, address: Address, contents: Contents<State, Body>) -> Bool {
+  identical(@contents(address.slot), contents)
+}
+
 spec fn Tables.is_untouched(self, slot: u32, before: Tables<State, Body>) -> Bool {
-  identical(@state_in(slot), before.state_in(slot))
-    and @statuses.outside.holds(slot) == before.statuses.outside.holds(slot)
-    and @statuses.busy.holds(slot) == before.statuses.busy.holds(slot)
-    and @lists.list(slot) == before.lists.list(slot)
-    and @in_hand(slot) == before.in_hand(slot)
-    and identical(@mail(slot), before.mail(slot))
+  identical(@contents(slot), before.contents(slot))
 }
 
 spec fn Tables.state_in(self, slot: u32) -> State? {
@@ -83,6 +104,12 @@ spec fn Tables.has_lost_only(self, freed: [Freed<State>], before: Tables<State, 
       @slots.holds(address) == before.slots.holds(address)
         or any each in freed { each.address == address }
     }
+}
+
+spec fn Tables.can_spare(self, slot: u32, before: World) -> Bool {
+  not before.actor(slot).faces_outside and every other: u32 {
+    if before.could_send(slot, other) { not @slots.is_in_use(other) }
+  }
 }
 
 spec fn Tables.can_keep(self, survivors: Bits) -> Bool {

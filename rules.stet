@@ -158,7 +158,11 @@ spec fn World.could_become(self, later: World) -> Bool {
   }
 }
 
-spec fn World.could_send(self, sender: u32, recipient: u32) -> Bool {
+internal spec fn World.is_forgotten(self, actor: u32) -> Bool {
+  not @is_active(actor) and every other: u32 { other == actor or not @knows(other, actor) }
+}
+
+internal spec fn World.could_send(self, sender: u32, recipient: u32) -> Bool {
   @is_active(sender) and @knows(sender, recipient)
 }
 

@@ -220,3 +220,33 @@ proof fn survivors_can_run_within(world: World, steps: Int) {
   waking_spreads(world)
   if steps > 0 { survivors_can_run_within(world, steps - 1) }
 }
+
+internal proof fn plain_cases(world: World) {
+  claim every actor: u32 {
+    if world.is_forgotten(actor) { not world.survives(actor) }
+  }
+
+  claim every actor: u32 {
+    every other: u32 {
+      if world.could_send(actor, other) and world.survives(other) { world.survives(actor) }
+    }
+  }
+
+  waking_spreads(world)
+  surviving_spreads(world)
+  survivors_can_run(world)
+  prove every actor: u32 {
+    every steps: Steps {
+      if world.is_forgotten(actor) { not world.can_run_within(steps.count, actor) }
+    }
+  } by {
+    forgotten_sleep_within(world, actor, steps.count)
+  }
+}
+
+proof fn forgotten_sleep_within(world: World, actor: u32, steps: Int) {
+  decreases steps
+  claim if world.is_forgotten(actor) { not world.can_run_within(steps, actor) }
+
+  if steps > 0 { forgotten_sleep_within(world, actor, steps - 1) }
+}
