@@ -67,7 +67,6 @@ pub fn System.actor_count(self) -> Size { @tables.slots.order.size }
 pub fn System.addresses(self) -> List<Address> {
   claim every address: Address { result.has(address) == @has(address) }
 
-  proof one_address_a_slot(@tables.slots)
   @tables.slots.order.map(slot => @tables.slots.address_in(slot))
 }
 
@@ -175,7 +174,6 @@ pub fn System.address_list(self, holder: Address) -> List<Address> fails SystemE
     every address in result { @has(address) }
   }
 
-  proof one_address_a_slot(@tables.slots)
   @tables.lists.items(@slot_of(holder)).map(slot => @tables.slots.address_in(slot))
 }
 

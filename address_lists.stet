@@ -102,7 +102,6 @@ internal fn AddressLists.settle(edit self) {
 
   for change in @pending { @prefetch_tail(change.holder) }
   for i in 0..@pending.size {
-    invariant @is_valid() and @rows.size == old @rows.size and @pending == old @pending
     invariant every slot: u32 {
       @stored(slot) == changed((old self).stored(slot), slot, @pending[..i])
     }

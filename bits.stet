@@ -9,7 +9,7 @@ internal data Bits { words: List<u64> = [] }
 internal fn Bits.grow_to(edit self, count: Size) {
   claim @words.size == max(old @words.size, count.ceil_div(64))
   claim every actor: u32 { @holds(actor) == (old self).holds(actor) }
-  claim @size() == (old self).size() by { same_size(self, old self) }
+  claim @size() == (old self).size()
 
   @words.grow_to(count.ceil_div(64), 0)
 }
@@ -39,11 +39,7 @@ internal inline fn Bits.remove(edit self, actor: u32) {
   }
 
   claim @size() == (old self).size() - Int((old self).holds(actor)) by {
-    if (old self).holds(actor) {
-      size_after_adding(self, old self, actor)
-    } else {
-      same_size(self, old self)
-    }
+    if (old self).holds(actor) { size_after_adding(self, old self, actor) }
   }
 
   @words[actor / 64] &= ~bit(actor)
@@ -58,8 +54,6 @@ internal fn Bits.select(self, count: Size, is_set: Bool) -> List<u32> {
 
   var actors = List<u32>()
   for at, word in @words {
-    invariant is_ascending(actors) and @are_selected(actors, count, is_set, 64 * at)
-
     var rest = if is_set { word } else { ~word }
     spec var done = 0
     while rest != 0 {
@@ -70,7 +64,6 @@ internal fn Bits.select(self, count: Size, is_set: Bool) -> List<u32> {
 
       invariant is_ascending(actors) and @are_selected(actors, count, is_set, 64 * at + done)
 
-      proof lowest_bit(rest)
       spec done = rest.trailing_zeros() + 1
       actor = at * 64 + rest.trailing_zeros()
       if actor >= count { return actors }
@@ -110,7 +103,6 @@ internal fn Words.clear_bits(self, edit bits: Bits) {
   }
 
   @each((done, at) => {
-    invariant bits.words.size == old bits.words.size
     invariant every i, word in bits.words {
       word == if @indexes()[..done].has(i) { 0 } else { (old bits).words[i] }
     }

@@ -59,7 +59,6 @@ pub fn System.why(self, address: Address) -> Reason? {
 
   if not @has(address) { return none }
   reason = try @findings.why(address.slot)
-  proof one_address_a_slot(@tables.slots)
   reason.renamed(slot => @tables.slots.address_in(slot))
 }
 
@@ -216,11 +215,7 @@ inline fn read_mail<Body: Owned>(
 inline fn add_carried(edit known: Known, addresses: [Address]) {
   claim known.has_gained(addresses.map(address => address.slot), :mailbox, old known)
 
-  for i, address in addresses {
-    invariant known.has_gained(addresses[..i].map(each => each.slot), :mailbox, old known)
-
-    known.add(address.slot, :mailbox)
-  }
+  for address in addresses { known.add(address.slot, :mailbox) }
 }
 
 // Returns the slots that are among `wanted`, of which there are `count`.
@@ -230,9 +225,7 @@ fn first_among(slots: [u32], wanted: Bits, count: Size) -> List<u32> {
   }
 
   var found = List<u32>()
-  for i, slot in slots {
-    invariant found == slots[..i].filter(each => wanted.holds(each))
-
+  for slot in slots {
     if found.size == count { break }
     if wanted.has(slot) { found.push(slot) }
   }
@@ -248,7 +241,6 @@ fn last_not_among(slots: [u32], unwanted: Bits, count: Size) -> List<u32> {
 
   var found = List.filled(count, u32(0)), left = found.size
   for i, slot in reverse slots {
-    invariant found.size == count and 0 <= left <= count
     invariant found[left..] == slots[i..].filter(each => not unwanted.holds(each))
 
     if left == 0 { break }

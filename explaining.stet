@@ -14,6 +14,8 @@ internal fn Findings.explain(self, survivor: u32) -> List<Fact<u32>> {
   var steps = List<Fact<u32>>(), last = survivor
   while @reason_of(last).contact is :known_by(holder, place) {
     invariant every fact in steps { @world.is_about_survivors(fact) }
+
+    // If `last` survives, these steps carry that to the survivor.
     invariant pass_survival(steps, last, survivor)
 
     proof path_grows(steps, holder, last, place, survivor)

@@ -21,12 +21,10 @@ fn Findings.rescue(edit self, graph: any Graph) -> Size {
     if known.first_among(@reached) is some(link) {
       @join(stray, link, :backward, edit queue)
     } else {
-      proof has_each_known(known.links(), stray, @world)
       others.push(stray)
     }
   }
 
-  prove @has_sorted_strays(queue, others)
   if not queue.is_empty() and not others.is_empty() { @spread(graph, others, edit queue) }
   proof rescue_is_complete(self, queue, others)
   queue.size
@@ -41,7 +39,8 @@ inline fn Findings.spread(edit self, graph: any Graph, others: [u32], edit queue
   index = @index_holders(graph, others)
   var done: Size = 0, known = Known {}
   while done < queue.size {
-    invariant @is_rescuing(queue) and @has_same_strays(old self) and (old queue).is_prefix_of(queue)
+    // Each stray in the queue rightly survives, and those that are done have saved their neighbors.
+    invariant @is_rescuing(queue)
     invariant done <= queue.size and every i in 0..done { @has_joined_all_to(queue[i], others) }
 
     index.prefetch(queue[done..], graph.all_rows(), @links)
@@ -61,10 +60,8 @@ inline fn Findings.join_known(edit self, survivor: u32, known: Known, edit queue
   claim has_all_known_to(survivor, @survivors, @world)
 
   known.each((at, link) => {
-    invariant @is_rescuing(queue) and @has_grown(old self) and (old queue).is_prefix_of(queue)
     invariant every i in 0..at { @survivors.holds(known.links()[i].actor) }
 
-    prove link == known.links()[at]
     @join(link.actor, Link { actor: survivor, place: link.place }, :forward, edit queue)
   })
 
@@ -81,7 +78,6 @@ inline fn Findings.join_holders(edit self, survivor: u32, holders: [Link], edit 
   claim every holder in holders { @survivors.holds(holder.actor) }
 
   for at, holder in holders {
-    invariant @is_rescuing(queue) and @has_grown(old self) and (old queue).is_prefix_of(queue)
     invariant every i in 0..at { @survivors.holds(holders[i].actor) }
 
     @join(holder.actor, Link { actor: survivor, place: holder.place }, :backward, edit queue)
@@ -101,7 +97,6 @@ inline fn Known.first_among(self, actors: Bits) -> Link? {
       none => every i in 0..at { not actors.holds(@links()[i].actor) }
     }
 
-    prove link == @links()[at]
     if found is none and actors.has(link.actor) { found = link }
   })
 
@@ -147,9 +142,6 @@ fn Findings.index_holders(self, graph: any Graph, among: [u32]) -> HolderIndex {
   var leads = List<Lead>(), known = Known {}
   leads.reserve(among.size)
   for i, holder in among {
-    invariant are_all_leads_of(leads, among[..i], @world)
-
-    prove @world.has(holder)
     spec earlier = leads
     graph.read_known(holder, edit known)
     add_leads(edit leads, holder, known)
@@ -162,14 +154,7 @@ fn Findings.index_holders(self, graph: any Graph, among: [u32]) -> HolderIndex {
     @world.knows(lead.holder, lead.target) and @is_stray(lead.target)
   }
 
-  for i, edit lead in leads {
-    invariant leads.size == by_actor.size and leads[i..] == by_actor[i..]
-    invariant every j in 0..i {
-      leads[j] == Lead { ..by_actor[j], target: @link(by_actor[j].target) }
-    }
-
-    lead.target = @links[lead.target]
-  }
+  for edit lead in leads { lead.target = @links[lead.target] }
 
   proof groups_are_holders(self, by_actor, leads, among)
   HolderIndex.of(leads, @strays.size)
@@ -185,7 +170,6 @@ inline fn add_leads(edit leads: List<Lead>, holder: u32, known: Known) {
     invariant (old leads).is_prefix_of(leads)
       and stand_for(leads[start..], holder, known.links()[..at])
 
-    prove link == known.links()[at]
     if link.actor != holder {
       if leads.size > start and leads[leads.size - 1].target == link.actor { leads.pop() }
       leads.push(Lead { target: link.actor, holder, place: link.place })
@@ -202,7 +186,6 @@ fn HolderIndex.of(leads: [Lead], count: Size) -> HolderIndex {
   // Each entry moves back to the start of its group as that's filled.
   var holders = List.filled(leads.size, Link { actor: 0, place: :address_list })
   for i, lead in leads {
-    invariant starts.size == count + 1 and holders.size == leads.size
     invariant every target in 0..=count { is_filled(starts, holders, leads, i, target) }
 
     if i + 32 < leads.size {
@@ -227,14 +210,12 @@ inline fn group_ends(leads: [Lead], count: Size) -> List<Size> {
 
   var ends = List<Size>.filled(count + 1, 0)
   for i, lead in leads {
-    invariant ends.size == count + 1
     invariant every target in 0..=count { ends[target] == holders_in(leads[..i], target).size }
 
     ends[lead.target] += 1
   }
 
   for i in 1..count + 1 {
-    invariant ends.size == count + 1
     invariant every target in 0..i { ends[target] == group_start(leads, target + 1) }
     invariant every target in i..=count { ends[target] == holders_in(leads, target).size }
 

@@ -178,7 +178,6 @@ internal proof fn garbage_never_matters(history: [World], actor: u32, door: u32)
 
   waking_spreads(last)
   surviving_spreads(last)
-  prove if last.actor(door).faces_outside { last.survives(door) }
   prove every i in 0..history.size {
     if history[i].survives(actor) { history[0].survives(actor) }
   } by {

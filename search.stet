@@ -50,11 +50,7 @@ internal inline fn Known.add(edit self, actor: u32, place: Place) {
 internal inline fn Known.add_all(edit self, actors: [u32]) {
   claim @has_gained(actors, :address_list, old self)
 
-  for i, actor in actors {
-    invariant @has_gained(actors[..i], :address_list, old self)
-
-    @add(actor, :address_list)
-  }
+  for actor in actors { @add(actor, :address_list) }
 }
 
 // Returns the first in the address list whose number is at least `least`.
@@ -160,8 +156,6 @@ type Direction = forward | backward
 internal fn Findings.new() -> Findings {
   claim result.is_valid() and every actor: u32 { not result.world.survives(actor) }
 
-  proof nobody_else_runs(World {}, Bits {})
-  proof nobody_else_survives(World {}, Bits {})
   Findings {}
 }
 
@@ -252,9 +246,7 @@ inline fn Findings.list_strays(edit self, unreached: [u32]) {
   proved require has_no_repeats(unreached) and @strays.is_empty()
   claim @has_listed(unreached, old self)
 
-  for i, actor in unreached {
-    invariant @has_listed(unreached[..i], old self)
-
+  for actor in unreached {
     if not @survivors.has(actor) { continue }
     waker = replace(edit @links[actor], u32(@strays.size))
     @strays.push(Stray { actor, waker })
@@ -275,9 +267,6 @@ internal fn Findings.why(self, actor: u32) -> Reason<u32>? {
   claim if @is_valid() and result is some(reason) { @world.is_reason(reason, actor) }
 
   proof surviving_spreads(@world)
-  prove every waker: u32 {
-    if @world.can_run(waker) and @world.knows(waker, actor) { @world.is_kept_by(waker, actor) }
-  }
 
   if not @survives(actor) { return none }
   if @statuses.outside.has(actor) {

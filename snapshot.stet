@@ -273,7 +273,6 @@ inline fn add_chain(edit known: Known, mailed: [Mailed], last: MailLink) {
   spec var added: [u32] = []
   while link != no_mail {
     invariant added + chain(mailed, link) == chain(mailed, last)
-    invariant known.has_gained(added, :mailbox, old known)
 
     Mailed { target, previous } = mailed[link - 1]
     known.add(target, :mailbox)

@@ -39,7 +39,6 @@ fn Findings.wake(edit self, graph: any Graph, take queue: List<u32>) -> Size {
 
   var batch = Batch {}, known = Known {}, done: Size = 0, dropped: Size = 0
   while done < queue.size {
-    invariant done <= queue.size and @has_ranked(starts, old self)
     invariant @has_woken(starts, old self) and @has_left_only(queue[done..], old self)
     invariant @survivors.size() == (old @survivors).size() + dropped + queue.size
 
@@ -50,8 +49,6 @@ fn Findings.wake(edit self, graph: any Graph, take queue: List<u32>) -> Size {
     }
 
     spec (before, waiting, end) = (self, queue[done..], queue.size)
-    prove @has_left_only(waiting, old self)
-    prove every actor in waiting { @world.has(actor) and @survivors.holds(actor) }
     size = if queue.size - done < smallest_batch { 1 } else { min(batch_size, queue.size - done) }
     if size == 1 {
       graph.read_known(queue[done], edit known)
@@ -71,7 +68,6 @@ fn Findings.wake(edit self, graph: any Graph, take queue: List<u32>) -> Size {
       waiting[size..],
       queue[end..],
     )
-    prove queue[done + size..] == waiting[size..] + queue[end..]
     done += size
   }
 
@@ -103,11 +99,9 @@ inline fn Findings.follow_one(edit self, holder: u32, known: Known, edit queue: 
   claim has_all_known_to(holder, @survivors, @world)
 
   known.each((at, link) => {
-    invariant (old queue).is_prefix_of(queue)
     invariant @has_marked(queue[old queue.size..], [holder], old self)
     invariant every i in 0..at { @survivors.holds(known.links()[i].actor) }
 
-    prove link == known.links()[at]
     if @survivors.add(link.actor) {
       prove @world.keeps(holder, link.actor, link.place)
       queue.push(link.actor)
@@ -115,7 +109,6 @@ inline fn Findings.follow_one(edit self, holder: u32, known: Known, edit queue: 
     }
   })
 
-  prove every link in known.links() { @survivors.holds(link.actor) }
   proof all_known_are_marked(known.links(), holder, @survivors, @world)
 }
 
@@ -155,12 +148,10 @@ inline fn Findings.note_all(edit self, leads: [Lead]) {
   claim every actor: u32 { targets(leads).has(actor) or @has_same_note(actor, old self) }
 
   for i, lead in leads {
-    invariant every j in 0..i { @has_noted(leads[j]) }
     invariant every actor: u32 {
       targets(leads)[..i].has(actor) or @has_same_note(actor, old self)
     }
 
-    prove targets(leads)[i] == lead.target
     @note(lead)
   }
 }
@@ -182,7 +173,6 @@ fn Batch.read(edit self, graph: any Graph, holders: [u32], marked: Bits) {
   var unusual = [u16(0); batch_size + 1], unusual_count = 0
   rows = graph.all_rows()
   for i, holder in holders {
-    invariant 0 <= unusual_count <= i
     invariant are_all_unusual(unusual[..unusual_count], holders[..i], rows, world)
 
     rows.prefetch(holder)
@@ -198,7 +188,8 @@ fn Batch.read(edit self, graph: any Graph, holders: [u32], marked: Bits) {
   @count = 0
   for done, i in unusual[..unusual_count] {
     invariant start == if done == 0 { 0 } else { unusual[done - 1] + 1 }
-    invariant start <= holders.size and @count <= @leads.size
+
+    // Every holder before `start` has been read, one way or the other.
     invariant are_leads_of(@kept(), holders[..start], marked, world)
 
     @read_rows(rows, holders[start..i], marked, proof_only(holders[..start]), proof_only(world))
@@ -247,7 +238,6 @@ fn Batch.read_all(
     invariant @leads[old @count..@count]
       == unmarked_leads(@known.links()[..at], holder, marked.words)
 
-    prove link == @known.links()[at]
     @leads[@count] = Lead { target: link.actor, holder, place: link.place }
     @count += Int(not marked.has(link.actor))
   })
@@ -261,9 +251,7 @@ simd fn write_leads(rows: [Row], holders: [u32], marked: [u64], edit leads: [Lea
   claim result <= leads.size and leads[..result] == row_leads(rows, holders, marked)
 
   var count: Size = 0
-  for i, holder in holders {
-    invariant count <= leads.size and leads[..count] == row_leads(rows, holders[..i], marked)
-
+  for holder in holders {
     count += write_row(rows[holder], holder, marked, edit leads[count..count + 4])
   }
 
@@ -275,9 +263,6 @@ inline fn write_row(row: Row, holder: u32, marked: [u64], edit room: [Lead]) -> 
 
   var kept: Size = 0
   for k in 0..4 {
-    invariant kept <= room.size
-      and room[..kept] == unmarked_leads(row_links(row)[..k], holder, marked)
-
     target = row[k]
     room[kept] = Lead { target, holder, place: :address_list }
     kept += Int((marked[target / 64] & (u64(1) << Int(target % 64))) == 0)

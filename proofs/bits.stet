@@ -9,16 +9,6 @@ spec fn Bits.are_selected(self, actors: [u32], count: Int, is_set: Bool, end: In
   }
 }
 
-proof fn lowest_bit(word: u64) {
-  require word != 0
-
-  spec lowest = word.trailing_zeros()
-  claim has_bit(word, lowest) and every k in 0..lowest { not has_bit(word, k) }
-  claim every k in 0..64 {
-    has_bit(word & (word - 1), k) == (k != lowest and has_bit(word, k))
-  }
-}
-
 internal proof fn size_after_adding(before: Bits, after: Bits, actor: u32) {
   require every other: u32 {
     after.holds(other) == (other == actor or before.holds(other))
@@ -49,11 +39,6 @@ internal proof fn size_by_list(bits: Bits, list: [u32]) {
   claim bits.size() == list.count(actor => bits.holds(actor))
 
   size_within_list(bits, list)
-  count_same(
-    range_list(0, 1 << 32),
-    actor => bits.holds(u32(actor)),
-    actor => bits.holds(u32(actor)) and list.has(u32(actor)),
-  )
 }
 
 proof fn size_within_list(bits: Bits, list: [u32]) {

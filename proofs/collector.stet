@@ -9,10 +9,6 @@ proof fn same_world<State: Owned, Body: Owned>(
   require first.actors.size == second.actors.size
   require every slot: u32 { first.profile(slot) == second.profile(slot) }
   claim first.as_world() == second.as_world()
-
-  prove every i, profile in first.as_world().actors {
-    profile == first.as_world().actor(u32(i)) and profile == second.as_world().actor(u32(i))
-  }
 }
 
 proof fn world_is_whole<State: Owned, Body: Owned>(tables: Tables<State, Body>) {
@@ -52,8 +48,6 @@ proof fn survivors_keep_their_addresses<State: Owned, Body: Owned>(
     if after.slots.is_in_use(slot) { after.is_untouched(slot, before) }
   }
 
-  one_address_a_slot(before.slots)
-  one_address_a_slot(after.slots)
   prove every slot: u32 {
     if after.slots.is_in_use(slot) {
       after.slots.holds(after.slots.address_of(slot))
@@ -91,11 +85,5 @@ proof fn survivor_holds_only_live<State: Owned, Body: Owned>(
   surviving_spreads(world)
   prove every target: u32 {
     if world.knows(slot, target) { world.is_kept_by(target, slot) and world.survives(target) }
-  }
-
-  prove every target in before.lists.list(slot) { world.knows(slot, target) }
-  prove every target in before.in_hand(slot) { world.knows(slot, target) }
-  prove every message in before.mail(slot) {
-    every address in message.addresses { world.knows(slot, address.slot) }
   }
 }

@@ -22,7 +22,6 @@ proof fn path_grows(steps: [Fact<u32>], holder: u32, last: u32, place: Place, su
     if world.bears_out_all(longer) and world.survives(holder) { world.survives(survivor) }
   } by {
     surviving_spreads(world)
-    prove world.bears_out_all(steps) and world.is_kept_by(last, holder)
   }
 }
 
@@ -30,13 +29,6 @@ proof fn path_ends(steps: [Fact<u32>], facts: [Fact<u32>], last: u32, survivor: 
   require pass_survival(steps, last, survivor)
   require has_all(facts, steps) and facts.has(:faces_outside(last))
   claim are_enough(facts, survivor)
-
-  prove every world: World {
-    if world.bears_out_all(facts) { world.survives(survivor) }
-  } by {
-    surviving_spreads(world)
-    prove world.bears_out_all(steps) and world.actor(last).faces_outside
-  }
 }
 
 spec fn named_in(contact: Contact<u32>) -> u32? {
@@ -62,15 +54,6 @@ spec fn show_running(facts: [Fact<u32>], actors: [u32]) -> Bool {
 proof fn more_facts_show_running(facts: [Fact<u32>], more: [Fact<u32>], actors: [u32]) {
   require has_all(more, facts) and show_running(facts, actors)
   claim show_running(more, actors)
-
-  fewer_facts_hold(facts, more)
-}
-
-proof fn fewer_facts_hold(facts: [Fact<u32>], more: [Fact<u32>]) {
-  require has_all(more, facts)
-  claim every world: World {
-    if world.bears_out_all(more) { world.bears_out_all(facts) }
-  }
 }
 
 proof fn contact_is_enough(
@@ -92,16 +75,11 @@ proof fn contact_is_enough(
 
   claim are_enough(facts, actor) and shows_running(facts, actor) and show_running(facts, shown)
 
-  fewer_facts_hold(old_facts, facts)
-  prove show_running(facts, shown)
   prove every world: World {
     if world.bears_out_all(facts) { world.survives(actor) and world.can_run(actor) }
   } by {
     surviving_spreads(world)
     survivors_can_run(world)
-    prove if named_in(contact) is some(other) {
-      world.survives(other) and world.is_kept_by(actor, other)
-    }
   }
 }
 
@@ -141,7 +119,6 @@ proof fn waking_is_shown(
     if findings.is_shown(old_facts, shown, actor) { findings.is_shown(facts, shown, next) }
   }
 
-  fewer_facts_hold(old_facts, facts)
   prove every world: World {
     if world.bears_out_all(facts) and (waking is not :known_by(_, _) or world.can_run(next)) {
       world.can_run(actor)
@@ -154,6 +131,4 @@ proof fn waking_is_shown(
 proof fn all_are_shown(findings: Findings, facts: [Fact<u32>], shown: [u32], last: u32) {
   require shown.has(last) and every actor in shown { findings.is_shown(facts, actor, last) }
   claim show_running(facts, shown)
-
-  prove shows_running(facts, last)
 }

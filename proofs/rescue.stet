@@ -60,7 +60,6 @@ proof fn contact_survives(
 
   waking_spreads(findings.world)
   surviving_spreads(findings.world)
-  prove findings.world.can_run(survivor.actor) and findings.world.is_kept_by(actor, survivor.actor)
 }
 
 proof fn rescue_is_complete(findings: Findings, queue: [u32], others: [u32]) {
@@ -71,16 +70,6 @@ proof fn rescue_is_complete(findings: Findings, queue: [u32], others: [u32]) {
   claim findings.is_valid()
 
   waking_spreads(findings.world)
-  prove every survivor: u32 {
-    every actor: u32 {
-      if findings.survivors.holds(survivor) and findings.world.is_kept_by(actor, survivor) {
-        findings.survivors.holds(actor)
-      }
-    }
-  } by {
-    prove findings.world.can_run(survivor)
-    prove findings.world.can_run(actor)
-  }
 
   nobody_else_survives(findings.world, findings.survivors)
 }
@@ -119,9 +108,6 @@ proof fn all_leads_grow(
   require are_all_leads_of(before, done, world) and is_all_known(links, holder, world)
   require before.is_prefix_of(after) and stand_for(after[before.size..], holder, links)
   claim are_all_leads_of(after, done + [holder], world)
-
-  has_each_known(links, holder, world)
-  prove after == before + after[before.size..]
 }
 
 spec fn are_holders_of(links: [Link], target: u32, among: [u32], world: World) -> Bool {
@@ -215,12 +201,8 @@ proof fn filling_goes_on(starts: [Size], holders: [Link], leads: [Lead], done: I
       target,
     )
 
-  prove holders_in(leads[..done], lead.target).size < holders_in(leads, lead.target).size
   prove holders_in(leads[..done], target).size <= holders_in(leads, target).size
   prove at >= group_start(leads, lead.target) and starts[target] >= group_start(leads, target)
-  prove if target < lead.target {
-    group_start(leads, target + 1) <= group_start(leads, lead.target)
-  }
 
   prove if target > lead.target {
     group_start(leads, Int(lead.target) + 1) <= group_start(leads, target)

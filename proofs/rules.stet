@@ -152,10 +152,6 @@ proof fn garbage_stays_garbage(world: World, later: World) {
     sleepers_stay_asleep_within(world, later, steps.count)
   }
 
-  prove every actor: u32 {
-    if later.can_run(actor) { world.can_run(actor) }
-  }
-
   waking_spreads(world)
   surviving_spreads(world)
   prove world.keeps_all_that_are_kept_in(later)
@@ -232,7 +228,6 @@ internal proof fn plain_cases(world: World) {
     }
   }
 
-  waking_spreads(world)
   surviving_spreads(world)
   survivors_can_run(world)
   prove every actor: u32 {

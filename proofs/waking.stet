@@ -162,9 +162,6 @@ proof fn reading_goes_on(
   require are_leads_of(before.kept(), done, marked, world)
   require after.has_read(more, marked, world, before)
   claim are_leads_of(after.kept(), done + more, marked, world)
-
-  leads_join(before.kept(), after.leads[before.count..after.count], done, more, marked, world)
-  prove after.kept() == before.kept() + after.leads[before.count..after.count]
 }
 
 // Whether the holders are marked, and their rows are all that they know.
@@ -180,23 +177,6 @@ proof fn all_known_are_marked(links: [Link], holder: u32, marked: Bits, world: W
   require is_all_known(links, holder, world) and marked.holds(holder)
   require every link in links { marked.holds(link.actor) }
   claim has_all_known_to(holder, marked, world)
-
-  has_each_known(links, holder, world)
-}
-
-proof fn has_each_known(links: [Link], holder: u32, world: World) {
-  require is_all_known(links, holder, world)
-  claim every target: u32 {
-    if target != holder and world.knows(holder, target) {
-      any link in links { link.actor == target }
-    }
-  }
-
-  prove every actor: u32 {
-    if actor != holder and world.knows(holder, actor) {
-      links.has(Link { actor, place: :address_list }) or links.has(Link { actor, place: :mailbox })
-    }
-  }
 }
 
 spec fn targets(leads: [Lead]) -> [u32] { leads.map(lead => lead.target) }
@@ -257,7 +237,6 @@ proof fn known_leads_are_leads(links: [Link], holder: u32, marked: Bits, world: 
   spec leads = unmarked_leads(links, holder, marked.words)
   claim are_leads_of(leads, [holder], marked, world)
 
-  has_each_known(links, holder, world)
   prove every link in links {
     marked.holds(link.actor) or leads.has(Lead { target: link.actor, holder, place: link.place })
   }
@@ -271,28 +250,7 @@ proof fn row_leads_are_leads(rows: [Row], holders: [u32], marked: Bits, world: W
     earlier = holders[..holders.size - 1]
     row_leads_are_leads(rows, earlier, marked, world)
     known_leads_are_leads(row_links(rows[last]), last, marked, world)
-    leads_join(
-      row_leads(rows, earlier, marked.words),
-      unmarked_leads(row_links(rows[last]), last, marked.words),
-      earlier,
-      [last],
-      marked,
-      world,
-    )
-    prove holders == earlier + [last]
   }
-}
-
-proof fn leads_join(
-  leads: [Lead],
-  more_leads: [Lead],
-  holders: [u32],
-  more: [u32],
-  marked: Bits,
-  world: World,
-) {
-  require are_leads_of(leads, holders, marked, world), are_leads_of(more_leads, more, marked, world)
-  claim are_leads_of(leads + more_leads, holders + more, marked, world)
 }
 
 // Whether the marks have room for every actor, and `reached` has nothing else.
