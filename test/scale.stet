@@ -112,16 +112,26 @@ fn time_system(shape: Shape, size: Int) -> Text {
   collecting + explaining
 }
 
-// Once a crowd has been freed, later collections mustn't pay for it.
-fn time_after_crowd(size: Int) -> Text {
+// Frees all of a crowd but one, and returns how long `count` more collections then take.
+fn time_lone_survivor(crowd: Int, count: Int) -> Duration {
   var system = System<Int, Int>.new()
-  for number in 0..size { _ = system.spawn(number, number == 0) }
+  for number in 0..crowd { _ = system.spawn(number, number == 0) }
   system.collect()
-  timed(size, () => {
-    for _ in 0..size {
-      check(system.collect().is_empty(), "the last actor was freed")
-    }
-  })
+
+  start = Clock.monotonic()
+  for _ in 0..count {
+    check(system.collect().is_empty(), "the last actor was freed")
+  }
+
+  Clock.monotonic() - start
+}
+
+// Once a crowd has been freed, later collections mustn't pay for it. Clearing just a bit for each
+// of a million slots makes them hundreds of times slower.
+fn time_after_crowd(size: Int) -> Duration {
+  (alone, after_crowd) = (time_lone_survivor(1, size), time_lone_survivor(size, size))
+  check(after_crowd < 1s + alone * 10, "collecting took {alone}, but {after_crowd} after a crowd")
+  after_crowd
 }
 
 fn main() {
@@ -137,5 +147,5 @@ fn main() {
     Console.print("{shape.name.pad_end(10)}{time_snapshot(shape, size)}{time_system(shape, size)}")
   }
 
-  Console.print("as many collections of one survivor: {time_after_crowd(size).trim()}")
+  Console.print("as many collections of one survivor: {time_after_crowd(size).ms()} ms")
 }
