@@ -91,17 +91,37 @@ test/load.stet is a busy service of a million actors. In each of twenty rounds i
 A System or a Snapshot holds up to 2^32 actors. A System drops a freed actor's address list and mail, and keeps its slot for a later actor. Its tables don't shrink, and that includes the room for queued messages.
 
 ## What's proved
-The proofs are about a System's bookkeeping, and are checked with Int as the state and the body.
-- Once `collect` has returned an actor's address, that address never names an actor again.
-- A collection returns as many actors as it removes.
-- `send` and `learn` are refused exactly when one of their addresses names no actor, and then change nothing.
-- `receive` is refused exactly when its address names no actor. Once it returns a message, that actor is busy and holds the message's addresses.
+These are proved of the code that runs, with its batches and indexes. rules.stet states "Who survives" for them.
+
+**Who survives**
+- `collect` frees exactly the actors that those rules don't keep, and a Verdict's `survives` and `garbage` give the same answer.
+- So nobody is freed who faces the outside, or who is busy or has mail and knows a survivor. An idle actor with no mail that nobody else knows is always freed, unless it faces the outside.
+- The rules keep enough. Whatever the actors go on to send, one that can ever send to an actor that faces the outside, or hear from one, is a survivor. This takes it that actors only use addresses that they know, and leaves out spawning and turning to face the outside.
+
+**What a collection leaves**
+- Each survivor's address, state, address list, mail and status are as they were, and none holds the address of a freed actor.
+- `collect` returns each actor that it removes, with its state, and no others.
+- Once an address has stopped naming an actor, it never names one again, and a new actor inherits nothing from an old one.
+
+**Explanations**
+- `why` and `explain` answer for just the survivors of the last collection, or of a Verdict. What they say was true at that time, and a System names each actor in it by its current address.
+- An explanation is enough: its actor survives in any system where those facts are true.
+
+**The other calls**
+- `learn` and `forget` change just the holder's address list. `send` puts its message at the back of the mailbox. `receive` takes the one at the front, and makes the actor busy and the holder of its addresses. `start`, `finish` and `set_faces_outside` change just what they say. None of those changes another actor.
+- Each of those is refused exactly when an address that it needs names no actor, and then changes nothing.
+- `has`, `state`, `is_busy`, `mail_count`, `address_list` and `addresses` report what's stored.
+- A Snapshot is analyzed just as it was described, and `analyze` fails exactly when an address names no actor.
+
+**Where the proofs stop**
+- They're about calls that return. That a call ends, and doesn't panic, is only tested. Indexes are checked at run time where they aren't proved, and asking a Verdict about a number that its snapshot didn't have panics.
+- They know only the addresses that you declare, and not those inside a state or a body.
+- They're checked with Int as the state and the body, and with the types that the demo and the scripts use.
 
 ## What's only tested
-- **Which actors survive.** The answer is compared with a plain collector, and with a simulation in which actors really pass on every address that they can, on 4,096 systems of three actors and on random larger ones.
-- **Explanations.** On those small systems and on random ones, each fact is true, and a system with only those facts keeps the actor. Each is also compared, fact for fact, with a plain search's.
-- **What a System stores.** A collection leaves each survivor's address, state, address list and mail as they were. `send` puts its message at the back of the mailbox, `receive` takes the one at the front, and neither changes another actor. `learn` adds its address to the list. These are written as `tested claim`s, which assume that a System's tables agree with each other. That's only tested too.
-- **The rest of a System,** including that no survivor holds a freed address. It's compared with a plain list over long series of calls.
-- **Time.** test/scale.stet collects a million actors in each of seven shapes. test/load.stet checks that a System and a Snapshot free the same actors under its load.
+- **Which explanation is given.** That it follows a shortest path from the outside where there is one, starts at the outside and repeats no fact. Each is compared, fact for fact, with a plain search's.
+- **Order and wording:** the order of the freed actors and of `addresses`, the address that a refusal names, and `Fact.sentence`.
+- **Reuse.** The slots, queued messages and long address lists of freed actors make room for later ones.
+- **Time.** test/scale.stet collects a million actors in each of seven shapes, and checks that collections don't pay for a crowd that has gone. test/load.stet checks that a System and a Snapshot free the same actors under its load.
 
-Indexes are checked at run time where they aren't proved, and asking a Verdict about a number that its snapshot didn't have panics.
+The tests also check what's proved, in case a claim says the wrong thing. They compare the survivors with a plain collector's, and with a simulation in which actors really pass on every address that they can, on 4,096 systems of three actors and on random larger ones. A System is compared with a plain list over long series of calls, and in crowds that are large enough to be searched in batches.
