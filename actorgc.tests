@@ -216,3 +216,24 @@ test "every letter is either queued or spare" (calls: List<(Call, u8, u8)>) {
     expect system.tables.letters.in_use() == system.addresses().sum(each => system.mail_count(each))
   }
 }
+
+// How many addresses a collection would read for an actor, besides the four in its row.
+fn reads_past_row(edit system: Named, actor: Address) -> Int {
+  var known = Known {}
+  system.tables.lists.settle()
+  system.tables.read_known(actor.slot, edit known)
+  known.rest.size
+}
+
+test "an actor that stays busy doesn't pile up copies of an address" {
+  var system = Named.new()
+  client = system.spawn("client", faces_outside: true)
+  server = system.spawn("server")
+  for _ in 0..1000 {
+    system.send(server, 0, [client])
+    _ = system.receive(server)
+  }
+
+  expect reads_past_row(edit system, server) == 1
+  expect freed_names(edit system) == []
+}
