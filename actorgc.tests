@@ -195,24 +195,33 @@ test "a few survivors of a crowd are collected and explained as before" {
 
 type Call = spawn | learn | forget | send | receive | finish | collect
 
-// The proofs would allow a letter that's in no mailbox and is never reused.
-test "every letter is either queued or spare" (calls: List<(Call, u8, u8)>) {
+// A door and the twelve guests that it knows.
+fn party() -> Named {
   var system = Named.new()
   door = system.spawn("door", faces_outside: true)
   for _ in 0..12 { system.learn(door, system.spawn("guest")) }
-  for (call, first, second) in calls {
-    everyone = system.addresses()
-    (actor, other) = (everyone[first % everyone.size], everyone[second % everyone.size])
-    match call {
-      :spawn => _ = system.spawn("guest")
-      :learn => system.learn(actor, other)
-      :forget => system.forget(actor, other)
-      :send => system.send(actor, 0, [other])
-      :receive => _ = system.receive(actor)
-      :finish => system.finish(actor)
-      :collect => system.collect()
-    }
+  system
+}
 
+fn make_call(edit system: Named, call: Call, first: u8, second: u8) {
+  everyone = system.addresses()
+  (actor, other) = (everyone[first % everyone.size], everyone[second % everyone.size])
+  match call {
+    :spawn => _ = system.spawn("guest")
+    :learn => system.learn(actor, other)
+    :forget => system.forget(actor, other)
+    :send => system.send(actor, 0, [other])
+    :receive => _ = system.receive(actor)
+    :finish => system.finish(actor)
+    :collect => system.collect()
+  }
+}
+
+// The proofs would allow a letter that's in no mailbox and is never reused.
+test "every letter is either queued or spare" (calls: List<(Call, u8, u8)>) {
+  var system = party()
+  for (call, first, second) in calls {
+    make_call(edit system, call, first, second)
     expect system.tables.letters.in_use() == system.addresses().sum(each => system.mail_count(each))
   }
 }
@@ -236,4 +245,22 @@ test "an actor that stays busy doesn't pile up copies of an address" {
 
   expect reads_past_row(edit system, server) == 1
   expect freed_names(edit system) == []
+}
+
+// An actor can have each address in its list and in hand, and each of these messages has one.
+test "repeating calls adds nothing for a collection to read but mail" (
+  calls: List<(Call, u8, u8)>,
+) {
+  var system = party()
+  for (call, first, second) in calls {
+    // Three actors make all of the calls, so that their sends and receives meet.
+    for _ in 0..if call is :spawn | :collect { 1 } else { 50 } {
+      make_call(edit system, call, first % 3, second)
+    }
+
+    for actor in system.addresses() {
+      most = 2 * system.actor_count() + system.mail_count(actor)
+      expect reads_past_row(edit system, actor) <= most
+    }
+  }
 }

@@ -1,6 +1,6 @@
 // The addresses that each busy actor has received since it was last idle, by slot.
 
-import ./bits { Bits }
+import ./bits { Bits, has_no_repeats }
 import ./search { Known }
 
 // An actor usually finishes before the next one receives anything. So the latest one's addresses
@@ -12,6 +12,8 @@ internal type Hands {
   has_earlier: Bits = Bits {},
 }
   claim every holder: u32 { @has_earlier.holds(holder) == @earlier.has(holder) }
+  // However long an actor stays busy, it takes no more room than the addresses that it knows.
+  claim every holder: u32 { has_no_repeats(@items(holder)) }
 
 internal fn Hands.new() -> Hands { Hands {} }
 
