@@ -6,13 +6,14 @@ pub module
 
 part collector, slots, tables, model, proofs/collector
 
-import ./address_lists { AddressLists, with_address, without_address }
+import ./address_lists { AddressLists }
 import ./bits { Bits, Words, size_by_list }
 import ./hands { Hands }
 import ./mail { Letters, Mailbox }
 import ./reasons
 import ./rules { Profile, World, are_enough, plain_cases, surviving_spreads }
 import ./search { Findings, Graph, Known, Row, Statuses, is_all_known }
+import ./slot_sets { with_address, without_address }
 
 // Names an actor. Once that actor is freed, the address never names another. Nothing ties it to one
 // System, so use it only with the one that it came from.

@@ -1,10 +1,11 @@
 // The address list of every actor in a System, by slot. A list has each address once, in the order
 // that they were added, except that a removal moves the last one into the gap.
 
-part tails, list_model
+part list_model
 
 import ./bits { Bits, has_no_repeats }
 import ./search { Known, Link, Row }
+import ./slot_sets { SlotSet, with_address, without_address }
 
 // A change has to read its list, which is likely to miss the cache. So it only starts that read,
 // and waits until there's a batch of this many, by which time the lists have arrived.
@@ -18,7 +19,7 @@ internal type AddressLists {
   internal readonly rows: List<Row> = [],
   internal readonly is_long: Bits = Bits {},
   knows_itself: Bits = Bits {},  // This tells an actor's own address from a spare place.
-  tails: List<Tail> = [],
+  tails: List<SlotSet> = [],
   spare_tails: List<u32> = [],
   pending: List<Change> = [],
 }
@@ -186,11 +187,11 @@ inline fn AddressLists.short_size(self, holder: u32) -> Int {
 
 fn AddressLists.lengthen(edit self, holder: u32, fifth: u32) {
   index = @spare_tails.pop() else {
-    @tails.push(Tail.empty())
+    @tails.push(SlotSet.empty())
     u32(@tails.size - 1)
   }
 
-  @tails[index] = Tail.of_two(replace(edit @rows[holder][3], index), fifth)
+  @tails[index] = SlotSet.of_two(replace(edit @rows[holder][3], index), fifth)
   @is_long.add(holder)
 }
 
@@ -217,7 +218,7 @@ fn AddressLists.remove_from_long(edit self, holder: u32, target: u32) {
 
 fn AddressLists.drop_tail(edit self, holder: u32) {
   index = @rows[holder][3]
-  @tails[index] = Tail.empty()
+  @tails[index] = SlotSet.empty()
   @spare_tails.push(index)
   @is_long.remove(holder)
 }

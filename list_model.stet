@@ -14,20 +14,6 @@ internal spec fn AddressLists.differs_only_in(self, holder: u32, before: Address
     and every other: u32 { other == holder or @list(other) == before.list(other) }
 }
 
-internal spec fn with_address(list: [u32], target: u32) -> [u32] {
-  if list.has(target) { list } else { list + [target] }
-}
-
-internal spec fn without_address(list: [u32], target: u32) -> [u32] {
-  claim if has_no_repeats(list) {
-    has_no_repeats(result)
-      and every other: u32 { result.has(other) == (other != target and list.has(other)) }
-  }
-
-  at = list.find(target) else return list
-  list.with_item_at(at, list[list.size - 1])[..list.size - 1]
-}
-
 spec fn Change.applied_to(self, list: [u32], holder: u32) -> [u32] {
   if @holder != holder { return list }
   if @is_addition { with_address(list, @target) } else { without_address(list, @target) }

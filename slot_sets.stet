@@ -1,22 +1,23 @@
-// The rest of an address list that's too long for its row.
+// A set of slots, in the order that they were added, except that a removal moves the last one into
+// the gap.
 
-part of address_lists
+import ./bits { has_no_repeats }
 
-// Most are only a little too long, and those need no allocation of their own.
+// Most sets are small, and those need no allocation of their own.
 const few_limit = 7
 
-type Few { slots: [u32; few_limit], size: u8 } where size <= few_limit
-type Tail = few(Few) | many(Box<Set<u32>>)
+internal type Few { slots: [u32; few_limit], size: u8 } where size <= few_limit
+internal type SlotSet = few(Few) | many(Box<Set<u32>>)
 
-fn Tail.empty() -> Tail { :few(Few { slots: [0; few_limit], size: 0 }) }
+internal fn SlotSet.empty() -> SlotSet { :few(Few { slots: [0; few_limit], size: 0 }) }
 
-fn Tail.of_two(first: u32, second: u32) -> Tail {
+internal fn SlotSet.of_two(first: u32, second: u32) -> SlotSet {
   claim result.items() == [first, second]
 
   :few(Few { slots: [first, second, 0, 0, 0, 0, 0], size: 2 })
 }
 
-inline fn Tail.size(self) -> Size {
+internal inline fn SlotSet.size(self) -> Size {
   claim result == @items().size
 
   match self {
@@ -25,7 +26,7 @@ inline fn Tail.size(self) -> Size {
   }
 }
 
-inline fn Tail.last(self) -> u32 {
+internal inline fn SlotSet.last(self) -> u32 {
   claim @items().size > 0 and result == @items()[@items().size - 1]
 
   match self {
@@ -34,14 +35,14 @@ inline fn Tail.last(self) -> u32 {
   }
 }
 
-inline fn Tail.each(self, visit: fn(u32)) {
+internal inline fn SlotSet.each(self, visit: fn(u32)) {
   match self {
     :few(few) => for target in few.slots[..few.size] { visit(target) }
     :many(set) => for target in set.value { visit(target) }
   }
 }
 
-fn Tail.add(edit self, target: u32) {
+internal fn SlotSet.add(edit self, target: u32) {
   proved require has_no_repeats(@items())
   claim @items() == with_address((old self).items(), target)
 
@@ -56,7 +57,7 @@ fn Tail.add(edit self, target: u32) {
   }
 }
 
-inline fn Tail.swap_remove(edit self, target: u32) {
+internal inline fn SlotSet.swap_remove(edit self, target: u32) {
   claim @items() == without_address((old self).items(), target)
 
   match edit self {
@@ -68,9 +69,23 @@ inline fn Tail.swap_remove(edit self, target: u32) {
   }
 }
 
-spec fn Tail.items(self) -> [u32] {
+internal spec fn SlotSet.items(self) -> [u32] {
   match self {
     :few(few) => few.slots[..few.size]
     :many(set) => set.keys()
   }
+}
+
+internal spec fn with_address(list: [u32], target: u32) -> [u32] {
+  if list.has(target) { list } else { list + [target] }
+}
+
+internal spec fn without_address(list: [u32], target: u32) -> [u32] {
+  claim if has_no_repeats(list) {
+    has_no_repeats(result)
+      and every other: u32 { result.has(other) == (other != target and list.has(other)) }
+  }
+
+  at = list.find(target) else return list
+  list.with_item_at(at, list[list.size - 1])[..list.size - 1]
 }
