@@ -18,5 +18,5 @@
 - `why` and `explain` describe the last collection, whatever has changed since, and return none for an actor that was spawned after it.
 - An explanation of an actor that the outside can reach follows a shortest path. Any other is enough to keep its actor, but may not be the shortest.
 - An address list holds each address once, so one `forget` undoes any number of `learn`s. Forgetting an address that isn't there, or whose actor has been freed, does nothing.
-- A busy actor may receive more messages, and knows all of their addresses until it finishes.
+- A busy actor may receive more messages, and knows all of their addresses until it finishes. It holds each of those once, however often it's sent.
 - `send` doesn't ask who the sender is, so nothing checks that an actor only sends to those that it knows.

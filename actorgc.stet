@@ -13,7 +13,7 @@ import ./mail { Letters, Mailbox }
 import ./reasons
 import ./rules { Profile, World, are_enough, plain_cases, surviving_spreads }
 import ./search { Findings, Graph, Known, Row, Statuses, is_all_known }
-import ./slot_sets { with_address, without_address }
+import ./slot_sets { with_address, with_addresses, without_address }
 
 // Names an actor. Once that actor is freed, the address never names another. Nothing ties it to one
 // System, so use it only with the one that it came from.
@@ -228,7 +228,7 @@ pub fn System.receive(edit self, address: Address) -> Message<Body>? fails Syste
 
   claim if succeeds and result is some(message) {
     mail = @tables.mail(address.slot)
-    in_hand = before.in_hand + slots_of(message.addresses)
+    in_hand = with_addresses(before.in_hand, slots_of(message.addresses))
     identical(before.mail, [message] + mail)
       and @tables.stores(address, Contents { ..before, is_busy: true, in_hand, mail })
   }
@@ -246,7 +246,7 @@ pub fn System.receive(edit self, address: Address) -> Message<Body>? fails Syste
 }
 
 inline fn take_in_hand(edit hands: Hands, holder: u32, addresses: [Address]) {
-  claim hands.items(holder) == (old hands).items(holder) + slots_of(addresses)
+  claim hands.items(holder) == with_addresses((old hands).items(holder), slots_of(addresses))
   claim every other: u32 {
     other == holder or hands.items(other) == (old hands).items(other)
   }

@@ -80,6 +80,13 @@ internal spec fn with_address(list: [u32], target: u32) -> [u32] {
   if list.has(target) { list } else { list + [target] }
 }
 
+internal spec fn with_addresses(list: [u32], targets: [u32]) -> [u32] {
+  claim every slot: u32 { result.has(slot) == (list.has(slot) or targets.has(slot)) }
+
+  last = targets.last() else return list
+  with_address(with_addresses(list, targets[..targets.size - 1]), last)
+}
+
 internal spec fn without_address(list: [u32], target: u32) -> [u32] {
   claim if has_no_repeats(list) {
     has_no_repeats(result)
