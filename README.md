@@ -122,6 +122,6 @@ These are proved of the code that runs, with its batches and indexes. rules.stet
 - **Which explanation is given.** That it follows a shortest path from the outside where there is one, starts at the outside and repeats no fact. Each is compared, fact for fact, with a plain search's.
 - **Order and wording:** the order of the freed actors and of `addresses`, the address that a refusal names, and `Fact.sentence`.
 - **Reuse.** The slots, queued messages and long address lists of freed actors make room for later ones.
-- **Time.** test/scale.stet collects a million actors in each of seven shapes, and checks that collections don't pay for a crowd that has gone. test/load.stet checks that a System and a Snapshot free the same actors under its load.
+- **Time.** test/scale.stet collects a million actors in each of seven shapes, and checks that collections don't pay for a crowd, a long address list or messages that have gone. test/load.stet checks that a System and a Snapshot free the same actors under its load.
 
 The tests also check what's proved, in case a claim says the wrong thing. They compare the survivors with a plain collector's, and with a simulation in which actors really pass on every address that they can, on 4,096 systems of three actors and on random larger ones. A System is compared with a plain list over long series of calls, and in crowds that are large enough to be searched in batches.

@@ -112,26 +112,53 @@ fn time_system(shape: Shape, size: Int) -> Text {
   collecting + explaining
 }
 
-// Frees all of a crowd but one, and returns how long `count` more collections then take.
-fn time_lone_survivor(crowd: Int, count: Int) -> Duration {
-  var system = System<Int, Int>.new()
-  for number in 0..crowd { _ = system.spawn(number, number == 0) }
-  system.collect()
+// What a system has been through, before it's left with one actor that has no mail.
+type Past =
+  | crowd         // There were many others.
+  | long_list     // It knew many others, and has forgotten them.
+  | full_mailbox  // It had many messages queued at once.
+  | busy_spell    // It has received many messages about itself, and never finished.
 
+fn Past.lone_survivor(self, size: Int) -> System<Int, Int> {
+  var system = System<Int, Int>.new()
+  survivor = system.spawn(0, faces_outside: true)
+  match self {
+    :crowd => for number in 0..size { _ = system.spawn(number) }
+    :long_list => {
+      for number in 0..size { system.learn(survivor, system.spawn(number)) }
+      for other in system.address_list(survivor) { system.forget(survivor, other) }
+    }
+    :full_mailbox => {
+      for number in 0..size { system.send(survivor, number, [survivor]) }
+      while system.receive(survivor) is not none { system.finish(survivor) }
+    }
+    :busy_spell => for number in 0..size {
+      system.send(survivor, number, [survivor])
+      _ = system.receive(survivor)
+    }
+  }
+
+  system.collect()
+  system
+}
+
+fn time_collections(take system: System<Int, Int>, count: Int, limit: Duration) -> Duration {
   start = Clock.monotonic()
-  for _ in 0..count {
-    check(system.collect().is_empty(), "the last actor was freed")
+  for done in 0..count {
+    check(system.collect().is_empty() and system.actor_count() == 1, "there isn't one survivor")
+    if done % 1024 == 0 and Clock.monotonic() - start > limit {
+      fail Mismatch { what: "only {done} collections of one actor were done in {limit}" }
+    }
   }
 
   Clock.monotonic() - start
 }
 
-// Once a crowd has been freed, later collections mustn't pay for it. Clearing just a bit for each
-// of a million slots makes them hundreds of times slower.
-fn time_after_crowd(size: Int) -> Duration {
-  (alone, after_crowd) = (time_lone_survivor(1, size), time_lone_survivor(size, size))
-  check(after_crowd < 1s + alone * 10, "collecting took {alone}, but {after_crowd} after a crowd")
-  after_crowd
+// Collections mustn't pay for the past. Clearing just a bit for each of a million slots makes them
+// hundreds of times slower.
+fn time_after(past: Past, size: Int) -> Duration {
+  without_past = time_collections(past.lone_survivor(1), size, 1s + slowest_per_actor * size)
+  time_collections(past.lone_survivor(size), size, 1s + without_past * 10)
 }
 
 fn main() {
@@ -147,5 +174,8 @@ fn main() {
     Console.print("{shape.name.pad_end(10)}{time_snapshot(shape, size)}{time_system(shape, size)}")
   }
 
-  Console.print("as many collections of one survivor: {time_after_crowd(size).ms()} ms")
+  Console.print("as many collections of one survivor, after a")
+  for past in Past.all {
+    Console.print("{past.name.pad_end(14)}{time_after(past, size).ms()} ms")
+  }
 }
