@@ -81,6 +81,23 @@ test "a collection frees a busy clique, and keeps a reporter that nobody knows" 
     == [:faces_outside(printer), :knows(reporter, printer, :mailbox), :has_mail(reporter)]
 }
 
+test "why says what could wake each survivor, and its first step toward the outside" {
+  var system = Named.new()
+  door = system.spawn("door", faces_outside: true)
+  (worker, reader, helper) =
+    (system.spawn("worker"), system.spawn("reader"), system.spawn("helper"))
+  system.start(worker)
+  system.learn(worker, door)
+  system.send(reader, 0, [door, helper])
+  system.collect()
+
+  expect system.why(door) == Reason { waking: :faces_outside, contact: :faces_outside }
+  expect system.why(worker) == Reason { waking: :busy, contact: :knows(door, :address_list) }
+  expect system.why(reader) == Reason { waking: :has_mail, contact: :knows(door, :mailbox) }
+  expect system.why(helper)
+    == Reason { waking: :known_by(reader, :mailbox), contact: :known_by(reader, :mailbox) }
+}
+
 test "a received address is known until its recipient finishes" {
   var system = Named.new()
   printer = system.spawn("printer", faces_outside: true)

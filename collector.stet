@@ -53,7 +53,7 @@ pub fn System.collect(edit self) -> ignorable List<Freed<State>> {
 pub fn System.why(self, address: Address) -> Reason? {
   claim (result is not none) == @is_survivor(address)
   claim if result is some(reason) {
-    @findings.world.is_reason(reason.renamed(each => each.slot), address.slot)
+    @findings.world.is_reason(reason_by_slots(reason), address.slot)
       and every named in named_by_reason(reason) { @has(named) }
   }
 
@@ -68,18 +68,20 @@ pub fn System.explain(self, address: Address) -> List<Fact>? {
   claim (result is not none) == @is_survivor(address)
   claim if result is some(facts) {
     every fact in facts {
-      @findings.world.bears_out(by_slots(fact))
+      @findings.world.bears_out(fact_by_slots(fact))
         and every named in named_by_fact(fact) { @has(named) }
     }
   }
 
-  claim if result is some(facts) { are_enough(facts.map(fact => by_slots(fact)), address.slot) }
+  claim if result is some(facts) {
+    are_enough(facts.map(fact => fact_by_slots(fact)), address.slot)
+  }
 
   if not (@has(address) and @findings.survives(address.slot)) { return none }
   proof one_address_a_slot(@tables.slots)
   numbered = @findings.explain(address.slot)
   facts = numbered.map(fact => fact.renamed(slot => @tables.slots.address_in(slot)))
-  prove facts.map(fact => by_slots(fact)) == numbered
+  prove facts.map(fact => fact_by_slots(fact)) == numbered
   facts
 }
 

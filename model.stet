@@ -140,7 +140,24 @@ spec fn System.is_survivor(self, address: Address) -> Bool {
   @tables.slots.holds(address) and @findings.world.survives(address.slot)
 }
 
-spec fn by_slots(fact: Fact) -> reasons.Fact<u32> {
+// This and the next don't use `renamed`, as the code does, since a slip there could undo itself.
+spec fn reason_by_slots(reason: Reason) -> reasons.Reason<u32> {
+  reasons.Reason {
+    waking: match reason.waking {
+      :faces_outside => :faces_outside
+      :busy => :busy
+      :has_mail => :has_mail
+      :known_by(holder, place) => :known_by(holder.slot, place)
+    },
+    contact: match reason.contact {
+      :faces_outside => :faces_outside
+      :known_by(holder, place) => :known_by(holder.slot, place)
+      :knows(target, place) => :knows(target.slot, place)
+    },
+  }
+}
+
+spec fn fact_by_slots(fact: Fact) -> reasons.Fact<u32> {
   match fact {
     :faces_outside(actor) => :faces_outside(actor.slot)
     :busy(actor) => :busy(actor.slot)
