@@ -7,7 +7,7 @@ pub module
 part collector, slots, tables, model, proofs/collector
 
 import ./address_lists { AddressLists }
-import ./bits { Bits, Words, size_by_list }
+import ./bits { Bits, Words, has_no_repeats, size_by_list }
 import ./hands { Hands }
 import ./mail { Letters, Mailbox }
 import ./reasons
@@ -67,11 +67,13 @@ pub fn System.actor_count(self) -> Size { @tables.slots.order.size }
 // Returns the address of every actor, in no particular order.
 pub fn System.addresses(self) -> List<Address> {
   claim every address: Address { result.has(address) == @has(address) }
+  claim result.size == @actor_count() and has_no_repeats(slots_of(result))
 
   @tables.slots.order.map(slot => @tables.slots.address_in(slot))
 }
 
 pub inline fn System.has(self, address: Address) -> Bool {
+  claim result == @tables.slots.holds(address)
   claim if @has_expired(address) { not result }
 
   @tables.slots.has(address)
