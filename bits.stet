@@ -145,6 +145,7 @@ internal spec fn Bits.holds(self, actor: u32) -> Bool {
 internal spec fn Bits.size(self) -> Int {
   opaque
 
+  claim 0 <= result <= 1 << 32
   claim if every actor: u32 { not @holds(actor) } { result == 0 }
 
   range_list(0, 1 << 32).count(actor => @holds(u32(actor)))

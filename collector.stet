@@ -11,6 +11,7 @@ pub data Freed<State: Owned> { address: Address, state: State }
 // Frees every actor that can never communicate with the outside, along with its mail, and returns
 // them in no particular order. Busy actors may be among them, so stop running those.
 pub fn System.collect(edit self) -> ignorable List<Freed<State>> {
+  claim terminates
   claim every each in result { @has_expired(each.address) }
 
   // It returns the addresses of just those actors that it removes.

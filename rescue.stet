@@ -42,6 +42,7 @@ inline fn Findings.spread(edit self, graph: any Graph, others: [u32], edit queue
     // Each stray in the queue rightly survives, and those that are done have saved their neighbors.
     invariant @is_rescuing(queue)
     invariant done <= queue.size and every i in 0..done { @has_joined_all_to(queue[i], others) }
+    decreases (1 << 32) - done
 
     index.prefetch(queue[done..], graph.all_rows(), @links)
     survivor = queue[done]

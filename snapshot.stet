@@ -201,6 +201,7 @@ inline fn Snapshot.add_mailed(edit self, recipient: u32, target: u32) {
 
 // Works out which actors survive. It fails if an address names an actor that was never added.
 pub fn Snapshot.analyze(self) -> Verdict fails SnapshotError {
+  claim terminates
   claim succeeds == @described.is_whole()
   claim if succeeds { result.findings.world == @described }
 
@@ -273,6 +274,7 @@ inline fn add_chain(edit known: Known, mailed: [Mailed], last: MailLink) {
   spec var added: [u32] = []
   while link != no_mail {
     invariant added + chain(mailed, link) == chain(mailed, last)
+    decreases link
 
     Mailed { target, previous } = mailed[link - 1]
     known.add(target, :mailbox)

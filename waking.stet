@@ -41,6 +41,7 @@ fn Findings.wake(edit self, graph: any Graph, take queue: List<u32>) -> Size {
   while done < queue.size {
     invariant @has_woken(starts, old self) and @has_left_only(queue[done..], old self)
     invariant @survivors.size() == (old @survivors).size() + dropped + queue.size
+    decreases (1 << 32) - dropped - done
 
     // The queue sheds its front once that's most of it, so it never has to hold every actor.
     if done >= 16 * batch_size and done >= queue.size / 2 {
