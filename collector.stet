@@ -66,6 +66,7 @@ pub fn System.why(self, address: Address) -> Reason? {
 // Returns facts that held at the last collection and were enough to keep an actor, starting from
 // the outside. It's none whenever `why` is, and takes time in proportion to their number.
 pub fn System.explain(self, address: Address) -> List<Fact>? {
+  claim terminates
   claim (result is not none) == @is_survivor(address)
   claim if result is some(facts) {
     every fact in facts {

@@ -17,6 +17,7 @@ internal fn Findings.explain(self, survivor: u32) -> List<Fact<u32>> {
 
     // If `last` survives, these steps carry that to the survivor.
     invariant pass_survival(steps, last, survivor)
+    decreases @survival_rank(last)
 
     proof path_grows(steps, holder, last, place, survivor)
     steps.push(:knows(holder, last, place))
@@ -41,6 +42,10 @@ fn Findings.reason_of(self, survivor: u32) -> Reason<u32> {
     rank(@marking_order, waker) < rank(@marking_order, survivor)
   }
 
+  claim if @is_valid() and named_in(result.contact) is some(contact) {
+    @survival_rank(contact) < @survival_rank(survivor)
+  }
+
   @why(survivor) else panic("a reason only names survivors")
 }
 
@@ -53,6 +58,7 @@ fn Findings.explain_stray(self, survivor: u32) -> List<Fact<u32>> {
   while @reason_of(path[path.size - 1]).contact is :known_by(next, _) | :knows(next, _) {
     invariant path.size > 0 and path[0] == survivor
     invariant every i in 1..path.size { @next_step(path[i - 1]) == path[i] }
+    decreases @survival_rank(path[path.size - 1])
 
     path.push(next)
   }
@@ -103,6 +109,7 @@ fn Findings.show_waking(
     invariant has_all(facts.keys(), (old facts).keys())
       and (actor == sleeper or shown_to_run.has(sleeper))
     invariant every shown in shown_to_run { @is_shown(facts.keys(), shown, actor) }
+    decreases (rank(@marking_order, actor), Int(not shown_to_run.has(actor)))
 
     spec (old_facts, sleeping) = (facts.keys(), actor)
     waking = @reason_of(actor).waking

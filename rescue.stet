@@ -123,6 +123,7 @@ inline fn Findings.join(
   stray.contact = survivor.actor
   stray.contact_place = survivor.place
   stray.direction = direction
+  stray.turn = proof_only(queue.size)
   queue.push(actor)
 }
 

@@ -148,6 +148,7 @@ type Stray {
   contact: u32 = 0,
   contact_place: Place = :address_list,
   direction: Direction = :forward,
+  turn: ProofOnly<Size> = proof_only(0),  // How many strays were rescued before it.
 }
 
 // Whether the search followed an address from its holder to the actor that it names, or back.

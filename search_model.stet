@@ -46,6 +46,9 @@ spec fn Findings.was_woken_by(self, actor: u32, waker: u32) -> Bool {
 
 spec fn rank(order: [u32], actor: u32) -> Int {
   opaque
+
+  claim 0 <= result <= order.size
+
   order.find(actor) else order.size
 }
 
@@ -92,10 +95,25 @@ spec fn Findings.has_true_waker(self, stray: Stray) -> Bool {
     or (@world.can_run(stray.waker) and @was_woken_by(stray.actor, stray.waker))
 }
 
+spec fn Findings.turn(self, actor: u32) -> Int {
+  if @strays.get(@link(actor)) is some(stray) { stray.turn } else { 0 }
+}
+
+// Numbers the survivors in the order that they were found to survive, so a contact comes earlier.
+spec fn Findings.survival_rank(self, actor: u32) -> Int {
+  if @reached.holds(actor) {
+    rank(@marking_order, actor)
+  } else {
+    @marking_order.size + 1 + @turn(actor)
+  }
+}
+
 spec fn Findings.has_contact(self, actor: u32) -> Bool {
   @is_stray(actor)
     and @strays.get(@link(actor)) is some(stray)
     and @world.survives(stray.contact)
+    and @survivors.holds(stray.contact)
+    and (@reached.holds(stray.contact) or @turn(stray.contact) < stray.turn)
     and is_contact(
       actor,
       Link { actor: stray.contact, place: stray.contact_place },

@@ -317,6 +317,7 @@ pub fn Verdict.why(self, actor: u32) -> Reason<u32>? {
 // garbage. It takes time in proportion to their number.
 pub fn Verdict.explain(self, actor: u32) -> List<Fact<u32>>? {
   require actor < @actor_count
+  claim terminates
   claim (result is not none) == @findings.world.survives(actor)
   claim if result is some(facts) {
     every fact in facts { @findings.world.bears_out(fact) }

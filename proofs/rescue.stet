@@ -21,7 +21,10 @@ spec fn Findings.is_rescuing(self, queue: [u32]) -> Bool {
       @survivors.holds(actor) == (@reached.holds(actor) or queue.has(actor))
     })
     and every actor in queue {
-      @is_stray(actor) and @world.survives(actor) and @has_contact(actor)
+      @is_stray(actor)
+        and @world.survives(actor)
+        and @has_contact(actor)
+        and @turn(actor) < queue.size
     }
 }
 
