@@ -158,6 +158,19 @@ spec fn World.could_become(self, later: World) -> Bool {
   }
 }
 
+// An active actor may also spawn an idle one, whose address it then has.
+spec fn World.could_spawn(self, parent: u32, child: u32, later: World) -> Bool {
+  @is_active(parent) and @is_forgotten(child) and every actor: u32 {
+    later.actor(actor).faces_outside == @actor(actor).faces_outside
+      and later.is_active(actor) == @is_active(actor)
+      and not @knows(child, actor)
+      and every target: u32 {
+        later.knows(actor, target)
+          == (@knows(actor, target) or (actor == parent and target == child))
+      }
+  }
+}
+
 internal spec fn World.is_forgotten(self, actor: u32) -> Bool {
   not @is_active(actor) and every other: u32 { other == actor or not @knows(other, actor) }
 }
@@ -166,10 +179,18 @@ internal spec fn World.could_send(self, sender: u32, recipient: u32) -> Bool {
   @is_active(sender) and @knows(sender, recipient)
 }
 
+// Either kind of step, in the lifetime of `actor`.
+spec fn World.could_go_on(self, later: World, actor: u32) -> Bool {
+  @could_become(later) or any parent: u32 {
+    any child: u32 { child != actor and @could_spawn(parent, child, later) }
+  }
+}
+
 // The harm that the rules have to prevent. However the actors go on from the first world, one that
 // could send to an actor that faces the outside, or hear from one, was a survivor at the start.
 internal proof fn garbage_never_matters(history: [World], actor: u32, door: u32) {
-  require history.size > 0, every i in 1..history.size { history[i - 1].could_become(history[i]) }
+  require history.size > 0
+  require every i in 1..history.size { history[i - 1].could_go_on(history[i], actor) }
 
   spec last = history[history.size - 1]
   claim if last.actor(door).faces_outside {
@@ -181,6 +202,6 @@ internal proof fn garbage_never_matters(history: [World], actor: u32, door: u32)
   prove every i in 0..history.size {
     if history[i].survives(actor) { history[0].survives(actor) }
   } by {
-    if i > 0 { garbage_stays_garbage(history[i - 1], history[i]) }
+    if i > 0 { no_step_saves(history[i - 1], history[i], actor) }
   }
 }

@@ -138,6 +138,95 @@ proof fn nobody_else_survives_within(world: World, group: Bits, steps: Int) {
   if steps > 0 { nobody_else_survives_within(world, group, steps - 1) }
 }
 
+proof fn no_step_saves(world: World, later: World, actor: u32) {
+  require world.could_go_on(later, actor)
+  claim if later.survives(actor) { world.survives(actor) }
+
+  if world.could_become(later) { garbage_stays_garbage(world, later) }
+  prove every parent: u32 {
+    every child: u32 {
+      if child != actor and world.could_spawn(parent, child, later) and later.survives(actor) {
+        world.survives(actor)
+      }
+    }
+  } by {
+    spawning_saves_nobody(world, later, parent, child)
+  }
+}
+
+// A child can do no more than its parent could, so the parent stands in for it before it's spawned.
+spec fn stand_in(actor: u32, parent: u32, child: u32) -> u32 {
+  if actor == child { parent } else { actor }
+}
+
+proof fn spawning_saves_nobody(world: World, later: World, parent: u32, child: u32) {
+  require world.could_spawn(parent, child, later)
+  claim every actor: u32 {
+    if later.survives(actor) { world.survives(stand_in(actor, parent, child)) }
+  }
+
+  prove every steps: Steps {
+    every actor: u32 {
+      if later.can_run_within(steps.count, actor) { actor == child or world.can_run(actor) }
+    }
+  } by {
+    spawning_wakes_nobody_within(world, later, parent, child, steps.count)
+  }
+
+  prove every steps: Steps {
+    every actor: u32 {
+      if later.survives_within(steps.count, actor) {
+        world.survives(stand_in(actor, parent, child))
+      }
+    }
+  } by {
+    spawning_saves_nobody_within(world, later, parent, child, steps.count)
+  }
+}
+
+proof fn spawning_wakes_nobody_within(
+  world: World,
+  later: World,
+  parent: u32,
+  child: u32,
+  steps: Int,
+) {
+  require world.could_spawn(parent, child, later)
+  decreases steps
+  claim every actor: u32 {
+    if later.can_run_within(steps, actor) { actor == child or world.can_run(actor) }
+  }
+
+  waking_spreads(world)
+  if steps > 0 {
+    spawning_wakes_nobody_within(world, later, parent, child, steps - 1)
+  }
+}
+
+proof fn spawning_saves_nobody_within(
+  world: World,
+  later: World,
+  parent: u32,
+  child: u32,
+  steps: Int,
+) {
+  require world.could_spawn(parent, child, later)
+  require every actor: u32 {
+    if later.can_run(actor) { actor == child or world.can_run(actor) }
+  }
+
+  decreases steps
+  claim every actor: u32 {
+    if later.survives_within(steps, actor) { world.survives(stand_in(actor, parent, child)) }
+  }
+
+  waking_spreads(world)
+  surviving_spreads(world)
+  if steps > 0 {
+    spawning_saves_nobody_within(world, later, parent, child, steps - 1)
+  }
+}
+
 proof fn garbage_stays_garbage(world: World, later: World) {
   require world.could_become(later)
   claim every actor: u32 {
