@@ -234,7 +234,7 @@ fn make_call(edit system: Named, call: Call, first: u8, second: u8) {
   }
 }
 
-// The proofs would allow a letter that's in no mailbox and is never reused.
+// The proofs would allow a letter that's in no mailbox and isn't spare.
 test "every letter is either queued or spare" (calls: List<(Call, u8, u8)>) {
   var system = party()
   for (call, first, second) in calls {
