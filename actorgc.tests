@@ -9,6 +9,18 @@ test "an actor's state can be changed in place" {
   expect system.actor_count() == 2 and system.addresses() == [ann, bo]
 }
 
+unique type Token { number: Int }
+
+test "a state may be none, and a body may be something that can't be copied" {
+  var system = System<Token?, Token>.new()
+  actor = system.spawn(none)
+  for number in 1..=2 { system.send(actor, Token { number }) }
+  expect system.state(actor) is some(none) and system.receive(actor)?.body.number == 1
+
+  freed = system.collect()
+  expect freed.size == 1 and freed[0].state is none
+}
+
 test "an address list holds each address once" {
   var system = Named.new()
   ann = system.spawn("ann")

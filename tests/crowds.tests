@@ -3,7 +3,15 @@
 import ../actorgc { Address, System }
 
 type Crowd = System<Int, Int>
-type Holding = in_row | in_short_tail | in_long_tail | in_mail | in_hand | in_hand_set_aside
+
+type Holding =
+  | in_row
+  | in_short_tail
+  | in_long_tail
+  | in_mail
+  | in_hand
+  | in_hand_set_aside
+  | in_full_hand
 
 fn hold(edit system: Crowd, holder: Address, target: Address, way: Holding, others: [Address]) {
   match way {
@@ -13,6 +21,10 @@ fn hold(edit system: Crowd, holder: Address, target: Address, way: Holding, othe
     :in_mail => system.send(holder, 0, [target])
     :in_hand | :in_hand_set_aside => {
       system.send(holder, 0, [target])
+      _ = system.receive(holder)
+    }
+    :in_full_hand => {
+      system.send(holder, 0, others[..15] + [target])
       _ = system.receive(holder)
     }
   }
