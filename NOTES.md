@@ -3,6 +3,9 @@
 ## Open questions about the spec
 - **What may an actor do once it runs?** The spec doesn't say, so the collector assumes the most: it may send any address that it has, including its own, to any actor whose address it has. So a busy actor that only knows a survivor survives too, since it could introduce itself.
 - **Does the outside world send as well as listen?** It's taken to do both. An actor that faces the outside may be woken at any time, and so it keeps every actor that it knows.
+- **May any actor open a way to the outside by itself?** It's taken that none does unless it's marked as facing the outside. So a busy actor that's joined to no survivor is freed, even if it was about to open a file or spawn an actor that faces the outside. The alternative is to keep every actor that can run, and then no busy clique is ever freed.
+- **Should a System refuse another System's addresses?** It can't tell them from its own, so one may silently name an unrelated actor. Refusing them needs an id in every address, which would make addresses larger, and the id would have to come from the caller or a source of random numbers.
+- **Should `start` outlast a message?** Being busy is one flag, so the `finish` after a message also undoes an earlier `start`. An actor that's waiting for a timer can then be freed, unless its runtime calls `start` again. The alternative is a second flag, with a call of its own to clear it.
 
 ## Rules that must always hold
 1. An actor that could be woken and pass a message toward the outside is never collected, and nor is one that the outside could get a message to.
@@ -17,6 +20,7 @@
 - A freed actor's queued messages are dropped without being delivered.
 - `why` and `explain` describe the last collection, whatever has changed since, and return none for an actor that was spawned after it.
 - An explanation of an actor that the outside can reach follows a shortest path. Any other is enough to keep its actor, but may not be the shortest.
+- A reason or a fact gives `:address_list` as the place of an address that a busy actor has received, though `address_list` only returns those that it has learned.
 - An address list holds each address once, so one `forget` undoes any number of `learn`s. Forgetting an address that isn't there, or whose actor has been freed, does nothing.
 - A busy actor may receive more messages, and knows all of their addresses until it finishes. It holds each of those once, however often it's sent.
 - `send` doesn't ask who the sender is, so nothing checks that an actor only sends to those that it knows.

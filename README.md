@@ -43,6 +43,11 @@ An actor *knows* the addresses in its address list, in its queued messages, and 
 
 The collector can't see inside states or message bodies, or into your own variables. So `learn` each address that an actor keeps, pass a message's addresses beside its body, and mark an actor as facing the outside if other code sends to it. If you miss one, its actor may be freed early, and calls with that address then fail with `:no_such_actor`.
 
+Three more things are up to you:
+- If an actor may later do input or output, or spawn one that does, mark it as facing the outside now.
+- `finish` undoes `start`. If an actor handles a message while it waits for a timer, `start` it again afterward.
+- Use an address only with the System that it came from. In another, it may name an unrelated actor.
+
 ## The calls of a System
 | Call | What it does |
 |-|-|
@@ -96,7 +101,7 @@ These are proved of the code that runs, with its batches and indexes. rules.stet
 **Who survives**
 - `collect` frees exactly the actors that those rules don't keep, and a Verdict's `survives` and `garbage` give the same answer.
 - So nobody is freed who faces the outside, or who is busy or has mail and knows a survivor. An idle actor with no mail that nobody else knows is always freed, unless it faces the outside.
-- The rules keep enough. Whatever the actors go on to send, one that can ever send to an actor that faces the outside, or hear from one, is a survivor. This takes it that actors only use addresses that they know, and leaves out spawning and turning to face the outside.
+- The rules keep enough. Whatever the actors go on to send or spawn, one that can ever send to an actor that faces the outside, or hear from one, is a survivor. This takes it that actors only use addresses that they know, and that no more of them come to face the outside.
 
 **What a collection leaves**
 - Each survivor's address, state, address list, mail and status are as they were, and none holds the address of a freed actor.
@@ -110,11 +115,12 @@ These are proved of the code that runs, with its batches and indexes. rules.stet
 **The other calls**
 - `learn` and `forget` change just the holder's address list. `send` puts its message at the back of the mailbox. `receive` takes the one at the front, and makes the actor busy and the holder of its addresses. `start`, `finish` and `set_faces_outside` change just what they say. None of those changes another actor.
 - Each of those is refused exactly when an address that it needs names no actor, and then changes nothing.
-- `has`, `state`, `is_busy`, `mail_count`, `address_list` and `addresses` report what's stored.
+- `has`, `state`, `is_busy`, `mail_count`, `address_list` and `addresses` report what's stored, and `addresses` lists each actor once.
+- An actor holds each address that it has received once, however long it stays busy.
 - A Snapshot is analyzed just as it was described, and `analyze` fails exactly when an address names no actor.
 
 **Where the proofs stop**
-- They're about calls that return. That a call ends, and doesn't panic, is only tested. Indexes are checked at run time where they aren't proved, and asking a Verdict about a number that its snapshot didn't have panics.
+- They're about calls that return. `collect`, `analyze` and `explain` are proved never to loop forever, but that no call panics is only tested, and so is that the other calls end. Indexes are checked at run time where they aren't proved, and asking a Verdict about a number that its snapshot didn't have panics.
 - They know only the addresses that you declare, and not those inside a state or a body.
 - They're checked with Int as the state and the body, and with the types that the demo and the scripts use.
 

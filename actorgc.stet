@@ -120,8 +120,8 @@ internal proof fn state_is_the_actors_own(system: System<Int, Int>, address: Add
   claim if system.state(address) is some(state) { system.tables.state_in(address.slot) == state }
 }
 
-// An actor faces the outside if it does input or output, or if code that isn't an actor may send to
-// it.
+// An actor faces the outside if it may do input or output, or spawn one that does, or if code that
+// isn't an actor may send to it.
 pub fn System.set_faces_outside(edit self, address: Address, faces_outside: Bool)
     fails SystemError {
   spec before = (old @tables).contents(address.slot)
@@ -270,7 +270,8 @@ pub fn System.start(edit self, address: Address) fails SystemError {
   @tables.statuses.busy.add(@slot_of(address))
 }
 
-// Makes an actor idle. It no longer knows the addresses that it received but didn't learn.
+// Makes an actor idle, even if `start` made it busy. It no longer knows the addresses that it
+// received but didn't learn.
 pub fn System.finish(edit self, address: Address) fails SystemError {
   spec before = (old @tables).contents(address.slot)
   claim succeeds == (old self).has(address)

@@ -3,7 +3,8 @@
 
 pub module
 
-// Where an actor keeps an address: among its own, or in a message that's queued for it.
+// Where an actor keeps an address: among its own, or in a message that's queued for it. Those in a
+// message that it's handling count as its own.
 pub type Place = address_list | mailbox
 
 // Why an actor can run. One that's `known_by` another could be woken by it.
