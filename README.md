@@ -116,7 +116,7 @@ These are proved of the code that runs, with its batches and indexes. rules.stet
 - `learn` and `forget` change just the holder's address list. `send` puts its message at the back of the mailbox. `receive` takes the one at the front, and makes the actor busy and the holder of its addresses. `start`, `finish` and `set_faces_outside` change just what they say. None of those changes another actor.
 - Each of those is refused exactly when an address that it needs names no actor, and then changes nothing.
 - `has`, `state`, `is_busy`, `mail_count`, `address_list` and `addresses` report what's stored, and `addresses` lists each actor once.
-- An actor holds each address that it has received once, however long it stays busy.
+- However long an actor stays busy, it keeps just one copy of each address that it receives.
 - A Snapshot is analyzed just as it was described, and `analyze` fails exactly when an address names no actor.
 
 **Where the proofs stop**
