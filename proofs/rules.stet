@@ -220,7 +220,6 @@ proof fn spawning_saves_nobody_within(
     if later.survives_within(steps, actor) { world.survives(stand_in(actor, parent, child)) }
   }
 
-  waking_spreads(world)
   surviving_spreads(world)
   if steps > 0 {
     spawning_saves_nobody_within(world, later, parent, child, steps - 1)
