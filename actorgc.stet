@@ -14,6 +14,7 @@ import ./reasons
 import ./rules { Profile, World, are_enough, plain_cases, surviving_spreads }
 import ./search { Findings, Graph, Known, Row, Statuses, is_all_known }
 import ./slot_sets { with_address, with_addresses, without_address }
+import ./starts { Starts }
 
 // Names an actor. Once that actor is freed, the address never names another. Nothing ties it to one
 // System, so use it only with the one that it came from.
@@ -47,6 +48,11 @@ pub type System<State: Owned, Body: Owned> {
   // No actor holds the address of one that has been freed.
   claim @tables.has_no_dangling_address()
   claim @findings.is_valid() and @tables.has_survivors_of(@findings.world)
+  // Whatever else happens to an actor, its own work goes on, and keeps it busy.
+  claim every pub method except [state, start] { @tables.has_starts_of(old @tables) }
+  claim every slot: u32 {
+    if @tables.starts.count(slot) > 0 { @tables.statuses.busy.holds(slot) }
+  }
   // An address that stops naming an actor has expired, and so never comes back into use.
   claim every pub method except [state] { @remembers(old self) }
   // A call that's refused changes nothing.
@@ -262,12 +268,14 @@ pub fn System.start(edit self, address: Address) fails SystemError {
   spec before = (old @tables).contents(address.slot)
   claim succeeds == (old self).has(address)
   claim if succeeds {
-    @tables.stores(address, Contents { ..before, is_busy: true })
+    @tables.stores(address, Contents { ..before, is_busy: true, starts: before.starts + 1 })
   }
 
   claim @tables.changes_only(address, old @tables)
 
-  @tables.statuses.busy.add(@slot_of(address))
+  slot = @slot_of(address)
+  @tables.starts.add(slot)
+  @tables.statuses.busy.add(slot)
 }
 
 // Makes an actor idle, even if `start` made it busy. It no longer knows the addresses that it

@@ -134,6 +134,7 @@ inline fn Tables.free(edit self, position: Size) -> Freed<State> {
   @lists.clear(address.slot)
   @statuses.busy.remove(address.slot)
   @hands.clear(address.slot)
+  @starts.clear(address.slot)
   if @statuses.has_mail.has(address.slot) {
     @letters.close(actor.mailbox)
     @statuses.has_mail.remove(address.slot)

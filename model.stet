@@ -49,6 +49,7 @@ spec data Contents<State: Owned, Body: Owned> {
   state: State?,
   faces_outside: Bool,
   is_busy: Bool = false,
+  starts: Int = 0,
   list: List<u32> = [],
   in_hand: List<u32> = [],
   mail: List<Message<Body>> = [],
@@ -59,6 +60,7 @@ spec fn Tables.contents(self, slot: u32) -> Contents<State, Body> {
     state: @state_in(slot),
     faces_outside: @statuses.outside.holds(slot),
     is_busy: @statuses.busy.holds(slot),
+    starts: @starts.count(slot),
     list: @lists.list(slot),
     in_hand: @in_hand(slot),
     mail: @mail(slot),
@@ -85,6 +87,13 @@ spec fn Tables.has_only_actors_of(self, before: Tables<State, Body>) -> Bool {
     if @slots.holds(address) {
       before.slots.holds(address) and @is_untouched(address.slot, before)
     }
+  }
+}
+
+// Whether each actor has as many starts as it had before.
+spec fn Tables.has_starts_of(self, before: Tables<State, Body>) -> Bool {
+  every slot: u32 {
+    if @slots.is_in_use(slot) { @starts.count(slot) == before.starts.count(slot) }
   }
 }
 

@@ -15,6 +15,7 @@ type Tables<State: Owned, Body: Owned> {
   actors: List<Actor<State>> = [],
   letters: Letters<Message<Body>> = Letters.new(),
   hands: Hands = Hands.new(),
+  starts: Starts = Starts.new(),
   lists: AddressLists = AddressLists.new(),
   statuses: Statuses = Statuses {},
   outside_count: Size = 0,
@@ -26,6 +27,7 @@ fn Tables.add_slot(edit self) {
   @actors.push(Actor {})
   @lists.add_slot()
   @hands.grow_to(@actors.size)
+  @starts.grow_to(@actors.size)
   @statuses.grow_to(@actors.size)
 }
 

@@ -13,12 +13,15 @@ type ModelActor {
   address: Address,
   is_freed: Bool = false,
   faces_outside: Bool = false,
-  is_busy: Bool = false,
+  is_handling: Bool = false,
+  starts: Int = 0,
   known: List<u32> = [],
   in_hand: List<u32> = [],
   mail: List<(Int, List<u32>)> = [],
   reason: Reason? = none,
 }
+
+fn ModelActor.is_busy(self) -> Bool { @is_handling or @starts > 0 }
 
 // An actor's state is its number, and a message's body is a random one.
 type Pair {
@@ -76,17 +79,17 @@ fn Pair.apply(edit self, step: Step, number: u32, others: [u32]) {
       expect (received is none) == actor.mail.is_empty()
       message = received else return
       (body, numbers) = actor.mail.remove(0)
-      actor.is_busy = true
+      actor.is_handling = true
       actor.in_hand.extend(numbers)
       expect message.body == body and message.addresses == @addresses(numbers)
     }
     :start => {
       @system.start(address)
-      actor.is_busy = true
+      actor.starts += 1
     }
     :finish => {
       @system.finish(address)
-      actor.is_busy = false
+      actor.is_handling = false
       actor.in_hand = []
     }
     :turn => {
@@ -101,7 +104,7 @@ fn Pair.collect(edit self) {
   world = @model.map(actor => Actor {
     knows: actor.known + actor.in_hand,
     mail: actor.mail.map(message => message.1),
-    is_busy: actor.is_busy,
+    is_busy: actor.is_busy(),
     faces_outside: actor.faces_outside,
   })
 
@@ -170,7 +173,7 @@ fn Pair.expect_alike(self) {
     if actor.is_freed { continue }
 
     expect @system.state(actor.address) == u32(number)
-    expect @system.is_busy(actor.address) == actor.is_busy
+    expect @system.is_busy(actor.address) == actor.is_busy()
     expect @system.mail_count(actor.address) == actor.mail.size
     expect @system.address_list(actor.address) == @addresses(actor.known)
 
