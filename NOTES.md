@@ -5,7 +5,6 @@
 - **Does the outside world send as well as listen?** It's taken to do both. An actor that faces the outside may be woken at any time, and so it keeps every actor that it knows.
 - **May any actor open a way to the outside by itself?** It's taken that none does unless it's marked as facing the outside. So a busy actor that's joined to no survivor is freed, even if it was about to open a file or spawn an actor that faces the outside. The alternative is to keep every actor that can run, and then no busy clique is ever freed.
 - **Should a System refuse another System's addresses?** It can't tell them from its own, so one may silently name an unrelated actor. Refusing them needs an id in every address, which would make addresses larger, and the id would have to come from the caller or a source of random numbers.
-- **Should `start` outlast a message?** Being busy is one flag, so the `finish` after a message also undoes an earlier `start`. An actor that's waiting for a timer can then be freed, unless its runtime calls `start` again. The alternative is a second flag, with a call of its own to clear it.
 
 ## Rules that must always hold
 1. An actor that could be woken and pass a message toward the outside is never collected, and nor is one that the outside could get a message to.
@@ -15,6 +14,7 @@
 5. A freed actor's address never reaches another actor.
 6. Every survivor has an explanation that's true, and is enough by itself to keep that actor.
 7. A collection takes time in proportion to the actors, addresses and messages that there are now.
+8. An actor with a `start`, and that knows a survivor, is never freed, whatever messages it handles meanwhile.
 
 ## Other rules
 - A freed actor's queued messages are dropped without being delivered.

@@ -43,9 +43,8 @@ An actor *knows* the addresses in its address list, in its queued messages, and 
 
 The collector can't see inside states or message bodies, or into your own variables. So `learn` each address that an actor keeps, pass a message's addresses beside its body, and mark an actor as facing the outside if other code sends to it. If you miss one, its actor may be freed early, and calls with that address then fail with `:no_such_actor`.
 
-Three more things are up to you:
+Two more things are up to you:
 - If an actor may later do input or output, or spawn one that does, mark it as facing the outside now.
-- `finish` undoes `start`. If an actor handles a message while it waits for a timer, `start` it again afterward.
 - Use an address only with the System that it came from. In another, it may name an unrelated actor.
 
 ## The calls of a System
@@ -55,7 +54,8 @@ Three more things are up to you:
 | `learn(holder, target)`, `forget(holder, target)` | Change an address list. |
 | `send(recipient, body, addresses)` | Queues a message. |
 | `receive(actor)` | Takes the oldest message, and makes the actor busy. |
-| `start(actor)`, `finish(actor)` | Make an actor busy with no message, and make it idle. |
+| `finish(actor)` | Ends the handling of all the messages received so far, and drops the addresses in them that weren't learned. |
+| `start(actor)` | Begins a piece of an actor's own work, such as a timer. |
 | `set_faces_outside(actor, flag)` | Changes whether an actor faces the outside. |
 | `state(actor)` | Returns the state, which you can change in place. |
 | `has`, `is_busy`, `mail_count`, `address_list`, `addresses`, `actor_count` | Read the system. |

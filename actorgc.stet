@@ -278,19 +278,19 @@ pub fn System.start(edit self, address: Address) fails SystemError {
   @tables.statuses.busy.add(slot)
 }
 
-// Makes an actor idle, even if `start` made it busy. It no longer knows the addresses that it
-// received but didn't learn.
+// Ends an actor's handling of all the messages that it has received, but not its own work. It no
+// longer knows the addresses that it received but didn't learn.
 pub fn System.finish(edit self, address: Address) fails SystemError {
   spec before = (old @tables).contents(address.slot)
   claim succeeds == (old self).has(address)
   claim if succeeds {
-    @tables.stores(address, Contents { ..before, is_busy: false, in_hand: [] })
+    @tables.stores(address, Contents { ..before, is_busy: before.starts > 0, in_hand: [] })
   }
 
   claim @tables.changes_only(address, old @tables)
 
   slot = @slot_of(address)
-  @tables.statuses.busy.remove(slot)
+  if not @tables.starts.has_any(slot) { @tables.statuses.busy.remove(slot) }
   @tables.hands.clear(slot)
 }
 

@@ -164,7 +164,6 @@ OwnStore is Runtime {
     letter = stored.mail.remove(0)
     if stored.mail.is_empty() { stored.mail = [] }
     stored.state.total += u32(letter.body)
-    stored.is_busy = false
     letter.addresses.first()
   }
 
