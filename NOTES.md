@@ -11,10 +11,11 @@
 2. An address inside a queued message counts as known to the message's recipient.
 3. Every other actor is collected, even a busy one. An idle actor with an empty mailbox that nobody knows always is, unless it faces the outside.
 4. A collection leaves the survivors as they were, and none of them holds the address of a freed actor.
-5. A freed actor's address never reaches another actor.
+5. A freed actor's address never reaches another actor, and no later actor inherits its `start`s.
 6. Every survivor has an explanation that's true, and is enough by itself to keep that actor.
 7. A collection takes time in proportion to the actors, addresses and messages that there are now.
-8. An actor with a `start`, and that knows a survivor, is never freed, whatever messages it handles meanwhile.
+8. An actor with a `start` that hasn't been stopped, and that knows a survivor, is never freed, whatever messages it handles meanwhile.
+9. An actor is busy exactly while it's handling a message or has a `start` that hasn't been stopped. So once its last `start` is stopped and its messages are finished, it's idle, in whichever order those came.
 
 ## Other rules
 - A freed actor's queued messages are dropped without being delivered.
@@ -23,4 +24,5 @@
 - A reason or a fact gives `:address_list` as the place of an address that a busy actor has received, though `address_list` only returns those that it has learned.
 - An address list holds each address once, so one `forget` undoes any number of `learn`s. Forgetting an address that isn't there, or whose actor has been freed, does nothing.
 - A busy actor may receive more messages, and knows all of their addresses until it finishes. It holds each of those once, however often it's sent.
+- `finish` does nothing to an actor that isn't handling a message.
 - `send` doesn't ask who the sender is, so nothing checks that an actor only sends to those that it knows.

@@ -36,7 +36,7 @@ Reporter has mail.
 demo/main.stet is a whole runtime in 70 lines. Run it with `stet build demo/main.stet -o tmp/demo && tmp/demo`.
 
 ## Who survives
-An actor *knows* the addresses in its address list, in its queued messages, and in the message that it's handling. It *can run* if it faces the outside, is busy, has mail, or is known to one that can run. The survivors are:
+An actor *knows* the addresses in its address list, in its queued messages, and in the message that it's handling. It's *busy* while it's handling a message, from `receive` to `finish`, or has a `start` that hasn't been stopped. Ending one of those doesn't end the other. It *can run* if it faces the outside, is busy, has mail, or is known to one that can run. The survivors are:
 - each actor that faces the outside
 - each actor that a survivor knows
 - each actor that can run and knows a survivor
@@ -55,7 +55,7 @@ Two more things are up to you:
 | `send(recipient, body, addresses)` | Queues a message. |
 | `receive(actor)` | Takes the oldest message, and makes the actor busy. |
 | `finish(actor)` | Ends the handling of all the messages received so far, and drops the addresses in them that weren't learned. |
-| `start(actor)` | Begins a piece of an actor's own work, such as a timer. |
+| `start(actor)`, `stop(actor)` | Begin and end one piece of an actor's own work, such as a timer. They're counted, and a `stop` with no `start` left fails with `:not_started`. |
 | `set_faces_outside(actor, flag)` | Changes whether an actor faces the outside. |
 | `state(actor)` | Returns the state, which you can change in place. |
 | `has`, `is_busy`, `mail_count`, `address_list`, `addresses`, `actor_count` | Read the system. |

@@ -29,13 +29,14 @@ Address is Shown {
 // The collector can't see inside `body`, so every address that a message carries goes beside it.
 pub data Message<Body: Owned> { body: Body, addresses: List<Address> }
 
-pub type SystemError = no_such_actor(Address) | too_many_actors
+pub type SystemError = no_such_actor(Address) | too_many_actors | not_started(Address)
 
 SystemError is Shown {
   fn text(self) -> Text {
     match self {
       :no_such_actor(address) => "{address} has been collected, or belongs to another system"
       :too_many_actors => "the system has used all of its 2^32 slots"
+      :not_started(address) => "{address} has no start left to stop"
     }
   }
 }
@@ -48,11 +49,8 @@ pub type System<State: Owned, Body: Owned> {
   // No actor holds the address of one that has been freed.
   claim @tables.has_no_dangling_address()
   claim @findings.is_valid() and @tables.has_survivors_of(@findings.world)
-  // Whatever else happens to an actor, its own work goes on, and keeps it busy.
-  claim every pub method except [state, start] { @tables.has_starts_of(old @tables) }
-  claim every slot: u32 {
-    if @tables.starts.count(slot) > 0 { @tables.statuses.busy.holds(slot) }
-  }
+  // Whatever else happens to an actor, its own work goes on until it's stopped.
+  claim every pub method except [state, start, stop] { @tables.has_starts_of(old @tables) }
   // An address that stops naming an actor has expired, and so never comes back into use.
   claim every pub method except [state] { @remembers(old self) }
   // A call that's refused changes nothing.
@@ -238,7 +236,7 @@ pub fn System.receive(edit self, address: Address) -> Message<Body>? fails Syste
     mail = @tables.mail(address.slot)
     in_hand = with_addresses(before.in_hand, slots_of(message.addresses))
     identical(before.mail, [message] + mail)
-      and @tables.stores(address, Contents { ..before, is_busy: true, in_hand, mail })
+      and @tables.stores(address, Contents { ..before, is_handling: true, in_hand, mail })
   }
 
   claim @tables.changes_only(address, old @tables)
@@ -248,6 +246,7 @@ pub fn System.receive(edit self, address: Address) -> Message<Body>? fails Syste
 
   (message, was_last) = @tables.letters.pop(@tables.actors[slot].mailbox)
   if was_last { @tables.statuses.has_mail.remove(slot) }
+  @tables.handling.add(slot)
   @tables.statuses.busy.add(slot)
   take_in_hand(edit @tables.hands, slot, message.addresses)
   message
@@ -263,12 +262,13 @@ inline fn take_in_hand(edit hands: Hands, holder: u32, addresses: [Address]) {
   for address in addresses { hands.add(address.slot) }
 }
 
-// Makes an actor busy with no message, as when it has work of its own or is waiting for a timer.
+// Begins one piece of an actor's own work, such as waiting for a timer. The actor is busy until
+// each `start` has had a `stop`, whatever messages it handles meanwhile.
 pub fn System.start(edit self, address: Address) fails SystemError {
   spec before = (old @tables).contents(address.slot)
   claim succeeds == (old self).has(address)
   claim if succeeds {
-    @tables.stores(address, Contents { ..before, is_busy: true, starts: before.starts + 1 })
+    @tables.stores(address, Contents { ..before, starts: before.starts + 1 })
   }
 
   claim @tables.changes_only(address, old @tables)
@@ -278,28 +278,45 @@ pub fn System.start(edit self, address: Address) fails SystemError {
   @tables.statuses.busy.add(slot)
 }
 
+// Ends one piece of an actor's own work, but not its handling of a message.
+pub fn System.stop(edit self, address: Address) fails SystemError {
+  spec before = (old @tables).contents(address.slot)
+  claim if not (old self).has(address) {
+    fails SystemError.no_such_actor(address)
+  } else if before.starts == 0 {
+    fails SystemError.not_started(address)
+  } else {
+    succeeds and @tables.stores(address, Contents { ..before, starts: before.starts - 1 })
+  }
+
+  claim @tables.changes_only(address, old @tables)
+
+  slot = @slot_of(address)
+  if not @tables.starts.has_any(slot) { fail :not_started(address) }
+  @tables.starts.remove_one(slot)
+  @tables.rest_if_done(slot)
+}
+
 // Ends an actor's handling of all the messages that it has received, but not its own work. It no
 // longer knows the addresses that it received but didn't learn.
 pub fn System.finish(edit self, address: Address) fails SystemError {
   spec before = (old @tables).contents(address.slot)
   claim succeeds == (old self).has(address)
   claim if succeeds {
-    @tables.stores(address, Contents { ..before, is_busy: before.starts > 0, in_hand: [] })
+    @tables.stores(address, Contents { ..before, is_handling: false, in_hand: [] })
   }
 
   claim @tables.changes_only(address, old @tables)
 
   slot = @slot_of(address)
-  if not @tables.starts.has_any(slot) { @tables.statuses.busy.remove(slot) }
   @tables.hands.clear(slot)
+  @tables.handling.remove(slot)
+  @tables.rest_if_done(slot)
 }
 
+// An actor is busy while it's handling a message, or has a `start` that hasn't been stopped.
 pub fn System.is_busy(self, address: Address) -> Bool fails SystemError {
-  claim if @has(address) {
-    succeeds and result == @tables.contents(address.slot).is_busy
-  } else {
-    fails
-  }
+  claim if @has(address) { succeeds and result == @tables.is_busy(address.slot) } else { fails }
 
   @tables.statuses.busy.has(@slot_of(address))
 }

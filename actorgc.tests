@@ -67,6 +67,7 @@ test "every call refuses an address that names no actor" {
   expect system.mail_count(nobody) fails refusal
   expect system.receive(nobody) fails refusal
   expect system.start(nobody) fails refusal
+  expect system.stop(nobody) fails refusal
   expect system.finish(nobody) fails refusal
   expect system.is_busy(nobody) fails refusal
   expect system.mail_count(ann) == 0 and system.address_list(ann) == []

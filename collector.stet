@@ -133,6 +133,7 @@ inline fn Tables.free(edit self, position: Size) -> Freed<State> {
   actor = replace(edit @actors[address.slot], Actor {})
   @lists.clear(address.slot)
   @statuses.busy.remove(address.slot)
+  @handling.remove(address.slot)
   @hands.clear(address.slot)
   @starts.clear(address.slot)
   if @statuses.has_mail.has(address.slot) {

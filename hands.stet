@@ -1,12 +1,12 @@
-// The addresses that each busy actor has received since it was last idle, by slot.
+// The addresses that each actor has received since it last finished, by slot.
 
 import ./bits { Bits, has_no_repeats }
 import ./search { Known }
 import ./slot_sets { SlotSet, with_address }
 
 // An actor usually finishes before the next one receives anything. So the latest one's addresses
-// have a set that's reused, and only move to the table if it's still busy when another needs that.
-// They then stay there until it finishes.
+// have a set that's reused, and only move to the table if it hasn't finished when another needs
+// that. They then stay there until it finishes.
 internal type Hands {
   latest: u32 = 0,
   latest_addresses: SlotSet = SlotSet.empty(),

@@ -8,8 +8,10 @@ spec fn Tables.mail(self, slot: u32) -> [Message<Body>] {
   if @statuses.has_mail.holds(slot) { @letters.items(actor.mailbox) } else { [] }
 }
 
-// The addresses that an actor has received since it was last idle.
+// The addresses that an actor has received since it last finished.
 spec fn Tables.in_hand(self, slot: u32) -> [u32] { @hands.items(slot) }
+
+spec fn Tables.is_busy(self, slot: u32) -> Bool { @handling.holds(slot) or @starts.count(slot) > 0 }
 
 // The actors as the rules see them, numbered by their slots.
 spec fn Tables.as_world(self) -> World {
@@ -27,7 +29,7 @@ spec fn Tables.profile(self, slot: u32) -> Profile {
   Profile {
     exists: @slots.is_in_use(slot),
     faces_outside: @statuses.outside.holds(slot),
-    is_busy: @statuses.busy.holds(slot),
+    is_busy: @is_busy(slot),
     has_mail: @mail(slot).size > 0,
     listed: @lists.list(slot) + @in_hand(slot),
     mailed: carried_slots(@mail(slot)),
@@ -48,7 +50,7 @@ spec fn carried_slots<Body: Owned>(mail: [Message<Body>]) -> [u32] {
 spec data Contents<State: Owned, Body: Owned> {
   state: State?,
   faces_outside: Bool,
-  is_busy: Bool = false,
+  is_handling: Bool = false,
   starts: Int = 0,
   list: List<u32> = [],
   in_hand: List<u32> = [],
@@ -59,7 +61,7 @@ spec fn Tables.contents(self, slot: u32) -> Contents<State, Body> {
   Contents {
     state: @state_in(slot),
     faces_outside: @statuses.outside.holds(slot),
-    is_busy: @statuses.busy.holds(slot),
+    is_handling: @handling.holds(slot),
     starts: @starts.count(slot),
     list: @lists.list(slot),
     in_hand: @in_hand(slot),
@@ -199,7 +201,8 @@ spec fn Tables.is_valid(self) -> Bool {
     and @has_own_mailboxes()
     and @outside_count == @statuses.outside.size()
     and every slot: u32 {
-      (if @in_hand(slot).size > 0 { @statuses.busy.holds(slot) })
+      @statuses.busy.holds(slot) == @is_busy(slot)
+        and (if @in_hand(slot).size > 0 { @handling.holds(slot) })
         and if @slots.is_in_use(slot) { @state_in(slot) is not none } else { @is_blank(slot) }
     }
 }

@@ -29,6 +29,19 @@ internal inline fn Starts.add(edit self, actor: u32) {
   if not @started.add(actor) { @extra.increment(actor) }
 }
 
+internal inline fn Starts.remove_one(edit self, actor: u32) {
+  proved require @count(actor) > 0
+  claim every other: u32 {
+    @count(other) == (old self).count(other) - Int(other == actor)
+  }
+
+  match @extra.get(actor) {
+    none => @started.remove(actor)
+    some(1) => @extra.swap_remove(actor)
+    some(extra) => @extra[actor] = extra - 1
+  }
+}
+
 internal inline fn Starts.clear(edit self, actor: u32) {
   claim @count(actor) == 0
   claim every other: u32 { other == actor or @count(other) == (old self).count(other) }

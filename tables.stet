@@ -14,6 +14,7 @@ type Tables<State: Owned, Body: Owned> {
   slots: Slots = Slots {},
   actors: List<Actor<State>> = [],
   letters: Letters<Message<Body>> = Letters.new(),
+  handling: Bits = Bits {},  // The actors that have received a message since they last finished.
   hands: Hands = Hands.new(),
   starts: Starts = Starts.new(),
   lists: AddressLists = AddressLists.new(),
@@ -26,6 +27,7 @@ fn Tables.add_slot(edit self) {
 
   @actors.push(Actor {})
   @lists.add_slot()
+  @handling.grow_to(@actors.size)
   @hands.grow_to(@actors.size)
   @starts.grow_to(@actors.size)
   @statuses.grow_to(@actors.size)
@@ -34,4 +36,9 @@ fn Tables.add_slot(edit self) {
 fn Tables.turn(edit self, slot: u32, faces_outside: Bool) {
   @outside_count += Int(faces_outside) - Int(@statuses.outside.has(slot))
   if faces_outside { @statuses.outside.add(slot) } else { @statuses.outside.remove(slot) }
+}
+
+// Makes an actor idle, unless it's still handling a message or has work of its own.
+inline fn Tables.rest_if_done(edit self, slot: u32) {
+  if not (@handling.has(slot) or @starts.has_any(slot)) { @statuses.busy.remove(slot) }
 }

@@ -31,7 +31,7 @@ type Pair {
   rng: random.Rng,
 }
 
-type Step = spawn | learn | forget | send | receive | start | finish | turn | collect
+type Step = spawn | learn | forget | send | receive | start | finish | turn | collect | stop
 
 // Usually returns an actor that's alive, but sometimes one that has been freed.
 fn Pair.pick(edit self) -> u32 {
@@ -86,6 +86,10 @@ fn Pair.apply(edit self, step: Step, number: u32, others: [u32]) {
     :start => {
       @system.start(address)
       actor.starts += 1
+    }
+    :stop => {
+      @system.stop(address)
+      actor.starts -= 1
     }
     :finish => {
       @system.finish(address)
@@ -202,6 +206,9 @@ fn Pair.take_any_step(edit self, weights: [F64], most_carried: Int) {
 
   if needed.any(each => @model[each].is_freed) {
     expect @apply(step, number, others) fails SystemError.no_such_actor(_)
+  } else if step is :stop and @model[number].starts == 0 {
+    refusal = SystemError.not_started(@model[number].address)
+    expect @apply(step, number, others) fails refusal
   } else {
     @apply(step, number, others)
   }
@@ -217,15 +224,19 @@ fn run_history(seed: u64, weights: [F64], most_carried: Int) {
 }
 
 test "a system behaves like a plain list of actors, through many collections" (seed: u64) {
-  run_history(seed, [4.0, 5.0, 3.0, 4.0, 3.0, 1.0, 2.0, 0.5, 1.0], 2)
+  run_history(seed, [4.0, 5.0, 3.0, 4.0, 3.0, 1.0, 2.0, 0.5, 1.0, 1.0], 2)
 }
 
 test "a system behaves like a plain list of actors that have long address lists" (seed: u64) {
-  run_history(seed, [1.5, 14.0, 5.0, 0.5, 0.5, 0.5, 0.5, 0.3, 0.5], 2)
+  run_history(seed, [1.5, 14.0, 5.0, 0.5, 0.5, 0.5, 0.5, 0.3, 0.5, 0.5], 2)
 }
 
 test "a system behaves like a plain list of actors that have much mail" (seed: u64) {
-  run_history(seed, [1.0, 0.5, 0.5, 8.0, 7.0, 0.5, 2.0, 0.5, 1.0], 5)
+  run_history(seed, [1.0, 0.5, 0.5, 8.0, 7.0, 0.5, 2.0, 0.5, 1.0, 0.5], 5)
+}
+
+test "a system behaves like a plain list of actors that have much work of their own" (seed: u64) {
+  run_history(seed, [1.0, 2.0, 0.5, 4.0, 4.0, 5.0, 3.0, 0.2, 1.0, 6.0], 2)
 }
 
 // There are enough of them for both searches to go in batches: the one from the outside, and the
@@ -242,7 +253,7 @@ test "a system behaves like a plain list of actors that are a crowd" (seed: u64)
     }
 
     for _ in 0..250 {
-      pair.take_any_step([0.0, 3.0, 0.5, 4.0, 4.0, 1.0, 0.5, 0.2, 0.0], 2)
+      pair.take_any_step([0.0, 3.0, 0.5, 4.0, 4.0, 1.0, 0.5, 0.2, 0.0, 0.5], 2)
     }
 
     pair.collect()

@@ -1,5 +1,5 @@
 // An actor's own work, such as a timer, is separate from its handling of messages.
-import ../actorgc { Address, System }
+import ../actorgc { Address, System, SystemError }
 
 type Named = System<Text, Int>
 
@@ -33,4 +33,82 @@ test "an actor that's waiting for a timer survives handling a message" {
   facts = system.explain(alarm) else []
   expect facts.map(fact => fact.sentence(actor => system.state(actor) else "?")).join(" ")
     == "Screen faces the outside. Alarm knows Screen. Alarm is busy."
+
+  system.stop(alarm)
+  expect not system.is_busy(alarm)
+  expect freed_names(edit system) == ["Alarm"]
+}
+
+test "each start needs its own stop" {
+  var system = Named.new()
+  alarm = add_alarm(edit system)
+  for _ in 0..70_000 { system.start(alarm) }
+  for _ in 0..69_999 { system.stop(alarm) }
+  expect freed_names(edit system) == []
+
+  system.stop(alarm)
+  expect freed_names(edit system) == ["Alarm"]
+}
+
+test "stop doesn't end the handling of a message, or drop its addresses" {
+  var system = Named.new()
+  alarm = add_alarm(edit system)
+  note = system.spawn("Note")
+  system.start(alarm)
+  deliver(edit system, alarm, [note])
+  system.stop(alarm)
+  expect system.is_busy(alarm)
+  expect freed_names(edit system) == []
+
+  system.finish(alarm)
+  expect freed_names(edit system) == ["Alarm", "Note"]
+}
+
+test "finish drops a started actor's received addresses, but never its start" {
+  var system = Named.new()
+  alarm = add_alarm(edit system)
+  note = system.spawn("Note")
+  system.start(alarm)
+  deliver(edit system, alarm, [note])
+  system.finish(alarm)
+  expect freed_names(edit system) == ["Note"]
+
+  system.finish(alarm)
+  expect system.is_busy(alarm)
+}
+
+test "stop is refused for an actor that's only handling a message" {
+  var system = Named.new()
+  alarm = add_alarm(edit system)
+  deliver(edit system, alarm, [])
+  refusal = SystemError.not_started(alarm)
+  expect system.stop(alarm) fails refusal
+  expect "{refusal}" == "actor 1.0 has no start left to stop"
+  expect system.is_busy(alarm)
+
+  system.finish(alarm)
+  system.start(alarm)
+  expect system.is_busy(alarm)
+  system.stop(alarm)
+  expect not system.is_busy(alarm)
+}
+
+test "a started actor that can't affect the outside is freed, and nobody inherits its starts" {
+  var system = Named.new()
+  _ = add_alarm(edit system)
+  spinner = system.spawn("Spinner")
+  for _ in 0..2 { system.start(spinner) }
+  expect freed_names(edit system) == ["Alarm", "Spinner"]
+  is_gone = SystemError.no_such_actor(spinner)
+  expect system.stop(spinner) fails is_gone
+
+  for heir in [system.spawn("First"), system.spawn("Second")] {
+    refusal = SystemError.not_started(heir)
+    expect not system.is_busy(heir)
+    expect system.stop(heir) fails refusal
+
+    system.start(heir)
+    system.stop(heir)
+    expect not system.is_busy(heir)
+  }
 }
