@@ -26,7 +26,7 @@ internal inline fn Starts.add(edit self, actor: u32) {
     @count(other) == (old self).count(other) + Int(other == actor)
   }
 
-  if not @started.add(actor) { @extra.increment(actor) }
+  if not @started.add(actor) { @extra.get_or_insert(actor, 0) += 1 }
 }
 
 internal inline fn Starts.remove_one(edit self, actor: u32) {
