@@ -103,6 +103,11 @@ These are proved of the code that runs, with its batches and indexes. rules.stet
 - So nobody is freed who faces the outside, or who is busy or has mail and knows a survivor. An idle actor with no mail that nobody else knows is always freed, unless it faces the outside.
 - The rules keep enough. Whatever the actors go on to send or spawn, one that can ever send to an actor that faces the outside, or hear from one, is a survivor. This takes it that actors only use addresses that they know, and that no more of them come to face the outside.
 
+**Who is busy**
+- An actor is busy exactly while it's handling a message or has a `start` that hasn't been stopped. `is_busy`, collections and explanations all go by that.
+- `start` adds one to an actor's count, `stop` takes one away, and no other call changes it while the actor lives. So an actor with a `start` left, and that knows a survivor, is never freed, whatever messages it handles.
+- `finish` ends just the handling of messages, and `stop` just one `start`. So once both kinds of work have ended, in either order, the actor is idle.
+
 **What a collection leaves**
 - Each survivor's address, state, address list, mail and status are as they were, and none holds the address of a freed actor.
 - `collect` returns each actor that it removes, with its state, and no others.
@@ -113,8 +118,8 @@ These are proved of the code that runs, with its batches and indexes. rules.stet
 - An explanation is enough: its actor survives in any system where those facts are true.
 
 **The other calls**
-- `learn` and `forget` change just the holder's address list. `send` puts its message at the back of the mailbox. `receive` takes the one at the front, and makes the actor busy and the holder of its addresses. `start`, `finish` and `set_faces_outside` change just what they say. None of those changes another actor.
-- Each of those is refused exactly when an address that it needs names no actor, and then changes nothing.
+- `learn` and `forget` change just the holder's address list. `send` puts its message at the back of the mailbox. `receive` takes the one at the front, and makes the actor busy and the holder of its addresses. `start`, `stop`, `finish` and `set_faces_outside` change just what they say. None of those changes another actor.
+- Each of those is refused exactly when an address that it needs names no actor, except that `stop` also fails, with `:not_started`, if its actor has no `start` left. A call that's refused changes nothing.
 - `has`, `state`, `is_busy`, `mail_count`, `address_list` and `addresses` report what's stored, and `addresses` lists each actor once.
 - However long an actor stays busy, it keeps just one copy of each address that it receives.
 - A Snapshot is analyzed just as it was described, and `analyze` fails exactly when an address names no actor.

@@ -36,6 +36,13 @@ pub fn System.collect(edit self) -> ignorable List<Freed<State>> {
     if (old @tables).as_world().is_forgotten(address.slot) { not @has(address) }
   }
 
+  // Without using what busy means: nobody is freed who had work of its own and knew a survivor.
+  claim every each in result {
+    if (old @tables).starts.count(each.address.slot) > 0 {
+      @tables.has_none_known_to(each.address.slot, (old @tables).as_world())
+    }
+  }
+
   @tables.lists.settle()
   proof same_world(@tables, old @tables)
   proof world_is_whole(@tables)

@@ -123,6 +123,12 @@ spec fn Tables.can_spare(self, slot: u32, before: World) -> Bool {
   }
 }
 
+spec fn Tables.has_none_known_to(self, slot: u32, before: World) -> Bool {
+  every other: u32 {
+    if before.knows(slot, other) { not @slots.is_in_use(other) }
+  }
+}
+
 spec fn Tables.can_keep(self, survivors: Bits) -> Bool {
   every slot: u32 {
     if survivors.holds(slot) { @slots.is_in_use(slot) } else { not @statuses.outside.holds(slot) }
