@@ -91,7 +91,7 @@ A collection takes time in proportion to the actors, addresses and messages that
 
 The slowest of those takes about 25 s for thirty million. To time your machine, run `stet build test/scale.stet -o tmp/scale && tmp/scale 1000000`.
 
-test/load.stet is a busy service of a million actors. In each of twenty rounds it spawns 200,000 more, handles a million messages, collects, and explains a thousand survivors. In a System that takes about 8 s, of which nearly 3 s is the service's own work and 1.2 s is collecting, and peaks at 85 MB. Describing and analyzing its twenty snapshots takes 1.6 s. The package is quickest when most actors know up to four others.
+test/load.stet is a busy service of a million actors. In each of twenty rounds it spawns 200,000 more, handles a million messages, collects, and explains a thousand survivors. In a System that takes about 8 s, of which nearly 3 s is the service's own work and 1.2 s is collecting, and peaks at about 90 MB. Describing and analyzing its twenty snapshots takes 1.6 s. The package is quickest when most actors know up to four others.
 
 A System or a Snapshot holds up to 2^32 actors. A System drops a freed actor's address list and mail, and keeps its slot for a later actor. Its tables don't shrink, and that includes the room for queued messages.
 
@@ -133,6 +133,6 @@ These are proved of the code that runs, with its batches and indexes. rules.stet
 - **Which explanation is given.** That it follows a shortest path from the outside where there is one, starts at the outside and repeats no fact. Each is compared, fact for fact, with a plain search's.
 - **Order and wording:** the order of the freed actors and of `addresses`, the address that a refusal names, and `Fact.sentence`.
 - **Reuse.** The slots, queued messages and long address lists of freed actors make room for later ones.
-- **Time.** test/scale.stet collects a million actors in each of seven shapes, and checks that collections don't pay for a crowd, a long address list or messages that have gone. test/load.stet checks that a System and a Snapshot free the same actors under its load.
+- **Time.** test/scale.stet collects a million actors in each of seven shapes, and checks that collections don't pay for a crowd, a long address list, messages or `start`s that have gone. test/load.stet checks that a System and a Snapshot free the same actors under its load.
 
 The tests also check what's proved, in case a claim says the wrong thing. They compare the survivors with a plain collector's, and with a simulation in which actors really pass on every address that they can, on 4,096 systems of three actors and on random larger ones. A System is compared with a plain list over long series of calls, and in crowds that are large enough to be searched in batches.

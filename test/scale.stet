@@ -118,6 +118,7 @@ type Past =
   | long_list     // It knew many others, and has forgotten them.
   | full_mailbox  // It had many messages queued at once.
   | busy_spell    // It has received many messages about itself, and never finished.
+  | timers        // It has stopped many timers, and many others were freed with two running.
 
 fn Past.lone_survivor(self, size: Int) -> System<Int, Int> {
   var system = System<Int, Int>.new()
@@ -135,6 +136,15 @@ fn Past.lone_survivor(self, size: Int) -> System<Int, Int> {
     :busy_spell => for number in 0..size {
       system.send(survivor, number, [survivor])
       _ = system.receive(survivor)
+    }
+    :timers => {
+      for number in 0..size {
+        other = system.spawn(number)
+        for actor in [survivor, other, other] { system.start(actor) }
+      }
+
+      for _ in 0..size { system.stop(survivor) }
+      check(not system.is_busy(survivor), "an actor is busy after its last stop")
     }
   }
 
