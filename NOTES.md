@@ -1,10 +1,7 @@
 # Notes
 
 ## Open questions about the spec
-- **What may an actor do once it runs?** The spec doesn't say, so the collector assumes the most: it may send any address that it has, including its own, to any actor whose address it has. So a busy actor that only knows a survivor survives too, since it could introduce itself.
-- **Does the outside world send as well as listen?** It's taken to do both. An actor that faces the outside may be woken at any time, and so it keeps every actor that it knows.
-- **May any actor open a way to the outside by itself?** It's taken that none does unless it's marked as facing the outside. So a busy actor that's joined to no survivor is freed, even if it was about to open a file or spawn an actor that faces the outside. The alternative is to keep every actor that can run, and then no busy clique is ever freed.
-- **Should a System refuse another System's addresses?** It can't tell them from its own, so one may silently name an unrelated actor. Refusing them needs an id in every address, which would make addresses larger, and the id would have to come from the caller or a source of random numbers.
+None.
 
 ## Rules that must always hold
 1. An actor that could be woken and pass a message toward the outside is never collected, and nor is one that the outside could get a message to.
@@ -18,6 +15,10 @@
 9. An actor is busy exactly while it's handling a message or has a `start` that hasn't been stopped. So once its last `start` is stopped and its messages are finished, it's idle, in whichever order those came.
 
 ## Other rules
+- A running actor may send any address that it has, including its own, to any actor that it knows. So a busy actor that only knows a survivor survives too.
+- The outside sends as well as listens. An actor that faces it may be woken at any time, and so keeps every actor that it knows.
+- No actor opens a way to the outside unless it's marked as facing it. So a busy actor that's joined to no survivor is freed, whatever it was about to do.
+- An address is only for the System that it came from, and a System needn't check that.
 - A freed actor's queued messages are dropped without being delivered.
 - `why` and `explain` describe the last collection, whatever has changed since, and return none for an actor that was spawned after it.
 - An explanation of an actor that the outside can reach follows a shortest path. Any other is enough to keep its actor, but may not be the shortest.
