@@ -134,7 +134,7 @@ internal spec fn Words.indexes(self) -> [Int] {
   }
 }
 
-inline fn bit(actor: u32) -> u64 { u64(1) << Int(actor % 64) }
+internal inline fn bit(actor: u32) -> u64 { u64(1) << Int(actor % 64) }
 
 // For claims, this is `has` with an answer for every actor.
 internal spec fn Bits.holds(self, actor: u32) -> Bool {
