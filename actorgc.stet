@@ -8,6 +8,7 @@ part collector, slots, tables, model, proofs/collector
 
 import ./address_lists { AddressLists }
 import ./bits { Bits, Words, has_no_repeats, size_by_list }
+import ./explaining
 import ./hands { Hands }
 import ./mail { Letters, Mailbox }
 import ./reasons

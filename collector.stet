@@ -88,7 +88,7 @@ pub fn System.explain(self, address: Address) -> List<Fact>? {
 
   if not (@has(address) and @findings.survives(address.slot)) { return none }
   proof one_address_a_slot(@tables.slots)
-  numbered = @findings.explain(address.slot)
+  numbered = explaining.explain(@findings, address.slot)
   facts = numbered.map(fact => fact.renamed(slot => @tables.slots.address_in(slot)))
   prove facts.map(fact => fact_by_slots(fact)) == numbered
   facts

@@ -3,7 +3,7 @@
 part proofs/rules
 
 import ./bits { Bits }
-import ./reasons { Fact, Place, Reason }
+import ./reasons { Contact, Fact, Place, Reason, Waking }
 
 // All that the rules need to know of one actor. A number that names no actor has the defaults.
 internal spec data Profile {
@@ -122,6 +122,28 @@ internal spec fn World.is_about_survivors(self, fact: Fact<u32>) -> Bool {
     :faces_outside(actor) | :busy(actor) | :has_mail(actor) => @survives(actor)
     :knows(holder, target, _) => @survives(holder) and @survives(target)
   }
+}
+
+// The facts that the two parts of a reason state of their actor.
+internal spec fn waking_fact(waking: Waking<u32>, actor: u32) -> Fact<u32> {
+  match waking {
+    :faces_outside => :faces_outside(actor)
+    :busy => :busy(actor)
+    :has_mail => :has_mail(actor)
+    :known_by(holder, place) => :knows(holder, actor, place)
+  }
+}
+
+internal spec fn contact_fact(contact: Contact<u32>, actor: u32) -> Fact<u32> {
+  match contact {
+    :faces_outside => :faces_outside(actor)
+    :known_by(holder, place) => :knows(holder, actor, place)
+    :knows(target, place) => :knows(actor, target, place)
+  }
+}
+
+internal spec fn named_in(contact: Contact<u32>) -> u32? {
+  if contact is :known_by(other, _) | :knows(other, _) { other } else { none }
 }
 
 // Whether both parts of a reason are true of an actor, and name only survivors.

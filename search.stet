@@ -8,12 +8,13 @@
 // Following an address backward needs an index, which costs more than the rest. So ordinary marking
 // goes first, and only the *strays* are indexed: the wakeable actors that it didn't reach.
 
-part waking, rescue, explaining, search_model, proofs/waking, proofs/rescue, proofs/explaining
+part waking, rescue, search_model, proofs/waking, proofs/rescue
 
 import ./bits { Bits, Words, has_no_repeats, same_size }
+import ./explaining { Reasoned }
 import ./reasons { Contact, Fact, Place, Reason, Waking }
 import ./rules {
-  World, are_enough, nobody_else_runs, nobody_else_survives, surviving_spreads, survivors_can_run,
+  World, named_in, nobody_else_runs, nobody_else_survives, surviving_spreads, survivors_can_run,
   waking_spreads,
 }
 
@@ -292,4 +293,28 @@ internal fn Findings.why(self, actor: u32) -> Reason<u32>? {
 fn Findings.waking(self, actor: u32, waker: u32, place: Place) -> Waking<u32> {
   if @statuses.busy.has(actor) { return :busy }
   if @statuses.has_mail.has(actor) { :has_mail } else { :known_by(waker, place) }
+}
+
+pub Findings is Reasoned {
+  spec fn is_explainable(self) -> Bool { @is_valid() }
+  spec fn vouches_for(self, fact: Fact<u32>) -> Bool { @world.is_about_survivors(fact) }
+
+  spec fn next_step(self, actor: u32) -> u32? {
+    if @statuses.outside.holds(actor) { return none }
+    if @reached.holds(actor) { @link(actor) } else { @strays.get(@link(actor))?.contact }
+  }
+
+  spec fn waking_rank(self, actor: u32) -> Int { rank(@marking_order, actor) }
+
+  spec fn survival_rank(self, actor: u32) -> Int {
+    if @reached.holds(actor) {
+      rank(@marking_order, actor)
+    } else {
+      @marking_order.size + 1 + @turn(actor)
+    }
+  }
+
+  fn reason_of(self, survivor: u32) -> Reason<u32> {
+    @why(survivor) else panic("a reason only names survivors")
+  }
 }

@@ -99,15 +99,6 @@ spec fn Findings.turn(self, actor: u32) -> Int {
   if @strays.get(@link(actor)) is some(stray) { stray.turn } else { 0 }
 }
 
-// Numbers the survivors in the order that they were found to survive, so a contact comes earlier.
-spec fn Findings.survival_rank(self, actor: u32) -> Int {
-  if @reached.holds(actor) {
-    rank(@marking_order, actor)
-  } else {
-    @marking_order.size + 1 + @turn(actor)
-  }
-}
-
 spec fn Findings.has_contact(self, actor: u32) -> Bool {
   @is_stray(actor)
     and @strays.get(@link(actor)) is some(stray)

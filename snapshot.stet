@@ -6,6 +6,7 @@ pub module
 part snapshot_model
 
 import ./bits { Bits, Words, is_ascending }
+import ./explaining
 import ./reasons { Fact, Place, Reason }
 import ./rules { Profile, World, are_enough }
 import ./search { Findings, Graph, Known, Link, Row, Statuses, is_all_known }
@@ -326,5 +327,5 @@ pub fn Verdict.explain(self, actor: u32) -> List<Fact<u32>>? {
   claim if result is some(facts) { are_enough(facts, actor) }
 
   if not @survives(actor) { return none }
-  @findings.explain(actor)
+  explaining.explain(@findings, actor)
 }

@@ -1,6 +1,6 @@
 // Why an explanation's facts are enough. Each of these is about every world in which they're true.
 
-part of search
+part of explaining
 
 spec fn has_all(facts: [Fact<u32>], some_facts: [Fact<u32>]) -> Bool {
   every fact in some_facts { facts.has(fact) }
@@ -29,16 +29,6 @@ proof fn path_ends(steps: [Fact<u32>], facts: [Fact<u32>], last: u32, survivor: 
   require pass_survival(steps, last, survivor)
   require has_all(facts, steps) and facts.has(:faces_outside(last))
   claim are_enough(facts, survivor)
-}
-
-spec fn named_in(contact: Contact<u32>) -> u32? {
-  if contact is :known_by(other, _) | :knows(other, _) { other } else { none }
-}
-
-// A survivor's first step toward the outside.
-spec fn Findings.next_step(self, actor: u32) -> u32? {
-  if @statuses.outside.holds(actor) { return none }
-  if @reached.holds(actor) { @link(actor) } else { @strays.get(@link(actor))?.contact }
 }
 
 spec fn shows_running(facts: [Fact<u32>], actor: u32) -> Bool {
@@ -90,14 +80,13 @@ spec fn pass_running(facts: [Fact<u32>], from: u32, to: u32) -> Bool {
 }
 
 // Whether the facts show that an actor can run, or will once they show it of an earlier waker.
-spec fn Findings.is_shown(self, facts: [Fact<u32>], actor: u32, waker: u32) -> Bool {
+spec fn is_shown(source: any Reasoned, facts: [Fact<u32>], actor: u32, waker: u32) -> Bool {
   shows_running(facts, actor)
-    or (pass_running(facts, waker, actor)
-      and rank(@marking_order, waker) < rank(@marking_order, actor))
+    or (pass_running(facts, waker, actor) and source.waking_rank(waker) < source.waking_rank(actor))
 }
 
 proof fn waking_is_shown(
-  findings: Findings,
+  source: any Reasoned,
   old_facts: [Fact<u32>],
   facts: [Fact<u32>],
   actor: u32,
@@ -111,12 +100,12 @@ proof fn waking_is_shown(
     :has_mail => facts.has(:has_mail(actor))
     :known_by(holder, place) => holder == next
       and facts.has(:knows(holder, actor, place))
-      and rank(findings.marking_order, holder) < rank(findings.marking_order, actor)
+      and source.waking_rank(holder) < source.waking_rank(actor)
   }
 
-  claim findings.is_shown(facts, actor, next)
+  claim is_shown(source, facts, actor, next)
   claim every shown: u32 {
-    if findings.is_shown(old_facts, shown, actor) { findings.is_shown(facts, shown, next) }
+    if is_shown(source, old_facts, shown, actor) { is_shown(source, facts, shown, next) }
   }
 
   prove every world: World {
@@ -128,7 +117,7 @@ proof fn waking_is_shown(
   }
 }
 
-proof fn all_are_shown(findings: Findings, facts: [Fact<u32>], shown: [u32], last: u32) {
-  require shown.has(last) and every actor in shown { findings.is_shown(facts, actor, last) }
+proof fn all_are_shown(source: any Reasoned, facts: [Fact<u32>], shown: [u32], last: u32) {
+  require shown.has(last) and every actor in shown { is_shown(source, facts, actor, last) }
   claim show_running(facts, shown)
 }
