@@ -1,0 +1,42 @@
+// For each actor, a stack of those that have to be kept if it is. The stacks share one list, so
+// they can all be dropped in constant time.
+
+import ./reasons { Contact, Place }
+
+// The actor at the other end of an address, and whether it's the one that holds that address.
+internal data Tie { actor: u32, is_holder: Bool, place: Place }
+
+// Returns why the tie's actor survives, if the one that it's tied to does.
+internal fn Tie.contact(self, survivor: u32) -> Contact<u32> {
+  if @is_holder { :knows(survivor, @place) } else { :known_by(survivor, @place) }
+}
+
+// Entries are numbered from 1, and 0 ends a stack.
+type Entry { tie: Tie, below: Size }
+
+internal type Ties { tops: List<Size> = [], entries: List<Entry> = [] }
+
+internal fn Ties.new() -> Ties { Ties {} }
+
+internal fn Ties.room(self) -> Size { @tops.size }
+
+internal fn Ties.grow_to(edit self, count: Size) { @tops.grow_to(count, 0) }
+
+// After this, an actor's stack has to be opened again before it's used.
+internal fn Ties.clear(edit self) { @entries.clear() }
+
+internal inline fn Ties.open(edit self, owner: u32) { @tops[owner] = 0 }
+
+internal inline fn Ties.has_any(self, owner: u32) -> Bool { @tops[owner] > 0 }
+
+internal inline fn Ties.push(edit self, owner: u32, tie: Tie) {
+  @entries.push(Entry { tie, below: @tops[owner] })
+  @tops[owner] = @entries.size
+}
+
+internal inline fn Ties.pop(edit self, owner: u32) -> Tie? {
+  if not @has_any(owner) { return none }
+  entry = @entries[@tops[owner] - 1]
+  @tops[owner] = entry.below
+  entry.tie
+}

@@ -1,0 +1,114 @@
+// Works out who survives from facts that come one at a time, in any order, and does a constant
+// amount of work in each call. It never takes a fact back, so its answer is for all of them
+// together.
+//
+// It only needs the addresses of the actors that it has *woken*, which are those that could run,
+// and asks for each one's to be read. An address between two of those keeps each if the other is
+// kept. If neither is kept yet, they're *tied* until one is.
+
+import ./grounds { Grounds }
+import ./marks { Marks }
+import ./reasons { Contact, Fact, Place, Waking }
+import ./ties { Tie, Ties }
+
+type Queue { actors: List<u32> = [], done: Size = 0 }
+
+inline fn Queue.push(edit self, actor: u32) { @actors.push(actor) }
+inline fn Queue.get(self, position: Size) -> u32? { @actors.get(@done + position) }
+inline fn Queue.drop_first(edit self) { @done += 1 }
+
+fn Queue.clear(edit self) {
+  @actors.clear()
+  @done = 0
+}
+
+internal type Tracer {
+  grounds: Grounds = Grounds.new(),
+  survivors: Marks = Marks.new(),  // The kept actors again, for the caller to have and add to.
+  ties: Ties = Ties.new(),
+  unread: Queue = Queue {},     // The woken actors whose addresses haven't been asked for.
+  spreading: Queue = Queue {},  // The kept actors that still have ties.
+}
+
+internal fn Tracer.new() -> Tracer { Tracer {} }
+
+// There's room for the actors below this.
+internal fn Tracer.room(self) -> Int { min(@grounds.room(), min(@survivors.room(), @ties.room())) }
+
+internal fn Tracer.grow_to(edit self, count: Size) {
+  @grounds.grow_to(count)
+  @survivors.grow_to(count)
+  @ties.grow_to(count)
+}
+
+// Forgets every fact.
+internal fn Tracer.clear(edit self) {
+  @grounds.clear()
+  @survivors.clear()
+  @ties.clear()
+  @unread.clear()
+  @spreading.clear()
+}
+
+// An address is ignored if its holder hasn't been woken, since it will be read if that changes.
+internal inline fn Tracer.note(edit self, fact: Fact<u32>) {
+  match fact {
+    :faces_outside(actor) => {
+      @wake(actor, :faces_outside)
+      @keep(actor, :faces_outside)
+    }
+    :busy(actor) => @wake(actor, :busy)
+    :has_mail(actor) => @wake(actor, :has_mail)
+    :knows(holder, target, place) => if @grounds.has_woken(holder) { @join(holder, target, place) }
+  }
+}
+
+// Returns a woken actor, whose addresses the caller then has to note. Each is returned once.
+internal inline fn Tracer.next_to_read(edit self) -> u32? {
+  holder = try @unread.get(0)
+  @unread.drop_first()
+  holder
+}
+
+// Does one piece of the work of following ties, or returns false if there's none to do.
+internal inline fn Tracer.spread(edit self) -> Bool {
+  survivor = @spreading.get(0) else return false
+  match @ties.pop(survivor) {
+    some(tie) => @keep(tie.actor, tie.contact(survivor))
+    none => @spreading.drop_first()
+  }
+
+  true
+}
+
+// Hands over the answer, once there's nothing left to read or spread, and starts again. It takes
+// the caller's old tables in exchange, so that none has to be allocated or freed.
+internal fn Tracer.conclude(edit self, edit grounds: Grounds, edit survivors: Marks) {
+  swap(edit @grounds, edit grounds)
+  swap(edit @survivors, edit survivors)
+  @clear()
+}
+
+fn Tracer.join(edit self, holder: u32, target: u32, place: Place) {
+  @wake(target, :known_by(holder, place))
+  if @grounds.has_kept(holder) {
+    @keep(target, :known_by(holder, place))
+  } else if @grounds.has_kept(target) {
+    @keep(holder, :knows(target, place))
+  } else {
+    @ties.push(holder, Tie { actor: target, is_holder: false, place })
+    @ties.push(target, Tie { actor: holder, is_holder: true, place })
+  }
+}
+
+inline fn Tracer.wake(edit self, actor: u32, waking: Waking<u32>) {
+  if not @grounds.wake(actor, waking) { return }
+  @ties.open(actor)
+  @unread.push(actor)
+}
+
+inline fn Tracer.keep(edit self, actor: u32, contact: Contact<u32>) {
+  if not @grounds.keep(actor, contact) { return }
+  @survivors.add(actor)
+  if @ties.has_any(actor) { @spreading.push(actor) }
+}
