@@ -4,16 +4,16 @@
 
 pub module
 
-part collector, slots, tables, model, proofs/collector
+part collector, reading, slots, tables, model, proofs/collector
 
 import ./address_lists { AddressLists }
 import ./bits { Bits, Words, has_no_repeats, size_by_list }
 import ./explaining
 import ./hands { Hands }
-import ./mail { Letters, Mailbox }
+import ./mail { Bookmark, Letters, Mailbox }
 import ./reasons
 import ./rules { Profile, World, are_enough, plain_cases, surviving_spreads }
-import ./search { Findings, Graph, Known, Row, Statuses, is_all_known }
+import ./search { Findings, Graph, Known, Link, Row, Statuses, is_all_known }
 import ./slot_sets { with_address, with_addresses, without_address }
 import ./starts { Starts }
 

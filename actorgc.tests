@@ -294,3 +294,51 @@ test "repeating calls adds nothing for a collection to read but mail" (
     }
   }
 }
+
+// Returns the next address, or none at the end.
+fn read_next(edit system: Named, edit reading: Reading) -> Link? {
+  system.tables.lists.settle()
+  loop {
+    match system.tables.read_on(edit reading) {
+      :address(link) => return link
+      :nothing => {}
+      :end => return none
+    }
+  }
+}
+
+test "forgetting one address doesn't hide another from a reading" {
+  var system = party()
+  everyone = system.addresses()
+  (door, forgotten, read_first) = (everyone[0], everyone[each(1..=12)], each(1..=12))
+  system.tables.lists.settle()
+  var reading = system.tables.start_reading(door.slot), found = List<u32>()
+  while read_next(edit system, edit reading) is some(link) {
+    found.push(link.actor)
+    if found.size == read_first { system.forget(door, forgotten) }
+  }
+
+  expect system.address_list(door).all(guest => found.has(guest.slot)) and found.size <= 12
+}
+
+test "a reading keeps its place in a mailbox while messages come and go" {
+  var system = party()
+  everyone = system.addresses()
+  (reader, read_first, received) = (everyone[12], each(1..=6), each(0..=3))
+  for pair in everyone[..6].chunks(2) { system.send(reader, 0, pair) }
+  var reading = system.tables.start_reading(reader.slot), found = List<u32>()
+  while read_next(edit system, edit reading) is some(link) {
+    found.push(link.actor)
+    if found.size != read_first { continue }
+    for _ in 0..received {
+      _ = system.receive(reader)
+      reading.lose_oldest()
+    }
+
+    system.send(everyone[11], 0, [everyone[11]])  // This takes a letter that was just freed.
+    system.send(reader, 0, everyone[6..8])
+  }
+
+  slots = everyone[..8].map(actor => actor.slot)
+  expect found == slots[..read_first] + slots[max(read_first, 2 * received)..]
+}

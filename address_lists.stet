@@ -95,7 +95,7 @@ inline fn AddressLists.put_off(edit self, change: Change) {
   if @pending.size == batch_size { @settle() }
 }
 
-// Makes the pending changes. Call this before `read`, `clear` or reading the rows.
+// Makes the pending changes. Call this before `read`, `count`, `get`, `clear` or reading the rows.
 internal fn AddressLists.settle(edit self) {
   proved require @is_valid()
   claim @is_valid() and @is_settled() and @rows.size == old @rows.size
@@ -128,6 +128,24 @@ internal inline fn AddressLists.read(self, holder: u32, edit known: Known) {
   known.reset(row, has_fourth: not @is_long.has(holder))
   if @is_long.has(holder) {
     @tails[row[3]].each(target => known.add(target, :address_list))
+  }
+}
+
+internal inline fn AddressLists.count(self, holder: u32) -> Int {
+  claim if @is_valid() and @is_settled() { result == @list(holder).size }
+
+  if @is_long.has(holder) { 3 + @tails[@rows[holder][3]].size() } else { @short_size(holder) }
+}
+
+internal inline fn AddressLists.get(self, holder: u32, position: Size) -> u32? {
+  claim if @is_valid() and @is_settled() { result == @list(holder).get(position) }
+
+  if position >= @count(holder) { return none }
+  row = @rows[holder]
+  if position >= 3 and @is_long.has(holder) {
+    @tails[row[3]].get(position - 3)
+  } else {
+    row[position]
   }
 }
 

@@ -69,6 +69,26 @@ internal inline fn Hands.read(self, holder: u32, edit known: Known) {
   }
 }
 
+internal inline fn Hands.count(self, holder: u32) -> Size {
+  claim result == @items(holder).size
+
+  if @has_earlier.has(holder) and @earlier.get(holder) is some(addresses) {
+    return addresses.size()
+  }
+
+  if holder == @latest { @latest_addresses.size() } else { 0 }
+}
+
+internal inline fn Hands.get(self, holder: u32, position: Size) -> u32? {
+  claim result == @items(holder).get(position)
+
+  if @has_earlier.has(holder) and @earlier.get(holder) is some(addresses) {
+    return addresses.get(position)
+  }
+
+  if holder == @latest { @latest_addresses.get(position) } else { none }
+}
+
 internal spec fn Hands.items(self, holder: u32) -> [u32] {
   if @earlier.get(holder) is some(addresses) { return addresses.items() }
   if holder == @latest { @latest_addresses.items() } else { [] }

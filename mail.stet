@@ -120,6 +120,24 @@ internal inline fn Letters.each(self, mailbox: Mailbox, visit: fn(Int, Item)) {
   }
 }
 
+// A place in a mailbox, which stays good while more items join it.
+internal data Bookmark {
+  passed: Size = 0,  // How many items come before it.
+  letter: Size = 0,  // The letter of the last of those, if there are any.
+}
+
+// Returns the item just after a bookmark, and a bookmark that's past it.
+internal inline fn Letters.next(
+  self,
+  mailbox: Mailbox,
+  bookmark: Bookmark,
+) -> (read Item, Bookmark)? {
+  if bookmark.passed >= @count(mailbox) { return none }
+  letter = @letters[if bookmark.passed == 0 { mailbox } else { bookmark.letter }].next
+  item = @letters[letter].item else panic("a mailbox has no spare letters")
+  (item, Bookmark { passed: bookmark.passed + 1, letter })
+}
+
 internal inline fn Letters.prefetch(self, mailbox: Mailbox) { @letters.prefetch(mailbox) }
 
 // A mailbox's items, oldest first.

@@ -35,6 +35,16 @@ internal inline fn SlotSet.last(self) -> u32 {
   }
 }
 
+internal inline fn SlotSet.get(self, position: Size) -> u32? {
+  claim result == @items().get(position)
+
+  if position >= @size() { return none }
+  match self {
+    :few(few) => few.slots[position]
+    :many(set) => set.key_at(position)
+  }
+}
+
 internal inline fn SlotSet.each(self, visit: fn(u32)) {
   match self {
     :few(few) => for target in few.slots[..few.size] { visit(target) }
