@@ -4,13 +4,14 @@
 
 pub module
 
-part collector, reading, slots, tables, model, proofs/collector
+part collector, reading, slots, steps, tables, model, proofs/collector
 
 import ./address_lists { AddressLists }
 import ./bits { Bits, Words, has_no_repeats, size_by_list }
 import ./explaining
 import ./hands { Hands }
 import ./mail { Bookmark, Letters, Mailbox }
+import ./marks { Marks }
 import ./reasons
 import ./rules { Profile, World, are_enough, plain_cases, surviving_spreads }
 import ./search { Findings, Graph, Known, Link, Row, Statuses, is_all_known }
@@ -44,7 +45,8 @@ SystemError is Shown {
 
 pub type System<State: Owned, Body: Owned> {
   tables: Tables<State, Body> = Tables {},
-  findings: Findings = Findings.new(),  // These are from the last collection.
+  findings: Findings = Findings.new(),  // These are from the last full collection.
+  unswept: Size = 0,  // Each actor that's gone comes before this position in the slots' order.
 }
   claim @tables.is_valid()
   // No actor holds the address of one that has been freed.
@@ -67,14 +69,16 @@ pub fn System.new() -> System<State, Body> {
   System {}
 }
 
-pub fn System.actor_count(self) -> Size { @tables.slots.order.size }
+pub fn System.actor_count(self) -> Size { @tables.slots.order.size - @tables.slots.gone_count }
 
 // Returns the address of every actor, in no particular order.
 pub fn System.addresses(self) -> List<Address> {
   claim every address: Address { result.has(address) == @has(address) }
   claim result.size == @actor_count() and has_no_repeats(slots_of(result))
 
-  @tables.slots.order.map(slot => @tables.slots.address_in(slot))
+  var addresses = @tables.slots.order.map(slot => @tables.slots.address_in(slot))
+  if @tables.slots.gone_count > 0 { addresses.retain(address => @has(address)) }
+  addresses
 }
 
 pub inline fn System.has(self, address: Address) -> Bool {
@@ -245,8 +249,7 @@ pub fn System.receive(edit self, address: Address) -> Message<Body>? fails Syste
   slot = @slot_of(address)
   if not @tables.statuses.has_mail.has(slot) { return none }
 
-  (message, was_last) = @tables.letters.pop(@tables.actors[slot].mailbox)
-  if was_last { @tables.statuses.has_mail.remove(slot) }
+  message = @tables.take_oldest(slot)
   @tables.handling.add(slot)
   @tables.statuses.busy.add(slot)
   take_in_hand(edit @tables.hands, slot, message.addresses)

@@ -342,3 +342,26 @@ test "a reading keeps its place in a mailbox while messages come and go" {
   slots = everyone[..8].map(actor => actor.slot)
   expect found == slots[..read_first] + slots[max(read_first, 2 * received)..]
 }
+
+test "actors that are gone are hidden at once, and are each returned once" {
+  var system = Named.new()
+  door = system.spawn("door", faces_outside: true)
+  ghosts = List.filled_by(5, _ => system.spawn("ghost"))
+  for ghost in ghosts { system.send(ghosts[3], 0, [ghost]) }
+  system.tables.slots.spared.grow_to(6)
+  system.tables.slots.spared.add(door.slot)
+  (system.tables.slots.gone_count, system.unswept) = (5, 6)
+  expect system.addresses() == [door] and system.actor_count() == 1
+  expect system.start(ghosts[0]) fails :no_such_actor(_)
+
+  budget = each(0..20)
+  var freed = system.tables.sweep_gone(edit system.unswept, edit system.findings, budget)
+  expect freed.size <= budget
+  late = system.spawn("late")
+  system.learn(door, late)
+  expect system.actor_count() == 2 and ghosts.all(ghost => not system.has(ghost))
+
+  freed.append(system.collect())
+  expect freed.size == 5 and Set.of(freed.map(each => each.address)) == Set.of(ghosts)
+  expect system.addresses() == [door, late] and system.tables.letters.in_use() == 0
+}

@@ -44,15 +44,17 @@ pub fn System.collect(edit self) -> ignorable List<Freed<State>> {
   }
 
   @tables.lists.settle()
+  gone = @tables.sweep_all_gone(@unswept, edit @findings)
   proof same_world(@tables, old @tables)
   proof world_is_whole(@tables)
   survivor_count = @findings.search(@tables)
   proof surviving_spreads(@findings.world)
   proof plain_cases(@findings.world)
   spec searched = @tables
-  freed = @tables.sweep(@findings.survivor_bits(), survivor_count)
+  var freed = @tables.sweep(@findings.survivor_bits(), survivor_count)
   proof survivors_keep_their_addresses(searched, @tables)
   proof nothing_dangles(searched, @tables)
+  freed.append(gone)
   freed
 }
 

@@ -262,6 +262,13 @@ internal fn Findings.survives(self, actor: u32) -> Bool {
   actor < @links.size and @survivors.has(actor)
 }
 
+// Clears the marks of an actor that's freed without a search, since the next search wouldn't. The
+// findings can't explain anyone after that.
+internal inline fn Findings.unmark(edit self, actor: u32) {
+  if actor / 64 < @survivors.words.size { @survivors.remove(actor) }
+  if actor / 64 < @reached.words.size { @reached.remove(actor) }
+}
+
 internal fn Findings.survivor_bits(self) -> read Bits { @survivors }
 
 internal fn Findings.why(self, actor: u32) -> Reason<u32>? {

@@ -46,6 +46,11 @@ type Slots {
 
   // The slots that are in use, without gaps, so a collection doesn't pay for those that aren't.
   order: List<u32> = [],
+
+  // A collection in steps leaves actors that are *gone*: their addresses name nobody, but their
+  // slots are in use until it has returned them. While there are any, `spared` has all the others.
+  gone_count: Size = 0,
+  spared: Marks = Marks.new(),
 }
   claim @generations.small.size <= 64 * @has_first.words.size
 
@@ -54,10 +59,12 @@ inline fn Slots.count(self) -> Size { @generations.small.size }
 inline fn Slots.has(self, address: Address) -> Bool {
   claim result == @holds(address)
 
-  if address.slot >= @count() { return false }
+  if address.slot >= @count() or @has_lost(address.slot) { return false }
   if address.generation == 0 { return @has_first.has(address.slot) }
   @generations.get(address.slot) == address.generation
 }
+
+inline fn Slots.has_lost(self, slot: u32) -> Bool { @gone_count > 0 and not @spared.has(slot) }
 
 inline fn Slots.address_in(self, slot: u32) -> Address {
   Address { slot, generation: @generations.get(slot) }
@@ -86,6 +93,11 @@ inline fn Slots.occupy(edit self) -> Address fails SystemError {
   address = @vacancies.pop() else { @add() }
   @generations.set(address.slot, address.generation)
   @order.push(address.slot)
+  if @gone_count > 0 {
+    @spared.grow_to(@count())
+    @spared.add(address.slot)
+  }
+
   address
 }
 
@@ -97,7 +109,8 @@ fn Slots.add(edit self) -> Address fails SystemError {
   Address { slot, generation: 0 }
 }
 
-// Frees the slot at a position of `order`, and returns the address that it had.
+// Frees the slot at a position of `order`, and returns the address that it had. If any actors are
+// gone, it has to be one of theirs.
 inline fn Slots.vacate(edit self, position: Size) -> Address {
   proved require @is_valid()
   claim @is_valid() and @remembers(old self)
@@ -116,6 +129,7 @@ inline fn Slots.vacate(edit self, position: Size) -> Address {
   address = @address_in(@order[position])
   @order[position] = @order[@order.size - 1]
   @order.pop()
+  if @gone_count > 0 { @gone_count -= 1 }
   @has_first.remove(address.slot)
   @generations.set(address.slot, 0)
 

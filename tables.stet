@@ -42,3 +42,9 @@ fn Tables.turn(edit self, slot: u32, faces_outside: Bool) {
 inline fn Tables.rest_if_done(edit self, slot: u32) {
   if not (@handling.has(slot) or @starts.has_any(slot)) { @statuses.busy.remove(slot) }
 }
+
+inline fn Tables.take_oldest(edit self, slot: u32) -> Message<Body> {
+  (message, was_last) = @letters.pop(@actors[slot].mailbox)
+  if was_last { @statuses.has_mail.remove(slot) }
+  message
+}
