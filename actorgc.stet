@@ -4,11 +4,12 @@
 
 pub module
 
-part collector, reading, slots, steps, tables, model, proofs/collector
+part collector, reading, slots, steps, survey, tables, model, proofs/collector
 
 import ./address_lists { AddressLists }
 import ./bits { Bits, Words, has_no_repeats, size_by_list }
 import ./explaining
+import ./grounds { Grounds }
 import ./hands { Hands }
 import ./mail { Bookmark, Letters, Mailbox }
 import ./marks { Marks }
@@ -17,6 +18,7 @@ import ./rules { Profile, World, are_enough, plain_cases, surviving_spreads }
 import ./search { Findings, Graph, Known, Link, Row, Statuses, is_all_known }
 import ./slot_sets { with_address, with_addresses, without_address }
 import ./starts { Starts }
+import ./tracer { Tracer }
 
 // Names an actor. Once that actor is freed, the address never names another. Nothing ties it to one
 // System, so use it only with the one that it came from.
@@ -46,6 +48,9 @@ SystemError is Shown {
 pub type System<State: Owned, Body: Owned> {
   tables: Tables<State, Body> = Tables {},
   findings: Findings = Findings.new(),  // These are from the last full collection.
+  grounds: Grounds = Grounds.new(),     // These are from the last collection that decided in steps.
+  last_was_in_steps: Bool = false,
+  survey: Survey = Survey {},
   unswept: Size = 0,  // Each actor that's gone comes before this position in the slots' order.
 }
   claim @tables.is_valid()
@@ -61,7 +66,11 @@ pub type System<State: Owned, Body: Owned> {
     if fails { identical(self, old self) }
   }
   // `why` and `explain` describe the last collection, whatever has changed since.
-  claim every pub method except [state, collect] { identical(@findings, old @findings) }
+  claim every pub method except [state, collect, collect_step] {
+    identical(@findings, old @findings)
+      and identical(@grounds, old @grounds)
+      and @last_was_in_steps == old @last_was_in_steps
+  }
 
 pub fn System.new() -> System<State, Body> {
   claim result.actor_count() == 0
@@ -89,7 +98,7 @@ pub inline fn System.has(self, address: Address) -> Bool {
 }
 
 // Adds an idle actor that knows nobody. Unless it faces the outside, give it a reason to live
-// before the next collection, as by having its parent `learn` it.
+// before the next collection or step, as by having its parent `learn` it.
 pub fn System.spawn(edit self, take state: State, faces_outside: Bool = false) -> Address
     fails SystemError {
   claim fails
@@ -110,6 +119,7 @@ pub fn System.spawn(edit self, take state: State, faces_outside: Bool = false) -
   if address.slot == @tables.actors.size { @tables.add_slot() }
   @tables.actors[address.slot].state = state
   if faces_outside { @tables.turn(address.slot, true) }
+  if @survey.is_listening() { @survey.hear_spawn(address.slot, faces_outside) }
   address
 }
 
@@ -142,6 +152,7 @@ pub fn System.set_faces_outside(edit self, address: Address, faces_outside: Bool
   claim @tables.changes_only(address, old @tables)
 
   @tables.turn(@slot_of(address), faces_outside)
+  if faces_outside and @survey.is_listening() { @survey.hear(:faces_outside(address.slot)) }
 }
 
 // Adds `target` to an actor's address list, unless it's there already.
@@ -157,6 +168,9 @@ pub fn System.learn(edit self, holder: Address, target: Address) fails SystemErr
 
   target_slot = @slot_of(target)
   @tables.lists.add(@slot_of(holder), target_slot)
+  if @survey.is_listening() {
+    @survey.hear(:knows(holder.slot, target_slot, :address_list))
+  }
 }
 
 // Removes `target` from an actor's address list, if it's there.
@@ -209,6 +223,7 @@ pub fn System.send(
   for address in addresses { _ = @slot_of(address) }
   slot = @slot_of(recipient)
   @tables.actors.prefetch(slot)
+  if @survey.is_listening() { @survey.hear_send(slot, addresses) }
   newest = @tables.letters.open(Message { body, addresses })
   if not @tables.statuses.has_mail.add(slot) {
     @tables.letters.join(@tables.actors[slot].mailbox, newest)
@@ -253,6 +268,7 @@ pub fn System.receive(edit self, address: Address) -> Message<Body>? fails Syste
   @tables.handling.add(slot)
   @tables.statuses.busy.add(slot)
   take_in_hand(edit @tables.hands, slot, message.addresses)
+  if @survey.is_listening() { @survey.hear_receive(slot, message.addresses) }
   message
 }
 
@@ -280,6 +296,7 @@ pub fn System.start(edit self, address: Address) fails SystemError {
   slot = @slot_of(address)
   @tables.starts.add(slot)
   @tables.statuses.busy.add(slot)
+  if @survey.is_listening() { @survey.hear(:busy(slot)) }
 }
 
 // Ends one piece of an actor's own work, but not its handling of a message.

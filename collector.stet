@@ -9,7 +9,8 @@ pub type Fact = reasons.Fact<Address>
 pub data Freed<State: Owned> { address: Address, state: State }
 
 // Frees every actor that can never communicate with the outside, along with its mail, and returns
-// them in no particular order. Busy actors may be among them, so stop running those.
+// them in no particular order. Busy actors may be among them, so stop running those. It ends any
+// collection in steps, and also returns the actors that were gone but not yet returned.
 pub fn System.collect(edit self) -> ignorable List<Freed<State>> {
   claim terminates
   claim every each in result { @has_expired(each.address) }
@@ -44,6 +45,8 @@ pub fn System.collect(edit self) -> ignorable List<Freed<State>> {
   }
 
   @tables.lists.settle()
+  @survey.end()
+  @last_was_in_steps = false
   gone = @tables.sweep_all_gone(@unswept, edit @findings)
   proof same_world(@tables, old @tables)
   proof world_is_whole(@tables)
@@ -68,12 +71,18 @@ pub fn System.why(self, address: Address) -> Reason? {
   }
 
   if not @has(address) { return none }
-  reason = try @findings.why(address.slot)
+  reason = try if @last_was_in_steps {
+    @grounds.why(address.slot)
+  } else {
+    @findings.why(address.slot)
+  }
+
   reason.renamed(slot => @tables.slots.address_in(slot))
 }
 
 // Returns facts that held at the last collection and were enough to keep an actor, starting from
-// the outside. It's none whenever `why` is, and takes time in proportion to their number.
+// the outside. It's none whenever `why` is, and takes time in proportion to their number. After
+// a collection in steps, each held at some time from its beginning to its decision.
 pub fn System.explain(self, address: Address) -> List<Fact>? {
   claim terminates
   claim (result is not none) == @is_survivor(address)
@@ -88,9 +97,14 @@ pub fn System.explain(self, address: Address) -> List<Fact>? {
     are_enough(facts.map(fact => fact_by_slots(fact)), address.slot)
   }
 
-  if not (@has(address) and @findings.survives(address.slot)) { return none }
+  if @why(address) is none { return none }
   proof one_address_a_slot(@tables.slots)
-  numbered = explaining.explain(@findings, address.slot)
+  numbered = if @last_was_in_steps {
+    explaining.explain(@grounds, address.slot)
+  } else {
+    explaining.explain(@findings, address.slot)
+  }
+
   facts = numbered.map(fact => fact.renamed(slot => @tables.slots.address_in(slot)))
   prove facts.map(fact => fact_by_slots(fact)) == numbered
   facts

@@ -33,3 +33,9 @@ internal fn Marks.clear(edit self) {
   @round += 1
   @count = 0
 }
+
+internal spec fn Marks.holds(self, actor: u32) -> Bool {
+  actor / 64 < @words.size
+    and @words[actor / 64].round == @round
+    and has_bit(@words[actor / 64].bits, Int(actor % 64))
+}

@@ -142,6 +142,13 @@ internal spec fn contact_fact(contact: Contact<u32>, actor: u32) -> Fact<u32> {
   }
 }
 
+internal spec fn named_by(fact: Fact<u32>) -> [u32] {
+  match fact {
+    :faces_outside(actor) | :busy(actor) | :has_mail(actor) => [actor]
+    :knows(holder, target, _) => [holder, target]
+  }
+}
+
 internal spec fn named_in(contact: Contact<u32>) -> u32? {
   if contact is :known_by(other, _) | :knows(other, _) { other } else { none }
 }

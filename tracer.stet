@@ -81,12 +81,11 @@ internal inline fn Tracer.spread(edit self) -> Bool {
   true
 }
 
-// Hands over the answer, once there's nothing left to read or spread, and starts again. It takes
+// Hands over the answer, once there's nothing left to read or spread. It takes
 // the caller's old tables in exchange, so that none has to be allocated or freed.
 internal fn Tracer.conclude(edit self, edit grounds: Grounds, edit survivors: Marks) {
   swap(edit @grounds, edit grounds)
   swap(edit @survivors, edit survivors)
-  @clear()
 }
 
 fn Tracer.join(edit self, holder: u32, target: u32, place: Place) {

@@ -1,0 +1,106 @@
+// The part of a collection in steps that comes before its decision. It goes through the tables and
+// tells a tracer what it finds, and each call between steps tells it what that call has made true.
+// So the tracer only hears of what was true at some time, and by the end it has heard all that
+// matters of what's true then.
+
+part of actorgc
+
+// The actors that face the outside go first, since those that they reach need no ties.
+type Stage = off | from_outside | from_active
+
+type Survey {
+  stage: Stage = :off,
+  unvisited: Size = 0,  // The stage has yet to look at this many actors, at the front of the order.
+  reading: Reading? = none,
+  tracer: Tracer = Tracer.new(),
+}
+
+// How many slots the tracer's tables grow by for each unit of a budget, if few are vacant.
+const growth_per_unit = 4
+
+inline fn Survey.is_listening(self) -> Bool { @stage is :from_outside | :from_active }
+
+// Works until it has spent the budget, or is ready to decide. Returns how much is left.
+fn Survey.run<State: Owned, Body: Owned>(
+  edit self,
+  tables: Tables<State, Body>,
+  budget: Size,
+) -> Size {
+  var left = budget
+  while left > 0 and @advance(tables) { left -= 1 }
+  left
+}
+
+// Does one unit of work, or returns false if it's ready to decide. One that's off makes room
+// for every slot, and then begins.
+inline fn Survey.advance<State: Owned, Body: Owned>(
+  edit self,
+  tables: Tables<State, Body>,
+) -> Bool {
+  if not @is_listening() {
+    @make_room(tables.slots)
+  } else if @unvisited > 0 {
+    @visit_next(tables)
+  } else if @tracer.spread() {} else if @reading is not none {
+    @read_on(tables)
+  } else if @tracer.next_to_read() is some(holder) {
+    @reading = tables.start_reading(holder)
+  } else if @stage is :from_outside {
+    (@stage, @unvisited) = (:from_active, tables.slots.order.size)
+  } else {
+    return false
+  }
+
+  true
+}
+
+// Vacant slots need room too, but mustn't add to the budget that a collection needs.
+fn Survey.make_room(edit self, slots: Slots) {
+  growth = growth_per_unit * slots.count().ceil_div(slots.order.size + 1)
+  @tracer.grow_to(min(@tracer.room() + growth, slots.count()))
+  if @tracer.room() >= slots.count() { (@stage, @unvisited) = (:from_outside, slots.order.size) }
+}
+
+inline fn Survey.visit_next<State: Owned, Body: Owned>(edit self, tables: Tables<State, Body>) {
+  @unvisited -= 1
+  slot = tables.slots.order[@unvisited]
+  if tables.statuses.outside.has(slot) { @tracer.note(:faces_outside(slot)) }
+  if @stage is :from_outside { return }
+  if tables.statuses.busy.has(slot) { @tracer.note(:busy(slot)) }
+  if tables.statuses.has_mail.has(slot) { @tracer.note(:has_mail(slot)) }
+}
+
+inline fn Survey.read_on<State: Owned, Body: Owned>(edit self, tables: Tables<State, Body>) {
+  edit reading = @reading else return
+  match tables.read_on(edit reading) {
+    :address(link) => @tracer.note(:knows(reading.holder, link.actor, link.place))
+    :nothing => {}
+    :end => @reading = none
+  }
+}
+
+fn Survey.end(edit self) {
+  @stage = :off
+  @reading = none
+  @tracer.clear()
+}
+
+// The calls between steps use the rest, while it's listening. They aren't inlined, so that a
+// runtime that takes no steps only pays for that test.
+fn Survey.hear(edit self, fact: reasons.Fact<u32>) { @tracer.note(fact) }
+
+fn Survey.hear_spawn(edit self, slot: u32, faces_outside: Bool) {
+  @tracer.grow_to(Int(slot) + 1)
+  if faces_outside { @hear(:faces_outside(slot)) }
+}
+
+fn Survey.hear_send(edit self, recipient: u32, addresses: [Address]) {
+  @hear(:has_mail(recipient))
+  for address in addresses { @hear(:knows(recipient, address.slot, :mailbox)) }
+}
+
+fn Survey.hear_receive(edit self, recipient: u32, addresses: [Address]) {
+  @hear(:busy(recipient))
+  for address in addresses { @hear(:knows(recipient, address.slot, :address_list)) }
+  if edit @reading is some(reading) and reading.holder == recipient { reading.lose_oldest() }
+}

@@ -1,0 +1,207 @@
+// Collections in steps. In each test, Screen faces the outside and knows a long chain of idle
+// actors.
+import ../actorgc { Address, Freed, System }
+
+type Scene { system: System<Text, Int>, screen: Address, head: Address, tail: Address }
+
+const long = 100_000
+
+fn Scene.new(length: Size = long) -> Scene {
+  var system = System<Text, Int>.new()
+  screen = system.spawn("Screen", faces_outside: true)
+  chain = List.filled_by(length, _ => system.spawn("Link"))
+  for i, link in chain {
+    system.learn(if i == 0 { screen } else { chain[i - 1] }, link)
+  }
+
+  Scene { system, screen, head: chain[0], tail: chain[length - 1] }
+}
+
+fn Scene.step_to_end(edit self, budget: Size = 100) -> List<Freed<Text>> {
+  var freed = List<Freed<Text>>()
+  loop {
+    step = @system.collect_step(budget)
+    expect step.freed.size <= budget
+    freed.extend(step.freed)
+    if step.has_ended { return freed }
+  }
+}
+
+fn Scene.story(self, actor: Address) -> Text? {
+  facts = try @system.explain(actor)
+  facts.map(fact => fact.sentence(each => @system.state(each) else "?")).join(" ")
+}
+
+fn Scene.add_ring(edit self) -> List<Address> {
+  ring = List.filled_by(long, _ => @system.spawn("Ring"))
+  for i, actor in ring {
+    @system.learn(actor, ring[(i + 1) % long])
+    @system.start(actor)
+  }
+
+  ring
+}
+
+fn names(freed: [Freed<Text>]) -> List<Text> { freed.map(each => each.state).sorted() }
+
+fn expect_once_each(freed: [Freed<Text>], actors: [Address]) {
+  expect freed.size == actors.size and Set.of(freed.map(each => each.address)) == Set.of(actors)
+}
+
+test "steps of any size free a spinner and a sleeper, and keep a reporter" {
+  var scene = Scene.new()
+  spinner = scene.system.spawn("Spinner")
+  reporter = scene.system.spawn("Reporter")
+  scene.system.send(spinner, 0, [spinner])
+  scene.system.send(reporter, 0, [scene.screen])
+  scene.system.learn(scene.system.spawn("Sleeper"), scene.screen)
+
+  budget = each(100, 1, 1_000_000_000)
+  nothing = scene.system.collect_step(0)
+  expect nothing.freed.is_empty() and not nothing.has_ended
+
+  first = scene.system.collect_step(budget)
+  expect first.has_ended == (budget > 100)
+  freed = if first.has_ended { first.freed } else { first.freed + scene.step_to_end(budget) }
+  expect names(freed) == ["Sleeper", "Spinner"]
+  expect scene.story(reporter)
+    == "Screen faces the outside. A message for Reporter mentions Screen. Reporter has mail."
+}
+
+test "an address that's passed back and forth between steps is never missed" {
+  var scene = Scene.new(), ended = 0
+  token = scene.system.spawn("Token")
+  var holder = scene.tail, other = scene.screen
+  scene.system.learn(holder, token)
+  while ended < 3 {
+    step = scene.system.collect_step(100)
+    expect step.freed.is_empty()
+    ended += Int(step.has_ended)
+
+    while scene.system.receive(holder) is not none {}
+    scene.system.send(other, 0, [token])
+    scene.system.forget(holder, token)
+    scene.system.finish(holder)
+    (holder, other) = (other, holder)
+  }
+}
+
+test "a busy clique can't save itself by chatting and spawning between steps" {
+  var scene = Scene.new(), freed = List<Freed<Text>>()
+  var player = scene.system.spawn("Ping"), partner = scene.system.spawn("Pong")
+  var clique: List<Address> = [player, partner]
+  scene.system.learn(player, partner)
+  scene.system.learn(partner, player)
+  scene.system.send(player, 0)
+  loop {
+    step = scene.system.collect_step(100)
+    freed.extend(step.freed)
+    if step.has_ended { break }
+    if not scene.system.has(player) { continue }
+
+    expect scene.system.receive(player) is not none
+    helper = scene.system.spawn("Helper")
+    clique.push(helper)
+    scene.system.learn(player, helper)
+    scene.system.learn(helper, player)
+    scene.system.send(partner, 0)
+    scene.system.finish(player)
+    (player, partner) = (partner, player)
+  }
+
+  expect clique.size > 1000
+  expect_once_each(freed, clique)
+}
+
+// Returns Waker and Alarm.
+fn Scene.add_alarm(edit self) -> (Address, Address) {
+  (waker, alarm) = (@system.spawn("Waker"), @system.spawn("Alarm"))
+  @system.learn(waker, alarm)
+  @system.learn(alarm, @screen)
+  @system.learn(alarm, @system.spawn("Note"))
+  (waker, alarm)
+}
+
+test "starting an actor between steps saves those that it could wake" {
+  var scene = Scene.new()
+  (waker, alarm) = scene.add_alarm()
+  expect scene.system.collect_step(100).freed.is_empty()
+  scene.system.start(waker)
+  expect scene.step_to_end().is_empty()
+  expect scene.story(alarm)
+    == "Screen faces the outside. Alarm knows Screen. Waker knows Alarm. Waker is busy."
+}
+
+test "a start either comes in time to save three actors, or is refused" {
+  var outcomes = Set<Bool>()
+  for steps in 1..1000 {
+    var scene = Scene.new(20), freed = List<Freed<Text>>(), has_ended = false
+    (waker, _) = scene.add_alarm()
+    for _ in 0..steps {
+      step = scene.system.collect_step(1)
+      freed.extend(step.freed)
+      has_ended = step.has_ended
+    }
+
+    var is_refused = false
+    scene.system.start(waker) catch :no_such_actor(_) { is_refused = true }
+    if not has_ended { freed.append(scene.step_to_end(1)) }
+    expect names(freed).join(" ") == if is_refused { "Alarm Note Waker" } else { "" }
+    outcomes.add(is_refused)
+    if has_ended { break }
+  }
+
+  expect outcomes.size == 2
+}
+
+test "a ring goes all at once, and is returned a little at a time" {
+  var scene = Scene.new(), freed = List<Freed<Text>>(), steps = 0, existed = true
+  ring = scene.add_ring()
+  loop {
+    step = scene.system.collect_step(100)
+    expect step.freed.size <= 100
+    freed.extend(step.freed)
+    steps += 1
+
+    // It asks about a different sample after each step, and about everyone when the answer changes.
+    exists = scene.system.has(ring[0])
+    expect scene.system.actor_count() == if exists { 200_001 } else { 100_001 }
+    for i in steps % 1000..long by 1000 { expect scene.system.has(ring[i]) == exists }
+    if exists != existed or step.has_ended {
+      expect ring.all(actor => not scene.system.has(actor))
+      expect scene.system.addresses().size == 100_001
+    }
+
+    existed = exists
+    if step.has_ended { break }
+  }
+
+  expect_once_each(freed, ring)
+}
+
+test "a full collection returns those that were gone, along with the new garbage" {
+  var scene = Scene.new(), freed = List<Freed<Text>>()
+  chain = scene.system.addresses().filter(actor => actor != scene.screen)
+  ring = scene.add_ring()
+  while freed.is_empty() { freed = scene.system.collect_step(100).freed }
+
+  late = scene.system.spawn("Late")
+  scene.system.learn(scene.screen, late)
+  scene.system.forget(scene.screen, scene.head)
+  expect_once_each(freed + scene.system.collect(), ring + chain)
+  expect Set.of(scene.system.addresses()) == Set.of([scene.screen, late])
+  expect not scene.system.is_busy(late) and scene.system.mail_count(late) == 0
+  expect scene.system.address_list(late).is_empty()
+  expect scene.step_to_end().is_empty()
+}
+
+test "explanations describe the collection before, until the decision" {
+  var scene = Scene.new()
+  elder = scene.system.spawn("Old")
+  scene.system.learn(scene.screen, elder)
+  expect scene.system.collect().is_empty() and scene.system.collect_step(100).freed.is_empty()
+  scene.system.forget(scene.screen, elder)
+  expect scene.story(elder) == "Screen faces the outside. Screen knows Old."
+  expect names(scene.step_to_end() + scene.step_to_end()) == ["Old"]
+  expect scene.story(elder) is none
+}
