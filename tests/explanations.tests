@@ -87,16 +87,16 @@ fn expect_good_explanations(world: [Actor]) {
 
     facts = verdict.explain(actor) else continue
     expect_explains(facts, actor, world)
-    expect_wakeable(world, verdict, actor)
+    expect_wakeable(world, actor, other => verdict.why(other))
   }
 }
 
 // An explanation leaves out the `waking` of an actor that a survivor knows, so this follows it.
-fn expect_wakeable(world: [Actor], verdict: Verdict, survivor: u32) {
+pub fn expect_wakeable(world: [Actor], survivor: u32, why: fn(u32) -> Reason<u32>?) {
   var actor = survivor, seen = Set<u32>()
   loop {
     expect seen.add(actor)
-    reason = verdict.why(actor) else panic("a waker didn't survive")
+    reason = why(actor) else panic("a waker didn't survive")
     match reason.waking {
       :faces_outside => expect is_true(:faces_outside(actor), world)
       :busy => expect is_true(:busy(actor), world)

@@ -27,11 +27,27 @@ fn ModelActor.is_busy(self) -> Bool { @is_handling or @starts > 0 }
 type Pair {
   system: System<u32, Int>,
   model: List<ModelActor>,
-  order: List<u32> = [],  // The actors that are alive, as `addresses` lists them.
+  order: List<u32> = [],  // The actors that haven't been returned, as `addresses` would list them.
+  seen: Seen? = none,  // It's none unless a collection in steps has begun, and has yet to decide.
+  most_budget: Size = 0,
   rng: random.Rng,
 }
 
-type Step = spawn | learn | forget | send | receive | start | finish | turn | collect | stop
+// How many actors there were when a collection began, and all that has been so at any time since.
+type Seen { first_count: Size, world: List<Actor> }
+
+type Step =
+  | spawn
+  | learn
+  | forget
+  | send
+  | receive
+  | start
+  | finish
+  | turn
+  | collect
+  | stop
+  | collect_step
 
 // Usually returns an actor that's alive, but sometimes one that has been freed.
 fn Pair.pick(edit self) -> u32 {
@@ -61,6 +77,7 @@ fn Pair.apply(edit self, step: Step, number: u32, others: [u32]) {
   match step {
     :spawn => @spawn(@rng.chance(0.1))
     :collect => @collect()
+    :collect_step => @collect_step(@rng.below(@most_budget + 1))
     :learn => {
       @system.learn(address, carried[0])
       actor.known.push_unique(others[0])
@@ -104,17 +121,26 @@ fn Pair.apply(edit self, step: Step, number: u32, others: [u32]) {
   }
 }
 
-fn Pair.collect(edit self) {
-  world = @model.map(actor => Actor {
+fn Pair.world(self) -> List<Actor> {
+  @model.map(actor => Actor {
     knows: actor.known + actor.in_hand,
     mail: actor.mail.map(message => message.1),
     is_busy: actor.is_busy(),
     faces_outside: actor.faces_outside,
   })
+}
 
-  expected = plain.garbage(world).filter(number => not @model[number].is_freed)
+fn Pair.collect(edit self) {
+  world = @world()
+  expected = plain.garbage(world).filter(number => @order.has(number))
+  var gone = List<u32>()
+  for position, number in reverse copy @order {
+    if @model[number].is_freed { gone.push(@order.swap_remove(position)) }
+  }
+
+  @seen = none
   in_order = @system.collect()
-  expect in_order.map(each => each.state) == @collect_model(world)
+  expect in_order.map(each => each.state) == @collect_model(world) + gone
 
   freed = in_order.sorted_by(each => each.state)
   expect freed.map(each => each.state) == expected
@@ -127,6 +153,57 @@ fn Pair.collect(edit self) {
     expect (@system.explain(actor.address) is none) == actor.is_freed
     facts = @system.explain(actor.address) else continue
     explanations.expect_explains(facts.map(fact => @numbered(fact)), u32(number), world)
+  }
+}
+
+fn Pair.collect_step(edit self, budget: Size) {
+  is_searching = budget > 0 and @order.all(number => not @model[number].is_freed)
+  if is_searching and @seen is none { @seen = Seen { first_count: @model.size, world: @world() } }
+
+  count = @system.actor_count()
+  step = @system.collect_step(budget)
+  if is_searching and (step.has_ended or @system.actor_count() < count) { @expect_fair_decision() }
+
+  expect step.freed.size <= budget
+  for freed in step.freed {
+    expect @model[freed.state].is_freed and @model[freed.state].address == freed.address
+    @order.swap_remove(@order.find(freed.state) else panic("an actor was returned twice"))
+  }
+
+  expect step.has_ended
+    == (budget > 0 and @seen is none and @order.all(number => not @model[number].is_freed))
+}
+
+// The model follows the system's choice, once it has checked that the ticket allows it.
+fn Pair.expect_fair_decision(edit self) {
+  seen = @seen.take() else panic("no collection has begun")
+  (may_go, must_go) = (plain.garbage(@world()), plain.garbage(seen.world))
+  for number in copy @order {
+    address = @model[number].address
+    if @system.has(address) {
+      expect number >= seen.first_count or not must_go.has(number)
+      facts = @system.explain(address) else panic("a survivor has no explanation")
+      explanations.expect_explains(facts.map(fact => @numbered(fact)), number, seen.world)
+      explanations.expect_wakeable(seen.world, number, other => {
+        @system.why(@model[other].address).map(reason => reason.renamed(each => @number_of(each)))
+      })
+
+      @model[number].reason = @system.why(address)
+    } else {
+      expect may_go.has(number) and @system.explain(address) is none
+      @model[number] = ModelActor { address, is_freed: true }
+    }
+  }
+}
+
+fn Seen.add(edit self, now: [Actor]) {
+  @world.grow_to(now.size, Actor {})
+  for number, actor in now {
+    edit ever = @world[number]
+    for target in actor.knows { ever.knows.push_unique(target) }
+    for addresses in actor.mail { ever.mail.push_unique(addresses) }
+    ever.is_busy = ever.is_busy or actor.is_busy
+    ever.faces_outside = ever.faces_outside or actor.faces_outside
   }
 }
 
@@ -170,7 +247,7 @@ fn Pair.expect_alike(self) {
   alive = @numbers().filter(number => not @model[number].is_freed)
   expect @system.actor_count() == alive.size
   expect Set.of(@system.addresses()) == Set.of(@addresses(alive))
-  expect @system.addresses() == @addresses(@order)
+  expect @system.addresses() == @addresses(@order.filter(number => not @model[number].is_freed))
   for number, actor in @model {
     expect @system.has(actor.address) != actor.is_freed
     expect @system.why(actor.address) == actor.reason
@@ -199,7 +276,7 @@ fn Pair.take_any_step(edit self, weights: [F64], most_carried: Int) {
   others = List.filled_by(other_count, _ => @pick())
 
   needed: List<u32> = match step {
-    :spawn | :collect => []
+    :spawn | :collect | :collect_step => []
     :forget => [number]
     else => others + [number]
   }
@@ -211,6 +288,11 @@ fn Pair.take_any_step(edit self, weights: [F64], most_carried: Int) {
     expect @apply(step, number, others) fails refusal
   } else {
     @apply(step, number, others)
+  }
+
+  if @seen is not none {
+    now = @world()
+    if edit @seen is some(seen) { seen.add(now) }
   }
 }
 
@@ -258,5 +340,52 @@ test "a system behaves like a plain list of actors that are a crowd" (seed: u64)
 
     pair.collect()
     pair.expect_alike()
+  }
+}
+
+// It begins with a small crowd, so that there's something to find in each of a collection's stages.
+fn run_in_steps(seed: u64, weights: [F64], most_carried: Int) {
+  var pair = Pair { system: System.new(), model: [], rng: random.new(seed) }
+  pair.most_budget = 2 << pair.rng.below(6)
+  for number in 0..4 + pair.rng.below(16) { pair.spawn(number == 0) }
+  for _ in 0..pair.rng.below(40) { pair.take_any_step(weights[..8], most_carried) }
+  for _ in 0..300 {
+    pair.take_any_step(weights, most_carried)
+    pair.expect_alike()
+  }
+}
+
+test "collections in steps keep their rules, whatever is called between them" (seed: u64) {
+  run_in_steps(seed, [4.0, 3.0, 3.0, 2.0, 3.0, 1.0, 3.0, 0.5, 0.1, 1.0, 20.0], 2)
+}
+
+test "collections in steps keep their rules, while long address lists change" (seed: u64) {
+  run_in_steps(seed, [1.5, 14.0, 10.0, 0.5, 0.5, 0.5, 0.5, 0.5, 0.1, 0.5, 20.0], 2)
+}
+
+test "collections in steps keep their rules, while much mail comes and goes" (seed: u64) {
+  run_in_steps(seed, [2.0, 0.2, 0.5, 5.0, 7.0, 0.5, 4.0, 0.5, 0.1, 0.5, 20.0], 4)
+}
+
+test "a full collection can cut into a collection in steps at any point" (seed: u64) {
+  run_in_steps(seed, [8.0, 5.0, 3.0, 3.0, 2.0, 1.0, 2.0, 0.5, 1.5, 1.0, 20.0], 2)
+}
+
+test "with no changes between its steps, a collection frees what a full one would" (seed: u64) {
+  var pair = Pair { system: System.new(), model: [], rng: random.new(seed) }
+  for _ in 0..3 {
+    for number in 0..40 { pair.spawn(number == 0) }
+    for _ in 0..80 {
+      pair.take_any_step([0.0, 4.0, 2.0, 2.0, 2.0, 1.0, 1.0, 0.5], 2)
+    }
+
+    var twin = copy pair.system
+    twin.collect()
+    pair.collect_step(1)
+    while pair.seen is not none or pair.order.size > pair.system.actor_count() {
+      pair.collect_step(pair.rng.below(30))
+    }
+
+    expect Set.of(pair.system.addresses()) == Set.of(twin.addresses())
   }
 }
