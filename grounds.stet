@@ -23,6 +23,8 @@ internal fn Grounds.new() -> Grounds { Grounds {} }
 
 internal fn Grounds.room(self) -> Size { @notes.size }
 
+internal fn Grounds.reserve(edit self, count: Size) { @notes.reserve(count - @notes.size) }
+
 internal fn Grounds.grow_to(edit self, count: Size) {
   @woken.grow_to(count)
   @kept.grow_to(count)

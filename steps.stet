@@ -31,6 +31,7 @@ fn System.decide(edit self) {
   edit slots = @tables.slots
   @survey.tracer.conclude(edit @grounds, edit slots.spared)
   slots.gone_count = slots.order.size - slots.spared.count
+  slots.vacancies.reserve(slots.gone_count)
   @unswept = slots.order.size
   @last_was_in_steps = true
   @survey.end()

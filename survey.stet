@@ -56,6 +56,7 @@ inline fn Survey.advance<State: Owned, Body: Owned>(
 
 // Vacant slots need room too, but mustn't add to the budget that a collection needs.
 fn Survey.make_room(edit self, slots: Slots) {
+  @tracer.reserve(slots.count(), slots.order.size)
   growth = growth_per_unit * slots.count().ceil_div(slots.order.size + 1)
   @tracer.grow_to(min(@tracer.room() + growth, slots.count()))
   if @tracer.room() >= slots.count() { (@stage, @unvisited) = (:from_outside, slots.order.size) }

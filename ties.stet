@@ -20,6 +20,11 @@ internal fn Ties.new() -> Ties { Ties {} }
 
 internal fn Ties.room(self) -> Size { @tops.size }
 
+internal fn Ties.reserve(edit self, stack_count: Size, tie_count: Size) {
+  @tops.reserve(stack_count - @tops.size)
+  @entries.reserve(tie_count)
+}
+
 internal fn Ties.grow_to(edit self, count: Size) { @tops.grow_to(count, 0) }
 
 // After this, an actor's stack has to be opened again before it's used.

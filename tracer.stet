@@ -35,6 +35,14 @@ internal fn Tracer.new() -> Tracer { Tracer {} }
 // There's room for the actors below this.
 internal fn Tracer.room(self) -> Int { min(@grounds.room(), min(@survivors.room(), @ties.room())) }
 
+// Allocates without touching the memory, which is quick, so that later steps seldom copy a table.
+internal fn Tracer.reserve(edit self, slot_count: Size, actor_count: Size) {
+  @grounds.reserve(slot_count)
+  @ties.reserve(slot_count, actor_count)
+  @unread.actors.reserve(actor_count)
+  @spreading.actors.reserve(actor_count)
+}
+
 internal fn Tracer.grow_to(edit self, count: Size) {
   @grounds.grow_to(count)
   @survivors.grow_to(count)

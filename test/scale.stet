@@ -1,12 +1,14 @@
 // Times the collector on large systems of several shapes, and checks how many actors it frees. Its
 // argument is the number of actors. A collector that isn't close to linear would take hours on some
 // of these, so it also fails if a collection takes far longer than it should.
-import actorgc { Address, System }
+import actorgc { Address, System, SystemError }
 import random
 import actorgc/snapshot { Snapshot }
 
 const default_size = 1_000_000
 const slowest_per_actor = 50us
+const step_budget = 1000
+const slowest_step = 1ms  // This is for each million actors, since a step may free a list of them.
 
 // Actor 0 faces the outside, and the others are as follows.
 type Shape =
@@ -89,27 +91,96 @@ fn time_snapshot(shape: Shape, size: Int) -> Text {
   })
 }
 
-// Returns the time to collect, and then to explain the last actor.
-fn time_system(shape: Shape, size: Int) -> Text {
-  var system = System<Int, Int>.new(), rng = random.new(1)
+fn Shape.fill(self, edit system: System<Int, Int>, size: Int) {
+  var rng = random.new(1)
   addresses = List.filled_by(size, number => system.spawn(number, number == 0))
   for number, address in addresses {
-    plan = shape.plan(number, size, edit rng)
+    plan = @plan(number, size, edit rng)
     for target in plan.knows { system.learn(address, addresses[target]) }
     for target in plan.mail { system.send(address, 0, [addresses[target]]) }
     if plan.is_busy { system.start(address) }
   }
+}
 
+// Returns the time to collect, and then to explain the last actor.
+fn time_system(shape: Shape, size: Int) -> Text {
+  var system = System<Int, Int>.new()
+  shape.fill(edit system, size)
+  last = system.addresses()[size - 1]
   collecting = timed(size, () => {
     check(system.collect().size == shape.garbage_count(size), "the wrong actors were freed")
   })
 
   explaining = timed(size, () => {
-    is_explained = system.explain(addresses[size - 1]) is not none
+    is_explained = system.explain(last) is not none
     check(is_explained == (shape.garbage_count(size) == 0), "an explanation is missing or extra")
   })
 
   collecting + explaining
+}
+
+// Actor 0 knows a crowd, and has as many messages queued, one of which mentions them all. It has
+// received another like it. A hoarder, which nobody knows, has as many that mention nobody.
+fn fill_hoard(edit system: System<Int, Int>, size: Int, faces_outside: Bool) {
+  (screen, hoarder) = (system.spawn(0, faces_outside), system.spawn(1))
+  crowd = List.filled_by(size, number => system.spawn(2 + number))
+  for _ in 0..2 { system.send(screen, 0, crowd) }
+  _ = system.receive(screen)
+  for member in crowd {
+    system.learn(screen, member)
+    system.send(screen, 0)
+    system.send(hoarder, 0)
+  }
+}
+
+// Returns how long each step of one collection took.
+fn time_each_step(edit system: System<Int, Int>, garbage_count: Int) -> List<Duration> {
+  var times = List<Duration>(), freed_count = 0
+  loop {
+    start = Clock.monotonic()
+    step = system.collect_step(step_budget)
+    times.push(Clock.monotonic() - start)
+    freed_count += step.freed.size
+    if step.has_ended { break }
+  }
+
+  check(freed_count == garbage_count, "the wrong actors were freed in steps")
+  times
+}
+
+// Prints a row for a system's first collection in steps, in which its tables have to grow. Then it
+// fills and collects the system twice more, and checks each step by the better of its two times,
+// since the machine may hold up any one.
+fn time_steps(
+  name: Str,
+  size: Int,
+  garbage_count: Int,
+  fill: fn(edit System<Int, Int>) fails SystemError,
+) {
+  var system = System<Int, Int>.new(), tries = List<List<Duration>>()
+  for _ in 0..3 {
+    fill(edit system)
+    tries.push(time_each_step(edit system, garbage_count))
+    for actor in system.addresses() { system.set_faces_outside(actor, false) }
+    system.collect()
+  }
+
+  var total = 0s, longest = 0s, once_grown = 0s
+  for time in tries[0] { (total, longest) = (total + time, max(longest, time)) }
+  for i, time in tries[2] {
+    // The second try begins by growing the tables that the first one's explanations aren't using.
+    once_grown = max(once_grown, min(time, tries[1][i + tries[1].size - tries[2].size]))
+  }
+
+  columns = [
+    "{tries[0].size}",
+    "{total.ms()} ms",
+    "{longest.micros()} us",
+    "{once_grown.micros()} us",
+  ]
+  Console.print(name.pad_end(10) + columns.map(column => column.pad_start(12)).join(""))
+  check(once_grown < slowest_step * size.ceil_div(default_size), "a step took {once_grown}")
+  check(tries[0].size <= 1 + 20 * size / step_budget, "that took {tries[0].size} steps")
 }
 
 // What a system has been through, before it's left with one actor that has no mail.
@@ -171,6 +242,14 @@ fn time_after(past: Past, size: Int) -> Duration {
   time_collections(past.lone_survivor(size), size, 1s + without_past * 10)
 }
 
+// Nor must the past add to the budget that a collection in steps needs.
+fn check_budget_after(past: Past, size: Int) {
+  var system = past.lone_survivor(size)
+  for _ in 0..3 {
+    check(system.collect_step(20).has_ended, "one actor needed a large budget")
+  }
+}
+
 fn main() {
   size = match Env.args() {
     [] => default_size
@@ -183,6 +262,20 @@ fn main() {
   for shape in Shape.all {
     Console.print("{shape.name.pad_end(10)}{time_snapshot(shape, size)}{time_system(shape, size)}")
   }
+
+  Console.print("in steps         steps       total     longest  once grown")
+  for shape in Shape.all {
+    time_steps(shape.name, size, shape.garbage_count(size), system => shape.fill(edit system, size))
+  }
+
+  time_steps("hoard", size, 1, system => fill_hoard(edit system, size, faces_outside: true))
+  time_steps(
+    "lost_hoard",
+    size,
+    size + 2,
+    system => fill_hoard(edit system, size, faces_outside: false),
+  )
+  for past in Past.all { check_budget_after(past, size) }
 
   Console.print("as many collections of one survivor, after a")
   for past in Past.all {
