@@ -47,6 +47,10 @@ internal inline fn Letters.open(edit self, take item: Item) -> Mailbox {
     other == result or identical(@items(other), (old self).items(other))
   }
 
+  claim every other: Mailbox {
+    other == result or @places(other) == (old self).places(other)
+  }
+
   spec sent = item
   if @spare.pop() is some(at) {
     @letters[at] = Letter { item, next: at, count: 1 }
@@ -67,6 +71,11 @@ internal inline fn Letters.join(edit self, mailbox: Mailbox, single: Mailbox) {
     other == single or other == mailbox or identical(@items(other), (old self).items(other))
   }
 
+  claim @places(single) == (old self).places(mailbox) + [single]
+  claim every other: Mailbox {
+    other == single or other == mailbox or @places(other) == (old self).places(other)
+  }
+
   spec ring = @rings[mailbox]
   spec joined = Ring { items: ring.items + @items(single), indexes: ring.indexes + [single] }
   @letters[single].next = replace(edit @letters[mailbox].next, single)
@@ -81,6 +90,11 @@ internal inline fn Letters.pop(edit self, mailbox: Mailbox) -> (Item, Bool) {
   claim result.1 == not @is_open(mailbox)
   claim every other: Mailbox {
     other == mailbox or identical(@items(other), (old self).items(other))
+  }
+
+  claim @places(mailbox) == (old self).places(mailbox)[1..]
+  claim every other: Mailbox {
+    other == mailbox or @places(other) == (old self).places(other)
   }
 
   spec ring = @rings[mailbox]
@@ -132,6 +146,14 @@ internal inline fn Letters.next(
   mailbox: Mailbox,
   bookmark: Bookmark,
 ) -> (read Item, Bookmark)? {
+  proved require @is_open(mailbox) and bookmark.is_among(@places(mailbox))
+  claim (result is none) == (bookmark.passed >= @items(mailbox).size)
+  claim if result is some((item, after)) {
+    identical(item, @items(mailbox)[bookmark.passed])
+      and after.passed == bookmark.passed + 1
+      and after.is_among(@places(mailbox))
+  }
+
   if bookmark.passed >= @count(mailbox) { return none }
   letter = @letters[if bookmark.passed == 0 { mailbox } else { bookmark.letter }].next
   item = @letters[letter].item else panic("a mailbox has no spare letters")
@@ -143,6 +165,15 @@ internal inline fn Letters.prefetch(self, mailbox: Mailbox) { @letters.prefetch(
 // A mailbox's items, oldest first.
 internal spec fn Letters.items(self, mailbox: Mailbox) -> [Item] {
   if mailbox < @rings.size { @rings[mailbox].items } else { [] }
+}
+
+// The indexes of their letters.
+internal spec fn Letters.places(self, mailbox: Mailbox) -> [Int] {
+  if mailbox < @rings.size { @rings[mailbox].indexes } else { [] }
+}
+
+internal spec fn Bookmark.is_among(self, places: [Int]) -> Bool {
+  @passed == 0 or (@passed <= places.size and places[@passed - 1] == @letter)
 }
 
 // A mailbox only exists while it has an item.

@@ -15,6 +15,7 @@ internal fn Tie.contact(self, survivor: u32) -> Contact<u32> {
 type Entry { tie: Tie, below: Size }
 
 internal type Ties { tops: List<Size> = [], entries: List<Entry> = [] }
+  claim every i, entry in @entries { entry.below <= i }
 
 internal fn Ties.new() -> Ties { Ties {} }
 
@@ -25,23 +26,82 @@ internal fn Ties.reserve(edit self, stack_count: Size, tie_count: Size) {
   @entries.reserve(tie_count)
 }
 
-internal fn Ties.grow_to(edit self, count: Size) { @tops.grow_to(count, 0) }
+internal fn Ties.grow_to(edit self, count: Size) {
+  claim every owner: u32 { @has_same_stack(owner, old self) }
+
+  @tops.grow_to(count, 0)
+}
 
 // After this, an actor's stack has to be opened again before it's used.
 internal fn Ties.clear(edit self) { @entries.clear() }
 
-internal inline fn Ties.open(edit self, owner: u32) { @tops[owner] = 0 }
+internal inline fn Ties.open(edit self, owner: u32) {
+  claim @is_open(owner) and @items(owner).is_empty()
+  claim every other: u32 { other == owner or @has_same_stack(other, old self) }
 
-internal inline fn Ties.has_any(self, owner: u32) -> Bool { @tops[owner] > 0 }
+  @tops[owner] = 0
+}
+
+internal inline fn Ties.has_any(self, owner: u32) -> Bool {
+  claim if @is_open(owner) { result == (@items(owner).size > 0) }
+
+  @tops[owner] > 0
+}
 
 internal inline fn Ties.push(edit self, owner: u32, tie: Tie) {
+  proved require @is_open(owner)
+  claim @is_open(owner) and @items(owner) == (old self).items(owner) + [tie]
+  claim every other: u32 { other == owner or @has_same_stack(other, old self) }
+
   @entries.push(Entry { tie, below: @tops[owner] })
   @tops[owner] = @entries.size
+  prove every top in 0..=old @entries.size { stack(@entries, top) == stack(old @entries, top) } by {
+    stacks_stay(old @entries, @entries, top)
+  }
 }
 
 internal inline fn Ties.pop(edit self, owner: u32) -> Tie? {
+  proved require @is_open(owner)
+  claim @is_open(owner) and match result {
+    some(tie) => (old self).items(owner) == @items(owner) + [tie]
+    none => @items(owner).is_empty() and identical(self, old self)
+  }
+
+  claim every other: u32 { other == owner or @has_same_stack(other, old self) }
+
   if not @has_any(owner) { return none }
   entry = @entries[@tops[owner] - 1]
   @tops[owner] = entry.below
   entry.tie
+}
+
+internal spec fn Ties.is_open(self, owner: u32) -> Bool {
+  owner < @tops.size and @tops[owner] <= @entries.size
+}
+
+internal spec fn Ties.items(self, owner: u32) -> [Tie] {
+  opaque
+  stack(@entries, @tops.get(owner) else 0)
+}
+
+internal spec fn Ties.has_same_stack(self, owner: u32, before: Ties) -> Bool {
+  if before.is_open(owner) { @is_open(owner) and @items(owner) == before.items(owner) }
+}
+
+spec fn stack(entries: [Entry], top: Int) -> [Tie] {
+  decreases top
+
+  entry = entries.get(top - 1) else return []
+  if entry.below >= top { return [] }
+  stack(entries, entry.below) + [entry.tie]
+}
+
+proof fn stacks_stay(entries: [Entry], more: [Entry], top: Int) {
+  require entries.is_prefix_of(more) and top <= entries.size
+  decreases top
+  claim stack(more, top) == stack(entries, top)
+
+  if entries.get(top - 1) is some(entry) and entry.below < top {
+    stacks_stay(entries, more, entry.below)
+  }
 }

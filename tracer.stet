@@ -6,37 +6,69 @@
 // and asks for each one's to be read. An address between two of those keeps each if the other is
 // kept. If neither is kept yet, they're *tied* until one is.
 
+part tracer_model
+
 import ./grounds { Grounds }
 import ./marks { Marks }
 import ./reasons { Contact, Fact, Place, Waking }
+import ./rules { contact_fact, named_in, waking_fact }
 import ./ties { Tie, Ties }
 
 type Queue { actors: List<u32> = [], done: Size = 0 }
+  claim @done <= @actors.size
 
-inline fn Queue.push(edit self, actor: u32) { @actors.push(actor) }
-inline fn Queue.get(self, position: Size) -> u32? { @actors.get(@done + position) }
-inline fn Queue.drop_first(edit self) { @done += 1 }
+inline fn Queue.push(edit self, actor: u32) {
+  claim every other: u32 { @holds(other) == (other == actor or (old self).holds(other)) }
+
+  @actors.push(actor)
+}
+
+inline fn Queue.first(self) -> u32? {
+  claim match result {
+    some(actor) => @holds(actor)
+    none => every actor: u32 { not @holds(actor) }
+  }
+
+  @actors.get(@done)
+}
+
+inline fn Queue.drop_first(edit self) {
+  proved require @done < @actors.size
+  claim every actor: u32 {
+    actor == old @actors[@done] or @holds(actor) == (old self).holds(actor)
+  }
+
+  @done += 1
+}
 
 fn Queue.clear(edit self) {
+  claim every actor: u32 { not @holds(actor) }
+
   @actors.clear()
   @done = 0
 }
 
 internal type Tracer {
-  grounds: Grounds = Grounds.new(),
+  internal readonly grounds: Grounds = Grounds.new(),
   survivors: Marks = Marks.new(),  // The kept actors again, for the caller to have and add to.
   ties: Ties = Ties.new(),
   unread: Queue = Queue {},     // The woken actors whose addresses haven't been asked for.
   spreading: Queue = Queue {},  // The kept actors that still have ties.
 }
 
-internal fn Tracer.new() -> Tracer { Tracer {} }
+internal fn Tracer.new() -> Tracer {
+  claim result.is_valid() and result.facts().is_empty()
+
+  Tracer {}
+}
 
 // There's room for the actors below this.
 internal fn Tracer.room(self) -> Int { min(@grounds.room(), min(@survivors.room(), @ties.room())) }
 
 // Allocates without touching the memory, which is quick, so that later steps seldom copy a table.
 internal fn Tracer.reserve(edit self, slot_count: Size, actor_count: Size) {
+  claim identical(self, old self)
+
   @grounds.reserve(slot_count)
   @ties.reserve(slot_count, actor_count)
   @unread.actors.reserve(actor_count)
@@ -44,6 +76,9 @@ internal fn Tracer.reserve(edit self, slot_count: Size, actor_count: Size) {
 }
 
 internal fn Tracer.grow_to(edit self, count: Size) {
+  proved require @is_valid()
+  claim @is_valid() and @follows(old self) and @facts() == (old self).facts()
+
   @grounds.grow_to(count)
   @survivors.grow_to(count)
   @ties.grow_to(count)
@@ -51,6 +86,8 @@ internal fn Tracer.grow_to(edit self, count: Size) {
 
 // Forgets every fact.
 internal fn Tracer.clear(edit self) {
+  claim @is_valid() and @facts().is_empty()
+
   @grounds.clear()
   @survivors.clear()
   @ties.clear()
@@ -60,6 +97,13 @@ internal fn Tracer.clear(edit self) {
 
 // An address is ignored if its holder hasn't been woken, since it will be read if that changes.
 internal inline fn Tracer.note(edit self, fact: Fact<u32>) {
+  proved require @is_valid()
+  claim @is_valid() and @follows(old self)
+  claim @facts()
+    == if (old self).wants(fact) { (old self).facts() + [fact] } else { (old self).facts() }
+
+  if fact is :knows(holder, _, _) and not @grounds.has_woken(holder) { return }
+  @grounds.add_fact(fact)
   match fact {
     :faces_outside(actor) => {
       @wake(actor, :faces_outside)
@@ -67,20 +111,33 @@ internal inline fn Tracer.note(edit self, fact: Fact<u32>) {
     }
     :busy(actor) => @wake(actor, :busy)
     :has_mail(actor) => @wake(actor, :has_mail)
-    :knows(holder, target, place) => if @grounds.has_woken(holder) { @join(holder, target, place) }
+    :knows(holder, target, place) => @join(holder, target, place)
   }
 }
 
 // Returns a woken actor, whose addresses the caller then has to note. Each is returned once.
 internal inline fn Tracer.next_to_read(edit self) -> u32? {
-  holder = try @unread.get(0)
+  proved require @is_valid()
+  claim @is_valid() and identical(@grounds, old @grounds)
+  claim match result {
+    some(holder) => @grounds.wakes(holder) and every other: u32 {
+      other == holder or @has_asked_for(other) == (old self).has_asked_for(other)
+    }
+    none => identical(self, old self) and @has_asked_for_all()
+  }
+
+  holder = try @unread.first()
   @unread.drop_first()
   holder
 }
 
 // Does one piece of the work of following ties, or returns false if there's none to do.
 internal inline fn Tracer.spread(edit self) -> Bool {
-  survivor = @spreading.get(0) else return false
+  proved require @is_valid()
+  claim @is_valid() and @follows(old self) and @facts() == (old self).facts()
+  claim result or (identical(self, old self) and @grounds.is_complete())
+
+  survivor = @spreading.first() else return false
   match @ties.pop(survivor) {
     some(tie) => @keep(tie.actor, tie.contact(survivor))
     none => @spreading.drop_first()
@@ -92,11 +149,20 @@ internal inline fn Tracer.spread(edit self) -> Bool {
 // Hands over the answer, once there's nothing left to read or spread. It takes
 // the caller's old tables in exchange, so that none has to be allocated or freed.
 internal fn Tracer.conclude(edit self, edit grounds: Grounds, edit survivors: Marks) {
+  proved require @is_valid()
+  claim identical(grounds, old @grounds)
+  claim every actor: u32 { survivors.holds(actor) == grounds.keeps(actor) }
+
   swap(edit @grounds, edit grounds)
   swap(edit @survivors, edit survivors)
 }
 
 fn Tracer.join(edit self, holder: u32, target: u32, place: Place) {
+  proved require @is_sound()
+    and @grounds.wakes(holder)
+    and @facts().has(:knows(holder, target, place))
+  claim @is_sound() and @has_added_to(old self) and @has_used(:knows(holder, target, place))
+
   @wake(target, :known_by(holder, place))
   if @grounds.has_kept(holder) {
     @keep(target, :known_by(holder, place))
@@ -109,12 +175,22 @@ fn Tracer.join(edit self, holder: u32, target: u32, place: Place) {
 }
 
 inline fn Tracer.wake(edit self, actor: u32, waking: Waking<u32>) {
+  proved require @is_sound() and @facts().has(waking_fact(waking, actor))
+  proved require if waking is :known_by(waker, _) { @grounds.wakes(waker) }
+  claim @is_sound() and @has_added_to(old self) and @grounds.wakes(actor)
+
   if not @grounds.wake(actor, waking) { return }
   @ties.open(actor)
   @unread.push(actor)
 }
 
 inline fn Tracer.keep(edit self, actor: u32, contact: Contact<u32>) {
+  proved require @is_sound()
+    and @grounds.wakes(actor)
+    and @facts().has(contact_fact(contact, actor))
+  proved require if named_in(contact) is some(survivor) { @grounds.keeps(survivor) }
+  claim @is_sound() and @has_added_to(old self) and @grounds.keeps(actor)
+
   if not @grounds.keep(actor, contact) { return }
   @survivors.add(actor)
   if @ties.has_any(actor) { @spreading.push(actor) }
