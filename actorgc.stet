@@ -4,17 +4,28 @@
 
 pub module
 
-part collector, reading, slots, steps, survey, tables, model, proofs/collector
+part collector
+part reading
+part slots
+part steps
+part survey
+part tables
+part model
+part survey_model
+part proofs/collector
+part proofs/survey
 
 import ./address_lists { AddressLists }
 import ./bits { Bits, Words, has_no_repeats, size_by_list }
-import ./explaining
-import ./grounds { Grounds }
+import ./explaining { Reasoned }
+import ./grounds { Grounds, complete_grounds_spare, facts_are_enough }
 import ./hands { Hands }
 import ./mail { Bookmark, Letters, Mailbox }
 import ./marks { Marks }
 import ./reasons
-import ./rules { Profile, World, are_enough, plain_cases, surviving_spreads }
+import ./rules {
+  Profile, World, are_enough, contact_fact, plain_cases, surviving_spreads, waking_fact,
+}
 import ./search { Findings, Graph, Known, Link, Row, Statuses, is_all_known }
 import ./slot_sets { with_address, with_addresses, without_address }
 import ./starts { Starts }
@@ -56,7 +67,16 @@ pub type System<State: Owned, Body: Owned> {
   claim @tables.is_valid()
   // No actor holds the address of one that has been freed.
   claim @tables.has_no_dangling_address()
-  claim @findings.is_valid() and @tables.has_survivors_of(@findings.world)
+  claim if @last_was_in_steps {
+    @grounds.is_explainable() and @tables.slots.has_all_kept_by(@grounds)
+  } else {
+    @findings.is_valid()
+      and @tables.has_survivors_of(@findings.world)
+      and @tables.slots.gone_count == 0
+  }
+  claim @tables.slots.has_all_marked_by(@findings)
+  // A collection in steps misses nothing, whatever is called between them.
+  claim @survey.fits(@tables)
   // Whatever else happens to an actor, its own work goes on until it's stopped.
   claim every pub method except [state, start, stop] { @tables.has_starts_of(old @tables) }
   // An address that stops naming an actor has expired, and so never comes back into use.
@@ -66,11 +86,9 @@ pub type System<State: Owned, Body: Owned> {
     if fails { identical(self, old self) }
   }
   // `why` and `explain` describe the last collection, whatever has changed since.
-  claim every pub method except [state, collect, collect_step] {
-    identical(@findings, old @findings)
-      and identical(@grounds, old @grounds)
-      and @last_was_in_steps == old @last_was_in_steps
-  }
+  claim every pub method except [state, collect, collect_step] { @has_explanations_of(old self) }
+  // A collection in steps only goes by facts that have been true at some time since it began.
+  claim every pub method except [state] { @survey.has_gained_only_truths(old @survey, @tables) }
 
 pub fn System.new() -> System<State, Body> {
   claim result.actor_count() == 0
@@ -85,9 +103,9 @@ pub fn System.addresses(self) -> List<Address> {
   claim every address: Address { result.has(address) == @has(address) }
   claim result.size == @actor_count() and has_no_repeats(slots_of(result))
 
-  var addresses = @tables.slots.order.map(slot => @tables.slots.address_in(slot))
-  if @tables.slots.gone_count > 0 { addresses.retain(address => @has(address)) }
-  addresses
+  slots = @tables.slots
+  if slots.gone_count == 0 { return slots.order.map(slot => slots.address_in(slot)) }
+  slots.spared_in_order().map(slot => slots.address_in(slot))
 }
 
 pub inline fn System.has(self, address: Address) -> Bool {
@@ -120,6 +138,7 @@ pub fn System.spawn(edit self, take state: State, faces_outside: Bool = false) -
   @tables.actors[address.slot].state = state
   if faces_outside { @tables.turn(address.slot, true) }
   if @survey.is_listening() { @survey.hear_spawn(address.slot, faces_outside) }
+  proof spawn_is_heard(old @survey, @survey, old @tables, @tables, address, faces_outside)
   address
 }
 
@@ -153,6 +172,14 @@ pub fn System.set_faces_outside(edit self, address: Address, faces_outside: Bool
 
   @tables.turn(@slot_of(address), faces_outside)
   if faces_outside and @survey.is_listening() { @survey.hear(:faces_outside(address.slot)) }
+  proof change_is_heard(
+    old @survey,
+    @survey,
+    old @tables,
+    @tables,
+    address,
+    outside_news(address.slot, faces_outside),
+  )
 }
 
 // Adds `target` to an actor's address list, unless it's there already.
@@ -171,6 +198,10 @@ pub fn System.learn(edit self, holder: Address, target: Address) fails SystemErr
   if @survey.is_listening() {
     @survey.hear(:knows(holder.slot, target_slot, :address_list))
   }
+
+  proof change_is_heard(old @survey, @survey, old @tables, @tables, holder, [
+    :knows(holder.slot, target_slot, :address_list),
+  ])
 }
 
 // Removes `target` from an actor's address list, if it's there.
@@ -190,6 +221,8 @@ pub fn System.forget(edit self, holder: Address, target: Address) fails SystemEr
 
   // If the target has been freed, its slot may now stand for an actor that mustn't be forgotten.
   if @has(target) { @tables.lists.remove(slot, target.slot) }
+  proof forgetting_moves_nothing_back(before.list, target.slot)
+  proof change_is_heard(old @survey, @survey, old @tables, @tables, holder, [])
 }
 
 // Returns an actor's address list, in no particular order.
@@ -223,13 +256,17 @@ pub fn System.send(
   for address in addresses { _ = @slot_of(address) }
   slot = @slot_of(recipient)
   @tables.actors.prefetch(slot)
-  if @survey.is_listening() { @survey.hear_send(slot, addresses) }
+  if @survey.is_listening() {
+    @survey.hear_message(:has_mail(slot), slot, addresses, :mailbox)
+  }
+
   newest = @tables.letters.open(Message { body, addresses })
   if not @tables.statuses.has_mail.add(slot) {
     @tables.letters.join(@tables.actors[slot].mailbox, newest)
   }
 
   @tables.actors[slot].mailbox = newest
+  proof send_is_heard(old @survey, @survey, old @tables, @tables, recipient, message)
 }
 
 pub fn System.mail_count(self, address: Address) -> Size fails SystemError {
@@ -269,6 +306,7 @@ pub fn System.receive(edit self, address: Address) -> Message<Body>? fails Syste
   @tables.statuses.busy.add(slot)
   take_in_hand(edit @tables.hands, slot, message.addresses)
   if @survey.is_listening() { @survey.hear_receive(slot, message.addresses) }
+  proof receive_is_heard(old @survey, @survey, old @tables, @tables, address, message)
   message
 }
 
@@ -297,6 +335,7 @@ pub fn System.start(edit self, address: Address) fails SystemError {
   @tables.starts.add(slot)
   @tables.statuses.busy.add(slot)
   if @survey.is_listening() { @survey.hear(:busy(slot)) }
+  proof change_is_heard(old @survey, @survey, old @tables, @tables, address, [:busy(slot)])
 }
 
 // Ends one piece of an actor's own work, but not its handling of a message.
@@ -316,6 +355,7 @@ pub fn System.stop(edit self, address: Address) fails SystemError {
   if not @tables.starts.has_any(slot) { fail :not_started(address) }
   @tables.starts.remove_one(slot)
   @tables.rest_if_done(slot)
+  proof change_is_heard(old @survey, @survey, old @tables, @tables, address, [])
 }
 
 // Ends an actor's handling of all the messages that it has received, but not its own work. It no
@@ -333,6 +373,7 @@ pub fn System.finish(edit self, address: Address) fails SystemError {
   @tables.hands.clear(slot)
   @tables.handling.remove(slot)
   @tables.rest_if_done(slot)
+  proof change_is_heard(old @survey, @survey, old @tables, @tables, address, [])
 }
 
 // An actor is busy while it's handling a message, or has a `start` that hasn't been stopped.

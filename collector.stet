@@ -17,7 +17,8 @@ pub fn System.collect(edit self) -> ignorable List<Freed<State>> {
 
   // It returns the addresses of just those actors that it removes.
   claim @tables.has_lost_only(result, old @tables)
-  claim @actor_count() + result.size == (old self).actor_count()
+  claim @actor_count() + result.size == (old self).actor_count() + old @tables.slots.gone_count
+  claim not @is_collecting()
   claim @tables.has_only_actors_of(old @tables)
 
   // Just those survive that the rules say should.
@@ -48,7 +49,7 @@ pub fn System.collect(edit self) -> ignorable List<Freed<State>> {
   @survey.end()
   @last_was_in_steps = false
   gone = @tables.sweep_all_gone(@unswept, edit @findings)
-  proof same_world(@tables, old @tables)
+  proof same_actors_same_world(old @tables, @tables)
   proof world_is_whole(@tables)
   survivor_count = @findings.search(@tables)
   proof surviving_spreads(@findings.world)
@@ -66,7 +67,7 @@ pub fn System.collect(edit self) -> ignorable List<Freed<State>> {
 pub fn System.why(self, address: Address) -> Reason? {
   claim (result is not none) == @is_survivor(address)
   claim if result is some(reason) {
-    @findings.world.is_reason(reason_by_slots(reason), address.slot)
+    @was_reason(reason_by_slots(reason), address.slot)
       and every named in named_by_reason(reason) { @has(named) }
   }
 
@@ -88,8 +89,8 @@ pub fn System.explain(self, address: Address) -> List<Fact>? {
   claim (result is not none) == @is_survivor(address)
   claim if result is some(facts) {
     every fact in facts {
-      @findings.world.bears_out(fact_by_slots(fact))
-        and every named in named_by_fact(fact) { @has(named) }
+      @was_true(fact_by_slots(fact))
+        and every named in named_by_fact(fact) { @has(named) and @is_survivor(named) }
     }
   }
 
@@ -113,9 +114,9 @@ pub fn System.explain(self, address: Address) -> List<Fact>? {
 // Frees all the actors but the `count` that are among the `survivors`.
 fn Tables.sweep(edit self, survivors: Bits, count: Size) -> List<Freed<State>> {
   proved require @is_valid() and @lists.is_settled() and count == survivors.size()
-  proved require @can_keep(survivors)
+  proved require @can_keep(survivors) and @slots.gone_count == 0
   claim @is_valid() and @slots.remembers(old @slots) and @has_lost_only(result, old self)
-  claim @has_only_actors_of(old self)
+  claim @has_only_actors_of(old self) and @slots.gone_count == 0
   claim @slots.order.size + result.size == old @slots.order.size
   claim every slot: u32 { @slots.is_in_use(slot) == survivors.holds(slot) }
 
@@ -130,6 +131,7 @@ fn Tables.sweep(edit self, survivors: Bits, count: Size) -> List<Freed<State>> {
     invariant @lists.is_settled() and @has_only_actors_of(old self) and @can_keep(survivors)
     invariant @slots.order.size + freed.size == old @slots.order.size
       and freed.size <= garbage_count
+      and @slots.gone_count == 0
 
     position -= 1
     if not survivors.has(@slots.order[position]) { freed.push(@free(position)) }
@@ -144,6 +146,9 @@ inline fn Tables.free(edit self, position: Size) -> Freed<State> {
   proved require @is_valid() and @lists.is_settled()
   proved require position < @slots.order.size
     and not @statuses.outside.holds(@slots.order[position])
+  proved require @slots.gone_count == 0 or @slots.is_gone(@slots.order[position])
+  claim @slots.gone_count == max(old @slots.gone_count - 1, 0)
+  claim if old @slots.gone_count > 0 { @has_same_actors_as(old self) }
   claim @is_valid() and @slots.remembers(old @slots) and @has_lost_only([result], old self)
   claim @lists.is_settled() and @slots.order.size == old @slots.order.size - 1
   claim result.address.slot == old @slots.order[position]
@@ -173,7 +178,7 @@ Tables<State: Owned, Body: Owned> is Graph {
 
   spec fn is_readable(self) -> Bool {
     opaque
-    @is_valid() and @lists.is_settled()
+    @is_valid() and @lists.is_settled() and @slots.gone_count == 0
   }
 
   fn all_rows(self) -> [Row] { @lists.rows }
@@ -184,7 +189,7 @@ Tables<State: Owned, Body: Owned> is Graph {
   }
 
   inline fn read_known(self, holder: u32, edit known: Known) {
-    claim if @is_valid() and @lists.is_settled() {
+    claim if @is_valid() and @lists.is_settled() and @slots.gone_count == 0 {
       is_all_known(known.links(), holder, @as_world())
     }
 
@@ -213,7 +218,10 @@ Tables<State: Owned, Body: Owned> is Graph {
   }
 
   fn all_except(self, excluded: Bits, count: Size) -> List<u32> {
-    proof if @is_valid() and @as_world().includes(excluded) { size_by_list(excluded, @slots.order) }
+    proof if @is_readable() and @as_world().includes(excluded) {
+      size_by_list(excluded, @slots.order)
+    }
+
     last_not_among(@slots.order, excluded, @slots.order.size - count)
   }
 }

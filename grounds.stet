@@ -1,10 +1,15 @@
 // Why a collection in steps took each actor to be wakeable, and why it kept it. The first reason
 // that it finds is the one that stands, so following them never leads in a circle.
 
+part proofs/grounds
+
 import ./explaining { Reasoned }
 import ./marks { Marks }
 import ./reasons { Contact, Fact, Reason, Waking }
-import ./rules { contact_fact, named_by, named_in, waking_fact }
+import ./rules {
+  World, are_enough, contact_fact, named_by, named_in, nobody_else_runs, nobody_else_survives,
+  surviving_spreads, waking_fact, waking_spreads,
+}
 
 internal type Grounds {
   woken: Marks = Marks.new(),

@@ -22,6 +22,8 @@ spec fn Change.applied_to(self, list: [u32], holder: u32) -> [u32] {
 spec fn changed(list: [u32], holder: u32, changes: [Change]) -> [u32] {
   claim if every change in changes { change.holder != holder } { result == list }
 
+  claim if has_no_repeats(list) { has_no_repeats(result) }
+
   last = changes.last() else return list
   last.applied_to(changed(list, holder, changes[..changes.size - 1]), holder)
 }

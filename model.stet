@@ -26,6 +26,7 @@ spec fn Tables.as_world(self) -> World {
 }
 
 spec fn Tables.profile(self, slot: u32) -> Profile {
+  if @slots.is_gone(slot) { return Profile {} }
   Profile {
     exists: @slots.is_in_use(slot),
     faces_outside: @statuses.outside.holds(slot),
@@ -92,6 +93,16 @@ spec fn Tables.has_only_actors_of(self, before: Tables<State, Body>) -> Bool {
   }
 }
 
+// Whether nothing has changed but actors that were gone.
+spec fn Tables.has_same_actors_as(self, before: Tables<State, Body>) -> Bool {
+  @actors.size == before.actors.size
+    and (every address: Address { @slots.holds(address) == before.slots.holds(address) })
+    and every slot: u32 {
+      @slots.is_alive(slot) == before.slots.is_alive(slot)
+        and if @slots.is_alive(slot) { @is_untouched(slot, before) }
+    }
+}
+
 // Whether each actor has as many starts as it had before.
 spec fn Tables.has_starts_of(self, before: Tables<State, Body>) -> Bool {
   every slot: u32 {
@@ -106,13 +117,13 @@ spec fn Tables.changes_only(self, address: Address, before: Tables<State, Body>)
 
 spec fn Tables.has_lost_only(self, freed: [Freed<State>], before: Tables<State, Body>) -> Bool {
   (every each in freed {
-    before.slots.holds(each.address)
-      and not @slots.holds(each.address)
+    before.slots.is_occupied_by(each.address)
+      and not @slots.is_occupied_by(each.address)
       and before.state_in(each.address.slot) is some(state)
       and identical(each.state, state)
   })
     and every address: Address {
-      @slots.holds(address) == before.slots.holds(address)
+      @slots.is_occupied_by(address) == before.slots.is_occupied_by(address)
         or any each in freed { each.address == address }
     }
 }
@@ -136,12 +147,12 @@ spec fn Tables.can_keep(self, survivors: Bits) -> Bool {
 }
 
 spec fn Tables.has_no_dangling_address(self) -> Bool {
-  every slot: u32 { @holds_only_live(slot) }
+  every slot: u32 { @slots.is_gone(slot) or @holds_only_live(slot) }
 }
 
 spec fn Tables.holds_only_live(self, slot: u32) -> Bool {
-  (every target in @lists.list(slot) { @slots.is_in_use(target) })
-    and (every target in @in_hand(slot) { @slots.is_in_use(target) })
+  (every target in @lists.list(slot) { @slots.is_alive(target) })
+    and (every target in @in_hand(slot) { @slots.is_alive(target) })
     and every message in @mail(slot) {
       every address in message.addresses { @slots.holds(address) }
     }
@@ -149,12 +160,49 @@ spec fn Tables.holds_only_live(self, slot: u32) -> Bool {
 
 spec fn Tables.has_survivors_of(self, world: World) -> Bool {
   every slot: u32 {
-    if world.survives(slot) { @slots.is_in_use(slot) }
+    if world.survives(slot) { @slots.is_alive(slot) }
+  }
+}
+
+spec fn Slots.has_all_kept_by(self, grounds: Grounds) -> Bool {
+  every slot: u32 {
+    if grounds.keeps(slot) { @is_alive(slot) }
+  }
+}
+
+spec fn Slots.has_all_marked_by(self, findings: Findings) -> Bool {
+  every slot: u32 {
+    if findings.has_mark(slot) { @is_in_use(slot) }
   }
 }
 
 spec fn System.is_survivor(self, address: Address) -> Bool {
-  @tables.slots.holds(address) and @findings.world.survives(address.slot)
+  @tables.slots.holds(address)
+    and if @last_was_in_steps {
+      @grounds.keeps(address.slot)
+    } else {
+      @findings.world.survives(address.slot)
+    }
+}
+
+// Whether a fact was true at the last collection, or at some time during it.
+spec fn System.was_true(self, fact: reasons.Fact<u32>) -> Bool {
+  if @last_was_in_steps { @grounds.facts.has(fact) } else { @findings.world.bears_out(fact) }
+}
+
+spec fn System.was_reason(self, reason: reasons.Reason<u32>, slot: u32) -> Bool {
+  if not @last_was_in_steps { return @findings.world.is_reason(reason, slot) }
+  @grounds.vouches_for(waking_fact(reason.waking, slot))
+    and @grounds.vouches_for(contact_fact(reason.contact, slot))
+}
+
+spec fn System.has_explanations_of(self, before: System<State, Body>) -> Bool {
+  @last_was_in_steps == before.last_was_in_steps
+    and if @last_was_in_steps {
+      identical(@grounds, before.grounds)
+    } else {
+      identical(@findings, before.findings)
+    }
 }
 
 // This and the next don't use `renamed`, as the code does, since a slip there could undo itself.
@@ -208,6 +256,7 @@ spec fn Tables.is_valid(self) -> Bool {
     and @outside_count == @statuses.outside.size()
     and every slot: u32 {
       @statuses.busy.holds(slot) == @is_busy(slot)
+        and (if @slots.is_gone(slot) { not @statuses.outside.holds(slot) })
         and (if @in_hand(slot).size > 0 { @handling.holds(slot) })
         and if @slots.is_in_use(slot) { @state_in(slot) is not none } else { @is_blank(slot) }
     }
@@ -233,7 +282,8 @@ spec fn Tables.has_own_mailboxes(self) -> Bool {
   }
 }
 
-// Whether an address's slot has moved on to a later generation, or has been retired.
+// Whether an address's actor is gone, or its slot has moved on to a later generation or been
+// retired.
 pub spec fn System.has_expired(self, address: Address) -> Bool {
   @tables.slots.has_expired(address)
 }
@@ -250,6 +300,16 @@ spec fn Generations.of(self, slot: u32) -> u32 {
 }
 
 spec fn Slots.holds(self, address: Address) -> Bool {
+  @is_occupied_by(address) and not @is_gone(address.slot)
+}
+
+// This may also be true of a vacant slot.
+spec fn Slots.is_gone(self, slot: u32) -> Bool { @gone_count > 0 and not @spared.holds(slot) }
+
+spec fn Slots.is_alive(self, slot: u32) -> Bool { @is_in_use(slot) and not @is_gone(slot) }
+
+// Whether an actor either exists, or is gone and has yet to be returned.
+spec fn Slots.is_occupied_by(self, address: Address) -> Bool {
   address.slot < @count()
     and if address.generation == 0 {
       @has_first.holds(address.slot)
@@ -269,6 +329,11 @@ spec fn Slots.is_in_use(self, slot: u32) -> Bool {
 // Each slot belongs to at most one actor or vacancy, and `order` has all those that are in use.
 spec fn Slots.is_valid(self) -> Bool {
   @count() <= 1 << 32
+    and (if @gone_count > 0 {
+      @order.size == @gone_count + @spared.count and every slot: u32 {
+        if @spared.holds(slot) { @is_in_use(slot) }
+      }
+    })
     and (every slot: u32 {
       if @is_in_use(slot) { @order.has(slot) }
     })
@@ -286,6 +351,10 @@ spec fn Slots.is_valid(self) -> Bool {
 }
 
 spec fn Slots.has_expired(self, address: Address) -> Bool {
+  @has_moved_past(address) or (@is_occupied_by(address) and @is_gone(address.slot))
+}
+
+spec fn Slots.has_moved_past(self, address: Address) -> Bool {
   generation = @generations.of(address.slot)
   address.slot < @count()
     and not @has_first.holds(address.slot)

@@ -15,10 +15,23 @@ type Reading {
 type Found = address(Link) | nothing | end
 
 inline fn Tables.start_reading(self, holder: u32) -> Reading {
+  proved require @is_valid() and @lists.is_settled()
+  claim result.holder == holder and result.bookmark.passed == 0
+  claim every fact: SlotFact {
+    if @bears_out(fact) and fact is :knows(actor, _, _) and actor == holder {
+      @is_ahead(fact, result)
+    }
+  }
+
   Reading { holder, listed: @lists.count(holder), in_hand: @hands.count(holder) }
 }
 
 inline fn Tables.read_on(self, edit reading: Reading) -> Found {
+  proved require @is_valid()
+    and @lists.is_settled()
+    and reading.bookmark.is_among(@mail_places(reading.holder))
+  claim @has_read_on(result, reading, old reading)
+
   if reading.listed > 0 {
     reading.listed -= 1
     actor = @lists.get(reading.holder, reading.listed) else return :nothing
@@ -33,6 +46,12 @@ inline fn Tables.read_on(self, edit reading: Reading) -> Found {
 }
 
 inline fn Tables.read_on_in_mail(self, edit reading: Reading) -> Found {
+  proved require reading.listed == 0 and reading.in_hand == 0
+  proved require @is_valid()
+    and @lists.is_settled()
+    and reading.bookmark.is_among(@mail_places(reading.holder))
+  claim @has_read_on(result, reading, old reading)
+
   if not @statuses.has_mail.has(reading.holder) { return :end }
   (message, after) =
     @letters.next(@actors[reading.holder].mailbox, reading.bookmark) else return :end

@@ -156,7 +156,9 @@ type Stray {
 type Direction = forward | backward
 
 internal fn Findings.new() -> Findings {
-  claim result.is_valid() and every actor: u32 { not result.world.survives(actor) }
+  claim result.is_valid() and every actor: u32 {
+    not result.world.survives(actor) and not result.has_mark(actor)
+  }
 
   Findings {}
 }
@@ -167,11 +169,12 @@ internal fn Findings.search(edit self, graph: any Graph) -> ignorable Size {
   proved require graph.is_readable() and graph.world().is_whole()
 
   // Old marks are only cleared where there are actors.
-  proved require @is_valid() and every actor: u32 {
-    if @world.survives(actor) { graph.world().has(actor) }
+  proved require every actor: u32 {
+    if @has_mark(actor) { graph.world().has(actor) }
   }
 
   claim @world == graph.world() and @is_valid() and result == @survivor_bits().size()
+  claim every actor: u32 { @has_mark(actor) == @world.survives(actor) }
 
   @start_over(graph)
   reached_count = @mark_reached(graph)
@@ -182,7 +185,7 @@ internal fn Findings.search(edit self, graph: any Graph) -> ignorable Size {
 fn Findings.start_over(edit self, graph: any Graph) {
   proved require graph.is_readable()
   proved require every actor: u32 {
-    if @survivors.holds(actor) or @reached.holds(actor) { graph.world().has(actor) }
+    if @has_mark(actor) { graph.world().has(actor) }
   }
 
   claim @world == graph.world() and @has_room() and @has_statuses() and @strays.is_empty()
@@ -265,6 +268,10 @@ internal fn Findings.survives(self, actor: u32) -> Bool {
 // Clears the marks of an actor that's freed without a search, since the next search wouldn't. The
 // findings can't explain anyone after that.
 internal inline fn Findings.unmark(edit self, actor: u32) {
+  claim every other: u32 {
+    @has_mark(other) == (other != actor and (old self).has_mark(other))
+  }
+
   if actor / 64 < @survivors.words.size { @survivors.remove(actor) }
   if actor / 64 < @reached.words.size { @reached.remove(actor) }
 }

@@ -36,6 +36,10 @@ spec fn Statuses.are_right_for(self, actor: u32, world: World) -> Bool {
     and @has_mail.holds(actor) == world.actor(actor).has_mail
 }
 
+internal spec fn Findings.has_mark(self, actor: u32) -> Bool {
+  @survivors.holds(actor) or @reached.holds(actor)
+}
+
 spec fn Findings.link(self, actor: u32) -> u32 { @links.get(actor) else 0 }
 
 // Whether `waker` was marked before an actor, and has its address where that was noted.

@@ -93,6 +93,8 @@ internal spec fn with_address(list: [u32], target: u32) -> [u32] {
 internal spec fn with_addresses(list: [u32], targets: [u32]) -> [u32] {
   claim every slot: u32 { result.has(slot) == (list.has(slot) or targets.has(slot)) }
 
+  claim list.is_prefix_of(result)
+
   last = targets.last() else return list
   with_address(with_addresses(list, targets[..targets.size - 1]), last)
 }

@@ -64,7 +64,11 @@ inline fn Slots.has(self, address: Address) -> Bool {
   @generations.get(address.slot) == address.generation
 }
 
-inline fn Slots.has_lost(self, slot: u32) -> Bool { @gone_count > 0 and not @spared.has(slot) }
+inline fn Slots.has_lost(self, slot: u32) -> Bool {
+  claim result == @is_gone(slot)
+
+  @gone_count > 0 and not @spared.has(slot)
+}
 
 inline fn Slots.address_in(self, slot: u32) -> Address {
   Address { slot, generation: @generations.get(slot) }
@@ -77,6 +81,7 @@ inline fn Slots.occupy(edit self) -> Address fails SystemError {
   claim if succeeds {
     every slot: u32 {
       @is_in_use(slot) == (slot == result.slot or (old self).is_in_use(slot))
+        and @is_gone(slot) == (slot != result.slot and (old self).is_gone(slot))
     }
   }
 
@@ -112,20 +117,25 @@ fn Slots.add(edit self) -> Address fails SystemError {
 // Frees the slot at a position of `order`, and returns the address that it had. If any actors are
 // gone, it has to be one of theirs.
 inline fn Slots.vacate(edit self, position: Size) -> Address {
-  proved require @is_valid()
+  proved require @is_valid() and position < @order.size
+  proved require @gone_count == 0 or @is_gone(@order[position])
   claim @is_valid() and @remembers(old self)
   claim result.slot == old @order[position] and @order[..position] == old @order[..position]
   claim every slot: u32 {
     @is_in_use(slot) == (slot != result.slot and (old self).is_in_use(slot))
+      and @is_alive(slot) == (slot != result.slot and (old self).is_alive(slot))
   }
 
-  claim (old self).holds(result) and @has_expired(result)
+  claim (old self).is_occupied_by(result) and @has_expired(result)
   claim every address: Address {
     @holds(address) == (address != result and (old self).holds(address))
+      and @is_occupied_by(address) == (address != result and (old self).is_occupied_by(address))
   }
 
   claim @count() == (old self).count() and @order.size == old @order.size - 1
+  claim @gone_count == max(old @gone_count - 1, 0)
 
+  proof if @gone_count == 1 { only_one_is_gone(self, position) }
   address = @address_in(@order[position])
   @order[position] = @order[@order.size - 1]
   @order.pop()
@@ -139,4 +149,28 @@ inline fn Slots.vacate(edit self, position: Size) -> Address {
   }
 
   address
+}
+
+fn Slots.lose_all_but_spared(edit self) {
+  proved require @is_valid() and @gone_count == 0
+  proved require every slot: u32 {
+    if @spared.holds(slot) { @is_in_use(slot) }
+  }
+
+  claim @is_valid() and @remembers(old self)
+  claim every slot: u32 { @is_alive(slot) == @spared.holds(slot) }
+
+  proof marks_by_list(@spared, @order)
+  @gone_count = @order.size - @spared.count
+  @vacancies.reserve(@gone_count)
+}
+
+fn Slots.spared_in_order(self) -> List<u32> {
+  proved require @is_valid() and @gone_count > 0
+  claim result.size == @order.size - @gone_count and has_no_repeats(result)
+  claim every slot: u32 { result.has(slot) == @is_alive(slot) }
+
+  proof marks_by_list(@spared, @order)
+  proof marked_have_no_repeats(@spared, @order)
+  @order.filter(slot => @spared.has(slot))
 }

@@ -12,29 +12,82 @@ pub data Step<State: Owned> { freed: List<Freed<State>>, has_ended: Bool }
 // though it may take more steps to return them. So have a parent `learn` its child before the next
 // step, and ask whether the system still `has` an actor before you run it.
 pub fn System.collect_step(edit self, budget: Size) -> Step<State> {
+  spec before = (old @tables).as_world()
+  claim terminates
+  claim result.freed.size <= budget
+  claim if budget == 0 { identical(self, old self) and not result.has_ended }
+  claim if result.has_ended { not @is_collecting() }
+
+  // It returns the addresses of just those actors that it removes, each once.
+  claim @tables.has_lost_only(result.freed, old @tables)
+  claim @tables.slots.order.size + result.freed.size == old @tables.slots.order.size
+  claim @tables.has_only_actors_of(old @tables)
+
+  // Nobody goes whom a full collection would keep.
+  claim every address: Address {
+    if (old self).has(address) and before.survives(address.slot) { @has(address) }
+  }
+
+  // Nobody goes, and no explanation changes, but in the step that decides.
+  claim @has_decided_in(result, old self)
+    or (@tables.has_same_actors_as(old @tables) and @has_explanations_of(old self))
+
+  // Nobody stays who is useless even with all that has been true since the collection began.
+  claim if @has_decided_in(result, old self) {
+    @last_was_in_steps
+      and (every fact in @grounds.facts { (old @survey).has_heard(fact) or before.bears_out(fact) })
+      and every address: Address {
+        if @has(address) {
+          @is_survivor(address) and are_enough(@grounds.facts, address.slot)
+        }
+      }
+  }
+
   if budget == 0 { return Step { freed: [], has_ended: false } }
 
   @tables.lists.settle()
+  proof settling_changes_nothing(@survey, old @tables, @tables)
   var left = budget
   if @tables.slots.gone_count == 0 {
     left = @survey.run(@tables, budget)
     if left == 0 { return Step { freed: [], has_ended: false } }
-    @decide()
+    @survey.decide(edit @tables, edit @grounds)
+    @unswept = @tables.slots.order.size
+    @last_was_in_steps = true
   }
 
+  spec decided = @tables
   freed = @tables.sweep_gone(edit @unswept, edit @findings, left)
+  proof same_actors_same_world(decided, @tables)
   Step { freed, has_ended: @tables.slots.gone_count == 0 }
 }
 
 // Makes every actor that the survey didn't keep gone, in constant time.
-fn System.decide(edit self) {
-  edit slots = @tables.slots
-  @survey.tracer.conclude(edit @grounds, edit slots.spared)
-  slots.gone_count = slots.order.size - slots.spared.count
-  slots.vacancies.reserve(slots.gone_count)
-  @unswept = slots.order.size
-  @last_was_in_steps = true
-  @survey.end()
+fn Survey.decide<State: Owned, Body: Owned>(
+  edit self,
+  edit tables: Tables<State, Body>,
+  edit grounds: Grounds,
+) {
+  proved require tables.is_valid()
+    and tables.has_no_dangling_address()
+    and tables.slots.gone_count == 0
+  proved require @fits(tables) and @is_ready(tables)
+  claim @is_blank() and identical(grounds, old @tracer.grounds) and grounds.is_explainable()
+  claim tables.is_valid()
+    and tables.has_no_dangling_address()
+    and tables.slots.remembers(old tables.slots)
+  claim every slot: u32 {
+    tables.slots.is_alive(slot) == grounds.keeps(slot)
+      and (if (old tables).as_world().survives(slot) { grounds.keeps(slot) })
+      and if grounds.keeps(slot) { are_enough(grounds.facts, slot) }
+  }
+
+  proof decision_is_safe(self, tables)
+  @tracer.conclude(edit grounds, edit tables.slots.spared)
+  tables.slots.lose_all_but_spared()
+  @end()
+  proof nothing_dangles_after_deciding(old tables, tables, grounds)
+  proof facts_are_enough(grounds)
 }
 
 // Returns as many of the actors that are gone as the budget allows.
@@ -44,8 +97,17 @@ fn Tables.sweep_gone(
   edit findings: Findings,
   budget: Size,
 ) -> List<Freed<State>> {
+  proved require @is_valid() and @lists.is_settled() and @slots.has_all_marked_by(findings)
+  claim @has_swept(result, old self)
+    and @slots.has_all_marked_by(findings)
+    and result.size <= budget
+
   var freed = List<Freed<State>>(), spent = 0
   while spent < budget and @slots.gone_count > 0 {
+    invariant @has_swept(freed, old self) and @slots.has_all_marked_by(findings)
+    invariant freed.size <= min(spent, budget)
+    decreases budget - spent
+
     // Dropping a list gives its memory back, which takes longer for a long one.
     slot = @slots.order[unswept - 1]
     if not @slots.has_lost(slot) {
@@ -66,8 +128,16 @@ fn Tables.sweep_gone(
 }
 
 fn Tables.sweep_all_gone(edit self, unswept: Size, edit findings: Findings) -> List<Freed<State>> {
+  proved require @is_valid() and @lists.is_settled() and @slots.has_all_marked_by(findings)
+  claim @has_swept(result, old self)
+    and @slots.has_all_marked_by(findings)
+    and @slots.gone_count == 0
+
   var freed = List<Freed<State>>(), position = unswept
   while @slots.gone_count > 0 {
+    invariant @has_swept(freed, old self) and @slots.has_all_marked_by(findings)
+    decreases position
+
     position -= 1
     slot = @slots.order[position]
     if not @slots.has_lost(slot) { continue }

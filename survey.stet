@@ -5,6 +5,8 @@
 
 part of actorgc
 
+type SlotFact = reasons.Fact<u32>
+
 // The actors that face the outside go first, since those that they reach need no ties.
 type Stage = off | from_outside | from_active
 
@@ -26,9 +28,17 @@ fn Survey.run<State: Owned, Body: Owned>(
   tables: Tables<State, Body>,
   budget: Size,
 ) -> Size {
-  var left = budget
-  while left > 0 and @advance(tables) { left -= 1 }
-  left
+  proved require tables.can_be_surveyed() and @fits(tables)
+  claim @fits(tables) and @has_gained_only_truths(old self, tables)
+  claim result <= budget and if result > 0 { @is_ready(tables) }
+
+  for spent in 0..budget {
+    invariant @fits(tables) and @has_gained_only_truths(old self, tables)
+
+    if not @advance(tables) { return budget - spent }
+  }
+
+  0
 }
 
 // Does one unit of work, or returns false if it's ready to decide. One that's off makes room
@@ -37,8 +47,12 @@ inline fn Survey.advance<State: Owned, Body: Owned>(
   edit self,
   tables: Tables<State, Body>,
 ) -> Bool {
+  proved require tables.can_be_surveyed() and @fits(tables)
+  claim @fits(tables) and @has_gained_only_truths(old self, tables)
+  claim result or @is_ready(tables)
+
   if not @is_listening() {
-    @make_room(tables.slots)
+    @make_room(tables)
   } else if @unvisited > 0 {
     @visit_next(tables)
   } else if @tracer.spread() {} else if @reading is not none {
@@ -55,7 +69,11 @@ inline fn Survey.advance<State: Owned, Body: Owned>(
 }
 
 // Vacant slots need room too, but mustn't add to the budget that a collection needs.
-fn Survey.make_room(edit self, slots: Slots) {
+fn Survey.make_room<State: Owned, Body: Owned>(edit self, tables: Tables<State, Body>) {
+  proved require tables.can_be_surveyed() and @fits(tables) and @stage is :off
+  claim @fits(tables) and @has_gained_only_truths(old self, tables)
+
+  slots = tables.slots
   @tracer.reserve(slots.count(), slots.order.size)
   growth = growth_per_unit * slots.count().ceil_div(slots.order.size + 1)
   @tracer.grow_to(min(@tracer.room() + growth, slots.count()))
@@ -63,6 +81,12 @@ fn Survey.make_room(edit self, slots: Slots) {
 }
 
 inline fn Survey.visit_next<State: Owned, Body: Owned>(edit self, tables: Tables<State, Body>) {
+  proved require tables.can_be_surveyed()
+    and @fits(tables)
+    and @stage is not :off
+    and @unvisited > 0
+  claim @fits(tables) and @has_gained_only_truths(old self, tables)
+
   @unvisited -= 1
   slot = tables.slots.order[@unvisited]
   if tables.statuses.outside.has(slot) { @tracer.note(:faces_outside(slot)) }
@@ -72,6 +96,9 @@ inline fn Survey.visit_next<State: Owned, Body: Owned>(edit self, tables: Tables
 }
 
 inline fn Survey.read_on<State: Owned, Body: Owned>(edit self, tables: Tables<State, Body>) {
+  proved require tables.can_be_surveyed() and @fits(tables) and @stage is not :off
+  claim @fits(tables) and @has_gained_only_truths(old self, tables)
+
   edit reading = @reading else return
   match tables.read_on(edit reading) {
     :address(link) => @tracer.note(:knows(reading.holder, link.actor, link.place))
@@ -81,6 +108,8 @@ inline fn Survey.read_on<State: Owned, Body: Owned>(edit self, tables: Tables<St
 }
 
 fn Survey.end(edit self) {
+  claim @is_blank()
+
   @stage = :off
   @reading = none
   @tracer.clear()
@@ -88,20 +117,45 @@ fn Survey.end(edit self) {
 
 // The calls between steps use the rest, while it's listening. They aren't inlined, so that a
 // runtime that takes no steps only pays for that test.
-fn Survey.hear(edit self, fact: reasons.Fact<u32>) { @tracer.note(fact) }
+fn Survey.hear(edit self, fact: SlotFact) {
+  proved require @is_listening() and @tracer.is_valid()
+  claim @has_taken([fact], old self)
+
+  @tracer.note(fact)
+}
 
 fn Survey.hear_spawn(edit self, slot: u32, faces_outside: Bool) {
+  proved require @is_listening() and @tracer.is_valid()
+  claim @has_taken(outside_news(slot, faces_outside), old self)
+
   @tracer.grow_to(Int(slot) + 1)
   if faces_outside { @hear(:faces_outside(slot)) }
 }
 
-fn Survey.hear_send(edit self, recipient: u32, addresses: [Address]) {
-  @hear(:has_mail(recipient))
-  for address in addresses { @hear(:knows(recipient, address.slot, :mailbox)) }
+// A message gives its holder a status, as well as its addresses.
+fn Survey.hear_message(
+  edit self,
+  status: SlotFact,
+  holder: u32,
+  addresses: [Address],
+  place: reasons.Place,
+) {
+  proved require @is_listening() and @tracer.is_valid()
+  claim @has_taken(message_news(status, holder, addresses, place), old self)
+
+  @hear(status)
+  for i, address in addresses {
+    invariant @has_taken(message_news(status, holder, addresses[..i], place), old self)
+
+    @hear(:knows(holder, address.slot, place))
+  }
 }
 
 fn Survey.hear_receive(edit self, recipient: u32, addresses: [Address]) {
-  @hear(:busy(recipient))
-  for address in addresses { @hear(:knows(recipient, address.slot, :address_list)) }
+  proved require @is_listening() and @tracer.is_valid()
+  claim @has_taken(message_news(:busy(recipient), recipient, addresses, :address_list), old self)
+  claim @has_lost_oldest(recipient, old self)
+
+  @hear_message(:busy(recipient), recipient, addresses, :address_list)
   if edit @reading is some(reading) and reading.holder == recipient { reading.lose_oldest() }
 }

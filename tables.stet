@@ -44,6 +44,14 @@ inline fn Tables.rest_if_done(edit self, slot: u32) {
 }
 
 inline fn Tables.take_oldest(edit self, slot: u32) -> Message<Body> {
+  proved require @is_valid() and @statuses.has_mail.holds(slot)
+  claim @is_valid() and identical((old self).mail(slot), [result] + @mail(slot))
+  claim every other: u32 {
+    other == slot or identical(@mail(other), (old self).mail(other))
+  }
+
+  claim @has_lost_first_place(slot, old self)
+
   (message, was_last) = @letters.pop(@actors[slot].mailbox)
   if was_last { @statuses.has_mail.remove(slot) }
   message

@@ -11,6 +11,47 @@ proof fn same_world<State: Owned, Body: Owned>(
   claim first.as_world() == second.as_world()
 }
 
+proof fn same_actors_same_world<State: Owned, Body: Owned>(
+  before: Tables<State, Body>,
+  after: Tables<State, Body>,
+) {
+  require before.is_valid() and after.is_valid() and after.has_same_actors_as(before)
+  claim after.as_world() == before.as_world()
+  claim if before.has_no_dangling_address() { after.has_no_dangling_address() }
+
+  same_world(after, before)
+}
+
+proof fn marks_by_list(marks: Marks, list: [u32]) {
+  require has_no_repeats(list) and every slot: u32 {
+    if marks.holds(slot) { list.has(slot) }
+  }
+
+  claim marks.count == list.count(slot => marks.holds(slot))
+
+  size_by_list(marks.as_bits(), list)
+}
+
+proof fn marked_have_no_repeats(marks: Marks, list: [u32]) {
+  require has_no_repeats(list)
+  claim has_no_repeats(list.filter(slot => marks.holds(slot)))
+
+  if list.size > 0 { marked_have_no_repeats(marks, list[..list.size - 1]) }
+}
+
+proof fn only_one_is_gone(slots: Slots, position: Size) {
+  require slots.is_valid() and slots.gone_count == 1
+  require position < slots.order.size and slots.is_gone(slots.order[position])
+  claim every slot: u32 {
+    if slots.is_in_use(slot) and slots.is_gone(slot) { slot == slots.order[position] }
+  }
+
+  marks_by_list(slots.spared, slots.order)
+  others = slots.order.without(position)
+  prove others.count(slot => slots.spared.holds(slot)) == others.size
+  prove every slot in others { slots.spared.holds(slot) }
+}
+
 proof fn world_is_whole<State: Owned, Body: Owned>(tables: Tables<State, Body>) {
   require tables.is_valid() and tables.has_no_dangling_address()
   claim tables.as_world().is_whole()
@@ -22,6 +63,7 @@ proof fn nothing_dangles<State: Owned, Body: Owned>(
 ) {
   require before.is_valid() and before.has_no_dangling_address()
   require after.is_valid() and after.has_only_actors_of(before)
+  require before.slots.gone_count == 0 and after.slots.gone_count == 0
   require every slot: u32 {
     after.slots.is_in_use(slot) == before.as_world().survives(slot)
   }
@@ -39,6 +81,7 @@ proof fn survivors_keep_their_addresses<State: Owned, Body: Owned>(
   after: Tables<State, Body>,
 ) {
   require before.slots.is_valid() and after.slots.is_valid() and after.has_only_actors_of(before)
+  require before.slots.gone_count == 0 and after.slots.gone_count == 0
   claim every address: Address {
     after.slots.holds(address)
       == (before.slots.holds(address) and after.slots.is_in_use(address.slot))
@@ -61,7 +104,7 @@ proof fn one_address_a_slot(slots: Slots) {
   require slots.is_valid()
   claim every address: Address {
     slots.holds(address)
-      == (slots.is_in_use(address.slot) and address == slots.address_of(address.slot))
+      == (slots.is_alive(address.slot) and address == slots.address_of(address.slot))
   }
 }
 
@@ -72,7 +115,8 @@ proof fn survivor_holds_only_live<State: Owned, Body: Owned>(
 ) {
   spec world = before.as_world()
 
-  require slot < before.actors.size and world.survives(slot)
+  require slot < before.actors.size and world.survives(slot) and before.slots.gone_count == 0
+  require after.slots.gone_count == 0
   require before.holds_only_live(slot) and after.is_untouched(slot, before)
   require every other: u32 { after.slots.is_in_use(other) == world.survives(other) }
   require every address: Address {
