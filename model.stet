@@ -164,6 +164,13 @@ spec fn Tables.has_survivors_of(self, world: World) -> Bool {
   }
 }
 
+spec fn Tables.has_just_survivors_of(self, before: Tables<State, Body>) -> Bool {
+  every address: Address {
+    @slots.holds(address)
+      == (before.slots.holds(address) and before.as_world().survives(address.slot))
+  }
+}
+
 spec fn Slots.has_all_kept_by(self, grounds: Grounds) -> Bool {
   every slot: u32 {
     if grounds.keeps(slot) { @is_alive(slot) }
