@@ -170,6 +170,17 @@ test "a steady turnover of actors needs no more slots" {
   expect system.tables.actors.size == 1
 }
 
+test "a steady turnover needs no more slots when it's collected in steps" {
+  var system = Named.new()
+  for _ in 0..300 {
+    mayfly = system.spawn("mayfly")
+    while not system.collect_step(1).has_ended {}
+    expect not system.has(mayfly)
+  }
+
+  expect system.tables.actors.size == 1
+}
+
 // No generated test would get this far, so it starts just short of the limit.
 test "a slot is retired before its generation can wrap around" {
   var system = Named.new()
@@ -223,7 +234,7 @@ test "a few survivors of a crowd are collected and explained as before" {
   ]
 }
 
-type Call = spawn | learn | forget | send | receive | finish | collect
+type Call = spawn | learn | forget | send | receive | finish | collect | collect_step
 
 // A door and the twelve guests that it knows.
 fn party() -> Named {
@@ -244,6 +255,7 @@ fn make_call(edit system: Named, call: Call, first: u8, second: u8) {
     :receive => _ = system.receive(actor)
     :finish => system.finish(actor)
     :collect => system.collect()
+    :collect_step => _ = system.collect_step(second)
   }
 }
 

@@ -23,6 +23,10 @@ type ModelActor {
 
 fn ModelActor.is_busy(self) -> Bool { @is_handling or @starts > 0 }
 
+fn ModelActor.cost(self) -> Int {
+  7 + 3 * (@known.size + Set.of(@in_hand).size) + @mail.sum(message => 2 + 3 * message.1.size)
+}
+
 // An actor's state is its number, and a message's body is a random one.
 type Pair {
   system: System<u32, Int>,
@@ -30,6 +34,7 @@ type Pair {
   order: List<u32> = [],  // The actors that haven't been returned, as `addresses` would list them.
   seen: Seen? = none,  // It's none unless a collection in steps has begun, and has yet to decide.
   most_budget: Size = 0,
+  allowance: Int = 0,  // The README says that the collection needs no more budget than this to end.
   rng: random.Rng,
 }
 
@@ -73,6 +78,7 @@ fn Pair.spawn(edit self, faces_outside: Bool) {
 fn Pair.apply(edit self, step: Step, number: u32, others: [u32]) {
   address = @model[number].address
   carried = @addresses(others)
+  if step is :spawn | :learn | :send { @allowance += 7 }
   edit actor = @model[number]
   match step {
     :spawn => @spawn(@rng.chance(0.1))
@@ -90,6 +96,7 @@ fn Pair.apply(edit self, step: Step, number: u32, others: [u32]) {
       body = @rng.below(1000)
       @system.send(address, body, carried)
       actor.mail.push((body, others))
+      @allowance += 5 * others.size
     }
     :receive => {
       received = @system.receive(address)
@@ -98,6 +105,7 @@ fn Pair.apply(edit self, step: Step, number: u32, others: [u32]) {
       (body, numbers) = actor.mail.remove(0)
       actor.is_handling = true
       actor.in_hand.extend(numbers)
+      @allowance += 5 * numbers.size
       expect message.body == body and message.addresses == @addresses(numbers)
     }
     :start => {
@@ -158,12 +166,17 @@ fn Pair.collect(edit self) {
 
 fn Pair.collect_step(edit self, budget: Size) {
   is_searching = budget > 0 and @order.all(number => not @model[number].is_freed)
-  if is_searching and @seen is none { @seen = Seen { first_count: @model.size, world: @world() } }
+  if is_searching and @seen is none {
+    @seen = Seen { first_count: @model.size, world: @world() }
+    @allowance = 4 + @order.sum(number => @model[number].cost())
+  }
 
   count = @system.actor_count()
   step = @system.collect_step(budget)
   if is_searching and (step.has_ended or @system.actor_count() < count) { @expect_fair_decision() }
 
+  @allowance -= budget
+  expect budget == 0 or step.has_ended or @allowance > 0
   expect step.freed.size <= budget
   for freed in step.freed {
     expect @model[freed.state].is_freed and @model[freed.state].address == freed.address
