@@ -306,6 +306,7 @@ pub fn System.receive(edit self, address: Address) -> Message<Body>? fails Syste
   @tables.statuses.busy.add(slot)
   take_in_hand(edit @tables.hands, slot, message.addresses)
   if @survey.is_listening() { @survey.hear_receive(slot, message.addresses) }
+  proof receiving_leaves_nothing_dangling(old @tables, @tables, address, message)
   proof receive_is_heard(old @survey, @survey, old @tables, @tables, address, message)
   message
 }

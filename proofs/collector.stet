@@ -76,6 +76,29 @@ proof fn nothing_dangles<State: Owned, Body: Owned>(
   }
 }
 
+proof fn receiving_leaves_nothing_dangling<State: Owned, Body: Owned>(
+  before: Tables<State, Body>,
+  after: Tables<State, Body>,
+  recipient: Address,
+  message: Message<Body>,
+) {
+  spec slot = recipient.slot
+
+  require before.slots.is_valid()
+    and before.has_no_dangling_address()
+    and before.slots.holds(recipient)
+  require after.changes_only(recipient, before)
+  require identical(before.mail(slot), [message] + after.mail(slot))
+  require after.lists.list(slot) == before.lists.list(slot)
+  require after.in_hand(slot) == with_addresses(before.in_hand(slot), slots_of(message.addresses))
+
+  claim after.has_no_dangling_address()
+
+  prove before.holds_only_live(slot) and identical(before.mail(slot)[0], message)
+  prove every target in slots_of(message.addresses) { before.slots.is_alive(target) }
+  prove after.holds_only_live(slot)
+}
+
 proof fn survivors_keep_their_addresses<State: Owned, Body: Owned>(
   before: Tables<State, Body>,
   after: Tables<State, Body>,
