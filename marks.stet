@@ -1,6 +1,6 @@
 // A bit for each actor, like Bits, except that they can all be cleared in constant time.
 
-import ./bits { Bits, bit, same_size, size_after_adding }
+import ./bits { Bits, bit, size_after_adding }
 
 // A word's bits only count in the round that they were set in.
 type Word { round: Size = 0, bits: u64 = 0 }
@@ -22,7 +22,6 @@ internal fn Marks.grow_to(edit self, count: Size) {
   claim every actor: u32 { @holds(actor) == (old self).holds(actor) }
 
   @words.grow_to(count.ceil_div(64), Word {})
-  proof same_size(bits_in(@words, @round), (old self).as_bits())
 }
 
 internal inline fn Marks.has(self, actor: u32) -> Bool {

@@ -171,6 +171,5 @@ fn Slots.spared_in_order(self) -> List<u32> {
   claim every slot: u32 { result.has(slot) == @is_alive(slot) }
 
   proof marks_by_list(@spared, @order)
-  proof marked_have_no_repeats(@spared, @order)
   @order.filter(slot => @spared.has(slot))
 }

@@ -33,8 +33,6 @@ fn Survey.run<State: Owned, Body: Owned>(
   claim result <= budget and if result > 0 { @is_ready(tables) }
 
   for spent in 0..budget {
-    invariant @fits(tables) and @has_gained_only_truths(old self, tables)
-
     if not @advance(tables) { return budget - spent }
   }
 

@@ -55,9 +55,6 @@ internal inline fn Ties.push(edit self, owner: u32, tie: Tie) {
 
   @entries.push(Entry { tie, below: @tops[owner] })
   @tops[owner] = @entries.size
-  prove every top in 0..=old @entries.size { stack(@entries, top) == stack(old @entries, top) } by {
-    stacks_stay(old @entries, @entries, top)
-  }
 }
 
 internal inline fn Ties.pop(edit self, owner: u32) -> Tie? {
@@ -94,14 +91,4 @@ spec fn stack(entries: [Entry], top: Int) -> [Tie] {
   entry = entries.get(top - 1) else return []
   if entry.below >= top { return [] }
   stack(entries, entry.below) + [entry.tie]
-}
-
-proof fn stacks_stay(entries: [Entry], more: [Entry], top: Int) {
-  require entries.is_prefix_of(more) and top <= entries.size
-  decreases top
-  claim stack(more, top) == stack(entries, top)
-
-  if entries.get(top - 1) is some(entry) and entry.below < top {
-    stacks_stay(entries, more, entry.below)
-  }
 }

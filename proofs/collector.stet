@@ -32,13 +32,6 @@ proof fn marks_by_list(marks: Marks, list: [u32]) {
   size_by_list(marks.as_bits(), list)
 }
 
-proof fn marked_have_no_repeats(marks: Marks, list: [u32]) {
-  require has_no_repeats(list)
-  claim has_no_repeats(list.filter(slot => marks.holds(slot)))
-
-  if list.size > 0 { marked_have_no_repeats(marks, list[..list.size - 1]) }
-}
-
 proof fn only_one_is_gone(slots: Slots, position: Size) {
   require slots.is_valid() and slots.gone_count == 1
   require position < slots.order.size and slots.is_gone(slots.order[position])
@@ -47,9 +40,6 @@ proof fn only_one_is_gone(slots: Slots, position: Size) {
   }
 
   marks_by_list(slots.spared, slots.order)
-  others = slots.order.without(position)
-  prove others.count(slot => slots.spared.holds(slot)) == others.size
-  prove every slot in others { slots.spared.holds(slot) }
 }
 
 proof fn world_is_whole<State: Owned, Body: Owned>(tables: Tables<State, Body>) {

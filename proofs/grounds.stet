@@ -72,7 +72,6 @@ proof fn kept_survive(grounds: Grounds, world: World, actor: u32) {
 
   surviving_spreads(world)
   woken_can_run(grounds, world, actor)
-  prove world.bears_out(contact_fact(grounds.note(actor).contact, actor))
   if grounds.next_step(actor) is some(contact) { kept_survive(grounds, world, contact) }
 }
 
@@ -82,6 +81,5 @@ proof fn woken_can_run(grounds: Grounds, world: World, actor: u32) {
   claim world.can_run(actor)
 
   waking_spreads(world)
-  prove world.bears_out(waking_fact(grounds.note(actor).waking, actor))
   if grounds.note(actor).waking is :known_by(waker, _) { woken_can_run(grounds, world, waker) }
 }
