@@ -91,7 +91,7 @@ pub type System<State: Owned, Body: Owned> {
   claim every pub method except [state] { @survey.has_gained_only_truths(old @survey, @tables) }
 
 pub fn System.new() -> System<State, Body> {
-  claim result.actor_count() == 0
+  claim result.actor_count() == 0 and not result.is_collecting()
 
   System {}
 }

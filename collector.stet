@@ -26,7 +26,7 @@ pub fn System.collect(edit self) -> ignorable List<Freed<State>> {
     @has(address) == ((old self).has(address) and (old @tables).as_world().survives(address.slot))
   }
 
-  claim @findings.world == (old @tables).as_world()
+  claim not @last_was_in_steps and @findings.world == (old @tables).as_world()
 
   // Without using those rules: nobody is freed who faced the outside, or who could have sent to a
   // survivor just then. Nobody is kept who had nothing to do and was unknown.

@@ -53,7 +53,9 @@ inline fn Survey.advance<State: Owned, Body: Owned>(
     @make_room(tables)
   } else if @unvisited > 0 {
     @visit_next(tables)
-  } else if @tracer.spread() {} else if @reading is not none {
+  } else if @tracer.spread() {
+    // Following ties comes before reading, since an actor that's kept needs no more of them.
+  } else if @reading is not none {
     @read_on(tables)
   } else if @tracer.next_to_read() is some(holder) {
     @reading = tables.start_reading(holder)
