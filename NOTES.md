@@ -1,7 +1,7 @@
 # Notes
 
 ## Open questions about the spec
-None.
+- Does giving back the memory of one very long address list or message count with "the occasional growth of a table"? It's taken to. A step frees such a list in one piece and charges its budget for every address, which takes about 0.1 ms for a million and 2 ms for ten million. The other choice is to keep that memory until a full collection.
 
 ## Rules that must always hold
 1. An actor that could be woken and pass a message toward the outside is never collected, and nor is one that the outside could get a message to.

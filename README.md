@@ -50,7 +50,7 @@ Two more things are up to you:
 ## The calls of a System
 | Call | What it does |
 |-|-|
-| `spawn(state, faces_outside)` | Adds an idle actor and returns its address. Have its parent `learn` it before the next collection. |
+| `spawn(state, faces_outside)` | Adds an idle actor and returns its address. Have its parent `learn` it before the next collection or step. |
 | `learn(holder, target)`, `forget(holder, target)` | Change an address list. |
 | `send(recipient, body, addresses)` | Queues a message. |
 | `receive(actor)` | Takes the oldest message, and makes the actor busy. |
@@ -60,8 +60,57 @@ Two more things are up to you:
 | `state(actor)` | Returns the state, which you can change in place. |
 | `has`, `is_busy`, `mail_count`, `address_list`, `addresses`, `actor_count` | Read the system. |
 | `collect()` | Frees the useless actors, and returns their addresses and states. |
+| `collect_step(budget)` | Does a short piece of a collection, and returns some freed actors and whether it has ended. |
 | `why(actor)` | Says what could wake a survivor of the last collection, and its first step toward the outside. |
 | `explain(actor)` | Follows those steps, and returns facts that are enough to keep that survivor. |
+
+## Collecting in steps
+`collect` stops every actor until it's done. If that's too long, call `collect_step` between messages. It begins a collection if none is under way, takes time in proportion to its budget, and returns no more actors than that. Every other call may be made between steps.
+
+```stet
+import scope/actorgc { Address, System }
+
+fn main() {
+  var system = System<Text, Int>.new(), ready = Deque<Address>()
+  (ping, pong) = (system.spawn("Ping"), system.spawn("Pong"))
+  system.send(ping, 0, [pong])
+  ready.push_back(ping)
+
+  // These two would rally forever, so the loop only ends because they're collected.
+  var is_collecting = false
+  while is_collecting or not ready.is_empty() {
+    // An actor may be gone before a step has returned it, so ask before you run one.
+    if ready.pop_front() is some(actor) and system.has(actor) {
+      message = system.receive(actor) else panic("an actor that's ready has mail")
+      system.send(message.addresses[0], message.body + 1, [actor])
+      ready.push_back(message.addresses[0])
+      system.finish(actor)
+    }
+
+    step = system.collect_step(100)
+    for freed in step.freed { Console.print("Freed {freed.state}") }
+    is_collecting = not step.has_ended
+  }
+}
+```
+
+**Who goes.** In one of its steps, the collection *decides*. All the actors that it frees are *gone* from that moment: calls on them are refused, and they're neither counted nor listed. That step and later ones return each of them once, and then the collection ends.
+- It frees only actors that `collect` would free at that moment. That may include one that was just spawned, so have its parent `learn` it before the next step.
+- Take together every address that was held, and every actor that was busy, had mail or faced the outside, at any time from the beginning to the decision. An actor that's useless even with all of those goes. Any other useless one may wait for the next collection.
+- Until the decision, `why` and `explain` describe the collection before. From then on they describe this one. Each fact was true at some time from its beginning to its decision, and they needn't follow a shortest path.
+- You can call `collect` at any time. It ends a collection that's under way, and also returns the actors that were gone but not yet returned.
+
+**Choosing a budget.** The total budget that one collection needs is at most 4, plus:
+
+| For each | Budget |
+|-|-:|
+| actor at its beginning | 7 |
+| queued message at its beginning | 2 |
+| address that's held at its beginning | 3 |
+| `spawn`, `learn` or `send` that comes meanwhile | 7 |
+| address that's sent meanwhile, and again when it's received | 5 |
+
+To keep up, give each step more than the calls since the last one have added. What's left over sets how soon the collection ends. Say that you take a step after each message, and a message has one address and causes one more. That adds at most 17, so a budget of 100 has 83 to spare. A million actors that each know four need at most 19 million, so a collection ends within 230,000 messages. Garbage may have to wait for the end of the next one, so raise the budget if you can't afford the actors that two collections' messages spawn. Keep stepping while there are no messages, and rest between collections if there's little garbage.
 
 ## If you store actors yourself
 Describe them in a Snapshot, which numbers them from 0, and free the garbage yourself. The actors have to hold still while you describe them, and a message in transit counts as queued. A Verdict has `survives`, `why` and `explain` too.
@@ -80,7 +129,7 @@ fn main() {
 ```
 
 ## Speed and limits
-A collection takes time in proportion to the actors, addresses and messages that there are, and doesn't recurse. `why` takes constant time, and `explain` takes time in proportion to its answer. These times are for a million actors, on one core:
+A full collection takes time in proportion to the actors, addresses and messages that there are, and doesn't recurse. `why` takes constant time, and `explain` takes time in proportion to its answer. These times are for a million actors, on one core:
 
 | The actors | `Snapshot.analyze` | `System.collect` |
 |-|-:|-:|
@@ -90,6 +139,19 @@ A collection takes time in proportion to the actors, addresses and messages that
 | Busy cliques, all garbage | 0.05 s | 0.09 s |
 
 The slowest of those takes about 25 s for thirty million. To time your machine, run `stet build test/scale.stet -o tmp/scale && tmp/scale 1000000`.
+
+These are for a collection in steps of a million actors, with a budget of 1,000. They're from a machine on which `collect` took about 40% of the times above.
+
+| The actors | Steps | Total time | Longest step | Longest once the tables have grown |
+|-|-:|-:|-:|-:|
+| Each knows four, and the outside reaches them all | 8,250 | 0.16 s | 0.1 ms | 0.1 ms |
+| Each knows four, and the outside reaches none, but they all survive | 9,272 | 0.09 s | 0.5 ms | 0.04 ms |
+| One chain, whose addresses point in alternate directions | 8,250 | 0.04 s | 0.4 ms | 0.01 ms |
+| Busy cliques, all garbage | 13,250 | 0.08 s | 7 ms | 0.01 ms |
+| One knows them all, and has a million messages, of which one mentions them all | 11,251 | 0.08 s | 1.2 ms | 0.08 ms |
+| The same, but all garbage | 12,252 | 0.12 s | 6 ms | 0.08 ms |
+
+The longest steps are those in which a table outgrows its memory, which happens when a collection needs more room than any before. With ten million actors they took up to 19 ms. A step also gives back a freed address list or message in one piece, which takes about 2 ms for ten million addresses, and it drops the bodies of freed messages, however large you've made them. Steps have tables of their own, which take about 35 MB for a million actors, and up to 32 bytes for each address among actors that can run but that the outside can't reach. A System that never takes a step has none of those.
 
 test/load.stet is a busy service of a million actors. In each of twenty rounds it spawns 200,000 more, handles a million messages, collects, and explains a thousand survivors. In a System that takes about 8 s, of which nearly 3 s is the service's own work and 1.2 s is collecting, and peaks at about 90 MB. Describing and analyzing its twenty snapshots takes 1.6 s. The package is quickest when most actors know up to four others.
 
@@ -103,6 +165,13 @@ These are proved of the code that runs, with its batches and indexes. rules.stet
 - So nobody is freed who faces the outside, or who is busy or has mail and knows a survivor. An idle actor with no mail that nobody else knows is always freed, unless it faces the outside.
 - The rules keep enough. Whatever the actors go on to send or spawn, one that can ever send to an actor that faces the outside, or hear from one, is a survivor. This takes it that actors only use addresses that they know, and that no more of them come to face the outside.
 
+**Collections in steps**
+- Whatever is called between steps, none frees an actor that `collect` would keep at that moment, and no actor that exists holds the address of one that's gone.
+- An actor is only kept if it survives by those rules, given facts that were each true at some time from the beginning to the decision.
+- With no changes between its steps, a collection that ends has freed exactly the actors that `collect` would, whatever the budgets.
+- Actors only go, and explanations only change, in the step that decides. An actor that's gone is returned once, with its state, and no collection ends before all of them have been.
+- A step returns no more actors than its budget, and one with a budget of 0 changes nothing.
+
 **Who is busy**
 - An actor is busy exactly while it's handling a message or has a `start` that hasn't been stopped. `is_busy`, collections and explanations all go by that.
 - `start` adds one to an actor's count, `stop` takes one away, and no other call changes it while the actor lives. So an actor with a `start` left, and that knows a survivor, is never freed, whatever messages it handles.
@@ -110,11 +179,11 @@ These are proved of the code that runs, with its batches and indexes. rules.stet
 
 **What a collection leaves**
 - Each survivor's address, state, address list, mail and status are as they were, and none holds the address of a freed actor.
-- `collect` returns each actor that it removes, with its state, and no others.
+- `collect` returns each actor that it removes, with its state, and no others but those that were already gone.
 - Once an address has stopped naming an actor, it never names one again, and a new actor inherits nothing from an old one.
 
 **Explanations**
-- `why` and `explain` answer for just the survivors of the last collection, or of a Verdict. What they say was true at that time, and a System names each actor in it by its current address.
+- `why` and `explain` answer for just the survivors of the last collection, or of a Verdict. What they say was true at that time, or at some time during a collection in steps, and a System names each actor in it by its current address.
 - An explanation is enough: its actor survives in any system where those facts are true.
 
 **The other calls**
@@ -125,14 +194,15 @@ These are proved of the code that runs, with its batches and indexes. rules.stet
 - A Snapshot is analyzed just as it was described, and `analyze` fails exactly when an address names no actor.
 
 **Where the proofs stop**
-- They're about calls that return. `collect`, `analyze` and `explain` are proved never to loop forever, but that no call panics is only tested, and so is that the other calls end. Indexes are checked at run time where they aren't proved, and asking a Verdict about a number that its snapshot didn't have panics.
+- They're about calls that return. `collect`, `collect_step`, `analyze` and `explain` are proved never to loop forever, but that no call panics is only tested, and so is that the other calls end. Indexes are checked at run time where they aren't proved, and asking a Verdict about a number that its snapshot didn't have panics.
 - They know only the addresses that you declare, and not those inside a state or a body.
 - They're checked with Int as the state and the body, and with the types that the demo and the scripts use.
 
 ## What's only tested
-- **Which explanation is given.** That it follows a shortest path from the outside where there is one, starts at the outside and repeats no fact. Each is compared, fact for fact, with a plain search's.
+- **Which explanation is given.** That it starts at the outside and repeats no fact, and that a full collection's follows a shortest path from the outside where there is one. Each of those is compared, fact for fact, with a plain search's.
 - **Order and wording:** the order of the freed actors and of `addresses`, the address that a refusal names, and `Fact.sentence`.
 - **Reuse.** The slots, queued messages and long address lists of freed actors make room for later ones.
+- **That steps are short, and that their collection ends.** test/scale.stet checks that no step with a budget of 1,000 takes a millisecond, for a million actors in nine shapes, once the tables have grown. Random series of calls check the total budget in "Choosing a budget".
 - **Time.** test/scale.stet collects a million actors in each of seven shapes, and checks that collections don't pay for a crowd, a long address list, messages or `start`s that have gone. test/load.stet checks that a System and a Snapshot free the same actors under its load.
 
-The tests also check what's proved, in case a claim says the wrong thing. They compare the survivors with a plain collector's, and with a simulation in which actors really pass on every address that they can, on 4,096 systems of three actors and on random larger ones. A System is compared with a plain list over long series of calls, and in crowds that are large enough to be searched in batches.
+The tests also check what's proved, in case a claim says the wrong thing. They compare the survivors with a plain collector's, and with a simulation in which actors really pass on every address that they can, on 4,096 systems of three actors and on random larger ones. A System is compared with a plain list over long series of calls, with and without steps between them, and in crowds that are large enough to be searched in batches.
