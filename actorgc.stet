@@ -77,8 +77,8 @@ pub type System<State: Owned, Body: Owned> {
   claim @tables.slots.has_all_marked_by(@findings)
   // A collection in steps misses nothing, whatever is called between them.
   claim @survey.fits(@tables)
-  // Whatever else happens to an actor, its own work goes on until it's stopped.
-  claim every pub method except [state, start, stop] { @tables.has_starts_of(old @tables) }
+  // Whatever else happens to an actor, its own work goes on until it's stopped or quits.
+  claim every pub method except [state, start, stop, quit] { @tables.has_starts_of(old @tables) }
   // An address that stops naming an actor has expired, and so never comes back into use.
   claim every pub method except [state] { @remembers(old self) }
   // A call that's refused changes nothing.
@@ -375,6 +375,31 @@ pub fn System.finish(edit self, address: Address) fails SystemError {
   @tables.handling.remove(slot)
   @tables.rest_if_done(slot)
   proof change_is_heard(old @survey, @survey, old @tables, @tables, address, [])
+}
+
+// Leaves an actor idle, with no starts, mail or addresses, and not facing the outside. It returns
+// the messages that were queued, oldest first. Their addresses no longer count as known, so pass
+// them on before the next collection or step.
+//
+// The next collection that begins frees the actor, unless a survivor knows it. Until then it's like
+// any other idle actor.
+pub fn System.quit(edit self, address: Address) -> List<Message<Body>> fails SystemError {
+  spec before = (old @tables).contents(address.slot)
+  claim if (old self).has(address) { succeeds } else { fails SystemError.no_such_actor(address) }
+  claim if succeeds { identical(result, before.mail) }
+  claim if succeeds {
+    @tables.stores(address, Contents { state: before.state, faces_outside: false })
+  }
+
+  claim @tables.changes_only(address, old @tables)
+
+  slot = @slot_of(address)
+  mail = @tables.take_mail(slot)
+  @tables.lists.settle()
+  @tables.drop_work_and_addresses(slot)
+  @tables.turn(slot, false)
+  if @survey.is_listening() { @survey.hear_quit(slot) }
+  mail
 }
 
 // An actor is busy while it's handling a message, or has a `start` that hasn't been stopped.

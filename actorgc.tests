@@ -69,6 +69,7 @@ test "every call refuses an address that names no actor" {
   expect system.start(nobody) fails refusal
   expect system.stop(nobody) fails refusal
   expect system.finish(nobody) fails refusal
+  expect system.quit(nobody) fails refusal
   expect system.is_busy(nobody) fails refusal
   expect system.mail_count(ann) == 0 and system.address_list(ann) == []
 }
@@ -234,7 +235,7 @@ test "a few survivors of a crowd are collected and explained as before" {
   ]
 }
 
-type Call = spawn | learn | forget | send | receive | finish | collect | collect_step
+type Call = spawn | learn | forget | send | receive | finish | quit | collect | collect_step
 
 // A door and the twelve guests that it knows.
 fn party() -> Named {
@@ -254,6 +255,7 @@ fn make_call(edit system: Named, call: Call, first: u8, second: u8) {
     :send => system.send(actor, 0, [other])
     :receive => _ = system.receive(actor)
     :finish => system.finish(actor)
+    :quit => if system.state(actor) != "door" { _ = system.quit(actor) }  // Someone has to be left.
     :collect => system.collect()
     :collect_step => _ = system.collect_step(second)
   }

@@ -159,11 +159,7 @@ inline fn Tables.free(edit self, position: Size) -> Freed<State> {
 
   address = @slots.vacate(position)
   actor = replace(edit @actors[address.slot], Actor {})
-  @lists.clear(address.slot)
-  @statuses.busy.remove(address.slot)
-  @handling.remove(address.slot)
-  @hands.clear(address.slot)
-  @starts.clear(address.slot)
+  @drop_work_and_addresses(address.slot)
   if @statuses.has_mail.has(address.slot) {
     @letters.close(actor.mailbox)
     @statuses.has_mail.remove(address.slot)

@@ -159,3 +159,9 @@ fn Survey.hear_receive(edit self, recipient: u32, addresses: [Address]) {
   @hear_message(:busy(recipient), recipient, addresses, :address_list)
   if edit @reading is some(reading) and reading.holder == recipient { reading.lose_oldest() }
 }
+
+// An actor that has quit has nothing left to read, and a place in its old mail would lead into
+// letters that others may reuse. It's woken, so whatever it gains later is heard as it comes.
+fn Survey.hear_quit(edit self, slot: u32) {
+  if @reading is some(reading) and reading.holder == slot { @reading = none }
+}

@@ -43,6 +43,17 @@ inline fn Tables.rest_if_done(edit self, slot: u32) {
   if not (@handling.has(slot) or @starts.has_any(slot)) { @statuses.busy.remove(slot) }
 }
 
+// Leaves an actor idle, and knowing nobody but those in its mail.
+inline fn Tables.drop_work_and_addresses(edit self, slot: u32) {
+  proved require @lists.is_valid() and @lists.is_settled()
+
+  @lists.clear(slot)
+  @statuses.busy.remove(slot)
+  @handling.remove(slot)
+  @hands.clear(slot)
+  @starts.clear(slot)
+}
+
 inline fn Tables.take_oldest(edit self, slot: u32) -> Message<Body> {
   proved require @is_valid() and @statuses.has_mail.holds(slot)
   claim @is_valid() and identical((old self).mail(slot), [result] + @mail(slot))
@@ -55,4 +66,12 @@ inline fn Tables.take_oldest(edit self, slot: u32) -> Message<Body> {
   (message, was_last) = @letters.pop(@actors[slot].mailbox)
   if was_last { @statuses.has_mail.remove(slot) }
   message
+}
+
+fn Tables.take_mail(edit self, slot: u32) -> List<Message<Body>> {
+  proved require @is_valid()
+
+  var mail = List<Message<Body>>()
+  while @statuses.has_mail.has(slot) { mail.push(@take_oldest(slot)) }
+  mail
 }
