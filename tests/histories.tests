@@ -53,6 +53,7 @@ type Step =
   | collect
   | stop
   | collect_step
+  | quit
 
 // Usually returns an actor that's alive, but sometimes one that has been freed.
 fn Pair.pick(edit self) -> u32 {
@@ -125,6 +126,12 @@ fn Pair.apply(edit self, step: Step, number: u32, others: [u32]) {
       faces_outside = @rng.chance(0.3)
       @system.set_faces_outside(address, faces_outside)
       actor.faces_outside = faces_outside
+    }
+    :quit => {
+      returned = @system.quit(address)
+      queued = replace(edit actor, ModelActor { address, reason: actor.reason }).mail
+      expect returned.map(message => (message.body, message.addresses))
+        == queued.map(((body, numbers)) => (body, @addresses(numbers)))
     }
   }
 }
@@ -334,6 +341,10 @@ test "a system behaves like a plain list of actors that have much work of their 
   run_history(seed, [1.0, 2.0, 0.5, 4.0, 4.0, 5.0, 3.0, 0.2, 1.0, 6.0], 2)
 }
 
+test "a system behaves like a plain list of actors that often quit" (seed: u64) {
+  run_history(seed, [3.0, 8.0, 1.0, 6.0, 2.0, 3.0, 0.5, 1.5, 0.5, 1.0, 0.0, 2.0], 3)
+}
+
 // There are enough of them for both searches to go in batches: the one from the outside, and the
 // one from the busy actors that it didn't reach.
 test "a system behaves like a plain list of actors that are a crowd" (seed: u64) {
@@ -378,6 +389,14 @@ test "collections in steps keep their rules, while long address lists change" (s
 
 test "collections in steps keep their rules, while much mail comes and goes" (seed: u64) {
   run_in_steps(seed, [2.0, 0.2, 0.5, 5.0, 7.0, 0.5, 4.0, 0.5, 0.1, 0.5, 20.0], 4)
+}
+
+test "collections in steps keep their rules, while actors quit and are used again" (seed: u64) {
+  run_in_steps(seed, [3.0, 5.0, 1.0, 8.0, 1.0, 1.0, 0.5, 2.0, 0.1, 0.5, 20.0, 3.0], 3)
+}
+
+test "collections in steps keep their rules, while mailboxes are emptied and refilled" (seed: u64) {
+  run_in_steps(seed, [0.3, 1.0, 0.2, 30.0, 0.5, 0.5, 0.5, 3.0, 0.1, 0.2, 8.0, 5.0], 2)
 }
 
 test "a full collection can cut into a collection in steps at any point" (seed: u64) {
