@@ -9,6 +9,7 @@ const default_size = 1_000_000
 const slowest_per_actor = 50us
 const step_budget = 1000
 const slowest_step = 1ms  // This is for each million actors, since a step may free a list of them.
+const slowest_quit = 500ms  // This is for each million messages and addresses.
 
 // Actor 0 faces the outside, and the others are as follows.
 type Shape =
@@ -250,6 +251,49 @@ fn check_budget_after(past: Past, size: Int) {
   }
 }
 
+// Conn knows `size` idle actors, and has as many starts and messages. Returns how long it takes to
+// quit.
+fn time_large_quit(size: Int) -> Duration {
+  var system = System<Int, Int>.new()
+  (screen, conn) = (system.spawn(0, faces_outside: true), system.spawn(1, faces_outside: true))
+  for number in 0..size {
+    system.learn(conn, system.spawn(2 + number))
+    system.start(conn)
+    system.send(conn, number)
+  }
+
+  start = Clock.monotonic()
+  mail = system.quit(conn)
+  elapsed = Clock.monotonic() - start
+  check(elapsed < slowest_quit * size.ceil_div(default_size), "quitting took {elapsed}")
+  bodies = mail.map(message => message.body)
+  check(bodies == List.filled_by(size, number => number), "the wrong messages came back")
+  check(system.collect().size == size + 1, "the wrong actors were freed after a quit")
+  check(system.addresses() == [screen], "the wrong actors are left after a quit")
+  elapsed
+}
+
+// Quitting mustn't pay for other actors, or for starts. In a crowd that all have mail, a few have
+// one address and `size` starts. Returns the best time for one of those to quit, since the machine
+// may hold up any one.
+fn time_small_quit(size: Int) -> Duration {
+  var system = System<Int, Int>.new(), best = 1s
+  crowd = List.filled_by(size, number => system.spawn(number, faces_outside: true))
+  for member in crowd { system.send(member, 0, [member]) }
+  for conn in crowd.first_items(5) {
+    system.learn(conn, crowd[size - 1])
+    for _ in 0..size { system.start(conn) }
+
+    start = Clock.monotonic()
+    mail = system.quit(conn)
+    best = min(best, Clock.monotonic() - start)
+    check(mail.size == 1 and not system.is_busy(conn), "an actor didn't quit")
+  }
+
+  check(best < 100us, "quitting with one message took {best}")
+  best
+}
+
 fn main() {
   size = match Env.args() {
     [] => default_size
@@ -276,6 +320,10 @@ fn main() {
     system => fill_hoard(edit system, size, faces_outside: false),
   )
   for past in Past.all { check_budget_after(past, size) }
+
+  Console.print("quitting with as many starts, and")
+  Console.print("as many messages and addresses  {time_large_quit(size).ms()} ms")
+  Console.print("one message and one address     {time_small_quit(size).micros()} us")
 
   Console.print("as many collections of one survivor, after a")
   for past in Past.all {
