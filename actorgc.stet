@@ -399,6 +399,7 @@ pub fn System.quit(edit self, address: Address) -> List<Message<Body>> fails Sys
   @tables.drop_work_and_addresses(slot)
   @tables.turn(slot, false)
   if @survey.is_listening() { @survey.hear_quit(slot) }
+  proof quit_is_heard(old @survey, @survey, old @tables, @tables, address)
   mail
 }
 

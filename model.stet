@@ -115,6 +115,20 @@ spec fn Tables.changes_only(self, address: Address, before: Tables<State, Body>)
     and every slot: u32 { slot == address.slot or @is_untouched(slot, before) }
 }
 
+// Whether the only mail that has changed is an actor's oldest, which has been `taken`.
+spec fn Tables.has_given_up(
+  self,
+  taken: [Message<Body>],
+  slot: u32,
+  before: Tables<State, Body>,
+) -> Bool {
+  @is_valid() and identical(before.mail(slot), taken + @mail(slot)) and every other: u32 {
+    other == slot
+      or (identical(@mail(other), before.mail(other))
+        and @mail_places(other) == before.mail_places(other))
+  }
+}
+
 spec fn Tables.has_lost_only(self, freed: [Freed<State>], before: Tables<State, Body>) -> Bool {
   (every each in freed {
     before.slots.is_occupied_by(each.address)

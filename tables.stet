@@ -46,6 +46,7 @@ inline fn Tables.rest_if_done(edit self, slot: u32) {
 // Leaves an actor idle, and knowing nobody but those in its mail.
 inline fn Tables.drop_work_and_addresses(edit self, slot: u32) {
   proved require @lists.is_valid() and @lists.is_settled()
+  claim every other: u32 { other == slot or @is_untouched(other, old self) }
 
   @lists.clear(slot)
   @statuses.busy.remove(slot)
@@ -70,8 +71,15 @@ inline fn Tables.take_oldest(edit self, slot: u32) -> Message<Body> {
 
 fn Tables.take_mail(edit self, slot: u32) -> List<Message<Body>> {
   proved require @is_valid()
+  claim @has_given_up(result, slot, old self) and not @statuses.has_mail.holds(slot)
+  claim every other: u32 { other == slot or @is_untouched(other, old self) }
 
   var mail = List<Message<Body>>()
-  while @statuses.has_mail.has(slot) { mail.push(@take_oldest(slot)) }
+  while @statuses.has_mail.has(slot) {
+    invariant @has_given_up(mail, slot, old self)
+
+    mail.push(@take_oldest(slot))
+  }
+
   mail
 }

@@ -188,6 +188,34 @@ proof fn receive_is_heard<State: Owned, Body: Owned>(
   call_is_heard(old_survey, survey, before, after, news)
 }
 
+// Quitting makes nothing true, so a survey has no news to hear.
+proof fn quit_is_heard<State: Owned, Body: Owned>(
+  old_survey: Survey,
+  survey: Survey,
+  before: Tables<State, Body>,
+  after: Tables<State, Body>,
+  address: Address,
+) {
+  spec slot = address.slot
+  spec was_reading_it = old_survey.reading is some(reading) and reading.holder == slot
+
+  require old_survey.fits(before)
+    and identical(survey, Survey { ..old_survey, reading: survey.reading })
+  require if old_survey.stage is not :off and was_reading_it {
+    survey.reading is none
+  } else {
+    survey.reading == old_survey.reading
+  }
+
+  require after.changes_only(address, before)
+  require after.stores(address, Contents { state: after.state_in(slot), faces_outside: false })
+  require every other: u32 {
+    other == slot or after.mail_places(other) == before.mail_places(other)
+  }
+
+  claim survey.fits(after) and survey.has_gained_only_truths(old_survey, after)
+}
+
 proof fn true_facts_name_actors<State: Owned, Body: Owned>(tables: Tables<State, Body>) {
   require tables.is_valid() and tables.has_no_dangling_address() and tables.slots.gone_count == 0
   claim tables.names_only_actors()
