@@ -24,7 +24,8 @@ import ./mail { Bookmark, Letters, Mailbox }
 import ./marks { Marks }
 import ./reasons
 import ./rules {
-  Profile, World, are_enough, contact_fact, plain_cases, surviving_spreads, waking_fact,
+  Profile, World, are_enough, contact_fact, only_holders_keep, plain_cases, surviving_spreads,
+  waking_fact,
 }
 import ./search { Findings, Graph, Known, Link, Row, Statuses, is_all_known }
 import ./slot_sets { with_address, with_addresses, without_address }

@@ -113,6 +113,34 @@ proof fn survivors_keep_their_addresses<State: Owned, Body: Owned>(
   }
 }
 
+proof fn only_survivors_know<State: Owned, Body: Owned>(
+  before: Tables<State, Body>,
+  after: Tables<State, Body>,
+) {
+  spec world = before.as_world()
+
+  require before.is_valid() and after.is_valid() and after.slots.gone_count == 0
+  require after.has_only_actors_of(before) and after.has_just_survivors_of(before)
+
+  claim every holder: u32 {
+    every target: u32 {
+      after.as_world().knows(holder, target)
+        == (world.survives(holder) and world.knows(holder, target))
+    }
+  }
+
+  one_address_a_slot(before.slots)
+  one_address_a_slot(after.slots)
+  prove every holder: u32 {
+    after.as_world().actor(holder)
+      == if world.survives(holder) { world.actor(holder) } else { Profile {} }
+  } by {
+    prove before.slots.holds(before.slots.address_of(holder)) == before.slots.is_alive(holder)
+    prove after.slots.holds(after.slots.address_of(holder)) == after.slots.is_alive(holder)
+    prove after.slots.is_alive(holder) == (before.slots.is_alive(holder) and world.survives(holder))
+  }
+}
+
 proof fn one_address_a_slot(slots: Slots) {
   require slots.is_valid()
   claim every address: Address {
