@@ -75,11 +75,7 @@ fn Tables.take_mail(edit self, slot: u32) -> List<Message<Body>> {
   claim every other: u32 { other == slot or @is_untouched(other, old self) }
 
   var mail = List<Message<Body>>()
-  while @statuses.has_mail.has(slot) {
-    invariant @has_given_up(mail, slot, old self)
-
-    mail.push(@take_oldest(slot))
-  }
+  while @statuses.has_mail.has(slot) { mail.push(@take_oldest(slot)) }
 
   mail
 }

@@ -334,21 +334,6 @@ internal proof fn only_holders_keep(world: World, actor: u32) {
     == any holder: u32 { world.survives(holder) and world.knows(holder, actor) }
 
   surviving_spreads(world)
-  prove every holder: u32 {
-    if world.knows(holder, actor) { world.is_kept_by(actor, holder) }
-  }
-
-  prove every steps: Steps {
-    if world.survives_within(steps.count, actor) {
-      any holder: u32 { world.survives(holder) and world.knows(holder, actor) }
-    }
-  } by {
-    prove every holder: u32 {
-      if world.survives_within(steps.count - 1, holder) { world.survives(holder) }
-    } by {
-      survives_after(world, Steps { count: steps.count - 1 }, holder)
-    }
-  }
 }
 
 proof fn forgotten_sleep_within(world: World, actor: u32, steps: Int) {
