@@ -396,7 +396,7 @@ pub fn System.quit(edit self, address: Address) -> List<Message<Body>> fails Sys
 
   slot = @slot_of(address)
   mail = @tables.take_mail(slot)
-  @tables.lists.settle()
+  @tables.lists.cancel_changes(slot)
   @tables.drop_work_and_addresses(slot)
   @tables.turn(slot, false)
   if @survey.is_listening() { @survey.hear_quit(slot) }

@@ -95,7 +95,7 @@ inline fn AddressLists.put_off(edit self, change: Change) {
   if @pending.size == batch_size { @settle() }
 }
 
-// Makes the pending changes. Call this before `read`, `count`, `get`, `clear` or reading the rows.
+// Makes the pending changes. Call this before `read`, `count`, `get` or reading the rows.
 internal fn AddressLists.settle(edit self) {
   proved require @is_valid()
   claim @is_valid() and @is_settled() and @rows.size == old @rows.size
@@ -112,6 +112,16 @@ internal fn AddressLists.settle(edit self) {
   }
 
   @pending.clear()
+}
+
+// Drops the pending changes to a list that's about to be cleared. Unlike `settle`, it never has to
+// wait for another actor's long list to grow.
+internal fn AddressLists.cancel_changes(edit self, holder: u32) {
+  proved require @is_valid()
+  claim @is_valid() and @is_settled_for(holder) and @differs_only_in(holder, old self)
+
+  @pending.retain(change => change.holder != holder)
+  proof canceling_spares_others(old self, holder, old @pending)
 }
 
 // Replaces `known` with a list's addresses, in order. It may also get the holder's own.
@@ -186,9 +196,9 @@ inline fn AddressLists.remove_now(edit self, holder: u32, target: u32) {
 }
 
 internal inline fn AddressLists.clear(edit self, holder: u32) {
-  proved require @is_valid() and @is_settled()
-  claim @is_valid() and @is_settled() and @differs_only_in(holder, old self)
-  claim @list(holder).is_empty()
+  proved require @is_valid() and @is_settled_for(holder)
+  claim @is_valid() and @differs_only_in(holder, old self)
+  claim @list(holder).is_empty() and @is_settled() == (old self).is_settled()
 
   if @is_long.has(holder) { @drop_tail(holder) }
   @rows[holder] = [holder; 4]

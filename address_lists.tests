@@ -17,7 +17,7 @@ test "lists behave like plain ones, whether or not their changes have been made"
     }
 
     if rng.chance(0.005) {
-      lists.settle()
+      if rng.chance(0.5) { lists.settle() } else { lists.cancel_changes(holder) }
       lists.clear(holder)
       plain.clear()
     }

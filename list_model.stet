@@ -9,6 +9,10 @@ internal spec fn AddressLists.list(self, holder: u32) -> [u32] {
 
 internal spec fn AddressLists.is_settled(self) -> Bool { @pending.is_empty() }
 
+internal spec fn AddressLists.is_settled_for(self, holder: u32) -> Bool {
+  every change in @pending { change.holder != holder }
+}
+
 internal spec fn AddressLists.differs_only_in(self, holder: u32, before: AddressLists) -> Bool {
   @rows.size == before.rows.size
     and every other: u32 { other == holder or @list(other) == before.list(other) }
@@ -80,4 +84,19 @@ spec fn AddressLists.is_well_formed(self, holder: u32) -> Bool {
     and if holder < @rows.size {
       every i in list.size..4 { @rows[holder][i] == holder }
     }
+}
+
+proof fn canceling_spares_others(lists: AddressLists, holder: u32, changes: [Change]) {
+  spec kept = changes.filter(change => change.holder != holder)
+
+  decreases changes.size
+
+  claim every other: u32 {
+    list = lists.stored(other)
+    other == holder or changed(list, other, kept) == changed(list, other, changes)
+  }
+
+  if not changes.is_empty() {
+    canceling_spares_others(lists, holder, changes[..changes.size - 1])
+  }
 }

@@ -45,7 +45,7 @@ inline fn Tables.rest_if_done(edit self, slot: u32) {
 
 // Leaves an actor idle, and knowing nobody but those in its mail.
 inline fn Tables.drop_work_and_addresses(edit self, slot: u32) {
-  proved require @lists.is_valid() and @lists.is_settled()
+  proved require @lists.is_valid() and @lists.is_settled_for(slot)
   claim every other: u32 { other == slot or @is_untouched(other, old self) }
 
   @lists.clear(slot)

@@ -10,6 +10,7 @@ const slowest_per_actor = 50us
 const step_budget = 1000
 const slowest_step = 1ms  // This is for each million actors, since a step may free a list of them.
 const slowest_quit = 500ms  // This is for each million messages and addresses.
+const slowest_small_quit = 100us
 
 // Actor 0 faces the outside, and the others are as follows.
 type Shape =
@@ -290,8 +291,29 @@ fn time_small_quit(size: Int) -> Duration {
     check(mail.size == 1 and not system.is_busy(conn), "an actor didn't quit")
   }
 
-  check(best < 100us, "quitting with one message took {best}")
+  check(best < slowest_small_quit, "quitting with one message took {best}")
   best
+}
+
+// Nor must it pay for another actor's address list to grow. Conn holds nothing, and quits each time
+// that Hub has learned an address. Returns the longest that any of those took at its best.
+fn time_quit_beside_hub(size: Int) -> Duration {
+  var bests = List.filled(size, 1s)
+  for _ in 0..3 {
+    var system = System<Int, Int>.new()
+    (hub, conn) = (system.spawn(0, faces_outside: true), system.spawn(1))
+    for edit best in bests {
+      system.learn(hub, system.spawn(2))
+
+      start = Clock.monotonic()
+      _ = system.quit(conn)
+      best = min(best, Clock.monotonic() - start)
+    }
+  }
+
+  longest = bests.max() else panic("there are at least two actors")
+  check(longest < slowest_small_quit, "quitting beside a growing list took {longest}")
+  longest
 }
 
 fn main() {
@@ -324,6 +346,7 @@ fn main() {
   Console.print("quitting with as many starts, and")
   Console.print("as many messages and addresses  {time_large_quit(size).ms()} ms")
   Console.print("one message and one address     {time_small_quit(size).micros()} us")
+  Console.print("quitting beside a growing list  {time_quit_beside_hub(size).micros()} us")
 
   Console.print("as many collections of one survivor, after a")
   for past in Past.all {
