@@ -57,12 +57,22 @@ Two more things are up to you:
 | `finish(actor)` | Ends the handling of all the messages received so far, and drops the addresses in them that weren't learned. |
 | `start(actor)`, `stop(actor)` | Begin and end one piece of an actor's own work, such as a timer. They're counted, and a `stop` with no `start` left fails with `:not_started`. |
 | `set_faces_outside(actor, flag)` | Changes whether an actor faces the outside. |
+| `quit(actor)` | Leaves an actor idle, with no `start`s, mail or addresses, and not facing the outside. Returns the messages that were queued, oldest first. |
 | `state(actor)` | Returns the state, which you can change in place. |
 | `has`, `is_busy`, `mail_count`, `address_list`, `addresses`, `actor_count` | Read the system. |
 | `collect()` | Frees the useless actors, and returns their addresses and states. |
 | `collect_step(budget)` | Does a short piece of a collection, and returns some freed actors and whether it has ended. |
 | `why(actor)` | Says what could wake a survivor of the last collection, and its first step toward the outside. |
 | `explain(actor)` | Follows those steps, and returns facts that are enough to keep that survivor. |
+
+## Quitting
+When an actor's job is over, `quit` it, and answer or reroute the messages that come back. Their addresses no longer count as known, so pass them on before the next collection or step.
+
+```stet
+for message in system.quit(connection) { system.send(fallback, message.body, message.addresses) }
+```
+
+The next collection that begins, or else one that's under way, frees the actor and whatever only it was keeping. **But it stays for as long as a survivor knows it,** since that survivor could still send to it. So have its holders `forget` it, and remember that a message that you pass on may mention it. Until it's freed it keeps its state, and calls work on it as they do on any idle actor, so they can give it a new reason to live.
 
 ## Collecting in steps
 `collect` stops every actor until it's done. If that's too long, call `collect_step` between messages. It begins a collection if none is under way, takes time in proportion to its budget, and returns no more actors than that. Every other call may be made between steps.
@@ -153,6 +163,8 @@ These are for a collection in steps of a million actors, with a budget of 1,000.
 
 The longest steps are those in which a table outgrows its memory, which happens when a collection needs more room than any before. With ten million actors they took up to 19 ms. A step also gives back a freed address list or message in one piece, which takes about 2 ms for ten million addresses, and it drops the bodies of freed messages, however large you've made them. Steps have tables of their own, which take about 35 MB for a million actors, and up to 32 bytes for each address among actors that can run but that the outside can't reach. A System that never takes a step has none of those.
 
+`quit` takes time in proportion to the messages and addresses that the actor held, and about 10 ms for a million of each. Its `start`s and the size of the System don't matter, except that, like a step, it occasionally has to grow a table. That took up to 12 ms as four million actors quit in turn.
+
 test/load.stet is a busy service of a million actors. In each of twenty rounds it spawns 200,000 more, handles a million messages, collects, and explains a thousand survivors. In a System that takes about 8 s, of which nearly 3 s is the service's own work and 1.2 s is collecting, and peaks at about 90 MB. Describing and analyzing its twenty snapshots takes 1.6 s. The package is quickest when most actors know up to four others.
 
 A System or a Snapshot holds up to 2^32 actors. A System drops a freed actor's address list and mail, and keeps its slot for a later actor. Its tables don't shrink, and that includes the room for queued messages.
@@ -174,8 +186,14 @@ These are proved of the code that runs, with its batches and indexes. rules.stet
 
 **Who is busy**
 - An actor is busy exactly while it's handling a message or has a `start` that hasn't been stopped. `is_busy`, collections and explanations all go by that.
-- `start` adds one to an actor's count, `stop` takes one away, and no other call changes it while the actor lives. So an actor with a `start` left, and that knows a survivor, is never freed, whatever messages it handles.
+- `start` adds one to an actor's count, `stop` takes one away, `quit` clears it, and no other call changes it while the actor lives. So an actor with a `start` left, and that knows a survivor, is never freed, whatever messages it handles.
 - `finish` ends just the handling of messages, and `stop` just one `start`. So once both kinds of work have ended, in either order, the actor is idle.
+
+**Quitting**
+- `quit` returns exactly the messages that were queued for the actor, in order, with their bodies and addresses.
+- It leaves the actor idle, with its state, but with no `start`s, mail or addresses, and not facing the outside. It changes no other actor, and no explanation.
+- It's refused exactly when its address names no actor, and then changes nothing.
+- A `collect` straight after it frees the actor and returns it with its state, unless another actor that survives knows it.
 
 **What a collection leaves**
 - Each survivor's address, state, address list, mail and status are as they were, and none holds the address of a freed actor.
@@ -203,6 +221,7 @@ These are proved of the code that runs, with its batches and indexes. rules.stet
 - **Order and wording:** the order of the freed actors and of `addresses`, the address that a refusal names, and `Fact.sentence`.
 - **Reuse.** The slots, queued messages and long address lists of freed actors make room for later ones.
 - **That steps are short, and that their collection ends.** test/scale.stet checks that no step with a budget of 1,000 takes a millisecond, for a million actors in nine shapes, once the tables have grown. Random series of calls check the total budget in "Choosing a budget".
-- **Time.** test/scale.stet collects a million actors in each of seven shapes, and checks that collections don't pay for a crowd, a long address list, messages or `start`s that have gone. test/load.stet checks that a System and a Snapshot free the same actors under its load.
+- **That the next collection to begin frees an actor that quit between steps.** The tests quit one after each step of a collection in turn, and among random calls.
+- **Time.** test/scale.stet collects a million actors in each of seven shapes, and checks that collections don't pay for a crowd, a long address list, messages or `start`s that have gone. It also times `quit` with a million messages, and checks that it doesn't pay for `start`s, a crowd or another actor's growing address list. test/load.stet checks that a System and a Snapshot free the same actors under its load.
 
 The tests also check what's proved, in case a claim says the wrong thing. They compare the survivors with a plain collector's, and with a simulation in which actors really pass on every address that they can, on 4,096 systems of three actors and on random larger ones. A System is compared with a plain list over long series of calls, with and without steps between them, and in crowds that are large enough to be searched in batches.
