@@ -170,18 +170,18 @@ test/load.stet is a busy service of a million actors. In each of twenty rounds i
 A System or a Snapshot holds up to 2^32 actors. A System drops a freed actor's address list and mail, and keeps its slot for a later actor. Its tables don't shrink, and that includes the room for queued messages.
 
 ## What's proved
-These are proved of the code that runs, with its batches and indexes. rules.stet states "Who survives" for them.
+These are proved of the code that really runs. "The rules" are the three under "Who survives" above, which rules.stet states for the prover.
 
 **Who survives**
-- `collect` frees exactly the actors that those rules don't keep, and a Verdict's `survives` and `garbage` give the same answer.
+- `collect` frees exactly the actors that the rules don't keep, and a Verdict's `survives` and `garbage` give the same answer.
 - So nobody is freed who faces the outside, or who is busy or has mail and knows a survivor. An idle actor with no mail that nobody else knows is always freed, unless it faces the outside.
 - The rules keep enough. Whatever the actors go on to send or spawn, one that can ever send to an actor that faces the outside, or hear from one, is a survivor. This takes it that actors only use addresses that they know, and that no more of them come to face the outside.
 
 **Collections in steps**
-- Whatever is called between steps, none frees an actor that `collect` would keep at that moment, and no actor that exists holds the address of one that's gone.
-- An actor is only kept if it survives by those rules, given facts that were each true at some time from the beginning to the decision.
+- Whatever is called between steps, no step frees an actor that `collect` would keep at that moment, and no actor that exists holds the address of one that's gone.
+- An actor is only kept if the rules would keep it, counting everything that was true at any time from the collection's beginning to its decision.
 - With no changes between its steps, a collection that ends has freed exactly the actors that `collect` would, whatever the budgets.
-- Actors only go, and explanations only change, in the step that decides. An actor that's gone is returned once, with its state, and no collection ends before all of them have been.
+- No step removes an actor or changes an explanation, except the one that decides. An actor that's gone is returned once, with its state, and no collection ends before all of them have been.
 - A step returns no more actors than its budget, and one with a budget of 0 changes nothing.
 
 **Who is busy**
@@ -197,7 +197,7 @@ These are proved of the code that runs, with its batches and indexes. rules.stet
 
 **What a collection leaves**
 - Each survivor's address, state, address list, mail and status are as they were, and none holds the address of a freed actor.
-- `collect` returns each actor that it removes, with its state, and no others but those that were already gone.
+- `collect` returns just the actors that it frees, and any that were gone but that no step had yet returned, each with its state.
 - Once an address has stopped naming an actor, it never names one again, and a new actor inherits nothing from an old one.
 
 **Explanations**
@@ -206,13 +206,15 @@ These are proved of the code that runs, with its batches and indexes. rules.stet
 
 **The other calls**
 - `learn` and `forget` change just the holder's address list. `send` puts its message at the back of the mailbox. `receive` takes the one at the front, and makes the actor busy and the holder of its addresses. `start`, `stop`, `finish` and `set_faces_outside` change just what they say. None of those changes another actor.
-- Each of those is refused exactly when an address that it needs names no actor, except that `stop` also fails, with `:not_started`, if its actor has no `start` left. A call that's refused changes nothing.
+- Each of those is refused exactly when an address that it needs names no actor, except that `stop` also fails, with `:not_started`, if its actor has no `start` left. `forget` needs only its holder. A call that's refused changes nothing.
 - `has`, `state`, `is_busy`, `mail_count`, `address_list` and `addresses` report what's stored, and `addresses` lists each actor once.
-- However long an actor stays busy, it keeps just one copy of each address that it receives.
+- Until it finishes, an actor holds each address that it has received once, however often it was sent.
 - A Snapshot is analyzed just as it was described, and `analyze` fails exactly when an address names no actor.
 
 **Where the proofs stop**
-- They're about calls that return. `collect`, `collect_step`, `analyze` and `explain` are proved never to loop forever, but that no call panics is only tested, and so is that the other calls end. Indexes are checked at run time where they aren't proved, and asking a Verdict about a number that its snapshot didn't have panics.
+- They put no limit on time or memory. A collection in steps that hasn't decided can record an address again each time that it's sent or received, so its memory can keep growing if you stop stepping.
+- Each call of `collect`, `collect_step`, `analyze` and `explain` is proved never to loop forever. It's only tested that the other calls end, and that enough steps end a collection.
+- They don't rule out panics, which only the tests look for. Asking a Verdict about a number that its snapshot didn't have does panic.
 - They know only the addresses that you declare, and not those inside a state or a body.
 - They're checked with Int as the state and the body, and with the types that the demo and the scripts use.
 
