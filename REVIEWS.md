@@ -1,5 +1,43 @@
 # Reviews
 
+## 2027-01-07, second review, at 71861e5
+I found no wrong answer and no panic. The two new bugs are pauses that rules 13 and 17 in NOTES.md rule out. The first review's bugs, below, are still open.
+
+### Bugs
+**1. When most actors go, and each knows more than ten, a step or a `quit` pauses in proportion to the size of the System.**
+- Input: spawn a ring of a million idle actors, each of which learns the next twelve. Call `collect_step(1000)` until the collection ends. Do that six times in one System, so that its tables have grown.
+- Right: every step of the later rounds is well under a millisecond. Rule 13 bounds a step by its budget, and neither of its exceptions applies, since no table grows and no list is long. README.md gives at most 0.1 ms once the tables have grown.
+- Seen: the same step of each later round is slow. The 8 ms one gives 261 MB back to the operating system, while returning 77 actors. With a budget of 1 it returns one actor, and takes as long.
+
+  | Actors | Each knows | Longest step |
+  |-:|-:|-:|
+  | 1,000,000 | 10 | under 0.1 ms |
+  | 1,000,000 | 12 | 8 ms |
+  | 3,000,000 | 12 | 23 to 26 ms |
+  | 10,000,000 | 12 | 76 to 86 ms |
+  | 10,000,000 | 30 | 134 to 182 ms |
+
+- `quit` does it too. Spawn four million connections that each learn the same twelve services, quit each in turn, `collect`, and repeat. The longest `quit` took 13 ms in the first round, and 31 to 33 ms in each later one. With ten million it took 87 to 97 ms. With four million and ten services, it took at most 0.3 ms. The first review listed a slow `quit` as a known gap, but rule 17 and the second open question only allow for a table's growth, and the later rounds have none.
+- A million garbage actors that are each handling a message with nine addresses gave steps of 8 ms, and with ten queued messages of two addresses each, 2.6 ms. When only a tenth or a half of the actors went, the longest step was 1.6 ms, even with ten million.
+
+**2. One step can give back many very long address lists, if they've since become short.**
+- Input: Screen faces the outside, and knows a million users. Spawn 100 idle rooms, each of which learns every user and then forgets all but five. Call `collect_step(1000)` until the collection ends. Do that five times.
+- Right: well under a millisecond for each step. Rule 13 excepts giving back *one* very long list.
+- Seen: one step took 4.3 to 5.9 ms in each round after the first. Once the tables had grown, the longest was 0.2 ms if the rooms forgot nobody, and 0.04 ms if they kept four. This is much the lesser bug.
+
+### Known gaps, for the owner to decide
+- **An address list keeps the memory of its longest moment.** With 100,000 users, a thousand rooms that face the outside each learned them all in turn, and then forgot all but five. That peaked at 3 GB, despite a `collect` after each room, against 14 MB if they kept four. README.md says that a System's "tables don't shrink", but a reader may not expect that of each actor separately.
+- **README.md's loop for steps isn't safe with `quit`.** Quit Ping once it's in `ready`, and the loop panics with "an actor that's ready has mail", since `has` is still true. The package does as the ticket says, but a runtime copied from that loop would crash when a connection with mail closes.
+- **README.md's loop for rerouting loses mail if a `send` is refused.** With a fallback that had been freed, it failed on the first of three messages, and all three were lost. A refused `send` also drops its body, so a unique one can't be tried elsewhere.
+
+### What I tried
+All of it ran from a separate project that added this package with `stet add`. Both bugs show in release builds too.
+- Pauses over repeated rounds: lists of 4 to a million addresses, a million actors that are handling messages or have two `start`s, and live messages with bodies of a megabyte.
+- Reusing one slot 2^32 times. It was retired, and neither its first address nor its latest old one came back.
+- Copying a System 6,000 times in 600,000 random calls, including steps. Each copy answered as its original had, and following either field of `why` never led in a circle. Plain, `--dev` and `--min` builds agreed.
+- 300 Snapshots, with sizes at the edges of their tables' growth. Renumbering the actors, and reordering and repeating addresses and messages, changed no survivor. Nor did adding to a Snapshot change an earlier Verdict.
+- States and bodies with cleanups, each of which ran once, through `quit`, steps and `collect`. Also NaN states, Addresses as keys, and `stet release` of a caller.
+
 ## 2027-01-07, at 931def4
 No actor was wrongly freed or kept, no message was lost, and no allowed call panicked. Both bugs are costs of collecting in steps that README.md rules out.
 
