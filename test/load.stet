@@ -5,6 +5,7 @@ import actorgc { Address, System }
 import random
 import actorgc/reasons { Fact }
 import actorgc/snapshot { Activity, Snapshot }
+import ./checks { Mismatch }
 
 const rounds = 20
 const door_count = 40
@@ -17,11 +18,6 @@ const system_digest: u64 = 0xb49e_7b42_040f_9499
 const snapshot_digest: u64 = 0xe2ab_3bde_28cd_3db1
 
 data Options { actors: Int = default_actors, burst: Int = 1000 }
-data Mismatch { what: Text }
-
-Mismatch is Shown {
-  fn text(self) -> Text { @what }
-}
 
 // An actor has a serial number, and adds up the bodies of its messages.
 data State { serial: u32, total: u32 = 0 }

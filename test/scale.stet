@@ -4,6 +4,7 @@
 import actorgc { Address, System, SystemError }
 import random
 import actorgc/snapshot { Snapshot }
+import ./checks { Mismatch, check }
 
 const default_size = 1_000_000
 const slowest_per_actor = 50us
@@ -24,11 +25,6 @@ type Shape =
 
 // Each number in `mail` is the one address in a queued message.
 data Plan { knows: List<u32>, is_busy: Bool, mail: List<u32> = [] }
-data Mismatch { what: Text }
-
-Mismatch is Shown {
-  fn text(self) -> Text { @what }
-}
 
 fn Shape.plan(self, number: Int, size: Int, edit rng: random.Rng) -> Plan {
   next = u32((number + 1) % size)
@@ -64,10 +60,6 @@ fn Shape.plan(self, number: Int, size: Int, edit rng: random.Rng) -> Plan {
 
 fn Shape.garbage_count(self, size: Int) -> Int {
   if self is :cliques { size - 1 } else { 0 }
-}
-
-fn check(is_right: Bool, what: Str) {
-  if not is_right { fail Mismatch { what } }
 }
 
 // Returns how long the work took, as a column of the table.

@@ -205,3 +205,31 @@ test "explanations describe the collection before, until the decision" {
   expect names(scene.step_to_end() + scene.step_to_end()) == ["Old"]
   expect scene.story(elder) is none
 }
+
+test "addresses that are passed again and again count until the next collection" {
+  for steps in 1..1000 {
+    var scene = Scene.new(20)
+    (a, b, c) = (scene.system.spawn("A"), scene.system.spawn("B"), scene.system.spawn("C"))
+    scene.system.start(a)
+    for _ in 0..steps { _ = scene.system.collect_step(1) }
+    if not scene.system.has(c) {
+      expect steps > 20
+      return
+    }
+
+    for _ in 0..1000 {
+      scene.system.send(a, 0, [b, scene.screen])
+      expect scene.system.receive(a) is not none
+      scene.system.finish(a)
+    }
+
+    scene.system.send(a, 0, [b, scene.screen])
+    expect names(scene.step_to_end(1)) == ["C"]
+
+    expect scene.system.receive(a) is not none
+    scene.system.finish(a)
+    expect names(scene.step_to_end(1)) == ["A", "B"]
+  }
+
+  panic("the first collection never decided")
+}
