@@ -1,0 +1,79 @@
+// How much memory a System holds, wherever it keeps it.
+import random
+import sim
+import ../actorgc { Address, System }
+
+// A copy needs room for all that the original holds, with hash tables that are just as large.
+fn bytes_in(system: System<Int, Int>) -> Int {
+  var copies = List<System<Int, Int>>()
+  copies.reserve(1)
+  sim.bytes_allocated(() => copies.push(copy system))
+}
+
+// None of these leaves an actor with more after the hundredth time than after the first.
+type Habit = chat | chat_unfinished | meet | time | reroute | step
+data Turn { habit: Habit, actor: Address, others: List<Address> }
+
+fn Turn.play(self, edit system: System<Int, Int>) {
+  if not (system.has(@actor) and @others.all(other => system.has(other))) { return }
+  match @habit {
+    :chat | :chat_unfinished => {
+      system.send(@actor, 0, @others)
+      _ = system.receive(@actor)
+      if @habit is :chat { system.finish(@actor) }
+    }
+    :meet => {
+      for other in @others { system.learn(@actor, other) }
+      for other in @others { system.forget(@actor, other) }
+    }
+    :time => {
+      system.start(@actor)
+      system.stop(@actor)
+    }
+    :reroute => for message in system.quit(@actor) {
+      system.send(@actor, message.body, message.addresses)
+    }
+    :step => _ = system.collect_step(1)
+  }
+}
+
+// Plays the turns ten times, and then many more. Steps may get further meanwhile, but all their
+// tables for so few actors take less than three bytes for each of those repeats.
+fn expect_no_growth(edit system: System<Int, Int>, turns: [Turn]) {
+  for _ in 0..10 {
+    for turn in turns { turn.play(edit system) }
+  }
+
+  before = bytes_in(system)
+  for _ in 0..1000 {
+    for turn in turns { turn.play(edit system) }
+  }
+
+  expect bytes_in(system) - before < 3000
+}
+
+test "repeating calls takes no more memory, wherever a collection has got to" (seed: u64) {
+  var system = System<Int, Int>.new(), rng = random.new(seed)
+  actors = List.filled_by(10, number => system.spawn(number, faces_outside: number == 0))
+  for actor in actors {
+    if rng.chance(0.5) { system.learn(actor, actors[rng.below(10)]) }
+    if rng.chance(0.5) { system.send(actor, 0, [actors[rng.below(10)]]) }
+  }
+
+  _ = system.collect_step(rng.below(80))
+  turns = List.filled_by(1 + rng.below(4), _ => Turn {
+    habit: Habit.all[rng.below(Habit.all.size)],
+    actor: actors[rng.below(10)],
+    others: List.filled_by(rng.below(16), _ => actors[rng.below(10)]),
+  })
+
+  expect_no_growth(edit system, turns)
+}
+
+test "steps that never catch up with an actor's mail take no more memory" {
+  var system = System<Int, Int>.new()
+  (actor, other) = (system.spawn(0), system.spawn(1))
+  system.send(actor, 0, [other])
+  turns = [Habit.chat, :step].map(habit => Turn { habit, actor, others: [other] })
+  expect_no_growth(edit system, turns)
+}
