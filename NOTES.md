@@ -22,6 +22,7 @@
 15. `quit` leaves the actor idle, with its state, but with no `start`s, mail or addresses, and not facing the outside. It changes no other actor, and one that's refused changes nothing.
 16. The next collection that begins after a `quit`, or else one that's under way, frees the actor and whatever only it was keeping, unless a survivor knows it or a later call has given it a reason to live.
 17. `quit` takes time in proportion to the messages and addresses that the actor held, however many `start`s it had and however large the System is, apart from the occasional growth of a table.
+18. Passing the same addresses among the same actors again and again takes no more memory, wherever a collection has got to.
 
 ## Other rules
 - A running actor may send any address that it has, including its own, to any actor that it knows. So a busy actor that only knows a survivor survives too.

@@ -14,6 +14,7 @@ type Survey {
   stage: Stage = :off,
   unvisited: Size = 0,  // The stage has yet to look at this many actors, at the front of the order.
   reading: Reading? = none,
+  has_new_mail: Bool = false,  // Whether any message has been sent since it began.
   tracer: Tracer = Tracer.new(),
 }
 
@@ -101,7 +102,11 @@ inline fn Survey.read_on<State: Owned, Body: Owned>(edit self, tables: Tables<St
 
   edit reading = @reading else return
   match tables.read_on(edit reading) {
-    :address(link) => @tracer.note(:knows(reading.holder, link.actor, link.place))
+    :address(link) => {
+      // A reading may never catch up with a mailbox that's being refilled.
+      may_repeat = @has_new_mail and link.place is :mailbox
+      @tracer.note(:knows(reading.holder, link.actor, link.place), may_repeat)
+    }
     :nothing => {}
     :end => @reading = none
   }
@@ -112,6 +117,7 @@ fn Survey.end(edit self) {
 
   @stage = :off
   @reading = none
+  @has_new_mail = false
   @tracer.clear()
 }
 
@@ -121,7 +127,8 @@ fn Survey.hear(edit self, fact: SlotFact) {
   proved require @is_listening() and @tracer.is_valid()
   claim @has_taken([fact], old self)
 
-  @tracer.note(fact)
+  if fact is :has_mail(_) { @has_new_mail = true }
+  @tracer.note(fact, may_repeat: true)
 }
 
 fn Survey.hear_spawn(edit self, slot: u32, faces_outside: Bool) {

@@ -1,4 +1,4 @@
-// Works out who survives from facts that come one at a time, in any order, and does a constant
+// Works out who survives from facts that come one at a time, in any order, and does a bounded
 // amount of work in each call. It never takes a fact back, so its answer is for all of them
 // together.
 //
@@ -9,6 +9,7 @@
 part tracer_model
 
 import ./grounds { Grounds }
+import ./groups { Groups, groups_stay_whole }
 import ./marks { Marks }
 import ./reasons { Contact, Fact, Place, Waking }
 import ./rules { contact_fact, named_in, waking_fact }
@@ -52,8 +53,9 @@ internal type Tracer {
   internal readonly grounds: Grounds = Grounds.new(),
   survivors: Marks = Marks.new(),  // The kept actors again, for the caller to have and add to.
   ties: Ties = Ties.new(),
-  unread: Queue = Queue {},     // The woken actors whose addresses haven't been asked for.
-  spreading: Queue = Queue {},  // The kept actors that still have ties.
+  groups: Groups = Groups.new(),  // Who is tied to whom, at any remove, by facts that may repeat.
+  unread: Queue = Queue {},       // The woken actors whose addresses haven't been asked for.
+  spreading: Queue = Queue {},    // The kept actors that still have ties.
 }
 
 internal fn Tracer.new() -> Tracer {
@@ -63,7 +65,9 @@ internal fn Tracer.new() -> Tracer {
 }
 
 // There's room for the actors below this.
-internal fn Tracer.room(self) -> Int { min(@grounds.room(), min(@survivors.room(), @ties.room())) }
+internal fn Tracer.room(self) -> Int {
+  min(min(@grounds.room(), @survivors.room()), min(@ties.room(), @groups.room()))
+}
 
 // Allocates without touching the memory, which is quick, so that later steps seldom copy a table.
 internal fn Tracer.reserve(edit self, slot_count: Size, actor_count: Size) {
@@ -71,6 +75,7 @@ internal fn Tracer.reserve(edit self, slot_count: Size, actor_count: Size) {
 
   @grounds.reserve(slot_count)
   @ties.reserve(slot_count, actor_count)
+  @groups.reserve(slot_count)
   @unread.actors.reserve(actor_count)
   @spreading.actors.reserve(actor_count)
 }
@@ -82,6 +87,7 @@ internal fn Tracer.grow_to(edit self, count: Size) {
   @grounds.grow_to(count)
   @survivors.grow_to(count)
   @ties.grow_to(count)
+  @groups.grow_to(count)
 }
 
 // Forgets every fact.
@@ -91,12 +97,16 @@ internal fn Tracer.clear(edit self) {
   @grounds.clear()
   @survivors.clear()
   @ties.clear()
+  @groups.clear()
   @unread.clear()
   @spreading.clear()
 }
 
 // An address is ignored if its holder hasn't been woken, since it will be read if that changes.
-internal inline fn Tracer.note(edit self, fact: Fact<u32>) {
+//
+// If there's no limit to how often a fact may come, say that it `may_repeat`. It then only ties
+// actors that no other such facts have tied, so all of those make at most two ties for each actor.
+internal inline fn Tracer.note(edit self, fact: Fact<u32>, may_repeat: Bool = false) {
   proved require @is_valid()
   claim @is_valid() and @follows(old self)
   claim @facts()
@@ -111,7 +121,7 @@ internal inline fn Tracer.note(edit self, fact: Fact<u32>) {
     }
     :busy(actor) => @wake(actor, :busy)
     :has_mail(actor) => @wake(actor, :has_mail)
-    :knows(holder, target, place) => @join(holder, target, place)
+    :knows(holder, target, place) => @join(holder, target, place, may_repeat)
   }
 }
 
@@ -137,7 +147,11 @@ internal inline fn Tracer.spread(edit self) -> Bool {
   claim @is_valid() and @follows(old self) and @facts() == (old self).facts()
   claim result or (identical(self, old self) and @grounds.is_complete())
 
-  survivor = @spreading.first() else return false
+  survivor = @spreading.first() else {
+    proof groups_stay_whole(@groups.pairs, @survivors)
+    return false
+  }
+
   match @ties.pop(survivor) {
     some(tie) => @keep(tie.actor, tie.contact(survivor))
     none => @spreading.drop_first()
@@ -157,18 +171,19 @@ internal fn Tracer.conclude(edit self, edit grounds: Grounds, edit survivors: Ma
   swap(edit @survivors, edit survivors)
 }
 
-fn Tracer.join(edit self, holder: u32, target: u32, place: Place) {
+fn Tracer.join(edit self, holder: u32, target: u32, place: Place, may_repeat: Bool) {
   proved require @is_sound()
     and @grounds.wakes(holder)
     and @facts().has(:knows(holder, target, place))
   claim @is_sound() and @has_added_to(old self) and @has_used(:knows(holder, target, place))
+  claim if (old self).has_tied_its_groups() { @has_tied_its_groups() }
 
   @wake(target, :known_by(holder, place))
   if @grounds.has_kept(holder) {
     @keep(target, :known_by(holder, place))
   } else if @grounds.has_kept(target) {
     @keep(holder, :knows(target, place))
-  } else {
+  } else if not may_repeat or @groups.join(holder, target) {
     @ties.push(holder, Tie { actor: target, is_holder: false, place })
     @ties.push(target, Tie { actor: holder, is_holder: true, place })
   }

@@ -13,9 +13,14 @@ fn statuses_in(world: [Actor]) -> List<Fact<u32>> {
   facts
 }
 
-fn Tracer.read(edit self, holder: u32, actor: Actor) {
-  for target in actor.knows { @note(:knows(holder, target, :address_list)) }
-  for target in actor.mail.flat_map(each => each) { @note(:knows(holder, target, :mailbox)) }
+fn Tracer.read(edit self, holder: u32, actor: Actor, edit rng: random.Rng) {
+  for target in actor.knows {
+    @note(:knows(holder, target, :address_list), may_repeat: rng.chance(0.5))
+  }
+
+  for target in actor.mail.flat_map(each => each) {
+    @note(:knows(holder, target, :mailbox), may_repeat: rng.chance(0.5))
+  }
 }
 
 // It does all the work that it can after each status, so an outside that comes late finds ties.
@@ -26,7 +31,7 @@ fn Tracer.expect_right(edit self, world: [Actor], edit rng: random.Rng) {
   @grow_to(world.size)
   for fact in facts {
     @note(fact)
-    while @next_to_read() is some(holder) { @read(holder, world[holder]) }
+    while @next_to_read() is some(holder) { @read(holder, world[holder], edit rng) }
     while @spread() {}
   }
 

@@ -35,7 +35,7 @@ internal spec fn Tracer.follows(self, before: Tracer) -> Bool {
 
 internal spec fn Tracer.is_valid(self) -> Bool {
   opaque
-  @is_sound() and every fact: Fact<u32> {
+  @is_sound() and @has_tied_its_groups() and every fact: Fact<u32> {
     if @facts().has(fact) { @has_used(fact) }
   }
 }
@@ -71,11 +71,25 @@ spec fn Tracer.has_used(self, fact: Fact<u32>) -> Bool {
   match fact {
     :faces_outside(actor) => @grounds.keeps(actor)
     :busy(actor) | :has_mail(actor) => @grounds.wakes(actor)
-    :knows(holder, target, place) => @would_keep(holder, Tie {
-      actor: target,
-      is_holder: false,
-      place,
-    }) and @would_keep(target, Tie { actor: holder, is_holder: true, place })
+    :knows(holder, target, place) =>
+      @has_tied(holder, target, place) or @has_grouped(holder, target)
+  }
+}
+
+spec fn Tracer.has_tied(self, holder: u32, target: u32, place: Place) -> Bool {
+  @would_keep(holder, Tie { actor: target, is_holder: false, place })
+    and @would_keep(target, Tie { actor: holder, is_holder: true, place })
+}
+
+spec fn Tracer.has_grouped(self, first: u32, second: u32) -> Bool {
+  @grounds.wakes(first)
+    and @grounds.wakes(second)
+    and @groups.leader(first) == @groups.leader(second)
+}
+
+spec fn Tracer.has_tied_its_groups(self) -> Bool {
+  every pair in @groups.pairs {
+    @has_tied(pair.0, pair.1, :address_list) or @has_tied(pair.0, pair.1, :mailbox)
   }
 }
 
@@ -86,8 +100,12 @@ spec fn Tracer.would_keep(self, owner: u32, tie: Tie) -> Bool {
 // Whether it has the same facts, and has lost none of what it made of them.
 spec fn Tracer.has_added_to(self, before: Tracer) -> Bool {
   @facts() == before.facts() and @follows(before) and every actor: u32 {
-    (if before.grounds.keeps(actor) { @grounds.keeps(actor) }) and every tie: Tie {
-      if before.would_keep(actor, tie) { @would_keep(actor, tie) }
-    }
+    (if before.grounds.keeps(actor) { @grounds.keeps(actor) })
+      and (every other: u32 {
+        if before.has_grouped(actor, other) { @has_grouped(actor, other) }
+      })
+      and every tie: Tie {
+        if before.would_keep(actor, tie) { @would_keep(actor, tie) }
+      }
   }
 }
