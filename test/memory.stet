@@ -49,4 +49,34 @@ fn check_chat() {
   Console.print("messages between steps: {peak_memory() / megabyte} MB")
 }
 
-fn main() { check_chat() }
+// A thousand rooms each in turn learn 100,000 users, and then forget all but the first few.
+fn check_rooms(kept: Int, collects: Bool) {
+  var system = System<Int, Int>.new()
+  screen = system.spawn(0, faces_outside: true)
+  users = List.filled_by(100_000, number => system.spawn(number))
+  for user in users { system.learn(screen, user) }
+
+  rooms = List.filled_by(1000, number => system.spawn(number, faces_outside: true))
+  for room in rooms {
+    for user in users { system.learn(room, user) }
+    for user in users[kept..] { system.forget(room, user) }
+    if collects { check(system.collect().is_empty(), "a survivor was freed") }
+  }
+
+  for room in rooms {
+    known = system.address_list(room)
+    check(known.size == kept and Set.of(known) == Set.of(users[..kept]), "a room's list is wrong")
+  }
+
+  check(system.collect().is_empty(), "a survivor was freed")
+  peak = peak_memory() / megabyte
+  check(peak < 200, "rooms that kept {kept} took {peak} MB")
+}
+
+fn main() {
+  check_chat()
+  for kept in [5, 50, 1000] {
+    for collects in [false, true] { check_rooms(kept, collects) }
+    Console.print("rooms that keep {kept}: {peak_memory() / megabyte} MB")
+  }
+}

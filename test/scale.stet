@@ -12,6 +12,7 @@ const step_budget = 1000
 const slowest_step = 1ms  // This is for each million actors, since a step may free a list of them.
 const slowest_quit = 500ms  // This is for each million messages and addresses.
 const slowest_small_quit = 100us
+const slowest_hovering = 500ms
 
 // Actor 0 faces the outside, and the others are as follows.
 type Shape =
@@ -308,6 +309,36 @@ fn time_quit_beside_hub(size: Int) -> Duration {
   longest
 }
 
+// A list mustn't be resized again and again at any one length. A room that has come down from
+// `most` users to `kept` learns and forgets one more a million times.
+fn time_hovering(kept: Int, most: Int) -> Duration {
+  var system = System<Int, Int>.new()
+  (room, visitor) = (system.spawn(0, faces_outside: true), system.spawn(1))
+  users = List.filled_by(most, number => system.spawn(2 + number))
+  for user in users { system.learn(room, user) }
+  for user in users[kept..] { system.forget(room, user) }
+
+  start = Clock.monotonic()
+  for _ in 0..1_000_000 {
+    system.learn(room, visitor)
+    system.forget(room, visitor)
+  }
+
+  elapsed = Clock.monotonic() - start
+  check(elapsed < slowest_hovering, "learning and forgetting beside {kept} took {elapsed}")
+  check(system.address_list(room) == users[..kept], "a room's list has changed")
+  elapsed
+}
+
+fn time_hovering_at_edges() -> Duration {
+  var longest = 0s
+  for kept in List.filled_by(41, i => i) + List.filled_by(16, i => 65_530 + i) {
+    for most in [kept, 300_000] { longest = max(longest, time_hovering(kept, most)) }
+  }
+
+  longest
+}
+
 fn main() {
   size = match Env.args() {
     [] => default_size
@@ -339,6 +370,8 @@ fn main() {
   Console.print("as many messages and addresses  {time_large_quit(size).ms()} ms")
   Console.print("one message and one address     {time_small_quit(size).micros()} us")
   Console.print("quitting beside a growing list  {time_quit_beside_hub(size).micros()} us")
+
+  Console.print("a million learns and forgets    {time_hovering_at_edges().ms()} ms")
 
   Console.print("as many collections of one survivor, after a")
   for past in Past.all {
