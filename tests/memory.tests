@@ -77,3 +77,27 @@ test "steps that never catch up with an actor's mail take no more memory" {
   turns = [Habit.chat, :step].map(habit => Turn { habit, actor, others: [other] })
   expect_no_growth(edit system, turns)
 }
+
+// Three rooms, and the users that they might know.
+fn add_rooms(edit system: System<Int, Int>) -> (List<Address>, List<Address>) {
+  actors = List.filled_by(3000, number => system.spawn(number, faces_outside: true))
+  (copy actors[..3], copy actors[3..])
+}
+
+test "lists take memory in proportion to what they hold, whatever they once held" (seed: u64) {
+  var system = System<Int, Int>.new(), rng = random.new(seed)
+  (rooms, users) = add_rooms(edit system)
+  system.collect()
+  when_empty = bytes_in(system)
+  for _ in 0..8 {
+    room = rooms[rng.below(rooms.size)]
+    for user in users[rng.below(users.size)..] { system.learn(room, user) }
+
+    var known = system.address_list(room)
+    rng.shuffle(edit known)
+    for user in known[known.size >> rng.below(12)..] { system.forget(room, user) }
+
+    held = rooms.sum(each => system.address_list(each).size)
+    expect bytes_in(system) - when_empty < 10_000 + 150 * held
+  }
+}
