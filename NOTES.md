@@ -23,6 +23,7 @@
 16. The next collection that begins after a `quit`, or else one that's under way, frees the actor and whatever only it was keeping, unless a survivor knows it or a later call has given it a reason to live.
 17. `quit` takes time in proportion to the messages and addresses that the actor held, however many `start`s it had and however large the System is, apart from the occasional growth of a table.
 18. Passing the same addresses among the same actors again and again takes no more memory, wherever a collection has got to.
+19. An address list takes memory in proportion to what it holds now, without waiting for a collection. `learn` and `forget` take constant time on average.
 
 ## Other rules
 - A running actor may send any address that it has, including its own, to any actor that it knows. So a busy actor that only knows a survivor survives too.

@@ -7,7 +7,10 @@ import ./bits { has_no_repeats }
 const few_limit = 7
 
 internal type Few { slots: [u32; few_limit], size: u8 } where size <= few_limit
-internal type SlotSet = few(Few) | many(Box<Set<u32>>)
+
+// A Set never gives memory back, so its `room` is the most slots that it has ever had.
+internal type Many { set: Box<Set<u32>>, room: Size }
+internal type SlotSet = few(Few) | many(Many)
 
 internal fn SlotSet.empty() -> SlotSet { :few(Few { slots: [0; few_limit], size: 0 }) }
 
@@ -17,12 +20,25 @@ internal fn SlotSet.of_two(first: u32, second: u32) -> SlotSet {
   :few(Few { slots: [first, second, 0, 0, 0, 0, 0], size: 2 })
 }
 
+fn SlotSet.of(slots: [u32]) -> SlotSet {
+  proved require has_no_repeats(slots)
+  claim result.items() == slots
+
+  if slots.size > few_limit {
+    return :many(Many { set: Box.of(Set.of(slots)), room: slots.size })
+  }
+
+  var first = [u32(0); few_limit]
+  first[..slots.size].copy_from(slots)
+  :few(Few { slots: first, size: u8(slots.size) })
+}
+
 internal inline fn SlotSet.size(self) -> Size {
   claim result == @items().size
 
   match self {
     :few(few) => few.size
-    :many(set) => set.value.size
+    :many(many) => many.set.value.size
   }
 }
 
@@ -31,7 +47,7 @@ internal inline fn SlotSet.last(self) -> u32 {
 
   match self {
     :few(few) => few.slots[few.size - 1]
-    :many(set) => set.key_at(set.value.size - 1)
+    :many(many) => many.set.key_at(many.set.value.size - 1)
   }
 }
 
@@ -41,14 +57,14 @@ internal inline fn SlotSet.get(self, position: Size) -> u32? {
   if position >= @size() { return none }
   match self {
     :few(few) => few.slots[position]
-    :many(set) => set.key_at(position)
+    :many(many) => many.set.key_at(position)
   }
 }
 
 internal inline fn SlotSet.each(self, visit: fn(u32)) {
   match self {
     :few(few) => for target in few.slots[..few.size] { visit(target) }
-    :many(set) => for target in set.value { visit(target) }
+    :many(many) => for target in many.set.value { visit(target) }
   }
 }
 
@@ -57,13 +73,16 @@ internal fn SlotSet.add(edit self, target: u32) {
   claim @items() == with_address((old self).items(), target)
 
   match edit self {
-    :many(set) => set.add(target)
+    :many(many) => {
+      many.set.add(target)
+      many.room = max(many.room, many.set.value.size)
+    }
     :few(few) if few.slots[..few.size].has(target) => {}
     :few(few) if few.size < few_limit => {
       few.slots[few.size] = target
       few.size += 1
     }
-    :few(few) => self = :many(Box.of(Set.of(few.slots[..] + [target])))
+    :few(few) => self = SlotSet.of(few.slots[..] + [target])
   }
 }
 
@@ -71,7 +90,12 @@ internal inline fn SlotSet.swap_remove(edit self, target: u32) {
   claim @items() == without_address((old self).items(), target)
 
   match edit self {
-    :many(set) => set.swap_remove(target)
+    :many(many) => {
+      many.set.swap_remove(target)
+
+      // Waiting until three quarters have gone lets those removals pay for the copy.
+      if many.set.value.size <= many.room / 4 { self = SlotSet.of(many.set.keys()) }
+    }
     :few(few) => if few.slots[..few.size].find(target) is some(at) {
       few.size -= 1
       few.slots[at] = few.slots[few.size]
@@ -82,7 +106,7 @@ internal inline fn SlotSet.swap_remove(edit self, target: u32) {
 internal spec fn SlotSet.items(self) -> [u32] {
   match self {
     :few(few) => few.slots[..few.size]
-    :many(set) => set.keys()
+    :many(many) => many.set.keys()
   }
 }
 
