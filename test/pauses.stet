@@ -1,0 +1,105 @@
+// Checks that no step or quit pauses when millions of actors go, in a System that has been as large
+// before.
+import actorgc { Address, System, SystemError }
+import ./checks { Mismatch, check }
+
+const step_budget = 1000
+const slowest_call = 1ms
+
+// Where each actor of a ring has the addresses of those after it.
+table Holding | count: Int {
+  listed      | 12
+  in_hand     | 9
+  queued      | 2
+}
+
+// Runs rounds that each return the times of their calls. The first may grow tables. The machine may
+// hold up any one call of the others, so each is judged by its better time in two rounds in a row.
+fn check_rounds(
+  name: Str,
+  rounds: Int,
+  run_round: fn(edit System<Int, Int>) -> List<Duration> fails Mismatch | SystemError,
+) {
+  var system = System<Int, Int>.new(), longest = 0s, longest_once = 0s
+  _ = run_round(edit system)
+  var earlier = List<Duration>()
+  for _ in 1..rounds {
+    // The second collection begins with extra steps, so the rounds are lined up by their ends.
+    times = run_round(edit system).reversed()
+    for i, time in times {
+      longest_once = max(longest_once, time)
+      if earlier.get(i) is some(other) { longest = max(longest, min(time, other)) }
+    }
+
+    earlier = times
+  }
+
+  Console.print("{name.pad_end(24)}{longest.micros()} us, or once {longest_once.micros()} us")
+  check(longest < slowest_call, "{name}: a call took {longest}")
+}
+
+fn Holding.add_ring(self, edit system: System<Int, Int>, size: Int) {
+  ring = List.filled_by(size, number => system.spawn(number))
+  for number, actor in ring {
+    next = List.filled_by(@count, i => ring[(number + 1 + i) % size])
+    match self {
+      :listed => for target in next { system.learn(actor, target) }
+      :in_hand => {
+        system.send(actor, 0, next)
+        _ = system.receive(actor)
+      }
+      :queued => for _ in 0..10 { system.send(actor, 0, next) }
+    }
+  }
+}
+
+// Each actor's state is its number, from 0.
+fn check_once_each(numbers: [Int], size: Int) {
+  check(numbers.sorted() == List.filled_by(size, number => number), "the wrong actors were freed")
+}
+
+fn time_ring(edit system: System<Int, Int>, holding: Holding, size: Int) -> List<Duration> {
+  holding.add_ring(edit system, size)
+  var times = List<Duration>(), numbers = List<Int>()
+  loop {
+    start = Clock.monotonic()
+    step = system.collect_step(step_budget)
+    times.push(Clock.monotonic() - start)
+    for freed in step.freed { numbers.push(freed.state) }
+    if step.has_ended { break }
+  }
+
+  check_once_each(numbers, size)
+  times
+}
+
+fn time_quits(edit system: System<Int, Int>, size: Int) -> List<Duration> {
+  while system.actor_count() < 12 { _ = system.spawn(-1, faces_outside: true) }
+  services = system.addresses()
+  connections = List.filled_by(size, number => system.spawn(number, faces_outside: true))
+  for connection in connections {
+    for service in services { system.learn(connection, service) }
+  }
+
+  times = connections.map(connection => {
+    start = Clock.monotonic()
+    _ = system.quit(connection)
+    Clock.monotonic() - start
+  })
+
+  check_once_each(system.collect().map(freed => freed.state), size)
+  times
+}
+
+fn main() {
+  for holding in Holding.all {
+    check_rounds(
+      "a million, {holding.name}",
+      6,
+      system => time_ring(edit system, holding, 1_000_000),
+    )
+  }
+
+  check_rounds("three million, listed", 6, system => time_ring(edit system, :listed, 3_000_000))
+  check_rounds("four million quits", 4, system => time_quits(edit system, 4_000_000))
+}
