@@ -101,3 +101,86 @@ test "lists take memory in proportion to what they hold, whatever they once held
     expect bytes_in(system) - when_empty < 10_000 + 150 * held
   }
 }
+
+type Holding = listed | in_hand | queued
+
+fn Holding.give(self, edit system: System<Int, Int>, actor: Address, users: [Address]) {
+  if self is :listed {
+    for user in users { system.learn(actor, user) }
+  } else {
+    system.send(actor, 0, users)
+    if self is :in_hand { _ = system.receive(actor) }
+  }
+}
+
+// The allocator lets what's freed mount up, and then pauses to return it all at once. So the only
+// memory that may leave is that of the messages that `quit` returns.
+test "steps and quits give no memory back, wherever the addresses were" (seed: u64) {
+  var system = System<Int, Int>.new(), rng = random.new(seed), returned = 0
+  actors = List.filled_by(100, number => system.spawn(number))
+  holdings = List.filled_by(1 + rng.below(3), _ => Holding.all[rng.below(3)])
+  for actor in actors {
+    for holding in holdings { holding.give(edit system, actor, actors[rng.below(100)..]) }
+  }
+
+  before = bytes_in(system)
+  for actor in actors[rng.below(101)..] {
+    returned += system.quit(actor).sum(message => 8 * message.addresses.size)
+  }
+
+  while not system.collect_step(1 + rng.below(500)).has_ended {}
+
+  // A copy leaves out the entries that have been removed from shared tables.
+  expect system.actor_count() == 0 and bytes_in(system) + returned > before - 64 * actors.size
+}
+
+test "steps give no memory back when they come between forgets" {
+  var system = System<Int, Int>.new()
+  actors = List.filled_by(200, number => system.spawn(number, faces_outside: true))
+  for actor in actors { system.learn(actors[0], actor) }
+  for actor in actors {
+    system.forget(actors[0], actor)
+    before = bytes_in(system)
+    _ = system.collect_step(1)
+    expect bytes_in(system) > before - 64
+  }
+}
+
+test "no step resizes several long lists, even if they swell and shrink together" {
+  var system = System<Int, Int>.new()
+  (rooms, users) = add_rooms(edit system)
+
+  // It takes two collections for the steps' own tables to grow.
+  for _ in 0..2 { expect system.collect_step(1_000_000).has_ended }
+  for is_swelling in [true, false] {
+    for user in users {
+      for room in rooms {
+        if is_swelling { system.learn(room, user) } else { system.forget(room, user) }
+      }
+
+      expect sim.bytes_allocated(() => { _ = system.collect_step(1) }) < 32 * users.size
+    }
+  }
+}
+
+// The rooms have lists from the start, and small messages come between the large ones.
+test "the room that's kept doesn't grow with how many long lists and messages have gone" (
+  seed: u64,
+) {
+  var system = System<Int, Int>.new(), rng = random.new(seed)
+  rooms = List.filled_by(100, number => system.spawn(number, faces_outside: true))
+  for room in rooms { Holding.listed.give(edit system, room, rooms[..12]) }
+
+  before = bytes_in(system)
+  holding = Holding.all[rng.below(3)]
+  for room in rooms[12..] {
+    crowd = List.filled_by(500, number => system.spawn(number))
+    holding.give(edit system, room, crowd[rng.below(100)..])
+    for other in rooms[..12] { system.forget(room, other) }
+    if rng.chance(0.3) { _ = system.quit(room) } else { system.set_faces_outside(room, false) }
+    while not system.collect_step(1000).has_ended {}
+    system.send(rooms[0], 0)
+  }
+
+  expect system.actor_count() == 12 and bytes_in(system) - before < 150_000
+}
