@@ -27,8 +27,9 @@ import ./rules {
   Profile, World, are_enough, contact_fact, only_holders_keep, plain_cases, surviving_spreads,
   waking_fact,
 }
+import ./scrap { Roomy, Scrap }
 import ./search { Findings, Graph, Known, Link, Row, Statuses, is_all_known }
-import ./slot_sets { with_address, with_addresses, without_address }
+import ./slot_sets { Disposal, with_address, with_addresses, without_address }
 import ./starts { Starts }
 import ./tracer { Tracer }
 
@@ -261,6 +262,8 @@ pub fn System.send(
     @survey.hear_message(:has_mail(slot), slot, addresses, :mailbox)
   }
 
+  @tables.envelopes.note_allocated(room_for(addresses))
+  @tables.envelopes.tidy()
   newest = @tables.letters.open(Message { body, addresses })
   if not @tables.statuses.has_mail.add(slot) {
     @tables.letters.join(@tables.actors[slot].mailbox, newest)
@@ -303,6 +306,7 @@ pub fn System.receive(edit self, address: Address) -> Message<Body>? fails Syste
   if not @tables.statuses.has_mail.has(slot) { return none }
 
   message = @tables.take_oldest(slot)
+  @tables.envelopes.note_freed(room_for(message.addresses))
   @tables.handling.add(slot)
   @tables.statuses.busy.add(slot)
   take_in_hand(edit @tables.hands, slot, message.addresses)
@@ -372,7 +376,7 @@ pub fn System.finish(edit self, address: Address) fails SystemError {
   claim @tables.changes_only(address, old @tables)
 
   slot = @slot_of(address)
-  @tables.hands.clear(slot)
+  @tables.hands.clear(slot, :free)
   @tables.handling.remove(slot)
   @tables.rest_if_done(slot)
   proof change_is_heard(old @survey, @survey, old @tables, @tables, address, [])
@@ -397,7 +401,7 @@ pub fn System.quit(edit self, address: Address) -> List<Message<Body>> fails Sys
   slot = @slot_of(address)
   mail = @tables.take_mail(slot)
   @tables.lists.cancel_changes(slot)
-  @tables.drop_work_and_addresses(slot)
+  @tables.drop_work_and_addresses(slot, :keep)
   @tables.turn(slot, false)
   if @survey.is_listening() { @survey.hear_quit(slot) }
   proof quit_is_heard(old @survey, @survey, old @tables, @tables, address)

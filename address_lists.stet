@@ -4,8 +4,9 @@
 part list_model
 
 import ./bits { Bits, has_no_repeats }
+import ./scrap { Scrap }
 import ./search { Known, Link, Row }
-import ./slot_sets { SlotSet, with_address, without_address }
+import ./slot_sets { Disposal, Many, SlotSet, with_address, without_address }
 
 // A change has to read its list, which is likely to miss the cache. So it only starts that read,
 // and waits until there's a batch of this many, by which time the lists have arrived.
@@ -22,6 +23,7 @@ internal type AddressLists {
   tails: List<SlotSet> = [],
   spare_tails: List<u32> = [],
   pending: List<Change> = [],
+  scrap: Scrap<Many> = Scrap.new(),
 }
 
 internal fn AddressLists.new() -> AddressLists {
@@ -93,6 +95,7 @@ inline fn AddressLists.put_off(edit self, change: Change) {
   @rows.prefetch(change.holder)
   @pending.push(change)
   if @pending.size == batch_size { @settle() }
+  @scrap.tidy()
 }
 
 // Makes the pending changes. Call this before `read`, `count`, `get` or reading the rows.
@@ -172,7 +175,7 @@ inline fn AddressLists.add_now(edit self, holder: u32, target: u32) {
 
   row = @rows[holder]
   if @is_long.has(holder) {
-    if not row[..3].has(target) { @tails[row[3]].add(target) }
+    if not row[..3].has(target) { @tails[row[3]].add(target, edit @scrap) }
   } else if target == holder or not row.has(target) {
     size = @short_size(holder) - Int(target == holder)
     if size == 4 { @lengthen(holder, target) } else { @rows[holder][size] = target }
@@ -195,12 +198,12 @@ inline fn AddressLists.remove_now(edit self, holder: u32, target: u32) {
   if target == holder { @knows_itself.remove(holder) }
 }
 
-internal inline fn AddressLists.clear(edit self, holder: u32) {
+internal inline fn AddressLists.clear(edit self, holder: u32, disposal: Disposal) {
   proved require @is_valid() and @is_settled_for(holder)
   claim @is_valid() and @differs_only_in(holder, old self)
   claim @list(holder).is_empty() and @is_settled() == (old self).is_settled()
 
-  if @is_long.has(holder) { @drop_tail(holder) }
+  if @is_long.has(holder) { @drop_tail(holder, disposal) }
   @rows[holder] = [holder; 4]
   @knows_itself.remove(holder)
 }
@@ -233,20 +236,20 @@ fn AddressLists.remove_from_long(edit self, holder: u32, target: u32) {
   edit tail = @tails[row[3]]
   if row[..3].find(target) is some(at) {
     row[at] = tail.last()
-    tail.swap_remove(row[at])
+    tail.swap_remove(row[at], edit @scrap)
   } else {
-    tail.swap_remove(target)
+    tail.swap_remove(target, edit @scrap)
   }
 
   if tail.size() > 1 { return }
   fourth = tail.last()
-  @drop_tail(holder)
+  @drop_tail(holder, :keep)
   @rows[holder][3] = fourth
 }
 
-fn AddressLists.drop_tail(edit self, holder: u32) {
+fn AddressLists.drop_tail(edit self, holder: u32, disposal: Disposal) {
   index = @rows[holder][3]
-  @tails[index] = SlotSet.empty()
+  @tails[index].clear(disposal, edit @scrap)
   @spare_tails.push(index)
   @is_long.remove(holder)
 }

@@ -18,7 +18,7 @@ test "lists behave like plain ones, whether or not their changes have been made"
 
     if rng.chance(0.005) {
       if rng.chance(0.5) { lists.settle() } else { lists.cancel_changes(holder) }
-      lists.clear(holder)
+      lists.clear(holder, if rng.chance(0.5) { :free } else { :keep })
       plain.clear()
     }
 

@@ -159,7 +159,7 @@ fn Tables.sweep(edit self, survivors: Bits, count: Size) -> List<Freed<State>> {
       and @slots.gone_count == 0
 
     position -= 1
-    if not survivors.has(@slots.order[position]) { freed.push(@free(position)) }
+    if not survivors.has(@slots.order[position]) { freed.push(@free(position, :free)) }
   }
 
   proof size_by_list(survivors, @slots.order)
@@ -167,7 +167,7 @@ fn Tables.sweep(edit self, survivors: Bits, count: Size) -> List<Freed<State>> {
   freed
 }
 
-inline fn Tables.free(edit self, position: Size) -> Freed<State> {
+inline fn Tables.free(edit self, position: Size, disposal: Disposal) -> Freed<State> {
   proved require @is_valid() and @lists.is_settled()
   proved require position < @slots.order.size
     and not @statuses.outside.holds(@slots.order[position])
@@ -184,7 +184,7 @@ inline fn Tables.free(edit self, position: Size) -> Freed<State> {
 
   address = @slots.vacate(position)
   actor = replace(edit @actors[address.slot], Actor {})
-  @drop_work_and_addresses(address.slot)
+  @drop_work_and_addresses(address.slot, disposal)
   if @statuses.has_mail.has(address.slot) {
     @letters.close(actor.mailbox)
     @statuses.has_mail.remove(address.slot)

@@ -1,8 +1,9 @@
 // The addresses that each actor has received since it last finished, by slot.
 
 import ./bits { Bits, has_no_repeats }
+import ./scrap { Scrap }
 import ./search { Known }
-import ./slot_sets { SlotSet, with_address }
+import ./slot_sets { Disposal, Many, SlotSet, with_address }
 
 // An actor usually finishes before the next one receives anything. So the latest one's addresses
 // have a set that's reused, and only move to the table if it hasn't finished when another needs
@@ -12,6 +13,7 @@ internal type Hands {
   latest_addresses: SlotSet = SlotSet.empty(),
   earlier: Map<u32, SlotSet> = Map(),
   has_earlier: Bits = Bits {},
+  scrap: Scrap<Many> = Scrap.new(),
 }
   claim every holder: u32 { @has_earlier.holds(holder) == @earlier.has(holder) }
   claim if @earlier.has(@latest) { @latest_addresses.items().is_empty() }
@@ -36,10 +38,12 @@ internal inline fn Hands.add(edit self, target: u32) {
   claim every other: u32 { other == @latest or @items(other) == (old self).items(other) }
 
   if @has_earlier.has(@latest) and edit @earlier.get(@latest) is some(addresses) {
-    addresses.add(target)
+    addresses.add(target, edit @scrap)
   } else {
-    @latest_addresses.add(target)
+    @latest_addresses.add(target, edit @scrap)
   }
+
+  @scrap.tidy()
 }
 
 fn Hands.set_aside(edit self) {
@@ -47,13 +51,14 @@ fn Hands.set_aside(edit self) {
   @has_earlier.add(@latest)
 }
 
-internal inline fn Hands.clear(edit self, holder: u32) {
+internal inline fn Hands.clear(edit self, holder: u32, disposal: Disposal) {
   claim @items(holder).is_empty()
   claim every other: u32 { other == holder or @items(other) == (old self).items(other) }
 
-  if holder == @latest { @latest_addresses = SlotSet.empty() }
+  if holder == @latest { @latest_addresses.clear(disposal, edit @scrap) }
   if @has_earlier.has(holder) {
-    @earlier.swap_remove(holder)
+    var addresses = @earlier.swap_remove(holder) else panic("its bit says that it's there")
+    addresses.clear(disposal, edit @scrap)
     @has_earlier.remove(holder)
   }
 }

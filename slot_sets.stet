@@ -2,15 +2,23 @@
 // the gap.
 
 import ./bits { has_no_repeats }
+import ./scrap { Roomy, Scrap }
 
 // Most sets are small, and those need no allocation of their own.
 const few_limit = 7
 
 internal type Few { slots: [u32; few_limit], size: u8 } where size <= few_limit
 
-// A Set never gives memory back, so its `room` is the most slots that it has ever had.
-internal type Many { set: Box<Set<u32>>, room: Size }
+// A Set never gives memory back, so it has room for the `most` slots that it has ever had.
+internal type Many { set: Box<Set<u32>>, most: Size }
 internal type SlotSet = few(Few) | many(Many)
+
+// What becomes of the memory of a set that's cleared. A step or a quit has to keep it.
+internal type Disposal = free | keep
+
+pub Many is Roomy {
+  fn room(self) -> Size { @most }
+}
 
 internal fn SlotSet.empty() -> SlotSet { :few(Few { slots: [0; few_limit], size: 0 }) }
 
@@ -25,7 +33,7 @@ fn SlotSet.of(slots: [u32]) -> SlotSet {
   claim result.items() == slots
 
   if slots.size > few_limit {
-    return :many(Many { set: Box.of(Set.of(slots)), room: slots.size })
+    return :many(Many { set: Box.of(Set.of(slots)), most: slots.size })
   }
 
   var first = [u32(0); few_limit]
@@ -40,6 +48,11 @@ internal inline fn SlotSet.size(self) -> Size {
     :few(few) => few.size
     :many(many) => many.set.value.size
   }
+}
+
+// How many slots it has allocated room for.
+internal inline fn SlotSet.room(self) -> Size {
+  if self is :many(many) { many.most } else { 0 }
 }
 
 internal inline fn SlotSet.last(self) -> u32 {
@@ -68,25 +81,31 @@ internal inline fn SlotSet.each(self, visit: fn(u32)) {
   }
 }
 
-internal fn SlotSet.add(edit self, target: u32) {
+internal fn SlotSet.add(edit self, target: u32, edit scrap: Scrap<Many>) {
   proved require has_no_repeats(@items())
   claim @items() == with_address((old self).items(), target)
 
   match edit self {
     :many(many) => {
       many.set.add(target)
-      many.room = max(many.room, many.set.value.size)
+      if many.set.value.size > many.most {
+        many.most += 1
+        scrap.note_allocated(1)
+      }
     }
     :few(few) if few.slots[..few.size].has(target) => {}
     :few(few) if few.size < few_limit => {
       few.slots[few.size] = target
       few.size += 1
     }
-    :few(few) => self = SlotSet.of(few.slots[..] + [target])
+    :few(few) => {
+      self = SlotSet.of(few.slots[..] + [target])
+      scrap.note_allocated(@room())
+    }
   }
 }
 
-internal inline fn SlotSet.swap_remove(edit self, target: u32) {
+internal inline fn SlotSet.swap_remove(edit self, target: u32, edit scrap: Scrap<Many>) {
   claim @items() == without_address((old self).items(), target)
 
   match edit self {
@@ -94,12 +113,25 @@ internal inline fn SlotSet.swap_remove(edit self, target: u32) {
       many.set.swap_remove(target)
 
       // Waiting until three quarters have gone lets those removals pay for the copy.
-      if many.set.value.size <= many.room / 4 { self = SlotSet.of(many.set.keys()) }
+      if many.set.value.size <= many.most / 4 {
+        smaller = SlotSet.of(many.set.keys())
+        if replace(edit self, smaller) is :many(larger) { scrap.keep_briefly(larger) }
+      }
     }
     :few(few) => if few.slots[..few.size].find(target) is some(at) {
       few.size -= 1
       few.slots[at] = few.slots[few.size]
     }
+  }
+}
+
+internal inline fn SlotSet.clear(edit self, disposal: Disposal, edit scrap: Scrap<Many>) {
+  claim @items().is_empty()
+
+  :many(many) = replace(edit self, SlotSet.empty()) else return
+  match disposal {
+    :free => scrap.note_freed(many.most)
+    :keep => scrap.keep(many)
   }
 }
 

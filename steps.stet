@@ -143,17 +143,19 @@ fn Tables.sweep_gone(
     invariant freed.size <= min(spent, budget)
     decreases budget - spent
 
-    // Dropping a list gives its memory back, which takes longer for a long one.
+    // A very long list gives its memory back, which takes time in proportion to its length.
     slot = @slots.order[unswept - 1]
     if not @slots.has_lost(slot) {
       unswept -= 1
     } else if @statuses.has_mail.has(slot) {
-      spent += @take_oldest(slot).addresses.size
+      message = @take_oldest(slot)
+      spent += message.addresses.size
+      @envelopes.keep(Envelope { addresses: take message.addresses })
     } else {
       spent += @lists.count(slot) + @hands.count(slot)
       unswept -= 1
       findings.unmark(slot)
-      freed.push(@free(unswept))
+      freed.push(@free(unswept, :keep))
     }
 
     spent += 1
@@ -177,7 +179,7 @@ fn Tables.sweep_all_gone(edit self, unswept: Size, edit findings: Findings) -> L
     slot = @slots.order[position]
     if not @slots.has_lost(slot) { continue }
     findings.unmark(slot)
-    freed.push(@free(position))
+    freed.push(@free(position, :free))
   }
 
   freed

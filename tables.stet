@@ -9,11 +9,22 @@ type Actor<State: Owned> {
   mailbox: Mailbox = 0,  // This means nothing unless the actor's status says that it has mail.
 }
 
+// What's left of a message that a step has dropped.
+type Envelope { addresses: List<Address> }
+
+Envelope is Roomy {
+  fn room(self) -> Size { room_for(@addresses) }
+}
+
+// Even an empty list takes some room.
+inline fn room_for(addresses: [Address]) -> Size { addresses.size + 1 }
+
 // Each table is indexed by slot. No stored address ever names a freed actor, so its slot is enough.
 type Tables<State: Owned, Body: Owned> {
   slots: Slots = Slots {},
   actors: List<Actor<State>> = [],
   letters: Letters<Message<Body>> = Letters.new(),
+  envelopes: Scrap<Envelope> = Scrap.new(),
   handling: Bits = Bits {},  // The actors that have received a message since they last finished.
   hands: Hands = Hands.new(),
   starts: Starts = Starts.new(),
@@ -44,14 +55,14 @@ inline fn Tables.rest_if_done(edit self, slot: u32) {
 }
 
 // Leaves an actor idle, and knowing nobody but those in its mail.
-inline fn Tables.drop_work_and_addresses(edit self, slot: u32) {
+inline fn Tables.drop_work_and_addresses(edit self, slot: u32, disposal: Disposal) {
   proved require @lists.is_valid() and @lists.is_settled_for(slot)
   claim every other: u32 { other == slot or @is_untouched(other, old self) }
 
-  @lists.clear(slot)
+  @lists.clear(slot, disposal)
   @statuses.busy.remove(slot)
   @handling.remove(slot)
-  @hands.clear(slot)
+  @hands.clear(slot, disposal)
   @starts.clear(slot)
 }
 
@@ -77,5 +88,6 @@ fn Tables.take_mail(edit self, slot: u32) -> List<Message<Body>> {
   var mail = List<Message<Body>>()
   while @statuses.has_mail.has(slot) { mail.push(@take_oldest(slot)) }
 
+  @envelopes.note_freed(mail.sum(message => room_for(message.addresses)))
   mail
 }

@@ -1,0 +1,59 @@
+// Holds allocations that a step or a quit has finished with. Freeing one is usually quick, but the
+// allocator lets free memory mount up, and then returns it all to the operating system in one long
+// pause. So each is only dropped when new ones need as much room, and will take its place.
+
+// The allocator returns anything this large without waiting for the rest, so it needn't be kept.
+const very_long = 1 << 16
+
+internal trait Roomy: Owned {
+  room(self) -> Size  // About how many addresses it has room for.
+}
+
+// What's kept, and what's in use, together take no more room than was once in use.
+internal type Scrap<Item: Roomy> {
+  items: List<Item> = [],
+  room: Size = 0,  // That of all the items.
+
+  // Room that has been freed elsewhere. This is used first, or a steady turnover would free all the
+  // items, and so bring on the pause.
+  slack: Size = 0,
+  due: Size = 0,  // How much room `tidy` has to free.
+}
+
+internal fn Scrap.new() -> Scrap<Item> { Scrap {} }
+
+internal fn Scrap.keep(edit self, take item: Item) {
+  if item.room() >= very_long { return @note_freed(item.room()) }
+  @room += item.room()
+  @items.push(item)
+}
+
+// Keeps an item only until the next `tidy`.
+internal fn Scrap.keep_briefly(edit self, take item: Item) {
+  @due += item.room()
+  @slack += item.room()
+  @room += item.room()
+  @items.push(item)
+}
+
+internal inline fn Scrap.note_allocated(edit self, room: Size) {
+  if @room == 0 { return }
+  reused = min(room, @slack)
+  @slack -= reused
+  @due += room - reused
+}
+
+internal inline fn Scrap.note_freed(edit self, room: Size) { @slack = min(@slack + room, @room) }
+
+// Frees the room that's due. A step or a quit mustn't call this.
+internal inline fn Scrap.tidy(edit self) {
+  if @due > 0 { @free_due() }
+}
+
+fn Scrap.free_due(edit self) {
+  var freed = 0
+  while freed < @due and @items.pop() is some(item) { freed += item.room() }
+  @room -= freed
+  @note_freed(max(freed - @due, 0))
+  @due = 0
+}

@@ -1,0 +1,48 @@
+import random
+
+type Block { size: Size }
+
+Block is Roomy {
+  fn room(self) -> Size { @size }
+}
+
+test "what's kept and what's in use are never more than was once in use" (seed: u64) {
+  var scrap = Scrap<Block>.new(), blocks = List<Block>(), most = 0, rng = random.new(seed)
+  for _ in 0..500 {
+    if blocks.is_empty() or rng.chance(0.5) {
+      size = 1 + rng.below(1 << rng.below(18))
+      blocks.push(Block { size })
+      scrap.note_allocated(size)
+    } else {
+      block = blocks.swap_remove(rng.below(blocks.size))
+      match rng.below(3) {
+        0 => scrap.keep(block)
+        1 => scrap.keep_briefly(block)
+        else => scrap.note_freed(block.size)
+      }
+    }
+
+    scrap.tidy()
+    in_use = blocks.sum(block => block.size)
+    most = max(most, in_use)
+    expect scrap.room == scrap.items.sum(block => block.size) and scrap.room + in_use <= most
+  }
+}
+
+test "a steady turnover frees only the room that it needs" {
+  var scrap = Scrap<Block>.new()
+  for _ in 0..100 { scrap.keep(Block { size: 10 }) }
+  for _ in 0..1000 {
+    scrap.note_allocated(25)
+    scrap.tidy()
+    scrap.note_freed(25)
+  }
+
+  expect scrap.items.size == 97
+}
+
+test "a very long item isn't kept" {
+  var scrap = Scrap<Block>.new()
+  for size in [very_long - 1, very_long] { scrap.keep(Block { size }) }
+  expect scrap.room == very_long - 1
+}
