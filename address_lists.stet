@@ -12,6 +12,10 @@ import ./slot_sets { Disposal, Many, SlotSet, with_address, without_address }
 // and waits until there's a batch of this many, by which time the lists have arrived.
 const batch_size = 32
 
+// A step makes whatever changes are pending, and mustn't pay to resize a whole batch of lists. So
+// changes to one with more room than this don't wait if a batch of them could resize it.
+const quickly_resized = 256
+
 type Change { holder: u32, target: u32, is_addition: Bool }
 
 // A list of up to four is all in its row, whose spare places hold the actor's own slot. A longer
@@ -19,6 +23,7 @@ type Change { holder: u32, target: u32, is_addition: Bool }
 internal type AddressLists {
   internal readonly rows: List<Row> = [],
   internal readonly is_long: Bits = Bits {},
+  is_urgent: Bits = Bits {},     // The lists whose changes don't wait.
   knows_itself: Bits = Bits {},  // This tells an actor's own address from a spare place.
   tails: List<SlotSet> = [],
   spare_tails: List<u32> = [],
@@ -40,6 +45,7 @@ internal fn AddressLists.add_slot(edit self) {
 
   @rows.push([u32(@rows.size); 4])
   @is_long.grow_to(@rows.size)
+  @is_urgent.grow_to(@rows.size)
   @knows_itself.grow_to(@rows.size)
 }
 
@@ -94,7 +100,7 @@ inline fn AddressLists.put_off(edit self, change: Change) {
 
   @rows.prefetch(change.holder)
   @pending.push(change)
-  if @pending.size == batch_size { @settle() }
+  if @pending.size == batch_size or @is_urgent.has(change.holder) { @settle() }
   @scrap.tidy()
 }
 
@@ -176,6 +182,7 @@ inline fn AddressLists.add_now(edit self, holder: u32, target: u32) {
   row = @rows[holder]
   if @is_long.has(holder) {
     if not row[..3].has(target) { @tails[row[3]].add(target, edit @scrap) }
+    @update_urgency(holder)
   } else if target == holder or not row.has(target) {
     size = @short_size(holder) - Int(target == holder)
     if size == 4 { @lengthen(holder, target) } else { @rows[holder][size] = target }
@@ -241,10 +248,19 @@ fn AddressLists.remove_from_long(edit self, holder: u32, target: u32) {
     tail.swap_remove(target, edit @scrap)
   }
 
-  if tail.size() > 1 { return }
+  if tail.size() > 1 { return @update_urgency(holder) }
   fourth = tail.last()
   @drop_tail(holder, :keep)
   @rows[holder][3] = fourth
+}
+
+inline fn AddressLists.update_urgency(edit self, holder: u32) {
+  tail = @tails[@rows[holder][3]]
+  if tail.room() > quickly_resized and tail.changes_before_resizing() < batch_size {
+    @is_urgent.add(holder)
+  } else {
+    @is_urgent.remove(holder)
+  }
 }
 
 fn AddressLists.drop_tail(edit self, holder: u32, disposal: Disposal) {
@@ -252,4 +268,5 @@ fn AddressLists.drop_tail(edit self, holder: u32, disposal: Disposal) {
   @tails[index].clear(disposal, edit @scrap)
   @spare_tails.push(index)
   @is_long.remove(holder)
+  @is_urgent.remove(holder)
 }

@@ -9,15 +9,16 @@ const few_limit = 7
 
 internal type Few { slots: [u32; few_limit], size: u8 } where size <= few_limit
 
-// A Set never gives memory back, so it has room for the `most` slots that it has ever had.
-internal type Many { set: Box<Set<u32>>, most: Size }
+// The `room` doubles when it's full, and is cut to fit when only a quarter is in use. So the
+// changes in between pay for the copying.
+internal type Many { set: Box<Set<u32>>, room: Size }
 internal type SlotSet = few(Few) | many(Many)
 
 // What becomes of the memory of a set that's cleared. A step or a quit has to keep it.
 internal type Disposal = free | keep
 
 pub Many is Roomy {
-  fn room(self) -> Size { @most }
+  fn room(self) -> Size { @room }
 }
 
 internal fn SlotSet.empty() -> SlotSet { :few(Few { slots: [0; few_limit], size: 0 }) }
@@ -33,7 +34,7 @@ fn SlotSet.of(slots: [u32]) -> SlotSet {
   claim result.items() == slots
 
   if slots.size > few_limit {
-    return :many(Many { set: Box.of(Set.of(slots)), most: slots.size })
+    return :many(Many { set: Box.of(Set.of(slots)), room: slots.size })
   }
 
   var first = [u32(0); few_limit]
@@ -52,7 +53,12 @@ internal inline fn SlotSet.size(self) -> Size {
 
 // How many slots it has allocated room for.
 internal inline fn SlotSet.room(self) -> Size {
-  if self is :many(many) { many.most } else { 0 }
+  if self is :many(many) { many.room } else { 0 }
+}
+
+// For a set that has allocated room, how many changes are sure not to resize it.
+internal inline fn SlotSet.changes_before_resizing(self) -> Int {
+  min(@room() - @size(), @size() - @room() / 4 - 1)
 }
 
 internal inline fn SlotSet.last(self) -> u32 {
@@ -87,11 +93,8 @@ internal fn SlotSet.add(edit self, target: u32, edit scrap: Scrap<Many>) {
 
   match edit self {
     :many(many) => {
+      if many.set.value.size == many.room and not many.set.has(target) { many.double(edit scrap) }
       many.set.add(target)
-      if many.set.value.size > many.most {
-        many.most += 1
-        scrap.note_allocated(1)
-      }
     }
     :few(few) if few.slots[..few.size].has(target) => {}
     :few(few) if few.size < few_limit => {
@@ -105,15 +108,21 @@ internal fn SlotSet.add(edit self, target: u32, edit scrap: Scrap<Many>) {
   }
 }
 
+fn Many.double(edit self, edit scrap: Scrap<Many>) {
+  claim @set.keys() == (old @set).keys()
+
+  @set.reserve(@room)
+  scrap.note_allocated(@room)
+  @room *= 2
+}
+
 internal inline fn SlotSet.swap_remove(edit self, target: u32, edit scrap: Scrap<Many>) {
   claim @items() == without_address((old self).items(), target)
 
   match edit self {
     :many(many) => {
       many.set.swap_remove(target)
-
-      // Waiting until three quarters have gone lets those removals pay for the copy.
-      if many.set.value.size <= many.most / 4 {
+      if many.set.value.size <= many.room / 4 {
         smaller = SlotSet.of(many.set.keys())
         if replace(edit self, smaller) is :many(larger) { scrap.keep_briefly(larger) }
       }
@@ -130,7 +139,7 @@ internal inline fn SlotSet.clear(edit self, disposal: Disposal, edit scrap: Scra
 
   :many(many) = replace(edit self, SlotSet.empty()) else return
   match disposal {
-    :free => scrap.note_freed(many.most)
+    :free => scrap.note_freed(many.room)
     :keep => scrap.keep(many)
   }
 }
