@@ -1,0 +1,74 @@
+#!/usr/bin/env python3
+"""Runs README.md's own examples, since callers copy them."""
+import re
+import subprocess
+import sys
+from pathlib import Path
+
+EXAMPLES = re.findall(r"```stet\n(.*?)```", Path("README.md").read_text(), re.DOTALL)
+
+
+def example_with(words):
+    (example,) = [each for each in EXAMPLES if words in each]
+    return example
+
+
+def run(name, program):
+    """Returns the lines that a program prints."""
+    path = Path("tmp/readme") / f"{name}.stet"
+    path.parent.mkdir(parents=True, exist_ok=True)
+    path.write_text(program.replace("scope/actorgc", "actorgc"))
+    done = subprocess.run(["stet", "run", path], capture_output=True, text=True)
+    if done.returncode != 0:
+        sys.exit(f"{path} failed:\n{done.stdout}{done.stderr}")
+    return done.stdout.splitlines()
+
+
+def expect(found, wanted):
+    if found != wanted:
+        sys.exit(f"an example printed {found}, and not {wanted}")
+
+
+REROUTING = """\
+import scope/actorgc { Message, System }
+
+fn undeliverable(message: Message<Int>) { Console.print("undeliverable {message.body}") }
+
+// The connection has a message about each client.
+fn reroute(keeps_fallback: Bool, keeps_clients: [Bool]) {
+  var system = System<Text, Int>.new()
+  fallback = system.spawn("Fallback", faces_outside: keeps_fallback)
+  connection = system.spawn("Conn", faces_outside: true)
+  for body, is_kept in keeps_clients {
+    system.send(connection, body, [system.spawn("Client", faces_outside: is_kept)])
+  }
+
+  system.collect()
+EXAMPLE
+  while system.has(fallback) and system.receive(fallback) is some(received) {
+    Console.print("passed on {received.body}")
+  }
+}
+
+fn main() {
+CALLS
+}
+"""
+
+
+def check_rerouting(name, example, cases):
+    """Each case says whether the fallback is kept, and whether each client is."""
+    calls, wanted = [], []
+    for fallback, *clients in cases:
+        calls.append(f"  reroute({fallback}, {clients})".lower())
+        arrivals = list(enumerate(fallback and client for client in clients))
+        wanted += [f"undeliverable {body}" for body, arrives in arrivals if not arrives]
+        wanted += [f"passed on {body}" for body, arrives in arrivals if arrives]
+
+    indented = re.sub(r"(?m)^(?=.)", "  ", example)
+    program = REROUTING.replace("EXAMPLE", indented).replace("CALLS", "\n".join(calls))
+    expect(run(name, program), wanted)
+
+
+rerouting = example_with("system.quit(connection)")
+check_rerouting("rerouting", rerouting, [(kept, True, True, True) for kept in (False, True)])
