@@ -1,5 +1,6 @@
 #!/usr/bin/env python3
 """Runs README.md's own examples, since callers copy them."""
+import itertools
 import re
 import subprocess
 import sys
@@ -72,3 +73,9 @@ def check_rerouting(name, example, cases):
 
 rerouting = example_with("system.quit(connection)")
 check_rerouting("rerouting", rerouting, [(kept, True, True, True) for kept in (False, True)])
+
+# A collection straight after the quit frees the clients that only the mail was keeping. So any of
+# the messages may be refused, whatever happens to the others.
+late = "mail = system.quit(connection)\nsystem.collect()\n"
+late += rerouting.replace("system.quit(connection)", "mail")
+check_rerouting("late_rerouting", late, itertools.product((True, False), repeat=4))
