@@ -69,8 +69,14 @@ Two more things are up to you:
 When an actor's job is over, `quit` it, and answer or reroute the messages that come back. Their addresses no longer count as known, so pass them on before the next collection or step.
 
 ```stet
-for message in system.quit(connection) { system.send(fallback, message.body, message.addresses) }
+for message in system.quit(connection) {
+  system.send(fallback, message.body, message.addresses) catch :no_such_actor(_) {
+    undeliverable(message)
+  }
+}
 ```
+
+A `send` is refused if the fallback is gone, or an actor that the message mentions is. `undeliverable` is your own function, which might log the message or tell its sender. A refused `send` drops its body, so this loop sends a copy. If your bodies are large or can't be copied, ask first whether the System `has` all of those actors.
 
 The next collection that begins, or else one that's under way, frees the actor and whatever only it was keeping. **But it stays for as long as a survivor knows it,** since that survivor could still send to it. So have its holders `forget` it, and remember that a message that you pass on may mention it. Until it's freed it keeps its state, and calls work on it as they do on any idle actor, so they can give it a new reason to live.
 
