@@ -79,3 +79,16 @@ check_rerouting("rerouting", rerouting, [(kept, True, True, True) for kept in (F
 late = "mail = system.quit(connection)\nsystem.collect()\n"
 late += rerouting.replace("system.quit(connection)", "mail")
 check_rerouting("late_rerouting", late, itertools.product((True, False), repeat=4))
+
+
+def edited(program, old, new):
+    before, after = program.split(old)
+    return before + new + after
+
+
+stepping = example_with("collect_step")
+loop = "  while is_collecting or not ready.is_empty() {\n"
+BOTH_FREED = ["Freed Ping", "Freed Pong"]
+expect(sorted(run("stepping", stepping)), BOTH_FREED)
+early_quit = edited(stepping, loop, "  _ = system.quit(ping)\n" + loop)
+expect(sorted(run("early_quit", early_quit)), BOTH_FREED)
