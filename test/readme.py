@@ -19,7 +19,7 @@ def run(name, program):
     path = Path("tmp/readme") / f"{name}.stet"
     path.parent.mkdir(parents=True, exist_ok=True)
     path.write_text(program.replace("scope/actorgc", "actorgc"))
-    done = subprocess.run(["stet", "run", path], capture_output=True, text=True)
+    done = subprocess.run(["stet", "run", path], capture_output=True, text=True, timeout=120)
     if done.returncode != 0:
         sys.exit(f"{path} failed:\n{done.stdout}{done.stderr}")
     return done.stdout.splitlines()
@@ -92,3 +92,13 @@ BOTH_FREED = ["Freed Ping", "Freed Pong"]
 expect(sorted(run("stepping", stepping)), BOTH_FREED)
 early_quit = edited(stepping, loop, "  _ = system.quit(ping)\n" + loop)
 expect(sorted(run("early_quit", early_quit)), BOTH_FREED)
+
+# With smaller steps there are many turns, and either actor may quit before any of them.
+for actor, turn in itertools.product(("ping", "pong"), range(1, 13)):
+    quitting = f"""\
+  var turn = 0
+{loop}    turn += 1
+    if turn == {turn} and system.has({actor}) {{ _ = system.quit({actor}) }}
+"""
+    program = edited(edited(stepping, loop, quitting), "collect_step(100)", "collect_step(3)")
+    expect(sorted(run("later_quit", program)), BOTH_FREED)
