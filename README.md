@@ -95,9 +95,11 @@ fn main() {
   // These two would rally forever, so the loop only ends because they're collected.
   var is_collecting = false
   while is_collecting or not ready.is_empty() {
-    // An actor may be gone before a step has returned it, so ask before you run one.
-    if ready.pop_front() is some(actor) and system.has(actor) {
-      message = system.receive(actor) else panic("an actor that's ready has mail")
+    // An actor may be gone before a step has returned it, so ask before you run one. One that has
+    // quit since it became ready still exists, but has no mail.
+    if ready.pop_front() is some(actor)
+        and system.has(actor)
+        and system.receive(actor) is some(message) {
       system.send(message.addresses[0], message.body + 1, [actor])
       ready.push_back(message.addresses[0])
       system.finish(actor)
