@@ -2,9 +2,6 @@
 // allocator lets free memory mount up, and then returns it all to the operating system in one long
 // pause. So each is only dropped when new ones need as much room, and will take its place.
 
-// The allocator returns anything this large without waiting for the rest, so it needn't be kept.
-const very_long = 1 << 16
-
 internal trait Roomy: Owned {
   room(self) -> Size  // About how many addresses it has room for.
 }
@@ -23,7 +20,6 @@ internal type Scrap<Item: Roomy> {
 internal fn Scrap.new() -> Scrap<Item> { Scrap {} }
 
 internal fn Scrap.keep(edit self, take item: Item) {
-  if item.room() >= very_long { return @note_freed(item.room()) }
   @room += item.room()
   @items.push(item)
 }
@@ -32,8 +28,7 @@ internal fn Scrap.keep(edit self, take item: Item) {
 internal fn Scrap.keep_briefly(edit self, take item: Item) {
   @due += item.room()
   @slack += item.room()
-  @room += item.room()
-  @items.push(item)
+  @keep(item)
 }
 
 internal inline fn Scrap.note_allocated(edit self, room: Size) {

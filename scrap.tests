@@ -40,9 +40,3 @@ test "a steady turnover frees only the room that it needs" {
 
   expect scrap.items.size == 97
 }
-
-test "a very long item isn't kept" {
-  var scrap = Scrap<Block>.new()
-  for size in [very_long - 1, very_long] { scrap.keep(Block { size }) }
-  expect scrap.room == very_long - 1
-}

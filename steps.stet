@@ -143,7 +143,6 @@ fn Tables.sweep_gone(
     invariant freed.size <= min(spent, budget)
     decreases budget - spent
 
-    // A very long list gives its memory back, which takes time in proportion to its length.
     slot = @slots.order[unswept - 1]
     if not @slots.has_lost(slot) {
       unswept -= 1

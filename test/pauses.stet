@@ -73,8 +73,8 @@ fn time_ring(edit system: System<Int, Int>, holding: Holding, size: Int) -> List
   times
 }
 
-fn time_quits(edit system: System<Int, Int>, size: Int) -> List<Duration> {
-  while system.actor_count() < 12 { _ = system.spawn(-1, faces_outside: true) }
+fn time_quits(edit system: System<Int, Int>, size: Int, service_count: Int) -> List<Duration> {
+  while system.actor_count() < service_count { _ = system.spawn(-1, faces_outside: true) }
   services = system.addresses()
   connections = List.filled_by(size, number => system.spawn(number, faces_outside: true))
   for connection in connections {
@@ -101,5 +101,6 @@ fn main() {
   }
 
   check_rounds("three million, listed", 6, system => time_ring(edit system, :listed, 3_000_000))
-  check_rounds("four million quits", 4, system => time_quits(edit system, 4_000_000))
+  check_rounds("four million quits", 4, system => time_quits(edit system, 4_000_000, 12))
+  check_rounds("quits with long lists", 3, system => time_quits(edit system, 600, 40_000))
 }
