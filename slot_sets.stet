@@ -9,8 +9,8 @@ const few_limit = 7
 
 internal type Few { slots: [u32; few_limit], size: u8 } where size <= few_limit
 
-// The `room` doubles when it's full, and is cut to fit when only a quarter is in use. So the
-// changes in between pay for the copying.
+// A Set doubles when it's full, which `room` keeps track of, but never shrinks. So it's copied once
+// only a quarter is in use, by when there have been enough removals to pay for that.
 internal type Many { set: Box<Set<u32>>, room: Size }
 internal type SlotSet = few(Few) | many(Many)
 
@@ -93,8 +93,11 @@ internal fn SlotSet.add(edit self, target: u32, edit scrap: Scrap<Many>) {
 
   match edit self {
     :many(many) => {
-      if many.set.value.size == many.room and not many.set.has(target) { many.double(edit scrap) }
       many.set.add(target)
+      if many.set.value.size > many.room {
+        scrap.note_allocated(many.room)
+        many.room *= 2
+      }
     }
     :few(few) if few.slots[..few.size].has(target) => {}
     :few(few) if few.size < few_limit => {
@@ -106,14 +109,6 @@ internal fn SlotSet.add(edit self, target: u32, edit scrap: Scrap<Many>) {
       scrap.note_allocated(@room())
     }
   }
-}
-
-fn Many.double(edit self, edit scrap: Scrap<Many>) {
-  claim @set.keys() == (old @set).keys()
-
-  @set.reserve(@room)
-  scrap.note_allocated(@room)
-  @room *= 2
 }
 
 internal inline fn SlotSet.swap_remove(edit self, target: u32, edit scrap: Scrap<Many>) {
