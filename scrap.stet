@@ -2,14 +2,18 @@
 // allocator lets free memory mount up, and then returns it all to the operating system in one long
 // pause. So each is only dropped when new ones need as much room, and will take its place.
 
+// The items are kept in bundles, since one list of millions would pause whenever it had to grow.
+const bundle_size = 1024
+
 internal trait Roomy: Owned {
   room(self) -> Size  // About how many addresses it has room for.
 }
 
 // What's kept, and what's in use, together take no more room than was once in use.
 internal type Scrap<Item: Roomy> {
-  items: List<Item> = [],
-  room: Size = 0,  // That of all the items.
+  bundles: List<List<Item>> = [],
+  loose: List<Item> = [],  // The newest items.
+  room: Size = 0,          // That of all the items.
 
   // Room that has been freed elsewhere. This is used first, or a steady turnover would free all the
   // items, and so bring on the pause.
@@ -21,7 +25,8 @@ internal fn Scrap.new() -> Scrap<Item> { Scrap {} }
 
 internal fn Scrap.keep(edit self, take item: Item) {
   @room += item.room()
-  @items.push(item)
+  if @loose.size == bundle_size { @bundles.push(@loose.take()) }
+  @loose.push(item)
 }
 
 // Keeps an item only until the next `tidy`.
@@ -47,8 +52,13 @@ internal inline fn Scrap.tidy(edit self) {
 
 fn Scrap.free_due(edit self) {
   var freed = 0
-  while freed < @due and @items.pop() is some(item) { freed += item.room() }
+  while freed < @due and @take_newest() is some(item) { freed += item.room() }
   @room -= freed
   @note_freed(max(freed - @due, 0))
   @due = 0
+}
+
+fn Scrap.take_newest(edit self) -> Item? {
+  if @loose.is_empty() { @loose = try @bundles.pop() }
+  @loose.pop()
 }

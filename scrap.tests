@@ -6,6 +6,10 @@ Block is Roomy {
   fn room(self) -> Size { @size }
 }
 
+fn Scrap.kept(self) -> Int {
+  @loose.sum(item => item.room()) + @bundles.sum(bundle => bundle.sum(item => item.room()))
+}
+
 test "what's kept and what's in use are never more than was once in use" (seed: u64) {
   var scrap = Scrap<Block>.new(), blocks = List<Block>(), most = 0, rng = random.new(seed)
   for _ in 0..500 {
@@ -25,7 +29,7 @@ test "what's kept and what's in use are never more than was once in use" (seed: 
     scrap.tidy()
     in_use = blocks.sum(block => block.size)
     most = max(most, in_use)
-    expect scrap.room == scrap.items.sum(block => block.size) and scrap.room + in_use <= most
+    expect scrap.room == scrap.kept() and scrap.room + in_use <= most
   }
 }
 
@@ -38,5 +42,16 @@ test "a steady turnover frees only the room that it needs" {
     scrap.note_freed(25)
   }
 
-  expect scrap.items.size == 97
+  expect scrap.kept() == 970
+}
+
+test "items are freed as room is needed, however many bundles they fill" {
+  var scrap = Scrap<Block>.new()
+  count = 2 * bundle_size + each(-1, 0, 1)
+  for _ in 0..count { scrap.keep(Block { size: 1 }) }
+  for left in reverse 0..count {
+    scrap.note_allocated(1)
+    scrap.tidy()
+    expect scrap.kept() == left
+  }
 }
