@@ -1,8 +1,7 @@
 # Notes
 
 ## Open questions about the spec
-- Should an actor that has quit be freed while a survivor still holds its address? The ticket says that the next collection frees it, with no exception. But the survivor could still send to it (rule 1), and would be left with a dead address or have to be changed (rule 4). So those rules win: it stays, like any idle actor, until no survivor knows it. Freeing it anyway would need both rules changed, and a rule for the queued messages that mention it.
-- May `quit` occasionally pay for the growth of a table, as a step may? The ticket says "however large the System is", with no exception. The room that it gives back goes on lists that all actors share, and growing those took up to 12 ms with four million actors. Rule 17 allows that. Reserving their room beforehand would slow a runtime that never quits.
+None.
 
 ## Rules that must always hold
 1. An actor that could be woken and pass a message toward the outside is never collected, and nor is one that the outside could get a message to.
@@ -17,13 +16,14 @@
 10. Whatever is called between steps, no actor is freed that a full collection would keep at the moment of the decision.
 11. An actor that was there when a collection in steps began is freed if it's useless even with every address that was held, and every actor that was busy, had mail or faced the outside, at any time up to the decision. So with no changes between its steps, a collection frees exactly the actors that a full one would, whatever the budgets.
 12. All the actors that a collection frees are gone from the moment that it decides. Each is returned exactly once, by a step or by a full collection.
-13. A step's work is bounded by its budget, and not by the size of the System, apart from the occasional growth of a table, or giving back the memory of one very long address list or message. It returns no more actors than its budget.
+13. A step's work is bounded by its budget, however large the System is and however much of it is going, apart from the occasional growth of a table, or resizing or freeing one very long address list or message. It returns no more actors than its budget.
 14. `quit` hands back each message that was queued for the actor exactly once, in the order that it was sent, with its body and addresses.
 15. `quit` leaves the actor idle, with its state, but with no `start`s, mail or addresses, and not facing the outside. It changes no other actor, and one that's refused changes nothing.
 16. The next collection that begins after a `quit`, or else one that's under way, frees the actor and whatever only it was keeping, unless a survivor knows it or a later call has given it a reason to live.
-17. `quit` takes time in proportion to the messages and addresses that the actor held, however many `start`s it had and however large the System is, apart from the occasional growth of a table.
+17. `quit` takes time in proportion to the messages and addresses that the actor held, however many `start`s it had, however large the System is and however much of it is going, apart from the occasional growth of a table.
 18. Passing the same addresses among the same actors again and again takes no more memory, wherever a collection has got to.
 19. An address list takes memory in proportion to what it holds now, without waiting for a collection. `learn` and `forget` take constant time on average.
+20. Freed room may be kept for reuse, but that doesn't grow with how many address lists or messages have been long in turn.
 
 ## Other rules
 - A running actor may send any address that it has, including its own, to any actor that it knows. So a busy actor that only knows a survivor survives too.

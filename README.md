@@ -169,13 +169,19 @@ These are for a collection in steps of a million actors, with a budget of 1,000.
 | One knows them all, and has a million messages, of which one mentions them all | 11,251 | 0.08 s | 1.2 ms | 0.08 ms |
 | The same, but all garbage | 12,252 | 0.12 s | 6 ms | 0.08 ms |
 
-The longest steps are those in which a table outgrows its memory, which happens when a collection needs more room than any before. With ten million actors they took up to 19 ms. A step also gives back a freed address list or message in one piece, which takes about 2 ms for ten million addresses, and it drops the bodies of freed messages, however large you've made them. Steps have tables of their own, which take about 35 MB for a million actors, and up to 32 bytes for each address among actors that can run but that the outside can't reach. A System that never takes a step has none of those.
+The longest steps are those in which a table outgrows its memory, which happens when a collection needs more room than any before. With ten million actors they took up to 19 ms. Once the tables have grown, no step takes a millisecond, even as millions of actors go. But a step drops the bodies of freed messages, and what that costs depends on your type.
 
-`quit` takes time in proportion to the messages and addresses that the actor held, and about 10 ms for a million of each. Its `start`s and the size of the System don't matter, except that, like a step, it occasionally has to grow a table. That took up to 12 ms as four million actors quit in turn.
+Steps have tables of their own, which take about 45 MB for a million actors, and up to 32 bytes for each address among actors that can run but that the outside can't reach. The addresses that are passed between steps add at most 32 bytes for each actor, however many calls there are. A System that never takes a step has none of those.
+
+`quit` takes time in proportion to the messages and addresses that the actor held, and about 10 ms for a million of each. Its `start`s and the size of the System don't matter, except that, like a step, it occasionally has to grow a table. That took up to 12 ms as four million actors quit in turn, and well under a millisecond once as many had quit before.
 
 test/load.stet is a busy service of a million actors. In each of twenty rounds it spawns 200,000 more, handles a million messages, collects, and explains a thousand survivors. In a System that takes about 8 s, of which nearly 3 s is the service's own work and 1.2 s is collecting, and peaks at about 90 MB. Describing and analyzing its twenty snapshots takes 1.6 s. The package is quickest when most actors know up to four others.
 
-A System or a Snapshot holds up to 2^32 actors. A System drops a freed actor's address list and mail, and keeps its slot for a later actor. Its tables don't shrink, and that includes the room for queued messages.
+A System or a Snapshot holds up to 2^32 actors. A System keeps a freed actor's slot for a later actor. The tables that all actors share don't shrink, and that includes the room for queued messages.
+
+An address list does shrink as its actor forgets, so it has room for at most about four times what it holds. `learn` and `forget` take constant time on average, though one occasionally has to copy its list.
+
+`collect` frees the memory of the address lists and messages that it drops. Steps and `quit` keep it, since the allocator would now and then pause to return all that they had freed. A later `learn`, `send` or `receive` frees as much of it as that call needs. So for each of address lists, queued messages and messages that are being handled, a System holds about as much memory as the most that it has needed at once, or less.
 
 ## What's proved
 These are proved of the code that really runs. "The rules" are the three under "Who survives" above, which rules.stet states for the prover.
@@ -220,7 +226,7 @@ These are proved of the code that really runs. "The rules" are the three under "
 - A Snapshot is analyzed just as it was described, and `analyze` fails exactly when an address names no actor.
 
 **Where the proofs stop**
-- They put no limit on time or memory. A collection in steps that hasn't decided can record an address again each time that it's sent or received, so its memory can keep growing if you stop stepping.
+- They put no limit on time or memory.
 - Each call of `collect`, `collect_step`, `analyze` and `explain` is proved never to loop forever. It's only tested that the other calls end, and that enough steps end a collection.
 - They don't rule out panics, which only the tests look for. Asking a Verdict about a number that its snapshot didn't have does panic.
 - They know only the addresses that you declare, and not those inside a state or a body.
@@ -230,8 +236,10 @@ These are proved of the code that really runs. "The rules" are the three under "
 - **Which explanation is given.** That it starts at the outside and repeats no fact, and that a full collection's follows a shortest path from the outside where there is one. Each of those is compared, fact for fact, with a plain search's.
 - **Order and wording:** the order of the freed actors and of `addresses`, the address that a refusal names, and `Fact.sentence`.
 - **Reuse.** The slots, queued messages and long address lists of freed actors make room for later ones.
-- **That steps are short, and that their collection ends.** test/scale.stet checks that no step with a budget of 1,000 takes a millisecond, for a million actors in nine shapes, once the tables have grown. Random series of calls check the total budget in "Choosing a budget".
+- **That steps are short, and that their collection ends.** test/scale.stet checks that no step with a budget of 1,000 takes a millisecond, for a million actors in nine shapes, once the tables have grown. test/pauses.stet checks that of steps and of `quit`, as millions of actors go with many addresses each. Random series of calls check the total budget in "Choosing a budget".
 - **That the next collection to begin frees an actor that quit between steps.** The tests quit one after each step of a collection in turn, and among random calls.
-- **Time.** test/scale.stet collects a million actors in each of seven shapes, and checks that collections don't pay for a crowd, a long address list, messages or `start`s that have gone. It also times `quit` with a million messages, and checks that it doesn't pay for `start`s, a crowd or another actor's growing address list. test/load.stet checks that a System and a Snapshot free the same actors under its load.
+- **Memory.** tests/memory.tests weighs a System. Repeating calls between steps doesn't add to it, lists take room in proportion to what they hold, and steps and `quit` keep their room without letting it pile up. test/memory.stet checks the real peak, with twenty million messages between steps, and with a thousand lists that were once 100,000 long.
+- **This page's loops** for rerouting and for steps, which test/readme.py runs with refusals and with actors that quit.
+- **Time.** test/scale.stet collects a million actors in each of seven shapes, and checks that collections don't pay for a crowd, a long address list, messages or `start`s that have gone. It also times `quit` with a million messages, and checks that it doesn't pay for `start`s, a crowd or another actor's growing address list, and that a list isn't resized again and again at one length. test/load.stet checks that a System and a Snapshot free the same actors under its load.
 
 The tests also check what's proved, in case a claim says the wrong thing. They compare the survivors with a plain collector's, and with a simulation in which actors really pass on every address that they can, on 4,096 systems of three actors and on random larger ones. A System is compared with a plain list over long series of calls, with and without steps between them, and in crowds that are large enough to be searched in batches.
