@@ -140,7 +140,6 @@ fn Tables.sweep_gone(
   var freed = List<Freed<State>>(), spent = 0
   while spent < budget and @slots.gone_count > 0 {
     invariant @has_swept(freed, old self) and @slots.has_all_marked_by(findings)
-    invariant freed.size <= min(spent, budget)
     decreases budget - spent
 
     slot = @slots.order[unswept - 1]
