@@ -11,9 +11,9 @@ internal trait Roomy: Owned {
 
 // What's kept, and what's in use, together take no more room than was once in use.
 internal type Scrap<Item: Roomy> {
-  bundles: List<List<Item>> = [],
-  loose: List<Item> = [],  // The newest items.
-  room: Size = 0,          // That of all the items.
+  bundles: List<List<Item>> = [],  // They fill in order, and stay when they're emptied.
+  count: Size = 0,
+  room: Size = 0,  // That of all the items.
 
   // Room that has been freed elsewhere. This is used first, or a steady turnover would free all the
   // items, and so bring on the pause.
@@ -25,8 +25,9 @@ internal fn Scrap.new() -> Scrap<Item> { Scrap {} }
 
 internal fn Scrap.keep(edit self, take item: Item) {
   @room += item.room()
-  if @loose.size == bundle_size { @bundles.push(@loose.take()) }
-  @loose.push(item)
+  if @count == @bundles.size * bundle_size { @bundles.push([]) }
+  @bundles[@count / bundle_size].push(item)
+  @count += 1
 }
 
 // Keeps an item only until the next `tidy`.
@@ -52,13 +53,13 @@ internal inline fn Scrap.tidy(edit self) {
 
 fn Scrap.free_due(edit self) {
   var freed = 0
-  while freed < @due and @take_newest() is some(item) { freed += item.room() }
+  while freed < @due and @count > 0 {
+    @count -= 1
+    item = @bundles[@count / bundle_size].pop() else panic("the bundles fill in order")
+    freed += item.room()
+  }
+
   @room -= freed
   @note_freed(max(freed - @due, 0))
   @due = 0
-}
-
-fn Scrap.take_newest(edit self) -> Item? {
-  if @loose.is_empty() { @loose = try @bundles.pop() }
-  @loose.pop()
 }

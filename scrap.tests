@@ -6,9 +6,7 @@ Block is Roomy {
   fn room(self) -> Size { @size }
 }
 
-fn Scrap.kept(self) -> Int {
-  @loose.sum(item => item.room()) + @bundles.sum(bundle => bundle.sum(item => item.room()))
-}
+fn Scrap.kept(self) -> Int { @bundles.sum(bundle => bundle.sum(item => item.room())) }
 
 test "what's kept and what's in use are never more than was once in use" (seed: u64) {
   var scrap = Scrap<Block>.new(), blocks = List<Block>(), most = 0, rng = random.new(seed)
