@@ -50,7 +50,16 @@ pub fn System.collect_step(edit self, budget: Size) -> Step<State> {
   proof settling_changes_nothing(@survey, old @tables, @tables)
   var left = budget
   if @tables.slots.gone_count == 0 {
+    old_room = @survey.tracer.room()
     left = @survey.run(@tables, budget)
+
+    // The next collection will use these grounds, so while they're spare they grow in step.
+    if not @last_was_in_steps {
+      @grounds.reserve(@tables.slots.count())
+      grown = @grounds.room() + @survey.tracer.room() - old_room
+      @grounds.grow_to(min(grown, @tables.slots.count()))
+    }
+
     if left == 0 { return Step { freed: [], has_ended: false } }
     @survey.decide(edit @tables, edit @grounds)
     @unswept = @tables.slots.order.size
