@@ -238,7 +238,7 @@ These are proved of the code that really runs. "The rules" are the three under "
 - **Reuse.** The slots, queued messages and long address lists of freed actors make room for later ones.
 - **That steps are short, and that their collection ends.** test/scale.stet checks that no step with a budget of 1,000 takes a millisecond, for a million actors in nine shapes, once the tables have grown. test/pauses.stet checks that of steps and of `quit`, as millions of actors go with many addresses each. Random series of calls check the total budget in "Choosing a budget".
 - **That the next collection to begin frees an actor that quit between steps.** The tests quit one after each step of a collection in turn, and among random calls.
-- **Memory.** tests/memory.tests weighs a System. Repeating calls between steps doesn't add to it, lists take room in proportion to what they hold, and steps and `quit` keep their room without letting it pile up. test/memory.stet checks the real peak, with twenty million messages between steps, and with a thousand lists that were once 100,000 long.
+- **Memory.** tests/memory.tests weighs a System. Repeating calls between steps doesn't add to it, lists take room in proportion to what they hold, and steps and `quit` keep their room without letting it pile up. test/memory.stet checks the real peak, with twenty million messages between steps, and with 200 lists that were once 100,000 long. slow/memory.sh does so with a thousand.
 - **This page's loops** for rerouting and for steps, which test/readme.py runs with refusals and with actors that quit.
 - **Time.** test/scale.stet collects a million actors in each of seven shapes, and checks that collections don't pay for a crowd, a long address list, messages or `start`s that have gone. It also times `quit` with a million messages, and checks that it doesn't pay for `start`s, a crowd or another actor's growing address list, and that a list isn't resized again and again at one length. test/load.stet checks that a System and a Snapshot free the same actors under its load.
 

@@ -1,10 +1,12 @@
 // Checks how much memory the built package takes. A process has only one peak, so the checks that
-// allow the least come first.
+// allow the least come first. Its argument is the number of rooms, and slow/memory.sh gives more.
 import actorgc { System }
 import unix { Process }
-import ./checks { check }
+import ./checks { Mismatch, check }
 
 const megabyte = 1_000_000
+const default_rooms = 200
+const most_per_room = 200_000
 
 fn peak_memory() -> Int {
   :ok(_, _, bytes) = Process.resource_usage() else panic("the peak memory can't be read")
@@ -49,14 +51,14 @@ fn check_chat() {
   Console.print("messages between steps: {peak_memory() / megabyte} MB")
 }
 
-// A thousand rooms each in turn learn 100,000 users, and then forget all but the first few.
-fn check_rooms(kept: Int, collects: Bool) {
+// The rooms each in turn learn 100,000 users, and then forget all but the first few.
+fn check_rooms(count: Int, kept: Int, collects: Bool) {
   var system = System<Int, Int>.new()
   screen = system.spawn(0, faces_outside: true)
   users = List.filled_by(100_000, number => system.spawn(number))
   for user in users { system.learn(screen, user) }
 
-  rooms = List.filled_by(1000, number => system.spawn(number, faces_outside: true))
+  rooms = List.filled_by(count, number => system.spawn(number, faces_outside: true))
   for room in rooms {
     for user in users { system.learn(room, user) }
     for user in users[kept..] { system.forget(room, user) }
@@ -69,14 +71,20 @@ fn check_rooms(kept: Int, collects: Bool) {
   }
 
   check(system.collect().is_empty(), "a survivor was freed")
-  peak = peak_memory() / megabyte
-  check(peak < 200, "rooms that kept {kept} took {peak} MB")
+  peak = peak_memory()
+  check(peak < count * most_per_room, "rooms that kept {kept} took {peak / megabyte} MB")
 }
 
 fn main() {
+  rooms = match Env.args() {
+    [] => default_rooms
+    [arg] if arg.to_int() is some(count) and count >= default_rooms => count
+    else => fail Mismatch { what: "usage: memory [ROOMS], with at least {default_rooms} rooms" }
+  }
+
   check_chat()
   for kept in [5, 50, 1000] {
-    for collects in [false, true] { check_rooms(kept, collects) }
+    for collects in [false, true] { check_rooms(rooms, kept, collects) }
     Console.print("rooms that keep {kept}: {peak_memory() / megabyte} MB")
   }
 }
