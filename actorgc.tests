@@ -1,4 +1,4 @@
-type Named = System<Text, Int>
+import ./tests/scenes { Named, freed_names }
 
 test "an actor's state can be changed in place" {
   var system = Named.new()
@@ -72,10 +72,6 @@ test "every call refuses an address that names no actor" {
   expect system.quit(nobody) fails refusal
   expect system.is_busy(nobody) fails refusal
   expect system.mail_count(ann) == 0 and system.address_list(ann) == []
-}
-
-fn freed_names(edit system: Named) -> List<Text> {
-  system.collect().map(freed => freed.state).sorted()
 }
 
 test "a collection frees a busy clique, and keeps a reporter that nobody knows" {

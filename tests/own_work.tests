@@ -1,7 +1,6 @@
 // An actor's own work, such as a timer, is separate from its handling of messages.
-import ../actorgc { Address, System, SystemError }
-
-type Named = System<Text, Int>
+import ../actorgc { Address, SystemError }
+import ./scenes { Named, freed_names, story }
 
 // Adds Screen, which faces the outside, and returns Alarm, which knows it. Nobody knows Alarm.
 fn add_alarm(edit system: Named) -> Address {
@@ -17,10 +16,6 @@ fn deliver(edit system: Named, actor: Address, mentioned: [Address]) {
   expect system.receive(actor) is not none
 }
 
-fn freed_names(edit system: Named) -> List<Text> {
-  system.collect().map(freed => freed.state).sorted()
-}
-
 test "an actor that's waiting for a timer survives handling a message" {
   var system = Named.new()
   alarm = add_alarm(edit system)
@@ -30,9 +25,7 @@ test "an actor that's waiting for a timer survives handling a message" {
   expect freed_names(edit system) == []
   expect system.is_busy(alarm)
 
-  facts = system.explain(alarm) else []
-  expect facts.map(fact => fact.sentence(actor => system.state(actor) else "?")).join(" ")
-    == "Screen faces the outside. Alarm knows Screen. Alarm is busy."
+  expect story(system, alarm) == "Screen faces the outside. Alarm knows Screen. Alarm is busy."
 
   system.stop(alarm)
   expect not system.is_busy(alarm)

@@ -1,19 +1,8 @@
 // An actor that quits. In each test, Screen and Conn begin by facing the outside.
-import ../actorgc { Address, Freed, Message, System, SystemError }
+import ../actorgc { Address, Freed, Message, SystemError }
+import ./scenes { Scene, names, story }
 
-type Scene { system: System<Text, Int>, screen: Address, conn: Address }
-
-fn Scene.new() -> Scene {
-  var system = System<Text, Int>.new()
-  screen = system.spawn("Screen", faces_outside: true)
-  conn = system.spawn("Conn", faces_outside: true)
-  Scene { system, screen, conn }
-}
-
-fn Scene.story(self, actor: Address) -> Text? {
-  facts = try @system.explain(actor)
-  facts.map(fact => fact.sentence(each => @system.state(each) else "?")).join(" ")
-}
+fn Scene.add_conn(edit self) -> Address { @system.spawn("Conn", faces_outside: true) }
 
 fn Scene.expect_at_rest(edit self, actor: Address) {
   expect not @system.is_busy(actor) and @system.mail_count(actor) == 0
@@ -22,29 +11,9 @@ fn Scene.expect_at_rest(edit self, actor: Address) {
   expect @system.stop(actor) fails refusal
 }
 
-// Takes steps of 1 until a collection ends, or there have been `most`.
-fn Scene.take_steps(edit self, edit freed: List<Freed<Text>>, most: Size = 1000) -> Bool {
-  for _ in 0..most {
-    step = @system.collect_step(1)
-    freed.extend(step.freed)
-    if step.has_ended { return true }
-  }
-
-  false
-}
-
-fn Scene.collect(edit self, in_steps: Bool = false) -> List<Text> {
-  if not in_steps { return names(@system.collect()) }
-  var freed = List<Freed<Text>>()
-  expect @take_steps(edit freed)
-  names(freed)
-}
-
-fn names(freed: [Freed<Text>]) -> List<Text> { freed.map(each => each.state).sorted() }
-
 test "quitting ends an actor's starts and its message, and drops its addresses" {
   var scene = Scene.new()
-  (conn, buffer) = (scene.conn, scene.system.spawn("Buffer"))
+  (conn, buffer) = (scene.add_conn(), scene.system.spawn("Buffer"))
   for target in [scene.screen, buffer] { scene.system.learn(conn, target) }
   for _ in 0..3 { scene.system.start(conn) }
   scene.system.send(conn, 0, [buffer])
@@ -58,50 +27,55 @@ test "quitting ends an actor's starts and its message, and drops its addresses" 
 }
 
 // Sends Conn four messages, and has it receive the first. Returns Client, whom two of them mention.
-fn Scene.add_backlog(edit self) -> Address {
+fn Scene.add_backlog(edit self, conn: Address) -> Address {
   client = @system.spawn("Client")
-  @system.send(@conn, 1)
-  @system.send(@conn, 2, [@screen, client])
-  @system.send(@conn, 3, [client, client])
-  @system.send(@conn, 4)
-  expect @system.receive(@conn)?.body == 1
+  @system.send(conn, 1)
+  @system.send(conn, 2, [@screen, client])
+  @system.send(conn, 3, [client, client])
+  @system.send(conn, 4)
+  expect @system.receive(conn)?.body == 1
   client
 }
 
 test "quitting returns the queued messages once, oldest first" {
   var scene = Scene.new()
-  client = scene.add_backlog()
-  expect scene.system.quit(scene.conn) == [
+  conn = scene.add_conn()
+  client = scene.add_backlog(conn)
+  expect scene.system.quit(conn) == [
     Message { body: 2, addresses: [scene.screen, client] },
     Message { body: 3, addresses: [client, client] },
     Message { body: 4, addresses: [] },
   ]
 
-  expect scene.system.quit(scene.conn).is_empty()
+  expect scene.system.quit(conn).is_empty()
   expect scene.collect() == ["Client", "Conn"]
 }
 
 test "messages that are passed on keep those that they mention" {
   var scene = Scene.new()
-  client = scene.add_backlog()
-  for message in scene.system.quit(scene.conn) {
+  conn = scene.add_conn()
+  client = scene.add_backlog(conn)
+  for message in scene.system.quit(conn) {
     scene.system.send(scene.screen, message.body, message.addresses)
   }
 
   expect scene.collect() == ["Conn"]
   expect scene.system.mail_count(scene.screen) == 3
-  expect scene.story(client) == "Screen faces the outside. A message for Screen mentions Client."
+  expect story(scene.system, client)
+    == "Screen faces the outside. A message for Screen mentions Client."
 }
 
 test "an actor that quits keeps its explanation until it's freed, and leaves its heir nothing" {
   var scene = Scene.new()
+  _ = scene.add_conn()
   ticker = scene.system.spawn("Ticker")
   scene.system.learn(ticker, scene.screen)
   for _ in 0..2 { scene.system.start(ticker) }
   expect scene.collect() == []
 
   expect scene.system.quit(ticker).is_empty()
-  expect scene.story(ticker) == "Screen faces the outside. Ticker knows Screen. Ticker is busy."
+  expect story(scene.system, ticker)
+    == "Screen faces the outside. Ticker knows Screen. Ticker is busy."
   expect scene.collect() == ["Ticker"]
 
   late = scene.system.spawn("Late")
@@ -113,13 +87,13 @@ test "an actor that quits keeps its explanation until it's freed, and leaves its
 
 test "an actor that has its own way to the outside outlives one that quits" {
   var scene = Scene.new()
-  worker = scene.system.spawn("Worker")
-  scene.system.learn(scene.conn, worker)
+  (conn, worker) = (scene.add_conn(), scene.system.spawn("Worker"))
+  scene.system.learn(conn, worker)
   scene.system.learn(worker, scene.screen)
   scene.system.start(worker)
   scene.system.send(worker, 0)
 
-  expect scene.system.quit(scene.conn).is_empty()
+  expect scene.system.quit(conn).is_empty()
   expect scene.collect() == ["Conn"]
   expect scene.system.is_busy(worker) and scene.system.mail_count(worker) == 1
   expect scene.system.address_list(worker) == [scene.screen]
@@ -127,13 +101,13 @@ test "an actor that has its own way to the outside outlives one that quits" {
 
 test "an actor that has quit stays for as long as a survivor knows it" {
   var scene = Scene.new()
-  (screen, conn, in_steps) = (scene.screen, scene.conn, each(false, true))
+  (screen, conn, in_steps) = (scene.screen, scene.add_conn(), each(false, true))
   scene.system.learn(conn, scene.system.spawn("Buffer"))
   scene.system.learn(screen, conn)
   scene.system.send(conn, 0, [conn])
   returned = scene.system.quit(conn)
   expect scene.collect(in_steps) == ["Buffer"]
-  expect scene.story(conn) == "Screen faces the outside. Screen knows Conn."
+  expect story(scene.system, conn) == "Screen faces the outside. Screen knows Conn."
 
   scene.system.forget(screen, conn)
   scene.system.send(screen, returned[0].body, returned[0].addresses)
@@ -148,7 +122,7 @@ test "an actor that has quit stays for as long as a survivor knows it" {
 
 test "an actor that has quit isn't kept by itself, or by those that only it was keeping" {
   var scene = Scene.new()
-  (conn, writer) = (scene.conn, scene.system.spawn("Writer"))
+  (conn, writer) = (scene.add_conn(), scene.system.spawn("Writer"))
   for holder in [conn, writer] { scene.system.learn(holder, conn) }
   scene.system.start(writer)
   expect scene.collect() == []
@@ -159,14 +133,10 @@ test "an actor that has quit isn't kept by itself, or by those that only it was 
 
 test "an actor can quit after any step of a collection" {
   for steps in 1..1000 {
-    var scene = Scene.new(), freed = List<Freed<Text>>(), holder = scene.screen
-    for _ in 0..20 {
-      link = scene.system.spawn("Link")
-      scene.system.learn(holder, link)
-      holder = link
-    }
-
-    (conn, note) = (scene.conn, scene.system.spawn("Note"))
+    var scene = Scene.new(), freed = List<Freed<Text>>()
+    conn = scene.add_conn()
+    scene.add_chain(20)
+    note = scene.system.spawn("Note")
     scene.system.learn(conn, scene.system.spawn("Buffer"))
     sent = List.filled_by(3, body => Message { body, addresses: [note] })
     for message in sent { scene.system.send(conn, message.body, message.addresses) }
@@ -185,7 +155,8 @@ test "an actor can quit after any step of a collection" {
 // The collection may be partway through Conn's old mail, whose letters are now Spinner's or spare.
 test "mail that comes after a quit between steps isn't mixed up with the old" {
   var scene = Scene.new(), freed = List<Freed<Text>>()
-  (conn, spinner, note) = (scene.conn, scene.system.spawn("Spinner"), scene.system.spawn("Note"))
+  (conn, spinner, note) =
+    (scene.add_conn(), scene.system.spawn("Spinner"), scene.system.spawn("Note"))
   for _ in 0..3 { scene.system.send(conn, 0, [conn]) }
   scene.system.learn(scene.screen, conn)
   scene.system.learn(scene.screen, note)

@@ -1,35 +1,14 @@
 // Collections in steps. In each test, Screen faces the outside and knows a long chain of idle
 // actors.
-import ../actorgc { Address, Freed, System }
-
-type Scene { system: System<Text, Int>, screen: Address, head: Address, tail: Address }
+import ../actorgc { Address, Freed }
+import ./scenes { Scene, names, story }
 
 const long = 100_000
 
-fn Scene.new(length: Size = long) -> Scene {
-  var system = System<Text, Int>.new()
-  screen = system.spawn("Screen", faces_outside: true)
-  chain = List.filled_by(length, _ => system.spawn("Link"))
-  for i, link in chain {
-    system.learn(if i == 0 { screen } else { chain[i - 1] }, link)
-  }
-
-  Scene { system, screen, head: chain[0], tail: chain[length - 1] }
-}
-
-fn Scene.step_to_end(edit self, budget: Size = 100) -> List<Freed<Text>> {
-  var freed = List<Freed<Text>>()
-  loop {
-    step = @system.collect_step(budget)
-    expect step.freed.size <= budget
-    freed.extend(step.freed)
-    if step.has_ended { return freed }
-  }
-}
-
-fn Scene.story(self, actor: Address) -> Text? {
-  facts = try @system.explain(actor)
-  facts.map(fact => fact.sentence(each => @system.state(each) else "?")).join(" ")
+fn chain_scene(length: Size = long) -> Scene {
+  var scene = Scene.new()
+  scene.add_chain(length)
+  scene
 }
 
 fn Scene.add_ring(edit self) -> List<Address> {
@@ -42,14 +21,12 @@ fn Scene.add_ring(edit self) -> List<Address> {
   ring
 }
 
-fn names(freed: [Freed<Text>]) -> List<Text> { freed.map(each => each.state).sorted() }
-
 fn expect_once_each(freed: [Freed<Text>], actors: [Address]) {
   expect freed.size == actors.size and Set.of(freed.map(each => each.address)) == Set.of(actors)
 }
 
 test "steps of any size free a spinner and a sleeper, and keep a reporter" {
-  var scene = Scene.new()
+  var scene = chain_scene()
   spinner = scene.system.spawn("Spinner")
   reporter = scene.system.spawn("Reporter")
   scene.system.send(spinner, 0, [spinner])
@@ -63,15 +40,17 @@ test "steps of any size free a spinner and a sleeper, and keep a reporter" {
   first = scene.system.collect_step(budget)
   expect first.has_ended == (budget > 100)
   freed = if first.has_ended { first.freed } else { first.freed + scene.step_to_end(budget) }
+
   expect names(freed) == ["Sleeper", "Spinner"]
-  expect scene.story(reporter)
+  expect story(scene.system, reporter)
     == "Screen faces the outside. A message for Reporter mentions Screen. Reporter has mail."
 }
 
 test "an address that's passed back and forth between steps is never missed" {
   var scene = Scene.new(), ended = 0
+  tail = scene.add_chain(long)[long - 1]
   token = scene.system.spawn("Token")
-  var holder = scene.tail, other = scene.screen
+  var holder = tail, other = scene.screen
   scene.system.learn(holder, token)
   while ended < 3 {
     step = scene.system.collect_step(100)
@@ -87,7 +66,7 @@ test "an address that's passed back and forth between steps is never missed" {
 }
 
 test "a busy clique can't save itself by chatting and spawning between steps" {
-  var scene = Scene.new(), freed = List<Freed<Text>>()
+  var scene = chain_scene(), freed = List<Freed<Text>>()
   var player = scene.system.spawn("Ping"), partner = scene.system.spawn("Pong")
   var clique: List<Address> = [player, partner]
   scene.system.learn(player, partner)
@@ -123,25 +102,21 @@ fn Scene.add_alarm(edit self) -> (Address, Address) {
 }
 
 test "starting an actor between steps saves those that it could wake" {
-  var scene = Scene.new()
+  var scene = chain_scene()
   (waker, alarm) = scene.add_alarm()
   expect scene.system.collect_step(100).freed.is_empty()
   scene.system.start(waker)
   expect scene.step_to_end().is_empty()
-  expect scene.story(alarm)
+  expect story(scene.system, alarm)
     == "Screen faces the outside. Alarm knows Screen. Waker knows Alarm. Waker is busy."
 }
 
 test "a start either comes in time to save three actors, or is refused" {
   var outcomes = Set<Bool>()
   for steps in 1..1000 {
-    var scene = Scene.new(20), freed = List<Freed<Text>>(), has_ended = false
+    var scene = chain_scene(20), freed = List<Freed<Text>>()
     (waker, _) = scene.add_alarm()
-    for _ in 0..steps {
-      step = scene.system.collect_step(1)
-      freed.extend(step.freed)
-      has_ended = step.has_ended
-    }
+    has_ended = scene.take_steps(edit freed, steps)
 
     var is_refused = false
     scene.system.start(waker) catch :no_such_actor(_) { is_refused = true }
@@ -155,7 +130,7 @@ test "a start either comes in time to save three actors, or is refused" {
 }
 
 test "a ring goes all at once, and is returned a little at a time" {
-  var scene = Scene.new(), freed = List<Freed<Text>>(), steps = 0, existed = true
+  var scene = chain_scene(), freed = List<Freed<Text>>(), steps = 0, existed = true
   ring = scene.add_ring()
   loop {
     step = scene.system.collect_step(100)
@@ -181,13 +156,13 @@ test "a ring goes all at once, and is returned a little at a time" {
 
 test "a full collection returns those that were gone, along with the new garbage" {
   var scene = Scene.new(), freed = List<Freed<Text>>()
-  chain = scene.system.addresses().filter(actor => actor != scene.screen)
+  chain = scene.add_chain(long)
   ring = scene.add_ring()
   while freed.is_empty() { freed = scene.system.collect_step(100).freed }
 
   late = scene.system.spawn("Late")
   scene.system.learn(scene.screen, late)
-  scene.system.forget(scene.screen, scene.head)
+  scene.system.forget(scene.screen, chain[0])
   expect_once_each(freed + scene.system.collect(), ring + chain)
   expect Set.of(scene.system.addresses()) == Set.of([scene.screen, late])
   expect not scene.system.is_busy(late) and scene.system.mail_count(late) == 0
@@ -196,19 +171,19 @@ test "a full collection returns those that were gone, along with the new garbage
 }
 
 test "explanations describe the collection before, until the decision" {
-  var scene = Scene.new()
+  var scene = chain_scene()
   elder = scene.system.spawn("Old")
   scene.system.learn(scene.screen, elder)
   expect scene.system.collect().is_empty() and scene.system.collect_step(100).freed.is_empty()
   scene.system.forget(scene.screen, elder)
-  expect scene.story(elder) == "Screen faces the outside. Screen knows Old."
+  expect story(scene.system, elder) == "Screen faces the outside. Screen knows Old."
   expect names(scene.step_to_end() + scene.step_to_end()) == ["Old"]
-  expect scene.story(elder) is none
+  expect story(scene.system, elder) is none
 }
 
 test "addresses that are passed again and again count until the next collection" {
   for steps in 1..1000 {
-    var scene = Scene.new(20)
+    var scene = chain_scene(20)
     (a, b, c) = (scene.system.spawn("A"), scene.system.spawn("B"), scene.system.spawn("C"))
     scene.system.start(a)
     for _ in 0..steps { _ = scene.system.collect_step(1) }
