@@ -1,4 +1,4 @@
-import ./tests/scenes { Named, freed_names }
+import ./tests/scenes { Named, Scene, freed_names, story }
 
 test "an actor's state can be changed in place" {
   var system = Named.new()
@@ -119,6 +119,17 @@ test "a received address is known until its recipient finishes" {
   system.finish(worker)
   system.start(worker)
   expect freed_names(edit system) == ["worker"]
+}
+
+test "a received address explains its recipient, though it isn't in the address list" {
+  var scene = Scene.new()
+  worker = scene.system.spawn("Worker")
+  scene.system.send(worker, 0, [scene.screen])
+  expect scene.system.receive(worker) is not none
+  expect scene.collect(in_steps: each(false, true)) == []
+  expect scene.system.address_list(worker).is_empty()
+  expect story(scene.system, worker)
+    == "Screen faces the outside. Worker knows Screen. Worker is busy."
 }
 
 test "a freed actor's address isn't mistaken for the one that takes its slot" {

@@ -131,6 +131,24 @@ test "an actor that has quit isn't kept by itself, or by those that only it was 
   expect scene.collect(in_steps: each(false, true)) == ["Conn", "Writer"]
 }
 
+test "mail that comes after a quit keeps an actor until it has been handled" {
+  var scene = Scene.new()
+  (conn, in_steps) = (scene.add_conn(), each(false, true))
+  expect scene.system.quit(conn).is_empty()
+  scene.system.send(conn, 0, [scene.screen])
+  expect scene.collect(in_steps) == []
+  expect story(scene.system, conn)
+    == "Screen faces the outside. A message for Conn mentions Screen. Conn has mail."
+
+  expect scene.system.receive(conn) is not none
+  scene.system.finish(conn)
+  expect scene.collect(in_steps) == ["Conn"]
+
+  refusal = SystemError.no_such_actor(conn)
+  expect scene.system.send(conn, 0) fails refusal
+  expect "{refusal}" == "actor 1.0 has been collected, or belongs to another system"
+}
+
 test "an actor can quit after any step of a collection" {
   for steps in 1..1000 {
     var scene = Scene.new(), freed = List<Freed<Text>>()

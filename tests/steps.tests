@@ -1,7 +1,7 @@
-// Collections in steps. In each test, Screen faces the outside and knows a long chain of idle
-// actors.
+// Collections in steps. Screen faces the outside, and in most tests it knows a long chain of idle
+// actors, so that a collection takes many steps.
 import ../actorgc { Address, Freed }
-import ./scenes { Scene, names, story }
+import ./scenes { Named, Scene, names, story }
 
 const long = 100_000
 
@@ -23,6 +23,13 @@ fn Scene.add_ring(edit self) -> List<Address> {
 
 fn expect_once_each(freed: [Freed<Text>], actors: [Address]) {
   expect freed.size == actors.size and Set.of(freed.map(each => each.address)) == Set.of(actors)
+}
+
+test "an empty system's collection ends in the first step that has a budget" {
+  var system = Named.new()
+  expect system.collect().is_empty() and not system.collect_step(0).has_ended
+  step = system.collect_step(100)
+  expect step.freed.is_empty() and step.has_ended
 }
 
 test "steps of any size free a spinner and a sleeper, and keep a reporter" {
@@ -179,6 +186,36 @@ test "explanations describe the collection before, until the decision" {
   expect story(scene.system, elder) == "Screen faces the outside. Screen knows Old."
   expect names(scene.step_to_end() + scene.step_to_end()) == ["Old"]
   expect story(scene.system, elder) is none
+}
+
+test "each collection replaces the explanations of the one before, whichever kinds they are" {
+  var scene = Scene.new(), last_story: Text? = none
+  turns = [("A", false), ("B", true), ("C", true), ("D", false)]
+  holders = turns.map(((name, _)) => scene.system.spawn(name))
+  for holder in holders { scene.system.learn(scene.screen, holder) }
+
+  token = scene.system.spawn("Token")
+  for i, (name, in_steps) in turns {
+    if i > 0 { scene.system.forget(holders[i - 1], token) }
+    scene.system.learn(holders[i], token)
+    expect story(scene.system, token) == last_story
+    expect scene.collect(in_steps) == []
+
+    last_story = "Screen faces the outside. Screen knows {name}. {name} knows Token."
+    expect story(scene.system, token) == last_story
+  }
+}
+
+test "a copy that's made between steps goes on by itself" {
+  var original = Scene.new()
+  note = original.system.spawn("Note")
+  expect not original.system.collect_step(1).has_ended
+
+  var twin = copy original
+  twin.system.learn(twin.screen, note)
+  expect original.collect(in_steps: true) == ["Note"]
+  expect twin.collect(in_steps: true) == []
+  expect story(twin.system, note) == "Screen faces the outside. Screen knows Note."
 }
 
 test "addresses that are passed again and again count until the next collection" {

@@ -1,4 +1,4 @@
-import ../snapshot { Snapshot }
+import ../snapshot { Snapshot, SnapshotError }
 import ./plain
 import ./worlds { Actor, analyze }
 
@@ -70,6 +70,20 @@ test "messages can be added in any order" {
   snapshot.add_message(0, [4])
   for _ in 2..=4 { snapshot.add_actor([], :idle) }
   expect snapshot.analyze().garbage() == [1, 3]
+}
+
+test "a snapshot can be added to and analyzed again, which changes no earlier verdict" {
+  var snapshot = Snapshot.new()
+  snapshot.add_actor([], :idle, faces_outside: true)
+  snapshot.add_actor([0], :idle)
+  first = snapshot.analyze()
+  snapshot.add_message(1, [])
+  second = snapshot.analyze()
+  expect first.garbage() == [1] and second.garbage() == []
+
+  refusal = SnapshotError.no_such_actor(7)
+  expect snapshot.add_message(7, []) fails refusal
+  expect "{refusal}" == "the snapshot has no actor 7"
 }
 
 fn expect_plain_answer(world: [Actor]) {
