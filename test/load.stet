@@ -1,6 +1,6 @@
 // Times a busy service for twenty rounds, first in a System, and then in a runtime that stores the
 // same actors itself and describes them in a Snapshot. It fails if the two free different actors,
-// or if any answer isn't the one that the package gave before it was tuned.
+// or if their answers aren't those that are recorded below.
 import actorgc { Address, System }
 import random
 import actorgc/reasons { Fact }
@@ -13,7 +13,9 @@ const router_count = 8
 const default_actors = 1_000_000
 const usage = "usage: load [both | system | snapshot] [ACTORS] [MESSAGES IN A BURST]"
 
-// What the untuned package answered, with the default number of actors.
+// Digests of the right answers, with the default number of actors. They cover the order of the
+// freed actors and of each explanation's facts, so a change that's only for speed has to leave them
+// alone.
 const system_digest: u64 = 0xb49e_7b42_040f_9499
 const snapshot_digest: u64 = 0xe2ab_3bde_28cd_3db1
 

@@ -41,7 +41,7 @@ type Pair {
 // How many actors there were when a collection began, and all that has been so at any time since.
 type Seen { first_count: Size, world: List<Actor> }
 
-type Step =
+type Call =
   | spawn
   | learn
   | forget
@@ -49,11 +49,48 @@ type Step =
   | receive
   | start
   | finish
-  | turn
+  | set_faces_outside
   | collect
   | stop
   | collect_step
   | quit
+
+// How often a history makes each call, compared with the others.
+data Mix {
+  spawn: F64 = 0.0,
+  learn: F64 = 0.0,
+  forget: F64 = 0.0,
+  send: F64 = 0.0,
+  receive: F64 = 0.0,
+  start: F64 = 0.0,
+  finish: F64 = 0.0,
+  set_faces_outside: F64 = 0.0,
+  collect: F64 = 0.0,
+  stop: F64 = 0.0,
+  collect_step: F64 = 0.0,
+  quit: F64 = 0.0,
+}
+
+fn Mix.weight(self, call: Call) -> F64 {
+  match call {
+    :spawn => @spawn
+    :learn => @learn
+    :forget => @forget
+    :send => @send
+    :receive => @receive
+    :start => @start
+    :finish => @finish
+    :set_faces_outside => @set_faces_outside
+    :collect => @collect
+    :stop => @stop
+    :collect_step => @collect_step
+    :quit => @quit
+  }
+}
+
+fn Mix.choose(self, edit rng: random.Rng) -> Call {
+  Call.all[rng.weighted(Call.all.map(call => @weight(call))) else panic("the mix has no calls")]
+}
 
 // Usually returns an actor that's alive, but sometimes one that has been freed.
 fn Pair.pick(edit self) -> u32 {
@@ -76,12 +113,12 @@ fn Pair.spawn(edit self, faces_outside: Bool) {
 }
 
 // The system's call comes first, so the model is left alone if that's refused.
-fn Pair.apply(edit self, step: Step, number: u32, others: [u32]) {
+fn Pair.apply(edit self, call: Call, number: u32, others: [u32]) {
   address = @model[number].address
   carried = @addresses(others)
-  if step is :spawn | :learn | :send { @allowance += 7 }
+  if call is :spawn | :learn | :send { @allowance += 7 }
   edit actor = @model[number]
-  match step {
+  match call {
     :spawn => @spawn(@rng.chance(0.1))
     :collect => @collect()
     :collect_step => @collect_step(@rng.below(@most_budget + 1))
@@ -122,7 +159,7 @@ fn Pair.apply(edit self, step: Step, number: u32, others: [u32]) {
       actor.is_handling = false
       actor.in_hand = []
     }
-    :turn => {
+    :set_faces_outside => {
       faces_outside = @rng.chance(0.3)
       @system.set_faces_outside(address, faces_outside)
       actor.faces_outside = faces_outside
@@ -194,7 +231,7 @@ fn Pair.collect_step(edit self, budget: Size) {
     == (budget > 0 and @seen is none and @order.all(number => not @model[number].is_freed))
 }
 
-// The model follows the system's choice, once it has checked that the ticket allows it.
+// The model follows the system's choice, once it has checked that the rules for steps allow it.
 fn Pair.expect_fair_decision(edit self) {
   seen = @seen.take() else panic("no collection has begun")
   (may_go, must_go) = (plain.garbage(@world()), plain.garbage(seen.world))
@@ -283,11 +320,11 @@ fn Pair.expect_alike(self) {
   }
 }
 
-// `weights` says how often to take each Step, and `most_carried` limits a message's addresses.
-fn Pair.take_any_step(edit self, weights: [F64], most_carried: Int) {
-  step = Step.all[@rng.weighted(weights) else panic("no weights")]
+// `most_carried` limits a message's addresses.
+fn Pair.make_any_call(edit self, mix: Mix, most_carried: Int) {
+  call = mix.choose(edit @rng)
   number = @pick()
-  other_count = match step {
+  other_count = match call {
     :learn | :forget => 1
     :send => @rng.below(most_carried + 1)
     else => 0
@@ -295,19 +332,19 @@ fn Pair.take_any_step(edit self, weights: [F64], most_carried: Int) {
 
   others = List.filled_by(other_count, _ => @pick())
 
-  needed: List<u32> = match step {
+  needed: List<u32> = match call {
     :spawn | :collect | :collect_step => []
     :forget => [number]
     else => others + [number]
   }
 
   if needed.any(each => @model[each].is_freed) {
-    expect @apply(step, number, others) fails SystemError.no_such_actor(_)
-  } else if step is :stop and @model[number].starts == 0 {
+    expect @apply(call, number, others) fails SystemError.no_such_actor(_)
+  } else if call is :stop and @model[number].starts == 0 {
     refusal = SystemError.not_started(@model[number].address)
-    expect @apply(step, number, others) fails refusal
+    expect @apply(call, number, others) fails refusal
   } else {
-    @apply(step, number, others)
+    @apply(call, number, others)
   }
 
   if @seen is not none {
@@ -316,38 +353,115 @@ fn Pair.take_any_step(edit self, weights: [F64], most_carried: Int) {
   }
 }
 
-fn run_history(seed: u64, weights: [F64], most_carried: Int) {
+fn run_history(seed: u64, mix: Mix, most_carried: Int) {
   var pair = Pair { system: System.new(), model: [], rng: random.new(seed) }
   pair.spawn(true)
   for _ in 0..150 {
-    pair.take_any_step(weights, most_carried)
+    pair.make_any_call(mix, most_carried)
     pair.expect_alike()
   }
 }
 
 test "a system behaves like a plain list of actors, through many collections" (seed: u64) {
-  run_history(seed, [4.0, 5.0, 3.0, 4.0, 3.0, 1.0, 2.0, 0.5, 1.0, 1.0], 2)
+  mix = Mix {
+    spawn: 4.0,
+    learn: 5.0,
+    forget: 3.0,
+    send: 4.0,
+    receive: 3.0,
+    start: 1.0,
+    finish: 2.0,
+    set_faces_outside: 0.5,
+    collect: 1.0,
+    stop: 1.0,
+  }
+
+  run_history(seed, mix, most_carried: 2)
 }
 
 test "a system behaves like a plain list of actors that have long address lists" (seed: u64) {
-  run_history(seed, [1.5, 14.0, 5.0, 0.5, 0.5, 0.5, 0.5, 0.3, 0.5, 0.5], 2)
+  mix = Mix {
+    spawn: 1.5,
+    learn: 14.0,
+    forget: 5.0,
+    send: 0.5,
+    receive: 0.5,
+    start: 0.5,
+    finish: 0.5,
+    set_faces_outside: 0.3,
+    collect: 0.5,
+    stop: 0.5,
+  }
+
+  run_history(seed, mix, most_carried: 2)
 }
 
 test "a system behaves like a plain list of actors that have much mail" (seed: u64) {
-  run_history(seed, [1.0, 0.5, 0.5, 8.0, 7.0, 0.5, 2.0, 0.5, 1.0, 0.5], 5)
+  mix = Mix {
+    spawn: 1.0,
+    learn: 0.5,
+    forget: 0.5,
+    send: 8.0,
+    receive: 7.0,
+    start: 0.5,
+    finish: 2.0,
+    set_faces_outside: 0.5,
+    collect: 1.0,
+    stop: 0.5,
+  }
+
+  run_history(seed, mix, most_carried: 5)
 }
 
 test "a system behaves like a plain list of actors that have much work of their own" (seed: u64) {
-  run_history(seed, [1.0, 2.0, 0.5, 4.0, 4.0, 5.0, 3.0, 0.2, 1.0, 6.0], 2)
+  mix = Mix {
+    spawn: 1.0,
+    learn: 2.0,
+    forget: 0.5,
+    send: 4.0,
+    receive: 4.0,
+    start: 5.0,
+    finish: 3.0,
+    set_faces_outside: 0.2,
+    collect: 1.0,
+    stop: 6.0,
+  }
+
+  run_history(seed, mix, most_carried: 2)
 }
 
 test "a system behaves like a plain list of actors that often quit" (seed: u64) {
-  run_history(seed, [3.0, 8.0, 1.0, 6.0, 2.0, 3.0, 0.5, 1.5, 0.5, 1.0, 0.0, 2.0], 3)
+  mix = Mix {
+    spawn: 3.0,
+    learn: 8.0,
+    forget: 1.0,
+    send: 6.0,
+    receive: 2.0,
+    start: 3.0,
+    finish: 0.5,
+    set_faces_outside: 1.5,
+    collect: 0.5,
+    stop: 1.0,
+    quit: 2.0,
+  }
+
+  run_history(seed, mix, most_carried: 3)
 }
 
 // There are enough of them for both searches to go in batches: the one from the outside, and the
 // one from the busy actors that it didn't reach.
 test "a system behaves like a plain list of actors that are a crowd" (seed: u64) {
+  mix = Mix {
+    learn: 3.0,
+    forget: 0.5,
+    send: 4.0,
+    receive: 4.0,
+    start: 1.0,
+    finish: 0.5,
+    set_faces_outside: 0.2,
+    stop: 0.5,
+  }
+
   var pair = Pair { system: System.new(), model: [], rng: random.new(seed) }
   for _ in 0..3 {
     for number in 0..120 { pair.spawn(number < 18) }
@@ -358,9 +472,7 @@ test "a system behaves like a plain list of actors that are a crowd" (seed: u64)
       }
     }
 
-    for _ in 0..250 {
-      pair.take_any_step([0.0, 3.0, 0.5, 4.0, 4.0, 1.0, 0.5, 0.2, 0.0, 0.5], 2)
-    }
+    for _ in 0..250 { pair.make_any_call(mix, most_carried: 2) }
 
     pair.collect()
     pair.expect_alike()
@@ -368,48 +480,144 @@ test "a system behaves like a plain list of actors that are a crowd" (seed: u64)
 }
 
 // It begins with a small crowd, so that there's something to find in each of a collection's stages.
-fn run_in_steps(seed: u64, weights: [F64], most_carried: Int) {
+fn run_in_steps(seed: u64, mix: Mix, most_carried: Int) {
   var pair = Pair { system: System.new(), model: [], rng: random.new(seed) }
   pair.most_budget = 2 << pair.rng.below(6)
   for number in 0..4 + pair.rng.below(16) { pair.spawn(number == 0) }
-  for _ in 0..pair.rng.below(40) { pair.take_any_step(weights[..8], most_carried) }
+
+  setting_up = Mix { ..mix, collect: 0.0, stop: 0.0, collect_step: 0.0, quit: 0.0 }
+  for _ in 0..pair.rng.below(40) { pair.make_any_call(setting_up, most_carried) }
   for _ in 0..300 {
-    pair.take_any_step(weights, most_carried)
+    pair.make_any_call(mix, most_carried)
     pair.expect_alike()
   }
 }
 
 test "collections in steps keep their rules, whatever is called between them" (seed: u64) {
-  run_in_steps(seed, [4.0, 3.0, 3.0, 2.0, 3.0, 1.0, 3.0, 0.5, 0.1, 1.0, 20.0], 2)
+  mix = Mix {
+    spawn: 4.0,
+    learn: 3.0,
+    forget: 3.0,
+    send: 2.0,
+    receive: 3.0,
+    start: 1.0,
+    finish: 3.0,
+    set_faces_outside: 0.5,
+    collect: 0.1,
+    stop: 1.0,
+    collect_step: 20.0,
+  }
+
+  run_in_steps(seed, mix, most_carried: 2)
 }
 
 test "collections in steps keep their rules, while long address lists change" (seed: u64) {
-  run_in_steps(seed, [1.5, 14.0, 10.0, 0.5, 0.5, 0.5, 0.5, 0.5, 0.1, 0.5, 20.0], 2)
+  mix = Mix {
+    spawn: 1.5,
+    learn: 14.0,
+    forget: 10.0,
+    send: 0.5,
+    receive: 0.5,
+    start: 0.5,
+    finish: 0.5,
+    set_faces_outside: 0.5,
+    collect: 0.1,
+    stop: 0.5,
+    collect_step: 20.0,
+  }
+
+  run_in_steps(seed, mix, most_carried: 2)
 }
 
 test "collections in steps keep their rules, while much mail comes and goes" (seed: u64) {
-  run_in_steps(seed, [2.0, 0.2, 0.5, 5.0, 7.0, 0.5, 4.0, 0.5, 0.1, 0.5, 20.0], 4)
+  mix = Mix {
+    spawn: 2.0,
+    learn: 0.2,
+    forget: 0.5,
+    send: 5.0,
+    receive: 7.0,
+    start: 0.5,
+    finish: 4.0,
+    set_faces_outside: 0.5,
+    collect: 0.1,
+    stop: 0.5,
+    collect_step: 20.0,
+  }
+
+  run_in_steps(seed, mix, most_carried: 4)
 }
 
 test "collections in steps keep their rules, while actors quit and are used again" (seed: u64) {
-  run_in_steps(seed, [3.0, 5.0, 1.0, 8.0, 1.0, 1.0, 0.5, 2.0, 0.1, 0.5, 20.0, 3.0], 3)
+  mix = Mix {
+    spawn: 3.0,
+    learn: 5.0,
+    forget: 1.0,
+    send: 8.0,
+    receive: 1.0,
+    start: 1.0,
+    finish: 0.5,
+    set_faces_outside: 2.0,
+    collect: 0.1,
+    stop: 0.5,
+    collect_step: 20.0,
+    quit: 3.0,
+  }
+
+  run_in_steps(seed, mix, most_carried: 3)
 }
 
 test "collections in steps keep their rules, while mailboxes are emptied and refilled" (seed: u64) {
-  run_in_steps(seed, [0.3, 1.0, 0.2, 30.0, 0.5, 0.5, 0.5, 3.0, 0.1, 0.2, 8.0, 5.0], 2)
+  mix = Mix {
+    spawn: 0.3,
+    learn: 1.0,
+    forget: 0.2,
+    send: 30.0,
+    receive: 0.5,
+    start: 0.5,
+    finish: 0.5,
+    set_faces_outside: 3.0,
+    collect: 0.1,
+    stop: 0.2,
+    collect_step: 8.0,
+    quit: 5.0,
+  }
+
+  run_in_steps(seed, mix, most_carried: 2)
 }
 
 test "a full collection can cut into a collection in steps at any point" (seed: u64) {
-  run_in_steps(seed, [8.0, 5.0, 3.0, 3.0, 2.0, 1.0, 2.0, 0.5, 1.5, 1.0, 20.0], 2)
+  mix = Mix {
+    spawn: 8.0,
+    learn: 5.0,
+    forget: 3.0,
+    send: 3.0,
+    receive: 2.0,
+    start: 1.0,
+    finish: 2.0,
+    set_faces_outside: 0.5,
+    collect: 1.5,
+    stop: 1.0,
+    collect_step: 20.0,
+  }
+
+  run_in_steps(seed, mix, most_carried: 2)
 }
 
 test "with no changes between its steps, a collection frees what a full one would" (seed: u64) {
+  mix = Mix {
+    learn: 4.0,
+    forget: 2.0,
+    send: 2.0,
+    receive: 2.0,
+    start: 1.0,
+    finish: 1.0,
+    set_faces_outside: 0.5,
+  }
+
   var pair = Pair { system: System.new(), model: [], rng: random.new(seed) }
   for _ in 0..3 {
     for number in 0..40 { pair.spawn(number == 0) }
-    for _ in 0..80 {
-      pair.take_any_step([0.0, 4.0, 2.0, 2.0, 2.0, 1.0, 1.0, 0.5], 2)
-    }
+    for _ in 0..80 { pair.make_any_call(mix, most_carried: 2) }
 
     var twin = copy pair.system
     twin.collect()

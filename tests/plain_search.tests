@@ -1,6 +1,5 @@
-// The search and the explanations as they were before they were tuned, without the indexes that
-// made them linear. The tuned ones have to give exactly these reasons, and these facts in this
-// order.
+// A slow, obvious search for reasons and explanations, with no batches or indexes. The real ones
+// have to give exactly these reasons, and these facts in this order.
 import ../reasons { Contact, Fact, Place, Reason, Waking }
 import ./worlds { Actor }
 

@@ -1,4 +1,4 @@
-// Compares the tuned collector with the plain one, down to which reason each survivor is given.
+// Compares the real search with the plain one, down to which reason each survivor is given.
 import random
 import ./plain_search
 import ./worlds { Actor, analyze }
