@@ -2,16 +2,10 @@
 // before.
 import actorgc { Address, System, SystemError }
 import ./checks { Mismatch, check }
+import ./holding { Holding }
 
 const step_budget = 1000
 const slowest_call = 1ms
-
-// Where each actor of a ring has the addresses of those after it.
-table Holding | count: Int {
-  listed      | 12
-  in_hand     | 9
-  queued      | 2
-}
 
 // Runs rounds that each return the times of their calls. The first may grow tables. The machine may
 // hold up any one call of the others, so each is judged by its better time in two rounds in a row.
@@ -38,18 +32,19 @@ fn check_rounds(
   check(longest < slowest_call, "{name}: a call took {longest}")
 }
 
-fn Holding.add_ring(self, edit system: System<Int, Int>, size: Int) {
+// How many of those after it each actor of a ring holds.
+table ring_reach(holding: Holding) -> Size {
+  :listed  => 12
+  :in_hand => 9
+  :queued  => 2
+}
+
+fn add_ring(edit system: System<Int, Int>, holding: Holding, size: Int) {
+  copies = if holding is :queued { 10 } else { 1 }
   ring = List.filled_by(size, number => system.spawn(number))
   for number, actor in ring {
-    next = List.filled_by(@count, i => ring[(number + 1 + i) % size])
-    match self {
-      :listed => for target in next { system.learn(actor, target) }
-      :in_hand => {
-        system.send(actor, 0, next)
-        _ = system.receive(actor)
-      }
-      :queued => for _ in 0..10 { system.send(actor, 0, next) }
-    }
+    next = List.filled_by(ring_reach(holding), i => ring[(number + 1 + i) % size])
+    for _ in 0..copies { holding.give(edit system, actor, next) }
   }
 }
 
@@ -59,7 +54,7 @@ fn check_once_each(numbers: [Int], size: Int) {
 }
 
 fn time_ring(edit system: System<Int, Int>, holding: Holding, size: Int) -> List<Duration> {
-  holding.add_ring(edit system, size)
+  add_ring(edit system, holding, size)
   var times = List<Duration>(), numbers = List<Int>()
   loop {
     start = Clock.monotonic()

@@ -2,6 +2,7 @@
 import random
 import sim
 import ../actorgc { Address, System }
+import ../test/holding { Holding }
 
 // A copy needs room for all that the original holds, with hash tables that are just as large.
 fn bytes_in(system: System<Int, Int>) -> Int {
@@ -99,17 +100,6 @@ test "lists take memory in proportion to what they hold, whatever they once held
 
     held = rooms.sum(each => system.address_list(each).size)
     expect bytes_in(system) - when_empty < 10_000 + 150 * held
-  }
-}
-
-type Holding = listed | in_hand | queued
-
-fn Holding.give(self, edit system: System<Int, Int>, actor: Address, users: [Address]) {
-  if self is :listed {
-    for user in users { system.learn(actor, user) }
-  } else {
-    system.send(actor, 0, users)
-    if self is :in_hand { _ = system.receive(actor) }
   }
 }
 
