@@ -1,35 +1,31 @@
 // Checks that no step or quit pauses when millions of actors go, in a System that has been as large
 // before.
-import actorgc { Address, System, SystemError }
+import actorgc { System, SystemError }
 import ./checks { Mismatch, check }
 import ./holding { Holding }
+import ./timing { best_times, longest, time_each_step }
 
-const step_budget = 1000
 const slowest_call = 1ms
 
-// Runs rounds that each return the times of their calls. The first may grow tables. The machine may
-// hold up any one call of the others, so each is judged by its better time in two rounds in a row.
+// Runs rounds that each return the times of their calls. The first may grow tables. Each call of
+// the others is judged by its better time in two rounds in a row.
 fn check_rounds(
   name: Str,
   rounds: Int,
   run_round: fn(edit System<Int, Int>) -> List<Duration> fails Mismatch | SystemError,
 ) {
-  var system = System<Int, Int>.new(), longest = 0s, longest_once = 0s
+  var system = System<Int, Int>.new()
   _ = run_round(edit system)
-  var earlier = List<Duration>()
-  for _ in 1..rounds {
-    // The second collection begins with extra steps, so the rounds are lined up by their ends.
-    times = run_round(edit system).reversed()
-    for i, time in times {
-      longest_once = max(longest_once, time)
-      if earlier.get(i) is some(other) { longest = max(longest, min(time, other)) }
-    }
-
+  var earlier = run_round(edit system), worst = 0s, worst_once = longest(earlier)
+  for _ in 2..rounds {
+    times = run_round(edit system)
+    worst = max(worst, longest(best_times([earlier, times])))
+    worst_once = max(worst_once, longest(times))
     earlier = times
   }
 
-  Console.print("{name.pad_end(24)}{longest.micros()} us, or once {longest_once.micros()} us")
-  check(longest < slowest_call, "{name}: a call took {longest}")
+  Console.print("{name.pad_end(24)}{worst.micros()} us, or once {worst_once.micros()} us")
+  check(worst < slowest_call, "{name}: a call took {worst}")
 }
 
 // How many of those after it each actor of a ring holds.
@@ -55,17 +51,9 @@ fn check_once_each(numbers: [Int], size: Int) {
 
 fn time_ring(edit system: System<Int, Int>, holding: Holding, size: Int) -> List<Duration> {
   add_ring(edit system, holding, size)
-  var times = List<Duration>(), numbers = List<Int>()
-  loop {
-    start = Clock.monotonic()
-    step = system.collect_step(step_budget)
-    times.push(Clock.monotonic() - start)
-    for freed in step.freed { numbers.push(freed.state) }
-    if step.has_ended { break }
-  }
-
-  check_once_each(numbers, size)
-  times
+  steps = time_each_step(edit system)
+  check_once_each(steps.freed, size)
+  steps.times
 }
 
 fn time_quits(edit system: System<Int, Int>, size: Int, service_count: Int) -> List<Duration> {

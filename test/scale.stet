@@ -5,10 +5,10 @@ import actorgc { Address, System, SystemError }
 import random
 import actorgc/snapshot { Snapshot }
 import ./checks { Mismatch, check }
+import ./timing { best_times, longest, step_budget, time_each_step }
 
 const default_size = 1_000_000
 const slowest_per_actor = 50us
-const step_budget = 1000
 const slowest_step = 1ms  // This is for each million actors, since a step may free a list of them.
 const slowest_quit = 500ms  // This is for each million messages and addresses.
 const slowest_small_quit = 100us
@@ -128,24 +128,8 @@ fn fill_hoard(edit system: System<Int, Int>, size: Int, faces_outside: Bool) {
   }
 }
 
-// Returns how long each step of one collection took.
-fn time_each_step(edit system: System<Int, Int>, garbage_count: Int) -> List<Duration> {
-  var times = List<Duration>(), freed_count = 0
-  loop {
-    start = Clock.monotonic()
-    step = system.collect_step(step_budget)
-    times.push(Clock.monotonic() - start)
-    freed_count += step.freed.size
-    if step.has_ended { break }
-  }
-
-  check(freed_count == garbage_count, "the wrong actors were freed in steps")
-  times
-}
-
 // Prints a row for a system's first collection in steps, in which its tables have to grow. Then it
-// fills and collects the system twice more, and checks each step by the better of its two times,
-// since the machine may hold up any one.
+// fills and collects the system twice more, and checks each step by the better of its two times.
 fn time_steps(
   name: Str,
   size: Int,
@@ -155,22 +139,20 @@ fn time_steps(
   var system = System<Int, Int>.new(), tries = List<List<Duration>>()
   for _ in 0..3 {
     fill(edit system)
-    tries.push(time_each_step(edit system, garbage_count))
+    steps = time_each_step(edit system)
+    check(steps.freed.size == garbage_count, "the wrong actors were freed in steps")
+    tries.push(steps.times)
     for actor in system.addresses() { system.set_faces_outside(actor, false) }
     system.collect()
   }
 
-  var total = 0s, longest = 0s, once_grown = 0s
-  for time in tries[0] { (total, longest) = (total + time, max(longest, time)) }
-  for i, time in tries[2] {
-    // The second try begins by growing the tables that the first one's explanations aren't using.
-    once_grown = max(once_grown, min(time, tries[1][i + tries[1].size - tries[2].size]))
-  }
-
+  var total = 0s
+  for time in tries[0] { total += time }
+  once_grown = longest(best_times(tries[1..]))
   columns = [
     "{tries[0].size}",
     "{total.ms()} ms",
-    "{longest.micros()} us",
+    "{longest(tries[0]).micros()} us",
     "{once_grown.micros()} us",
   ]
   Console.print(name.pad_end(10) + columns.map(column => column.pad_start(12)).join(""))
@@ -291,22 +273,21 @@ fn time_small_quit(size: Int) -> Duration {
 // Nor must it pay for another actor's address list to grow. Conn holds nothing, and quits each time
 // that Hub has learned an address. Returns the longest that any of those took at its best.
 fn time_quit_beside_hub(size: Int) -> Duration {
-  var bests = List.filled(size, 1s)
-  for _ in 0..3 {
+  rounds = List.filled_by(3, _ => {
     var system = System<Int, Int>.new()
     (hub, conn) = (system.spawn(0, faces_outside: true), system.spawn(1))
-    for edit best in bests {
+    List.filled_by(size, _ => {
       system.learn(hub, system.spawn(2))
 
       start = Clock.monotonic()
       _ = system.quit(conn)
-      best = min(best, Clock.monotonic() - start)
-    }
-  }
+      Clock.monotonic() - start
+    })
+  })
 
-  longest = bests.max() else panic("there are at least two actors")
-  check(longest < slowest_small_quit, "quitting beside a growing list took {longest}")
-  longest
+  worst = longest(best_times(rounds))
+  check(worst < slowest_small_quit, "quitting beside a growing list took {worst}")
+  worst
 }
 
 // A list mustn't be resized again and again at any one length. A room that has come down from
@@ -331,12 +312,12 @@ fn time_hovering(kept: Int, most: Int) -> Duration {
 }
 
 fn time_hovering_at_edges() -> Duration {
-  var longest = 0s
+  var worst = 0s
   for kept in List.filled_by(41, i => i) + List.filled_by(16, i => 65_530 + i) {
-    for most in [kept, 300_000] { longest = max(longest, time_hovering(kept, most)) }
+    for most in [kept, 300_000] { worst = max(worst, time_hovering(kept, most)) }
   }
 
-  longest
+  worst
 }
 
 fn main() {
