@@ -240,6 +240,6 @@ These are proved of the code that really runs. "The rules" are the three under "
 - **That the next collection to begin frees an actor that quit between steps.** The tests quit one after each step of a collection in turn, and among random calls.
 - **Memory.** tests/memory.tests weighs a System. Repeating calls between steps doesn't add to it, lists take room in proportion to what they hold, and steps and `quit` keep their room without letting it pile up. test/memory.stet checks the real peak, with twenty million messages between steps, and with 200 lists that were once 100,000 long. slow/memory.sh does so with a thousand.
 - **This page's loops** for rerouting and for steps, which test/readme.py runs with refusals and with actors that quit.
-- **Time.** test/scale.stet collects a million actors in each of seven shapes, and checks that collections don't pay for a crowd, a long address list, messages or `start`s that have gone. It also times `quit` with a million messages, and checks that it doesn't pay for `start`s, a crowd or another actor's growing address list, and that a list isn't resized again and again at one length. test/load.stet checks that a System and a Snapshot free the same actors under its load.
+- **Time.** test/scale.stet collects a million actors in each of seven shapes. test/past.stet checks that collections don't pay for a crowd, a long address list, messages or `start`s that have gone. test/quitting.stet times `quit` with a million messages, and checks that it doesn't pay for `start`s, a crowd or another actor's growing address list. test/forgetting.stet checks that a list isn't resized again and again at one length. test/load.stet checks that a System and a Snapshot free the same actors under its load.
 
 The tests also check what's proved, in case a claim says the wrong thing. They compare the survivors with a plain collector's, and with a simulation in which actors really pass on every address that they can, on 4,096 systems of three actors and on random larger ones. A System is compared with a plain list over long series of calls, with and without steps between them, and in crowds that are large enough to be searched in batches.

@@ -1,18 +1,15 @@
-// Times the collector on large systems of several shapes, and checks how many actors it frees. Its
-// argument is the number of actors. A collector that isn't close to linear would take hours on some
-// of these, so it also fails if a collection takes far longer than it should.
-import actorgc { Address, System, SystemError }
+// Times collections of large systems of several shapes, in full and in steps, and checks how many
+// actors they free. Its argument is the number of actors. A collector that isn't close to linear
+// would take hours on some of these, so it also fails if a collection or a step takes too long.
+import actorgc { System, SystemError }
 import random
 import actorgc/snapshot { Snapshot }
 import ./checks { Mismatch, check }
-import ./timing { best_times, longest, step_budget, time_each_step }
+import ./timing {
+  best_times, default_size, longest, size_argument, slowest_per_actor, step_budget, time_each_step,
+}
 
-const default_size = 1_000_000
-const slowest_per_actor = 50us
 const slowest_step = 1ms  // This is for each million actors, since a step may free a list of them.
-const slowest_quit = 500ms  // This is for each million messages and addresses.
-const slowest_small_quit = 100us
-const slowest_hovering = 500ms
 
 // Actor 0 faces the outside, and the others are as follows.
 type Shape =
@@ -160,173 +157,8 @@ fn time_steps(
   check(tries[0].size <= 1 + 20 * size / step_budget, "that took {tries[0].size} steps")
 }
 
-// What a system has been through, before it's left with one actor that has no mail.
-type Past =
-  | crowd         // There were many others.
-  | long_list     // It knew many others, and has forgotten them.
-  | full_mailbox  // It had many messages queued at once.
-  | busy_spell    // It has received many messages about itself, and never finished.
-  | timers        // It has stopped many timers, and many others were freed with two running.
-
-fn Past.lone_survivor(self, size: Int) -> System<Int, Int> {
-  var system = System<Int, Int>.new()
-  survivor = system.spawn(0, faces_outside: true)
-  match self {
-    :crowd => for number in 0..size { _ = system.spawn(number) }
-    :long_list => {
-      for number in 0..size { system.learn(survivor, system.spawn(number)) }
-      for other in system.address_list(survivor) { system.forget(survivor, other) }
-    }
-    :full_mailbox => {
-      for number in 0..size { system.send(survivor, number, [survivor]) }
-      while system.receive(survivor) is not none { system.finish(survivor) }
-    }
-    :busy_spell => for number in 0..size {
-      system.send(survivor, number, [survivor])
-      _ = system.receive(survivor)
-    }
-    :timers => {
-      for number in 0..size {
-        other = system.spawn(number)
-        for actor in [survivor, other, other] { system.start(actor) }
-      }
-
-      for _ in 0..size { system.stop(survivor) }
-      check(not system.is_busy(survivor), "an actor is busy after its last stop")
-    }
-  }
-
-  system.collect()
-  system
-}
-
-fn time_collections(take system: System<Int, Int>, count: Int, limit: Duration) -> Duration {
-  start = Clock.monotonic()
-  for done in 0..count {
-    check(system.collect().is_empty() and system.actor_count() == 1, "there isn't one survivor")
-    if done % 1024 == 0 and Clock.monotonic() - start > limit {
-      fail Mismatch { what: "only {done} collections of one actor were done in {limit}" }
-    }
-  }
-
-  Clock.monotonic() - start
-}
-
-// Collections mustn't pay for the past. Clearing just a bit for each of a million slots makes them
-// hundreds of times slower.
-fn time_after(past: Past, size: Int) -> Duration {
-  without_past = time_collections(past.lone_survivor(1), size, 1s + slowest_per_actor * size)
-  time_collections(past.lone_survivor(size), size, 1s + without_past * 10)
-}
-
-// Nor must the past add to the budget that a collection in steps needs.
-fn check_budget_after(past: Past, size: Int) {
-  var system = past.lone_survivor(size)
-  for _ in 0..3 {
-    check(system.collect_step(20).has_ended, "one actor needed a large budget")
-  }
-}
-
-// Conn knows `size` idle actors, and has as many starts and messages. Returns how long it takes to
-// quit.
-fn time_large_quit(size: Int) -> Duration {
-  var system = System<Int, Int>.new()
-  (screen, conn) = (system.spawn(0, faces_outside: true), system.spawn(1, faces_outside: true))
-  for number in 0..size {
-    system.learn(conn, system.spawn(2 + number))
-    system.start(conn)
-    system.send(conn, number)
-  }
-
-  start = Clock.monotonic()
-  mail = system.quit(conn)
-  elapsed = Clock.monotonic() - start
-  check(elapsed < slowest_quit * size.ceil_div(default_size), "quitting took {elapsed}")
-  bodies = mail.map(message => message.body)
-  check(bodies == List.filled_by(size, number => number), "the wrong messages came back")
-  check(system.collect().size == size + 1, "the wrong actors were freed after a quit")
-  check(system.addresses() == [screen], "the wrong actors are left after a quit")
-  elapsed
-}
-
-// Quitting mustn't pay for other actors, or for starts. In a crowd that all have mail, a few have
-// one address and `size` starts. Returns the best time for one of those to quit, since the machine
-// may hold up any one.
-fn time_small_quit(size: Int) -> Duration {
-  var system = System<Int, Int>.new(), best = 1s
-  crowd = List.filled_by(size, number => system.spawn(number, faces_outside: true))
-  for member in crowd { system.send(member, 0, [member]) }
-  for conn in crowd.first_items(5) {
-    system.learn(conn, crowd[size - 1])
-    for _ in 0..size { system.start(conn) }
-
-    start = Clock.monotonic()
-    mail = system.quit(conn)
-    best = min(best, Clock.monotonic() - start)
-    check(mail.size == 1 and not system.is_busy(conn), "an actor didn't quit")
-  }
-
-  check(best < slowest_small_quit, "quitting with one message took {best}")
-  best
-}
-
-// Nor must it pay for another actor's address list to grow. Conn holds nothing, and quits each time
-// that Hub has learned an address. Returns the longest that any of those took at its best.
-fn time_quit_beside_hub(size: Int) -> Duration {
-  rounds = List.filled_by(3, _ => {
-    var system = System<Int, Int>.new()
-    (hub, conn) = (system.spawn(0, faces_outside: true), system.spawn(1))
-    List.filled_by(size, _ => {
-      system.learn(hub, system.spawn(2))
-
-      start = Clock.monotonic()
-      _ = system.quit(conn)
-      Clock.monotonic() - start
-    })
-  })
-
-  worst = longest(best_times(rounds))
-  check(worst < slowest_small_quit, "quitting beside a growing list took {worst}")
-  worst
-}
-
-// A list mustn't be resized again and again at any one length. A room that has come down from
-// `most` users to `kept` learns and forgets one more a million times.
-fn time_hovering(kept: Int, most: Int) -> Duration {
-  var system = System<Int, Int>.new()
-  (room, visitor) = (system.spawn(0, faces_outside: true), system.spawn(1))
-  users = List.filled_by(most, number => system.spawn(2 + number))
-  for user in users { system.learn(room, user) }
-  for user in users[kept..] { system.forget(room, user) }
-
-  start = Clock.monotonic()
-  for _ in 0..1_000_000 {
-    system.learn(room, visitor)
-    system.forget(room, visitor)
-  }
-
-  elapsed = Clock.monotonic() - start
-  check(elapsed < slowest_hovering, "learning and forgetting beside {kept} took {elapsed}")
-  check(system.address_list(room) == users[..kept], "a room's list has changed")
-  elapsed
-}
-
-fn time_hovering_at_edges() -> Duration {
-  var worst = 0s
-  for kept in List.filled_by(41, i => i) + List.filled_by(16, i => 65_530 + i) {
-    for most in [kept, 300_000] { worst = max(worst, time_hovering(kept, most)) }
-  }
-
-  worst
-}
-
 fn main() {
-  size = match Env.args() {
-    [] => default_size
-    [arg] if arg.to_int() is some(count) and 2 <= count <= 1 << 32 => count
-    else => fail Mismatch { what: "usage: scale [ACTORS], with 2 to 2^32 actors" }
-  }
-
+  size = size_argument("scale")
   Console.print("{size.with_commas()} actors")
   Console.print("shape          analyze     collect     explain")
   for shape in Shape.all {
@@ -345,17 +177,4 @@ fn main() {
     size + 2,
     system => fill_hoard(edit system, size, faces_outside: false),
   )
-  for past in Past.all { check_budget_after(past, size) }
-
-  Console.print("quitting with as many starts, and")
-  Console.print("as many messages and addresses  {time_large_quit(size).ms()} ms")
-  Console.print("one message and one address     {time_small_quit(size).micros()} us")
-  Console.print("quitting beside a growing list  {time_quit_beside_hub(size).micros()} us")
-
-  Console.print("a million learns and forgets    {time_hovering_at_edges().ms()} ms")
-
-  Console.print("as many collections of one survivor, after a")
-  for past in Past.all {
-    Console.print("{past.name.pad_end(14)}{time_after(past, size).ms()} ms")
-  }
 }

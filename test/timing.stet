@@ -1,8 +1,19 @@
 // How the scripts in this folder time their calls.
 import actorgc { System }
-import ./checks { check }
+import ./checks { Mismatch, check }
 
+pub const default_size = 1_000_000
+pub const slowest_per_actor = 50us  // For a full collection.
 pub const step_budget = 1000
+
+// Returns the number of actors that a script has been asked to use.
+pub fn size_argument(script: Str) -> Int {
+  match Env.args() {
+    [] => default_size
+    [arg] if arg.to_int() is some(count) and 2 <= count <= 1 << 32 => count
+    else => fail Mismatch { what: "usage: {script} [ACTORS], with 2 to 2^32 actors" }
+  }
+}
 
 // How long each step of a collection took, and the states of the actors that they returned.
 pub data TimedSteps { times: List<Duration> = [], freed: List<Int> = [] }
