@@ -16,7 +16,7 @@ pub fn System.collect(edit self) -> ignorable List<Freed<State>> {
   claim every each in result { @has_expired(each.address) }
 
   // It returns the addresses of just those actors that it removes.
-  claim @tables.has_lost_only(result, old @tables)
+  claim @tables.has_returned_only(result, old @tables)
   claim @actor_count() + result.size == (old self).actor_count() + old @tables.slots.gone_count
   claim not @is_collecting()
   claim @tables.has_only_actors_of(old @tables)
@@ -31,7 +31,7 @@ pub fn System.collect(edit self) -> ignorable List<Freed<State>> {
   // Without using those rules: nobody is freed who faced the outside, or who could have sent to a
   // survivor just then. Nobody is kept who had nothing to do and was unknown.
   claim every each in result {
-    @tables.can_spare(each.address.slot, (old @tables).as_world())
+    @tables.can_do_without(each.address.slot, (old @tables).as_world())
   }
 
   claim every address: Address {
@@ -140,7 +140,7 @@ pub fn System.explain(self, address: Address) -> List<Fact>? {
 fn Tables.sweep(edit self, survivors: Bits, count: Size) -> List<Freed<State>> {
   proved require @is_valid() and @lists.is_settled() and count == survivors.size()
   proved require @can_keep(survivors) and @slots.gone_count == 0
-  claim @is_valid() and @slots.remembers(old @slots) and @has_lost_only(result, old self)
+  claim @is_valid() and @slots.remembers(old @slots) and @has_returned_only(result, old self)
   claim @has_only_actors_of(old self) and @slots.gone_count == 0
   claim @slots.order.size + result.size == old @slots.order.size
   claim every slot: u32 { @slots.is_in_use(slot) == survivors.holds(slot) }
@@ -152,7 +152,7 @@ fn Tables.sweep(edit self, survivors: Bits, count: Size) -> List<Freed<State>> {
   garbage_count = position - count
   freed.reserve_exact(garbage_count)
   while freed.size < garbage_count {
-    invariant @is_valid() and @slots.remembers(old @slots) and @has_lost_only(freed, old self)
+    invariant @is_valid() and @slots.remembers(old @slots) and @has_returned_only(freed, old self)
     invariant @lists.is_settled() and @has_only_actors_of(old self) and @can_keep(survivors)
     invariant @slots.order.size + freed.size == old @slots.order.size
       and freed.size <= garbage_count
@@ -174,7 +174,7 @@ inline fn Tables.free(edit self, position: Size, disposal: Disposal) -> Freed<St
   proved require @slots.gone_count == 0 or @slots.is_gone(@slots.order[position])
   claim @slots.gone_count == max(old @slots.gone_count - 1, 0)
   claim if old @slots.gone_count > 0 { @has_same_actors_as(old self) }
-  claim @is_valid() and @slots.remembers(old @slots) and @has_lost_only([result], old self)
+  claim @is_valid() and @slots.remembers(old @slots) and @has_returned_only([result], old self)
   claim @lists.is_settled() and @slots.order.size == old @slots.order.size - 1
   claim result.address.slot == old @slots.order[position]
   claim every slot: u32 {

@@ -129,7 +129,8 @@ spec fn Tables.has_given_up(
   }
 }
 
-spec fn Tables.has_lost_only(self, freed: [Freed<State>], before: Tables<State, Body>) -> Bool {
+// Whether the slots that have been vacated are just those of the `freed`, who have their states.
+spec fn Tables.has_returned_only(self, freed: [Freed<State>], before: Tables<State, Body>) -> Bool {
   (every each in freed {
     before.slots.is_occupied_by(each.address)
       and not @slots.is_occupied_by(each.address)
@@ -142,7 +143,7 @@ spec fn Tables.has_lost_only(self, freed: [Freed<State>], before: Tables<State, 
     }
 }
 
-spec fn Tables.can_spare(self, slot: u32, before: World) -> Bool {
+spec fn Tables.can_do_without(self, slot: u32, before: World) -> Bool {
   not before.actor(slot).faces_outside and every other: u32 {
     if before.could_send(slot, other) { not @slots.is_in_use(other) }
   }

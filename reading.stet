@@ -1,5 +1,5 @@
 // Reads one actor's addresses, one at a time. The actor may change in between. An address that it
-// keeps in one place throughout is read at least once, and others may or may not be.
+// holds in one place throughout is read at least once, and others may or may not be.
 
 part of actorgc
 

@@ -3,7 +3,7 @@
 
 pub module
 
-// Where an actor keeps an address: among its own, or in a message that's queued for it. Those in a
+// Where an actor holds an address: among its own, or in a message that's queued for it. Those in a
 // message that it's handling count as its own.
 pub type Place = address_list | mailbox
 

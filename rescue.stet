@@ -72,7 +72,7 @@ inline fn Findings.join_known(edit self, survivor: u32, known: Known, edit queue
 inline fn Findings.join_holders(edit self, survivor: u32, holders: [Link], edit queue: List<u32>) {
   proved require @is_rescuing(queue) and queue.has(survivor)
   proved require every holder in holders {
-    @world.can_run(holder.actor) and @world.keeps(holder.actor, survivor, holder.place)
+    @world.can_run(holder.actor) and @world.knows_in(holder.actor, survivor, holder.place)
   }
 
   claim @is_rescuing(queue) and @has_grown(old self) and (old queue).is_prefix_of(queue)

@@ -34,7 +34,7 @@ internal spec fn World.is_active(self, actor: u32) -> Bool {
   @actor(actor).faces_outside or @actor(actor).is_busy or @actor(actor).has_mail
 }
 
-internal spec fn World.keeps(self, holder: u32, target: u32, place: Place) -> Bool {
+internal spec fn World.knows_in(self, holder: u32, target: u32, place: Place) -> Bool {
   match place {
     :address_list => @actor(holder).listed.has(target)
     :mailbox => @actor(holder).mailed.has(target)
@@ -42,7 +42,7 @@ internal spec fn World.keeps(self, holder: u32, target: u32, place: Place) -> Bo
 }
 
 internal spec fn World.knows(self, holder: u32, target: u32) -> Bool {
-  @keeps(holder, target, :address_list) or @keeps(holder, target, :mailbox)
+  @knows_in(holder, target, :address_list) or @knows_in(holder, target, :mailbox)
 }
 
 // Only actors that exist do anything, and every address names one.
@@ -101,7 +101,7 @@ internal spec fn World.bears_out(self, fact: Fact<u32>) -> Bool {
     :faces_outside(actor) => @actor(actor).faces_outside
     :busy(actor) => @actor(actor).is_busy
     :has_mail(actor) => @actor(actor).has_mail
-    :knows(holder, target, place) => @keeps(holder, target, place)
+    :knows(holder, target, place) => @knows_in(holder, target, place)
   }
 }
 
@@ -159,13 +159,13 @@ internal spec fn World.is_reason(self, reason: Reason<u32>, actor: u32) -> Bool 
     :faces_outside => @actor(actor).faces_outside
     :busy => @actor(actor).is_busy
     :has_mail => @actor(actor).has_mail
-    :known_by(holder, place) => @survives(holder) and @keeps(holder, actor, place)
+    :known_by(holder, place) => @survives(holder) and @knows_in(holder, actor, place)
   }
 
   is_woken and match reason.contact {
     :faces_outside => @actor(actor).faces_outside
-    :known_by(holder, place) => @survives(holder) and @keeps(holder, actor, place)
-    :knows(target, place) => @survives(target) and @keeps(actor, target, place)
+    :known_by(holder, place) => @survives(holder) and @knows_in(holder, actor, place)
+    :knows(target, place) => @survives(target) and @knows_in(actor, target, place)
   }
 }
 

@@ -31,7 +31,7 @@ internal fn Statuses.grow_to(edit self, count: Size) {
   @has_mail.grow_to(count)
 }
 
-// The actor at one end of an address, and where the holder keeps that address.
+// The actor at one end of an address, and where the holder has that address.
 internal data Link { actor: u32, place: Place }
 
 // The addresses that one actor knows. Most need only the row, which can stay in registers.

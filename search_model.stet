@@ -22,7 +22,7 @@ internal spec fn Known.has_gained(self, actors: [u32], place: Place, before: Kno
 // Whether these are just the addresses that an actor knows, leaving aside its own.
 internal spec fn is_all_known(links: [Link], holder: u32, world: World) -> Bool {
   every link: Link {
-    link.actor == holder or links.has(link) == world.keeps(holder, link.actor, link.place)
+    link.actor == holder or links.has(link) == world.knows_in(holder, link.actor, link.place)
   }
 }
 
@@ -45,7 +45,7 @@ spec fn Findings.link(self, actor: u32) -> u32 { @links.get(actor) else 0 }
 // Whether `waker` was marked before an actor, and has its address where that was noted.
 spec fn Findings.was_woken_by(self, actor: u32, waker: u32) -> Bool {
   rank(@marking_order, waker) < rank(@marking_order, actor)
-    and @world.keeps(waker, actor, @waking_place(actor))
+    and @world.knows_in(waker, actor, @waking_place(actor))
 }
 
 spec fn rank(order: [u32], actor: u32) -> Int {
@@ -119,7 +119,7 @@ spec fn Findings.has_contact(self, actor: u32) -> Bool {
 
 spec fn is_contact(actor: u32, contact: Link, direction: Direction, world: World) -> Bool {
   match direction {
-    :forward => world.keeps(contact.actor, actor, contact.place)
-    :backward => world.can_run(actor) and world.keeps(actor, contact.actor, contact.place)
+    :forward => world.knows_in(contact.actor, actor, contact.place)
+    :backward => world.can_run(actor) and world.knows_in(actor, contact.actor, contact.place)
   }
 }

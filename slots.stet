@@ -59,12 +59,13 @@ inline fn Slots.count(self) -> Size { @generations.small.size }
 inline fn Slots.has(self, address: Address) -> Bool {
   claim result == @holds(address)
 
-  if address.slot >= @count() or @has_lost(address.slot) { return false }
+  if address.slot >= @count() or @has_gone(address.slot) { return false }
   if address.generation == 0 { return @has_first.has(address.slot) }
   @generations.get(address.slot) == address.generation
 }
 
-inline fn Slots.has_lost(self, slot: u32) -> Bool {
+// This is the running form of `is_gone`.
+inline fn Slots.has_gone(self, slot: u32) -> Bool {
   claim result == @is_gone(slot)
 
   @gone_count > 0 and not @spared.has(slot)
@@ -151,7 +152,8 @@ inline fn Slots.vacate(edit self, position: Size) -> Address {
   address
 }
 
-fn Slots.lose_all_but_spared(edit self) {
+// Makes every actor gone but those that are `spared`.
+fn Slots.leave_only_spared(edit self) {
   proved require @is_valid() and @gone_count == 0
   proved require every slot: u32 {
     if @spared.holds(slot) { @is_in_use(slot) }

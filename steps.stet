@@ -20,7 +20,7 @@ pub fn System.collect_step(edit self, budget: Size) -> Step<State> {
   claim if old @tables.slots.gone_count > 0 { result.has_ended == (@tables.slots.gone_count == 0) }
 
   // It returns the addresses of just those actors that it removes, each once.
-  claim @tables.has_lost_only(result.freed, old @tables)
+  claim @tables.has_returned_only(result.freed, old @tables)
   claim @tables.slots.order.size + result.freed.size == old @tables.slots.order.size
   claim @tables.has_only_actors_of(old @tables)
 
@@ -128,7 +128,7 @@ fn Survey.decide<State: Owned, Body: Owned>(
 
   proof decision_is_safe(self, tables)
   @tracer.conclude(edit grounds, edit tables.slots.spared)
-  tables.slots.lose_all_but_spared()
+  tables.slots.leave_only_spared()
   @end()
   proof nothing_dangles_after_deciding(old tables, tables, grounds)
   proof facts_are_enough(grounds)
@@ -152,7 +152,7 @@ fn Tables.sweep_gone(
     decreases budget - spent
 
     slot = @slots.order[unswept - 1]
-    if not @slots.has_lost(slot) {
+    if not @slots.has_gone(slot) {
       unswept -= 1
     } else if @statuses.has_mail.has(slot) {
       message = @take_oldest(slot)
@@ -184,7 +184,7 @@ fn Tables.sweep_all_gone(edit self, unswept: Size, edit findings: Findings) -> L
 
     position -= 1
     slot = @slots.order[position]
-    if not @slots.has_lost(slot) { continue }
+    if not @slots.has_gone(slot) { continue }
     findings.unmark(slot)
     freed.push(@free(position, :free))
   }

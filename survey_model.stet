@@ -201,7 +201,7 @@ spec fn Tables.has_swept(self, freed: [Freed<State>], before: Tables<State, Body
     and @lists.is_settled()
     and @slots.remembers(before.slots)
     and @has_same_actors_as(before)
-    and @has_lost_only(freed, before)
+    and @has_returned_only(freed, before)
     and @has_starts_of(before)
     and (every slot: u32 {
       if @slots.is_in_use(slot) { identical(@state_in(slot), before.state_in(slot)) }

@@ -104,7 +104,7 @@ inline fn Findings.follow_one(edit self, holder: u32, known: Known, edit queue: 
     invariant every i in 0..at { @survivors.holds(known.links()[i].actor) }
 
     if @survivors.add(link.actor) {
-      prove @world.keeps(holder, link.actor, link.place)
+      prove @world.knows_in(holder, link.actor, link.place)
       queue.push(link.actor)
       @note(Lead { target: link.actor, holder, place: link.place })
     }
@@ -128,7 +128,7 @@ inline fn Findings.follow_batch(
   count = keep_unmarked(edit batch.leads[..batch.count], edit @survivors)
   firsts = batch.leads[..count]
   prove every lead in firsts {
-    holders.has(lead.holder) and @world.keeps(lead.holder, lead.target, lead.place)
+    holders.has(lead.holder) and @world.knows_in(lead.holder, lead.target, lead.place)
   }
 
   for i, lead in firsts {

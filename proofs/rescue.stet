@@ -80,7 +80,7 @@ proof fn rescue_is_complete(findings: Findings, queue: [u32], others: [u32]) {
 // Whether these are true addresses of the holders, and lead to everyone else that they know.
 spec fn are_all_leads_of(leads: [Lead], holders: [u32], world: World) -> Bool {
   (every lead in leads {
-    holders.has(lead.holder) and world.keeps(lead.holder, lead.target, lead.place)
+    holders.has(lead.holder) and world.knows_in(lead.holder, lead.target, lead.place)
   })
     and every holder in holders {
       every target: u32 {
@@ -115,7 +115,7 @@ proof fn all_leads_grow(
 
 spec fn are_holders_of(links: [Link], target: u32, among: [u32], world: World) -> Bool {
   (every link in links {
-    among.has(link.actor) and world.keeps(link.actor, target, link.place)
+    among.has(link.actor) and world.knows_in(link.actor, target, link.place)
   })
     and every holder in among {
       if holder != target and world.knows(holder, target) {

@@ -51,7 +51,7 @@ spec fn Findings.has_marked(self, added: [u32], holders: [u32], before: Findings
       @survivors.holds(actor)
         and not before.survivors.holds(actor)
         and holders.has(@link(actor))
-        and @world.keeps(@link(actor), actor, @waking_place(actor))
+        and @world.knows_in(@link(actor), actor, @waking_place(actor))
     } else {
       @survivors.holds(actor) == before.survivors.holds(actor) and @has_same_note(actor, before)
     }
@@ -75,7 +75,7 @@ spec fn Findings.has_woken(self, starts: [u32], before: Findings) -> Bool {
         and (if all_survive(starts, @world) { @world.survives(actor) })
         and (starts.has(actor)
           or (@is_new(@link(actor), before)
-            and @world.keeps(@link(actor), actor, @waking_place(actor))))
+            and @world.knows_in(@link(actor), actor, @waking_place(actor))))
     } else {
       true
     }
@@ -129,7 +129,7 @@ proof fn waking_goes_on(
 // Whether these are true addresses of the holders, and lead to all they know that isn't marked.
 spec fn are_leads_of(leads: [Lead], holders: [u32], marked: Bits, world: World) -> Bool {
   (every lead in leads {
-    holders.has(lead.holder) and world.keeps(lead.holder, lead.target, lead.place)
+    holders.has(lead.holder) and world.knows_in(lead.holder, lead.target, lead.place)
   })
     and every holder in holders {
       every target: u32 {
