@@ -184,7 +184,7 @@ An address list does shrink as its actor forgets, so it has room for at most abo
 `collect` frees the memory of the address lists and messages that it drops. Steps and `quit` keep it, since the allocator would now and then pause to return all that they had freed. A later `learn`, `send` or `receive` frees as much of it as that call needs. So for each of address lists, queued messages and messages that are being handled, a System holds about as much memory as the most that it has needed at once, or less.
 
 ## What's proved
-These are proved of the code that really runs. "The rules" are the three under "Who survives" above, which rules.stet states for the prover.
+These are proved of the code that really runs. "The rules" are the three under "Who survives" above, which claims/rules.stet states for the prover.
 
 **Who survives**
 - `collect` frees exactly the actors that the rules don't keep, and a Verdict's `survives` and `garbage` give the same answer.

@@ -4,34 +4,34 @@
 
 pub module
 
-part collector
-part reading
-part slots
-part steps
-part survey
-part tables
-part model
-part survey_model
+part storage/slots
+part storage/tables
+part full/collector
+part steps/reading
+part steps/steps
+part steps/survey
+part claims/model
+part claims/survey_model
 part proofs/collector
 part proofs/survey
 
-import ./address_lists { AddressLists }
-import ./bits { Bits, Words, has_no_repeats, size_by_list }
-import ./explaining { Reasoned }
-import ./grounds { Grounds, complete_grounds_spare, facts_are_enough }
-import ./hands { Hands }
-import ./mail { Bookmark, Letters, Mailbox }
-import ./marks { Marks }
-import ./reasons
-import ./rules {
+import ./claims/rules {
   Profile, World, are_enough, contact_fact, only_holders_keep, plain_cases, surviving_spreads,
   waking_fact,
 }
-import ./scrap { Roomy, Scrap }
-import ./search { Findings, Graph, Known, Link, Row, Statuses, is_all_known }
-import ./slot_sets { Disposal, with_address, with_addresses, without_address }
-import ./starts { Starts }
-import ./tracer { Tracer }
+import ./explanations/explaining { Reasoned }
+import ./full/search { Findings, Graph, Known, Link, Row, Statuses, is_all_known }
+import ./reasons
+import ./steps/grounds { Grounds, complete_grounds_spare, facts_are_enough }
+import ./steps/tracer { Tracer }
+import ./storage/address_lists { AddressLists }
+import ./storage/bits { Bits, Words, has_no_repeats, size_by_list }
+import ./storage/hands { Hands }
+import ./storage/mail { Bookmark, Letters, Mailbox }
+import ./storage/marks { Marks }
+import ./storage/scrap { Roomy, Scrap }
+import ./storage/slot_sets { Disposal, with_address, with_addresses, without_address }
+import ./storage/starts { Starts }
 
 // Names an actor. Once that actor is freed, the address never names another. Nothing ties it to one
 // System, so use it only with the one that it came from.

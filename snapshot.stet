@@ -3,13 +3,13 @@
 
 pub module
 
-part snapshot_model
+part claims/snapshot_model
 
-import ./bits { Bits, Words, is_ascending }
-import ./explaining
+import ./claims/rules { Profile, World, are_enough }
+import ./explanations/explaining
+import ./full/search { Findings, Graph, Known, Link, Row, Statuses, is_all_known }
 import ./reasons { Fact, Place, Reason }
-import ./rules { Profile, World, are_enough }
-import ./search { Findings, Graph, Known, Link, Row, Statuses, is_all_known }
+import ./storage/bits { Bits, Words, is_ascending }
 
 // What an actor is doing, apart from any mail that's waiting for it.
 pub type Activity = idle | busy
