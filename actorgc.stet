@@ -10,6 +10,7 @@ part full/collector
 part steps/reading
 part steps/steps
 part steps/survey
+part claims/laws
 part claims/model
 part claims/survey_model
 part proofs/collector

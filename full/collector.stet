@@ -62,31 +62,6 @@ pub fn System.collect(edit self) -> ignorable List<Freed<State>> {
   freed
 }
 
-// This is only here for its claims. However an actor came to be kept, quitting leaves nothing that
-// can keep it but another actor that has its address.
-internal fn quit_and_collect(edit system: System<Int, Int>, address: Address) -> List<Freed<Int>>
-    fails SystemError {
-  claim succeeds == (old system).has(address)
-  claim if succeeds {
-    system.has(address) == any holder: u32 {
-      holder != address.slot and system.tables.as_world().knows(holder, address.slot)
-    }
-  }
-
-  claim if succeeds and not system.has(address) {
-    any each in result {
-      each.address == address and (old system).tables.state_in(address.slot) == each.state
-    }
-  }
-
-  _ = system.quit(address)
-  spec after_quit = system.tables
-  freed = system.collect()
-  proof only_holders_keep(after_quit.as_world(), address.slot)
-  proof only_survivors_know(after_quit, system.tables)
-  freed
-}
-
 // Returns the immediate reason that an actor survived the last collection, in constant time. It's
 // none if the actor didn't, or has been spawned since.
 pub fn System.why(self, address: Address) -> Reason? {

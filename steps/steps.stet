@@ -72,40 +72,6 @@ pub fn System.collect_step(edit self, budget: Size) -> Step<State> {
   Step { freed, has_ended: @tables.slots.gone_count == 0 }
 }
 
-// This is only here for its claim. With no changes between its steps, a collection leaves exactly
-// the actors that a full one would, whatever the budgets. It returns whether they were enough to
-// end it.
-internal fn steps_agree_with_collect(edit system: System<Int, Int>, budgets: [Size]) -> Bool {
-  spec world = (old system.tables).as_world()
-  proved require not system.is_collecting()
-  claim if result { system.tables.has_just_survivors_of(old system.tables) }
-
-  for budget in budgets {
-    invariant if system.tables.slots.gone_count > 0 {
-      system.tables.has_just_survivors_of(old system.tables)
-    } else {
-      system.tables.has_same_actors_as(old system.tables)
-        and world.bears_out_all(system.survey.tracer.facts())
-    }
-
-    spec before = system
-    step = system.collect_step(budget)
-    proof if before.tables.slots.gone_count == 0 {
-      same_actors_same_world(old system.tables, before.tables)
-      if system.has_decided_in(step, before) {
-        prove world.bears_out_all(system.grounds.facts)
-      } else {
-        same_actors_same_world(before.tables, system.tables)
-        facts_are_the_worlds(system.tables)
-      }
-    }
-
-    if step.has_ended { return true }
-  }
-
-  false
-}
-
 // Makes every actor that the survey didn't keep gone, in constant time.
 fn Survey.decide<State: Owned, Body: Owned>(
   edit self,
