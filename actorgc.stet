@@ -7,9 +7,11 @@ pub module
 part storage/slots
 part storage/tables
 part full/collector
+part full/graph
 part steps/reading
 part steps/steps
 part steps/survey
+part explanations/answers
 part claims/laws
 part claims/model
 part claims/survey_model
