@@ -4,6 +4,7 @@
 
 pub module
 
+part storage/freeing
 part storage/slots
 part storage/tables
 part full/collector
@@ -67,7 +68,6 @@ pub type System<State: Owned, Body: Owned> {
   grounds: Grounds = Grounds.new(),     // These are from the last collection that decided in steps.
   last_was_in_steps: Bool = false,
   survey: Survey = Survey {},
-  unswept: Size = 0,  // Each actor that's gone comes before this position in the slots' order.
 }
   claim @tables.is_valid()
   // No actor holds the address of one that has been freed.

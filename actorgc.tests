@@ -371,12 +371,12 @@ test "actors that are gone are hidden at once, and are each returned once" {
   for ghost in ghosts { system.send(ghosts[3], 0, [ghost]) }
   system.tables.slots.spared.grow_to(6)
   system.tables.slots.spared.add(door.slot)
-  (system.tables.slots.gone_count, system.unswept) = (5, 6)
+  (system.tables.slots.gone_count, system.tables.slots.unswept) = (5, 6)
   expect system.addresses() == [door] and system.actor_count() == 1
   expect system.start(ghosts[0]) fails :no_such_actor(_)
 
   budget = each(0..20)
-  var freed = system.tables.sweep_gone(edit system.unswept, edit system.findings, budget)
+  var freed = system.tables.sweep(edit system.findings, budget)
   expect freed.size <= budget
   late = system.spawn("late")
   system.learn(door, late)

@@ -62,12 +62,11 @@ pub fn System.collect_step(edit self, budget: Size) -> Step<State> {
 
     if left == 0 { return Step { freed: [], has_ended: false } }
     @survey.decide(edit @tables, edit @grounds)
-    @unswept = @tables.slots.order.size
     @last_was_in_steps = true
   }
 
   spec decided = @tables
-  freed = @tables.sweep_gone(edit @unswept, edit @findings, left)
+  freed = @tables.sweep(edit @findings, left)
   proof same_actors_same_world(decided, @tables)
   Step { freed, has_ended: @tables.slots.gone_count == 0 }
 }
@@ -98,62 +97,4 @@ fn Survey.decide<State: Owned, Body: Owned>(
   @end()
   proof nothing_dangles_after_deciding(old tables, tables, grounds)
   proof facts_are_enough(grounds)
-}
-
-// Returns as many of the actors that are gone as the budget allows.
-fn Tables.sweep_gone(
-  edit self,
-  edit unswept: Size,
-  edit findings: Findings,
-  budget: Size,
-) -> List<Freed<State>> {
-  proved require @is_valid() and @lists.is_settled() and @slots.has_all_marked_by(findings)
-  claim @has_swept(result, old self)
-    and @slots.has_all_marked_by(findings)
-    and result.size <= budget
-
-  var freed = List<Freed<State>>(), spent = 0
-  while spent < budget and @slots.gone_count > 0 {
-    invariant @has_swept(freed, old self) and @slots.has_all_marked_by(findings)
-    decreases budget - spent
-
-    slot = @slots.order[unswept - 1]
-    if not @slots.has_gone(slot) {
-      unswept -= 1
-    } else if @statuses.has_mail.has(slot) {
-      message = @take_oldest(slot)
-      spent += message.addresses.size
-      @envelopes.keep(Envelope { addresses: take message.addresses })
-    } else {
-      spent += @lists.count(slot) + @hands.count(slot)
-      unswept -= 1
-      findings.unmark(slot)
-      freed.push(@free(unswept, :keep))
-    }
-
-    spent += 1
-  }
-
-  freed
-}
-
-fn Tables.sweep_all_gone(edit self, unswept: Size, edit findings: Findings) -> List<Freed<State>> {
-  proved require @is_valid() and @lists.is_settled() and @slots.has_all_marked_by(findings)
-  claim @has_swept(result, old self)
-    and @slots.has_all_marked_by(findings)
-    and @slots.gone_count == 0
-
-  var freed = List<Freed<State>>(), position = unswept
-  while @slots.gone_count > 0 {
-    invariant @has_swept(freed, old self) and @slots.has_all_marked_by(findings)
-    decreases position
-
-    position -= 1
-    slot = @slots.order[position]
-    if not @slots.has_gone(slot) { continue }
-    findings.unmark(slot)
-    freed.push(@free(position, :free))
-  }
-
-  freed
 }

@@ -51,6 +51,7 @@ type Slots {
   // slots are in use until it has returned them. While there are any, `spared` has all the others.
   gone_count: Size = 0,
   spared: Marks = Marks.new(),
+  unswept: Size = 0,  // Each actor that's gone comes before this position in `order`.
 }
   claim @generations.small.size <= 64 * @has_first.words.size
 
@@ -164,6 +165,7 @@ fn Slots.leave_only_spared(edit self) {
 
   proof marks_by_list(@spared, @order)
   @gone_count = @order.size - @spared.count
+  @unswept = @order.size
   @vacancies.reserve(@gone_count)
 }
 
