@@ -20,10 +20,9 @@ part proofs/collector
 part proofs/survey
 
 import ./claims/rules {
-  Profile, World, are_enough, contact_fact, only_holders_keep, plain_cases, surviving_spreads,
-  waking_fact,
+  Profile, World, are_enough, only_holders_keep, plain_cases, surviving_spreads,
 }
-import ./explanations/explaining { Reasoned }
+import ./explanations/last_collection { LastCollection }
 import ./full/search { Findings, Graph, Known, Link, Row, Statuses, is_all_known }
 import ./reasons
 import ./steps/grounds { Grounds, complete_grounds_spare, facts_are_enough }
@@ -64,22 +63,18 @@ SystemError is Shown {
 
 pub type System<State: Owned, Body: Owned> {
   tables: Tables<State, Body> = Tables {},
-  findings: Findings = Findings.new(),  // These are from the last full collection.
-  grounds: Grounds = Grounds.new(),     // These are from the last collection that decided in steps.
-  last_was_in_steps: Bool = false,
+  last: LastCollection = LastCollection.new(),
   survey: Survey = Survey {},
 }
   claim @tables.is_valid()
   // No actor holds the address of one that has been freed.
   claim @tables.has_no_dangling_address()
-  claim if @last_was_in_steps {
-    @grounds.is_explainable() and @tables.slots.has_all_kept_by(@grounds)
-  } else {
-    @findings.is_valid()
-      and @tables.has_survivors_of(@findings.world)
-      and @tables.slots.gone_count == 0
+  // Each survivor of the last collection still exists, and only one in steps leaves actors gone.
+  claim every slot: u32 {
+    if @last.keeps(slot) { @tables.slots.is_alive(slot) }
   }
-  claim @tables.slots.has_all_marked_by(@findings)
+  claim @last.was_in_steps or @tables.slots.gone_count == 0
+  claim @tables.slots.has_all_marked_by(@last.findings)
   // A collection in steps misses nothing, whatever is called between them.
   claim @survey.fits(@tables)
   // Whatever else happens to an actor, its own work goes on until it's stopped or quits.
@@ -91,7 +86,9 @@ pub type System<State: Owned, Body: Owned> {
     if fails { identical(self, old self) }
   }
   // `why` and `explain` describe the last collection, whatever has changed since.
-  claim every pub method except [state, collect, collect_step] { @has_explanations_of(old self) }
+  claim every pub method except [state, collect, collect_step] {
+    @last.has_same_answers_as(old @last)
+  }
   // A collection in steps only goes by facts that have been true at some time since it began.
   claim every pub method except [state] { @survey.has_gained_only_truths(old @survey, @tables) }
 

@@ -376,7 +376,7 @@ test "actors that are gone are hidden at once, and are each returned once" {
   expect system.start(ghosts[0]) fails :no_such_actor(_)
 
   budget = each(0..20)
-  var freed = system.tables.sweep(edit system.findings, budget)
+  var freed = system.tables.sweep(edit system.last, budget)
   expect freed.size <= budget
   late = system.spawn("late")
   system.learn(door, late)

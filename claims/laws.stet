@@ -47,7 +47,7 @@ internal fn steps_agree_with_collect(edit system: System<Int, Int>, budgets: [Si
     proof if before.tables.slots.gone_count == 0 {
       same_actors_same_world(old system.tables, before.tables)
       if system.has_decided_in(step, before) {
-        prove world.bears_out_all(system.grounds.facts)
+        prove world.bears_out_all(system.last.grounds.facts)
       } else {
         same_actors_same_world(before.tables, system.tables)
         facts_are_the_worlds(system.tables)

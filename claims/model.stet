@@ -173,12 +173,6 @@ spec fn Tables.holds_only_live(self, slot: u32) -> Bool {
     }
 }
 
-spec fn Tables.has_survivors_of(self, world: World) -> Bool {
-  every slot: u32 {
-    if world.survives(slot) { @slots.is_alive(slot) }
-  }
-}
-
 spec fn Tables.has_just_survivors_of(self, before: Tables<State, Body>) -> Bool {
   every address: Address {
     @slots.holds(address)
@@ -199,32 +193,7 @@ spec fn Slots.has_all_marked_by(self, findings: Findings) -> Bool {
 }
 
 spec fn System.is_survivor(self, address: Address) -> Bool {
-  @tables.slots.holds(address)
-    and if @last_was_in_steps {
-      @grounds.keeps(address.slot)
-    } else {
-      @findings.world.survives(address.slot)
-    }
-}
-
-// Whether a fact was true at the last collection, or at some time during it.
-spec fn System.was_true(self, fact: reasons.Fact<u32>) -> Bool {
-  if @last_was_in_steps { @grounds.facts.has(fact) } else { @findings.world.bears_out(fact) }
-}
-
-spec fn System.was_reason(self, reason: reasons.Reason<u32>, slot: u32) -> Bool {
-  if not @last_was_in_steps { return @findings.world.is_reason(reason, slot) }
-  @grounds.vouches_for(waking_fact(reason.waking, slot))
-    and @grounds.vouches_for(contact_fact(reason.contact, slot))
-}
-
-spec fn System.has_explanations_of(self, before: System<State, Body>) -> Bool {
-  @last_was_in_steps == before.last_was_in_steps
-    and if @last_was_in_steps {
-      identical(@grounds, before.grounds)
-    } else {
-      identical(@findings, before.findings)
-    }
+  @tables.slots.holds(address) and @last.keeps(address.slot)
 }
 
 // This and the next don't use `renamed`, as the code does, since a slip there could undo itself.

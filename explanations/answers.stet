@@ -10,17 +10,12 @@ pub type Fact = reasons.Fact<Address>
 pub fn System.why(self, address: Address) -> Reason? {
   claim (result is not none) == @is_survivor(address)
   claim if result is some(reason) {
-    @was_reason(reason_by_slots(reason), address.slot)
+    @last.was_reason(reason_by_slots(reason), address.slot)
       and every named in named_by_reason(reason) { @has(named) }
   }
 
   if not @has(address) { return none }
-  reason = try if @last_was_in_steps {
-    @grounds.why(address.slot)
-  } else {
-    @findings.why(address.slot)
-  }
-
+  reason = try @last.why(address.slot)
   reason.renamed(slot => @tables.slots.address_in(slot))
 }
 
@@ -32,7 +27,7 @@ pub fn System.explain(self, address: Address) -> List<Fact>? {
   claim (result is not none) == @is_survivor(address)
   claim if result is some(facts) {
     every fact in facts {
-      @was_true(fact_by_slots(fact))
+      @last.was_true(fact_by_slots(fact))
         and every named in named_by_fact(fact) { @has(named) and @is_survivor(named) }
     }
   }
@@ -43,12 +38,7 @@ pub fn System.explain(self, address: Address) -> List<Fact>? {
 
   if @why(address) is none { return none }
   proof one_address_a_slot(@tables.slots)
-  numbered = if @last_was_in_steps {
-    explaining.explain(@grounds, address.slot)
-  } else {
-    explaining.explain(@findings, address.slot)
-  }
-
+  numbered = @last.explain(address.slot)
   facts = numbered.map(fact => fact.renamed(slot => @tables.slots.address_in(slot)))
   prove facts.map(fact => fact_by_slots(fact)) == numbered
   facts

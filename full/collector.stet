@@ -20,7 +20,7 @@ pub fn System.collect(edit self) -> ignorable List<Freed<State>> {
     @has(address) == ((old self).has(address) and (old @tables).as_world().survives(address.slot))
   }
 
-  claim not @last_was_in_steps and @findings.world == (old @tables).as_world()
+  claim @last.was_search_of((old @tables).as_world())
 
   // Without using those rules: nobody is freed who faced the outside, or who could have sent to a
   // survivor just then. Nobody is kept who had nothing to do and was unknown.
@@ -41,15 +41,14 @@ pub fn System.collect(edit self) -> ignorable List<Freed<State>> {
 
   @tables.lists.settle()
   @survey.end()
-  @last_was_in_steps = false
-  gone = @tables.finish_sweep(edit @findings)
+  gone = @tables.finish_sweep(edit @last)
   proof same_actors_same_world(old @tables, @tables)
   proof world_is_whole(@tables)
-  survivor_count = @findings.search(@tables)
-  proof surviving_spreads(@findings.world)
-  proof plain_cases(@findings.world)
+  survivor_count = @last.record_search(@tables)
+  proof surviving_spreads(@last.findings.world)
+  proof plain_cases(@last.findings.world)
   spec searched = @tables
-  var freed = @tables.free_all_but(@findings.survivor_bits(), survivor_count)
+  var freed = @tables.free_all_but(@last.findings.survivor_bits(), survivor_count)
   proof survivors_keep_their_addresses(searched, @tables)
   proof nothing_dangles(searched, @tables)
   freed.append(gone)

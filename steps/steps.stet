@@ -31,15 +31,17 @@ pub fn System.collect_step(edit self, budget: Size) -> Step<State> {
 
   // Nobody goes, and no explanation changes, but in the step that decides.
   claim @has_decided_in(result, old self)
-    or (@tables.has_same_actors_as(old @tables) and @has_explanations_of(old self))
+    or (@tables.has_same_actors_as(old @tables) and @last.has_same_answers_as(old @last))
 
   // Nobody stays who is useless even with all that has been true since the collection began.
   claim if @has_decided_in(result, old self) {
-    @last_was_in_steps
-      and (every fact in @grounds.facts { (old @survey).has_heard(fact) or before.bears_out(fact) })
+    @last.was_in_steps
+      and (every fact in @last.grounds.facts {
+        (old @survey).has_heard(fact) or before.bears_out(fact)
+      })
       and every address: Address {
         if @has(address) {
-          @is_survivor(address) and are_enough(@grounds.facts, address.slot)
+          @is_survivor(address) and are_enough(@last.grounds.facts, address.slot)
         }
       }
   }
@@ -52,21 +54,13 @@ pub fn System.collect_step(edit self, budget: Size) -> Step<State> {
   if @tables.slots.gone_count == 0 {
     old_room = @survey.tracer.room()
     left = @survey.run(@tables, budget)
-
-    // The next collection will use these grounds, so while they're spare they grow in step.
-    if not @last_was_in_steps {
-      @grounds.reserve(@tables.slots.count())
-      grown = @grounds.room() + @survey.tracer.room() - old_room
-      @grounds.grow_to(min(grown, @tables.slots.count()))
-    }
-
+    @last.grow_spare_grounds(@survey.tracer.room() - old_room, @tables.slots.count())
     if left == 0 { return Step { freed: [], has_ended: false } }
-    @survey.decide(edit @tables, edit @grounds)
-    @last_was_in_steps = true
+    @survey.decide(edit @tables, edit @last)
   }
 
   spec decided = @tables
-  freed = @tables.sweep(edit @findings, left)
+  freed = @tables.sweep(edit @last, left)
   proof same_actors_same_world(decided, @tables)
   Step { freed, has_ended: @tables.slots.gone_count == 0 }
 }
@@ -75,26 +69,26 @@ pub fn System.collect_step(edit self, budget: Size) -> Step<State> {
 fn Survey.decide<State: Owned, Body: Owned>(
   edit self,
   edit tables: Tables<State, Body>,
-  edit grounds: Grounds,
+  edit last: LastCollection,
 ) {
   proved require tables.is_valid()
     and tables.has_no_dangling_address()
     and tables.slots.gone_count == 0
   proved require @fits(tables) and @is_ready(tables)
-  claim @is_blank() and identical(grounds, old @tracer.grounds) and grounds.is_explainable()
+  claim @is_blank() and identical(last.grounds, old @tracer.grounds) and last.was_in_steps
   claim tables.is_valid()
     and tables.has_no_dangling_address()
     and tables.slots.remembers(old tables.slots)
   claim every slot: u32 {
-    tables.slots.is_alive(slot) == grounds.keeps(slot)
-      and (if (old tables).as_world().survives(slot) { grounds.keeps(slot) })
-      and if grounds.keeps(slot) { are_enough(grounds.facts, slot) }
+    tables.slots.is_alive(slot) == last.grounds.keeps(slot)
+      and (if (old tables).as_world().survives(slot) { last.grounds.keeps(slot) })
+      and if last.grounds.keeps(slot) { are_enough(last.grounds.facts, slot) }
   }
 
   proof decision_is_safe(self, tables)
-  @tracer.conclude(edit grounds, edit tables.slots.spared)
+  last.record_decision(edit @tracer, edit tables.slots.spared)
   tables.slots.leave_only_spared()
   @end()
-  proof nothing_dangles_after_deciding(old tables, tables, grounds)
-  proof facts_are_enough(grounds)
+  proof nothing_dangles_after_deciding(old tables, tables, last.grounds)
+  proof facts_are_enough(last.grounds)
 }

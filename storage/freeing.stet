@@ -39,15 +39,18 @@ fn Tables.free_all_but(edit self, survivors: Bits, count: Size) -> List<Freed<St
 
 // Returns as many of the actors that are gone as the budget allows. It's for a step, so it drops
 // their mail a message at a time, and keeps their memory as scrap.
-fn Tables.sweep(edit self, edit findings: Findings, budget: Size) -> List<Freed<State>> {
-  proved require @is_valid() and @lists.is_settled() and @slots.has_all_marked_by(findings)
+fn Tables.sweep(edit self, edit last: LastCollection, budget: Size) -> List<Freed<State>> {
+  proved require @is_valid() and @lists.is_settled() and @slots.has_all_marked_by(last.findings)
+  proved require last.was_in_steps or @slots.gone_count == 0
+  claim last.has_same_answers_as(old last)
   claim @has_swept(result, old self)
-    and @slots.has_all_marked_by(findings)
+    and @slots.has_all_marked_by(last.findings)
     and result.size <= budget
 
   var freed = List<Freed<State>>(), spent = 0
   while spent < budget and @slots.gone_count > 0 {
-    invariant @has_swept(freed, old self) and @slots.has_all_marked_by(findings)
+    invariant @has_swept(freed, old self) and @slots.has_all_marked_by(last.findings)
+    invariant last.has_same_answers_as(old last)
     decreases budget - spent
 
     slot = @slots.order[@slots.unswept - 1]
@@ -60,7 +63,7 @@ fn Tables.sweep(edit self, edit findings: Findings, budget: Size) -> List<Freed<
     } else {
       spent += @lists.count(slot) + @hands.count(slot)
       @slots.unswept -= 1
-      findings.unmark(slot)
+      last.unmark(slot)
       freed.push(@free(@slots.unswept, :keep))
     }
 
@@ -72,21 +75,24 @@ fn Tables.sweep(edit self, edit findings: Findings, budget: Size) -> List<Freed<
 
 // Returns all the actors that are still gone, for a full collection that cuts into a sweep. That
 // has no budget to stay within, so this frees their memory at once.
-fn Tables.finish_sweep(edit self, edit findings: Findings) -> List<Freed<State>> {
-  proved require @is_valid() and @lists.is_settled() and @slots.has_all_marked_by(findings)
+fn Tables.finish_sweep(edit self, edit last: LastCollection) -> List<Freed<State>> {
+  proved require @is_valid() and @lists.is_settled() and @slots.has_all_marked_by(last.findings)
+  proved require last.was_in_steps or @slots.gone_count == 0
+  claim last.has_same_answers_as(old last)
   claim @has_swept(result, old self)
-    and @slots.has_all_marked_by(findings)
+    and @slots.has_all_marked_by(last.findings)
     and @slots.gone_count == 0
 
   var freed = List<Freed<State>>(), position = @slots.unswept
   while @slots.gone_count > 0 {
-    invariant @has_swept(freed, old self) and @slots.has_all_marked_by(findings)
+    invariant @has_swept(freed, old self) and @slots.has_all_marked_by(last.findings)
+    invariant last.has_same_answers_as(old last)
     decreases position
 
     position -= 1
     slot = @slots.order[position]
     if not @slots.has_gone(slot) { continue }
-    findings.unmark(slot)
+    last.unmark(slot)
     freed.push(@free(position, :free))
   }
 
