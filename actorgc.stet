@@ -5,6 +5,7 @@
 pub module
 
 part storage/freeing
+part storage/posting
 part storage/slots
 part storage/tables
 part full/collector
@@ -262,14 +263,7 @@ pub fn System.send(
     @survey.hear_message(:has_mail(slot), slot, addresses, :mailbox)
   }
 
-  @tables.envelopes.note_allocated(room_for(addresses))
-  @tables.envelopes.tidy()
-  newest = @tables.letters.open(Message { body, addresses })
-  if not @tables.statuses.has_mail.add(slot) {
-    @tables.letters.join(@tables.actors[slot].mailbox, newest)
-  }
-
-  @tables.actors[slot].mailbox = newest
+  @tables.post(slot, Message { body, addresses })
   proof send_is_heard(old @survey, @survey, old @tables, @tables, recipient, message)
 }
 
@@ -305,8 +299,7 @@ pub fn System.receive(edit self, address: Address) -> Message<Body>? fails Syste
   slot = @slot_of(address)
   if not @tables.statuses.has_mail.has(slot) { return none }
 
-  message = @tables.take_oldest(slot)
-  @tables.envelopes.note_freed(room_for(message.addresses))
+  message = @tables.hand_over_oldest(slot)
   @tables.handling.add(slot)
   @tables.statuses.busy.add(slot)
   take_in_hand(edit @tables.hands, slot, message.addresses)
@@ -399,7 +392,7 @@ pub fn System.quit(edit self, address: Address) -> List<Message<Body>> fails Sys
   claim @tables.changes_only(address, old @tables)
 
   slot = @slot_of(address)
-  mail = @tables.take_mail(slot)
+  mail = @tables.hand_over_mail(slot)
   @tables.lists.cancel_changes(slot)
   @tables.drop_work_and_addresses(slot, :keep)
   @tables.turn(slot, false)

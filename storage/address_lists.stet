@@ -12,8 +12,10 @@ import ./slot_sets { Disposal, Many, SlotSet, with_address, without_address }
 // and waits until there's a batch of this many, by which time the lists have arrived.
 const batch_size = 32
 
-// A step makes whatever changes are pending, and mustn't pay to resize a whole batch of lists. So
-// changes to one with more room than this don't wait if a batch of them could resize it.
+// A step makes whatever changes are pending, and could pay to resize a whole batch of lists. So
+// changes to one with more room than this don't wait if a batch of them could change its room. That
+// doesn't foresee the growth of its hash table, so one step can still pay for that in several
+// lists.
 const quickly_resized = 256
 
 type Change { holder: u32, target: u32, is_addition: Bool }
@@ -101,10 +103,13 @@ inline fn AddressLists.put_off(edit self, change: Change) {
   @rows.prefetch(change.holder)
   @pending.push(change)
   if @pending.size == batch_size or @is_urgent.has(change.holder) { @settle() }
+
+  // Only `learn` and `forget` come here, so they tidy up after the changes that steps make too.
   @scrap.tidy()
 }
 
-// Makes the pending changes. Call this before `read`, `count`, `get` or reading the rows.
+// Makes the pending changes. Call this before `read`, `count`, `get` or reading the rows. It frees
+// no scrap, so a step can call it.
 pub fn AddressLists.settle(edit self) {
   proved require @is_valid()
   claim @is_valid() and @is_settled() and @rows.size == old @rows.size
@@ -181,7 +186,7 @@ inline fn AddressLists.add_now(edit self, holder: u32, target: u32) {
 
   row = @rows[holder]
   if @is_long.has(holder) {
-    if not row[..3].has(target) { @tails[row[3]].add(target, edit @scrap) }
+    if not row[..3].has(target) { @tails[row[3]].add_untidily(target, edit @scrap) }
     @update_urgency(holder)
   } else if target == holder or not row.has(target) {
     size = @short_size(holder) - Int(target == holder)
@@ -243,14 +248,14 @@ fn AddressLists.remove_from_long(edit self, holder: u32, target: u32) {
   edit tail = @tails[row[3]]
   if row[..3].find(target) is some(at) {
     row[at] = tail.last()
-    tail.swap_remove(row[at], edit @scrap)
+    tail.remove_untidily(row[at], edit @scrap)
   } else {
-    tail.swap_remove(target, edit @scrap)
+    tail.remove_untidily(target, edit @scrap)
   }
 
   if tail.size() > 1 { return @update_urgency(holder) }
   fourth = tail.last()
-  @drop_tail(holder, :keep)
+  @drop_tail(holder, :keep)  // A step may be making this change, and mustn't free anything.
   @rows[holder][3] = fourth
 }
 

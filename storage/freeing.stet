@@ -57,9 +57,7 @@ fn Tables.sweep(edit self, edit last: LastCollection, budget: Size) -> List<Free
     if not @slots.has_gone(slot) {
       @slots.unswept -= 1
     } else if @statuses.has_mail.has(slot) {
-      message = @take_oldest(slot)
-      spent += message.addresses.size
-      @envelopes.keep(Envelope { addresses: take message.addresses })
+      spent += @scrap_oldest(slot)
     } else {
       spent += @lists.count(slot) + @hands.count(slot)
       @slots.unswept -= 1
@@ -118,6 +116,8 @@ inline fn Tables.free(edit self, position: Size, disposal: Disposal) -> Freed<St
   address = @slots.vacate(position)
   actor = replace(edit @actors[address.slot], Actor {})
   @drop_work_and_addresses(address.slot, disposal)
+
+  // Only a full collection finds mail here. The scrap isn't told of it, and so may be freed sooner.
   if @statuses.has_mail.has(address.slot) {
     @letters.close(actor.mailbox)
     @statuses.has_mail.remove(address.slot)

@@ -42,8 +42,6 @@ pub inline fn Hands.add(edit self, target: u32) {
   } else {
     @latest_addresses.add(target, edit @scrap)
   }
-
-  @scrap.tidy()
 }
 
 fn Hands.set_aside(edit self) {

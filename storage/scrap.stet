@@ -1,6 +1,10 @@
 // Holds allocations that a step or a quit has finished with. Freeing one is usually quick, but the
 // allocator lets free memory mount up, and then returns it all to the operating system in one long
 // pause. So each is only dropped when new ones need as much room, and will take its place.
+//
+// A Scrap has to hear of each allocation of its kind, and of each that its owner is done with. For
+// messages, posting.stet does all of that, and for sets, slot_sets.stet does. Their callers owe it
+// nothing, except that AddressLists has to `tidy`, since a step may be making its changes.
 
 // The items are kept in bundles, since one list of millions would pause whenever it had to grow.
 const bundle_size = 1024
@@ -37,13 +41,21 @@ pub fn Scrap.keep_briefly(edit self, take item: Item) {
   @keep(item)
 }
 
-pub inline fn Scrap.note_allocated(edit self, room: Size) {
+// Frees enough for a new allocation. A step or a quit mustn't call this.
+pub inline fn Scrap.make_room(edit self, room: Size) {
+  @make_room_later(room)
+  @tidy()
+}
+
+// Has the next `tidy` free enough for a new allocation.
+pub inline fn Scrap.make_room_later(edit self, room: Size) {
   if @room == 0 { return }
   reused = min(room, @slack)
   @slack -= reused
   @due += room - reused
 }
 
+// Notes an allocation that has been freed, or given to the user, instead of being kept.
 pub inline fn Scrap.note_freed(edit self, room: Size) { @slack = min(@slack + room, @room) }
 
 // Frees the room that's due. A step or a quit mustn't call this.

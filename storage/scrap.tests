@@ -14,7 +14,7 @@ test "what's kept and what's in use are never more than was once in use" (seed: 
     if blocks.is_empty() or rng.chance(0.5) {
       size = 1 + rng.below(1 << rng.below(18))
       blocks.push(Block { size })
-      scrap.note_allocated(size)
+      scrap.make_room_later(size)
     } else {
       block = blocks.swap_remove(rng.below(blocks.size))
       match rng.below(3) {
@@ -35,8 +35,7 @@ test "a steady turnover frees only the room that it needs" {
   var scrap = Scrap<Block>.new()
   for _ in 0..100 { scrap.keep(Block { size: 10 }) }
   for _ in 0..1000 {
-    scrap.note_allocated(25)
-    scrap.tidy()
+    scrap.make_room(25)
     scrap.note_freed(25)
   }
 
@@ -48,8 +47,7 @@ test "items are freed as room is needed, however many bundles they fill" {
   count = 2 * bundle_size + each(-1, 0, 1)
   for _ in 0..count { scrap.keep(Block { size: 1 }) }
   for left in reverse 0..count {
-    scrap.note_allocated(1)
-    scrap.tidy()
+    scrap.make_room(1)
     expect scrap.kept() == left
   }
 }

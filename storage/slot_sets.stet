@@ -1,5 +1,5 @@
 // A set of slots, in the order that they were added, except that a removal moves the last one into
-// the gap.
+// the gap. Each change tells a Scrap of the memory that it takes or is done with.
 
 import ./bits { has_no_repeats }
 import ./scrap { Roomy, Scrap }
@@ -9,8 +9,10 @@ const few_limit = 7
 
 pub type Few { slots: [u32; few_limit], size: u8 } where size <= few_limit
 
-// A Set doubles when it's full, which `room` keeps track of, but never shrinks. So it's copied once
-// only a quarter is in use, by when there have been enough removals to pay for that.
+// `room` follows the room that a Set has for its items, which doubles when it's full. The Set also
+// grows its hash table, at other sizes, which `room` says nothing about. A Set never shrinks, so
+// it's copied once only a quarter is in use, by when there have been enough removals to pay for
+// that.
 pub type Many { set: Box<Set<u32>>, room: Size }
 pub type SlotSet = few(Few) | many(Many)
 
@@ -56,7 +58,7 @@ pub inline fn SlotSet.room(self) -> Size {
   if self is :many(many) { many.room } else { 0 }
 }
 
-// For a set that has allocated room, how many changes are sure not to resize it.
+// For a set that has allocated room, how many changes are sure to leave its `room` as it is.
 pub inline fn SlotSet.changes_before_resizing(self) -> Int {
   min(@room() - @size(), @size() - @room() / 4 - 1)
 }
@@ -87,7 +89,18 @@ pub inline fn SlotSet.each(self, visit: fn(u32)) {
   }
 }
 
-pub fn SlotSet.add(edit self, target: u32, edit scrap: Scrap<Many>) {
+// This may free some scrap, so a step or a quit mustn't call it.
+pub inline fn SlotSet.add(edit self, target: u32, edit scrap: Scrap<Many>) {
+  proved require has_no_repeats(@items())
+  claim @items() == with_address((old self).items(), target)
+
+  @add_untidily(target, edit scrap)
+  scrap.tidy()
+}
+
+// This and the next free nothing, so a step can call them. Their caller has to `tidy` the scrap
+// later.
+pub fn SlotSet.add_untidily(edit self, target: u32, edit scrap: Scrap<Many>) {
   proved require has_no_repeats(@items())
   claim @items() == with_address((old self).items(), target)
 
@@ -95,7 +108,7 @@ pub fn SlotSet.add(edit self, target: u32, edit scrap: Scrap<Many>) {
     :many(many) => {
       many.set.add(target)
       if many.set.value.size > many.room {
-        scrap.note_allocated(many.room)
+        scrap.make_room_later(many.room)
         many.room *= 2
       }
     }
@@ -106,12 +119,12 @@ pub fn SlotSet.add(edit self, target: u32, edit scrap: Scrap<Many>) {
     }
     :few(few) => {
       self = SlotSet.of(few.slots[..] + [target])
-      scrap.note_allocated(@room())
+      scrap.make_room_later(@room())
     }
   }
 }
 
-pub inline fn SlotSet.swap_remove(edit self, target: u32, edit scrap: Scrap<Many>) {
+pub inline fn SlotSet.remove_untidily(edit self, target: u32, edit scrap: Scrap<Many>) {
   claim @items() == without_address((old self).items(), target)
 
   match edit self {

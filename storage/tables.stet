@@ -9,16 +9,6 @@ type Actor<State: Owned> {
   mailbox: Mailbox = 0,  // This means nothing unless the actor's status says that it has mail.
 }
 
-// What's left of a message that a step has dropped.
-type Envelope { addresses: List<Address> }
-
-Envelope is Roomy {
-  fn room(self) -> Size { room_for(@addresses) }
-}
-
-// Even an empty list takes some room.
-inline fn room_for(addresses: [Address]) -> Size { addresses.size + 1 }
-
 // Each table is indexed by slot. No stored address ever names a freed actor, so its slot is enough.
 type Tables<State: Owned, Body: Owned> {
   slots: Slots = Slots {},
@@ -64,30 +54,4 @@ inline fn Tables.drop_work_and_addresses(edit self, slot: u32, disposal: Disposa
   @handling.remove(slot)
   @hands.clear(slot, disposal)
   @starts.clear(slot)
-}
-
-inline fn Tables.take_oldest(edit self, slot: u32) -> Message<Body> {
-  proved require @is_valid() and @statuses.has_mail.holds(slot)
-  claim @is_valid() and identical((old self).mail(slot), [result] + @mail(slot))
-  claim every other: u32 {
-    other == slot or identical(@mail(other), (old self).mail(other))
-  }
-
-  claim @has_lost_first_place(slot, old self)
-
-  (message, was_last) = @letters.pop(@actors[slot].mailbox)
-  if was_last { @statuses.has_mail.remove(slot) }
-  message
-}
-
-fn Tables.take_mail(edit self, slot: u32) -> List<Message<Body>> {
-  proved require @is_valid()
-  claim @has_given_up(result, slot, old self) and not @statuses.has_mail.holds(slot)
-  claim every other: u32 { other == slot or @is_untouched(other, old self) }
-
-  var mail = List<Message<Body>>()
-  while @statuses.has_mail.has(slot) { mail.push(@take_oldest(slot)) }
-
-  @envelopes.note_freed(mail.sum(message => room_for(message.addresses)))
-  mail
 }

@@ -136,7 +136,8 @@ test "steps give no memory back when they come between forgets" {
   }
 }
 
-test "no step resizes several long lists, even if they swell and shrink together" {
+// A step may still grow the hash tables of several lists, which this allows for.
+test "a step allocates little, even if several long lists swell and shrink together" {
   var system = System<Int, Int>.new()
   (rooms, users) = add_rooms(edit system)
 
