@@ -15,11 +15,16 @@
 
 ## Other rules
 - A running actor may send any address that it has, including its own, to any actor that it knows. `send` doesn't ask who the sender is, so nothing checks that an actor only sends to those.
+- Nothing records that an actor has quit. Until it's freed it can be sent to, started or marked as facing the outside, and then survives or not like any other.
+- Each `start` needs its own `stop`, and a `stop` with no `start` left fails with `:not_started`.
+- An actor that's gone but not yet returned is neither counted nor listed, and calls on it are refused. `collect` ends a collection that's under way, and returns those actors too.
 - A freed actor's queued messages are dropped without being delivered.
 - `why` and `explain` describe the last collection that decided, whatever has changed since, and return none for an actor that was spawned after that.
-- After a full collection, an explanation of an actor that the outside can reach follows a shortest path. Any other may not be the shortest.
+- After a full collection, an explanation of an actor that the outside can reach follows a shortest path. Any other may not be the shortest. Each starts at the outside and repeats no fact. `why` takes constant time, and `explain` takes time in proportion to its answer.
 - A reason or a fact gives `:address_list` as the place of an address that a busy actor has received, though `address_list` only returns those that it has learned.
 - An address list holds each address once, so one `forget` undoes any number of `learn`s. Forgetting an address that isn't there, or whose actor has been freed, does nothing.
 - A busy actor may receive more messages, and knows all of their addresses until it finishes. It holds each of those once, however often it's sent. `finish` does nothing to an actor that isn't handling a message.
 - A step never goes on into a second collection, however much of its budget is left. One with a budget of 0 doesn't begin a collection either.
 - The step that decides may have no budget left, and so return nobody.
+- An address list has room for at most about four times what it holds. The addresses that are passed between steps add at most 32 bytes for each actor, and a System that never takes a step has no tables for steps.
+- `collect` frees the memory of the address lists and messages that it drops. Steps and `quit` keep it, and a later `learn`, `send` or `receive` frees as much as it needs. The tables that all actors share never shrink.

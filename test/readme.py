@@ -6,7 +6,8 @@ import subprocess
 import sys
 from pathlib import Path
 
-EXAMPLES = re.findall(r"```stet\n(.*?)```", Path("README.md").read_text(), re.DOTALL)
+README = Path("README.md").read_text()
+EXAMPLES = re.findall(r"```stet\n(.*?)```", README, re.DOTALL)
 
 
 def example_with(words):
@@ -29,6 +30,10 @@ def expect(found, wanted):
     if found != wanted:
         sys.exit(f"an example printed {found}, and not {wanted}")
 
+
+(shown,) = re.findall(r"```text\n(.*?)```", README, re.DOTALL)
+expect(run("first", EXAMPLES[0]), shown.splitlines())
+expect(run("snapshot", example_with("Snapshot")), ["[1]"])
 
 REROUTING = """\
 import scope/actorgc { Message, System }
