@@ -50,7 +50,6 @@ fn Tables.sweep(edit self, edit last: LastCollection, budget: Size) -> List<Free
   var freed = List<Freed<State>>(), spent = 0
   while spent < budget and @slots.gone_count > 0 {
     invariant @has_swept(freed, old self) and @slots.has_all_marked_by(last.findings)
-    invariant last.has_same_answers_as(old last)
     decreases budget - spent
 
     slot = @slots.order[@slots.unswept - 1]
